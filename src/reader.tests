@@ -1,0 +1,79 @@
+import ./samples { item_named, world_of }
+
+fn mistakes_in(texts: [Str]) -> List<Text> {
+  files = List.filled_by(texts.size, i => WorldFile { name: "f{i + 1}", text: texts[i] })
+  _ = read_world(files) catch e {
+    return e.mistakes.map(mistake => "{mistake.source.place()}: {mistake.message}")
+  }
+
+  []
+}
+
+const sample = """
+  # The smithy
+  vendor "Mira's Forge"
+    sells 10 Ore for 45
+    buys 1 "Iron Bar" for 0  # She has enough.
+
+  recipe 2 ore + 1 coal -> 1 "iron bar" fee 3
+  salvage 1 "IRON BAR" -> 1 ore
+  """
+
+test "reads offers and recipes, whatever the case of an item's name" {
+  world = world_of(sample)
+  expect world.items.map(item => item.name) == ["Ore", "Iron Bar", "coal"]
+  (ore, bar, coal) =
+    (item_named(world, "Ore"), item_named(world, "Iron Bar"), item_named(world, "coal"))
+
+  expect world.offers.map(offer => (offer.side, offer.item, Int(offer.lot_size), Int(offer.price)))
+    == [(:sells, ore, 10, 45), (:buys, bar, 1, 0)]
+  expect world.offers.all(offer => offer.vendor == "Mira's Forge")
+  expect world.offers[0].source == Source { file: "w", line: 3, text: "sells 10 Ore for 45" }
+
+  [smelt, scrap] = world.recipes else panic("there are two recipes")
+  expect smelt.kind == :craft and smelt.fee == 3
+  expect smelt.inputs == Map.of_pairs([(ore, 2), (coal, 1)])
+  expect smelt.outputs == Map.of_pairs([(bar, 1)])
+  expect scrap.kind == :salvage and scrap.fee == 0
+}
+
+test "a file from Windows is read" {
+  expect world_of("\u{feff}vendor A\r\nsells 1 ore for 2\r\n").offers[0].price == 2
+}
+
+fn mistake_in(line: Str) -> Text {
+  mistakes_in(["vendor A\n{line}"]).join("\n").trim_prefix("f1:2: ")
+}
+
+test "a line that can't be understood is refused" {
+  count = "expected a whole number of items, 1 or more, but found"
+  coins = "expected a whole number of coins, 0 or more, but found"
+  expect mistake_in("sells 0 ore for 1") == "{count} \"0\""
+  expect mistake_in("sells ore for 1") == "{count} \"ore\""
+  expect mistake_in("salvage 1 axe -> 1-3 ore") == "{count} \"1-3\""
+  expect mistake_in("sells 1 ore for -1") == "{coins} \"-1\""
+  expect mistake_in("sells 1 ore for 1.5") == "{coins} \"1.5\""
+  expect mistake_in("buys 1 ore for 9223372036854775808") == "{coins} \"9223372036854775808\""
+  expect mistake_in("buys 1 ore for") == "{coins} the end of the line"
+  expect mistake_in("buys 1 ore for 1,000") == `expected the end of the line, but found ","`
+  expect mistake_in("sells 1 iron ore for 1") == `expected "for", but found "ore"`
+  expect mistake_in(`sells 1 "" for 1`) == `expected an item's name, but found ""`
+  expect mistake_in("recipe 1 -> 1 b") == `expected an item's name, but found "->"`
+  expect mistake_in("recipe 1 a -> 1 b fe 2") == `expected the end of the line, but found "fe"`
+  expect mistake_in("recipe 1 a + 2 A -> 1 b") == `"a" is listed twice on one side`
+  expect mistake_in("sell 1 ore for 1").ends_with(`or salvage, but found "sell"`)
+}
+
+test "every mistake is listed, and a vendor ends with its file" {
+  expect mistakes_in(["vendor Mira", "buys 1 ore for 1\nvendor mira"]) == [
+    "f2:1: this line needs a vendor line above it",
+    `f2:2: there's already a vendor named "mira", at f1:1`,
+  ]
+}
+
+test "a damaged file is read or refused" (position: u16, new_byte: u8?) {
+  var bytes = copy sample.bytes
+  index = Int(position) % bytes.size
+  if new_byte is some(byte) { bytes[index] = byte } else { bytes.truncate(index) }
+  _ = mistakes_in([bytes.utf8_lossy()])
+}
