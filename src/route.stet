@@ -1,0 +1,167 @@
+// What makes a list of steps a profitable route. The search only proposes steps. A Route can come
+// only from `check_route`, so nothing is reported that hasn't passed it.
+import ./exact { minus, plus, product }
+import ./world { Count, ItemId, Offer, Recipe, Source }
+
+pub type Action = trade(Offer) | make(Recipe)
+
+// The player does the action `times` times, one after another.
+pub data Step { action: Action, times: Count }
+
+pub type Route {
+  pub readonly steps: List<Step>,
+  pub readonly stake: Int,  // The coins that the player needs at the start.
+  pub readonly profit: Int,
+}
+
+pub type Refusal = short_of_items | no_profit
+
+// How many of the item the player hands over, each time.
+pub fn Action.takes(self, item: ItemId) -> Int {
+  claim result >= 0
+
+  match self {
+    :trade(offer) => if offer.side == :buys and offer.item == item { offer.lot_size } else { 0 }
+    :make(recipe) => recipe.inputs.get(item) else 0
+  }
+}
+
+// How many of the item the player gets, each time.
+pub fn Action.gives(self, item: ItemId) -> Int {
+  claim result >= 0
+
+  match self {
+    :trade(offer) => if offer.side == :sells and offer.item == item { offer.lot_size } else { 0 }
+    :make(recipe) => recipe.outputs.get(item) else 0
+  }
+}
+
+// The coins that the player gets each time, which is negative for a payment.
+pub fn Action.coins(self) -> Int {
+  match self {
+    :trade(offer) => if offer.side == :buys { offer.price } else { 0 - offer.price }
+    :make(recipe) => 0 - recipe.fee
+  }
+}
+
+pub fn Action.source(self) -> Source {
+  match self {
+    :trade(offer) => offer.source
+    :make(recipe) => recipe.source
+  }
+}
+
+// How many of the item a player has after the steps, having started with none.
+spec fn held_after(steps: [Step], item: ItemId) -> Int {
+  steps.sum(step => step.times * (step.action.gives(item) - step.action.takes(item)))
+}
+
+spec fn coins_after(steps: [Step]) -> Int { steps.sum(step => step.times * step.action.coins()) }
+
+// Starting with `held` of the item, the player has what the action takes each time that it's done.
+spec fn has_enough(held: Int, step: Step, item: ItemId) -> Bool {
+  takes = step.action.takes(item)
+  takes == 0
+    or every done in 0..step.times { held + done * (step.action.gives(item) - takes) >= takes }
+}
+
+spec fn is_supplied(steps: [Step]) -> Bool {
+  every i in 0..steps.size {
+    every item: ItemId { has_enough(held_after(steps[..i], item), steps[i], item) }
+  }
+}
+
+pub fn check_route(steps: [Step]) -> Route {
+  claim if succeeds { identical(result.steps, steps) }
+
+  // The player is never short of an item or a coin.
+  claim if succeeds { is_supplied(steps) }
+  claim if succeeds {
+    every i in 0..=steps.size { result.stake + coins_after(steps[..i]) >= 0 }
+  }
+
+  // A smaller stake wouldn't do.
+  claim if succeeds {
+    any i in 0..=steps.size { result.stake + coins_after(steps[..i]) == 0 }
+  }
+
+  // The player ends with exactly the stated profit.
+  claim if succeeds { result.profit == coins_after(steps) and result.profit > 0 }
+
+  if not has_items_throughout(steps) { fail Refusal.short_of_items }
+  (stake, profit) = stake_and_profit(steps)
+  if profit <= 0 { fail Refusal.no_profit }
+  Route { steps, stake, profit }
+}
+
+fn has_items_throughout(steps: [Step]) -> Bool {
+  claim if succeeds { result == is_supplied(steps) }
+
+  for i, step in steps {
+    for item in step.action.inputs() {
+      if not is_enough(count_after(steps[..i], item), step, item) { return false }
+    }
+  }
+
+  true
+}
+
+fn Action.inputs(self) -> List<ItemId> {
+  claim every item: ItemId {
+    if @takes(item) > 0 { result.has(item) }
+  }
+
+  match self {
+    :trade(offer) => [offer.item]
+    :make(recipe) => recipe.inputs.keys()
+  }
+}
+
+// The player's count changes by the same amount each time, so it's lowest the first time or the
+// last.
+fn is_enough(held: Int, step: Step, item: ItemId) -> Bool {
+  claim if succeeds { result == has_enough(held, step, item) }
+
+  takes = step.action.takes(item)
+  if takes == 0 { return true }
+  before_last = plus(held, product(step.times - 1, step.action.gives(item) - takes))
+  held >= takes and before_last >= takes
+}
+
+// How many of the item the player has after the steps.
+pub fn count_after(steps: [Step], item: ItemId) -> Int {
+  claim if succeeds { result == held_after(steps, item) }
+
+  var count = 0
+  for i, step in steps {
+    invariant count == held_after(steps[..i], item)
+
+    count = plus(count, product(step.times, step.action.gives(item) - step.action.takes(item)))
+  }
+
+  count
+}
+
+fn stake_and_profit(steps: [Step]) -> (Int, Int) {
+  claim if succeeds {
+    every i in 0..=steps.size { result.0 + coins_after(steps[..i]) >= 0 }
+  }
+
+  claim if succeeds {
+    any i in 0..=steps.size { result.0 + coins_after(steps[..i]) == 0 }
+  }
+
+  claim if succeeds { result.1 == coins_after(steps) }
+
+  var stake = 0, coins = 0
+  for i, step in steps {
+    invariant coins == coins_after(steps[..i])
+    invariant every j in 0..=i { stake + coins_after(steps[..j]) >= 0 }
+    invariant any j in 0..=i { stake + coins_after(steps[..j]) == 0 }
+
+    coins = plus(coins, product(step.times, step.action.coins()))
+    stake = max(stake, minus(0, coins))
+  }
+
+  (stake, coins)
+}
