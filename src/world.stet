@@ -41,3 +41,8 @@ pub data Recipe {
 }
 
 pub data World { items: List<Item> = [], offers: List<Offer> = [], recipes: List<Recipe> = [] }
+
+// How many more of the item the player has after each run. This is 0 for a tool.
+pub fn Recipe.gain(self, item: ItemId) -> Int {
+  (@outputs.get(item) else 0) - (@inputs.get(item) else 0)
+}

@@ -1,0 +1,77 @@
+// The cheapest known cost of each item, lowered one round of recipes at a time.
+//
+// Costs are floats, for one item, as if any fraction of a lot could be bought. They only say where
+// to look. A route's own numbers are whole, and are worked out again by `check_route`.
+import ./market { Market }
+import ./world { ItemId, Recipe, RecipeId, World }
+
+// A way to get an item by a chain of `depth` recipes. It's bought if there's no recipe.
+pub data Way { depth: Size, cost: F64, recipe: RecipeId? }
+
+pub type Costs {
+  // Each of an item's ways is deeper and cheaper than the one before it.
+  pub readonly ways: SideTable<ItemId, List<Way>>,
+}
+
+// The margin keeps a rounding error from making a chain that breaks even look like a gain.
+pub fn is_clearly_less(a: F64, b: F64) -> Bool { a < b * (1.0 - 1e-12) }
+
+pub fn Costs.new(world: World, market: Market, max_depth: Size) -> Costs {
+  var costs = Costs { ways: SideTable.filled(world.items, []) }
+  for item: ItemId, _ in world.items {
+    if market.sellers[item].first() is some(quote) {
+      costs.ways[item].push(Way { depth: 0, cost: quote.unit_price, recipe: none })
+    }
+  }
+
+  for depth in 1..=max_depth {
+    if not costs.lower_all(world, depth) { break }
+  }
+
+  costs
+}
+
+// The cheapest way to get the item with a chain that's no deeper than `depth`.
+pub fn Costs.best(self, item: ItemId, depth: Int) -> Way? {
+  try @ways[item].last_where(way => way.depth <= depth)
+}
+
+// Tries each recipe on the costs from before this round. Returns whether any cost fell.
+fn Costs.lower_all(edit self, world: World, depth: Size) -> Bool {
+  var has_lowered = false
+  for id: RecipeId, recipe in world.recipes {
+    total = @cost_of_run(recipe, depth - 1) else continue
+    for item, _ in recipe.outputs {
+      gain = recipe.gain(item)
+      if gain > 0 and @lower(item, Way { depth, cost: total / F64(gain), recipe: id }) {
+        has_lowered = true
+      }
+    }
+  }
+
+  has_lowered
+}
+
+// The cost of the fee and of what one run uses up, or none if an input can't be had. A tool has to
+// be had too, but it costs nothing here, since enough runs pay for it.
+fn Costs.cost_of_run(self, recipe: Recipe, depth: Int) -> F64? {
+  var total = F64(recipe.fee)
+  for item, _ in recipe.inputs {
+    way = try @best(item, depth)
+    used = -recipe.gain(item)
+    if used > 0 { total += F64(used) * way.cost }
+  }
+
+  total
+}
+
+fn Costs.lower(edit self, item: ItemId, way: Way) -> Bool {
+  edit ways = @ways[item]
+  if ways.last() is some(known) {
+    if not is_clearly_less(way.cost, known.cost) { return false }
+    if known.depth == way.depth { _ = ways.pop() }
+  }
+
+  ways.push(way)
+  true
+}
