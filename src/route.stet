@@ -51,6 +51,14 @@ pub fn Action.source(self) -> Source {
   }
 }
 
+// The data lines that the route rests on, in order.
+pub fn Route.sources(self) -> List<Source> {
+  var sources = @steps.map(step => step.action.source())
+  sources.sort()
+  sources.dedup()
+  sources
+}
+
 // How many of the item a player has after the steps, having started with none.
 spec fn held_after(steps: [Step], item: ItemId) -> Int {
   steps.sum(step => step.times * (step.action.gives(item) - step.action.takes(item)))

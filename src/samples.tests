@@ -1,5 +1,6 @@
 // Helpers for tests that describe a world as text.
 import ./reader { WorldFile, read_world }
+import ./route { Route }
 import ./world { ItemId, World }
 
 pub fn world_of(text: Str) -> World { read_world([WorldFile { name: "w", text }]) }
@@ -7,4 +8,10 @@ pub fn world_of(text: Str) -> World { read_world([WorldFile { name: "w", text }]
 pub fn item_named(world: World, name: Str) -> ItemId {
   position = world.items.find_where(item => item.name == name) else panic("no item is {name}")
   ItemId.at(world.items, position)
+}
+
+// Lists each step as its line's number and its count, as in "2x3 5x1 = 7", and then the profit.
+pub fn outline(route: Route) -> Text {
+  steps = route.steps.map(step => "{step.action.source().line}x{step.times}").join(" ")
+  "{steps} = {route.profit}"
 }

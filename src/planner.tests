@@ -1,0 +1,69 @@
+import ./samples { outline, world_of }
+
+// Plans a route to the world's last offer.
+fn planned(text: Str, max_depth: Size = 8) -> Text {
+  world = world_of(text)
+  match Planner(world, max_depth).plan(OfferId.at(world.offers, world.offers.size - 1)) {
+    :found(route) => outline(route)
+    :nothing => "nothing"
+    :too_large => "too large"
+  }
+}
+
+test "an item that's bought for less than it sells for" {
+  expect planned("vendor A\nsells 1 gem for 9\nvendor B\nbuys 1 gem for 10") == "2x1 4x1 = 1"
+  expect planned("vendor A\nsells 1 gem for 10\nvendor B\nbuys 1 gem for 10") == "nothing"
+}
+
+test "a route grows until whole lots make a profit" {
+  expect planned("vendor A\nsells 7 gem for 69\nbuys 5 gem for 50") == "2x5 3x7 = 5"
+  expect planned("vendor A\nsells 999 gem for 1000\nbuys 1000 gem for 1002") != "nothing"
+}
+
+const swords = """
+  recipe 2 ore -> 1 bar
+  recipe 3 bar + 1 ore -> 2 sword fee 1
+  vendor A
+  sells 4 ore for 4
+  buys 1 ore for 1
+  buys 1 sword for 5
+  """
+
+test "a chain is made in order, and what's left over is sold" {
+  expect planned(swords) == "4x2 1x3 2x1 6x2 5x1 = 2"
+  expect planned(swords, 1) == "nothing"
+}
+
+test "one tool is made, and used until it's paid for" {
+  text = """
+    recipe 1 ore + 1 hammer -> 1 bar + 1 hammer
+    recipe 1 bar + 1 hammer -> 1 axe + 1 hammer
+    recipe 1 ore -> 1 hammer fee 19
+    vendor A
+    sells 1 ore for 1
+    buys 1 axe for 3
+    """
+  expect planned(text) == "5x12 3x1 1x11 2x11 6x11 = 2"
+}
+
+test "a cycle that multiplies an item is followed no more often than it has to be" {
+  cycle = "recipe 1 bar -> 1 axe\nsalvage 1 axe -> 2 bar\nvendor A\nsells 1 bar for 8\n"
+  expect planned(cycle + "buys 1 bar for 5") == "4x1 1x1 2x1 5x2 = 2"
+  expect planned(cycle + "buys 1 bar for 3") == "4x1 1x1 2x1 1x1 2x1 5x3 = 1"
+}
+
+test "a seed is bought once" {
+  text = "recipe 1 seed -> 2 seed fee 1\nvendor A\nsells 1 seed for 10\nbuys 1 seed for 2"
+  expect planned(text) == "3x1 1x9 4x10 = 1"
+}
+
+test "a gap that's too large to count isn't taken for no gap" {
+  text = """
+    recipe 9000000000000 a -> 1 b
+    recipe 9000000000000 b -> 1 c
+    vendor A
+    sells 1 a for 0
+    buys 1 c for 1
+    """
+  expect planned(text) == "too large"
+}
