@@ -12,6 +12,7 @@ pub type Route {
   pub readonly steps: List<Step>,
   pub readonly stake: Int,  // The coins that the player needs at the start.
   pub readonly profit: Int,
+  pub readonly leftovers: Map<ItemId, Count>,
 }
 
 pub type Refusal = short_of_items | no_profit
@@ -41,6 +42,17 @@ pub fn Action.coins(self) -> Int {
   match self {
     :trade(offer) => if offer.side == :buys { offer.price } else { 0 - offer.price }
     :make(recipe) => 0 - recipe.fee
+  }
+}
+
+fn Action.items(self) -> List<ItemId> {
+  claim every item: ItemId {
+    if @takes(item) > 0 { result.has(item) }
+  }
+
+  match self {
+    :trade(offer) => [offer.item]
+    :make(recipe) => recipe.inputs.keys() + recipe.outputs.keys()
   }
 }
 
@@ -99,30 +111,19 @@ pub fn check_route(steps: [Step]) -> Route {
   if not has_items_throughout(steps) { fail Refusal.short_of_items }
   (stake, profit) = stake_and_profit(steps)
   if profit <= 0 { fail Refusal.no_profit }
-  Route { steps, stake, profit }
+  Route { steps, stake, profit, leftovers: leftovers_of(steps) }
 }
 
 fn has_items_throughout(steps: [Step]) -> Bool {
   claim if succeeds { result == is_supplied(steps) }
 
   for i, step in steps {
-    for item in step.action.inputs() {
+    for item in step.action.items() {
       if not is_enough(count_after(steps[..i], item), step, item) { return false }
     }
   }
 
   true
-}
-
-fn Action.inputs(self) -> List<ItemId> {
-  claim every item: ItemId {
-    if @takes(item) > 0 { result.has(item) }
-  }
-
-  match self {
-    :trade(offer) => [offer.item]
-    :make(recipe) => recipe.inputs.keys()
-  }
 }
 
 // The player's count changes by the same amount each time, so it's lowest the first time or the
@@ -136,8 +137,7 @@ fn is_enough(held: Int, step: Step, item: ItemId) -> Bool {
   held >= takes and before_last >= takes
 }
 
-// How many of the item the player has after the steps.
-pub fn count_after(steps: [Step], item: ItemId) -> Int {
+fn count_after(steps: [Step], item: ItemId) -> Int {
   claim if succeeds { result == held_after(steps, item) }
 
   var count = 0
@@ -172,4 +172,14 @@ fn stake_and_profit(steps: [Step]) -> (Int, Int) {
   }
 
   (stake, coins)
+}
+
+fn leftovers_of(steps: [Step]) -> Map<ItemId, Count> {
+  var leftovers = Map<ItemId, Count>()
+  for item in Set.of(steps.flat_map(step => step.action.items())) {
+    count = count_after(steps, item)
+    if count > 0 { leftovers[item] = count }
+  }
+
+  leftovers
 }

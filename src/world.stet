@@ -29,7 +29,10 @@ pub data Offer {
   source: Source,
 }
 
-pub type RecipeKind = craft | salvage
+pub table RecipeKind | verb: Str {
+  craft              | "Craft"
+  salvage            | "Salvage"
+}
 
 // An item may be both an input and an output, as a tool or a seed is.
 pub data Recipe {

@@ -1,0 +1,85 @@
+// These tests run the real main on a simulated machine.
+import server/scenarios { CommandResult, run_command, write_file }
+
+const shops = """
+  vendor Miner
+    sells 5 ore for 10
+  vendor "Mira's Forge"
+    buys 1 sword for 20
+  """
+
+const recipes = """
+  recipe 2 ore -> 1 bar
+  recipe 2 bar -> 1 sword fee 3
+  """
+
+fn with_tool(scene: fn()) {
+  scenarios.run(main, autostart: false, files: [("shops", shops), ("recipes", recipes)], scene)
+}
+
+test "a loop is printed as a shopping and crafting list, with its data lines" with scenarios {
+  expected = """
+    ENDLESS LOOPS
+
+    Loop 1: start with 13 coins, and make 7 coins each time
+      Buy     5 ore from Miner, at 10 per 5        -10  shops:2
+      Craft   2 ore -> 1 bar, 2 times                   recipes:1
+      Craft   2 bar -> 1 sword                      -3  recipes:2
+      Sell    1 sword to Mira's Forge, at 20 each  +20  shops:4
+      Profit                                        +7
+      Left over: 1 ore
+      Data lines:
+        recipes:1  recipe 2 ore -> 1 bar
+        recipes:2  recipe 2 bar -> 1 sword fee 3
+        shops:2    sells 5 ore for 10
+        shops:4    buys 1 sword for 20
+
+    Found 1 endless loop, at chain depth 8.
+
+    """
+  with_tool(() => {
+    expect run_command("shops recipes") == CommandResult { exit_code: 1, stdout: expected }
+  })
+}
+
+test "a chain that's deeper than --depth isn't followed" with scenarios {
+  with_tool(() => {
+    result = run_command("shops recipes --depth 1")
+    expect result.exit_code == 0 and result.stdout.contains("Found 0 endless loops")
+  })
+}
+
+test "a world that can't be read isn't checked" with scenarios {
+  with_tool(() => {
+    write_file("bad", "recipe 1 ore\nvendor")
+    mistakes = """
+      bad:1: expected "->", but found the end of the line
+      bad:2: expected the vendor's name, but found the end of the line
+
+      """
+    expect run_command("shops recipes bad") == CommandResult { exit_code: 2, stderr: mistakes }
+    expect run_command("shops x")
+      == CommandResult { exit_code: 2, stderr: "goldloop: x: no such file or folder\n" }
+    expect run_command("").exit_code == 2
+    expect run_command("shops --depth=-1").exit_code == 2
+  })
+}
+
+test "a route that's too large to count doesn't pass for a clean world" with scenarios {
+  with_tool(() => {
+    write_file(
+      "huge",
+      "recipe 9000000000000000000 a -> 1 b\nvendor A\nsells 1 a for 0\nbuys 2 b for 1",
+    )
+    result = run_command("huge")
+    expect result.exit_code == 2 and result.stdout.contains("huge:4  buys 2 b for 1")
+  })
+}
+
+test "a name can't control the terminal" with scenarios {
+  with_tool(() => {
+    write_file("odd", "vendor A\nsells 3 \u{1b}[2J for 1\nbuys 2 \u{1b}[2J for 5")
+    result = run_command("odd")
+    expect result.stdout.contains("Left over") and not result.stdout.contains("\u{1b}")
+  })
+}

@@ -1,0 +1,83 @@
+// Writes what was found for a person to read.
+import printf
+import unicode
+import ./route { Route, Step }
+import ./search { Findings }
+import ./world { Count, ItemId, Source, World }
+
+pub fn report(world: World, findings: Findings, max_depth: Size) -> Text {
+  var text = ""
+  if not findings.endless.is_empty() { text += "ENDLESS LOOPS\n\n" }
+  for index, route in findings.endless { text += "Loop {index + 1}: {describe(world, route)}\n" }
+
+  if not findings.too_large.is_empty() {
+    text += "These prices look too generous, but their routes need amounts too large to count:\n"
+    text += source_list(findings.too_large, "  ") + "\n"
+  }
+
+  text + "Found {findings.endless.size.with_noun("endless loop")}, at chain depth {max_depth}.\n"
+}
+
+fn describe(world: World, route: Route) -> Text {
+  var text = "start with {coins(route.stake)}, and make {coins(route.profit)} each time\n"
+  rows = route.steps.map(step => step_row(world, step)) + [["Profit", "", signed(route.profit)]]
+  text += indented(unicode.format_table(rows, [:left, :left, :right, :left]), "  ")
+
+  if not route.leftovers.is_empty() {
+    text += safe_line("  Left over: {stacks(world, route.leftovers)}")
+  }
+
+  text + "  Data lines:\n" + source_list(route.sources(), "    ")
+}
+
+// `check_route` has worked out these products already, so they fit.
+fn step_row(world: World, step: Step) -> List<Text> {
+  (verb, details) = match step.action {
+    :trade(offer) => {
+      goods = "{(step.times * offer.lot_size).with_commas()} {world.items[offer.item].name}"
+      price = step.action.coins().abs().with_commas()
+      rate = if offer.lot_size == 1 {
+        "{price} each"
+      } else {
+        "{price} per {offer.lot_size.with_commas()}"
+      }
+
+      match offer.side {
+        :sells => ("Buy", "{goods} from {offer.vendor}, at {rate}")
+        :buys => ("Sell", "{goods} to {offer.vendor}, at {rate}")
+      }
+    }
+    :make(recipe) => {
+      change = "{stacks(world, recipe.inputs)} -> {stacks(world, recipe.outputs)}"
+      (
+        recipe.kind.verb,
+        if step.times == 1 { change } else { "{change}, {step.times.with_commas()} times" },
+      )
+    }
+  }
+
+  amount = step.times * step.action.coins()
+  [verb, details, if amount == 0 { "" } else { signed(amount) }, step.action.source().place()]
+}
+
+fn stacks(world: World, counts: Map<ItemId, Count>) -> Text {
+  counts.map((item, count) => "{count.with_commas()} {world.items[item].name}").join(" + ")
+}
+
+fn source_list(sources: [Source], indent: Str) -> Text {
+  rows: List<List<Text>> = sources.map(source => [source.place(), source.text.replace("\t", " ")])
+  indented(unicode.format_table(rows, []), indent)
+}
+
+fn indented(text: Str, indent: Str) -> Text {
+  text.lines().map(line => "{indent}{line}\n").join("")
+}
+
+// Names come from the data, so they mustn't be able to control the terminal.
+fn safe_line(text: Str) -> Text { printf.replace_control_chars(text) + "\n" }
+
+fn coins(amount: Int) -> Text { amount.with_noun("coin") }
+
+fn signed(amount: Int) -> Text {
+  if amount > 0 { "+{amount.with_commas()}" } else { amount.with_commas() }
+}
