@@ -72,7 +72,7 @@ pub fn Draft.steps(self) -> List<Step> {
   for id, trade in @trades {
     offer = @world.offers[id]
     edit steps = if offer.side == :sells { purchases } else { sales }
-    steps.push(Step { action: :trade(offer), times: trade.lots })
+    steps.push(Step { action: :trade(offer, none), times: trade.lots })
   }
 
   crafting =

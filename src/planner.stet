@@ -69,5 +69,7 @@ fn Planner.route_of_size(self, sale: Quote, depth: Size, lots: Count) -> Route? 
   draft.sell_leftovers()
   if draft.profit <= 0 { return none }
 
-  check_route(draft.steps()) catch Refusal(reason) { panic("a draft was refused: {reason}") }
+  check_route(@world, draft.steps()) catch Refusal(reason) {
+    panic("a draft was refused: {reason}")
+  }
 }

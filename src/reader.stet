@@ -1,7 +1,10 @@
 // Reads world files. README.md describes their format.
 import unicode
 import ./words { BadLine, Words }
-import ./world { Coins, Count, Item, ItemId, Offer, Recipe, RecipeKind, Side, Source, World }
+import ./world {
+  Coins, Count, Discount, Hundredths, Item, ItemId, Offer, Percent, Recipe, RecipeKind, Rounding,
+  Side, Source, Standing, StandingId, World,
+}
 
 pub data WorldFile { name: Text, text: Text }
 pub data Mistake { source: Source, message: Text }
@@ -11,6 +14,7 @@ pub data BadWorld { mistakes: List<Mistake> }
 pub fn read_world(files: [WorldFile]) -> World {
   var reader = Reader {}
   for file in files { reader.read_file(file) }
+  reader.check_standings()
   if not reader.mistakes.is_empty() { fail BadWorld { mistakes: reader.mistakes } }
   reader.world
 }
@@ -19,6 +23,8 @@ pub fn read_world(files: [WorldFile]) -> World {
 type Reader {
   world: World = World {},
   item_ids: Map<Text, ItemId> = Map(),
+  standing_ids: Map<Text, StandingId> = Map(),
+  declared_standings: Set<StandingId> = Set(),
   vendor_lines: Map<Text, Source> = Map(),
   vendor: Text? = none,  // The latest vendor in this file.
   mistakes: List<Mistake> = [],
@@ -46,8 +52,14 @@ fn Reader.read_line(edit self, source: Source) {
     @read_recipe(edit words, :craft, source)
   } else if words.accept("salvage") {
     @read_recipe(edit words, :salvage, source)
+  } else if words.accept("discount") {
+    @read_discount(edit words, source)
+  } else if words.accept("standing") {
+    @declared_standings.add(@read_standing(edit words))
+  } else if words.accept("exclusive") {
+    @read_exclusive(edit words)
   } else {
-    fail words.expected("vendor, sells, buys, recipe or salvage")
+    fail words.expected("vendor, sells, buys, discount, standing, exclusive, recipe or salvage")
   }
 
   words.finish()
@@ -108,10 +120,70 @@ fn Reader.read_item(edit self, edit words: Words) -> ItemId {
   item
 }
 
+fn Reader.read_discount(edit self, edit words: Words, source: Source) {
+  vendor = @current_vendor()
+  percent = words.value("a percentage from 0% to 100%", parse_percent)
+  words.keyword("for")
+  standings = @read_standings(edit words, "+")
+  rounding = if words.accept("round") {
+    words.value("up, down or nearest", text => Rounding.from_name(text))
+  } else {
+    Rounding.up
+  }
+
+  @world.discounts.push(Discount { vendor, percent, standings, rounding, source })
+}
+
+fn Reader.read_exclusive(edit self, edit words: Words) {
+  group = @read_standings(edit words, ",")
+  @declared_standings.extend(group)
+  if group.size < 2 { fail words.expected("a comma and another standing") }
+  @world.exclusive_groups.push(group)
+}
+
+fn Reader.read_standings(edit self, edit words: Words, separator: Str) -> List<StandingId> {
+  var standings = List<StandingId>()
+  loop {
+    standing = @read_standing(edit words)
+    if standings.has(standing) {
+      fail BadLine { message: "\"{@world.standings[standing].name}\" is listed twice" }
+    }
+
+    standings.push(standing)
+    if not words.accept(separator) { return standings }
+  }
+}
+
+fn Reader.read_standing(edit self, edit words: Words) -> StandingId {
+  name = words.name("a standing's name")
+  key = unicode.name_key(name)
+  if @standing_ids.get(key) is some(known) { return known }
+
+  @world.standings.push(Standing { name })
+  standing = StandingId.at(@world.standings, @world.standings.size - 1)
+  @standing_ids[key] = standing
+  standing
+}
+
+// Without this, a misspelled standing would escape its `exclusive` line. It runs last, since any
+// file may declare a standing.
+fn Reader.check_standings(edit self) {
+  for discount in @world.discounts {
+    standing =
+      discount.standings.first_where(each => not @declared_standings.has(each)) else continue
+    message = "no standing or exclusive line names \"{@world.standings[standing].name}\""
+    @mistakes.push(Mistake { source: discount.source, message })
+  }
+}
+
 fn read_count(edit words: Words) -> Count {
   words.value("a whole number of items, 1 or more", text => Count.of(try text.to_int()))
 }
 
 fn read_coins(edit words: Words) -> Coins {
   words.value("a whole number of coins, 0 or more", text => Coins.of(try text.to_int()))
+}
+
+fn parse_percent(text: Str) -> Percent? {
+  Percent.of(try Hundredths.read(try text.strip_suffix("%")))
 }

@@ -17,6 +17,8 @@ const sample = """
 
   recipe 2 ore + 1 coal -> 1 "iron bar" fee 3
   salvage 1 "IRON BAR" -> 1 ore
+  exclusive Guild, Thief
+  discount 12.5% for Guild round down
   """
 
 test "reads offers and recipes, whatever the case of an item's name" {
@@ -76,4 +78,37 @@ test "a damaged file is read or refused" (position: u16, new_byte: u8?) {
   index = Int(position) % bytes.size
   if new_byte is some(byte) { bytes[index] = byte } else { bytes.truncate(index) }
   _ = mistakes_in([bytes.utf8_lossy()])
+}
+
+test "a discount's standings may be declared anywhere" {
+  world = world_of("vendor A\ndiscount 12.5% for guild + Elf\nexclusive Guild, Thief\nstanding elf")
+  [discount] = world.discounts else panic("there's one discount")
+  expect discount.vendor == "A" and discount.percent == 12.5
+  expect discount.standings.map(each => world.standings[each].name) == ["guild", "Elf"]
+  expect world.exclusive_groups.map(group => group.map(each => Int(each))) == [[0, 2]]
+}
+
+test "a discount or a standing that can't be understood is refused" {
+  percent = "expected a percentage from 0% to 100%, but found"
+  for bad in ["101%", "-1%", "10", "0.125%"] {
+    expect mistake_in("discount {bad} for Guild") == "{percent} \"{bad}\""
+  }
+
+  expect mistake_in("discount 5% for Gild\nstanding Guild")
+    == `no standing or exclusive line names "Gild"`
+  expect mistake_in("discount 5% for A round off")
+    == `expected up, down or nearest, but found "off"`
+  expect mistake_in("exclusive A B") == `expected a comma and another standing, but found "B"`
+  expect mistake_in("exclusive A, a") == `"A" is listed twice`
+}
+
+test "a discounted price is rounded up, unless the line says otherwise" {
+  for (rounding, prices) in [
+    ("", [1, 5, 9]),
+    ("round down", [0, 4, 8]),
+    ("round nearest", [1, 5, 8]),
+  ] {
+    world = world_of("standing S\nvendor A\ndiscount 10% for S {rounding}")
+    expect [1, 5, 9].map(price => Int(world.discounts[0].apply(price))) == prices
+  }
 }

@@ -33,7 +33,7 @@ fn describe(world: World, route: Route) -> Text {
 // `check_route` has worked out these products already, so they fit.
 fn step_row(world: World, step: Step) -> List<Text> {
   (verb, details) = match step.action {
-    :trade(offer) => {
+    :trade(offer, _) => {
       goods = "{(step.times * offer.lot_size).with_commas()} {world.items[offer.item].name}"
       price = step.action.coins().abs().with_commas()
       rate = if offer.lot_size == 1 {

@@ -1,28 +1,30 @@
 // What makes a list of steps a profitable route. The search only proposes steps. A Route can come
 // only from `check_route`, so nothing is reported that hasn't passed it.
 import ./exact { minus, plus, product }
-import ./world { Count, ItemId, Offer, Recipe, Source }
+import ./standings { can_hold, find_clash }
+import ./world { Count, Discount, ItemId, Offer, Recipe, Source, StandingId, World }
 
-pub type Action = trade(Offer) | make(Recipe)
+pub type Action = trade(Offer, Discount?) | make(Recipe)
 
 // The player does the action `times` times, one after another.
 pub data Step { action: Action, times: Count }
 
 pub type Route {
   pub readonly steps: List<Step>,
-  pub readonly stake: Int,  // The coins that the player needs at the start.
+  pub readonly standings: List<StandingId>,  // What the character has to hold.
+  pub readonly stake: Int,                   // The coins that the player needs at the start.
   pub readonly profit: Int,
   pub readonly leftovers: Map<ItemId, Count>,
 }
 
-pub type Refusal = short_of_items | no_profit
+pub type Refusal = short_of_items | no_profit | wrong_discount | clash(StandingId)
 
 // How many of the item the player hands over, each time.
 pub fn Action.takes(self, item: ItemId) -> Int {
   claim result >= 0
 
   match self {
-    :trade(offer) => if offer.side == :buys and offer.item == item { offer.lot_size } else { 0 }
+    :trade(offer, _) => if offer.side == :buys and offer.item == item { offer.lot_size } else { 0 }
     :make(recipe) => recipe.inputs.get(item) else 0
   }
 }
@@ -32,7 +34,7 @@ pub fn Action.gives(self, item: ItemId) -> Int {
   claim result >= 0
 
   match self {
-    :trade(offer) => if offer.side == :sells and offer.item == item { offer.lot_size } else { 0 }
+    :trade(offer, _) => if offer.side == :sells and offer.item == item { offer.lot_size } else { 0 }
     :make(recipe) => recipe.outputs.get(item) else 0
   }
 }
@@ -40,7 +42,8 @@ pub fn Action.gives(self, item: ItemId) -> Int {
 // The coins that the player gets each time, which is negative for a payment.
 pub fn Action.coins(self) -> Int {
   match self {
-    :trade(offer) => if offer.side == :buys { offer.price } else { 0 - offer.price }
+    :trade(offer, some(discount)) => 0 - discount.apply(offer.price)
+    :trade(offer, none) => if offer.side == :buys { offer.price } else { 0 - offer.price }
     :make(recipe) => 0 - recipe.fee
   }
 }
@@ -51,14 +54,18 @@ fn Action.items(self) -> List<ItemId> {
   }
 
   match self {
-    :trade(offer) => [offer.item]
+    :trade(offer, _) => [offer.item]
     :make(recipe) => recipe.inputs.keys() + recipe.outputs.keys()
   }
 }
 
+pub fn Action.discount(self) -> read Discount? {
+  if self is :trade(_, some(discount)) { discount } else { none }
+}
+
 pub fn Action.source(self) -> Source {
   match self {
-    :trade(offer) => offer.source
+    :trade(offer, _) => offer.source
     :make(recipe) => recipe.source
   }
 }
@@ -66,6 +73,7 @@ pub fn Action.source(self) -> Source {
 // The data lines that the route rests on, in order.
 pub fn Route.sources(self) -> List<Source> {
   var sources = @steps.map(step => step.action.source())
+    + @steps.filter_map(step => step.action.discount()?.source)
   sources.sort()
   sources.dedup()
   sources
@@ -91,7 +99,7 @@ spec fn is_supplied(steps: [Step]) -> Bool {
   }
 }
 
-pub fn check_route(steps: [Step]) -> Route {
+pub fn check_route(world: World, steps: [Step]) -> Route {
   claim if succeeds { identical(result.steps, steps) }
 
   // The player is never short of an item or a coin.
@@ -108,10 +116,51 @@ pub fn check_route(steps: [Step]) -> Route {
   // The player ends with exactly the stated profit.
   claim if succeeds { result.profit == coins_after(steps) and result.profit > 0 }
 
+  // One character can hold the stated standings, and they earn each discount from its own vendor.
+  claim if succeeds { can_hold(world, result.standings) }
+  claim if succeeds {
+    every step in steps {
+      if step.action is :trade(offer, some(discount)) {
+        offer.side == :sells
+          and discount.vendor == offer.vendor
+          and every standing in discount.standings { result.standings.has(standing) }
+      }
+    }
+  }
+
+  if steps.any(step => has_wrong_discount(step.action)) { fail Refusal.wrong_discount }
+  standings = standings_for(steps)
+  if find_clash(world, standings) is some(standing) { fail Refusal.clash(standing) }
   if not has_items_throughout(steps) { fail Refusal.short_of_items }
   (stake, profit) = stake_and_profit(steps)
   if profit <= 0 { fail Refusal.no_profit }
-  Route { steps, stake, profit, leftovers: leftovers_of(steps) }
+  Route { steps, standings, stake, profit, leftovers: leftovers_of(steps) }
+}
+
+fn has_wrong_discount(action: Action) -> Bool {
+  action is :trade(offer, some(discount))
+    and (offer.side != :sells or discount.vendor != offer.vendor)
+}
+
+fn standings_for(steps: [Step]) -> List<StandingId> {
+  claim every step in steps {
+    if step.action is :trade(_, some(discount)) {
+      every standing in discount.standings { result.has(standing) }
+    }
+  }
+
+  var standings = Set<StandingId>()
+  for i, step in steps {
+    invariant every done in steps[..i] {
+      if done.action is :trade(_, some(discount)) {
+        every standing in discount.standings { standings.has(standing) }
+      }
+    }
+
+    if step.action is :trade(_, some(discount)) { standings.extend(discount.standings) }
+  }
+
+  standings.keys()
 }
 
 fn has_items_throughout(steps: [Step]) -> Bool {

@@ -1,10 +1,9 @@
 import ./exact { TooLarge }
 import ./samples { world_of }
-import ./world { World }
 
 // Makes a step from each line number and count.
 fn steps_of(world: World, counts: [(Int, Count)]) -> List<Step> {
-  actions = world.offers.map(offer => Action.trade(offer))
+  actions = world.offers.map(offer => Action.trade(offer, none))
     + world.recipes.map(recipe => Action.make(recipe))
   counts.map(((line, times)) => Step {
     action: actions.first_where(action => action.source().line == line) else panic("no such line"),
@@ -20,7 +19,10 @@ const smithy = """
   recipe 2 ore + 1 hammer -> 1 bar + 1 hammer fee 1
   """
 
-fn check_smithy(counts: [(Int, Count)]) -> Route { check_route(steps_of(world_of(smithy), counts)) }
+fn check_smithy(counts: [(Int, Count)]) -> Route {
+  world = world_of(smithy)
+  check_route(world, steps_of(world, counts))
+}
 
 test "a route has its stake and profit, and one hammer does for every bar" {
   route = check_smithy([(2, 2), (3, 1), (5, 3), (4, 3)])
@@ -41,4 +43,33 @@ test "steps that lose coins or break even are refused" {
 
 test "an amount that's too large to count is refused" {
   expect check_smithy([(2, Int.max_value())]) fails TooLarge {}
+}
+
+const rivals = """
+  vendor A
+  sells 1 gem for 10
+  buys 1 gem for 9
+  discount 50% for Guild
+  discount 50% for Thief
+  discount 50% for Elf
+  vendor B
+  discount 50% for Elf
+  exclusive Guild, Thief
+  standing Elf
+  """
+
+// Buys one gem with each of the discounts, by their positions, and sells them all.
+fn check_discounts(positions: [Size]) -> Route {
+  world = world_of(rivals)
+  purchases =
+    positions.map(i => Step { action: :trade(world.offers[0], world.discounts[i]), times: 1 })
+  check_route(world, purchases + steps_of(world, [(3, positions.size)]))
+}
+
+test "discounts are combined only if one character can hold them, at their own vendor" {
+  route = check_discounts([0, 0, 2])
+  expect route.profit == 12 and route.standings.size == 2
+  expect route.sources().map(source => source.line) == [2, 3, 4, 6]
+  expect check_discounts([0, 2, 1]) fails Refusal.clash(_)
+  expect check_discounts([3]) fails Refusal.wrong_discount
 }

@@ -2,10 +2,14 @@
 
 pub type Count = Int where it >= 1
 pub type Coins = Int where it >= 0
+pub type Hundredths = Decimal(2)
+pub type Percent = Hundredths where 0 <= it <= 100
 
 pub type ItemId = index of World.items
 pub type OfferId = index of World.offers
 pub type RecipeId = index of World.recipes
+pub type StandingId = index of World.standings
+pub type DiscountId = index of World.discounts
 
 // A line of a data file.
 pub data Source { file: Text, line: Int, text: Text }
@@ -43,9 +47,53 @@ pub data Recipe {
   source: Source,
 }
 
-pub data World { items: List<Item> = [], offers: List<Offer> = [], recipes: List<Recipe> = [] }
+// Something that a character may have, such as a rank with a faction.
+pub data Standing { name: Text }
+
+pub type Rounding = up | down | nearest
+
+// The vendor takes this off the price of each lot that it sells, for a character who holds all of
+// the standings.
+pub data Discount {
+  vendor: Text,
+  percent: Percent,
+  standings: List<StandingId>,
+  rounding: Rounding,
+  source: Source,
+}
+
+pub data World {
+  items: List<Item> = [],
+  offers: List<Offer> = [],
+  recipes: List<Recipe> = [],
+  standings: List<Standing> = [],
+  discounts: List<Discount> = [],
+  exclusive_groups: List<List<StandingId>> = [],  // A character holds at most one of each group.
+}
 
 // How many more of the item the player has after each run. This is 0 for a tool.
 pub fn Recipe.gain(self, item: ItemId) -> Int {
   (@outputs.get(item) else 0) - (@inputs.get(item) else 0)
+}
+
+pub fn Discount.apply(self, price: Coins) -> Coins {
+  // The result is off by less than a coin, in the direction that the data gives. Both sides are in
+  // ten-thousandths of a coin.
+  spec error = result * 10_000 - price * (10_000 - @percent.units)
+  claim match @rounding {
+    :up => 0 <= error < 10_000
+    :down => -10_000 < error <= 0
+    :nearest => -5_000 < error <= 5_000
+  }
+
+  // A discount never raises a price.
+  claim result <= price
+
+  mode: Round = match @rounding {
+    :up => :ceiling
+    :down => :floor
+    :nearest => :half_up
+  }
+
+  price.mul_div(10_000 - @percent.units, 10_000, mode) else panic("a share of a price fits")
 }

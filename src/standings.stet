@@ -1,0 +1,24 @@
+// Which standings one character can hold together.
+import ./world { StandingId, World }
+
+// No `exclusive` line names two of them.
+pub spec fn can_hold(world: World, held: [StandingId]) -> Bool {
+  every group in world.exclusive_groups {
+    every a in held {
+      every b in held { a == b or not (group.has(a) and group.has(b)) }
+    }
+  }
+}
+
+// Returns one of the standings that rules out another of them.
+pub fn find_clash(world: World, held: [StandingId]) -> StandingId? {
+  claim (result is none) == can_hold(world, held)
+
+  for group in world.exclusive_groups {
+    for a in held {
+      if group.has(a) and held.any(b => b != a and group.has(b)) { return a }
+    }
+  }
+
+  none
+}
