@@ -1,9 +1,10 @@
+import ./market { RuledOut }
 import ./samples { item_named, world_of }
 
 // The depth and cost of each way to get the item.
 fn ways_to(name: Str, text: Str, max_depth: Size = 8) -> List<(Int, F64)> {
   world = world_of(text)
-  costs = Costs(world, Market(world), max_depth)
+  costs = Costs(world, Market(world, RuledOut {}), max_depth)
   costs.ways[item_named(world, name)].map(way => (Int(way.depth), way.cost))
 }
 

@@ -72,7 +72,8 @@ pub fn Draft.steps(self) -> List<Step> {
   for id, trade in @trades {
     offer = @world.offers[id]
     edit steps = if offer.side == :sells { purchases } else { sales }
-    steps.push(Step { action: :trade(offer, none), times: trade.lots })
+    discount = trade.quote.discount.map(each => @world.discounts[each])
+    steps.push(Step { action: :trade(offer, discount), times: trade.lots })
   }
 
   crafting =

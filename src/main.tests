@@ -83,3 +83,15 @@ test "a name can't control the terminal" with scenarios {
     expect result.stdout.contains("Left over") and not result.stdout.contains("\u{1b}")
   })
 }
+
+test "a route says which standings it needs, and lists their discounts" with scenarios {
+  with_tool(() => {
+    write_file(
+      "w",
+      "standing Elf\nvendor A\nsells 1 gem for 8\nbuys 1 gem for 8\ndiscount 12.5% for Elf",
+    )
+    text = run_command("w").stdout
+    expect text.contains("  Needs: Elf\n  Buy     1 gem from A, at 7 each (12.5% off)  -7  w:3\n")
+    expect text.contains("w:5  discount 12.5% for Elf")
+  })
+}

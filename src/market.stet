@@ -1,20 +1,31 @@
 // The prices that a player can get, with the best first.
-import ./world { Coins, ItemId, OfferId, World }
+import ./world { Coins, DiscountId, ItemId, OfferId, StandingId, World }
+
+// What one branch of the search does without. The standings that remain may still clash.
+pub data RuledOut { standings: Set<StandingId> = Set() }
+
+pub fn RuledOut.with_standings(self, more: [StandingId]) -> RuledOut {
+  RuledOut { ..self, standings: @standings.union(Set.of(more)) }
+}
 
 // `price` is for a whole lot, and `unit_price` for one item.
-pub data Quote { offer: OfferId, price: Coins, unit_price: F64 }
+pub data Quote { offer: OfferId, discount: DiscountId?, price: Coins, unit_price: F64 }
 
 pub type Market {
   pub readonly sellers: SideTable<ItemId, List<Quote>>,
   pub readonly buyers: SideTable<ItemId, List<Quote>>,
 }
 
-pub fn Market.new(world: World) -> Market {
+pub fn Market.new(world: World, ruled_out: RuledOut) -> Market {
+  discounts = discounts_by_vendor(world, ruled_out)
   var sellers = SideTable<ItemId, List<Quote>>.filled(world.items, [])
   var buyers = SideTable<ItemId, List<Quote>>.filled(world.items, [])
   for id: OfferId, offer in world.offers {
     match offer.side {
-      :sells => sellers[offer.item].push(list_price(world, id))
+      :sells => sellers[offer.item].push(match discounts.get(offer.vendor) {
+        some(choices) => lowest_price(world, id, choices)
+        none => list_price(world, id)
+      })
       :buys => buyers[offer.item].push(list_price(world, id))
     }
   }
@@ -24,7 +35,31 @@ pub fn Market.new(world: World) -> Market {
   Market { sellers, buyers }
 }
 
+fn discounts_by_vendor(world: World, ruled_out: RuledOut) -> Map<Text, List<DiscountId>> {
+  var by_vendor = Map<Text, List<DiscountId>>()
+  for id: DiscountId, discount in world.discounts {
+    if discount.standings.any(standing => ruled_out.standings.has(standing)) { continue }
+    by_vendor.get_or_insert(discount.vendor, []).push(id)
+  }
+
+  by_vendor
+}
+
 pub fn list_price(world: World, id: OfferId) -> Quote {
-  offer = world.offers[id]
-  Quote { offer: id, price: offer.price, unit_price: F64(offer.price) / F64(offer.lot_size) }
+  quote_at(world, id, none, world.offers[id].price)
+}
+
+// A discount that saves nothing isn't used, so that a route doesn't need its standings.
+fn lowest_price(world: World, id: OfferId, discounts: [DiscountId]) -> Quote {
+  var best = list_price(world, id)
+  for discount in discounts {
+    price = world.discounts[discount].apply(world.offers[id].price)
+    if price < best.price { best = quote_at(world, id, discount, price) }
+  }
+
+  best
+}
+
+fn quote_at(world: World, offer: OfferId, discount: DiscountId?, price: Coins) -> Quote {
+  Quote { offer, discount, price, unit_price: F64(price) / F64(world.offers[offer].lot_size) }
 }

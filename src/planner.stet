@@ -2,20 +2,21 @@
 import ./costs { Costs, is_clearly_less }
 import ./draft { Draft }
 import ./exact { TooLarge, product }
-import ./market { Market, Quote, list_price }
+import ./market { Market, Quote, RuledOut, list_price }
 import ./route { Refusal, Route, check_route }
 import ./schedule { Need, schedule }
-import ./world { Count, OfferId, World }
+import ./world { Count, OfferId, StandingId, World }
 
 pub type Outcome =
   | found(Route)
+  | clash(StandingId)  // There's a route, but it needs this standing and a rival of it.
   | nothing
   | too_large  // There's a gap, but even one sale takes amounts that don't fit in an Int.
 
 pub type Planner { world: read World, market: Market, costs: Costs }
 
-pub fn Planner.new(world: World, max_depth: Size) -> Planner {
-  market = Market(world)
+pub fn Planner.new(world: World, ruled_out: RuledOut, max_depth: Size) -> Planner {
+  market = Market(world, ruled_out)
   Planner { world, costs: Costs(world, market, max_depth), market }
 }
 
@@ -31,6 +32,7 @@ pub fn Planner.plan(self, sale: OfferId) -> Outcome {
       if not (shorter is :found(route) and route.sources() == longer.sources()) { break }
     }
 
+    if shorter is :clash(_) { return shorter }
     if shorter is not :nothing { outcome = shorter }
   }
 
@@ -41,11 +43,11 @@ pub fn Planner.plan(self, sale: OfferId) -> Outcome {
 fn Planner.smallest_route(self, sale: Quote, depth: Size) -> Outcome {
   var lots: Count = 1
   loop {
-    route = @route_of_size(sale, depth, lots) catch TooLarge(_) {
+    outcome = @route_of_size(sale, depth, lots) catch TooLarge(_) {
       return if lots == 1 { :too_large } else { :nothing }
     }
 
-    if route is some(found) { return :found(found) }
+    if outcome is not :nothing { return outcome }
     lots = next_size(lots) else return :nothing
   }
 }
@@ -55,8 +57,8 @@ fn next_size(lots: Count) -> Count? {
   try lots.checked_add(if lots < 32 { 1 } else { lots / 2 })
 }
 
-// Returns the route that sells `lots` lots, if it makes a profit.
-fn Planner.route_of_size(self, sale: Quote, depth: Size, lots: Count) -> Route? {
+// Tries the route that sells `lots` lots.
+fn Planner.route_of_size(self, sale: Quote, depth: Size, lots: Count) -> Outcome {
   offer = @world.offers[sale.offer]
   count = product(lots, offer.lot_size)
   var draft = Draft(@world, @market)
@@ -67,9 +69,12 @@ fn Planner.route_of_size(self, sale: Quote, depth: Size, lots: Count) -> Route? 
   draft.stock_up(offer.item, count)
   draft.sell(sale)
   draft.sell_leftovers()
-  if draft.profit <= 0 { return none }
+  if draft.profit <= 0 { return :nothing }
 
-  check_route(@world, draft.steps()) catch Refusal(reason) {
-    panic("a draft was refused: {reason}")
+  route = check_route(@world, draft.steps()) catch Refusal(reason) {
+    :clash(standing) = reason else panic("a draft was refused: {reason}")
+    return :clash(standing)
   }
+
+  :found(route)
 }

@@ -3,8 +3,10 @@ import ./samples { outline, world_of }
 // Plans a route to the world's last offer.
 fn planned(text: Str, max_depth: Size = 8) -> Text {
   world = world_of(text)
-  match Planner(world, max_depth).plan(OfferId.at(world.offers, world.offers.size - 1)) {
+  match Planner(world, RuledOut {}, max_depth)
+      .plan(OfferId.at(world.offers, world.offers.size - 1)) {
     :found(route) => outline(route)
+    :clash(_) => "clash"
     :nothing => "nothing"
     :too_large => "too large"
   }

@@ -20,6 +20,11 @@ pub fn report(world: World, findings: Findings, max_depth: Size) -> Text {
 
 fn describe(world: World, route: Route) -> Text {
   var text = "start with {coins(route.stake)}, and make {coins(route.profit)} each time\n"
+  if not route.standings.is_empty() {
+    names = route.standings.map(standing => world.standings[standing].name)
+    text += safe_line("  Needs: {names.join(" + ")}")
+  }
+
   rows = route.steps.map(step => step_row(world, step)) + [["Profit", "", signed(route.profit)]]
   text += indented(unicode.format_table(rows, [:left, :left, :right, :left]), "  ")
 
@@ -33,13 +38,17 @@ fn describe(world: World, route: Route) -> Text {
 // `check_route` has worked out these products already, so they fit.
 fn step_row(world: World, step: Step) -> List<Text> {
   (verb, details) = match step.action {
-    :trade(offer, _) => {
+    :trade(offer, discount) => {
       goods = "{(step.times * offer.lot_size).with_commas()} {world.items[offer.item].name}"
       price = step.action.coins().abs().with_commas()
-      rate = if offer.lot_size == 1 {
+      var rate = if offer.lot_size == 1 {
         "{price} each"
       } else {
         "{price} per {offer.lot_size.with_commas()}"
+      }
+
+      if discount is some(used) {
+        rate += " ({used.percent.text().without_trailing_zeros()}% off)"
       }
 
       match offer.side {

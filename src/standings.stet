@@ -22,3 +22,10 @@ pub fn find_clash(world: World, held: [StandingId]) -> StandingId? {
 
   none
 }
+
+// The standings that a character who holds this one can't.
+pub fn rivals_of(world: World, standing: StandingId) -> List<StandingId> {
+  world.exclusive_groups
+    .filter(group => group.has(standing))
+    .flat_map(group => group.filter(other => other != standing))
+}
