@@ -1,8 +1,8 @@
 // Plays a route out in whole lots, to see what has to be bought and what can be sold.
 import ./exact { minus, plus, product }
 import ./market { Market, Quote }
-import ./route { Step }
 import ./schedule { Batch, need_for }
+import ./steps { Step }
 import ./world { Count, ItemId, OfferId, World }
 
 data Trade { quote: Quote, lots: Int = 0 }
@@ -78,5 +78,6 @@ pub fn Draft.steps(self) -> List<Step> {
 
   crafting =
     @batches.map(batch => Step { action: :make(@world.recipes[batch.recipe]), times: batch.runs })
+
   purchases + crafting + sales
 }

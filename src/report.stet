@@ -1,8 +1,9 @@
 // Writes what was found for a person to read.
 import printf
 import unicode
-import ./route { Route, Step }
+import ./route { Route }
 import ./search { Findings }
+import ./steps { Step }
 import ./world { Count, ItemId, Source, World }
 
 pub fn report(world: World, findings: Findings, max_depth: Size) -> Text {

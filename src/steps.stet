@@ -1,0 +1,58 @@
+// The things that a player does on a route, and what each one takes and gives.
+import ./world { Count, Discount, ItemId, Offer, Recipe, Source }
+
+pub type Action = trade(Offer, Discount?) | make(Recipe)
+
+// The player does the action `times` times, one after another.
+pub data Step { action: Action, times: Count }
+
+// How many of the item the player hands over, each time.
+pub fn Action.takes(self, item: ItemId) -> Int {
+  claim result >= 0
+
+  match self {
+    :trade(offer, _) => if offer.side == :buys and offer.item == item { offer.lot_size } else { 0 }
+    :make(recipe) => recipe.inputs.get(item) else 0
+  }
+}
+
+// How many of the item the player gets, each time.
+pub fn Action.gives(self, item: ItemId) -> Int {
+  claim result >= 0
+
+  match self {
+    :trade(offer, _) => if offer.side == :sells and offer.item == item { offer.lot_size } else { 0 }
+    :make(recipe) => recipe.outputs.get(item) else 0
+  }
+}
+
+// The coins that the player gets each time, which is negative for a payment.
+pub fn Action.coins(self) -> Int {
+  match self {
+    :trade(offer, some(discount)) => 0 - discount.apply(offer.price)
+    :trade(offer, none) => if offer.side == :buys { offer.price } else { 0 - offer.price }
+    :make(recipe) => 0 - recipe.fee
+  }
+}
+
+pub fn Action.items(self) -> List<ItemId> {
+  claim every item: ItemId {
+    if @takes(item) > 0 { result.has(item) }
+  }
+
+  match self {
+    :trade(offer, _) => [offer.item]
+    :make(recipe) => recipe.inputs.keys() + recipe.outputs.keys()
+  }
+}
+
+pub fn Action.discount(self) -> read Discount? {
+  if self is :trade(_, some(discount)) { discount } else { none }
+}
+
+pub fn Action.source(self) -> Source {
+  match self {
+    :trade(offer, _) => offer.source
+    :make(recipe) => recipe.source
+  }
+}
