@@ -5,7 +5,8 @@ import ./schedule { Batch, need_for }
 import ./steps { Step }
 import ./world { Count, ItemId, OfferId, World }
 
-data Trade { quote: Quote, lots: Int = 0 }
+pub data OutOfStock { offer: OfferId }
+data Trade { quote: Quote, lots: Count }
 
 pub type Draft {
   world: read World,
@@ -14,17 +15,25 @@ pub type Draft {
   trades: Map<OfferId, Trade> = Map(),
   batches: List<Batch> = [],
   pub readonly profit: Int = 0,
+  pub readonly sold_out: OfferId? = none,  // The first seller who had too few.
 }
 
 pub fn Draft.new(world: World, market: Market) -> Draft { Draft { world, market } }
 
 pub fn Draft.held(self, item: ItemId) -> Int { @bag.get(item) else 0 }
 
-// Buys whole lots until the bag has `count` of the item.
+// Buys whole lots until the bag has `count` of the item, going on to a dearer vendor if one runs
+// out.
 pub fn Draft.stock_up(edit self, item: ItemId, count: Int) {
   if @held(item) >= count { return }
-  quote = @market.sellers[item].first() else panic("a schedule makes what nobody sells")
-  @trade(quote, (count - @held(item)).ceil_div(@world.offers[quote.offer].lot_size))
+  market = @market
+  for quote in market.sellers[item] {
+    wanted = (count - @held(item)).ceil_div(@world.offers[quote.offer].lot_size)
+    if @trade_up_to(quote, wanted) == wanted { return }
+    if @sold_out is none { @sold_out = quote.offer }
+  }
+
+  fail OutOfStock { offer: @sold_out else panic("a schedule makes what nobody sells") }
 }
 
 // Runs the recipe, buying any inputs that earlier batches haven't left in the bag.
@@ -38,11 +47,10 @@ pub fn Draft.make(edit self, batch: Batch) {
   @batches.push(batch)
 }
 
-// Sells as many whole lots as the bag has.
+// Sells as many whole lots as the bag has and the vendor will take.
 pub fn Draft.sell(edit self, quote: Quote) {
   offer = @world.offers[quote.offer]
-  lots = @held(offer.item) / offer.lot_size
-  if lots > 0 and quote.price > 0 { @trade(quote, lots) }
+  if quote.price > 0 { _ = @trade_up_to(quote, @held(offer.item) / offer.lot_size) }
 }
 
 pub fn Draft.sell_leftovers(edit self) {
@@ -55,16 +63,37 @@ pub fn Draft.sell_leftovers(edit self) {
   }
 }
 
-fn Draft.trade(edit self, quote: Quote, lots: Count) {
-  offer = @world.offers[quote.offer]
+// Returns how many of the wanted lots the vendor's limit allowed.
+fn Draft.trade_up_to(edit self, quote: Quote, wanted: Int) -> Int {
+  world = @world
+  offer = world.offers[quote.offer]
+  traded = @trades.get(quote.offer)?.lots else 0
+  lots = if offer.max_lots() is some(most) { min(wanted, most - traded) } else { wanted }
+  if lots == 0 { return 0 }
+
   lots_gained = if offer.side == :sells { lots } else { -lots }
   @add(offer.item, product(lots_gained, offer.lot_size))
   @profit = minus(@profit, product(lots_gained, quote.price))
-  edit trade = @trades.get_or_insert(quote.offer, Trade { quote })
-  trade.lots = plus(trade.lots, lots)
+  @trades[quote.offer] = Trade { quote, lots: plus(traded, lots) }
+  lots
 }
 
 fn Draft.add(edit self, item: ItemId, count: Int) { @bag[item] = plus(@held(item), count) }
+
+// The purchase that spent the most on items that are still in the bag.
+pub fn Draft.most_wasteful_purchase(self) -> OfferId? {
+  var worst: OfferId? = none, most_waste = 0.0
+  for id, trade in @trades {
+    offer = @world.offers[id]
+    waste = F64(@held(offer.item)) * trade.quote.unit_price
+    if offer.side == :sells and waste > most_waste {
+      worst = id
+      most_waste = waste
+    }
+  }
+
+  worst
+}
 
 // All of the shopping comes first and all of the selling last, which can't leave the player short.
 pub fn Draft.steps(self) -> List<Step> {

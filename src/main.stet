@@ -8,7 +8,8 @@ import ./search { Findings, search }
 
 // Finds repeatable ways of turning coins into more coins in a game world's shops and recipes.
 //
-// Exits with 0 if there are none, 1 for an endless loop, and 2 if the world couldn't be checked.
+// Exits with 0 if there are none, 1 for an endless loop, 2 if the world couldn't be checked, and 3
+// if every route depends on limited stock.
 data Options {
   files: Files,     // the world's data files
   depth: Size = 8,  // follow chains of up to N recipes
@@ -21,6 +22,7 @@ Options is cli.Cli { files as "FILE", depth as "-d --depth N" }
 table Verdict | exit_code: u8 {
   clean       | 0
   endless     | 1
+  limited     | 3
   not_checked | 2
 }
 
@@ -29,6 +31,8 @@ fn verdict_on(findings: Findings) -> Verdict {
     :endless
   } else if not findings.too_large.is_empty() {
     :not_checked
+  } else if not findings.limited.is_empty() {
+    :limited
   } else {
     :clean
   }

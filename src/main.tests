@@ -34,7 +34,7 @@ test "a loop is printed as a shopping and crafting list, with its data lines" wi
         shops:2    sells 5 ore for 10
         shops:4    buys 1 sword for 20
 
-    Found 1 endless loop, at chain depth 8.
+    Found 1 endless loop and 0 limited routes, at chain depth 8.
 
     """
   with_tool(() => {
@@ -93,5 +93,28 @@ test "a route says which standings it needs, and lists their discounts" with sce
     text = run_command("w").stdout
     expect text.contains("  Needs: Elf\n  Buy     1 gem from A, at 7 each (12.5% off)  -7  w:3\n")
     expect text.contains("w:5  discount 12.5% for Elf")
+  })
+}
+
+test "a route that depends on limited stock is listed apart, with its limit" with scenarios {
+  expected = """
+    ROUTES THAT DEPEND ON LIMITED STOCK
+
+    Limited route 1: start with 5 coins, and make 495 coins each time
+      Limit: 3 times, for 1,485 coins in all, as A sells only 3 gem (w:2)
+      Buy     1 gem from A, at 5 each    -5  w:2
+      Sell    1 gem to A, at 500 each  +500  w:3
+      Profit                           +495
+      Data lines:
+        w:2  sells 1 gem for 5 limit 3
+        w:3  buys 1 gem for 500
+
+    Found 0 endless loops and 1 limited route, at chain depth 8.
+
+    """
+  with_tool(() => {
+    write_file("w", "vendor A\nsells 1 gem for 5 limit 3\nbuys 1 gem for 500")
+    expect run_command("w") == CommandResult { exit_code: 3, stdout: expected }
+    expect run_command("w shops recipes").exit_code == 1
   })
 }

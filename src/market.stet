@@ -2,10 +2,18 @@
 import ./world { Coins, DiscountId, ItemId, OfferId, StandingId, World }
 
 // What one branch of the search does without. The standings that remain may still clash.
-pub data RuledOut { standings: Set<StandingId> = Set() }
+pub data RuledOut {
+  standings: Set<StandingId> = Set(),
+  offers: Set<OfferId> = Set(),
+  limited_stock: Bool = false,
+}
 
 pub fn RuledOut.with_standings(self, more: [StandingId]) -> RuledOut {
   RuledOut { ..self, standings: @standings.union(Set.of(more)) }
+}
+
+pub fn RuledOut.with_offer(self, offer: OfferId) -> RuledOut {
+  RuledOut { ..self, offers: @offers.union(Set.of([offer])) }
 }
 
 // `price` is for a whole lot, and `unit_price` for one item.
@@ -21,6 +29,11 @@ pub fn Market.new(world: World, ruled_out: RuledOut) -> Market {
   var sellers = SideTable<ItemId, List<Quote>>.filled(world.items, [])
   var buyers = SideTable<ItemId, List<Quote>>.filled(world.items, [])
   for id: OfferId, offer in world.offers {
+    if ruled_out.offers.has(id) or (ruled_out.limited_stock and offer.limit is not none) {
+      continue
+    }
+
+    if offer.max_lots() == 0 { continue }
     match offer.side {
       :sells => sellers[offer.item].push(match discounts.get(offer.vendor) {
         some(choices) => lowest_price(world, id, choices)
@@ -30,10 +43,18 @@ pub fn Market.new(world: World, ruled_out: RuledOut) -> Market {
     }
   }
 
-  for edit quotes in sellers.items { quotes.sort_by(quote => quote.unit_price) }
-  for edit quotes in buyers.items { quotes.sort_by(quote => -quote.unit_price) }
+  for edit quotes in sellers.items {
+    quotes.sort_by(quote => (quote.unit_price, is_limited(world, quote)))
+  }
+
+  for edit quotes in buyers.items {
+    quotes.sort_by(quote => (-quote.unit_price, is_limited(world, quote)))
+  }
+
   Market { sellers, buyers }
 }
+
+fn is_limited(world: World, quote: Quote) -> Bool { world.offers[quote.offer].limit is not none }
 
 fn discounts_by_vendor(world: World, ruled_out: RuledOut) -> Map<Text, List<DiscountId>> {
   var by_vendor = Map<Text, List<DiscountId>>()

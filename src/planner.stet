@@ -1,15 +1,20 @@
 // Compares an item's costs with what a vendor pays, and turns a gap into a route in whole items.
 import ./costs { Costs, is_clearly_less }
-import ./draft { Draft }
+import ./draft { Draft, OutOfStock }
 import ./exact { TooLarge, product }
 import ./market { Market, Quote, RuledOut, list_price }
 import ./route { Refusal, Route, check_route }
 import ./schedule { Need, schedule }
 import ./world { Count, OfferId, StandingId, World }
 
+// Something that's in a route's way, so that it's worth looking again without it.
+pub type Obstacle =
+  | clash(StandingId)  // The route needs this standing and a rival of it.
+  | purchase(OfferId)  // The vendor has too few, or sells more at once than can be sold on.
+
 pub type Outcome =
   | found(Route)
-  | clash(StandingId)  // There's a route, but it needs this standing and a rival of it.
+  | blocked(Obstacle)
   | nothing
   | too_large  // There's a gap, but even one sale takes amounts that don't fit in an Int.
 
@@ -23,6 +28,7 @@ pub fn Planner.new(world: World, ruled_out: RuledOut, max_depth: Size) -> Planne
 // Looks for the cheapest route that ends with a sale under this offer. Of routes that use the same
 // lines, as when a cycle is repeated, it takes the shortest.
 pub fn Planner.plan(self, sale: OfferId) -> Outcome {
+  if @world.offers[sale].max_lots() == 0 { return :nothing }
   quote = list_price(@world, sale)
   var outcome = Outcome.nothing
   for way in reverse @costs.ways[@world.offers[sale].item] {
@@ -32,8 +38,8 @@ pub fn Planner.plan(self, sale: OfferId) -> Outcome {
       if not (shorter is :found(route) and route.sources() == longer.sources()) { break }
     }
 
-    if shorter is :clash(_) { return shorter }
-    if shorter is not :nothing { outcome = shorter }
+    if shorter is :blocked(:clash(_)) { return shorter }
+    if shorter is :found(_) or outcome is :nothing { outcome = shorter }
   }
 
   outcome
@@ -41,20 +47,21 @@ pub fn Planner.plan(self, sale: OfferId) -> Outcome {
 
 // Whole lots leave waste, which a large enough route outgrows. So this tries ever larger ones.
 fn Planner.smallest_route(self, sale: Quote, depth: Size) -> Outcome {
+  most = @world.offers[sale.offer].max_lots() else Int.max_value()
   var lots: Count = 1
   loop {
-    outcome = @route_of_size(sale, depth, lots) catch TooLarge(_) {
-      return if lots == 1 { :too_large } else { :nothing }
+    outcome = @route_of_size(sale, depth, lots) catch e {
+      return match e {
+        OutOfStock(short) => :blocked(:purchase(short.offer))
+        TooLarge(_) => if lots == 1 { :too_large } else { :nothing }
+      }
     }
 
-    if outcome is not :nothing { return outcome }
-    lots = next_size(lots) else return :nothing
-  }
-}
+    if outcome is not :nothing or lots == most { return outcome }
 
-// Counts to 32, and then grows by half each time.
-fn next_size(lots: Count) -> Count? {
-  try lots.checked_add(if lots < 32 { 1 } else { lots / 2 })
+    // Count to 32, and then grow by half each time.
+    lots += min(if lots < 32 { 1 } else { lots / 2 }, most - lots)
+  }
 }
 
 // Tries the route that sells `lots` lots.
@@ -69,11 +76,21 @@ fn Planner.route_of_size(self, sale: Quote, depth: Size, lots: Count) -> Outcome
   draft.stock_up(offer.item, count)
   draft.sell(sale)
   draft.sell_leftovers()
-  if draft.profit <= 0 { return :nothing }
+  if draft.profit > 0 { return @checked(draft) }
 
+  // If a limit keeps the route from growing, a dearer vendor may still do better.
+  if draft.sold_out is some(purchase) { return :blocked(:purchase(purchase)) }
+  if lots == offer.max_lots() and draft.most_wasteful_purchase() is some(purchase) {
+    return :blocked(:purchase(purchase))
+  }
+
+  :nothing
+}
+
+fn Planner.checked(self, draft: Draft) -> Outcome {
   route = check_route(@world, draft.steps()) catch Refusal(reason) {
     :clash(standing) = reason else panic("a draft was refused: {reason}")
-    return :clash(standing)
+    return :blocked(:clash(standing))
   }
 
   :found(route)

@@ -6,7 +6,7 @@ fn planned(text: Str, max_depth: Size = 8) -> Text {
   match Planner(world, RuledOut {}, max_depth)
       .plan(OfferId.at(world.offers, world.offers.size - 1)) {
     :found(route) => outline(route)
-    :clash(_) => "clash"
+    :blocked(_) => "blocked"
     :nothing => "nothing"
     :too_large => "too large"
   }

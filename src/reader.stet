@@ -3,7 +3,7 @@ import unicode
 import ./words { BadLine, Words }
 import ./world {
   Coins, Count, Discount, Hundredths, Item, ItemId, Offer, Percent, Recipe, RecipeKind, Rounding,
-  Side, Source, Standing, StandingId, World,
+  Side, Source, Standing, StandingId, Stock, World,
 }
 
 pub data WorldFile { name: Text, text: Text }
@@ -84,7 +84,12 @@ fn Reader.read_offer(edit self, edit words: Words, side: Side, source: Source) {
   item = @read_item(edit words)
   words.keyword("for")
   price = read_coins(edit words)
-  @world.offers.push(Offer { vendor, side, item, lot_size, price, source })
+  var limit: Stock? = none
+  if words.accept("limit") {
+    limit = words.value("a whole number of items, 0 or more", text => Stock.of(try text.to_int()))
+  }
+
+  @world.offers.push(Offer { vendor, side, item, lot_size, price, limit, source })
 }
 
 fn Reader.read_recipe(edit self, edit words: Words, kind: RecipeKind, source: Source) {

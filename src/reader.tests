@@ -12,7 +12,7 @@ fn mistakes_in(texts: [Str]) -> List<Text> {
 const sample = """
   # The smithy
   vendor "Mira's Forge"
-    sells 10 Ore for 45
+    sells 10 Ore for 45 limit 30
     buys 1 "Iron Bar" for 0  # She has enough.
 
   recipe 2 ore + 1 coal -> 1 "iron bar" fee 3
@@ -30,7 +30,9 @@ test "reads offers and recipes, whatever the case of an item's name" {
   expect world.offers.map(offer => (offer.side, offer.item, Int(offer.lot_size), Int(offer.price)))
     == [(:sells, ore, 10, 45), (:buys, bar, 1, 0)]
   expect world.offers.all(offer => offer.vendor == "Mira's Forge")
-  expect world.offers[0].source == Source { file: "w", line: 3, text: "sells 10 Ore for 45" }
+  expect world.offers[0].source
+    == Source { file: "w", line: 3, text: "sells 10 Ore for 45 limit 30" }
+  expect world.offers[0].limit == 30 and world.offers[1].limit is none
 
   [smelt, scrap] = world.recipes else panic("there are two recipes")
   expect smelt.kind == :craft and smelt.fee == 3
@@ -58,6 +60,7 @@ test "a line that can't be understood is refused" {
   expect mistake_in("buys 1 ore for 9223372036854775808") == "{coins} \"9223372036854775808\""
   expect mistake_in("buys 1 ore for") == "{coins} the end of the line"
   expect mistake_in("buys 1 ore for 1,000") == `expected the end of the line, but found ","`
+  expect mistake_in("sells 1 ore for 1 limit -1").starts_with("expected a whole number of items")
   expect mistake_in("sells 1 iron ore for 1") == `expected "for", but found "ore"`
   expect mistake_in(`sells 1 "" for 1`) == `expected an item's name, but found ""`
   expect mistake_in("recipe 1 -> 1 b") == `expected an item's name, but found "->"`

@@ -4,6 +4,7 @@ import unicode
 import ./route { Route }
 import ./search { Findings }
 import ./steps { Step }
+import ./stock { Limit }
 import ./world { Count, ItemId, Source, World }
 
 pub fn report(world: World, findings: Findings, max_depth: Size) -> Text {
@@ -11,16 +12,27 @@ pub fn report(world: World, findings: Findings, max_depth: Size) -> Text {
   if not findings.endless.is_empty() { text += "ENDLESS LOOPS\n\n" }
   for index, route in findings.endless { text += "Loop {index + 1}: {describe(world, route)}\n" }
 
+  if not findings.limited.is_empty() { text += "ROUTES THAT DEPEND ON LIMITED STOCK\n\n" }
+  for index, route in findings.limited {
+    text += "Limited route {index + 1}: {describe(world, route)}\n"
+  }
+
   if not findings.too_large.is_empty() {
     text += "These prices look too generous, but their routes need amounts too large to count:\n"
     text += source_list(findings.too_large, "  ") + "\n"
   }
 
-  text + "Found {findings.endless.size.with_noun("endless loop")}, at chain depth {max_depth}.\n"
+  loops = findings.endless.size.with_noun("endless loop")
+  limited = findings.limited.size.with_noun("limited route")
+  text + "Found {loops} and {limited}, at chain depth {max_depth}.\n"
 }
 
 fn describe(world: World, route: Route) -> Text {
   var text = "start with {coins(route.stake)}, and make {coins(route.profit)} each time\n"
+  if route.limit is some(limit) and route.total_profit() is some(total) {
+    text += safe_line("  Limit: {describe_limit(world, limit, total)}")
+  }
+
   if not route.standings.is_empty() {
     names = route.standings.map(standing => world.standings[standing].name)
     text += safe_line("  Needs: {names.join(" + ")}")
@@ -34,6 +46,14 @@ fn describe(world: World, route: Route) -> Text {
   }
 
   text + "  Data lines:\n" + source_list(route.sources(), "    ")
+}
+
+fn describe_limit(world: World, limit: Limit, total: i128) -> Text {
+  offer = limit.offer
+  most = offer.limit else panic("a route's limit comes from a limited offer")
+  earned = "{"{total}".with_commas()} {if total == 1 { "coin" } else { "coins" }}"
+  reason = "{offer.vendor} {offer.side} only {most.with_commas()} {world.items[offer.item].name}"
+  "{limit.runs.with_noun("time")}, for {earned} in all, as {reason} ({offer.source.place()})"
 }
 
 // `check_route` has worked out these products already, so they fit.

@@ -3,6 +3,7 @@
 import ./exact { minus, plus, product }
 import ./standings { can_hold, find_clash }
 import ./steps { Action, Step }
+import ./stock { Limit, has_stock_for, is_endless, limit_of, runs_out }
 import ./world { Count, ItemId, Source, StandingId, World }
 
 pub type Route {
@@ -10,10 +11,11 @@ pub type Route {
   pub readonly standings: List<StandingId>,  // What the character has to hold.
   pub readonly stake: Int,                   // The coins that the player needs at the start.
   pub readonly profit: Int,
+  pub readonly limit: Limit?,
   pub readonly leftovers: Map<ItemId, Count>,
 }
 
-pub type Refusal = short_of_items | no_profit | wrong_discount | clash(StandingId)
+pub type Refusal = short_of_items | short_of_stock | no_profit | wrong_discount | clash(StandingId)
 
 // The data lines that the route rests on, in order.
 pub fn Route.sources(self) -> List<Source> {
@@ -23,6 +25,9 @@ pub fn Route.sources(self) -> List<Source> {
   sources.dedup()
   sources
 }
+
+// The profit from running the route up to its limit, or none if it's endless.
+pub fn Route.total_profit(self) -> i128? { @limit.map(limit => i128(limit.runs) * i128(@profit)) }
 
 // How many of the item a player has after the steps, having started with none.
 spec fn held_after(steps: [Step], item: ItemId) -> Int {
@@ -73,13 +78,23 @@ pub fn check_route(world: World, steps: [Step]) -> Route {
     }
   }
 
+  // A route with no limit uses no limited stock. Any other can be run just as often as it says.
+  claim if succeeds { (result.limit is none) == is_endless(steps) }
+  claim if succeeds and result.limit is some(limit) {
+    limit.runs >= 1
+      and has_stock_for(steps, limit.runs)
+      and runs_out(steps, limit.offer, limit.runs + 1)
+  }
+
   if steps.any(step => has_wrong_discount(step.action)) { fail Refusal.wrong_discount }
   standings = standings_for(steps)
   if find_clash(world, standings) is some(standing) { fail Refusal.clash(standing) }
   if not has_items_throughout(steps) { fail Refusal.short_of_items }
   (stake, profit) = stake_and_profit(steps)
   if profit <= 0 { fail Refusal.no_profit }
-  Route { steps, standings, stake, profit, leftovers: leftovers_of(steps) }
+  limit = limit_of(steps)
+  if limit is some(tightest) and tightest.runs < 1 { fail Refusal.short_of_stock }
+  Route { steps, standings, stake, profit, limit, leftovers: leftovers_of(steps) }
 }
 
 fn has_wrong_discount(action: Action) -> Bool {

@@ -73,3 +73,21 @@ test "discounts are combined only if one character can hold them, at their own v
   expect check_discounts([0, 2, 1]) fails Refusal.clash(_)
   expect check_discounts([3]) fails Refusal.wrong_discount
 }
+
+fn check_scarce(counts: [(Int, Count)]) -> Route {
+  world =
+    world_of("vendor A\nsells 2 gem for 2 limit 13\nbuys 1 gem for 5\nbuys 1 gem for 6 limit 4")
+  check_route(world, steps_of(world, counts))
+}
+
+fn runs_and_line(route: Route) -> (Int, Int)? {
+  route.limit.map(limit => (limit.runs, limit.offer.source.line))
+}
+
+test "a route's limit comes from the offer that runs out first" {
+  expect check_smithy([(2, 2), (3, 1), (5, 3), (4, 3)]).limit is none
+  expect runs_and_line(check_scarce([(2, 1), (3, 2)])) == (6, 2)
+  expect runs_and_line(check_scarce([(2, 1), (4, 2)])) == (2, 4)
+  expect runs_and_line(check_scarce([(2, 1), (2, 1), (3, 4)])) == (3, 2)
+  expect check_scarce([(2, 4), (2, 3), (3, 14)]) fails Refusal.short_of_stock
+}

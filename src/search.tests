@@ -53,3 +53,43 @@ test "discounts at one vendor stack only as a line says" {
   expect loops_in(shop + "discount 40% for X + Y\nstanding X\nstanding Y") == ["2x1 3x1 = 2, X, Y"]
   expect loops_in(shop + "discount 40% for X + Y\nexclusive X, Y").is_empty()
 }
+
+// Each limited route, with how often it can be run.
+fn limited_in(text: Str) -> List<Text> {
+  search(world_of(text), 8).limited
+    .map(route => "{outline(route)}, {route.limit?.runs else 0} times")
+}
+
+test "a bargain with a limit doesn't hide an endless loop" {
+  text = "vendor A\nsells 1 gem for 1 limit 5\nsells 1 gem for 8\nbuys 1 gem for 9"
+  expect loops_in(text) == ["3x1 4x1 = 1"] and limited_in(text).is_empty()
+}
+
+test "a buyer's limit counts too" {
+  text = "vendor A\nsells 1 gem for 8\nbuys 2 gem for 20 limit 7"
+  expect loops_in(text).is_empty() and limited_in(text) == ["2x2 3x1 = 4, 3 times"]
+  expect limited_in(text.replace("limit 7", "limit 1")).is_empty()
+}
+
+test "the limited route that earns most in all is the one reported" {
+  text = "vendor A\nsells 1 gem for 1 limit 2\nsells 1 gem for 8 limit 100\nbuys 1 gem for 9"
+  expect limited_in(text) == ["3x1 4x1 = 1, 100 times"]
+  expect limited_in(text.replace("100", "10")) == ["2x1 4x1 = 8, 2 times"]
+}
+
+test "one route may empty several vendors" {
+  text = "recipe 3 gem -> 1 crown\nvendor A\nbuys 1 crown for 9\nsells 1 gem for 1 limit 2\n"
+  expect limited_in(text).is_empty()
+  expect limited_in(text + "sells 1 gem for 6 limit 1") == ["4x2 5x1 1x1 3x1 = 1, 1 times"]
+  expect limited_in(text + "sells 1 gem for 7").is_empty()
+}
+
+test "a bulk price doesn't hide a route to a buyer who takes only a few" {
+  text = "vendor A\nsells 100 gem for 50\nsells 1 gem for 2\nbuys 1 gem for 3 limit 5"
+  expect limited_in(text) == ["3x1 4x1 = 1, 5 times"]
+}
+
+test "a total may be larger than an Int" {
+  text = "vendor A\nsells 1 gem for 0 limit 9223372036854775807\nbuys 1 gem for 9"
+  expect limited_in(text) == ["2x1 3x1 = 9, 9223372036854775807 times"]
+}

@@ -2,6 +2,7 @@
 
 pub type Count = Int where it >= 1
 pub type Coins = Int where it >= 0
+pub type Stock = Int where it >= 0
 pub type Hundredths = Decimal(2)
 pub type Percent = Hundredths where 0 <= it <= 100
 
@@ -30,8 +31,11 @@ pub data Offer {
   item: ItemId,
   lot_size: Count,
   price: Coins,
+  limit: Stock?,  // The most items that the vendor will trade.
   source: Source,
 }
+
+pub fn Offer.max_lots(self) -> Int? { @limit.map(most => most / @lot_size) }
 
 pub table RecipeKind | verb: Str {
   craft              | "Craft"

@@ -1,0 +1,66 @@
+// How often the vendors' limits let a route be run.
+import ./exact { plus, product }
+import ./steps { Step }
+import ./world { Offer }
+
+// The route can be run `runs` times, and then `offer` has too little left.
+pub data Limit { runs: Int, offer: Offer }
+
+// How many items the step trades under the offer.
+spec fn traded_in(step: Step, offer: Offer) -> Int {
+  if step.action is :trade(used, _) and used == offer { step.times * offer.lot_size } else { 0 }
+}
+
+spec fn traded(steps: [Step], offer: Offer) -> Int { steps.sum(step => traded_in(step, offer)) }
+
+pub spec fn is_endless(steps: [Step]) -> Bool {
+  every step in steps {
+    if step.action is :trade(offer, _) { offer.limit is none }
+  }
+}
+
+// Running the steps this many times goes over no vendor's limit.
+pub spec fn has_stock_for(steps: [Step], runs: Int) -> Bool {
+  every step in steps {
+    if step.action is :trade(offer, _) and offer.limit is some(most) {
+      runs * traded(steps, offer) <= most
+    }
+  }
+}
+
+pub spec fn runs_out(steps: [Step], offer: Offer, runs: Int) -> Bool {
+  offer.limit is some(most) and runs * traded(steps, offer) > most
+}
+
+pub fn limit_of(steps: [Step]) -> Limit? {
+  claim if succeeds { (result is none) == is_endless(steps) }
+  claim if succeeds and result is some(limit) {
+    has_stock_for(steps, limit.runs) and runs_out(steps, limit.offer, limit.runs + 1)
+  }
+
+  var tightest: Limit? = none
+  for step in steps {
+    :trade(offer, _) = step.action else continue
+    most = offer.limit else continue
+    runs = most / count_traded(steps, offer)
+    if tightest is some(known) and known.runs <= runs { continue }
+    tightest = Limit { runs, offer }
+  }
+
+  tightest
+}
+
+fn count_traded(steps: [Step], offer: Offer) -> Int {
+  claim if succeeds { result == traded(steps, offer) and result >= 0 }
+
+  var count = 0
+  for i, step in steps {
+    invariant count == traded(steps[..i], offer) and count >= 0
+
+    if step.action is :trade(used, _) and used == offer {
+      count = plus(count, product(step.times, offer.lot_size))
+    }
+  }
+
+  count
+}
