@@ -45,23 +45,33 @@ pub fn Planner.plan(self, sale: OfferId) -> Outcome {
   outcome
 }
 
-// Whole lots leave waste, which a large enough route outgrows. So this tries ever larger ones.
+// Whole lots leave waste, which a large enough route outgrows. So this tries ever larger ones. If
+// it overshoots a vendor's stock, it halves its way back to the largest that fits.
 fn Planner.smallest_route(self, sale: Quote, depth: Size) -> Outcome {
-  most = @world.offers[sale.offer].max_lots() else Int.max_value()
-  var lots: Count = 1
-  loop {
+  var reached = 0, most = @world.offers[sale.offer].max_lots() else Int.max_value()
+  var setback = Outcome.nothing
+  while reached < most {
+    room = most - reached
+    growth = if reached < 32 { 1 } else { reached / 2 }
+    lots = reached + if setback is :nothing { min(growth, room) } else { room.ceil_div(2) }
     outcome = @route_of_size(sale, depth, lots) catch e {
-      return match e {
-        OutOfStock(short) => :blocked(:purchase(short.offer))
-        TooLarge(_) => if lots == 1 { :too_large } else { :nothing }
+      match e {
+        OutOfStock(short) => Outcome.blocked(:purchase(short.offer))
+        TooLarge(_) => return if lots == 1 { :too_large } else { setback }
       }
     }
 
-    if outcome is not :nothing or lots == most { return outcome }
-
-    // Count to 32, and then grow by half each time.
-    lots += min(if lots < 32 { 1 } else { lots / 2 }, most - lots)
+    match outcome {
+      :nothing => reached = lots
+      :blocked(:purchase(_)) => {
+        setback = outcome
+        most = lots - 1
+      }
+      :found(_) | :blocked(:clash(_)) | :too_large => return outcome
+    }
   }
+
+  setback
 }
 
 // Tries the route that sells `lots` lots.

@@ -93,3 +93,9 @@ test "a total may be larger than an Int" {
   text = "vendor A\nsells 1 gem for 0 limit 9223372036854775807\nbuys 1 gem for 9"
   expect limited_in(text) == ["2x1 3x1 = 9, 9223372036854775807 times"]
 }
+
+test "a route is found that pays only if it uses all of the stock" {
+  text =
+    "recipe 1 wood -> 1 arrow\nvendor A\nsells 1000 wood for 999 limit 1000\nbuys 1 arrow for 1"
+  expect limited_in(text) == ["3x1 1x1000 4x1000 = 1, 1 times"]
+}
