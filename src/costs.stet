@@ -8,15 +8,27 @@ import ./world { ItemId, Recipe, RecipeId, World }
 // A way to get an item by a chain of `depth` recipes. It's bought if there's no recipe.
 pub data Way { depth: Size, cost: F64, recipe: RecipeId? }
 
+// How a run's cost falls on a recipe's outputs, if it has several.
+pub type Sharing =
+  | whole  // Each output bears all of it.
+  // Each bears what's left once the others fetch this much apiece.
+  | less_resale(SideTable<ItemId, F64>)
+
 pub type Costs {
   // Each of an item's ways is deeper and cheaper than the one before it.
   pub readonly ways: SideTable<ItemId, List<Way>>,
+  pub readonly deepest: Size = 0,
 }
 
 // The margin keeps a rounding error from making a chain that breaks even look like a gain.
 pub fn is_clearly_less(a: F64, b: F64) -> Bool { a < b * (1.0 - 1e-12) }
 
-pub fn Costs.new(world: World, market: Market, max_depth: Size) -> Costs {
+pub fn Costs.new(
+  world: World,
+  market: Market,
+  max_depth: Size,
+  sharing: Sharing = :whole,
+) -> Costs {
   var costs = Costs { ways: SideTable.filled(world.items, []) }
   for item: ItemId, _ in world.items {
     if market.sellers[item].first() is some(quote) {
@@ -25,7 +37,8 @@ pub fn Costs.new(world: World, market: Market, max_depth: Size) -> Costs {
   }
 
   for depth in 1..=max_depth {
-    if not costs.lower_all(world, depth) { break }
+    if not costs.lower_all(world, sharing, depth) { break }
+    costs.deepest = depth
   }
 
   costs
@@ -36,27 +49,47 @@ pub fn Costs.best(self, item: ItemId, depth: Int) -> Way? {
   try @ways[item].last_where(way => way.depth <= depth)
 }
 
+pub fn Costs.lowest(self, item: ItemId) -> F64? { @ways[item].last()?.cost }
+
 // Tries each recipe on the costs from before this round. Returns whether any cost fell.
-fn Costs.lower_all(edit self, world: World, depth: Size) -> Bool {
+fn Costs.lower_all(edit self, world: World, sharing: Sharing, depth: Size) -> Bool {
   var has_lowered = false
   for id: RecipeId, recipe in world.recipes {
     total = @cost_of_run(recipe, depth - 1) else continue
     for item, _ in recipe.outputs {
       gain = recipe.gain(item)
-      if gain > 0 and @lower(item, Way { depth, cost: total / F64(gain), recipe: id }) {
-        has_lowered = true
-      }
+      if gain <= 0 { continue }
+      cost = sharing.share_of(total, recipe, item) / F64(gain)
+      if @lower(item, Way { depth, cost, recipe: id }) { has_lowered = true }
     }
   }
 
   has_lowered
 }
 
+fn Sharing.share_of(self, total: F64, recipe: Recipe, item: ItemId) -> F64 {
+  match self {
+    :whole => total
+    :less_resale(values) => max(total - value_of_others(recipe, item, values), 0.0)
+  }
+}
+
+fn value_of_others(recipe: Recipe, item: ItemId, values: SideTable<ItemId, F64>) -> F64 {
+  var value = 0.0
+  for other, _ in recipe.outputs {
+    gain = recipe.gain(other)
+    if other != item and gain > 0 { value += F64(gain) * values[other] }
+  }
+
+  value
+}
+
 // The cost of the fee and of what one run uses up, or none if an input can't be had. A tool has to
 // be had too, but it costs nothing here, since enough runs pay for it.
-fn Costs.cost_of_run(self, recipe: Recipe, depth: Int) -> F64? {
+pub fn Costs.cost_of_run(self, recipe: Recipe, depth: Int, except: ItemId? = none) -> F64? {
   var total = F64(recipe.fee)
   for item, _ in recipe.inputs {
+    if item == except { continue }
     way = try @best(item, depth)
     used = -recipe.gain(item)
     if used > 0 { total += F64(used) * way.cost }

@@ -20,6 +20,8 @@ pub type Draft {
 
 pub fn Draft.new(world: World, market: Market) -> Draft { Draft { world, market } }
 
+pub fn Draft.items(self) -> List<ItemId> { @bag.keys() }
+
 pub fn Draft.held(self, item: ItemId) -> Int { @bag.get(item) else 0 }
 
 // Buys whole lots until the bag has `count` of the item, going on to a dearer vendor if one runs
@@ -55,7 +57,7 @@ pub fn Draft.sell(edit self, quote: Quote) {
 
 pub fn Draft.sell_leftovers(edit self) {
   market = @market
-  for item in @bag.keys() {
+  for item in @items() {
     for quote in market.buyers[item] {
       if @held(item) == 0 { break }
       @sell(quote)

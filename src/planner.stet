@@ -3,9 +3,10 @@ import ./costs { Costs, is_clearly_less }
 import ./draft { Draft, OutOfStock }
 import ./exact { TooLarge, product }
 import ./market { Market, Quote, RuledOut, list_price }
+import ./outlets { Outlets }
 import ./route { Refusal, Route, check_route }
-import ./schedule { Need, schedule }
-import ./world { Count, OfferId, StandingId, World }
+import ./schedule { Batch, Need, need_for, schedule }
+import ./world { Count, ItemId, OfferId, RecipeId, StandingId, World }
 
 // Something that's in a route's way, so that it's worth looking again without it.
 pub type Obstacle =
@@ -18,22 +19,75 @@ pub type Outcome =
   | nothing
   | too_large  // There's a gap, but even one sale takes amounts that don't fit in an Int.
 
-pub type Planner { world: read World, market: Market, costs: Costs }
+pub type Planner {
+  world: read World,
+  market: Market,
+  costs: Costs,
+  by_products: ByProducts?,  // This is none if no recipe has any.
+}
+
+// Some routes pay only if all of a recipe's outputs are put to use.
+type ByProducts { outlets: Outlets, costs_less_resale: Costs }
 
 pub fn Planner.new(world: World, ruled_out: RuledOut, max_depth: Size) -> Planner {
   market = Market(world, ruled_out)
-  Planner { world, costs: Costs(world, market, max_depth), market }
+  costs = Costs(world, market, max_depth)
+  by_products = if world.recipes.any(recipe => recipe.has_by_products()) {
+    ByProducts(world, market, costs, max_depth)
+  } else {
+    none
+  }
+
+  Planner { world, market, costs, by_products }
 }
 
-// Looks for the cheapest route that ends with a sale under this offer. Of routes that use the same
-// lines, as when a cycle is repeated, it takes the shortest.
+fn ByProducts.new(world: World, market: Market, costs: Costs, max_depth: Size) -> ByProducts {
+  outlets = Outlets(world, market, costs, max_depth)
+
+  // An item that fetches more than it costs is a loop of its own. Counting that profit here would
+  // report it again for everything that has the item as a by-product.
+  var resale = SideTable<ItemId, F64>.filled(world.items, 0.0)
+  for item: ItemId, _ in world.items {
+    if costs.lowest(item) is some(cost) { resale[item] = min(outlets.worth(item, max_depth), cost) }
+  }
+
+  ByProducts { outlets, costs_less_resale: Costs(world, market, max_depth, :less_resale(resale)) }
+}
+
+// One way to look for a route. `costs` chooses the recipes, and if there are `outlets`, leftovers
+// are crafted further before they're sold.
+type Approach { costs: read Costs, outlets: read Outlets? = none }
+
+// Looks for a route that ends with a sale under this offer, by the simplest approach that works.
 pub fn Planner.plan(self, sale: OfferId) -> Outcome {
-  if @world.offers[sale].max_lots() == 0 { return :nothing }
+  offer = @world.offers[sale]
+  if offer.max_lots() == 0 { return :nothing }
   quote = list_price(@world, sale)
+  var outcome = @cheapest_route(quote, Approach { costs: @costs })
+  for approach in @further_approaches() {
+    if outcome is :found(_) | :blocked(:clash(_)) { break }
+    if approach.costs.lowest(offer.item) == @costs.lowest(offer.item) { continue }
+    further = @cheapest_route(quote, approach)
+    if further is :found(_) | :blocked(:clash(_)) or outcome is :nothing { outcome = further }
+  }
+
+  outcome
+}
+
+fn Planner.further_approaches(self) -> List<Approach> {
+  extra = @by_products else return []
+  [
+    Approach { costs: extra.costs_less_resale },
+    Approach { costs: extra.costs_less_resale, outlets: extra.outlets },
+  ]
+}
+
+// Of routes that use the same lines, as when a cycle is repeated, this takes the shortest.
+fn Planner.cheapest_route(self, sale: Quote, approach: Approach) -> Outcome {
   var outcome = Outcome.nothing
-  for way in reverse @costs.ways[@world.offers[sale].item] {
-    if not is_clearly_less(way.cost, quote.unit_price) { break }
-    shorter = @smallest_route(quote, way.depth)
+  for way in reverse approach.costs.ways[@world.offers[sale.offer].item] {
+    if not is_clearly_less(way.cost, sale.unit_price) { break }
+    shorter = @smallest_route(sale, approach, way.depth)
     if outcome is :found(longer) {
       if not (shorter is :found(route) and route.sources() == longer.sources()) { break }
     }
@@ -47,14 +101,14 @@ pub fn Planner.plan(self, sale: OfferId) -> Outcome {
 
 // Whole lots leave waste, which a large enough route outgrows. So this tries ever larger ones. If
 // it overshoots a vendor's stock, it halves its way back to the largest that fits.
-fn Planner.smallest_route(self, sale: Quote, depth: Size) -> Outcome {
+fn Planner.smallest_route(self, sale: Quote, approach: Approach, depth: Size) -> Outcome {
   var reached = 0, most = @world.offers[sale.offer].max_lots() else Int.max_value()
   var setback = Outcome.nothing
   while reached < most {
     room = most - reached
     growth = if reached < 32 { 1 } else { reached / 2 }
     lots = reached + if setback is :nothing { min(growth, room) } else { room.ceil_div(2) }
-    outcome = @route_of_size(sale, depth, lots) catch e {
+    outcome = @route_of_size(sale, approach, depth, lots) catch e {
       match e {
         OutOfStock(short) => Outcome.blocked(:purchase(short.offer))
         TooLarge(_) => return if lots == 1 { :too_large } else { setback }
@@ -75,16 +129,21 @@ fn Planner.smallest_route(self, sale: Quote, depth: Size) -> Outcome {
 }
 
 // Tries the route that sells `lots` lots.
-fn Planner.route_of_size(self, sale: Quote, depth: Size, lots: Count) -> Outcome {
+fn Planner.route_of_size(
+  self,
+  sale: Quote,
+  approach: Approach,
+  depth: Size,
+  lots: Count,
+) -> Outcome {
   offer = @world.offers[sale.offer]
   count = product(lots, offer.lot_size)
   var draft = Draft(@world, @market)
-  for batch in schedule(@world, @costs, Map.of_pairs([(offer.item, Need { used: count })]), depth) {
-    draft.make(batch)
-  }
-
+  wanted = Map.of_pairs([(offer.item, Need { used: count })])
+  for batch in schedule(@world, approach.costs, wanted, depth) { draft.make(batch) }
   draft.stock_up(offer.item, count)
   draft.sell(sale)
+  if approach.outlets is some(outlets) { @craft_leftovers(edit draft, outlets) }
   draft.sell_leftovers()
   if draft.profit > 0 { return @checked(draft) }
 
@@ -95,6 +154,33 @@ fn Planner.route_of_size(self, sale: Quote, depth: Size, lots: Count) -> Outcome
   }
 
   :nothing
+}
+
+fn Planner.craft_leftovers(self, edit draft: Draft, outlets: Outlets) {
+  for level in reverse 1..=outlets.deepest {
+    for item in draft.items() {
+      outlet = outlets.best(item, level) else continue
+      if outlet.depth == level and outlet.recipe is some(recipe) {
+        @use_up(edit draft, item, recipe)
+      }
+    }
+  }
+}
+
+// Runs the recipe as often as the bag's supply of the item allows, getting whatever else it needs.
+fn Planner.use_up(self, edit draft: Draft, item: ItemId, id: RecipeId) {
+  recipe = @world.recipes[id]
+  per_run = need_for(recipe, 1, item)
+  runs = Count.of((draft.held(item) - per_run.kept) / per_run.used) else return
+
+  var missing = Map<ItemId, Need>()
+  for input, _ in recipe.inputs {
+    shortfall = need_for(recipe, runs, input).total() - draft.held(input)
+    if shortfall > 0 { missing[input] = Need { used: shortfall } }
+  }
+
+  for batch in schedule(@world, @costs, missing, @costs.deepest) { draft.make(batch) }
+  draft.make(Batch { recipe: id, runs })
 }
 
 fn Planner.checked(self, draft: Draft) -> Outcome {

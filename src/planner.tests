@@ -69,3 +69,23 @@ test "a gap that's too large to count isn't taken for no gap" {
     """
   expect planned(text) == "too large"
 }
+
+const armor = "salvage 1 armor -> 1 iron + 1 hide\nvendor A\nsells 1 armor for 10\n"
+
+test "salvage that pays only when all of its yields are sold" {
+  expect planned(armor + "buys 1 hide for 6\nbuys 1 iron for 5") == "3x1 1x1 5x1 4x1 = 1"
+  expect planned(armor + "buys 1 hide for 5\nbuys 1 iron for 5") == "nothing"
+}
+
+test "salvage that pays only when each yield is crafted further" {
+  text = armor + """
+    recipe 2 hide + 1 thread -> 1 belt
+    recipe 1 flax -> 1 thread
+    recipe 1 iron -> 1 nail
+    sells 1 flax for 1
+    buys 1 belt for 12
+    buys 1 nail for 5
+    """
+  expect planned(text) == "3x2 7x1 1x2 6x2 5x1 4x1 9x2 8x1 = 1"
+  expect planned(text.replace("belt for 12", "belt for 11")) == "nothing"
+}

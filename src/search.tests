@@ -99,3 +99,8 @@ test "a route is found that pays only if it uses all of the stock" {
     "recipe 1 wood -> 1 arrow\nvendor A\nsells 1000 wood for 999 limit 1000\nbuys 1 arrow for 1"
   expect limited_in(text) == ["3x1 1x1000 4x1000 = 1, 1 times"]
 }
+
+test "a loop that sells two yields is reported once" {
+  text = "salvage 1 axe -> 1 iron + 1 wood\nvendor A\nsells 1 axe for 9\nbuys 1 iron for 5\nbuys 1 wood for 5"
+  expect loops_in(text) == ["3x1 1x1 4x1 5x1 = 1"]
+}
