@@ -13,6 +13,8 @@ pub type Sharing =
   | whole  // Each output bears all of it.
   // Each bears what's left once the others fetch this much apiece.
   | less_resale(SideTable<ItemId, F64>)
+  // They divide it in proportion to these values, as if all of them will be needed.
+  | by_value(SideTable<ItemId, F64>)
 
 pub type Costs {
   // Each of an item's ways is deeper and cheaper than the one before it.
@@ -71,6 +73,11 @@ fn Sharing.share_of(self, total: F64, recipe: Recipe, item: ItemId) -> F64 {
   match self {
     :whole => total
     :less_resale(values) => max(total - value_of_others(recipe, item, values), 0.0)
+    :by_value(values) => {
+      own = F64(recipe.gain(item)) * values[item]
+      others = value_of_others(recipe, item, values)
+      if others == 0.0 { total } else { total * own / (own + others) }
+    }
   }
 }
 

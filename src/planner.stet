@@ -27,7 +27,7 @@ pub type Planner {
 }
 
 // Some routes pay only if all of a recipe's outputs are put to use.
-type ByProducts { outlets: Outlets, costs_less_resale: Costs }
+type ByProducts { outlets: Outlets, costs_less_resale: Costs, shared_costs: Costs }
 
 pub fn Planner.new(world: World, ruled_out: RuledOut, max_depth: Size) -> Planner {
   market = Market(world, ruled_out)
@@ -47,11 +47,17 @@ fn ByProducts.new(world: World, market: Market, costs: Costs, max_depth: Size) -
   // An item that fetches more than it costs is a loop of its own. Counting that profit here would
   // report it again for everything that has the item as a by-product.
   var resale = SideTable<ItemId, F64>.filled(world.items, 0.0)
+  var lowest = SideTable<ItemId, F64>.filled(world.items, 0.0)
   for item: ItemId, _ in world.items {
-    if costs.lowest(item) is some(cost) { resale[item] = min(outlets.worth(item, max_depth), cost) }
+    lowest[item] = costs.lowest(item) else continue
+    resale[item] = min(outlets.worth(item, max_depth), lowest[item])
   }
 
-  ByProducts { outlets, costs_less_resale: Costs(world, market, max_depth, :less_resale(resale)) }
+  ByProducts {
+    outlets,
+    costs_less_resale: Costs(world, market, max_depth, :less_resale(resale)),
+    shared_costs: Costs(world, market, max_depth, :by_value(lowest)),
+  }
 }
 
 // One way to look for a route. `costs` chooses the recipes, and if there are `outlets`, leftovers
@@ -79,6 +85,8 @@ fn Planner.further_approaches(self) -> List<Approach> {
   [
     Approach { costs: extra.costs_less_resale },
     Approach { costs: extra.costs_less_resale, outlets: extra.outlets },
+    Approach { costs: extra.shared_costs },
+    Approach { costs: extra.shared_costs, outlets: extra.outlets },
   ]
 }
 

@@ -89,3 +89,18 @@ test "salvage that pays only when each yield is crafted further" {
   expect planned(text) == "3x2 7x1 1x2 6x2 5x1 4x1 9x2 8x1 = 1"
   expect planned(text.replace("belt for 12", "belt for 11")) == "nothing"
 }
+
+test "salvage whose yields all go into something better" {
+  text = """
+    salvage 1 axe -> 1 iron + 1 wood + 1 cord
+    recipe 1 iron + 1 wood + 1 cord -> 1 pike
+    vendor A
+    sells 1 iron for 9
+    sells 1 wood for 9
+    sells 1 cord for 9
+    sells 1 axe for 10
+    buys 1 pike for 11
+    """
+  expect planned(text) == "7x1 1x1 2x1 8x1 = 1"
+  expect planned(text.replace("pike for 11", "pike for 10")) == "nothing"
+}
