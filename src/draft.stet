@@ -11,6 +11,7 @@ data Trade { quote: Quote, lots: Count }
 pub type Draft {
   world: read World,
   market: read Market,
+  ignores_limits: Bool,
   bag: Map<ItemId, Int> = Map(),
   trades: Map<OfferId, Trade> = Map(),
   batches: List<Batch> = [],
@@ -18,7 +19,9 @@ pub type Draft {
   pub readonly sold_out: OfferId? = none,  // The first seller who had too few.
 }
 
-pub fn Draft.new(world: World, market: Market) -> Draft { Draft { world, market } }
+pub fn Draft.new(world: World, market: Market, ignores_limits: Bool = false) -> Draft {
+  Draft { world, market, ignores_limits }
+}
 
 pub fn Draft.items(self) -> List<ItemId> { @bag.keys() }
 
@@ -70,7 +73,12 @@ fn Draft.trade_up_to(edit self, quote: Quote, wanted: Int) -> Int {
   world = @world
   offer = world.offers[quote.offer]
   traded = @trades.get(quote.offer)?.lots else 0
-  lots = if offer.max_lots() is some(most) { min(wanted, most - traded) } else { wanted }
+  lots = if not @ignores_limits and offer.max_lots() is some(most) {
+    min(wanted, most - traded)
+  } else {
+    wanted
+  }
+
   if lots == 0 { return 0 }
 
   lots_gained = if offer.side == :sells { lots } else { -lots }

@@ -62,14 +62,18 @@ fn ByProducts.new(world: World, market: Market, costs: Costs, max_depth: Size) -
 
 // One way to look for a route. `costs` chooses the recipes, and if there are `outlets`, leftovers
 // are crafted further before they're sold.
-type Approach { costs: read Costs, outlets: read Outlets? = none }
+type Approach {
+  costs: read Costs,
+  outlets: read Outlets? = none,
+  is_hopeful: Bool = true,  // The costs count on by-products, which may find no use.
+}
 
 // Looks for a route that ends with a sale under this offer, by the simplest approach that works.
 pub fn Planner.plan(self, sale: OfferId) -> Outcome {
   offer = @world.offers[sale]
   if offer.max_lots() == 0 { return :nothing }
   quote = list_price(@world, sale)
-  var outcome = @cheapest_route(quote, Approach { costs: @costs })
+  var outcome = @cheapest_route(quote, Approach { costs: @costs, is_hopeful: false })
   for approach in @further_approaches() {
     if outcome is :found(_) | :blocked(:clash(_)) { break }
     if approach.costs.lowest(offer.item) == @costs.lowest(offer.item) { continue }
@@ -95,6 +99,7 @@ fn Planner.cheapest_route(self, sale: Quote, approach: Approach) -> Outcome {
   var outcome = Outcome.nothing
   for way in reverse approach.costs.ways[@world.offers[sale.offer].item] {
     if not is_clearly_less(way.cost, sale.unit_price) { break }
+    if approach.is_hopeful and @loses_in_bulk(sale, approach, way.depth) { continue }
     shorter = @smallest_route(sale, approach, way.depth)
     if outcome is :found(longer) {
       if not (shorter is :found(route) and route.sources() == longer.sources()) { break }
@@ -105,6 +110,22 @@ fn Planner.cheapest_route(self, sale: Quote, approach: Approach) -> Outcome {
   }
 
   outcome
+}
+
+// Enough lots that waste hardly counts.
+const bulk_lots = 1_000_000
+
+// Most hopeful gaps aren't real, and one try in bulk shows that sooner than a try at every size.
+fn Planner.loses_in_bulk(self, sale: Quote, approach: Approach, depth: Size) -> Bool {
+  var draft = Draft(@world, @market, ignores_limits: true)
+  @play(edit draft, sale, approach, depth, bulk_lots) catch e {
+    match e {
+      TooLarge(_) => return false
+      OutOfStock(_) => panic("this draft ignores limits")
+    }
+  }
+
+  draft.profit <= 0
 }
 
 // Whole lots leave waste, which a large enough route outgrows. So this tries ever larger ones. If
@@ -144,24 +165,36 @@ fn Planner.route_of_size(
   depth: Size,
   lots: Count,
 ) -> Outcome {
+  var draft = Draft(@world, @market)
+  @play(edit draft, sale, approach, depth, lots)
+  if draft.profit > 0 { return @checked(draft) }
+
+  // If a limit keeps the route from growing, a dearer vendor may still do better.
+  if draft.sold_out is some(purchase) { return :blocked(:purchase(purchase)) }
+  if lots == @world.offers[sale.offer].max_lots()
+      and draft.most_wasteful_purchase() is some(purchase) {
+    return :blocked(:purchase(purchase))
+  }
+
+  :nothing
+}
+
+fn Planner.play(
+  self,
+  edit draft: Draft,
+  sale: Quote,
+  approach: Approach,
+  depth: Size,
+  lots: Count,
+) {
   offer = @world.offers[sale.offer]
   count = product(lots, offer.lot_size)
-  var draft = Draft(@world, @market)
   wanted = Map.of_pairs([(offer.item, Need { used: count })])
   for batch in schedule(@world, approach.costs, wanted, depth) { draft.make(batch) }
   draft.stock_up(offer.item, count)
   draft.sell(sale)
   if approach.outlets is some(outlets) { @craft_leftovers(edit draft, outlets) }
   draft.sell_leftovers()
-  if draft.profit > 0 { return @checked(draft) }
-
-  // If a limit keeps the route from growing, a dearer vendor may still do better.
-  if draft.sold_out is some(purchase) { return :blocked(:purchase(purchase)) }
-  if lots == offer.max_lots() and draft.most_wasteful_purchase() is some(purchase) {
-    return :blocked(:purchase(purchase))
-  }
-
-  :nothing
 }
 
 fn Planner.craft_leftovers(self, edit draft: Draft, outlets: Outlets) {
