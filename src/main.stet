@@ -1,23 +1,26 @@
-// goldloop [--depth N] FILE...
+// goldloop [--depth N] [--effort N] FILE...
 import cli
 import io
 import printf
 import ./reader { BadWorld, WorldFile, read_world }
 import ./report { report }
-import ./search { Findings, search }
+import ./search { Findings, Reach, search }
 
 // Finds repeatable ways of turning coins into more coins in a game world's shops and recipes.
 //
 // Exits with 0 if there are none, 1 for an endless loop, 2 if the world couldn't be checked, and 3
 // if every route depends on limited stock.
 data Options {
-  files: Files,     // the world's data files
-  depth: Size = 8,  // follow chains of up to N recipes
+  files: Files,        // the world's data files
+  depth: Size = 8,     // follow chains of up to N recipes
+  effort: Size = 500,  // retry up to N times for routes with by-products or limited stock
 }
 
 type Files = List<cli.File> where it.size > 0
 
-Options is cli.Cli { files as "FILE", depth as "-d --depth N" }
+Options is cli.Cli {
+  files as "FILE", depth as "-d --depth N", effort as "--effort N"
+}
 
 table Verdict | exit_code: u8 {
   clean       | 0
@@ -29,7 +32,7 @@ table Verdict | exit_code: u8 {
 fn verdict_on(findings: Findings) -> Verdict {
   if not findings.endless.is_empty() {
     :endless
-  } else if not findings.too_large.is_empty() {
+  } else if not findings.too_large.is_empty() or not findings.unfinished.is_empty() {
     :not_checked
   } else if not findings.limited.is_empty() {
     :limited
@@ -42,7 +45,7 @@ fn run(options: Options) -> Verdict {
   files =
     options.files.map(file => WorldFile { name: file.text(), text: io.read_text(file.path()) })
   world = read_world(files)
-  findings = search(world, options.depth)
+  findings = search(world, Reach { depth: options.depth, effort: options.effort })
   io.write_stdout(report(world, findings, options.depth))
   verdict_on(findings)
 }

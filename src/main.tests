@@ -118,3 +118,12 @@ test "a route that depends on limited stock is listed apart, with its limit" wit
     expect run_command("w shops recipes").exit_code == 1
   })
 }
+
+test "a search that's cut short doesn't pass for a clean world" with scenarios {
+  with_tool(() => {
+    write_file("w", "vendor A\nsells 100 gem for 50\nsells 1 gem for 2\nbuys 1 gem for 3 limit 5")
+    result = run_command("w --effort 0")
+    expect result.exit_code == 2 and result.stdout.contains("--effort.\n  w:4  buys 1 gem")
+    expect run_command("w").exit_code == 3
+  })
+}

@@ -16,6 +16,12 @@ pub fn RuledOut.with_offer(self, offer: OfferId) -> RuledOut {
   RuledOut { ..self, offers: @offers.union(Set.of([offer])) }
 }
 
+pub fn RuledOut.allows(self, world: World, id: OfferId) -> Bool {
+  if @offers.has(id) { return false }
+  lots = world.offers[id].max_lots() else return true
+  lots > 0 and not @limited_stock
+}
+
 // `price` is for a whole lot, and `unit_price` for one item.
 pub data Quote { offer: OfferId, discount: DiscountId?, price: Coins, unit_price: F64 }
 
@@ -29,11 +35,7 @@ pub fn Market.new(world: World, ruled_out: RuledOut) -> Market {
   var sellers = SideTable<ItemId, List<Quote>>.filled(world.items, [])
   var buyers = SideTable<ItemId, List<Quote>>.filled(world.items, [])
   for id: OfferId, offer in world.offers {
-    if ruled_out.offers.has(id) or (ruled_out.limited_stock and offer.limit is not none) {
-      continue
-    }
-
-    if offer.max_lots() == 0 { continue }
+    if not ruled_out.allows(world, id) { continue }
     match offer.side {
       :sells => sellers[offer.item].push(match discounts.get(offer.vendor) {
         some(choices) => lowest_price(world, id, choices)

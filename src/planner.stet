@@ -19,24 +19,20 @@ pub type Outcome =
   | nothing
   | too_large  // There's a gap, but even one sale takes amounts that don't fit in an Int.
 
-pub type Planner {
-  world: read World,
-  market: Market,
-  costs: Costs,
-  by_products: ByProducts?,  // This is none if no recipe has any.
-}
+pub type Planner { world: read World, market: Market, costs: Costs, by_products: ByProducts? }
 
 // Some routes pay only if all of a recipe's outputs are put to use.
 type ByProducts { outlets: Outlets, costs_less_resale: Costs, shared_costs: Costs }
 
-pub fn Planner.new(world: World, ruled_out: RuledOut, max_depth: Size) -> Planner {
+pub fn Planner.new(
+  world: World,
+  ruled_out: RuledOut,
+  max_depth: Size,
+  uses_by_products: Bool,
+) -> Planner {
   market = Market(world, ruled_out)
   costs = Costs(world, market, max_depth)
-  by_products = if world.recipes.any(recipe => recipe.has_by_products()) {
-    ByProducts(world, market, costs, max_depth)
-  } else {
-    none
-  }
+  by_products = if uses_by_products { ByProducts(world, market, costs, max_depth) } else { none }
 
   Planner { world, market, costs, by_products }
 }
@@ -71,7 +67,6 @@ type Approach {
 // Looks for a route that ends with a sale under this offer, by the simplest approach that works.
 pub fn Planner.plan(self, sale: OfferId) -> Outcome {
   offer = @world.offers[sale]
-  if offer.max_lots() == 0 { return :nothing }
   quote = list_price(@world, sale)
   var outcome = @cheapest_route(quote, Approach { costs: @costs, is_hopeful: false })
   for approach in @further_approaches() {

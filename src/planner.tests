@@ -3,7 +3,7 @@ import ./samples { outline, world_of }
 // Plans a route to the world's last offer.
 fn planned(text: Str, max_depth: Size = 8) -> Text {
   world = world_of(text)
-  match Planner(world, RuledOut {}, max_depth)
+  match Planner(world, RuledOut {}, max_depth, uses_by_products: true)
       .plan(OfferId.at(world.offers, world.offers.size - 1)) {
     :found(route) => outline(route)
     :blocked(_) => "blocked"

@@ -22,6 +22,11 @@ pub fn report(world: World, findings: Findings, max_depth: Size) -> Text {
     text += source_list(findings.too_large, "  ") + "\n"
   }
 
+  if not findings.unfinished.is_empty() {
+    text += "The search stopped before it had cleared these prices. Try a larger --effort.\n"
+    text += source_list(findings.unfinished, "  ") + "\n"
+  }
+
   loops = findings.endless.size.with_noun("endless loop")
   limited = findings.limited.size.with_noun("limited route")
   text + "Found {loops} and {limited}, at chain depth {max_depth}.\n"

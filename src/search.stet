@@ -1,7 +1,7 @@
 // Looks for a route to each price that a vendor pays: an endless one if it can, and otherwise one
 // that uses limited stock.
 //
-// Trying every character would take far too long, so the search starts with all the discounts at
+// Trying every character would take far too long, so the search tries all the discounts at
 // once. Few prices can be beaten even then. Where a route needs two rival standings, the search
 // splits in two, and between them the branches cover every character.
 import ./market { RuledOut }
@@ -10,28 +10,60 @@ import ./route { Route }
 import ./standings { rivals_of }
 import ./world { OfferId, Source, World }
 
+pub data Reach {
+  depth: Size,   // The longest chain of recipes.
+  effort: Size,  // The most branches in a pass that makes no promise to find every route.
+}
+
 pub data Findings {
   endless: List<Route>,
   limited: List<Route>,
   // Prices that look too generous, but whose routes can't be counted.
   too_large: List<Source>,
+  // Prices that have no route yet, and had branches left when the effort ran out.
+  unfinished: List<Source>,
 }
 
-pub fn search(world: World, max_depth: Size) -> Findings {
-  var sales = List<OfferId>(), offer_ids = Map<Source, OfferId>()
+pub fn search(world: World, reach: Reach) -> Findings {
+  var sales = List<OfferId>(), limited_offers = Map<Source, OfferId>()
   for id: OfferId, offer in world.offers {
     if offer.side == :buys { sales.push(id) }
-    if offer.limit is not none { offer_ids[offer.source] = id }
+    if offer.limit is not none { limited_offers[offer.source] = id }
   }
 
-  has_limits = not offer_ids.is_empty()
-  var state = Search { world, max_depth, limited_offers: offer_ids }
-  state.explore(
-    RuledOut { limited_stock: true },
-    sales.filter(sale => world.offers[sale].limit is none),
-  )
-  if has_limits { state.explore(RuledOut {}, state.unsolved(sales)) }
+  var state = Search { world, max_depth: reach.depth, limited_offers }
+  for pass in passes(world) {
+    open = state.unsolved(sales).filter(sale => pass.ruled_out.allows(world, sale))
+    allowance = if pass.is_exhaustive { Int.max_value() } else { reach.effort }
+    _ = state.explore(pass, pass.ruled_out, open, allowance)
+  }
+
   state.findings(sales)
+}
+
+type Pass { ruled_out: RuledOut, uses_by_products: Bool, is_exhaustive: Bool = false }
+
+// Each pass takes the prices that earlier ones found no route to. So a route has no limit and no
+// discount if it can do without, and the quick passes leave little for the slow ones.
+fn passes(world: World) -> List<Pass> {
+  has_by_products = world.recipes.any(recipe => recipe.has_by_products())
+  has_limits = world.offers.any(offer => offer.limit is not none)
+  every_standing = world.discounts.flat_map(discount => discount.standings)
+  var list = List<Pass>()
+  for is_endless in [true, false] {
+    if not is_endless and not has_limits { break }
+    ruled_out = RuledOut { limited_stock: is_endless }
+    list.push(Pass {
+      ruled_out: ruled_out.with_standings(every_standing),
+      uses_by_products: has_by_products,
+    })
+
+    if every_standing.is_empty() { continue }
+    list.push(Pass { ruled_out, uses_by_products: false, is_exhaustive: is_endless })
+    if has_by_products { list.push(Pass { ruled_out, uses_by_products: true }) }
+  }
+
+  list
 }
 
 type Search {
@@ -40,29 +72,58 @@ type Search {
   limited_offers: Map<Source, OfferId>,
   routes: Map<OfferId, Route> = Map(),
   too_large: Set<OfferId> = Set(),
+  unfinished: Set<OfferId> = Set(),
 }
 
-// Each call rules out at least one more standing or offer, so this ends.
-fn Search.explore(edit self, ruled_out: RuledOut, sales: [OfferId]) {
-  if sales.is_empty() { return }
-  for obstacle, blocked in @plan_all(ruled_out, sales) {
-    match obstacle {
-      :clash(standing) => {
-        @explore(ruled_out.with_standings(rivals_of(@world, standing)), blocked)
-        @explore(ruled_out.with_standings([standing]), @unsolved(blocked))
+// Plans the sales, and then branches at each obstacle. Returns how many branches that took, which
+// is at most `allowance`. Each branch rules out at least one more standing or offer, so this ends.
+fn Search.explore(
+  edit self,
+  pass: Pass,
+  ruled_out: RuledOut,
+  sales: [OfferId],
+  allowance: Int,
+) -> Int {
+  if sales.is_empty() { return 0 }
+  obstacles = @plan_all(pass, ruled_out, sales).into_list()
+  var spent = 0
+  for index, (obstacle, blocked) in obstacles {
+    // One knotty obstacle mustn't use up the others' shares.
+    until = spent + (allowance - spent).ceil_div(obstacles.size - index)
+    var open = copy blocked
+    for branch in @branches(ruled_out, obstacle) {
+      if open.is_empty() { break }
+      if spent == until {
+        @unfinished.extend(open)
+        break
       }
-      :purchase(offer) => @explore(ruled_out.with_offer(offer), blocked)
+
+      spent += 1 + @explore(pass, branch, open, until - spent - 1)
+      open = @unsolved(open)
     }
+  }
+
+  spent
+}
+
+fn Search.branches(self, ruled_out: RuledOut, obstacle: Obstacle) -> List<RuledOut> {
+  match obstacle {
+    :clash(standing) => [
+      ruled_out.with_standings(rivals_of(@world, standing)),
+      ruled_out.with_standings([standing]),
+    ]
+    :purchase(offer) => [ruled_out.with_offer(offer)]
   }
 }
 
 // Records the routes that it finds, and returns the sales that each obstacle is in the way of.
 fn Search.plan_all(
   edit self,
+  pass: Pass,
   ruled_out: RuledOut,
   sales: [OfferId],
 ) -> Map<Obstacle, List<OfferId>> {
-  planner = Planner(@world, ruled_out, @max_depth)
+  planner = Planner(@world, ruled_out, @max_depth, pass.uses_by_products)
   var blocked = Map<Obstacle, List<OfferId>>()
   for sale in sales {
     match planner.plan(sale) {
@@ -111,6 +172,14 @@ fn Search.findings(self, sales: [OfferId]) -> Findings {
   // A short loop is closest to the mistake, and longer ones often just build on it.
   endless.sort_by(route => (route.steps.size, -route.profit))
   limited.sort_with((a, b) => not earns_as_much(b, a))
-  too_large = @unsolved(sales).filter(sale => @too_large.has(sale))
-  Findings { endless, limited, too_large: too_large.map(sale => @world.offers[sale].source) }
+  Findings {
+    endless,
+    limited,
+    too_large: @unsolved_lines(sales, @too_large),
+    unfinished: @unsolved_lines(sales, @unfinished),
+  }
+}
+
+fn Search.unsolved_lines(self, sales: [OfferId], among: Set<OfferId>) -> List<Source> {
+  @unsolved(sales).filter(sale => among.has(sale)).map(sale => @world.offers[sale].source)
 }

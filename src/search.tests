@@ -1,9 +1,9 @@
 import ./samples { outline, world_of }
 
 // Each endless loop, with the standings that it needs.
-fn loops_in(text: Str, max_depth: Size = 8) -> List<Text> {
+fn loops_in(text: Str) -> List<Text> {
   world = world_of(text)
-  search(world, max_depth).endless.map(route => {
+  search(world, Reach { depth: 8, effort: 100 }).endless.map(route => {
     outline(route) + route.standings.map(each => ", {world.standings[each].name}").join("")
   })
 }
@@ -56,7 +56,7 @@ test "discounts at one vendor stack only as a line says" {
 
 // Each limited route, with how often it can be run.
 fn limited_in(text: Str) -> List<Text> {
-  search(world_of(text), 8).limited
+  search(world_of(text), Reach { depth: 8, effort: 100 }).limited
     .map(route => "{outline(route)}, {route.limit?.runs else 0} times")
 }
 
@@ -103,4 +103,18 @@ test "a route is found that pays only if it uses all of the stock" {
 test "a loop that sells two yields is reported once" {
   text = "salvage 1 axe -> 1 iron + 1 wood\nvendor A\nsells 1 axe for 9\nbuys 1 iron for 5\nbuys 1 wood for 5"
   expect loops_in(text) == ["3x1 1x1 4x1 5x1 = 1"]
+}
+
+test "a loop that anyone can run is shown without a discount" {
+  expect loops_in(rings(21, "exclusive Guild, Thief")) == ["3x1 6x1 1x1 8x1 = 1"]
+}
+
+test "effort limits the search for limited routes, but not for loops that need a discount" {
+  none_spare = Reach { depth: 8, effort: 0 }
+  endless = search(world_of(rings(16, "exclusive Guild, Thief")), none_spare)
+  expect endless.endless.size == 1 and endless.unfinished.is_empty()
+
+  text = rings(16, "exclusive Guild, Thief").replace("ring for 16", "ring for 16 limit 4")
+  expect search(world_of(text), none_spare).unfinished.map(source => source.line) == [8]
+  expect limited_in(text) == ["3x1 6x1 1x1 8x1 = 1, 4 times"]
 }
