@@ -12,7 +12,7 @@ import ./world { OfferId, Source, World }
 
 pub data Reach {
   depth: Size,   // The longest chain of recipes.
-  effort: Size,  // The most branches in a pass that makes no promise to find every route.
+  effort: Size,  // The most branches in a pass that isn't exhaustive.
 }
 
 pub data Findings {
@@ -34,7 +34,15 @@ pub fn search(world: World, reach: Reach) -> Findings {
   var state = Search { world, max_depth: reach.depth, limited_offers }
   for pass in passes(world) {
     open = state.unsolved(sales).filter(sale => pass.ruled_out.allows(world, sale))
-    allowance = if pass.is_exhaustive { Int.max_value() } else { reach.effort }
+
+    // A world that looks clean gets all the time it needs. In one that's known to be broken, a bad
+    // price puts thousands of others in doubt, and it's quicker to mend it and run again.
+    allowance = if pass.is_exhaustive and state.routes.is_empty() {
+      Int.max_value()
+    } else {
+      reach.effort
+    }
+
     _ = state.explore(pass, pass.ruled_out, open, allowance)
   }
 

@@ -118,3 +118,10 @@ test "effort limits the search for limited routes, but not for loops that need a
   expect search(world_of(text), none_spare).unfinished.map(source => source.line) == [8]
   expect limited_in(text) == ["3x1 6x1 1x1 8x1 = 1, 4 times"]
 }
+
+test "once a world is known to be broken, a price that's left in doubt is listed" {
+  text = rings(16, "exclusive Guild, Thief\nbuys 1 gem for 11")
+  findings = search(world_of(text), Reach { depth: 8, effort: 0 })
+  expect findings.endless.size == 1 and findings.unfinished.map(source => source.line) == [8]
+  expect loops_in(text).size == 2
+}
