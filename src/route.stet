@@ -89,12 +89,19 @@ pub fn check_route(world: World, steps: [Step]) -> Route {
   if steps.any(step => has_wrong_discount(step.action)) { fail Refusal.wrong_discount }
   standings = standings_for(steps)
   if find_clash(world, standings) is some(standing) { fail Refusal.clash(standing) }
-  if not has_items_throughout(steps) { fail Refusal.short_of_items }
+  bag = final_bag(steps) else fail Refusal.short_of_items
   (stake, profit) = stake_and_profit(steps)
   if profit <= 0 { fail Refusal.no_profit }
   limit = limit_of(steps)
   if limit is some(tightest) and tightest.runs < 1 { fail Refusal.short_of_stock }
-  Route { steps, standings, stake, profit, limit, leftovers: leftovers_of(steps) }
+  Route {
+    steps,
+    standings,
+    stake,
+    profit,
+    limit,
+    leftovers: Map.of_pairs(bag.filter_map((item, count) => (item, try Count.of(count)))),
+  }
 }
 
 fn has_wrong_discount(action: Action) -> Bool {
@@ -123,16 +130,54 @@ fn standings_for(steps: [Step]) -> List<StandingId> {
   standings.keys()
 }
 
-fn has_items_throughout(steps: [Step]) -> Bool {
-  claim if succeeds { result == is_supplied(steps) }
+fn count_in(bag: Map<ItemId, Int>, item: ItemId) -> Int { bag.get(item) else 0 }
 
+// Returns what the player ends with, or none if they're ever short of an item.
+fn final_bag(steps: [Step]) -> Map<ItemId, Int>? {
+  claim if succeeds { (result is not none) == is_supplied(steps) }
+  claim if succeeds and result is some(bag) {
+    every item: ItemId { count_in(bag, item) == held_after(steps, item) }
+  }
+
+  var bag = Map<ItemId, Int>()
   for i, step in steps {
-    for item in step.action.items() {
-      if not is_enough(count_after(steps[..i], item), step, item) { return false }
+    invariant every item: ItemId { count_in(bag, item) == held_after(steps[..i], item) }
+    invariant every j in 0..i {
+      every item: ItemId { has_enough(held_after(steps[..j], item), steps[j], item) }
     }
+
+    if not can_take(bag, step) { return none }
+    take_step(edit bag, step)
+  }
+
+  bag
+}
+
+fn can_take(bag: Map<ItemId, Int>, step: Step) -> Bool {
+  claim if succeeds {
+    result == every item: ItemId { has_enough(count_in(bag, item), step, item) }
+  }
+
+  for item in step.action.items() {
+    if not is_enough(count_in(bag, item), step, item) { return false }
   }
 
   true
+}
+
+fn take_step(edit bag: Map<ItemId, Int>, step: Step) {
+  claim if succeeds {
+    every item: ItemId {
+      count_in(bag, item)
+        == count_in(old bag, item)
+          + step.times * (step.action.gives(item) - step.action.takes(item))
+    }
+  }
+
+  for item in Set.of(step.action.items()) {
+    change = product(step.times, step.action.gives(item) - step.action.takes(item))
+    bag[item] = plus(count_in(bag, item), change)
+  }
 }
 
 // The player's count changes by the same amount each time, so it's lowest the first time or the
@@ -144,19 +189,6 @@ fn is_enough(held: Int, step: Step, item: ItemId) -> Bool {
   if takes == 0 { return true }
   before_last = plus(held, product(step.times - 1, step.action.gives(item) - takes))
   held >= takes and before_last >= takes
-}
-
-fn count_after(steps: [Step], item: ItemId) -> Int {
-  claim if succeeds { result == held_after(steps, item) }
-
-  var count = 0
-  for i, step in steps {
-    invariant count == held_after(steps[..i], item)
-
-    count = plus(count, product(step.times, step.action.gives(item) - step.action.takes(item)))
-  }
-
-  count
 }
 
 fn stake_and_profit(steps: [Step]) -> (Int, Int) {
@@ -181,14 +213,4 @@ fn stake_and_profit(steps: [Step]) -> (Int, Int) {
   }
 
   (stake, coins)
-}
-
-fn leftovers_of(steps: [Step]) -> Map<ItemId, Count> {
-  var leftovers = Map<ItemId, Count>()
-  for item in Set.of(steps.flat_map(step => step.action.items())) {
-    count = count_after(steps, item)
-    if count > 0 { leftovers[item] = count }
-  }
-
-  leftovers
 }

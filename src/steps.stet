@@ -37,7 +37,7 @@ pub fn Action.coins(self) -> Int {
 
 pub fn Action.items(self) -> List<ItemId> {
   claim every item: ItemId {
-    if @takes(item) > 0 { result.has(item) }
+    if @takes(item) > 0 or @gives(item) > 0 { result.has(item) }
   }
 
   match self {
