@@ -51,9 +51,11 @@ fn Outlets.raise_all(edit self, world: World, costs: Costs, depth: Size) -> Bool
       if used <= 0 { continue }
       outlay = costs.cost_of_run(recipe, costs.deepest, except: item) else continue
       if not is_clearly_less(outlay, takings) { continue }
-      if @raise(item, Outlet { depth, worth: (takings - outlay) / F64(used), recipe: id }) {
-        has_raised = true
-      }
+      worth = (takings - outlay) / F64(used)
+
+      // That would be a loop of its own, and every route with a spare one would drag it in.
+      if costs.lowest(item) is some(cost) and is_clearly_less(cost, worth) { continue }
+      if @raise(item, Outlet { depth, worth, recipe: id }) { has_raised = true }
     }
   }
 

@@ -21,3 +21,10 @@ test "an item is worth what can be made from it, less what else that takes" {
   expect [0, 1, 2, 8].map(depth => outlets.worth(hide, depth)) == [1.0, 2.0, 4.0, 4.0]
   expect outlets.worth(item_named(world, "salt"), 8) == 0.0
 }
+
+test "an outlet that's a loop of its own isn't used" {
+  world = world_of(leather + "\nsells 1 hide for 3")
+  market = Market(world, RuledOut {})
+  expect Outlets(world, market, Costs(world, market, 8), 8).worth(item_named(world, "hide"), 8)
+    == 2.0
+}

@@ -25,15 +25,17 @@ pub data Findings {
 }
 
 pub fn search(world: World, reach: Reach) -> Findings {
-  var sales = List<OfferId>(), limited_offers = Map<Source, OfferId>()
+  var sales = List<OfferId>(), offer_ids = Map<Source, OfferId>()
   for id: OfferId, offer in world.offers {
     if offer.side == :buys { sales.push(id) }
-    if offer.limit is not none { limited_offers[offer.source] = id }
+    offer_ids[offer.source] = id
   }
 
-  var state = Search { world, max_depth: reach.depth, limited_offers }
+  var state = Search { world, max_depth: reach.depth, offer_ids }
   for pass in passes(world) {
-    open = state.unsolved(sales).filter(sale => pass.ruled_out.allows(world, sale))
+    var ruled_out = copy pass.ruled_out
+    if pass.uses_by_products { ruled_out.offers.extend(state.well_reported_offers()) }
+    open = state.unsolved(sales).filter(sale => ruled_out.allows(world, sale))
 
     // A world that looks clean gets all the time it needs. In one that's known to be broken, a bad
     // price puts thousands of others in doubt, and it's quicker to mend it and run again.
@@ -43,7 +45,7 @@ pub fn search(world: World, reach: Reach) -> Findings {
       reach.effort
     }
 
-    _ = state.explore(pass, pass.ruled_out, open, allowance)
+    _ = state.explore(pass, ruled_out, open, allowance)
   }
 
   state.findings(sales)
@@ -61,10 +63,11 @@ fn passes(world: World) -> List<Pass> {
   for is_endless in [true, false] {
     if not is_endless and not has_limits { break }
     ruled_out = RuledOut { limited_stock: is_endless }
-    list.push(Pass {
-      ruled_out: ruled_out.with_standings(every_standing),
-      uses_by_products: has_by_products,
-    })
+    undiscounted = ruled_out.with_standings(every_standing)
+    list.push(Pass { ruled_out: undiscounted, uses_by_products: false })
+    if has_by_products {
+      list.push(Pass { ruled_out: undiscounted, uses_by_products: true })
+    }
 
     if every_standing.is_empty() { continue }
     list.push(Pass { ruled_out, uses_by_products: false, is_exhaustive: is_endless })
@@ -77,7 +80,7 @@ fn passes(world: World) -> List<Pass> {
 type Search {
   world: read World,
   max_depth: Size,
-  limited_offers: Map<Source, OfferId>,
+  offer_ids: Map<Source, OfferId>,
   routes: Map<OfferId, Route> = Map(),
   too_large: Set<OfferId> = Set(),
   unfinished: Set<OfferId> = Set(),
@@ -154,10 +157,26 @@ fn Search.plan_all(
   blocked
 }
 
+// Through by-products, one bad price can make nearly everything profitable, by routes of a thousand
+// steps that tell the builder nothing new. So those passes skip an offer that's in this many
+// routes.
+const enough_routes = 10
+
+fn Search.well_reported_offers(self) -> List<OfferId> {
+  var counts = Map<OfferId, Int>()
+  for _, route in @routes {
+    for step in route.steps {
+      if step.action is :trade(offer, _) { counts.increment(@offer_ids[offer.source]) }
+    }
+  }
+
+  counts.filter((_, count) => count >= enough_routes).keys()
+}
+
 // The purchase whose stock limits the route, if that's what does.
 fn Search.scarce_purchase(self, route: Route) -> OfferId? {
   offer = (try route.limit).offer
-  if offer.side == :sells { @limited_offers[offer.source] } else { none }
+  if offer.side == :sells { @offer_ids[offer.source] } else { none }
 }
 
 fn earns_as_much(route: Route, other: Route) -> Bool {

@@ -125,3 +125,15 @@ test "once a world is known to be broken, a price that's left in doubt is listed
   expect findings.endless.size == 1 and findings.unfinished.map(source => source.line) == [8]
   expect loops_in(text).size == 2
 }
+
+test "a well-reported price isn't followed through by-products, but an unrelated one is" {
+  // Each of these loops needs both yields of its salvage.
+  var text = "vendor A\nsells 1 axe for 9\nsells 1 bow for 9\n"
+  for name in ["axe", "bow"] {
+    text += "salvage 1 {name} -> 1 {name}_top + 1 {name}_end\n"
+    text += "buys 1 {name}_top for 5\nbuys 1 {name}_end for 5\n"
+  }
+
+  expect loops_in(text + "buys 1 axe for 10\n".repeat(9)).size == 9 + 2
+  expect loops_in(text + "buys 1 axe for 10\n".repeat(10)).size == 10 + 1
+}
