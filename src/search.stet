@@ -31,47 +31,36 @@ pub fn search(world: World, reach: Reach) -> Findings {
     offer_ids[offer.source] = id
   }
 
-  var state = Search { world, max_depth: reach.depth, offer_ids }
-  for pass in passes(world) {
-    var ruled_out = copy pass.ruled_out
-    if pass.uses_by_products { ruled_out.offers.extend(state.well_reported_offers()) }
-    open = state.unsolved(sales).filter(sale => ruled_out.allows(world, sale))
+  var state = Search { world, reach, offer_ids }
+  for pass in passes(world, is_endless: true) { state.run(pass, sales) }
 
-    // A world that looks clean gets all the time it needs. In one that's known to be broken, a bad
-    // price puts thousands of others in doubt, and it's quicker to mend it and run again.
-    allowance = if pass.is_exhaustive and state.routes.is_empty() {
-      Int.max_value()
-    } else {
-      reach.effort
-    }
-
-    _ = state.explore(pass, ruled_out, open, allowance)
+  // A limited route mustn't stand in for an endless one that's still in doubt.
+  if world.offers.any(offer => offer.limit is not none) {
+    cleared = sales.filter(sale => not state.too_large.has(sale) and not state.unfinished.has(sale))
+    for pass in passes(world, is_endless: false) { state.run(pass, cleared) }
   }
 
   state.findings(sales)
 }
 
-type Pass { ruled_out: RuledOut, uses_by_products: Bool, is_exhaustive: Bool = false }
+type Pass { ruled_out: RuledOut, uses_by_products: Bool = false, is_exhaustive: Bool = false }
 
-// Each pass takes the prices that earlier ones found no route to. So a route has no limit and no
-// discount if it can do without, and the quick passes leave little for the slow ones.
-fn passes(world: World) -> List<Pass> {
+// Each pass takes the prices that earlier ones found no route to. So a route has no discount if it
+// can do without, and the quick passes leave little for the slow ones.
+fn passes(world: World, is_endless: Bool) -> List<Pass> {
   has_by_products = world.recipes.any(recipe => recipe.has_by_products())
-  has_limits = world.offers.any(offer => offer.limit is not none)
-  every_standing = world.discounts.flat_map(discount => discount.standings)
-  var list = List<Pass>()
-  for is_endless in [true, false] {
-    if not is_endless and not has_limits { break }
-    ruled_out = RuledOut { limited_stock: is_endless }
-    undiscounted = ruled_out.with_standings(every_standing)
-    list.push(Pass { ruled_out: undiscounted, uses_by_products: false })
-    if has_by_products {
-      list.push(Pass { ruled_out: undiscounted, uses_by_products: true })
-    }
+  discounted = RuledOut { limited_stock: is_endless }
+  undiscounted = discounted.with_standings(world.discounts.flat_map(discount => discount.standings))
+  var list: List<Pass> = [Pass { ruled_out: undiscounted }]
+  if has_by_products {
+    list.push(Pass { ruled_out: undiscounted, uses_by_products: true })
+  }
 
-    if every_standing.is_empty() { continue }
-    list.push(Pass { ruled_out, uses_by_products: false, is_exhaustive: is_endless })
-    if has_by_products { list.push(Pass { ruled_out, uses_by_products: true }) }
+  if world.discounts.is_empty() { return list }
+
+  list.push(Pass { ruled_out: discounted, is_exhaustive: is_endless })
+  if has_by_products {
+    list.push(Pass { ruled_out: discounted, uses_by_products: true })
   }
 
   list
@@ -79,11 +68,27 @@ fn passes(world: World) -> List<Pass> {
 
 type Search {
   world: read World,
-  max_depth: Size,
+  reach: Reach,
   offer_ids: Map<Source, OfferId>,
   routes: Map<OfferId, Route> = Map(),
   too_large: Set<OfferId> = Set(),
   unfinished: Set<OfferId> = Set(),
+}
+
+fn Search.run(edit self, pass: Pass, sales: [OfferId]) {
+  var ruled_out = copy pass.ruled_out
+  if pass.uses_by_products { ruled_out.offers.extend(@well_reported_offers()) }
+  open = @unsolved(sales).filter(sale => ruled_out.allows(@world, sale))
+
+  // A world that looks clean gets all the time it needs. In one that's known to be broken, a bad
+  // price puts thousands of others in doubt, and it's quicker to mend it and run again.
+  allowance = if pass.is_exhaustive and @routes.is_empty() {
+    Int.max_value()
+  } else {
+    @reach.effort
+  }
+
+  _ = @explore(pass, ruled_out, open, allowance)
 }
 
 // Plans the sales, and then branches at each obstacle. Returns how many branches that took, which
@@ -134,7 +139,7 @@ fn Search.plan_all(
   ruled_out: RuledOut,
   sales: [OfferId],
 ) -> Map<Obstacle, List<OfferId>> {
-  planner = Planner(@world, ruled_out, @max_depth, pass.uses_by_products)
+  planner = Planner(@world, ruled_out, @reach.depth, pass.uses_by_products)
   var blocked = Map<Obstacle, List<OfferId>>()
   for sale in sales {
     match planner.plan(sale) {

@@ -120,9 +120,10 @@ test "effort limits the search for limited routes, but not for loops that need a
 }
 
 test "once a world is known to be broken, a price that's left in doubt is listed" {
-  text = rings(16, "exclusive Guild, Thief\nbuys 1 gem for 11")
+  text = rings(16, "exclusive Guild, Thief\nbuys 1 gem for 11\nsells 1 ring for 1 limit 1")
   findings = search(world_of(text), Reach { depth: 8, effort: 0 })
   expect findings.endless.size == 1 and findings.unfinished.map(source => source.line) == [8]
+  expect findings.limited.is_empty()
   expect loops_in(text).size == 2
 }
 
