@@ -2,6 +2,7 @@
 import cli
 import io
 import printf
+import ./gaps { find_gaps }
 import ./reader { BadWorld, WorldFile, read_world }
 import ./report { report }
 import ./search { Findings, Reach, search }
@@ -46,7 +47,8 @@ fn run(options: Options) -> Verdict {
     options.files.map(file => WorldFile { name: file.text(), text: io.read_text(file.path()) })
   world = read_world(files)
   findings = search(world, Reach { depth: options.depth, effort: options.effort })
-  io.write_stdout(report(world, findings, options.depth))
+  gaps = find_gaps(world, options.depth)
+  io.write_stdout(report(world, findings, gaps, options.depth))
   verdict_on(findings)
 }
 

@@ -42,10 +42,21 @@ test "a loop is printed as a shopping and crafting list, with its data lines" wi
   })
 }
 
-test "a chain that's deeper than --depth isn't followed" with scenarios {
+test "a chain that's deeper than --depth isn't followed, and the report says what it left out"
+    with scenarios {
   with_tool(() => {
-    result = run_command("shops recipes --depth 1")
-    expect result.exit_code == 0 and result.stdout.contains("Found 0 endless loops")
+    write_file("loot", "recipe 1 pelt -> 1 cloak")
+    expected = """
+      These recipes were still lowering costs. A larger --depth may find more.
+        recipes:2  recipe 2 bar -> 1 sword fee 3
+
+      Nothing sells or makes these items, so recipes that need them weren't followed:
+        pelt
+
+      Found 0 endless loops and 0 limited routes, at chain depth 1.
+
+      """
+    expect run_command("shops recipes loot --depth 1") == CommandResult { stdout: expected }
   })
 }
 

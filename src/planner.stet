@@ -79,6 +79,12 @@ pub fn Planner.plan(self, sale: OfferId) -> Outcome {
   outcome
 }
 
+pub fn Planner.recipes_at(self, depth: Size) -> Set<RecipeId> {
+  var recipes = Set.of(@costs.recipes_at(depth))
+  for approach in @further_approaches() { recipes.extend(approach.costs.recipes_at(depth)) }
+  recipes
+}
+
 fn Planner.further_approaches(self) -> List<Approach> {
   extra = @by_products else return []
   [

@@ -1,13 +1,16 @@
 // Writes what was found for a person to read.
 import printf
 import unicode
+import ./gaps { Gaps }
 import ./route { Route }
 import ./search { Findings }
 import ./steps { Step }
 import ./stock { Limit }
 import ./world { Count, ItemId, Source, World }
 
-pub fn report(world: World, findings: Findings, max_depth: Size) -> Text {
+const sample_size = 10
+
+pub fn report(world: World, findings: Findings, gaps: Gaps, max_depth: Size) -> Text {
   var text = ""
   if not findings.endless.is_empty() { text += "ENDLESS LOOPS\n\n" }
   for index, route in findings.endless { text += "Loop {index + 1}: {describe(world, route)}\n" }
@@ -25,6 +28,18 @@ pub fn report(world: World, findings: Findings, max_depth: Size) -> Text {
   if not findings.unfinished.is_empty() {
     text += "The search stopped before it had cleared these prices. Try a larger --effort.\n"
     text += source_list(findings.unfinished, "  ") + "\n"
+  }
+
+  if not gaps.deeper_recipes.is_empty() {
+    text += "These recipes were still lowering costs. A larger --depth may find more.\n"
+    text += source_list(gaps.deeper_recipes.first_items(sample_size), "  ")
+    others = gaps.deeper_recipes.size - sample_size
+    text += if others > 0 { "  and {others.with_commas()} more\n\n" } else { "\n" }
+  }
+
+  if not gaps.unsupplied.is_empty() {
+    text += "Nothing sells or makes these items, so recipes that need them weren't followed:\n"
+    text += safe_line("  " + gaps.unsupplied.map(item => world.items[item].name).join(", ")) + "\n"
   }
 
   loops = findings.endless.size.with_noun("endless loop")

@@ -48,7 +48,7 @@ type Pass { ruled_out: RuledOut, uses_by_products: Bool = false, is_exhaustive: 
 // Each pass takes the prices that earlier ones found no route to. So a route has no discount if it
 // can do without, and the quick passes leave little for the slow ones.
 fn passes(world: World, is_endless: Bool) -> List<Pass> {
-  has_by_products = world.recipes.any(recipe => recipe.has_by_products())
+  has_by_products = world.has_by_products()
   discounted = RuledOut { limited_stock: is_endless }
   undiscounted = discounted.with_standings(world.discounts.flat_map(discount => discount.standings))
   var list: List<Pass> = [Pass { ruled_out: undiscounted }]

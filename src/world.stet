@@ -80,7 +80,9 @@ pub fn Recipe.gain(self, item: ItemId) -> Int {
   (@outputs.get(item) else 0) - (@inputs.get(item) else 0)
 }
 
-pub fn Recipe.has_by_products(self) -> Bool { @outputs.count((item, _) => @gain(item) > 0) > 1 }
+pub fn World.has_by_products(self) -> Bool {
+  @recipes.any(recipe => recipe.outputs.count((item, _) => recipe.gain(item) > 0) > 1)
+}
 
 pub fn Discount.apply(self, price: Coins) -> Coins {
   // The result is off by less than a coin, in the direction that the data gives. Both sides are in

@@ -1,0 +1,24 @@
+import ./samples { world_of }
+
+fn deeper_lines(text: Str, max_depth: Size) -> List<Int> {
+  find_gaps(world_of(text), max_depth).deeper_recipes.map(source => source.line)
+}
+
+test "the recipe that's just out of reach is named" {
+  text = "recipe 1 ore -> 1 bar\nrecipe 1 bar -> 1 axe\nvendor A\nsells 1 ore for 1"
+  expect deeper_lines(text, 0) == [1] and deeper_lines(text, 1) == [2]
+  expect deeper_lines(text, 2).is_empty() and deeper_lines(text, Size.largest()).is_empty()
+}
+
+test "salvage that returns more than went in is named at any depth" {
+  shop = "\nrecipe 2 bar + 1 hide -> 1 axe\nvendor A\nsells 1 bar for 10\nsells 1 hide for 10"
+  expect deeper_lines("salvage 1 axe -> 3 bar + 1 hide" + shop, 39) == [1]
+  expect deeper_lines("salvage 1 axe -> 2 bar + 1 hide" + shop, 7).is_empty()
+}
+
+test "an input that nothing sells or makes is named" {
+  world = world_of(
+    "recipe 1 oer + 1 coal + 1 anvil -> 1 bar + 1 anvil\nrecipe 1 bar -> 1 axe\nvendor A\nsells 1 coal for 1"
+  )
+  expect find_gaps(world, 8).unsupplied.map(item => world.items[item].name) == ["oer", "anvil"]
+}
