@@ -6,6 +6,9 @@
 - **Can a salvage yield be random?** A route has to end with an exact profit, so yields are whole
   numbers. A range is refused. Write the least that a player is sure to get.
 - **Does limited stock come back?** It's taken not to. A limit is what one restocking allows.
+- **What counts as "each profitable route"?** They're endless in number, so there's one for each
+  `buys` line that can be beaten.
+- **Do discounts raise what a vendor pays?** They're taken to lower only what it charges.
 
 ## Rules that must always hold
 1. I can follow a reported route from the top, in whole items, with only the coins that it says to
@@ -16,5 +19,22 @@
 4. A route that's called endless uses no limited stock. Any other route is listed apart, and I can
    run it as many times as its limit says, and no more.
 5. If a vendor pays more for an item than it costs some one character to buy or craft it, within the
-   chain depth and without limited stock, I'm told.
+   chain depth and without limited stock, I'm told: by a route, or by a note that the price is in
+   doubt.
 6. A data line that can't be understood stops the check. It's never skipped or guessed at.
+
+## Other rules
+- A price's route is endless if it can be, and uses no discount if it can do without. Within that,
+  the cheapest chain is tried first, at about the smallest size that pays.
+- Of the limited routes that are found to one price, the one that earns most in all is shown. Its
+  total is for repeating that list, so a larger batch may earn more. Routes may share stock.
+- Loops are listed shortest first, and limited routes by their totals. Routes that use just the
+  same lines are listed once.
+- Leftovers are sold if anyone buys them. A by-product that's crafted further gets a chain of its
+  own, of up to `--depth` recipes.
+- An offer that's already in 10 routes isn't followed further through by-products.
+- A route starts with coins alone, so a recipe that needs loot isn't followed. The report names
+  the inputs that nothing sells or makes. That note and the one on depth don't affect the exit code.
+- Two vendors can't share a name, and a discount's standings have to be declared in some file.
+- A route's amounts have to fit in 64 bits. If even one sale doesn't, its price is listed as in
+  doubt. A margin below one part in a trillion counts as breaking even.

@@ -1,0 +1,57 @@
+#!/bin/sh
+# Runs the built program, $PROGRAM, on the example world and on a large one.
+set -eu
+
+# Runs the program, saves what it prints in the file out, and checks its exit code.
+expect_exit() {
+  expected=$1
+  shift
+  code=0
+  "$PROGRAM" "$@" > out 2>&1 || code=$?
+  [ "$code" = "$expected" ] || { echo "$*: expected exit $expected, got $code"; tail out; exit 1; }
+}
+
+expect_text() {
+  grep -qF -- "$1" out || { echo "expected '$1', but got:"; tail out; exit 1; }
+}
+
+example=$(dirname "$0")/../example
+expect_exit 1 "$example/shops.txt" "$example/crafting.txt"
+expect_text "Found 2 endless loops and 1 limited route"
+expect_exit 0 "$example/shops.txt"
+expect_exit 2 missing
+
+# 20,000 items in 8 tiers, each made from two of the tier below and salvaged into them again. The
+# 2,000 vendors are split among 20 pairs of rival factions, and pay half of an item's fair price.
+awk 'BEGIN {
+  width = 2500
+  for (faction = 0; faction < 20; faction++) print "exclusive friend" faction ", foe" faction
+  for (i = 0; i < 8 * width; i++) {
+    if (i % 10 == 0) {
+      print "vendor v" i
+      print "discount 20% for friend" (i / 10) % 20
+      print "discount 10% for foe" (i / 10) % 20
+    }
+    if (i < width) {
+      fair[i] = 10 + i % 40
+      print "sells 5 i" i " for " 5 * fair[i]
+      if (i % 7 == 0) print "sells 1 i" i " for " fair[i] - 1 " limit 10"
+    } else {
+      a = i - width
+      b = a - a % width + (a + 1237) % width
+      fair[i] = 2 * fair[a] + fair[b] + 3
+      print "recipe 2 i" a " + 1 i" b " -> 1 i" i " fee 3"
+      print "salvage 1 i" i " -> 1 i" a " + 1 i" b
+    }
+    print "buys 1 i" i " for " int(fair[i] / 2)
+  }
+  printf "vendor generous\nbuys 1 i%d for %d\n", i - 1, fair[i - 1] * 0.95 > "generous"
+}' > large
+
+expect_exit 0 large
+expect_text "Found 0 endless loops and 0 limited routes"
+
+# The top item's price can be beaten only with discounts, seven recipes from the raw materials.
+expect_exit 1 large generous
+expect_text "Needs: "
+expect_text "generous:2"
