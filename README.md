@@ -73,9 +73,10 @@ only if:
 
 A discounted price is proved to be rounded as its line says.
 
-Reading the files, finding the routes and printing them are only tested. In thousands of random
-worlds, a test follows each printed route by hand, and checks that there's a loop for every price
-that a slow, exact model can beat with some character.
+The proofs take as given what each line takes, gives and costs. That, reading the files, finding the
+routes and printing them are only tested. In thousands of random worlds, a test follows each printed
+route step by step, and checks that there's a loop for every price that a slow, exact model can beat
+with some character.
 
 ## What it can miss
 

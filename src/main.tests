@@ -138,3 +138,18 @@ test "a search that's cut short doesn't pass for a clean world" with scenarios {
     expect run_command("w").exit_code == 3
   })
 }
+
+test "a limit on a tool or a seed comes with a warning" with scenarios {
+  with_tool(() => {
+    shop = "\nvendor A\nsells 1 ore for 1\nsells 1 mold for 5 limit 1\nbuys 1 bar for 9"
+    for (recipe, is_kept) in [
+      ("1 bar + 1 mold", true),
+      ("1 bar + 2 mold", true),
+      ("1 bar", false),
+    ] {
+      write_file("w", "recipe 1 ore + 1 mold -> {recipe}" + shop)
+      result = run_command("w")
+      expect result.exit_code == 3 and result.stdout.contains("may make this endless") == is_kept
+    }
+  })
+}

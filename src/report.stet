@@ -5,7 +5,7 @@ import ./gaps { Gaps }
 import ./route { Route }
 import ./search { Findings }
 import ./steps { Step }
-import ./stock { Limit }
+import ./stock { Limit, limits_only_tools }
 import ./world { Count, ItemId, Source, World }
 
 const sample_size = 10
@@ -51,6 +51,9 @@ fn describe(world: World, route: Route) -> Text {
   var text = "start with {coins(route.stake)}, and make {coins(route.profit)} each time\n"
   if route.limit is some(limit) and route.total_profit() is some(total) {
     text += safe_line("  Limit: {describe_limit(world, limit, total)}")
+    if limits_only_tools(route.steps) {
+      text += "  Careful: the limited items aren't used up, so keeping them may make this endless.\n"
+    }
   }
 
   if not route.standings.is_empty() {

@@ -1,7 +1,7 @@
 // How often the vendors' limits let a route be run.
 import ./exact { plus, product }
 import ./steps { Step }
-import ./world { Offer }
+import ./world { ItemId, Offer }
 
 // The route can be run `runs` times, and then `offer` has too little left.
 pub data Limit { runs: Int, offer: Offer }
@@ -63,4 +63,24 @@ fn count_traded(steps: [Step], offer: Offer) -> Int {
   }
 
   count
+}
+
+// Whether the steps need limited stock only for tools or seeds, which they don't use up. The limit
+// then counts the purchases, but doesn't stop a player who keeps what they bought.
+pub fn limits_only_tools(steps: [Step]) -> Bool {
+  steps.all(step => match step.action {
+    :trade(offer, _) => offer.limit is none or (offer.side == :sells and is_kept(steps, offer.item))
+    :make(_) => true
+  })
+}
+
+fn is_kept(steps: [Step], item: ItemId) -> Bool {
+  var is_needed = false, gain: i128 = 0
+  for step in steps {
+    :make(recipe) = step.action else continue
+    if recipe.inputs.has(item) { is_needed = true }
+    gain += i128(step.times) * i128(recipe.gain(item))
+  }
+
+  is_needed and gain >= 0
 }
