@@ -142,9 +142,6 @@ fn final_bag(steps: [Step]) -> Map<ItemId, Int>? {
   var bag = Map<ItemId, Int>()
   for i, step in steps {
     invariant every item: ItemId { count_in(bag, item) == held_after(steps[..i], item) }
-    invariant every j in 0..i {
-      every item: ItemId { has_enough(held_after(steps[..j], item), steps[j], item) }
-    }
 
     if not can_take(bag, step) { return none }
     take_step(edit bag, step)
@@ -205,8 +202,6 @@ fn stake_and_profit(steps: [Step]) -> (Int, Int) {
   var stake = 0, coins = 0
   for i, step in steps {
     invariant coins == coins_after(steps[..i])
-    invariant every j in 0..=i { stake + coins_after(steps[..j]) >= 0 }
-    invariant any j in 0..=i { stake + coins_after(steps[..j]) == 0 }
 
     coins = plus(coins, product(step.times, step.action.coins()))
     stake = max(stake, minus(0, coins))

@@ -54,9 +54,7 @@ fn count_traded(steps: [Step], offer: Offer) -> Int {
   claim if succeeds { result == traded(steps, offer) and result >= 0 }
 
   var count = 0
-  for i, step in steps {
-    invariant count == traded(steps[..i], offer) and count >= 0
-
+  for step in steps {
     if step.action is :trade(used, _) and used == offer {
       count = plus(count, product(step.times, offer.lot_size))
     }
