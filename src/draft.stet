@@ -2,7 +2,7 @@
 import ./exact { minus, plus, product }
 import ./market { Market, Quote }
 import ./schedule { Batch, need_for }
-import ./steps { Step }
+import ./steps { Move }
 import ./world { Count, ItemId, OfferId, World }
 
 pub data OutOfStock { offer: OfferId }
@@ -106,17 +106,12 @@ pub fn Draft.most_wasteful_purchase(self) -> OfferId? {
 }
 
 // All of the shopping comes first and all of the selling last, which can't leave the player short.
-pub fn Draft.steps(self) -> List<Step> {
-  var purchases = List<Step>(), sales = List<Step>()
+pub fn Draft.moves(self) -> List<Move> {
+  var purchases = List<Move>(), sales = List<Move>()
   for id, trade in @trades {
-    offer = @world.offers[id]
-    edit steps = if offer.side == :sells { purchases } else { sales }
-    discount = trade.quote.discount.map(each => @world.discounts[each])
-    steps.push(Step { action: :trade(offer, discount), times: trade.lots })
+    edit moves = if @world.offers[id].side == :sells { purchases } else { sales }
+    moves.push(:trade(id, trade.quote.discount, trade.lots))
   }
 
-  crafting =
-    @batches.map(batch => Step { action: :make(@world.recipes[batch.recipe]), times: batch.runs })
-
-  purchases + crafting + sales
+  purchases + @batches.map(batch => Move.make(batch.recipe, batch.runs)) + sales
 }

@@ -226,7 +226,7 @@ fn Planner.use_up(self, edit draft: Draft, item: ItemId, id: RecipeId) {
 }
 
 fn Planner.checked(self, draft: Draft) -> Outcome {
-  route = check_route(@world, draft.steps()) catch Refusal(reason) {
+  route = check_route(@world, draft.moves()) catch Refusal(reason) {
     :clash(standing) = reason else panic("a draft was refused: {reason}")
     return :blocked(:clash(standing))
   }

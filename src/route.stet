@@ -1,8 +1,8 @@
-// What makes a list of steps a profitable route. The search only proposes steps. A Route can come
+// What makes a list of steps a profitable route. The search only proposes moves. A Route can come
 // only from `check_route`, so nothing is reported that hasn't passed it.
 import ./exact { minus, plus, product }
 import ./standings { can_hold, find_clash }
-import ./steps { Action, Step }
+import ./steps { Action, Move, Step }
 import ./stock { Limit, has_stock_for, is_endless, limit_of, runs_out }
 import ./world { Count, ItemId, Source, StandingId, World }
 
@@ -49,27 +49,44 @@ spec fn is_supplied(steps: [Step]) -> Bool {
   }
 }
 
-pub fn check_route(world: World, steps: [Step]) -> Route {
-  claim if succeeds { identical(result.steps, steps) }
+spec fn is_in(world: World, action: Action) -> Bool {
+  match action {
+    :trade(offer, none) => world.offers.has(offer)
+    :trade(offer, some(discount)) => world.offers.has(offer) and world.discounts.has(discount)
+    :make(recipe) => any line in world.recipes { identical(line, recipe) }
+  }
+}
+
+pub fn check_route(world: World, moves: [Move]) -> Route {
+  claim if succeeds {
+    identical(result.steps, moves.map(move => move.step_in(world)))
+  }
+
+  // Each offer, discount and recipe is one of the world's own.
+  claim if succeeds {
+    every step in result.steps { is_in(world, step.action) }
+  }
 
   // The player is never short of an item or a coin.
-  claim if succeeds { is_supplied(steps) }
+  claim if succeeds { is_supplied(result.steps) }
   claim if succeeds {
-    every i in 0..=steps.size { result.stake + coins_after(steps[..i]) >= 0 }
+    every i in 0..=result.steps.size { result.stake + coins_after(result.steps[..i]) >= 0 }
   }
 
   // A smaller stake wouldn't do.
   claim if succeeds {
-    any i in 0..=steps.size { result.stake + coins_after(steps[..i]) == 0 }
+    any i in 0..=result.steps.size { result.stake + coins_after(result.steps[..i]) == 0 }
   }
 
   // The player ends with exactly the stated profit.
-  claim if succeeds { result.profit == coins_after(steps) and result.profit > 0 }
+  claim if succeeds {
+    result.profit == coins_after(result.steps) and result.profit > 0
+  }
 
   // One character can hold the stated standings, and they earn each discount from its own vendor.
   claim if succeeds { can_hold(world, result.standings) }
   claim if succeeds {
-    every step in steps {
+    every step in result.steps {
       if step.action is :trade(offer, some(discount)) {
         offer.side == :sells
           and discount.vendor == offer.vendor
@@ -79,13 +96,14 @@ pub fn check_route(world: World, steps: [Step]) -> Route {
   }
 
   // A route with no limit uses no limited stock. Any other can be run just as often as it says.
-  claim if succeeds { (result.limit is none) == is_endless(steps) }
+  claim if succeeds { (result.limit is none) == is_endless(result.steps) }
   claim if succeeds and result.limit is some(limit) {
     limit.runs >= 1
-      and has_stock_for(steps, limit.runs)
-      and runs_out(steps, limit.offer, limit.runs + 1)
+      and has_stock_for(result.steps, limit.runs)
+      and runs_out(result.steps, limit.offer, limit.runs + 1)
   }
 
+  steps = moves.map(move => move.step_in(world))
   if steps.any(step => has_wrong_discount(step.action)) { fail Refusal.wrong_discount }
   standings = standings_for(steps)
   if find_clash(world, standings) is some(standing) { fail Refusal.clash(standing) }

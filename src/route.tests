@@ -1,13 +1,17 @@
 import ./exact { TooLarge }
 import ./samples { world_of }
+import ./world { DiscountId, OfferId, RecipeId }
 
-// Makes a step from each line number and count.
-fn steps_of(world: World, counts: [(Int, Count)]) -> List<Step> {
-  actions = world.offers.map(offer => Action.trade(offer, none))
-    + world.recipes.map(recipe => Action.make(recipe))
-  counts.map(((line, times)) => Step {
-    action: actions.first_where(action => action.source().line == line) else panic("no such line"),
-    times,
+// Makes a move from each line number and count.
+fn moves_of(world: World, counts: [(Int, Count)]) -> List<Move> {
+  counts.map(((line, times)) => {
+    if world.offers.find_where(offer => offer.source.line == line) is some(position) {
+      return Move.trade(OfferId(position), none, times)
+    }
+
+    position =
+      world.recipes.find_where(recipe => recipe.source.line == line) else panic("no such line")
+    Move.make(RecipeId(position), times)
   })
 }
 
@@ -21,7 +25,7 @@ const smithy = """
 
 fn check_smithy(counts: [(Int, Count)]) -> Route {
   world = world_of(smithy)
-  check_route(world, steps_of(world, counts))
+  check_route(world, moves_of(world, counts))
 }
 
 test "a route has its stake and profit, and one hammer does for every bar" {
@@ -61,9 +65,8 @@ const rivals = """
 // Buys one gem with each of the discounts, by their positions, and sells them all.
 fn check_discounts(positions: [Size]) -> Route {
   world = world_of(rivals)
-  purchases =
-    positions.map(i => Step { action: :trade(world.offers[0], world.discounts[i]), times: 1 })
-  check_route(world, purchases + steps_of(world, [(3, positions.size)]))
+  purchases = positions.map(i => Move.trade(OfferId(0), DiscountId(i), 1))
+  check_route(world, purchases + moves_of(world, [(3, positions.size)]))
 }
 
 test "discounts are combined only if one character can hold them, at their own vendor" {
@@ -77,7 +80,7 @@ test "discounts are combined only if one character can hold them, at their own v
 fn check_scarce(counts: [(Int, Count)]) -> Route {
   world =
     world_of("vendor A\nsells 2 gem for 2 limit 13\nbuys 1 gem for 5\nbuys 1 gem for 6 limit 4")
-  check_route(world, steps_of(world, counts))
+  check_route(world, moves_of(world, counts))
 }
 
 fn runs_and_line(route: Route) -> (Int, Int)? {

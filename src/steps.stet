@@ -1,10 +1,25 @@
 // The things that a player does on a route, and what each one takes and gives.
-import ./world { Count, Discount, ItemId, Offer, Recipe, Source }
+import ./world {
+  Count, Discount, DiscountId, ItemId, Offer, OfferId, Recipe, RecipeId, Source, World,
+}
 
 pub type Action = trade(Offer, Discount?) | make(Recipe)
 
 // The player does the action `times` times, one after another.
 pub data Step { action: Action, times: Count }
+
+// What the search proposes for a step. It only names lines, so it can't make up a price or a yield.
+pub type Move = trade(OfferId, DiscountId?, Count) | make(RecipeId, Count)
+
+pub fn Move.step_in(self, world: World) -> Step {
+  match self {
+    :trade(offer, discount, lots) => Step {
+      action: :trade(world.offers[offer], discount.map(id => world.discounts[id])),
+      times: lots,
+    }
+    :make(recipe, runs) => Step { action: :make(world.recipes[recipe]), times: runs }
+  }
+}
 
 // How many of the item the player hands over, each time.
 pub fn Action.takes(self, item: ItemId) -> Int {
