@@ -1,6 +1,7 @@
 // What makes a list of steps a profitable route. The search only proposes moves. A Route can come
 // only from `check_route`, so nothing is reported that hasn't passed it.
 import ./exact { minus, plus, product }
+import ./rules { coins_after, has_enough, held_after, is_in, is_supplied, items_gained }
 import ./standings { can_hold, find_clash }
 import ./steps { Action, Move, Step }
 import ./stock { Limit, has_stock_for, is_endless, limit_of, runs_out }
@@ -28,34 +29,6 @@ pub fn Route.sources(self) -> List<Source> {
 
 // The profit from running the route up to its limit, or none if it's endless.
 pub fn Route.total_profit(self) -> i128? { @limit.map(limit => i128(limit.runs) * i128(@profit)) }
-
-// How many of the item a player has after the steps, having started with none.
-spec fn held_after(steps: [Step], item: ItemId) -> Int {
-  steps.sum(step => step.times * (step.action.gives(item) - step.action.takes(item)))
-}
-
-spec fn coins_after(steps: [Step]) -> Int { steps.sum(step => step.times * step.action.coins()) }
-
-// Starting with `held` of the item, the player has what the action takes each time that it's done.
-spec fn has_enough(held: Int, step: Step, item: ItemId) -> Bool {
-  takes = step.action.takes(item)
-  takes == 0
-    or every done in 0..step.times { held + done * (step.action.gives(item) - takes) >= takes }
-}
-
-spec fn is_supplied(steps: [Step]) -> Bool {
-  every i in 0..steps.size {
-    every item: ItemId { has_enough(held_after(steps[..i], item), steps[i], item) }
-  }
-}
-
-spec fn is_in(world: World, action: Action) -> Bool {
-  match action {
-    :trade(offer, none) => world.offers.has(offer)
-    :trade(offer, some(discount)) => world.offers.has(offer) and world.discounts.has(discount)
-    :make(recipe) => any line in world.recipes { identical(line, recipe) }
-  }
-}
 
 pub fn check_route(world: World, moves: [Move]) -> Route {
   claim if succeeds {
@@ -183,9 +156,7 @@ fn can_take(bag: Map<ItemId, Int>, step: Step) -> Bool {
 fn take_step(edit bag: Map<ItemId, Int>, step: Step) {
   claim if succeeds {
     every item: ItemId {
-      count_in(bag, item)
-        == count_in(old bag, item)
-          + step.times * (step.action.gives(item) - step.action.takes(item))
+      count_in(bag, item) == count_in(old bag, item) + step.times * items_gained(step.action, item)
     }
   }
 

@@ -1,4 +1,5 @@
 // The things that a player does on a route, and what each one takes and gives.
+import ./rules { coins_gained, items_paid, items_received }
 import ./world {
   Count, Discount, DiscountId, ItemId, Offer, OfferId, Recipe, RecipeId, Source, World,
 }
@@ -23,7 +24,7 @@ pub fn Move.step_in(self, world: World) -> Step {
 
 // How many of the item the player hands over, each time.
 pub fn Action.takes(self, item: ItemId) -> Int {
-  claim result >= 0
+  claim result == items_paid(self, item) and result >= 0
 
   match self {
     :trade(offer, _) => if offer.side == :buys and offer.item == item { offer.lot_size } else { 0 }
@@ -33,7 +34,7 @@ pub fn Action.takes(self, item: ItemId) -> Int {
 
 // How many of the item the player gets, each time.
 pub fn Action.gives(self, item: ItemId) -> Int {
-  claim result >= 0
+  claim result == items_received(self, item) and result >= 0
 
   match self {
     :trade(offer, _) => if offer.side == :sells and offer.item == item { offer.lot_size } else { 0 }
@@ -43,16 +44,22 @@ pub fn Action.gives(self, item: ItemId) -> Int {
 
 // The coins that the player gets each time, which is negative for a payment.
 pub fn Action.coins(self) -> Int {
+  claim result == coins_gained(self)
+
+  // Coins come only from selling something.
+  claim result <= 0 or self is :trade(Offer { side: :buys, .. }, _)
+
   match self {
+    :trade(offer, _) if offer.side == :buys => offer.price
     :trade(offer, some(discount)) => 0 - discount.apply(offer.price)
-    :trade(offer, none) => if offer.side == :buys { offer.price } else { 0 - offer.price }
+    :trade(offer, none) => 0 - offer.price
     :make(recipe) => 0 - recipe.fee
   }
 }
 
 pub fn Action.items(self) -> List<ItemId> {
   claim every item: ItemId {
-    if @takes(item) > 0 or @gives(item) > 0 { result.has(item) }
+    if items_paid(self, item) > 0 or items_received(self, item) > 0 { result.has(item) }
   }
 
   match self {

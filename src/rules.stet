@@ -1,0 +1,77 @@
+// The game's rules, as the claims state them. These read only the fields of the data lines. They
+// mustn't call the code that they judge, or one slip would change both.
+import ./steps { Action, Step }
+import ./world { Discount, ItemId, Offer, World }
+
+// The action's offer, discount or recipe is one of the world's own.
+pub spec fn is_in(world: World, action: Action) -> Bool {
+  match action {
+    :trade(offer, none) => world.offers.has(offer)
+    :trade(offer, some(discount)) => world.offers.has(offer) and world.discounts.has(discount)
+    :make(recipe) => any line in world.recipes { identical(line, recipe) }
+  }
+}
+
+// How many of the item the player hands over, each time.
+pub spec fn items_paid(action: Action, item: ItemId) -> Int {
+  match action {
+    :trade(Offer { side: :buys, item: wanted, lot_size, .. }, _) if wanted == item => lot_size
+    :make(recipe) if recipe.inputs.has(item) => recipe.inputs[item]
+    else => 0
+  }
+}
+
+// How many of the item the player gets, each time.
+pub spec fn items_received(action: Action, item: ItemId) -> Int {
+  match action {
+    :trade(Offer { side: :sells, item: stocked, lot_size, .. }, _) if stocked == item => lot_size
+    :make(recipe) if recipe.outputs.has(item) => recipe.outputs[item]
+    else => 0
+  }
+}
+
+// A lot's price after the discount. A percentage's units are ten-thousandths of the whole.
+pub spec fn discounted(price: Int, discount: Discount) -> Int {
+  exact = price * (10_000 - discount.percent.units)
+  match discount.rounding {
+    :up => (exact + 9_999) / 10_000
+    :down => exact / 10_000
+    :nearest => (exact + 5_000) / 10_000
+  }
+}
+
+// The change in the player's coins, each time. A discount doesn't change what a vendor pays.
+pub spec fn coins_gained(action: Action) -> Int {
+  match action {
+    :trade(Offer { side: :buys, price, .. }, _) => price
+    :trade(Offer { side: :sells, price, .. }, none) => -price
+    :trade(Offer { side: :sells, price, .. }, some(discount)) => -discounted(price, discount)
+    :make(recipe) => -recipe.fee
+  }
+}
+
+pub spec fn items_gained(action: Action, item: ItemId) -> Int {
+  items_received(action, item) - items_paid(action, item)
+}
+
+// How many of the item a player has after the steps, having started with none.
+pub spec fn held_after(steps: [Step], item: ItemId) -> Int {
+  steps.sum(step => step.times * items_gained(step.action, item))
+}
+
+pub spec fn coins_after(steps: [Step]) -> Int {
+  steps.sum(step => step.times * coins_gained(step.action))
+}
+
+// Starting with `held` of the item, the player has what the action takes each time that it's done.
+pub spec fn has_enough(held: Int, step: Step, item: ItemId) -> Bool {
+  needed = items_paid(step.action, item)
+  needed == 0
+    or every done in 0..step.times { held + done * items_gained(step.action, item) >= needed }
+}
+
+pub spec fn is_supplied(steps: [Step]) -> Bool {
+  every i in 0..steps.size {
+    every item: ItemId { has_enough(held_after(steps[..i], item), steps[i], item) }
+  }
+}
