@@ -1,7 +1,9 @@
 // What makes a list of steps a profitable route. The search only proposes moves. A Route can come
 // only from `check_route`, so nothing is reported that hasn't passed it.
 import ./exact { minus, plus, product }
-import ./rules { coins_after, has_enough, held_after, is_in, is_supplied, items_gained }
+import ./rules {
+  coins_after, has_enough, held_after, is_in, is_supplied, items_gained, needs_standing, rests_on,
+}
 import ./standings { can_hold, find_clash }
 import ./steps { Action, Move, Step }
 import ./stock { Limit, has_stock_for, is_endless, limit_of, runs_out }
@@ -20,6 +22,10 @@ pub type Refusal = short_of_items | short_of_stock | no_profit | wrong_discount 
 
 // The data lines that the route rests on, in order.
 pub fn Route.sources(self) -> List<Source> {
+  claim every line: Source {
+    result.has(line) == any step in @steps { rests_on(step, line) }
+  }
+
   var sources = @steps.map(step => step.action.source())
     + @steps.filter_map(step => step.action.discount()?.source)
   sources.sort()
@@ -56,6 +62,13 @@ pub fn check_route(world: World, moves: [Move]) -> Route {
     result.profit == coins_after(result.steps) and result.profit > 0
   }
 
+  // The leftovers are just what the player ends with.
+  claim if succeeds {
+    every item: ItemId {
+      (result.leftovers.get(item) else 0) == held_after(result.steps, item)
+    }
+  }
+
   // One character can hold the stated standings, and they earn each discount from its own vendor.
   claim if succeeds { can_hold(world, result.standings) }
   claim if succeeds {
@@ -68,10 +81,16 @@ pub fn check_route(world: World, moves: [Move]) -> Route {
     }
   }
 
+  // It asks for no standing that it has no use for.
+  claim if succeeds {
+    every standing in result.standings { needs_standing(result.steps, standing) }
+  }
+
   // A route with no limit uses no limited stock. Any other can be run just as often as it says.
   claim if succeeds { (result.limit is none) == is_endless(result.steps) }
   claim if succeeds and result.limit is some(limit) {
     limit.runs >= 1
+      and world.offers.has(limit.offer)
       and has_stock_for(result.steps, limit.runs)
       and runs_out(result.steps, limit.offer, limit.runs + 1)
   }
@@ -85,14 +104,18 @@ pub fn check_route(world: World, moves: [Move]) -> Route {
   if profit <= 0 { fail Refusal.no_profit }
   limit = limit_of(steps)
   if limit is some(tightest) and tightest.runs < 1 { fail Refusal.short_of_stock }
-  Route {
-    steps,
-    standings,
-    stake,
-    profit,
-    limit,
-    leftovers: Map.of_pairs(bag.filter_map((item, count) => (item, try Count.of(count)))),
+  Route { steps, standings, stake, profit, limit, leftovers: leftovers_in(bag) }
+}
+
+fn leftovers_in(bag: Map<ItemId, Int>) -> Map<ItemId, Count> {
+  claim every item: ItemId { (result.get(item) else 0) == max(count_in(bag, item), 0) }
+
+  var leftovers = Map<ItemId, Count>()
+  for item, count in bag {
+    if count > 0 { leftovers[item] = count }
   }
+
+  leftovers
 }
 
 fn has_wrong_discount(action: Action) -> Bool {
@@ -106,6 +129,8 @@ fn standings_for(steps: [Step]) -> List<StandingId> {
       every standing in discount.standings { result.has(standing) }
     }
   }
+
+  claim every standing in result { needs_standing(steps, standing) }
 
   var standings = Set<StandingId>()
   for i, step in steps {
@@ -127,12 +152,12 @@ fn count_in(bag: Map<ItemId, Int>, item: ItemId) -> Int { bag.get(item) else 0 }
 fn final_bag(steps: [Step]) -> Map<ItemId, Int>? {
   claim if succeeds { (result is not none) == is_supplied(steps) }
   claim if succeeds and result is some(bag) {
-    every item: ItemId { count_in(bag, item) == held_after(steps, item) }
+    every item: ItemId { count_in(bag, item) == held_after(steps, item) >= 0 }
   }
 
   var bag = Map<ItemId, Int>()
   for i, step in steps {
-    invariant every item: ItemId { count_in(bag, item) == held_after(steps[..i], item) }
+    invariant every item: ItemId { count_in(bag, item) == held_after(steps[..i], item) >= 0 }
 
     if not can_take(bag, step) { return none }
     take_step(edit bag, step)

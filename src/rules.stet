@@ -1,7 +1,7 @@
 // The game's rules, as the claims state them. These read only the fields of the data lines. They
 // mustn't call the code that they judge, or one slip would change both.
 import ./steps { Action, Step }
-import ./world { Discount, ItemId, Offer, World }
+import ./world { Discount, ItemId, Offer, Source, StandingId, World }
 
 // The action's offer, discount or recipe is one of the world's own.
 pub spec fn is_in(world: World, action: Action) -> Bool {
@@ -73,5 +73,21 @@ pub spec fn has_enough(held: Int, step: Step, item: ItemId) -> Bool {
 pub spec fn is_supplied(steps: [Step]) -> Bool {
   every i in 0..steps.size {
     every item: ItemId { has_enough(held_after(steps[..i], item), steps[i], item) }
+  }
+}
+
+// One of the steps' discounts calls for the standing.
+pub spec fn needs_standing(steps: [Step], standing: StandingId) -> Bool {
+  any step in steps {
+    step.action is :trade(_, some(discount)) and discount.standings.has(standing)
+  }
+}
+
+// The line is the step's offer, discount or recipe.
+pub spec fn rests_on(step: Step, line: Source) -> Bool {
+  match step.action {
+    :trade(offer, none) => line == offer.source
+    :trade(offer, some(discount)) => line == offer.source or line == discount.source
+    :make(recipe) => line == recipe.source
   }
 }

@@ -38,6 +38,12 @@ pub fn limit_of(steps: [Step]) -> Limit? {
     has_stock_for(steps, limit.runs) and runs_out(steps, limit.offer, limit.runs + 1)
   }
 
+  claim if succeeds and result is some(limit) {
+    any step in steps {
+      step.action is :trade(offer, _) and identical(offer, limit.offer)
+    }
+  }
+
   var tightest: Limit? = none
   for step in steps {
     :trade(offer, _) = step.action else continue
