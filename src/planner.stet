@@ -1,5 +1,6 @@
 // Compares an item's costs with what a vendor pays, and turns a gap into a route in whole items.
 import ./costs { Costs, is_clearly_less }
+import ./discounts { IndexedWorld }
 import ./draft { Draft, OutOfStock }
 import ./exact { TooLarge, product }
 import ./market { Market, Quote, RuledOut, list_price }
@@ -19,7 +20,13 @@ pub type Outcome =
   | nothing
   | too_large  // There's a gap, but even one sale takes amounts that don't fit in an Int.
 
-pub type Planner { world: read World, market: Market, costs: Costs, by_products: ByProducts? }
+pub type Planner {
+  world: read World,
+  indexed: IndexedWorld,
+  market: Market,
+  costs: Costs,
+  by_products: ByProducts?,
+}
 
 // Some routes pay only if all of a recipe's outputs are put to use.
 type ByProducts { outlets: Outlets, costs_less_resale: Costs, shared_costs: Costs }
@@ -34,7 +41,7 @@ pub fn Planner.new(
   costs = Costs(world, market, max_depth)
   by_products = if uses_by_products { ByProducts(world, market, costs, max_depth) } else { none }
 
-  Planner { world, market, costs, by_products }
+  Planner { world, indexed: IndexedWorld(world), market, costs, by_products }
 }
 
 fn ByProducts.new(world: World, market: Market, costs: Costs, max_depth: Size) -> ByProducts {
@@ -226,7 +233,7 @@ fn Planner.use_up(self, edit draft: Draft, item: ItemId, id: RecipeId) {
 }
 
 fn Planner.checked(self, draft: Draft) -> Outcome {
-  route = check_route(@world, draft.moves()) catch Refusal(reason) {
+  route = check_route(@indexed, draft.moves()) catch Refusal(reason) {
     :clash(standing) = reason else panic("a draft was refused: {reason}")
     return :blocked(:clash(standing))
   }

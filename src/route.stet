@@ -1,13 +1,15 @@
 // What makes a list of steps a profitable route. The search only proposes moves. A Route can come
 // only from `check_route`, so nothing is reported that hasn't passed it.
+import ./discounts { IndexedWorld }
 import ./exact { minus, plus, product }
 import ./rules {
-  coins_after, has_enough, held_after, is_in, is_supplied, items_gained, needs_standing, rests_on,
+  coins_after, earns, pays_best_price, has_enough, held_after, is_in, is_supplied, items_gained,
+  needs_standing, rests_on,
 }
 import ./standings { can_hold, find_clash }
 import ./steps { Action, Move, Step }
 import ./stock { Limit, has_stock_for, is_endless, limit_of, runs_out }
-import ./world { Count, ItemId, Source, StandingId, World }
+import ./world { Count, Discount, ItemId, Source, StandingId, World }
 
 pub type Route {
   pub readonly steps: List<Step>,
@@ -18,7 +20,13 @@ pub type Route {
   pub readonly leftovers: Map<ItemId, Count>,
 }
 
-pub type Refusal = short_of_items | short_of_stock | no_profit | wrong_discount | clash(StandingId)
+pub type Refusal =
+  | short_of_items
+  | short_of_stock
+  | no_profit
+  | wrong_discount
+  | missed_discount
+  | clash(StandingId)
 
 // The data lines that the route rests on, in order.
 pub fn Route.sources(self) -> List<Source> {
@@ -36,14 +44,14 @@ pub fn Route.sources(self) -> List<Source> {
 // The profit from running the route up to its limit, or none if it's endless.
 pub fn Route.total_profit(self) -> i128? { @limit.map(limit => i128(limit.runs) * i128(@profit)) }
 
-pub fn check_route(world: World, moves: [Move]) -> Route {
+pub fn check_route(indexed: IndexedWorld, moves: [Move]) -> Route {
   claim if succeeds {
-    identical(result.steps, moves.map(move => move.step_in(world)))
+    identical(result.steps, moves.map(move => move.step_in(indexed.world)))
   }
 
   // Each offer, discount and recipe is one of the world's own.
   claim if succeeds {
-    every step in result.steps { is_in(world, step.action) }
+    every step in result.steps { is_in(indexed.world, step.action) }
   }
 
   // The player is never short of an item or a coin.
@@ -70,14 +78,17 @@ pub fn check_route(world: World, moves: [Move]) -> Route {
   }
 
   // One character can hold the stated standings, and they earn each discount from its own vendor.
-  claim if succeeds { can_hold(world, result.standings) }
+  claim if succeeds { can_hold(indexed.world, result.standings) }
   claim if succeeds {
     every step in result.steps {
-      if step.action is :trade(offer, some(discount)) {
-        offer.side == :sells
-          and discount.vendor == offer.vendor
-          and every standing in discount.standings { result.standings.has(standing) }
-      }
+      if step.action is :trade(offer, some(discount)) { earns(result.standings, discount, offer) }
+    }
+  }
+
+  // Those standings earn no better discount, which would make the real profit a different one.
+  claim if succeeds {
+    every step in result.steps {
+      pays_best_price(indexed.world, result.standings, step.action)
     }
   }
 
@@ -90,15 +101,20 @@ pub fn check_route(world: World, moves: [Move]) -> Route {
   claim if succeeds { (result.limit is none) == is_endless(result.steps) }
   claim if succeeds and result.limit is some(limit) {
     limit.runs >= 1
-      and world.offers.has(limit.offer)
+      and indexed.world.offers.has(limit.offer)
       and has_stock_for(result.steps, limit.runs)
       and runs_out(result.steps, limit.offer, limit.runs + 1)
   }
 
+  world = indexed.world
   steps = moves.map(move => move.step_in(world))
   if steps.any(step => has_wrong_discount(step.action)) { fail Refusal.wrong_discount }
   standings = standings_for(steps)
   if find_clash(world, standings) is some(standing) { fail Refusal.clash(standing) }
+  if steps.any(step => indexed.misses_a_discount(standings, step.action)) {
+    fail Refusal.missed_discount
+  }
+
   bag = final_bag(steps) else fail Refusal.short_of_items
   (stake, profit) = stake_and_profit(steps)
   if profit <= 0 { fail Refusal.no_profit }

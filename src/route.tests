@@ -25,7 +25,7 @@ const smithy = """
 
 fn check_smithy(counts: [(Int, Count)]) -> Route {
   world = world_of(smithy)
-  check_route(world, moves_of(world, counts))
+  check_route(IndexedWorld(world), moves_of(world, counts))
 }
 
 test "a route has its stake and profit, and one hammer does for every bar" {
@@ -66,7 +66,7 @@ const rivals = """
 fn check_discounts(positions: [Size]) -> Route {
   world = world_of(rivals)
   purchases = positions.map(i => Move.trade(OfferId(0), DiscountId(i), 1))
-  check_route(world, purchases + moves_of(world, [(3, positions.size)]))
+  check_route(IndexedWorld(world), purchases + moves_of(world, [(3, positions.size)]))
 }
 
 test "discounts are combined only if one character can hold them, at their own vendor" {
@@ -77,10 +77,23 @@ test "discounts are combined only if one character can hold them, at their own v
   expect check_discounts([3]) fails Refusal.wrong_discount
 }
 
+test "a purchase has to be at the best price that the route's standings earn" {
+  world = world_of(rivals.replace("50% for Guild", "60% for Guild"))
+  (guild, elf) =
+    (Move.trade(OfferId(0), DiscountId(0), 1), Move.trade(OfferId(0), DiscountId(2), 1))
+  sale = moves_of(world, [(3, 1)])
+  expect check_route(IndexedWorld(world), [elf] + sale).profit == 4
+  expect check_route(IndexedWorld(world), [elf, guild] + sale + sale) fails Refusal.missed_discount
+  expect check_route(
+    IndexedWorld(world),
+    [elf] + moves_of(world, [(2, 1), (3, 2)]),
+  ) fails Refusal.missed_discount
+}
+
 fn check_scarce(counts: [(Int, Count)]) -> Route {
   world =
     world_of("vendor A\nsells 2 gem for 2 limit 13\nbuys 1 gem for 5\nbuys 1 gem for 6 limit 4")
-  check_route(world, moves_of(world, counts))
+  check_route(IndexedWorld(world), moves_of(world, counts))
 }
 
 fn runs_and_line(route: Route) -> (Int, Int)? {

@@ -91,3 +91,19 @@ pub spec fn rests_on(step: Step, line: Source) -> Bool {
     :make(recipe) => line == recipe.source
   }
 }
+
+// A character with these standings gets this discount on the offer.
+pub spec fn earns(held: [StandingId], discount: Discount, offer: Offer) -> Bool {
+  offer.side == :sells
+    and discount.vendor == offer.vendor
+    and every standing in discount.standings { held.has(standing) }
+}
+
+// A vendor always gives the best discount that's earned, so a dearer price isn't the real one.
+pub spec fn pays_best_price(world: World, held: [StandingId], action: Action) -> Bool {
+  every discount in world.discounts {
+    if action is :trade(offer, _) and earns(held, discount, offer) {
+      -coins_gained(action) <= discounted(offer.price, discount)
+    }
+  }
+}
