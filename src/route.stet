@@ -45,9 +45,8 @@ pub fn Route.sources(self) -> List<Source> {
 pub fn Route.total_profit(self) -> i128? { @limit.map(limit => i128(limit.runs) * i128(@profit)) }
 
 pub fn check_route(indexed: IndexedWorld, moves: [Move]) -> Route {
-  claim if succeeds {
-    identical(result.steps, moves.map(move => move.step_in(indexed.world)))
-  }
+  spec proposed = moves.map(move => move.step_in(indexed.world))
+  claim if succeeds { identical(result.steps, proposed) }
 
   // Each offer, discount and recipe is one of the world's own.
   claim if succeeds {
@@ -106,6 +105,22 @@ pub fn check_route(indexed: IndexedWorld, moves: [Move]) -> Route {
       and runs_out(result.steps, limit.offer, limit.runs + 1)
   }
 
+  // Steps are refused only for a fault that they have, unless they're too large to count.
+  claim if fails Refusal.wrong_discount {
+    any step in proposed { has_wrong_discount(step.action) }
+  }
+
+  claim if fails Refusal.clash(_) { not can_hold(indexed.world, standings_for(proposed)) }
+  claim if fails Refusal.missed_discount {
+    any step in proposed {
+      not pays_best_price(indexed.world, standings_for(proposed), step.action)
+    }
+  }
+
+  claim if fails Refusal.short_of_items { not is_supplied(proposed) }
+  claim if fails Refusal.no_profit { coins_after(proposed) <= 0 }
+  claim if fails Refusal.short_of_stock { not has_stock_for(proposed, 1) }
+
   world = indexed.world
   steps = moves.map(move => move.step_in(world))
   if steps.any(step => has_wrong_discount(step.action)) { fail Refusal.wrong_discount }
@@ -135,6 +150,8 @@ fn leftovers_in(bag: Map<ItemId, Int>) -> Map<ItemId, Count> {
 }
 
 fn has_wrong_discount(action: Action) -> Bool {
+  claim result == (action is :trade(offer, some(used)) and not earns(used.standings, used, offer))
+
   action is :trade(offer, some(discount))
     and (offer.side != :sells or discount.vendor != offer.vendor)
 }
