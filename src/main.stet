@@ -31,6 +31,14 @@ table Verdict | exit_code: u8 {
 }
 
 fn verdict_on(findings: Findings) -> Verdict {
+  spec has_loop = findings.endless.size > 0
+  spec has_doubt = findings.too_large.size + findings.unfinished.size > 0
+
+  // Nothing hides an endless loop, and neither a route nor a doubt passes for a clean world.
+  claim (result.exit_code == 1) == has_loop
+  claim (result.exit_code == 0) == not (has_loop or has_doubt or findings.limited.size > 0)
+  claim (result.exit_code == 2) == (has_doubt and not has_loop)
+
   if not findings.endless.is_empty() {
     :endless
   } else if not findings.too_large.is_empty() or not findings.unfinished.is_empty() {

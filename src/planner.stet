@@ -5,7 +5,7 @@ import ./draft { Draft, OutOfStock }
 import ./exact { TooLarge, product }
 import ./market { Market, Quote, RuledOut, list_price }
 import ./outlets { Outlets }
-import ./route { Refusal, Route, check_route }
+import ./route { Refusal, Route, check_route, is_route_in }
 import ./schedule { Batch, Need, need_for, schedule }
 import ./world { Count, ItemId, OfferId, RecipeId, StandingId, World }
 
@@ -71,8 +71,14 @@ type Approach {
   is_hopeful: Bool = true,  // The costs count on by-products, which may find no use.
 }
 
+spec fn Planner.vouches_for(self, outcome: Outcome) -> Bool {
+  if outcome is :found(route) { is_route_in(@indexed.world, route) }
+}
+
 // Looks for a route that ends with a sale under this offer, by the simplest approach that works.
 pub fn Planner.plan(self, sale: OfferId) -> Outcome {
+  claim @vouches_for(result)
+
   offer = @world.offers[sale]
   quote = list_price(@world, sale)
   var outcome = @cheapest_route(quote, Approach { costs: @costs, is_hopeful: false })
@@ -104,6 +110,8 @@ fn Planner.further_approaches(self) -> List<Approach> {
 
 // Of routes that use the same lines, as when a cycle is repeated, this takes the shortest.
 fn Planner.cheapest_route(self, sale: Quote, approach: Approach) -> Outcome {
+  claim @vouches_for(result)
+
   var outcome = Outcome.nothing
   for way in reverse approach.costs.ways[@world.offers[sale.offer].item] {
     if not is_clearly_less(way.cost, sale.unit_price) { break }
@@ -139,6 +147,8 @@ fn Planner.loses_in_bulk(self, sale: Quote, approach: Approach, depth: Size) -> 
 // Whole lots leave waste, which a large enough route outgrows. So this tries ever larger ones. If
 // it overshoots a vendor's stock, it halves its way back to the largest that fits.
 fn Planner.smallest_route(self, sale: Quote, approach: Approach, depth: Size) -> Outcome {
+  claim @vouches_for(result)
+
   var reached = 0, most = @world.offers[sale.offer].max_lots() else Int.max_value()
   var setback = Outcome.nothing
   while reached < most {
@@ -173,6 +183,8 @@ fn Planner.route_of_size(
   depth: Size,
   lots: Count,
 ) -> Outcome {
+  claim if succeeds { @vouches_for(result) }
+
   var draft = Draft(@world, @market)
   @play(edit draft, sale, approach, depth, lots)
   if draft.profit > 0 { return @checked(draft) }
@@ -233,6 +245,8 @@ fn Planner.use_up(self, edit draft: Draft, item: ItemId, id: RecipeId) {
 }
 
 fn Planner.checked(self, draft: Draft) -> Outcome {
+  claim if succeeds { @vouches_for(result) }
+
   route = check_route(@indexed, draft.moves()) catch Refusal(reason) {
     :clash(standing) = reason else panic("a draft was refused: {reason}")
     return :blocked(:clash(standing))

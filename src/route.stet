@@ -1,15 +1,15 @@
-// What makes a list of steps a profitable route. The search only proposes moves. A Route can come
-// only from `check_route`, so nothing is reported that hasn't passed it.
+// What makes a list of steps a profitable route. The search only proposes moves, and
+// `check_route` decides. The terms in these claims are defined in rules.stet.
 import ./discounts { IndexedWorld }
 import ./exact { minus, plus, product }
 import ./rules {
-  coins_after, earns, pays_best_price, has_enough, held_after, is_in, is_supplied, items_gained,
-  needs_standing, rests_on,
+  coins_after, earns, has_enough, held_after, is_in, is_supplied, items_gained, needs_standing,
+  pays_best_price, rests_on,
 }
 import ./standings { can_hold, find_clash }
 import ./steps { Action, Move, Step }
 import ./stock { Limit, has_stock_for, is_endless, limit_of, runs_out }
-import ./world { Count, Discount, ItemId, Source, StandingId, World }
+import ./world { Count, ItemId, Source, StandingId, World }
 
 pub type Route {
   pub readonly steps: List<Step>,
@@ -18,6 +18,41 @@ pub type Route {
   pub readonly profit: Int,
   pub readonly limit: Limit?,
   pub readonly leftovers: Map<ItemId, Count>,
+}
+  // The player is never short of an item or a coin.
+  claim is_supplied(@steps)
+  claim every i in 0..=@steps.size { @stake + coins_after(@steps[..i]) >= 0 }
+
+  // A smaller stake wouldn't do.
+  claim any i in 0..=@steps.size { @stake + coins_after(@steps[..i]) == 0 }
+
+  // The player ends with exactly the stated profit and leftovers.
+  claim @profit == coins_after(@steps) and @profit > 0
+  claim every item: ItemId { (@leftovers.get(item) else 0) == held_after(@steps, item) }
+
+  // The stated standings earn each discount from its own vendor, and none is there for nothing.
+  claim every step in @steps {
+    if step.action is :trade(offer, some(discount)) { earns(@standings, discount, offer) }
+  }
+  claim every standing in @standings { needs_standing(@steps, standing) }
+
+  // A route with no limit uses no limited stock. Any other can be run just as often as it says.
+  claim (@limit is none) == is_endless(@steps)
+  claim if @limit is some(limit) {
+    limit.runs >= 1
+      and has_stock_for(@steps, limit.runs)
+      and runs_out(@steps, limit.offer, limit.runs + 1)
+  }
+
+// What a route owes to its world. Each offer, discount and recipe is one of the world's own. One
+// character can hold the standings, and they earn no better discount, which would make the real
+// profit a different one.
+pub spec fn is_route_in(world: World, route: Route) -> Bool {
+  opaque
+  (every step in route.steps { is_in(world, step.action) })
+    and (if route.limit is some(limit) { world.offers.has(limit.offer) })
+    and can_hold(world, route.standings)
+    and every step in route.steps { pays_best_price(world, route.standings, step.action) }
 }
 
 pub type Refusal =
@@ -42,68 +77,16 @@ pub fn Route.sources(self) -> List<Source> {
 }
 
 // The profit from running the route up to its limit, or none if it's endless.
-pub fn Route.total_profit(self) -> i128? { @limit.map(limit => i128(limit.runs) * i128(@profit)) }
+pub fn Route.total_profit(self) -> i128? {
+  claim if @limit is some(limit) { result == limit.runs * @profit } else { result is none }
+
+  @limit.map(limit => i128(limit.runs) * i128(@profit))
+}
 
 pub fn check_route(indexed: IndexedWorld, moves: [Move]) -> Route {
   spec proposed = moves.map(move => move.step_in(indexed.world))
   claim if succeeds { identical(result.steps, proposed) }
-
-  // Each offer, discount and recipe is one of the world's own.
-  claim if succeeds {
-    every step in result.steps { is_in(indexed.world, step.action) }
-  }
-
-  // The player is never short of an item or a coin.
-  claim if succeeds { is_supplied(result.steps) }
-  claim if succeeds {
-    every i in 0..=result.steps.size { result.stake + coins_after(result.steps[..i]) >= 0 }
-  }
-
-  // A smaller stake wouldn't do.
-  claim if succeeds {
-    any i in 0..=result.steps.size { result.stake + coins_after(result.steps[..i]) == 0 }
-  }
-
-  // The player ends with exactly the stated profit.
-  claim if succeeds {
-    result.profit == coins_after(result.steps) and result.profit > 0
-  }
-
-  // The leftovers are just what the player ends with.
-  claim if succeeds {
-    every item: ItemId {
-      (result.leftovers.get(item) else 0) == held_after(result.steps, item)
-    }
-  }
-
-  // One character can hold the stated standings, and they earn each discount from its own vendor.
-  claim if succeeds { can_hold(indexed.world, result.standings) }
-  claim if succeeds {
-    every step in result.steps {
-      if step.action is :trade(offer, some(discount)) { earns(result.standings, discount, offer) }
-    }
-  }
-
-  // Those standings earn no better discount, which would make the real profit a different one.
-  claim if succeeds {
-    every step in result.steps {
-      pays_best_price(indexed.world, result.standings, step.action)
-    }
-  }
-
-  // It asks for no standing that it has no use for.
-  claim if succeeds {
-    every standing in result.standings { needs_standing(result.steps, standing) }
-  }
-
-  // A route with no limit uses no limited stock. Any other can be run just as often as it says.
-  claim if succeeds { (result.limit is none) == is_endless(result.steps) }
-  claim if succeeds and result.limit is some(limit) {
-    limit.runs >= 1
-      and indexed.world.offers.has(limit.offer)
-      and has_stock_for(result.steps, limit.runs)
-      and runs_out(result.steps, limit.offer, limit.runs + 1)
-  }
+  claim if succeeds { is_route_in(indexed.world, result) }
 
   // Steps are refused only for a fault that they have, unless they're too large to count.
   claim if fails Refusal.wrong_discount {

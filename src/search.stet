@@ -6,8 +6,9 @@
 // splits in two, and between them the branches cover every character.
 import ./market { RuledOut }
 import ./planner { Obstacle, Planner }
-import ./route { Route }
+import ./route { Route, is_route_in }
 import ./standings { rivals_of }
+import ./stock
 import ./world { OfferId, Source, World }
 
 pub data Reach {
@@ -25,6 +26,14 @@ pub data Findings {
 }
 
 pub fn search(world: World, reach: Reach) -> Findings {
+  claim every route in result.endless {
+    is_route_in(world, route) and stock.is_endless(route.steps)
+  }
+
+  claim every route in result.limited {
+    is_route_in(world, route) and not stock.is_endless(route.steps)
+  }
+
   var sales = List<OfferId>(), offer_ids = Map<Source, OfferId>()
   for id: OfferId, offer in world.offers {
     if offer.side == :buys { sales.push(id) }
@@ -74,6 +83,7 @@ type Search {
   too_large: Set<OfferId> = Set(),
   unfinished: Set<OfferId> = Set(),
 }
+  claim every _, route in @routes { is_route_in(@world, route) }
 
 fn Search.run(edit self, pass: Pass, sales: [OfferId]) {
   var ruled_out = copy pass.ruled_out
