@@ -1,138 +1,216 @@
 // Small random worlds, and a slow, plain account of their rules. This calls none of the program.
 import random
 
-pub const item_count = 5
 const standing_count = 4
 const vendor_count = 3
+const file_count = 3
 
-// Each record is filed under the number of its line.
-pub data Trade { vendor: Int, is_purchase: Bool, item: Int, lot: Int, price: Int, limit: Int? }
-pub data Craft { inputs: List<Int>, outputs: List<Int>, fee: Int }  // A count for each item.
-pub data Perk { vendor: Int, percent: Int, standings: List<Int> }
-
-pub data Model {
-  lines: List<Text> = [],
-  trades: Map<Int, Trade> = Map(),
-  crafts: Map<Int, Craft> = Map(),
-  perks: List<Perk> = [],
-  rivals: List<(Int, Int)> = [],
+// In a `chain`, each item is made from the one before, so that a route can be nine recipes deep.
+pub table Shape | item_count: Int {
+  plain         | 5
+  by_products   | 5
+  chain         | 10
 }
 
-pub fn Model.new(seed: Int, has_by_products: Bool) -> Model {
-  var rng = random.new(seed), model = Model {}
-  for standing in 0..standing_count {
-    model.lines.push("standing s{standing}")
-    for other in 0..standing {
-      if rng.chance(0.5) { continue }
-      model.lines.push("exclusive s{other}, s{standing}")
-      model.rivals.push((other, standing))
-    }
-  }
+// Each record is filed under the place of its line, such as "w1:7".
+pub data Trade { vendor: Int, is_purchase: Bool, item: Int, lot: Int, price: Int, limit: Int? }
+pub data Perk { vendor: Int, hundredths: Int, standings: List<Int>, rounding: Text }
+
+// These have a count for each item.
+pub data Craft { is_salvage: Bool, inputs: List<Int>, outputs: List<Int>, fee: Int }
+
+pub data Model {
+  shape: Shape,
+  files: List<List<Text>> = List.filled(file_count, []),  // The lines of w0, w1 and w2.
+  trades: Map<Text, Trade> = Map(),
+  crafts: Map<Text, Craft> = Map(),
+  perks: Map<Text, Perk> = Map(),
+  rivals: List<List<Int>> = [],
+}
+
+pub fn Model.new(seed: Int, shape: Shape) -> Model {
+  var rng = random.new(seed), model = Model { shape }
 
   // Prices are near a fair value for each item, so that discounts often decide the matter.
-  values = List.filled_by(item_count, _ => 6 + rng.below(10))
+  values = List.filled_by(shape.item_count, _ => 6 + rng.below(10))
   for vendor in 0..vendor_count { model.add_vendor(edit rng, vendor, values) }
-  while model.crafts.size < 4 { model.try_craft(edit rng, values, has_by_products) }
+  while model.crafts.size < (if shape == :chain { 10 } else { 4 }) {
+    model.try_craft(edit rng, values)
+  }
+
+  for standing in 0..standing_count {
+    _ = model.write(rng.below(file_count), "standing s{standing}")
+  }
+
+  for _ in 0..rng.below(5) {
+    group = some_standings(edit rng, if rng.chance(0.3) { 3 } else { 2 })
+    _ = model.write(rng.below(file_count), "exclusive {named(group).join(", ")}")
+    model.rivals.push(group)
+  }
+
   model
 }
 
+// Adds a line to a file, and returns its place.
+fn Model.write(edit self, file: Int, line: Str) -> Text {
+  @files[file].push(line)
+  "w{file}:{@files[file].size}"
+}
+
+fn some_standings(edit rng: random.Rng, count: Size) -> List<Int> {
+  rng.sample(List.filled_by(standing_count, i => i), count)
+}
+
+fn named(standings: [Int]) -> List<Text> { standings.map(each => "s{each}") }
+
 fn Model.add_vendor(edit self, edit rng: random.Rng, vendor: Int, values: [Int]) {
-  @lines.push("vendor v{vendor}")
+  file = rng.below(file_count)
+  for line in ["", "# A shop", "vendor v{vendor}"] { _ = @write(file, line) }
   for _ in 0..3 {
-    (is_purchase, item, lot) = (rng.chance(0.6), rng.below(item_count), 1 + rng.below(4))
+    (is_purchase, lot) = (rng.chance(0.6), 1 + rng.below(4))
+    item = if @shape != :chain {
+      rng.below(values.size)
+    } else if is_purchase {
+      rng.below(2)
+    } else {
+      rng.between(4, 9)
+    }
+
     price = values[item] * lot * ((if is_purchase { 100 } else { 60 }) + rng.below(25)) / 100
     limit: Int? = if rng.chance(0.25) { rng.below(20) } else { none }
     suffix = if limit is some(most) { " limit {most}" } else { "" }
-    @lines.push("{if is_purchase { "sells" } else { "buys" }} {lot} i{item} for {price}{suffix}")
-    @trades[@lines.size] = Trade { vendor, is_purchase, item, lot, price, limit }
+    line = "{if is_purchase { "sells" } else { "buys" }} {lot} i{item} for {price}{suffix}"
+    place = @write(file, line)
+    @trades[place] = Trade { vendor, is_purchase, item, lot, price, limit }
   }
 
   for _ in 0..2 {
-    standings = rng.sample(List.filled_by(standing_count, i => i), 1 + rng.below(2))
-    percent = rng.below(50)
-    @lines.push("discount {percent}% for {standings.map(each => "s{each}").join(" + ")}")
-    @perks.push(Perk { vendor, percent, standings })
+    perk = Perk {
+      vendor,
+      hundredths: 100 * rng.below(50) + [0, 0, 50, rng.below(100)][rng.below(4)],
+      standings: some_standings(edit rng, 1 + rng.below(2)),
+      rounding: ["", " round up", " round down", " round nearest"][rng.below(4)],
+    }
+
+    line = "discount {perk.percent()} for {named(perk.standings).join(" + ")}{perk.rounding}"
+    place = @write(file, line)
+    @perks[place] = perk
   }
 }
 
-fn Model.try_craft(edit self, edit rng: random.Rng, values: [Int], has_by_products: Bool) {
-  var inputs = List.filled(item_count, 0), outputs = List.filled(item_count, 0)
-  for _ in 0..3 { inputs[rng.below(item_count)] = 1 + rng.below(2) }
-  for _ in 0..(if has_by_products { 3 } else { 1 }) {
-    outputs[rng.below(item_count)] = 1 + rng.below(5)
+fn Model.try_craft(edit self, edit rng: random.Rng, values: [Int]) {
+  var inputs = List.filled(values.size, 0), outputs = List.filled(values.size, 0)
+  link = @crafts.size + 1
+  if @shape == :chain and link < values.size {
+    for item in [link - 1, rng.below(link)] { inputs[item] = 1 + rng.below(3) }
+    outputs[link] = 1 + rng.below(5)
+  } else {
+    for _ in 0..3 { inputs[rng.below(values.size)] = 1 + rng.below(2) }
+    for _ in 0..(if @shape == :by_products { 3 } else { 1 }) {
+      outputs[rng.below(values.size)] = 1 + rng.below(5)
+    }
   }
 
   if not 8 * worth(inputs, values) < 10 * worth(outputs, values) < 13 * worth(inputs, values) {
     return
   }
 
-  fee = rng.below(3)
-  @lines.push("recipe {written(inputs)} -> {written(outputs)} fee {fee}")
-  @crafts[@lines.size] = Craft { inputs, outputs, fee }
+  (is_salvage, fee) = (rng.chance(0.3), rng.below(3))
+  keyword = if is_salvage { "salvage" } else { "recipe" }
+  line = "{keyword} {written(inputs)} -> {written(outputs)} fee {fee}"
+  place = @write(rng.below(file_count), line)
+  @crafts[place] = Craft { is_salvage, inputs, outputs, fee }
 }
 
 fn worth(counts: [Int], values: [Int]) -> Int {
-  List.filled_by(item_count, item => counts[item] * values[item]).sum()
+  List.filled_by(counts.size, item => counts[item] * values[item]).sum()
 }
 
-fn written(counts: [Int]) -> Text {
+pub fn written(counts: [Int]) -> Text {
   List
-    .filled_by(item_count, item => "{counts[item]} i{item}")
+    .filled_by(counts.size, item => "{counts[item].with_commas()} i{item}")
     .filter(stack => not stack.starts_with("0"))
     .join(" + ")
 }
 
+pub fn Perk.percent(self) -> Text {
+  (whole, fraction) = (@hundredths / 100, @hundredths % 100)
+  if fraction == 0 { "{whole}%" } else { "{whole}.{fraction.zero_pad(2).trim_suffix("0")}%" }
+}
+
+// What a character with these standings would pay for one lot with this perk, if they get it.
+pub fn Perk.price(self, trade: Trade, held: [Int]) -> Int? {
+  is_earned = @standings.all(each => held.has(each))
+  if not (trade.is_purchase and @vendor == trade.vendor and is_earned) { return none }
+  exact = trade.price * (10_000 - @hundredths)
+  (whole, fraction) = (exact / 10_000, exact % 10_000)
+  goes_up = match @rounding {
+    " round down" => false
+    " round nearest" => fraction >= 5_000
+    else => fraction > 0
+  }
+
+  if goes_up { whole + 1 } else { whole }
+}
+
 pub fn Model.can_hold(self, held: [Int]) -> Bool {
-  not @rivals.any(((a, b)) => held.has(a) and held.has(b))
+  @rivals.all(group => group.count(each => held.has(each)) <= 1)
+}
+
+// Every set of standings that one character can hold.
+pub fn Model.characters(self) -> List<List<Int>> {
+  standings = List.filled_by(standing_count, i => i)
+  List
+    .filled_by(1 << standing_count, mask => standings.filter(i => ((mask >> i) & 1) == 1))
+    .filter(held => @can_hold(held))
 }
 
 // What a character with these standings pays or gets for one lot.
 pub fn Model.price(self, trade: Trade, held: [Int]) -> Int {
-  var price = trade.price
-  for perk in @perks {
-    if trade.is_purchase
-        and perk.vendor == trade.vendor
-        and perk.standings.all(each => held.has(each)) {
-      price = min(price, (trade.price * (100 - perk.percent) + 99) / 100)
-    }
-  }
-
-  price
+  @perks.filter_map((_, perk) => perk.price(trade, held)).min() else trade.price
 }
 
-// An exact fraction of a coin.
-data Cost { coins: i128, items: i128 }
+// Costs are counted in these parts of a coin. Lots are at most 4 and yields at most 5, so every
+// division is exact in a chain of up to `max_depth` recipes.
+pub const max_depth = 12
+pub const coin: i128 = 12 * i128(3.pow(max_depth)) * i128(20.pow(max_depth))
 
-fn Cost.is_below(self, other: Cost) -> Bool { @coins * other.items < other.coins * @items }
+pub fn Model.unit_price(self, trade: Trade, held: [Int]) -> i128 {
+  i128(@price(trade, held)) * coin / trade.lot
+}
 
-// The cheapest cost of one item, trying every chain of up to `depth` recipes.
-fn Model.cost(self, item: Int, depth: Int, held: [Int]) -> Cost? {
-  var choices = List<Cost>()
+// The cheapest cost of each item without limited stock, by any chain of up to `depth` recipes.
+pub fn Model.costs(self, depth: Int, held: [Int]) -> Map<Int, i128> {
+  require depth <= max_depth
+
+  var choices = List<(Int, i128)>()
   for _, trade in @trades {
-    if trade.is_purchase and trade.item == item and trade.limit is none {
-      choices.push(Cost { coins: @price(trade, held), items: trade.lot })
+    if trade.is_purchase and trade.limit is none {
+      choices.push((trade.item, @unit_price(trade, held)))
     }
   }
 
-  for _, craft in @crafts {
-    made = craft.outputs[item] - craft.inputs[item]
-    if depth > 0 and made > 0 and @run_cost(craft, depth - 1, held) is some(run) {
-      choices.push(Cost { coins: run.coins, items: run.items * made })
+  if depth > 0 {
+    shallower = @costs(depth - 1, held)
+    for _, craft in @crafts {
+      total = craft.run_cost(shallower) else continue
+      for item, count in craft.outputs {
+        made = count - craft.inputs[item]
+        if made > 0 { choices.push((item, total / made)) }
+      }
     }
   }
 
-  try choices.first_where(choice => not choices.any(other => other.is_below(choice)))
+  // Of the choices for an item, the last one stays.
+  Map.of_pairs(choices.sorted_by(((_, cost)) => -cost))
 }
 
-fn Model.run_cost(self, craft: Craft, depth: Int, held: [Int]) -> Cost? {
-  var total = Cost { coins: craft.fee, items: 1 }
-  for item, count in craft.inputs {
-    if count == 0 { continue }
-    each = try @cost(item, depth, held)
-    used = max(count - craft.outputs[item], 0)
-    total = Cost {
-      coins: total.coins * each.items + each.coins * used * total.items,
-      items: total.items * each.items,
+// Each input has to be had, but only what's used up is paid for.
+pub fn Craft.run_cost(self, costs: Map<Int, i128>) -> i128? {
+  var total = i128(@fee) * coin
+  for item, count in @inputs {
+    if count > 0 {
+      total += (try costs.get(item)) * max(count - @outputs[item], 0)
     }
   }
 
@@ -140,17 +218,17 @@ fn Model.run_cost(self, craft: Craft, depth: Int, held: [Int]) -> Cost? {
 }
 
 // The lines on which a vendor pays more, without limit, than some character's cost.
-pub fn Model.beatable_lines(self, depth: Int) -> Set<Int> {
-  var lines = Set<Int>()
-  for mask in 0..(1 << standing_count) {
-    held = List.filled_by(standing_count, i => i).filter(i => ((mask >> i) & 1) == 1)
-    if not @can_hold(held) { continue }
-    for line, trade in @trades {
+pub fn Model.beatable_lines(self, depth: Int) -> Set<Text> {
+  var places = Set<Text>()
+  for held in @characters() {
+    costs = @costs(depth, held)
+    for place, trade in @trades {
       if trade.is_purchase or trade.limit is not none { continue }
-      cost = @cost(trade.item, depth, held) else continue
-      if cost.is_below(Cost { coins: trade.price, items: trade.lot }) { lines.add(line) }
+      if costs.get(trade.item) is some(cost) and cost < @unit_price(trade, held) {
+        places.add(place)
+      }
     }
   }
 
-  lines
+  places
 }

@@ -1,6 +1,7 @@
 // A player reads each printed route, and follows it in the model's world.
 import ./gaps { find_gaps }
-import ./model { Model, item_count }
+import ./model { Model, Shape }
+import ./reader { WorldFile, read_world }
 import ./samples { world_of }
 import ./search { Reach, search }
 
@@ -12,14 +13,14 @@ type Player {
   model: read Model,
   purse: Int,
   standings: List<Int> = [],
-  bag: List<Int> = List.filled(item_count, 0),
-  traded: Map<Int, Int> = Map(),  // How many items were traded on each line.
+  bag: List<Int>,
+  traded: Map<Text, Int> = Map(),  // How many items were traded on each line.
 }
 
 // Follows one row, such as "Buy 6 i1 from v2, at 5 per 3  -10  w:7".
 fn Player.follow(edit self, words: [Str]) {
   model = @model
-  line = number(words[words.size - 1].trim_prefix("w:"))
+  line = words[words.size - 1]
   if model.trades.get(line) is some(trade) {
     count = number(words[1])
     expect words[0] == (if trade.is_purchase { "Buy" } else { "Sell" }) and count % trade.lot == 0
@@ -42,7 +43,7 @@ fn Player.follow(edit self, words: [Str]) {
   }
 
   for _ in 0..runs {
-    for item in 0..item_count {
+    for item in 0..@bag.size {
       expect @bag[item] >= craft.inputs[item]
       @bag[item] += craft.outputs[item] - craft.inputs[item]
     }
@@ -53,12 +54,13 @@ fn Player.follow(edit self, words: [Str]) {
 }
 
 // Follows a printed route, and returns the lines that it traded on.
-fn follow_route(model: Model, text: Str) -> List<Int> {
+fn follow_route(model: Model, text: Str) -> List<Text> {
   rows = text.lines().map(line => line.words().list())
   heading = rows[0]
   stake = number(heading[(heading.find("with") else panic("there's no stake")) + 1])
   profit = number(heading[(heading.find("make") else panic("there's no profit")) + 1])
-  var player = Player { model, purse: stake }, stated_runs: Int? = none
+  var player = Player { model, purse: stake, bag: List.filled(model.shape.item_count, 0) }
+  var stated_runs: Int? = none
   for words in rows[1..] {
     match words[0] {
       "Needs:" => player.standings = words.filter_map(word => (try word.strip_prefix("s")).to_int())
@@ -66,7 +68,7 @@ fn follow_route(model: Model, text: Str) -> List<Int> {
         stated_runs = number(words[1])
         expect number(words[4]) == number(words[1]) * profit
       }
-      "Buy" | "Sell" | "Craft" => player.follow(words)
+      "Buy" | "Sell" | "Craft" | "Salvage" => player.follow(words)
       else => {}
     }
   }
@@ -80,11 +82,15 @@ fn follow_route(model: Model, text: Str) -> List<Int> {
 }
 
 // Checks every route in the report, and returns whether any was endless.
-fn check_world(seed: Int, has_by_products: Bool, depth: Size) -> Bool {
-  model = Model(seed, has_by_products)
-  world = world_of(model.lines.join("\n"))
+fn check_world(seed: Int, shape: Shape, depth: Size) -> Bool {
+  model = Model(seed, shape)
+  world = read_world(List.filled_by(model.files.size, i => WorldFile {
+    name: "w{i}",
+    text: model.files[i].join("\n"),
+  }))
+
   findings = search(world, Reach { depth, effort: 200 })
-  var endless_lines = Set<Int>()
+  var endless_lines = Set<Text>()
   for block in report(world, findings, find_gaps(world, depth), depth).split_text("\n\n") {
     if block.starts_with("Loop") { endless_lines.extend(follow_route(model, block)) }
     if block.starts_with("Limited route") { _ = follow_route(model, block) }
@@ -92,25 +98,32 @@ fn check_world(seed: Int, has_by_products: Bool, depth: Size) -> Bool {
 
   beatable = model.beatable_lines(depth)
   expect endless_lines.has_all(beatable)
-  if not has_by_products { expect endless_lines.is_empty() == beatable.is_empty() }
+  if shape != :by_products { expect endless_lines.is_empty() == beatable.is_empty() }
   not endless_lines.is_empty()
 }
 
-type SmallDepth = Int where 0 <= it <= 3
+type Depth = Int where 0 <= it <= 9
 
 test "every printed route can be followed, and every beatable price has one" (
   seed: Int,
-  has_by_products: Bool,
-  depth: SmallDepth,
+  shape: Shape,
+  depth: Depth,
 ) {
-  _ = check_world(seed, has_by_products, depth)
+  _ = check_world(seed, shape, depth)
 }
 
 test "the same holds for a fixed run of worlds, some broken and some sound" {
   set_time_limit(120s)
+  (shape, depth) = (each(Shape.all), each(3, 8))
   broken =
-    List.filled_by(2000, seed => check_world(seed, seed % 2 == 0, 3)).count(is_broken => is_broken)
-  expect 500 < broken < 1500
+    List.filled_by(1000, seed => check_world(seed, shape, depth)).count(is_broken => is_broken)
+  expect (if (shape, depth) == (:chain, 3) { 50 } else { 250 }) < broken < 750
+}
+
+test "some of those worlds have a price that takes all 8 recipes to beat, and some take 9" {
+  depth = each(8, 9)
+  models = List.filled_by(300, seed => Model(seed, :chain))
+  expect models.count(model => model.beatable_lines(depth) != model.beatable_lines(depth - 1)) >= 5
 }
 
 table Extreme | number: Int {
