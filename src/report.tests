@@ -1,57 +1,6 @@
-// A player reads each printed route, and follows it in the model's world.
 import ./gaps { find_gaps }
-import ./model { Model, Shape }
-import ./player { follow_route }
-import ./reader { WorldFile, read_world }
 import ./samples { world_of }
 import ./search { Reach, search }
-
-// Checks every route in the report, and returns whether any was endless.
-fn check_world(seed: Int, shape: Shape, depth: Size) -> Bool {
-  model = Model(seed, shape)
-  world = read_world(List.filled_by(model.files.size, i => WorldFile {
-    name: "w{i}",
-    text: model.files[i].join("\n"),
-  }))
-
-  findings = search(world, Reach { depth, effort: 200 })
-  var endless_lines = Set<Text>()
-  for block in report(world, findings, find_gaps(world, depth), depth).split_text("\n\n") {
-    (title, some(route)) = block.cut_text(": start") else continue
-    outcome = follow_route(model, "start{route}")
-    expect title.starts_with(if outcome.runs is none { "Loop" } else { "Limited route" })
-    if outcome.runs is none { endless_lines.add_all(outcome.places) }
-  }
-
-  beatable = model.beatable_lines(depth)
-  expect endless_lines.has_all(beatable)
-  if shape != :by_products { expect endless_lines.is_empty() == beatable.is_empty() }
-  not endless_lines.is_empty()
-}
-
-type Depth = Int where 0 <= it <= 9
-
-test "every printed route can be followed, and every beatable price has one" (
-  seed: Int,
-  shape: Shape,
-  depth: Depth,
-) {
-  _ = check_world(seed, shape, depth)
-}
-
-test "the same holds for a fixed run of worlds, some broken and some sound" {
-  set_time_limit(120s)
-  (shape, depth) = (each(Shape.all), each(3, 8))
-  broken =
-    List.filled_by(1000, seed => check_world(seed, shape, depth)).count(is_broken => is_broken)
-  expect (if (shape, depth) == (:chain, 3) { 50 } else { 250 }) < broken < 750
-}
-
-test "some of those worlds have a price that takes all 8 recipes to beat, and some take 9" {
-  depth = each(8, 9)
-  models = List.filled_by(300, seed => Model(seed, :chain))
-  expect models.count(model => model.beatable_lines(depth) != model.beatable_lines(depth - 1)) >= 5
-}
 
 table Extreme | number: Int {
   one         | 1

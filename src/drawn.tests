@@ -1,0 +1,122 @@
+// These tests run the real main on drawn worlds, and hold its whole report against the model.
+import server/scenarios { run_command, write_file }
+import ./main
+import ./model { Model, Shape }
+import ./player { Outcome, cited_places, follow_route, rows_of }
+
+type Report { loops: List<Outcome> = [], limited: List<Outcome> = [], doubted: List<Text> = [] }
+
+fn Report.has_loop_through(self, place: Str) -> Bool {
+  @loops.any(route => route.places.has(place))
+}
+
+// Follows every route, and checks that it's under the right heading.
+fn read_report(model: Model, text: Str, depth: Int) -> Report {
+  blocks = text.split_text("\n\n").list()
+  var report = Report {}, heading = ""
+  for block in blocks[..blocks.size - 1] {
+    rows = rows_of(block)
+    if block is "ENDLESS LOOPS" | "ROUTES THAT DEPEND ON LIMITED STOCK" {
+      heading = block
+    } else if block.strip_prefix("Loop {report.loops.size + 1}: ") is some(route) {
+      outcome = follow_route(model, route)
+      expect heading == "ENDLESS LOOPS" and outcome.runs is none
+      report.loops.push(outcome)
+    } else if block.strip_prefix("Limited route {report.limited.size + 1}: ") is some(route) {
+      outcome = follow_route(model, route)
+      expect heading == "ROUTES THAT DEPEND ON LIMITED STOCK" and outcome.runs is not none
+      report.limited.push(outcome)
+    } else if block.starts_with("The search stopped before it had cleared these prices.") {
+      report.doubted = rows[1..].flat_map(row => cited_places(model, [row]))
+    } else {
+      expect block.starts_with("These recipes were still") or block.starts_with("Nothing sells")
+    }
+  }
+
+  loops = report.loops.size.with_noun("endless loop")
+  limited = report.limited.size.with_noun("limited route")
+  expect blocks.last() == "Found {loops} and {limited}, at chain depth {depth}.\n"
+  report
+}
+
+// Runs the command on the world, and checks all that has to hold of any report.
+fn check_world(model: Model, depth: Int, effort: Int) -> Report {
+  for i, lines in model.files { write_file("w{i}", lines.join("\n")) }
+  result = run_command("w0 w1 w2 --depth {depth} --effort {effort}")
+  expect result.stderr == ""
+  report = read_report(model, result.stdout, depth)
+
+  expect report.loops.map(route => route.steps).is_sorted()
+  expect report.limited.map(route => -route.profit * (route.runs else 0)).is_sorted()
+  cited = (report.loops + report.limited).map(route => route.places.keys().sorted())
+  expect Set.of(cited).size == cited.size
+  expect report.doubted.all(place => not model.trades[place].is_purchase)
+
+  // Effort may leave a price in doubt, but never hides that the world has a loop.
+  beatable = model.beatable_lines(depth).keys()
+  for place in beatable {
+    expect report.has_loop_through(place) or report.doubted.has(place)
+  }
+
+  if not beatable.is_empty() { expect not report.loops.is_empty() }
+  if model.shape != :by_products { expect report.loops.is_empty() == beatable.is_empty() }
+  if effort == full_effort { expect report.doubted.is_empty() }
+
+  expect result.exit_code
+    == exit_code_for(report.loops.size, report.doubted.size, report.limited.size)
+  report
+}
+
+table exit_code_for(loops: Int, doubts: Int, limited: Int) -> Int {
+  0 | 0 | 0 => 0
+  0 | 0 | _ => 3
+  0 | _ | _ => 2
+  _ | _ | _ => 1
+}
+
+// This is the default, and it's enough for any world of this size.
+const full_effort = 200
+
+fn with_tool(scene: fn()) { scenarios.run(main.main, autostart: false, scene) }
+
+type Depth = Int where 0 <= it <= 9
+type Effort = Int where 0 <= it <= 4
+
+test "every printed route can be followed, and every beatable price is reported" (
+  seed: Int,
+  shape: Shape,
+  depth: Depth,
+  effort: Effort?,
+) with scenarios {
+  with_tool(() => {
+    _ = check_world(Model(seed, shape), depth, effort else full_effort)
+  })
+}
+
+test "the same holds for a fixed run of worlds, some broken and some sound" with scenarios {
+  set_time_limit(120s)
+  (shape, depth) = (each(Shape.all), each(3, 8))
+  with_tool(() => {
+    reports = List.filled_by(1000, seed => check_world(Model(seed, shape), depth, full_effort))
+    broken = reports.count(report => not report.loops.is_empty())
+    expect (if (shape, depth) == (:chain, 3) { 50 } else { 250 }) < broken < 750
+  })
+}
+
+test "with little effort, some of those worlds are left in doubt, with or without a loop"
+    with scenarios {
+  set_time_limit(120s)
+  effort = each(0, 1, 2)
+  with_tool(() => {
+    reports = List.filled_by(600, seed => check_world(Model(seed, Shape.all[seed % 3]), 8, effort))
+    in_doubt = reports.filter(report => not report.doubted.is_empty())
+    expect in_doubt.any(report => report.loops.is_empty())
+    expect in_doubt.any(report => not report.loops.is_empty())
+  })
+}
+
+test "some of those worlds have a price that takes all 8 recipes to beat, and some take 9" {
+  depth = each(8, 9)
+  models = List.filled_by(300, seed => Model(seed, :chain))
+  expect models.count(model => model.beatable_lines(depth) != model.beatable_lines(depth - 1)) >= 5
+}
