@@ -90,12 +90,21 @@ fn Draft.trade_up_to(edit self, quote: Quote, wanted: Int) -> Int {
 
 fn Draft.add(edit self, item: ItemId, count: Int) { @bag[item] = plus(@held(item), count) }
 
-// The purchase that spent the most on items that are still in the bag.
-pub fn Draft.most_wasteful_purchase(self) -> OfferId? {
+// The purchase that spent the most on items that `sale` had no use for. Those are still in the bag,
+// or were sold off as leftovers.
+pub fn Draft.most_wasteful_purchase(self, sale: OfferId) -> OfferId? {
+  var sold_off = Map<ItemId, F64>()
+  for id, trade in @trades {
+    offer = @world.offers[id]
+    if offer.side == :buys and id != sale {
+      sold_off.get_or_insert(offer.item, 0.0) += F64(trade.lots) * F64(offer.lot_size)
+    }
+  }
+
   var worst: OfferId? = none, most_waste = 0.0
   for id, trade in @trades {
     offer = @world.offers[id]
-    waste = F64(@held(offer.item)) * trade.quote.unit_price
+    waste = (F64(@held(offer.item)) + (sold_off.get(offer.item) else 0.0)) * trade.quote.unit_price
     if offer.side == :sells and waste > most_waste {
       worst = id
       most_waste = waste

@@ -120,3 +120,51 @@ test "some of those worlds have a price that takes all 8 recipes to beat, and so
   models = List.filled_by(300, seed => Model(seed, :chain))
   expect models.count(model => model.beatable_lines(depth) != model.beatable_lines(depth - 1)) >= 5
 }
+
+fn Report.has_limited_route_through(self, place: Str) -> Bool {
+  @limited.any(route => route.places.has(place))
+}
+
+test "a price that could be beaten without limits has a limited route, if stock is ample"
+    with scenarios {
+  set_time_limit(120s)
+  (for_sellers, for_buyers): (Int?, Int?) = each((ample, none), (none, ample), (ample, ample))
+  with_tool(() => {
+    var found = 0
+    for seed in 0..450 {
+      model = Model(seed, Shape.all[seed % 3])
+      report = check_world(model.with_limits(for_sellers, for_buyers), 8, full_effort)
+      expect report.loops.is_empty()
+      for place in model.with_limits(none, none).beatable_lines(8) {
+        expect report.has_limited_route_through(place)
+        found += 1
+      }
+    }
+
+    expect found > 500
+  })
+}
+
+const ample: Int? = 1_000_000_000
+
+test "with scarce stock, nearly every price that a small route can beat has a limited route"
+    with scenarios {
+  set_time_limit(120s)
+
+  // The search isn't complete. In world 278 a seller's limit keeps the route small, and it pays
+  // only if another input is bought in a dearer but smaller lot.
+  (shape, known_misses): (Shape, List<Int>) = each((:plain, []), (:by_products, [278]))
+  with_tool(() => {
+    var found = 0, missed = List<Int>()
+    for seed in 0..1000 {
+      model = Model(seed, shape)
+      report = check_world(model, 8, full_effort)
+      for place in model.lines_with_a_small_route() {
+        if report.has_loop_through(place) { continue }
+        if report.has_limited_route_through(place) { found += 1 } else { missed.push(seed) }
+      }
+    }
+
+    expect missed == known_misses and found > 250
+  })
+}

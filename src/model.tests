@@ -57,6 +57,12 @@ fn Model.write(edit self, file: Int, line: Str) -> Text {
   "w{file}:{@files[file].size}"
 }
 
+pub fn file_and_line(place: Str) -> (Int, Int) {
+  (some(file), some(line)) =
+    (place[1..2].to_int(), place[3..].to_int()) else panic("{place} isn't a place")
+  (file, line)
+}
+
 fn some_standings(edit rng: random.Rng, count: Size) -> List<Int> {
   rng.sample(List.filled_by(standing_count, i => i), count)
 }
@@ -78,10 +84,9 @@ fn Model.add_vendor(edit self, edit rng: random.Rng, vendor: Int, values: [Int])
 
     price = values[item] * lot * ((if is_purchase { 100 } else { 60 }) + rng.below(25)) / 100
     limit: Int? = if rng.chance(0.25) { rng.below(20) } else { none }
-    suffix = if limit is some(most) { " limit {most}" } else { "" }
-    line = "{if is_purchase { "sells" } else { "buys" }} {lot} i{item} for {price}{suffix}"
-    place = @write(file, line)
-    @trades[place] = Trade { vendor, is_purchase, item, lot, price, limit }
+    trade = Trade { vendor, is_purchase, item, lot, price, limit }
+    place = @write(file, trade.line())
+    @trades[place] = trade
   }
 
   for _ in 0..2 {
@@ -96,6 +101,24 @@ fn Model.add_vendor(edit self, edit rng: random.Rng, vendor: Int, values: [Int])
     place = @write(file, line)
     @perks[place] = perk
   }
+}
+
+fn Trade.line(self) -> Text {
+  suffix = if @limit is some(most) { " limit {most}" } else { "" }
+  "{if @is_purchase { "sells" } else { "buys" }} {@lot} i{@item} for {@price}{suffix}"
+}
+
+// The same world, with these limits in place of its own.
+pub fn Model.with_limits(self, for_sellers: Int?, for_buyers: Int?) -> Model {
+  var model = self
+  for place, trade in @trades {
+    changed = Trade { ..trade, limit: if trade.is_purchase { for_sellers } else { for_buyers } }
+    (file, line) = file_and_line(place)
+    model.files[file][line - 1] = changed.line()
+    model.trades[place] = changed
+  }
+
+  model
 }
 
 fn Model.try_craft(edit self, edit rng: random.Rng, values: [Int]) {
@@ -226,6 +249,51 @@ pub fn Model.beatable_lines(self, depth: Int) -> Set<Text> {
       if trade.is_purchase or trade.limit is not none { continue }
       if costs.get(trade.item) is some(cost) and cost < @unit_price(trade, held) {
         places.add(place)
+      }
+    }
+  }
+
+  places
+}
+
+// What it costs to buy at least this many of the item on one line, in whole lots.
+fn Model.bill(self, item: Int, count: Int, held: [Int]) -> Int? {
+  @trades
+    .filter_map((_, trade) => {
+      lots = count.ceil_div(trade.lot)
+      is_in_stock = lots * trade.lot <= (trade.limit else Int.max_value())
+      if not (trade.is_purchase and trade.item == item and is_in_stock) { return none }
+      lots * @price(trade, held)
+    })
+    .min()
+}
+
+// The same for making them by this recipe, with each input bought on one line.
+fn Model.crafting_bill(self, craft: Craft, item: Int, count: Int, held: [Int]) -> Int? {
+  made = craft.outputs[item] - craft.inputs[item]
+  if made <= 0 { return none }
+  runs = count.ceil_div(made)
+  var total = runs * craft.fee
+  for input, first_run in craft.inputs {
+    later_runs = (runs - 1) * max(first_run - craft.outputs[input], 0)
+    if first_run > 0 { total += try @bill(input, first_run + later_runs, held) }
+  }
+
+  total
+}
+
+// The lines on which some character profits by selling up to 20 lots, within every limit. The goods
+// are bought, or made by one recipe.
+pub fn Model.lines_with_a_small_route(self) -> Set<Text> {
+  var places = Set<Text>()
+  for held in @characters() {
+    for place, trade in @trades {
+      if trade.is_purchase or places.has(place) { continue }
+      for lots in 1..=(trade.limit.map(most => most / trade.lot) else 20) {
+        count = lots * trade.lot
+        bills = @crafts.filter_map((_, craft) => @crafting_bill(craft, trade.item, count, held))
+        bill = (bills + [@bill(trade.item, count, held) else Int.max_value()]).min()
+        if bill is some(paid) and paid < lots * trade.price { places.add(place) }
       }
     }
   }

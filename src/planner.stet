@@ -192,7 +192,7 @@ fn Planner.route_of_size(
   // If a limit keeps the route from growing, a dearer vendor may still do better.
   if draft.sold_out is some(purchase) { return :blocked(:purchase(purchase)) }
   if lots == @world.offers[sale.offer].max_lots()
-      and draft.most_wasteful_purchase() is some(purchase) {
+      and draft.most_wasteful_purchase(sale.offer) is some(purchase) {
     return :blocked(:purchase(purchase))
   }
 

@@ -1,6 +1,6 @@
 // A player reads a printed route, and follows it in the model's world. Every word of it has to be
 // what the model says. This calls none of the program.
-import ./model { Craft, Model, Trade, written }
+import ./model { Craft, Model, Trade, file_and_line, written }
 
 // What following a route came to. `runs` is none if it's endless.
 pub data Outcome { steps: Int, profit: Int, runs: Int?, places: Set<Text> }
@@ -104,7 +104,7 @@ fn Player.limit_rows(self, runs: Int) -> List<Text> {
     if most / count != runs { return none }
     total = "{runs.with_noun("time")}, for {(runs * @coins).with_noun("coin")} in all"
     verb = if trade.is_purchase { "sells" } else { "buys" }
-    "Limit: {total}, as v{trade.vendor} {verb} only {most} i{trade.item} ({place})"
+    "Limit: {total}, as v{trade.vendor} {verb} only {most.with_commas()} i{trade.item} ({place})"
   })
 }
 
@@ -174,7 +174,7 @@ pub fn cited_places(model: Model, rows: [Text]) -> List<Text> {
   var places = List<Text>(), previous = (-1, 0)
   for row in rows {
     (place, some(quoted)) = row.cut(' ') else panic("{row} quotes nothing")
-    (file, line) = (number(place[1..2]), number(place[3..]))
+    (file, line) = file_and_line(place)
     expect quoted == model.files[file][line - 1] and previous < (file, line)
     places.push(place)
     previous = (file, line)

@@ -89,6 +89,12 @@ test "a bulk price doesn't hide a route to a buyer who takes only a few" {
   expect limited_in(text) == ["3x1 4x1 = 1, 5 times"]
 }
 
+test "nor does it if the rest of the lot can be sold off at a loss" {
+  text =
+    "vendor A\nsells 10 gem for 19\nsells 1 gem for 2\nbuys 1 gem for 3 limit 2\nbuys 1 gem for 1"
+  expect limited_in(text) == ["3x1 4x1 = 1, 2 times"]
+}
+
 test "a total may be larger than an Int" {
   text = "vendor A\nsells 1 gem for 0 limit 9223372036854775807\nbuys 1 gem for 9"
   expect limited_in(text) == ["2x1 3x1 = 9, 9223372036854775807 times"]
