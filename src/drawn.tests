@@ -1,7 +1,7 @@
 // These tests run the real main on drawn worlds, and hold its whole report against the model.
 import server/scenarios { run_command, write_file }
 import ./main
-import ./model { Model, Shape }
+import ./model { Model, Shape, Use }
 import ./player { Outcome, cited_places, follow_route, rows_of }
 
 type Report { loops: List<Outcome> = [], limited: List<Outcome> = [], doubted: List<Text> = [] }
@@ -166,5 +166,24 @@ test "with scarce stock, nearly every price that a small route can beat has a li
     }
 
     expect missed == known_misses and found > 250
+  })
+}
+
+test "a world whose only loops need several outputs of one recipe has one reported" with scenarios {
+  set_time_limit(120s)
+  with_tool(() => {
+    var uses = List<Use>()
+    for seed in 0..10_000 {
+      model = Model(seed, :by_products).with_limits(none, none)
+      if not model.beatable_lines(8).is_empty() { continue }
+      use = Use.all.first_where(use => model.has_loop_where_outputs_are(use)) else continue
+      uses.push(use)
+      expect not check_world(model, 8, full_effort).loops.is_empty()
+
+      // With limits on the sellers, it's a limited route.
+      expect not check_world(model.with_limits(ample, none), 8, full_effort).limited.is_empty()
+    }
+
+    for use in Use.all { expect uses.count(each => each == use) >= 20 }
   })
 }

@@ -300,3 +300,62 @@ pub fn Model.lines_with_a_small_route(self) -> Set<Text> {
 
   places
 }
+
+// How a loop can put a recipe's several outputs to use.
+pub type Use = sold | crafted_further | combined
+
+// Whether some character profits in bulk from one recipe, with its outputs put to this use by at
+// most one more recipe, and all that's left then sold. Nothing is fed back into the first.
+pub fn Model.has_loop_where_outputs_are(self, use: Use) -> Bool {
+  for held in @characters() {
+    costs = @costs(0, held)
+    for _, first in @crafts {
+      outlay = first.run_cost(costs) else continue
+      yields = first.gains().map(gain => max(gain, 0))
+      if use == :sold and @takings(yields) > outlay { return true }
+      for _, second in @crafts {
+        uses = second.gains().map(gain => max(-gain, 0))
+        shared_items = List.filled_by(uses.size, i => i).filter(i => yields[i] > 0 and uses[i] > 0)
+        if use != (if shared_items.size > 1 { Use.combined } else { :crafted_further }) { continue }
+
+        // These many runs of each leave none of the item over.
+        for item in shared_items {
+          bag = yields.map(count => count * uses[item])
+          later = @takings_after(bag, second, yields[item], costs) else continue
+          if later > outlay * uses[item] { return true }
+        }
+      }
+    }
+  }
+
+  false
+}
+
+fn Craft.gains(self) -> List<Int> { List.filled_by(@inputs.size, i => @outputs[i] - @inputs[i]) }
+
+// What the items fetch from the best buyers who have no limit.
+fn Model.takings(self, bag: [Int]) -> i128 {
+  buyers = @trades.values().filter(trade => not trade.is_purchase and trade.limit is none)
+  var total: i128 = 0
+  for item, count in bag {
+    prices = buyers.filter(trade => trade.item == item).map(trade => @unit_price(trade, []))
+    total += (prices.max() else 0) * count
+  }
+
+  total
+}
+
+// The same after running a recipe, less its fees and whatever else had to be bought for it.
+fn Model.takings_after(self, bag: [Int], craft: Craft, runs: Int, costs: Map<Int, i128>) -> i128? {
+  var left = List<Int>(), outlay = i128(runs * craft.fee) * coin
+  for item, gain in craft.gains() {
+    count = bag[item] + runs * gain
+    if count < 0 or (craft.inputs[item] > 0 and bag[item] == 0) {
+      outlay += (try costs.get(item)) * max(-count, 0)
+    }
+
+    left.push(max(count, 0))
+  }
+
+  @takings(left) - outlay
+}
