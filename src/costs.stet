@@ -53,14 +53,10 @@ pub fn Costs.best(self, item: ItemId, depth: Int) -> Way? {
 
 pub fn Costs.lowest(self, item: ItemId) -> F64? { @ways[item].last()?.cost }
 
-// The recipes that lowered a cost by more than 1% in the round for this depth. Smaller falls are
-// left out, since a cycle that's settling toward a fair cost makes them for many rounds.
+// The recipes that lowered a cost in the round for this depth. However small the fall, a cycle
+// may repeat it until it pays.
 pub fn Costs.recipes_at(self, depth: Size) -> List<RecipeId> {
-  @ways.items.filter_map(ways => {
-    position = try ways.find_where(way => way.depth == depth)
-    if position > 0 and ways[position].cost >= 0.99 * ways[position - 1].cost { return none }
-    ways[position].recipe
-  })
+  @ways.items.filter_map(ways => (try ways.first_where(way => way.depth == depth)).recipe)
 }
 
 // Tries each recipe on the costs from before this round. Returns whether any cost fell.

@@ -16,6 +16,14 @@ test "salvage that returns more than went in is named at any depth" {
   expect deeper_lines("salvage 1 axe -> 2 bar + 1 hide" + shop, 7).is_empty()
 }
 
+test "so is a cycle that gains very little on each turn" {
+  shop = "vendor A\nsells 1 ingot for 10\nbuys 1 ingot for 5"
+  for count in [200, 1_000_000_000] {
+    cycle = "recipe {count} ingot -> 1 plate\nsalvage 1 plate -> {count + 1} ingot\n"
+    expect deeper_lines(cycle + shop, 8) == [1] and deeper_lines(cycle + shop, 9) == [2]
+  }
+}
+
 test "an input that nothing sells or makes is named" {
   world = world_of(
     "recipe 1 oer + 1 coal + 1 anvil -> 1 bar + 1 anvil\nrecipe 1 bar -> 1 axe\nvendor A\nsells 1 coal for 1"
