@@ -20,6 +20,9 @@ pub type Costs {
   // Each of an item's ways is deeper and cheaper than the one before it.
   pub readonly ways: SideTable<ItemId, List<Way>>,
   pub readonly deepest: Size = 0,
+  // The recipes that would lower a cost if chains could be one deeper. However small the fall, a
+  // cycle may repeat it until it pays.
+  pub readonly still_lowering: List<RecipeId> = [],
 }
 
 // The margin keeps a rounding error from making a chain that breaks even look like a gain.
@@ -39,10 +42,11 @@ pub fn Costs.new(
   }
 
   for depth in 1..=max_depth {
-    if not costs.lower_all(world, sharing, depth) { break }
+    if not costs.lower_all(world, sharing, depth) { return costs }
     costs.deepest = depth
   }
 
+  costs.look_ahead(world, sharing)
   costs
 }
 
@@ -53,10 +57,16 @@ pub fn Costs.best(self, item: ItemId, depth: Int) -> Way? {
 
 pub fn Costs.lowest(self, item: ItemId) -> F64? { @ways[item].last()?.cost }
 
-// The recipes that lowered a cost in the round for this depth. However small the fall, a cycle
-// may repeat it until it pays.
-pub fn Costs.recipes_at(self, depth: Size) -> List<RecipeId> {
-  @ways.items.filter_map(ways => (try ways.first_where(way => way.depth == depth)).recipe)
+// Tries one more round, and takes it back.
+fn Costs.look_ahead(edit self, world: World, sharing: Sharing) {
+  depth = @deepest + 1
+  if not @lower_all(world, sharing, depth) { return }
+  for edit ways in @ways.items {
+    if ways.last() is some(way) and way.depth == depth and way.recipe is some(recipe) {
+      @still_lowering.push(recipe)
+      _ = ways.pop()
+    }
+  }
 }
 
 // Tries each recipe on the costs from before this round. Returns whether any cost fell.

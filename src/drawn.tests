@@ -1,10 +1,15 @@
 // These tests run the real main on drawn worlds, and hold its whole report against the model.
 import server/scenarios { run_command, write_file }
 import ./main
-import ./model { Model, Shape, Use }
+import ./model { Model, Shape, Use, max_depth }
 import ./player { Outcome, cited_places, follow_route, rows_of }
 
-type Report { loops: List<Outcome> = [], limited: List<Outcome> = [], doubted: List<Text> = [] }
+type Report {
+  loops: List<Outcome> = [],
+  limited: List<Outcome> = [],
+  doubted: List<Text> = [],
+  has_depth_note: Bool = false,
+}
 
 fn Report.has_loop_through(self, place: Str) -> Bool {
   @loops.any(route => route.places.has(place))
@@ -28,8 +33,11 @@ fn read_report(model: Model, text: Str, depth: Int) -> Report {
       report.limited.push(outcome)
     } else if block.starts_with("The search stopped before it had cleared these prices.") {
       report.doubted = rows[1..].flat_map(row => cited_places(model, [row]))
+    } else if block.starts_with("These recipes were still lowering costs.") {
+      expect rows.size > 1 and rows[1..].all(row => model.crafts.has(cited_places(model, [row])[0]))
+      report.has_depth_note = true
     } else {
-      expect block.starts_with("These recipes were still") or block.starts_with("Nothing sells")
+      expect block.starts_with("Nothing sells or makes these items")
     }
   }
 
@@ -61,6 +69,11 @@ fn check_world(model: Model, depth: Int, effort: Int) -> Report {
   if not beatable.is_empty() { expect not report.loops.is_empty() }
   if model.shape != :by_products { expect report.loops.is_empty() == beatable.is_empty() }
   if effort == full_effort { expect report.doubted.is_empty() }
+
+  // A price that only a deeper chain can beat isn't passed over in silence.
+  for place in model.beatable_lines(max_depth) {
+    expect report.has_loop_through(place) or report.doubted.has(place) or report.has_depth_note
+  }
 
   expect result.exit_code
     == exit_code_for(report.loops.size, report.doubted.size, report.limited.size)

@@ -1,6 +1,5 @@
 // What a search couldn't see, so that a builder knows how far to trust a clean report.
-import ./market { RuledOut }
-import ./planner { Planner }
+import ./search { Findings }
 import ./world { ItemId, Source, World }
 
 pub data Gaps {
@@ -11,14 +10,11 @@ pub data Gaps {
   unsupplied: List<ItemId>,
 }
 
-pub fn find_gaps(world: World, max_depth: Size) -> Gaps {
-  Gaps { deeper_recipes: deeper_recipes(world, max_depth), unsupplied: unsupplied(world) }
-}
-
-fn deeper_recipes(world: World, max_depth: Size) -> List<Source> {
-  depth = Size.of(max_depth + 1) else return []
-  planner = Planner(world, RuledOut { limited_stock: true }, depth, world.has_by_products())
-  planner.recipes_at(depth).keys().sorted().map(recipe => world.recipes[recipe].source)
+pub fn find_gaps(world: World, findings: Findings) -> Gaps {
+  Gaps {
+    deeper_recipes: findings.still_lowering.keys().sorted().map(id => world.recipes[id].source),
+    unsupplied: unsupplied(world),
+  }
 }
 
 fn unsupplied(world: World) -> List<ItemId> {

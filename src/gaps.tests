@@ -1,7 +1,12 @@
 import ./samples { world_of }
+import ./search { Reach, search }
+
+fn gaps_in(world: World, depth: Size) -> Gaps {
+  find_gaps(world, search(world, Reach { depth, effort: 200 }))
+}
 
 fn deeper_lines(text: Str, max_depth: Size) -> List<Int> {
-  find_gaps(world_of(text), max_depth).deeper_recipes.map(source => source.line)
+  gaps_in(world_of(text), max_depth).deeper_recipes.map(source => source.line)
 }
 
 test "the recipe that's just out of reach is named" {
@@ -24,9 +29,29 @@ test "so is a cycle that gains very little on each turn" {
   }
 }
 
+test "so is a deeper chain from limited stock" {
+  text = "recipe 1 ore -> 1 bar\nrecipe 1 bar -> 1 axe\nvendor A\nsells 1 ore for 1 limit 9"
+  expect deeper_lines(text + "\nbuys 1 axe for 9", 1) == [2]
+}
+
+test "a discount that nobody can get doesn't hide a deeper chain" {
+  text = """
+    recipe 1 ore -> 1 bar
+    recipe 1 bar -> 1 axe
+    exclusive Guild, Thief
+    vendor A
+    sells 1 ore for 5
+    buys 1 axe for 9
+    vendor B
+    sells 1 axe for 10
+    discount 90% for Guild + Thief
+    """
+  expect deeper_lines(text, 1) == [2]
+}
+
 test "an input that nothing sells or makes is named" {
   world = world_of(
     "recipe 1 oer + 1 coal + 1 anvil -> 1 bar + 1 anvil\nrecipe 1 bar -> 1 axe\nvendor A\nsells 1 coal for 1"
   )
-  expect find_gaps(world, 8).unsupplied.map(item => world.items[item].name) == ["oer", "anvil"]
+  expect gaps_in(world, 8).unsupplied.map(item => world.items[item].name) == ["oer", "anvil"]
 }

@@ -60,6 +60,14 @@ test "a chain that's deeper than --depth isn't followed, and the report says wha
   })
 }
 
+test "a long list of recipes that were still lowering costs is cut short" with scenarios {
+  with_tool(() => {
+    lines = List.filled_by(12, i => "recipe 1 ore -> 1 bar{i}")
+    write_file("many", lines.join("\n"))
+    expect run_command("shops many --depth 0").stdout.contains("-> 1 bar9\n  and 2 more\n\nFound")
+  })
+}
+
 test "a world that can't be read isn't checked" with scenarios {
   with_tool(() => {
     write_file("bad", "recipe 1 ore\nvendor")

@@ -92,10 +92,8 @@ pub fn Planner.plan(self, sale: OfferId) -> Outcome {
   outcome
 }
 
-pub fn Planner.recipes_at(self, depth: Size) -> Set<RecipeId> {
-  var recipes = Set.of(@costs.recipes_at(depth))
-  for approach in @further_approaches() { recipes.extend(approach.costs.recipes_at(depth)) }
-  recipes
+pub fn Planner.still_lowering(self) -> List<RecipeId> {
+  @costs.still_lowering + @further_approaches().flat_map(approach => approach.costs.still_lowering)
 }
 
 fn Planner.further_approaches(self) -> List<Approach> {

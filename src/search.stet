@@ -9,7 +9,7 @@ import ./planner { Obstacle, Planner }
 import ./route { Route, is_route_in }
 import ./standings { rivals_of }
 import ./stock
-import ./world { OfferId, Source, World }
+import ./world { OfferId, RecipeId, Source, World }
 
 pub data Reach {
   depth: Size,   // The longest chain of recipes.
@@ -23,6 +23,8 @@ pub data Findings {
   too_large: List<Source>,
   // Prices that have no route yet, and had branches left when the effort ran out.
   unfinished: List<Source>,
+  // Recipes that one more round would have used, in any pass or branch.
+  still_lowering: Set<RecipeId>,
 }
 
 pub fn search(world: World, reach: Reach) -> Findings {
@@ -82,6 +84,7 @@ type Search {
   routes: Map<OfferId, Route> = Map(),
   too_large: Set<OfferId> = Set(),
   unfinished: Set<OfferId> = Set(),
+  still_lowering: Set<RecipeId> = Set(),
 }
   claim every _, route in @routes { is_route_in(@world, route) }
 
@@ -110,7 +113,6 @@ fn Search.explore(
   sales: [OfferId],
   allowance: Int,
 ) -> Int {
-  if sales.is_empty() { return 0 }
   obstacles = @plan_all(pass, ruled_out, sales).into_list()
   var spent = 0
   for index, (obstacle, blocked) in obstacles {
@@ -150,6 +152,7 @@ fn Search.plan_all(
   sales: [OfferId],
 ) -> Map<Obstacle, List<OfferId>> {
   planner = Planner(@world, ruled_out, @reach.depth, pass.uses_by_products)
+  @still_lowering.extend(planner.still_lowering())
   var blocked = Map<Obstacle, List<OfferId>>()
   for sale in sales {
     match planner.plan(sale) {
@@ -219,6 +222,7 @@ fn Search.findings(self, sales: [OfferId]) -> Findings {
     limited,
     too_large: @unsolved_lines(sales, @too_large),
     unfinished: @unsolved_lines(sales, @unfinished),
+    still_lowering: @still_lowering,
   }
 }
 
