@@ -38,5 +38,5 @@
 - A route starts with coins alone, so a recipe that needs loot isn't followed. The report names
   the inputs that nothing sells or makes. That note and the one on depth don't affect the exit code.
 - Two vendors can't share a name, and a discount's standings have to be declared in some file.
-- A route's amounts have to fit in 64 bits. If even one sale doesn't, its price is listed as in
-  doubt. A margin below one part in a trillion counts as breaking even.
+- A route's amounts have to fit in 64 bits. If they outgrow that before it pays, its price is listed
+  as in doubt. A margin below one part in a trillion counts as breaking even.

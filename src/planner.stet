@@ -18,7 +18,7 @@ pub type Outcome =
   | found(Route)
   | blocked(Obstacle)
   | nothing
-  | too_large  // There's a gap, but even one sale takes amounts that don't fit in an Int.
+  | too_large  // There's a gap, but a route that pays takes amounts that don't fit in an Int.
 
 pub type Planner {
   world: read World,
@@ -143,7 +143,8 @@ fn Planner.loses_in_bulk(self, sale: Quote, approach: Approach, depth: Size) -> 
 }
 
 // Whole lots leave waste, which a large enough route outgrows. So this tries ever larger ones. If
-// it overshoots a vendor's stock, it halves its way back to the largest that fits.
+// it overshoots a vendor's stock, it halves its way back to the largest that fits. A gap that isn't
+// just hopeful pays at some size, so it's still there when the amounts grow too large to count.
 fn Planner.smallest_route(self, sale: Quote, approach: Approach, depth: Size) -> Outcome {
   claim @vouches_for(result)
 
@@ -156,7 +157,11 @@ fn Planner.smallest_route(self, sale: Quote, approach: Approach, depth: Size) ->
     outcome = @route_of_size(sale, approach, depth, lots) catch e {
       match e {
         OutOfStock(short) => Outcome.blocked(:purchase(short.offer))
-        TooLarge(_) => return if lots == 1 { :too_large } else { setback }
+        TooLarge(_) => return if lots == 1 or not approach.is_hopeful {
+          :too_large
+        } else {
+          setback
+        }
       }
     }
 
@@ -170,7 +175,7 @@ fn Planner.smallest_route(self, sale: Quote, approach: Approach, depth: Size) ->
     }
   }
 
-  setback
+  if reached == Int.max_value() { :too_large } else { setback }
 }
 
 // Tries the route that sells `lots` lots.

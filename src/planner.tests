@@ -70,6 +70,14 @@ test "a gap that's too large to count isn't taken for no gap" {
   expect planned(text) == "too large"
 }
 
+test "nor is one whose small routes lose, and whose large ones can't be counted" {
+  expect planned("vendor A\nsells 4000000007 gem for 1000\nbuys 4000000006 gem for 1000")
+    == "too large"
+
+  forge = "recipe 1 ore + 1 forge -> 1 bar + 1 forge\nvendor A\nsells 1 forge for 10000000000\n"
+  expect planned(forge + "sells 1 ore for 1000000000\nbuys 1 bar for 1000000001") == "too large"
+}
+
 const armor = "salvage 1 armor -> 1 iron + 1 hide\nvendor A\nsells 1 armor for 10\n"
 
 test "salvage that pays only when all of its yields are sold" {

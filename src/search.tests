@@ -144,3 +144,26 @@ test "a well-reported price isn't followed through by-products, but an unrelated
   expect loops_in(text + "buys 1 axe for 10\n".repeat(9)).size == 9 + 2
   expect loops_in(text + "buys 1 axe for 10\n".repeat(10)).size == 10 + 1
 }
+
+const amounts = [1, 3, 5_000_000_000, 5_000_000_001, Int.max_value()]
+
+test "at any size of number, a price has a route or is in doubt just if it can be beaten" {
+  (forge, bought, paid) = (each(amounts), each(amounts), each(amounts))
+  for sold in amounts {
+    for earned in amounts {
+      text = """
+        recipe 1 ore + 1 forge -> 1 bar + 1 forge
+        vendor A
+        sells 1 forge for {forge}
+        sells {bought} ore for {paid - 1}
+        buys {sold} bar for {earned}
+        """
+      findings = search(world_of(text), Reach { depth: 8, effort: 100 })
+
+      // A margin below one part in a trillion counts as breaking even.
+      (outlay, takings) = (i128(paid - 1) * i128(sold), i128(earned) * i128(bought))
+      is_beatable = takings - outlay > takings / 1_000_000_000_000
+      expect findings.endless.size + findings.too_large.size == if is_beatable { 1 } else { 0 }
+    }
+  }
+}
