@@ -37,6 +37,7 @@
 - An offer that's already in 10 routes isn't followed further through by-products.
 - A route starts with coins alone, so a recipe that needs loot isn't followed. The report names
   the inputs that nothing sells or makes. That note and the one on depth don't affect the exit code.
+- Lines end with LF or CR LF. A bare CR or a Unicode line end is refused, even in a comment.
 - Two vendors can't share a name, and a discount's standings have to be declared in some file.
 - A route's amounts have to fit in 64 bits. If they outgrow that before it pays, its price is listed
   as in doubt. A margin below one part in a trillion counts as breaking even.

@@ -1,5 +1,5 @@
 // These tests run the real main on drawn worlds, and hold its whole report against the model.
-import server/scenarios { run_command, write_file }
+import server/scenarios { CommandResult, run_command, write_file }
 import ./main
 import ./model { Model, Shape, Use, max_depth }
 import ./player { Outcome, cited_places, follow_route, rows_of }
@@ -47,10 +47,14 @@ fn read_report(model: Model, text: Str, depth: Int) -> Report {
   report
 }
 
+fn run_on(files: [List<Text>], options: Str) -> CommandResult {
+  for i, lines in files { write_file("w{i}", lines.join("\n")) }
+  run_command("w0 w1 w2 {options}")
+}
+
 // Runs the command on the world, and checks all that has to hold of any report.
 fn check_world(model: Model, depth: Int, effort: Int) -> Report {
-  for i, lines in model.files { write_file("w{i}", lines.join("\n")) }
-  result = run_command("w0 w1 w2 --depth {depth} --effort {effort}")
+  result = run_on(model.files, "--depth {depth} --effort {effort}")
   expect result.stderr == ""
   report = read_report(model, result.stdout, depth)
 
@@ -198,5 +202,42 @@ test "a world whose only loops need several outputs of one recipe has one report
     }
 
     for use in Use.all { expect uses.count(each => each == use) >= 20 }
+  })
+}
+
+// Slips that leave a drawn line with no meaning.
+type Slip = stray_word | lost_word | quoted_keyword | open_quote | lost_line_end
+
+fn with_slip(line: Str, slip: Slip, position: Int) -> Text {
+  var words = line.replace(",", " ,").words().map(word => "{word}")
+  at = position % words.size
+  match slip {
+    :stray_word => words.insert(position % (words.size + 1), "x")
+    :lost_word => _ = words.remove(at)
+    :quoted_keyword => words[0] = "\"{words[0]}\""
+    :open_quote => words.insert(at, "\"")
+    :lost_line_end => words.push("# A note\rrecipe 1 i0 -> 9 i0")
+  }
+
+  words.join(" ")
+}
+
+test "a slip on any data line stops the check, and the line is named" with scenarios {
+  set_time_limit(120s)
+  slip = each(Slip.all)
+  with_tool(() => {
+    for seed in 0..20 {
+      model = Model(seed, Shape.all[seed % 3])
+      for file, lines in model.files {
+        for index, line in lines {
+          if line.is_empty() or line.starts_with("#") { continue }
+          var files = copy model.files
+          files[file][index] = with_slip(line, slip, seed)
+          result = run_on(files, "")
+          expect result.exit_code == 2 and result.stdout == ""
+          expect result.stderr.starts_with("w{file}:{index + 1}: ")
+        }
+      }
+    }
   })
 }

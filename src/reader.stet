@@ -38,7 +38,14 @@ fn Reader.read_file(edit self, file: WorldFile) {
   }
 }
 
+// An editor may show these as line ends, so a comment that ran past one would hide data.
+const unusual_line_ends: List<Text> = ["\r", "\u{85}", "\u{2028}", "\u{2029}"]
+
 fn Reader.read_line(edit self, source: Source) {
+  if unusual_line_ends.any(end => source.text.contains(end)) {
+    fail BadLine { message: "a line has to end with LF or CR LF" }
+  }
+
   var words = Words(source.text)
   if words.is_done() { return }
 

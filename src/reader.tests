@@ -54,6 +54,7 @@ test "a line that can't be understood is refused" {
   coins = "expected a whole number of coins, 0 or more, but found"
   expect mistake_in("sells 0 ore for 1") == "{count} \"0\""
   expect mistake_in("sells ore for 1") == "{count} \"ore\""
+  expect mistake_in(`sells "1" ore for 1`) == "{count} \"1\""
   expect mistake_in("salvage 1 axe -> 1-3 ore") == "{count} \"1-3\""
   expect mistake_in("sells 1 ore for -1") == "{coins} \"-1\""
   expect mistake_in("sells 1 ore for 1.5") == "{coins} \"1.5\""
@@ -67,6 +68,12 @@ test "a line that can't be understood is refused" {
   expect mistake_in("recipe 1 a -> 1 b fe 2") == `expected the end of the line, but found "fe"`
   expect mistake_in("recipe 1 a + 2 A -> 1 b") == `"a" is listed twice on one side`
   expect mistake_in("sell 1 ore for 1").ends_with(`or salvage, but found "sell"`)
+}
+
+test "a comment can't hide the lines that follow an unusual line end" {
+  end = each("\r", "\u{85}", "\u{2028}", "\u{2029}")
+  expect mistakes_in(["# Shops{end}vendor A{end}sells 1 gem for 1{end}buys 1 gem for 5"])
+    == ["f1:1: a line has to end with LF or CR LF"]
 }
 
 test "every mistake is listed, and a vendor ends with its file" {
