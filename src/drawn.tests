@@ -58,7 +58,7 @@ fn check_world(model: Model, depth: Int, effort: Int) -> Report {
   expect result.stderr == ""
   report = read_report(model, result.stdout, depth)
 
-  expect report.loops.map(route => route.steps).is_sorted()
+  expect report.loops.map(route => (route.steps, -route.profit)).is_sorted()
   expect report.limited.map(route => -route.profit * (route.runs else 0)).is_sorted()
   cited = (report.loops + report.limited).map(route => route.places.keys().sorted())
   expect Set.of(cited).size == cited.size

@@ -60,6 +60,20 @@ test "a chain that's deeper than --depth isn't followed, and the report says wha
   })
 }
 
+test "a cycle that gains under 1% a turn gets a note, and is a loop at a larger depth"
+    with scenarios {
+  with_tool(() => {
+    cycle = "recipe 200 ingot -> 1 plate\nsalvage 1 plate -> 201 ingot\n"
+    write_file("w", cycle + "vendor A\nsells 1 ingot for 10\nbuys 1 ingot for 5")
+    result = run_command("w")
+    expect result.exit_code == 0 and result.stdout.contains("find more.\n  w:1  recipe 200 ingot")
+
+    // It takes 139 turns to double the ingots.
+    expect run_command("w --depth 277").exit_code == 0
+    expect run_command("w --depth 278").exit_code == 1
+  })
+}
+
 test "a long list of recipes that were still lowering costs is cut short" with scenarios {
   with_tool(() => {
     lines = List.filled_by(12, i => "recipe 1 ore -> 1 bar{i}")
@@ -100,6 +114,27 @@ test "a name can't control the terminal" with scenarios {
     write_file("odd", "vendor A\nsells 3 \u{1b}[2J for 1\nbuys 2 \u{1b}[2J for 5")
     result = run_command("odd")
     expect result.stdout.contains("Left over") and not result.stdout.contains("\u{1b}")
+  })
+}
+
+test "nor can one in a limit, a standing, a note or a mistake" with scenarios {
+  with_tool(() => {
+    odd = "\u{1b}[31m"
+    text = """
+      standing {odd}
+      vendor {odd}
+      discount 50% for {odd}
+      sells 1 gem for 4 limit 1
+      buys 1 gem for 3
+      recipe 1 {odd} -> 1 gem
+      """
+    write_file("odd", text)
+    shown = run_command("odd").stdout + run_command("odd odd").stderr
+    for part in ["Limit: ", "Needs: ", "Nothing sells", "already a vendor"] {
+      expect shown.contains(part)
+    }
+
+    expect not shown.contains("\u{1b}")
   })
 }
 
@@ -144,6 +179,23 @@ test "a search that's cut short doesn't pass for a clean world" with scenarios {
     result = run_command("w --effort 0")
     expect result.exit_code == 2 and result.stdout.contains("--effort.\n  w:4  buys 1 gem")
     expect run_command("w").exit_code == 3
+  })
+}
+
+test "a price that has a route isn't also in doubt" with scenarios {
+  with_tool(() => {
+    write_file("w", "vendor A\nsells 1 gem for 1 limit 2\nbuys 1 gem for 9")
+    result = run_command("w --effort 0")
+    expect result.exit_code == 3 and result == run_command("w")
+  })
+}
+
+test "the default effort goes around 200 obstacles, and no more" with scenarios {
+  (obstacles, exit_code) = each((200, 3), (201, 2))
+  with_tool(() => {
+    shop = "vendor A\nsells 1 gem for 2\nbuys 1 gem for 3 limit 1\n"
+    write_file("w", shop + "sells 100 gem for 50\n".repeat(obstacles))
+    expect run_command("w").exit_code == exit_code
   })
 }
 

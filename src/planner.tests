@@ -22,6 +22,13 @@ test "a route grows until whole lots make a profit" {
   expect planned("vendor A\nsells 999 gem for 1000\nbuys 1000 gem for 1002") != "nothing"
 }
 
+test "a margin counts down to one part in a trillion" {
+  expect planned("vendor A\nsells 1 gem for 900000000000\nbuys 1 gem for 900000000001")
+    == "2x1 3x1 = 1"
+  expect planned("vendor A\nsells 1 gem for 1100000000000\nbuys 1 gem for 1100000000001")
+    == "nothing"
+}
+
 const swords = """
   recipe 2 ore -> 1 bar
   recipe 3 bar + 1 ore -> 2 sword fee 1
@@ -85,6 +92,14 @@ test "salvage that pays only when all of its yields are sold" {
   expect planned(armor + "buys 1 hide for 5\nbuys 1 iron for 5") == "nothing"
 }
 
+test "such salvage isn't passed over when its amounts are too large to try in bulk, or at all" {
+  dear = armor.replace("for 10", "for 10000000000000")
+  expect planned(dear + "buys 1 hide for 6000000000000\nbuys 1 iron for 5000000000000")
+    == "3x1 1x1 5x1 4x1 = 1000000000000"
+  expect planned(armor + "buys 1 hide for 6\nbuys 1000000000000000000 iron for 5000000000000000000")
+    == "too large"
+}
+
 test "salvage that pays only when each yield is crafted further" {
   text = armor + """
     recipe 2 hide + 1 thread -> 1 belt
@@ -111,4 +126,18 @@ test "salvage whose yields all go into something better" {
     """
   expect planned(text) == "7x1 1x1 2x1 8x1 = 1"
   expect planned(text.replace("pike for 11", "pike for 10")) == "nothing"
+}
+
+test "salvage that pays only when some yields are combined, and another is crafted further" {
+  text = """
+    salvage 1 axe -> 1 iron + 1 wood + 1 cord + 1 gem
+    recipe 1 iron + 1 wood + 1 cord -> 1 pike
+    recipe 1 gem -> 1 ring
+    vendor A
+    sells 1 axe for 10
+    buys 1 ring for 3
+    buys 1 pike for 8
+    """
+  expect planned(text) == "5x1 1x1 2x1 3x1 7x1 6x1 = 1"
+  expect planned(text.replace("ring for 3", "ring for 2")) == "nothing"
 }

@@ -133,6 +133,18 @@ test "once a world is known to be broken, a price that's left in doubt is listed
   expect loops_in(text).size == 2
 }
 
+test "a limited route doesn't stand in for an endless one that's too large to count" {
+  text = """
+    recipe 9000000000000000000 a -> 1 b
+    vendor A
+    sells 1 a for 0
+    sells 1 b for 0 limit 2
+    buys 2 b for 1
+    """
+  findings = search(world_of(text), Reach { depth: 8, effort: 100 })
+  expect findings.too_large.map(source => source.line) == [5] and findings.limited.is_empty()
+}
+
 test "a well-reported price isn't followed through by-products, but an unrelated one is" {
   // Each of these loops needs both yields of its salvage.
   var text = "vendor A\nsells 1 axe for 9\nsells 1 bow for 9\n"
