@@ -38,6 +38,7 @@ fn verdict_on(findings: Findings) -> Verdict {
   claim (result.exit_code == 1) == has_loop
   claim (result.exit_code == 0) == not (has_loop or has_doubt or findings.limited.size > 0)
   claim (result.exit_code == 2) == (has_doubt and not has_loop)
+  claim (result.exit_code == 3) == (findings.limited.size > 0 and not (has_loop or has_doubt))
 
   if not findings.endless.is_empty() {
     :endless
