@@ -9,6 +9,8 @@
 - **What counts as "each profitable route"?** They're endless in number, so there's one for each
   `buys` line that can be beaten.
 - **Do discounts raise what a vendor pays?** They're taken to lower only what it charges.
+- **Should a cycle that multiplies an item fail the check, if it pays only beyond `--depth`?** The
+  spec stops at a set depth, so it gets a note, and the exit code can still be 0.
 
 ## Rules that must always hold
 1. I can follow a reported route from the top, in whole items, with only the coins that it says to
@@ -30,13 +32,15 @@
   total is for repeating that list, so a larger batch may earn more. Routes may share stock.
 - A route whose only limited purchases are tools or seeds is still a limited route, but it warns
   that keeping them may make it endless.
-- Loops are listed shortest first, and limited routes by their totals. Routes that use just the
-  same lines are listed once.
+- Loops are listed shortest first and then by profit, and limited routes by their totals. Routes
+  that use just the same lines are listed once.
 - Leftovers are sold if anyone buys them. A by-product that's crafted further gets a chain of its
   own, of up to `--depth` recipes.
 - An offer that's already in 10 routes isn't followed further through by-products.
 - A route starts with coins alone, so a recipe that needs loot isn't followed. The report names
   the inputs that nothing sells or makes. That note and the one on depth don't affect the exit code.
+- The note on depth covers each mix of discounts and stock that the search tried. It names a recipe
+  even if nobody buys what it makes.
 - Lines end with LF or CR LF. A bare CR or a Unicode line end is refused, even in a comment.
 - Two vendors can't share a name, and a discount's standings have to be declared in some file.
 - A route's amounts have to fit in 64 bits. If they outgrow that before it pays, its price is listed

@@ -61,27 +61,50 @@ A lot's discounted price is rounded up, unless the line ends with `round down` o
 
 ## What's proved, and what's tested
 
-Every route is checked on every run, before it's printed. That check is proved to accept a route
-only if:
+The search only proposes routes, and each is checked on every run, before it's printed. It's proved
+that the search reports a route only if:
 
-- a player who starts with no items and the stated coins is never short of either,
-- the player ends with exactly the stated profit, which is at least one coin,
-- no `exclusive` line names two of its standings, and those standings earn each discount, from the
-  vendor who gives it,
-- it's called endless just if it uses no limited stock, and otherwise can be run exactly as many
-  times as it says.
+- each of its offers, discounts and recipes is one of the world's own,
+- a player who starts with no items and the stated coins is never short of either, and fewer coins
+  wouldn't do for that list,
+- the player ends with exactly the stated leftovers and profit, which is at least one coin,
+- no `exclusive` line names two of its standings, and one of its discounts calls for each of them,
+- each purchase is at the best price that those standings earn from that vendor, rounded as the
+  discount's line says,
+- it's counted as endless just if it uses no limited stock. Otherwise it can be run as many times as
+  it says, for the total that it says, and the line that it blames has too little for one more run.
 
-A discounted price is proved to be rounded as its line says.
+It's also proved that:
 
-The proofs take as given what each line takes, gives and costs. That, reading the files, finding the
-routes and printing them are only tested. In thousands of random worlds, a test follows each printed
-route step by step, and checks that there's a loop for every price that a slow, exact model can beat
-with some character.
+- a route's data lines are just the offers, discounts and recipes that it uses,
+- if the check refuses a route for breaking one of those rules, the route does break it. The check
+  may also give up on amounts that are too large, and when it does that is only tested,
+- the exit code that's chosen for a search's routes and doubts is the one given above.
+
+What a line takes, gives and costs is stated in src/rules.stet, apart from the code that it judges.
+The proofs begin with the world as it was read, and stop before anything is printed. They don't say
+that a route will be found, or that the search won't panic or run for long.
+
+**Only tested:** reading the files, finding the routes, the doubts and notes, and the printed report.
+The tests run the real command on thousands of small random worlds, at depths up to 9 and at low and
+default effort, and compare it with a slow, exact model:
+
+- A player follows each printed route, and checks its steps, amounts, limit and data lines.
+- Every price that some character can beat without limited stock has a loop or is listed as in
+  doubt. If that takes a deeper chain, of up to 12 recipes, there's at least a note on depth.
+- If stock is limited but ample, each such price has a limited route. If it's scarce, the model tries
+  small routes of at most one recipe. In 2,000 worlds, the search misses one price that those beat.
+- A world whose loops all need several outputs of one recipe has one reported, if two recipes are
+  enough for it and nothing is fed back in.
+- A slip on any data line, such as a stray or missing word, stops the check and names the line.
+
+Very large amounts, and a world of 20,000 items, have tests of their own.
 
 ## What it can miss
 
 - A chain that's deeper than `--depth`. That includes a cycle that multiplies an item, but needs
-  many turns to pay for the first ones. The report names recipes that were still lowering costs.
+  many turns to pay for the first ones. The report names the first ten recipes that were still
+  lowering a cost, by as little as one part in a trillion, and counts the rest.
 - A route that pays only by using several outputs of one recipe. It finds the usual kinds, where
   they're sold, crafted further or combined again, but often misses one that feeds them back in.
 - A limited route that pays only with an unusual mix of vendors or batch sizes.
