@@ -55,3 +55,14 @@ test "an input that nothing sells or makes is named" {
   )
   expect gaps_in(world, 8).unsupplied.map(item => world.items[item].name) == ["oer", "anvil"]
 }
+
+fn unsupplied_names(text: Str) -> List<Text> {
+  world = world_of(text)
+  gaps_in(world, 8).unsupplied.map(item => world.items[item].name)
+}
+
+test "so is one that's made only from itself, or sold only in a lot that's over the limit" {
+  expect unsupplied_names("recipe 2 oer -> 1 bar\nsalvage 1 bar -> 1 oer") == ["oer", "bar"]
+  expect unsupplied_names("recipe 1 seed -> 2 seed\nvendor A\nbuys 1 seed for 5") == ["seed"]
+  expect unsupplied_names("recipe 1 ore -> 1 bar\nvendor A\nsells 5 ore for 1 limit 3") == ["ore"]
+}
