@@ -1,7 +1,7 @@
 // These tests run the real main on drawn worlds, and hold its whole report against the model.
 import server/scenarios { CommandResult, run_command, write_file }
 import ./main
-import ./model { Model, Shape, Use, max_depth }
+import ./model { Model, Shape, Use, items_in, max_depth }
 import ./player { Outcome, cited_places, follow_route, rows_of }
 
 type Report {
@@ -9,6 +9,7 @@ type Report {
   limited: List<Outcome> = [],
   doubted: List<Text> = [],
   has_depth_note: Bool = false,
+  unsupplied: List<Int> = [],
 }
 
 fn Report.has_loop_through(self, place: Str) -> Bool {
@@ -37,7 +38,9 @@ fn read_report(model: Model, text: Str, depth: Int) -> Report {
       expect rows.size > 1 and rows[1..].all(row => model.crafts.has(cited_places(model, [row])[0]))
       report.has_depth_note = true
     } else {
-      expect block.starts_with("Nothing sells or makes these items")
+      expect block.starts_with("Nothing sells ") and rows.size == 2
+      report.unsupplied =
+        rows[1].split_text(", ").map(name => name[1..].to_int() else panic("{name} isn't an item"))
     }
   }
 
@@ -78,6 +81,11 @@ fn check_world(model: Model, depth: Int, effort: Int) -> Report {
   for place in model.beatable_lines(max_depth) {
     expect report.has_loop_through(place) or report.doubted.has(place) or report.has_depth_note
   }
+
+  // The items that are named can't be had, and with them every recipe could be followed.
+  expect not model.obtainable().has_any(Set.of(report.unsupplied))
+  with_gifts = model.obtainable(report.unsupplied)
+  expect model.crafts.all((_, craft) => with_gifts.has_all(items_in(craft.inputs)))
 
   expect result.exit_code
     == exit_code_for(report.loops.size, report.doubted.size, report.limited.size)

@@ -256,6 +256,26 @@ pub fn Model.beatable_lines(self, depth: Int) -> Set<Text> {
   places
 }
 
+// The items that a player can come by with coins and these gifts, by a chain of any length.
+pub fn Model.obtainable(self, gifts: [Int] = []) -> Set<Int> {
+  var items = Set.of(gifts)
+  for _, trade in @trades {
+    if trade.is_purchase and (trade.limit else trade.lot) >= trade.lot { items.add(trade.item) }
+  }
+
+  for _ in 0..@shape.item_count {
+    for _, craft in @crafts {
+      if items.has_all(items_in(craft.inputs)) { items.add_all(items_in(craft.outputs)) }
+    }
+  }
+
+  items
+}
+
+pub fn items_in(counts: [Int]) -> Set<Int> {
+  Set.of(List.filled_by(counts.size, item => item).filter(item => counts[item] > 0))
+}
+
 // What it costs to buy at least this many of the item on one line, in whole lots.
 fn Model.bill(self, item: Int, count: Int, held: [Int]) -> Int? {
   @trades
