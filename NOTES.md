@@ -38,7 +38,9 @@
   own, of up to `--depth` recipes.
 - An offer that's already in 10 routes isn't followed further through by-products.
 - A route starts with coins alone, so a recipe that needs loot isn't followed. The report names
-  the inputs that nothing sells or makes. That note and the one on depth don't affect the exit code.
+  the inputs that can't be bought, or made from what's sold. Of those, it leaves out what could be
+  made from the others, unless that takes a cycle.
+- The notes that follow the routes and the prices in doubt don't affect the exit code.
 - The note on depth covers each mix of discounts and stock that the search tried. It names a recipe
   even if nobody buys what it makes.
 - Lines end with LF or CR LF. A bare CR or a Unicode line end is refused, even in a comment.

@@ -38,7 +38,7 @@ fn read_report(model: Model, text: Str, depth: Int) -> Report {
       expect rows.size > 1 and rows[1..].all(row => model.crafts.has(cited_places(model, [row])[0]))
       report.has_depth_note = true
     } else {
-      expect block.starts_with("Nothing sells ") and rows.size == 2
+      expect block.starts_with("These items can't be bought") and rows.size == 2
       report.unsupplied =
         rows[1].split_text(", ").map(name => name[1..].to_int() else panic("{name} isn't an item"))
     }

@@ -1,12 +1,13 @@
 // What a search couldn't see, so that a builder knows how far to trust a clean report.
+import ./market { RuledOut }
 import ./search { Findings }
-import ./world { ItemId, Source, World }
+import ./world { ItemId, OfferId, Recipe, Source, World }
 
 pub data Gaps {
   // Recipes that would lower a cost if chains could be one deeper. A cycle that multiplies an item
   // shows up here at any depth, even if it hasn't yet paid for its first items.
   deeper_recipes: List<Source>,
-  // Items that a recipe needs, but that nothing sells or makes. They're loot, or misspelled.
+  // Items that a recipe needs, but that coins alone can't get. They're loot, or misspelled.
   unsupplied: List<ItemId>,
 }
 
@@ -17,15 +18,37 @@ pub fn find_gaps(world: World, findings: Findings) -> Gaps {
   }
 }
 
+// What's made from a missing item isn't named as well, unless it's in or after a cycle.
 fn unsupplied(world: World) -> List<ItemId> {
-  var supplied = Set<ItemId>()
-  for offer in world.offers {
-    if offer.side == :sells { supplied.add(offer.item) }
+  inputs = Set.of(world.recipes.flat_map(recipe => recipe.inputs.keys()))
+  made = Set.of(world.recipes.flat_map(recipe => yields_of(recipe)))
+  sold = items_on_sale(world, RuledOut {})
+  sourceless = inputs.difference(made).difference(sold)
+  sourceless.union(inputs.difference(obtainable(world, sold.union(sourceless)))).keys()
+}
+
+fn yields_of(recipe: Recipe) -> List<ItemId> {
+  recipe.outputs.keys().filter(item => recipe.gain(item) > 0)
+}
+
+fn items_on_sale(world: World, ruled_out: RuledOut) -> Set<ItemId> {
+  var items = Set<ItemId>()
+  for id: OfferId, offer in world.offers {
+    if offer.side == :sells and ruled_out.allows(world, id) { items.add(offer.item) }
   }
 
-  for recipe in world.recipes {
-    supplied.extend(recipe.outputs.keys().filter(item => recipe.gain(item) > 0))
-  }
+  items
+}
 
-  Set.of(world.recipes.flat_map(recipe => recipe.inputs.keys())).difference(supplied).keys()
+// These items, and all that can be made from them by a chain of any length.
+fn obtainable(world: World, take start: Set<ItemId>) -> Set<ItemId> {
+  var items = start
+  loop {
+    known = items.size
+    for recipe in world.recipes {
+      if recipe.inputs.all((item, _) => items.has(item)) { items.extend(yields_of(recipe)) }
+    }
+
+    if items.size == known { return items }
+  }
 }

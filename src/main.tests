@@ -50,7 +50,7 @@ test "a chain that's deeper than --depth isn't followed, and the report says wha
       These recipes were still lowering costs. A larger --depth may find more.
         recipes:2  recipe 2 bar -> 1 sword fee 3
 
-      Nothing sells or makes these items, so recipes that need them weren't followed:
+      These items can't be bought, or made from what's sold, so recipes that need them weren't followed:
         pelt
 
       Found 0 endless loops and 0 limited routes, at chain depth 1.
@@ -130,7 +130,7 @@ test "nor can one in a limit, a standing, a note or a mistake" with scenarios {
       """
     write_file("odd", text)
     shown = run_command("odd").stdout + run_command("odd odd").stderr
-    for part in ["Limit: ", "Needs: ", "Nothing sells", "already a vendor"] {
+    for part in ["Limit: ", "Needs: ", "can't be bought", "already a vendor"] {
       expect shown.contains(part)
     }
 

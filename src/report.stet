@@ -38,7 +38,7 @@ pub fn report(world: World, findings: Findings, gaps: Gaps, max_depth: Size) -> 
   }
 
   if not gaps.unsupplied.is_empty() {
-    text += "Nothing sells or makes these items, so recipes that need them weren't followed:\n"
+    text += "These items can't be bought, or made from what's sold, so recipes that need them weren't followed:\n"
     text += safe_line("  " + gaps.unsupplied.map(item => world.items[item].name).join(", ")) + "\n"
   }
 
