@@ -95,6 +95,11 @@ test "nor does it if the rest of the lot can be sold off at a loss" {
   expect limited_in(text) == ["3x1 4x1 = 1, 2 times"]
 }
 
+test "a buyer of leftovers doesn't set the limit of a route that can do without it" {
+  text = "recipe 2 ore -> 1 bar\nvendor A\nsells 5 ore for 10 limit 5000\nbuys 1 bar for 20"
+  expect limited_in(text + "\nbuys 1 ore for 1 limit 1") == ["3x1 1x1 4x1 = 10, 1000 times"]
+}
+
 test "a total may be larger than an Int" {
   text = "vendor A\nsells 1 gem for 0 limit 9223372036854775807\nbuys 1 gem for 9"
   expect limited_in(text) == ["2x1 3x1 = 9, 9223372036854775807 times"]
