@@ -172,6 +172,19 @@ test "a price that could be beaten without limits has a limited route, if stock 
 
 const ample: Int? = 1_000_000_000
 
+test "a buyer who takes only a few doesn't make an ample route look small" with scenarios {
+  set_time_limit(120s)
+  with_tool(() => {
+    for seed in 0..450 {
+      model = Model(seed, Shape.all[seed % 3])
+      report = check_world(model.with_limits(ample, none).with_junk_dealer(), 8, full_effort)
+      for place in model.with_limits(none, none).beatable_lines(8) {
+        expect report.limited.any(route => route.places.has(place) and (route.runs else 0) > 1)
+      }
+    }
+  })
+}
+
 test "with scarce stock, nearly every price that a small route can beat has a limited route"
     with scenarios {
   set_time_limit(120s)

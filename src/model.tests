@@ -121,6 +121,19 @@ pub fn Model.with_limits(self, for_sellers: Int?, for_buyers: Int?) -> Model {
   model
 }
 
+// The same world, and a vendor who pays a coin for just one of each item.
+pub fn Model.with_junk_dealer(self) -> Model {
+  var model = self
+  _ = model.write(0, "vendor v{vendor_count}")
+  for item in 0..@shape.item_count {
+    trade = Trade { vendor: vendor_count, is_purchase: false, item, lot: 1, price: 1, limit: 1 }
+    place = model.write(0, trade.line())
+    model.trades[place] = trade
+  }
+
+  model
+}
+
 fn Model.try_craft(edit self, edit rng: random.Rng, values: [Int]) {
   var inputs = List.filled(values.size, 0), outputs = List.filled(values.size, 0)
   link = @crafts.size + 1
