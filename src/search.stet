@@ -157,8 +157,9 @@ fn Search.plan_all(
   for sale in sales {
     match planner.plan(sale) {
       :found(route) => {
-        // A bargain that soon runs out mustn't hide a dearer source that earns more in all.
-        if @scarce_purchase(route) is some(offer) {
+        // A bargain or a buyer of leftovers that soon runs out mustn't hide a route that earns more
+        // in all.
+        if @scarcest_offer(route) is some(offer) and offer != sale {
           blocked.get_or_insert(:purchase(offer), []).push(sale)
         }
 
@@ -191,10 +192,9 @@ fn Search.well_reported_offers(self) -> List<OfferId> {
   counts.filter((_, count) => count >= enough_routes).keys()
 }
 
-// The purchase whose stock limits the route, if that's what does.
-fn Search.scarce_purchase(self, route: Route) -> OfferId? {
-  offer = (try route.limit).offer
-  if offer.side == :sells { @offer_ids[offer.source] } else { none }
+// The offer whose stock limits the route.
+fn Search.scarcest_offer(self, route: Route) -> OfferId? {
+  @offer_ids[(try route.limit).offer.source]
 }
 
 fn earns_as_much(route: Route, other: Route) -> Bool {
