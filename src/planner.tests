@@ -92,6 +92,18 @@ test "salvage that pays only when all of its yields are sold" {
   expect planned(armor + "buys 1 hide for 5\nbuys 1 iron for 5") == "nothing"
 }
 
+test "such salvage is found even if it needs a dear tool" {
+  text = """
+    salvage 1 axe + 1 forge -> 1 iron + 1 wood + 1 forge
+    vendor A
+    sells 1 forge for 1000000
+    sells 1 axe for 9
+    buys 1 iron for 5
+    buys 1 wood for 5
+    """
+  expect planned(text).starts_with("4x")
+}
+
 test "such salvage isn't passed over when its amounts are too large to try in bulk, or at all" {
   dear = armor.replace("for 10", "for 10000000000000")
   expect planned(dear + "buys 1 hide for 6000000000000\nbuys 1 iron for 5000000000000")
