@@ -104,6 +104,17 @@ test "such salvage is found even if it needs a dear tool" {
   expect planned(text).starts_with("4x")
 }
 
+test "no one-off outlay below a trillion times the margin hides such salvage, or makes it pay" {
+  (outlay, margin) = (10.pow(each(0..12)), each(-1, 0, 1))
+  for recipe_and_seller in [
+    "1 axe + 1 forge -> 1 iron + 1 wood + 1 forge\nsells 1 axe for 9\nsells 1 forge for {outlay}",
+    "1 axe -> 1 iron + 1 wood\nsells {outlay} axe for {9 * outlay}",
+  ] {
+    text = "vendor A\nsalvage {recipe_and_seller}\nbuys 1 iron for 5\nbuys 1 wood for {4 + margin}"
+    expect if margin > 0 { planned(text).contains(" = ") } else { planned(text) == "nothing" }
+  }
+}
+
 test "such salvage isn't passed over when its amounts are too large to try in bulk, or at all" {
   dear = armor.replace("for 10", "for 10000000000000")
   expect planned(dear + "buys 1 hide for 6000000000000\nbuys 1 iron for 5000000000000")
