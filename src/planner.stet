@@ -126,20 +126,29 @@ fn Planner.cheapest_route(self, sale: Quote, approach: Approach) -> Outcome {
   outcome
 }
 
-// Enough lots that waste hardly counts.
-const bulk_lots = 1_000_000
+// Enough lots that a tool or a lot's waste counts for no more than a rounding error does. Fewer are
+// tried if the amounts don't fit, down to where a loss would say little.
+const most_bulk_lots = 1_000_000_000_000
+const least_bulk_lots = 1_000_000
 
 // Most hopeful gaps aren't real, and one try in bulk shows that sooner than a try at every size.
 fn Planner.loses_in_bulk(self, sale: Quote, approach: Approach, depth: Size) -> Bool {
-  var draft = Draft(@world, @market, ignores_limits: true)
-  @play(edit draft, sale, approach, depth, bulk_lots) catch e {
-    match e {
-      TooLarge(_) => return false
-      OutOfStock(_) => panic("this draft ignores limits")
+  var lots = most_bulk_lots
+  while lots >= least_bulk_lots {
+    var draft = Draft(@world, @market, ignores_limits: true)
+    @play(edit draft, sale, approach, depth, lots) catch e {
+      match e {
+        TooLarge(_) => lots /= 10
+        OutOfStock(_) => panic("this draft ignores limits")
+      }
+
+      continue
     }
+
+    return draft.profit <= 0
   }
 
-  draft.profit <= 0
+  false
 }
 
 // Whole lots leave waste, which a large enough route outgrows. So this tries ever larger ones. If
