@@ -95,6 +95,28 @@ test "nor does it if the rest of the lot can be sold off at a loss" {
   expect limited_in(text) == ["3x1 4x1 = 1, 2 times"]
 }
 
+test "nor does it if it's another input's seller who has only a few" {
+  text = """
+    recipe 1 gem + 1 gold -> 1 ring
+    vendor A
+    sells 1 gem for 1 limit 1
+    sells 100 gold for 100
+    sells 1 gold for 2
+    buys 1 ring for 50
+    """
+  expect limited_in(text) == ["3x1 5x1 1x1 6x1 = 47, 1 times"]
+}
+
+test "a recipe whose batch is too large for the stock doesn't hide a smaller one" {
+  few_sold = "recipe 1 ore -> 100 bar fee 100\nrecipe 1 ore -> 1 bar fee 1\nvendor A\n"
+  expect limited_in(few_sold + "sells 1 ore for 1\nbuys 1 bar for 10 limit 5")
+    == ["4x1 2x1 5x1 = 8, 5 times"]
+
+  few_bought = "recipe 2 gem -> 3 ring\nrecipe 1 gem -> 1 ring\nvendor A\n"
+  expect limited_in(few_bought + "sells 1 gem for 1 limit 1\nbuys 1 ring for 10")
+    == ["4x1 2x1 5x1 = 9, 1 times"]
+}
+
 test "a buyer of leftovers doesn't set the limit of a route that can do without it" {
   text = "recipe 2 ore -> 1 bar\nvendor A\nsells 5 ore for 10 limit 5000\nbuys 1 bar for 20"
   expect limited_in(text + "\nbuys 1 ore for 1 limit 1") == ["3x1 1x1 4x1 = 10, 1000 times"]
