@@ -8,6 +8,7 @@ type Report {
   loops: List<Outcome> = [],
   limited: List<Outcome> = [],
   doubted: List<Text> = [],
+  capped: List<Text> = [],
   has_depth_note: Bool = false,
   unsupplied: List<Int> = [],
 }
@@ -34,6 +35,8 @@ fn read_report(model: Model, text: Str, depth: Int) -> Report {
       report.limited.push(outcome)
     } else if block.starts_with("The search stopped before it had cleared these prices.") {
       report.doubted = rows[1..].flat_map(row => cited_places(model, [row]))
+    } else if block.starts_with("These prices look generous, but limits") {
+      report.capped = rows[1..].flat_map(row => cited_places(model, [row]))
     } else if block.starts_with("These recipes were still lowering costs.") {
       expect rows.size > 1 and rows[1..].all(row => model.crafts.has(cited_places(model, [row])[0]))
       report.has_depth_note = true
@@ -81,6 +84,14 @@ fn check_world(model: Model, depth: Int, effort: Int) -> Report {
   for place in model.beatable_lines(max_depth) {
     expect report.has_loop_through(place) or report.doubted.has(place) or report.has_depth_note
   }
+
+  // Nor is one that only limits stand in the way of, since the search for those isn't complete.
+  for place in model.restocked().beatable_lines(depth) {
+    expect cited.any(places => places.has(place)) or (report.doubted + report.capped).has(place)
+  }
+
+  expect report.capped.all(place => not model.trades[place].is_purchase)
+  expect report.capped.is_empty() or model.trades.any((_, trade) => trade.limit is not none)
 
   // The items that are named can't be had, and with them every recipe could be followed.
   expect not model.obtainable().has_any(Set.of(report.unsupplied))
@@ -185,13 +196,10 @@ test "a buyer who takes only a few doesn't make an ample route look small" with 
   })
 }
 
-test "with scarce stock, nearly every price that a small route can beat has a limited route"
+test "with scarce stock, every price that a small route can beat has a limited route"
     with scenarios {
   set_time_limit(120s)
-
-  // The search isn't complete. In world 278 a seller's limit keeps the route small, and it pays
-  // only if another input is bought in a dearer but smaller lot.
-  (shape, known_misses): (Shape, List<Int>) = each((:plain, []), (:by_products, [278]))
+  shape = each(Shape.plain, Shape.by_products)
   with_tool(() => {
     var found = 0, missed = List<Int>()
     for seed in 0..1000 {
@@ -203,7 +211,7 @@ test "with scarce stock, nearly every price that a small route can beat has a li
       }
     }
 
-    expect missed == known_misses and found > 250
+    expect missed == [] and found > 250
   })
 }
 

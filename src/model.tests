@@ -121,6 +121,18 @@ pub fn Model.with_limits(self, for_sellers: Int?, for_buyers: Int?) -> Model {
   model
 }
 
+// The same world, if a vendor who'll trade one lot would trade any number. Its files are unchanged.
+pub fn Model.restocked(self) -> Model {
+  var model = self
+  for place, trade in @trades {
+    if trade.has_stock() { model.trades[place].limit = none }
+  }
+
+  model
+}
+
+fn Trade.has_stock(self) -> Bool { (@limit else @lot) >= @lot }
+
 // The same world, and a vendor who pays a coin for just one of each item.
 pub fn Model.with_junk_dealer(self) -> Model {
   var model = self
@@ -273,7 +285,7 @@ pub fn Model.beatable_lines(self, depth: Int) -> Set<Text> {
 pub fn Model.obtainable(self, gifts: [Int] = []) -> Set<Int> {
   var items = Set.of(gifts)
   for _, trade in @trades {
-    if trade.is_purchase and (trade.limit else trade.lot) >= trade.lot { items.add(trade.item) }
+    if trade.is_purchase and trade.has_stock() { items.add(trade.item) }
   }
 
   for _ in 0..@shape.item_count {
