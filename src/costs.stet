@@ -42,11 +42,11 @@ pub fn Costs.new(
   }
 
   for depth in 1..=max_depth {
-    if not costs.lower_all(world, sharing, depth) { return costs }
+    if not costs.lower_all(world, market, sharing, depth) { return costs }
     costs.deepest = depth
   }
 
-  costs.look_ahead(world, sharing)
+  costs.look_ahead(world, market, sharing)
   costs
 }
 
@@ -58,9 +58,9 @@ pub fn Costs.best(self, item: ItemId, depth: Int) -> Way? {
 pub fn Costs.lowest(self, item: ItemId) -> F64? { @ways[item].last()?.cost }
 
 // Tries one more round, and takes it back.
-fn Costs.look_ahead(edit self, world: World, sharing: Sharing) {
+fn Costs.look_ahead(edit self, world: World, market: Market, sharing: Sharing) {
   depth = @deepest + 1
-  if not @lower_all(world, sharing, depth) { return }
+  if not @lower_all(world, market, sharing, depth) { return }
   for edit ways in @ways.items {
     if ways.last() is some(way) and way.depth == depth and way.recipe is some(recipe) {
       @still_lowering.push(recipe)
@@ -70,9 +70,10 @@ fn Costs.look_ahead(edit self, world: World, sharing: Sharing) {
 }
 
 // Tries each recipe on the costs from before this round. Returns whether any cost fell.
-fn Costs.lower_all(edit self, world: World, sharing: Sharing, depth: Size) -> Bool {
+fn Costs.lower_all(edit self, world: World, market: Market, sharing: Sharing, depth: Size) -> Bool {
   var has_lowered = false
-  for id: RecipeId, recipe in world.recipes {
+  for id in market.recipes {
+    recipe = world.recipes[id]
     total = @cost_of_run(recipe, depth - 1) else continue
     for item, _ in recipe.outputs {
       gain = recipe.gain(item)

@@ -1,11 +1,14 @@
 // Plays a route out in whole lots, to see what has to be bought and what can be sold.
+import ./costs { Costs }
 import ./exact { minus, plus, product }
 import ./market { Market, Quote }
 import ./schedule { Batch, need_for }
 import ./steps { Move }
-import ./world { Count, ItemId, OfferId, World }
+import ./world { Count, ItemId, OfferId, RecipeId, World }
 
-pub data OutOfStock { offer: OfferId }
+// `recipe` is the one that needed the item, unless it was to be sold as it is.
+pub data OutOfStock { offer: OfferId, recipe: RecipeId? }
+
 data Trade { quote: Quote, lots: Count }
 
 pub type Draft {
@@ -29,7 +32,7 @@ pub fn Draft.held(self, item: ItemId) -> Int { @bag.get(item) else 0 }
 
 // Buys whole lots until the bag has `count` of the item, going on to a dearer vendor if one runs
 // out.
-pub fn Draft.stock_up(edit self, item: ItemId, count: Int) {
+pub fn Draft.stock_up(edit self, item: ItemId, count: Int, recipe: RecipeId? = none) {
   if @held(item) >= count { return }
   market = @market
   for quote in market.sellers[item] {
@@ -38,14 +41,17 @@ pub fn Draft.stock_up(edit self, item: ItemId, count: Int) {
     if @sold_out is none { @sold_out = quote.offer }
   }
 
-  fail OutOfStock { offer: @sold_out else panic("a schedule makes what nobody sells") }
+  fail OutOfStock { offer: @sold_out else panic("a schedule makes what nobody sells"), recipe }
 }
 
 // Runs the recipe, buying any inputs that earlier batches haven't left in the bag.
 pub fn Draft.make(edit self, batch: Batch) {
   world = @world
   recipe = world.recipes[batch.recipe]
-  for item, _ in recipe.inputs { @stock_up(item, need_for(recipe, batch.runs, item).total()) }
+  for item, _ in recipe.inputs {
+    @stock_up(item, need_for(recipe, batch.runs, item).total(), batch.recipe)
+  }
+
   for item, count in recipe.inputs { @add(item, product(batch.runs, -count)) }
   for item, count in recipe.outputs { @add(item, product(batch.runs, count)) }
   @profit = minus(@profit, product(batch.runs, recipe.fee))
@@ -90,24 +96,45 @@ fn Draft.trade_up_to(edit self, quote: Quote, wanted: Int) -> Int {
 
 fn Draft.add(edit self, item: ItemId, count: Int) { @bag[item] = plus(@held(item), count) }
 
-// The purchase that spent the most on items that `sale` had no use for. Those are still in the bag,
-// or were sold off as leftovers.
-pub fn Draft.most_wasteful_purchase(self, sale: OfferId) -> OfferId? {
-  var sold_off = Map<ItemId, F64>()
+// How many of each item `sale` had no use for. Those are still in the bag, or were sold off as
+// leftovers.
+fn Draft.surplus(self, sale: OfferId) -> Map<ItemId, F64> {
+  var surplus = Map.of_pairs(@bag.map((item, count) => (item, F64(count))))
   for id, trade in @trades {
     offer = @world.offers[id]
     if offer.side == :buys and id != sale {
-      sold_off.get_or_insert(offer.item, 0.0) += F64(trade.lots) * F64(offer.lot_size)
+      surplus[offer.item] += F64(trade.lots) * F64(offer.lot_size)
     }
   }
 
-  var worst: OfferId? = none, most_waste = 0.0
+  surplus
+}
+
+// The purchases that left a surplus, with the one that spent the most on it first.
+pub fn Draft.wasteful_purchases(self, sale: OfferId) -> List<OfferId> {
+  surplus = @surplus(sale)
+  var purchases = List<(OfferId, F64)>()
   for id, trade in @trades {
     offer = @world.offers[id]
-    waste = (F64(@held(offer.item)) + (sold_off.get(offer.item) else 0.0)) * trade.quote.unit_price
-    if offer.side == :sells and waste > most_waste {
-      worst = id
-      most_waste = waste
+    waste = surplus[offer.item] * trade.quote.unit_price
+    if offer.side == :sells and waste > 0.0 { purchases.push((id, waste)) }
+  }
+
+  purchases.sorted_by(((_, waste)) => -waste).map(((id, _)) => id)
+}
+
+// The recipe that made the dearest surplus.
+pub fn Draft.most_wasteful_recipe(self, sale: OfferId, costs: Costs) -> RecipeId? {
+  surplus = @surplus(sale)
+  var worst: RecipeId? = none, most_waste = 0.0
+  for batch in @batches {
+    recipe = @world.recipes[batch.recipe]
+    for item, _ in recipe.outputs {
+      waste = surplus[item] * (costs.lowest(item) else 0.0)
+      if recipe.gain(item) > 0 and waste > most_waste {
+        worst = batch.recipe
+        most_waste = waste
+      }
     }
   }
 

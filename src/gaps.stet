@@ -1,7 +1,7 @@
 // What a search couldn't see, so that a builder knows how far to trust a clean report.
 import ./market { RuledOut }
 import ./search { Findings }
-import ./world { ItemId, OfferId, Recipe, Source, World }
+import ./world { ItemId, OfferId, Source, World }
 
 pub data Gaps {
   // Recipes that would lower a cost if chains could be one deeper. A cycle that multiplies an item
@@ -21,14 +21,10 @@ pub fn find_gaps(world: World, findings: Findings) -> Gaps {
 // What's made from a missing item isn't named as well, unless it's in or after a cycle.
 fn unsupplied(world: World) -> List<ItemId> {
   inputs = Set.of(world.recipes.flat_map(recipe => recipe.inputs.keys()))
-  made = Set.of(world.recipes.flat_map(recipe => yields_of(recipe)))
+  made = Set.of(world.recipes.flat_map(recipe => recipe.yields()))
   sold = items_on_sale(world, RuledOut {})
   sourceless = inputs.difference(made).difference(sold)
   sourceless.union(inputs.difference(obtainable(world, sold.union(sourceless)))).keys()
-}
-
-fn yields_of(recipe: Recipe) -> List<ItemId> {
-  recipe.outputs.keys().filter(item => recipe.gain(item) > 0)
 }
 
 fn items_on_sale(world: World, ruled_out: RuledOut) -> Set<ItemId> {
@@ -46,7 +42,7 @@ fn obtainable(world: World, take start: Set<ItemId>) -> Set<ItemId> {
   loop {
     known = items.size
     for recipe in world.recipes {
-      if recipe.inputs.all((item, _) => items.has(item)) { items.extend(yields_of(recipe)) }
+      if recipe.inputs.all((item, _) => items.has(item)) { items.extend(recipe.yields()) }
     }
 
     if items.size == known { return items }

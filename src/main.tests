@@ -182,6 +182,20 @@ test "a search that's cut short doesn't pass for a clean world" with scenarios {
   })
 }
 
+test "a price that only a limit protects gets a note" with scenarios {
+  expected = """
+    These prices look generous, but limits kept each route that was tried from paying:
+      w:3  buys 1 gem for 3 limit 5
+
+    Found 0 endless loops and 0 limited routes, at chain depth 8.
+
+    """
+  with_tool(() => {
+    write_file("w", "vendor A\nsells 100 gem for 50\nbuys 1 gem for 3 limit 5")
+    expect run_command("w") == CommandResult { stdout: expected }
+  })
+}
+
 test "a price that has a route isn't also in doubt" with scenarios {
   with_tool(() => {
     write_file("w", "vendor A\nsells 1 gem for 1 limit 2\nbuys 1 gem for 9")

@@ -1,10 +1,11 @@
-// The prices that a player can get, with the best first.
-import ./world { Coins, DiscountId, ItemId, OfferId, StandingId, World }
+// The prices that a player can get, with the best first, and the recipes that they may use.
+import ./world { Coins, DiscountId, ItemId, OfferId, RecipeId, StandingId, World }
 
 // What one branch of the search does without. The standings that remain may still clash.
 pub data RuledOut {
   standings: Set<StandingId> = Set(),
   offers: Set<OfferId> = Set(),
+  recipes: Set<RecipeId> = Set(),
   limited_stock: Bool = false,
 }
 
@@ -14,6 +15,10 @@ pub fn RuledOut.with_standings(self, more: [StandingId]) -> RuledOut {
 
 pub fn RuledOut.with_offer(self, offer: OfferId) -> RuledOut {
   RuledOut { ..self, offers: @offers.union(Set.of([offer])) }
+}
+
+pub fn RuledOut.with_recipe(self, recipe: RecipeId) -> RuledOut {
+  RuledOut { ..self, recipes: @recipes.union(Set.of([recipe])) }
 }
 
 pub fn RuledOut.allows(self, world: World, id: OfferId) -> Bool {
@@ -28,6 +33,7 @@ pub data Quote { offer: OfferId, discount: DiscountId?, price: Coins, unit_price
 pub type Market {
   pub readonly sellers: SideTable<ItemId, List<Quote>>,
   pub readonly buyers: SideTable<ItemId, List<Quote>>,
+  pub readonly recipes: List<RecipeId>,
 }
 
 pub fn Market.new(world: World, ruled_out: RuledOut) -> Market {
@@ -53,7 +59,12 @@ pub fn Market.new(world: World, ruled_out: RuledOut) -> Market {
     quotes.sort_by(quote => (-quote.unit_price, is_limited(world, quote)))
   }
 
-  Market { sellers, buyers }
+  var recipes = List<RecipeId>()
+  for id: RecipeId, _ in world.recipes {
+    if not ruled_out.recipes.has(id) { recipes.push(id) }
+  }
+
+  Market { sellers, buyers, recipes }
 }
 
 fn is_limited(world: World, quote: Quote) -> Bool { world.offers[quote.offer].limit is not none }

@@ -23,7 +23,7 @@ pub fn Outlets.new(world: World, market: Market, costs: Costs, max_depth: Size) 
   }
 
   for depth in 1..=max_depth {
-    if not known.raise_all(world, costs, depth) { break }
+    if not known.raise_all(world, market, costs, depth) { break }
     known.deepest = depth
   }
 
@@ -37,9 +37,10 @@ pub fn Outlets.best(self, item: ItemId, depth: Int) -> Outlet? {
 pub fn Outlets.worth(self, item: ItemId, depth: Int) -> F64 { @best(item, depth)?.worth else 0.0 }
 
 // Tries each recipe on the worths from before this round. Returns whether any worth rose.
-fn Outlets.raise_all(edit self, world: World, costs: Costs, depth: Size) -> Bool {
+fn Outlets.raise_all(edit self, world: World, market: Market, costs: Costs, depth: Size) -> Bool {
   var has_raised = false
-  for id: RecipeId, recipe in world.recipes {
+  for id in market.recipes {
+    recipe = world.recipes[id]
     var takings = 0.0
     for item, _ in recipe.outputs {
       gain = recipe.gain(item)

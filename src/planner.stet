@@ -12,11 +12,13 @@ import ./world { Count, ItemId, OfferId, RecipeId, StandingId, World }
 // Something that's in a route's way, so that it's worth looking again without it.
 pub type Obstacle =
   | clash(StandingId)  // The route needs this standing and a rival of it.
-  | purchase(OfferId)  // The vendor has too few, or sells more at once than can be sold on.
+  | offer(OfferId)     // The vendor trades too few, or sells more at once than can be sold on.
+  | recipe(RecipeId)   // A run takes more than is in stock, or makes more than can be sold on.
 
 pub type Outcome =
   | found(Route)
-  | blocked(Obstacle)
+  | clash(StandingId)
+  | capped(List<Obstacle>)  // There's a gap, but limits keep the route too small to pay.
   | nothing
   | too_large  // There's a gap, but a route that pays takes amounts that don't fit in an Int.
 
@@ -83,10 +85,10 @@ pub fn Planner.plan(self, sale: OfferId) -> Outcome {
   quote = list_price(@world, sale)
   var outcome = @cheapest_route(quote, Approach { costs: @costs, is_hopeful: false })
   for approach in @further_approaches() {
-    if outcome is :found(_) | :blocked(:clash(_)) { break }
+    if outcome is :found(_) | :clash(_) { break }
     if approach.costs.lowest(offer.item) == @costs.lowest(offer.item) { continue }
     further = @cheapest_route(quote, approach)
-    if further is :found(_) | :blocked(:clash(_)) or outcome is :nothing { outcome = further }
+    if further is :found(_) | :clash(_) or outcome is :nothing { outcome = further }
   }
 
   outcome
@@ -119,7 +121,7 @@ fn Planner.cheapest_route(self, sale: Quote, approach: Approach) -> Outcome {
       if not (shorter is :found(route) and route.sources() == longer.sources()) { break }
     }
 
-    if shorter is :blocked(:clash(_)) { return shorter }
+    if shorter is :clash(_) { return shorter }
     if shorter is :found(_) or outcome is :nothing { outcome = shorter }
   }
 
@@ -158,14 +160,15 @@ fn Planner.smallest_route(self, sale: Quote, approach: Approach, depth: Size) ->
   claim @vouches_for(result)
 
   var reached = 0, most = @world.offers[sale.offer].max_lots() else Int.max_value()
-  var setback = Outcome.nothing
+  var setback = Outcome.nothing, waste = List<Obstacle>()
   while reached < most {
     room = most - reached
     growth = if reached < 32 { 1 } else { reached / 2 }
     lots = reached + if setback is :nothing { min(growth, room) } else { room.ceil_div(2) }
-    outcome = @route_of_size(sale, approach, depth, lots) catch e {
+    var draft = Draft(@world, @market)
+    outcome = @route_of_size(edit draft, sale, approach, depth, lots) catch e {
       match e {
-        OutOfStock(short) => Outcome.blocked(:purchase(short.offer))
+        OutOfStock(short) => Outcome.capped(obstacles(short.recipe, [short.offer]))
         TooLarge(_) => return if lots == 1 or not approach.is_hopeful {
           :too_large
         } else {
@@ -175,21 +178,48 @@ fn Planner.smallest_route(self, sale: Quote, approach: Approach, depth: Size) ->
     }
 
     match outcome {
-      :nothing => reached = lots
-      :blocked(:purchase(_)) => {
+      :nothing => {
+        reached = lots
+        waste = @waste_in(draft, sale)
+      }
+      :capped(_) => {
         setback = outcome
         most = lots - 1
       }
-      :found(_) | :blocked(:clash(_)) | :too_large => return outcome
+      :found(_) | :clash(_) | :too_large => return outcome
     }
   }
 
-  if reached == Int.max_value() { :too_large } else { setback }
+  :capped(causes) = setback else return :too_large
+  :capped(Set.of(waste + causes).keys())
+}
+
+fn obstacles(recipe: RecipeId?, offers: [OfferId]) -> List<Obstacle> {
+  var list = List<Obstacle>()
+  if recipe is some(id) { list.push(:recipe(id)) }
+  list + offers.map(id => Obstacle.offer(id))
+}
+
+// If a limit keeps a route from outgrowing its waste, it may pay without its worst batch or its
+// worst purchase, or without the worst purchase that comes in a smaller lot.
+fn Planner.waste_in(self, draft: Draft, sale: Quote) -> List<Obstacle> {
+  purchases = draft.wasteful_purchases(sale.offer)
+  avoidable = purchases.filter(id => @has_smaller_lot(id))
+  obstacles(
+    draft.most_wasteful_recipe(sale.offer, @costs),
+    Set.of(purchases.first_items(1)).union(Set.of(avoidable.first_items(1))).keys(),
+  )
+}
+
+fn Planner.has_smaller_lot(self, purchase: OfferId) -> Bool {
+  offer = @world.offers[purchase]
+  @market.sellers[offer.item].any(quote => @world.offers[quote.offer].lot_size < offer.lot_size)
 }
 
 // Tries the route that sells `lots` lots.
 fn Planner.route_of_size(
   self,
+  edit draft: Draft,
   sale: Quote,
   approach: Approach,
   depth: Size,
@@ -197,17 +227,12 @@ fn Planner.route_of_size(
 ) -> Outcome {
   claim if succeeds { @vouches_for(result) }
 
-  var draft = Draft(@world, @market)
   @play(edit draft, sale, approach, depth, lots)
   if draft.profit > 0 { return @checked(draft) }
 
   // If a limit keeps the route from growing, a dearer vendor may still do better.
-  if draft.sold_out is some(purchase) { return :blocked(:purchase(purchase)) }
-  if lots == @world.offers[sale.offer].max_lots()
-      and draft.most_wasteful_purchase(sale.offer) is some(purchase) {
-    return :blocked(:purchase(purchase))
-  }
-
+  if draft.sold_out is some(purchase) { return :capped([:offer(purchase)]) }
+  if lots == @world.offers[sale.offer].max_lots() { return :capped(@waste_in(draft, sale)) }
   :nothing
 }
 
@@ -261,7 +286,7 @@ fn Planner.checked(self, draft: Draft) -> Outcome {
 
   route = check_route(@indexed, draft.moves()) catch Refusal(reason) {
     :clash(standing) = reason else panic("a draft was refused: {reason}")
-    return :blocked(:clash(standing))
+    return :clash(standing)
   }
 
   :found(route)

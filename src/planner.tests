@@ -6,7 +6,8 @@ fn planned(text: Str, max_depth: Size = 8) -> Text {
   match Planner(world, RuledOut {}, max_depth, uses_by_products: true)
       .plan(OfferId.at(world.offers, world.offers.size - 1)) {
     :found(route) => outline(route)
-    :blocked(_) => "blocked"
+    :clash(_) => "clash"
+    :capped(_) => "capped"
     :nothing => "nothing"
     :too_large => "too large"
   }

@@ -30,6 +30,11 @@ pub fn report(world: World, findings: Findings, gaps: Gaps, max_depth: Size) -> 
     text += source_list(findings.unfinished, "  ") + "\n"
   }
 
+  if not findings.capped.is_empty() {
+    text += "These prices look generous, but limits kept each route that was tried from paying:\n"
+    text += source_list(findings.capped, "  ") + "\n"
+  }
+
   if not gaps.deeper_recipes.is_empty() {
     text += "These recipes were still lowering costs. A larger --depth may find more.\n"
     text += source_list(gaps.deeper_recipes.first_items(sample_size), "  ")

@@ -9,7 +9,7 @@ import ./planner { Obstacle, Planner }
 import ./route { Route, is_route_in }
 import ./standings { rivals_of }
 import ./stock
-import ./world { OfferId, RecipeId, Source, World }
+import ./world { ItemId, OfferId, RecipeId, Source, StandingId, World }
 
 pub data Reach {
   depth: Size,   // The longest chain of recipes.
@@ -23,6 +23,8 @@ pub data Findings {
   too_large: List<Source>,
   // Prices that have no route yet, and had branches left when the effort ran out.
   unfinished: List<Source>,
+  // Prices that have no route, but could be beaten in bulk if no limit stood in the way.
+  capped: List<Source>,
   // Recipes that one more round would have used, in any pass or branch.
   still_lowering: Set<RecipeId>,
 }
@@ -42,7 +44,7 @@ pub fn search(world: World, reach: Reach) -> Findings {
     offer_ids[offer.source] = id
   }
 
-  var state = Search { world, reach, offer_ids }
+  var state = Search { world, reach, offer_ids, replaceable: replaceable_recipes(world) }
   for pass in passes(world, is_endless: true) { state.run(pass, sales) }
 
   // A limited route mustn't stand in for an endless one that's still in doubt.
@@ -52,6 +54,22 @@ pub fn search(world: World, reach: Reach) -> Findings {
   }
 
   state.findings(sales)
+}
+
+// The recipes that yield an item that another line yields or sells. It's seldom worth a branch to
+// do without any other.
+fn replaceable_recipes(world: World) -> Set<RecipeId> {
+  var sources = Map<ItemId, Int>(), replaceable = Set<RecipeId>()
+  for offer in world.offers {
+    if offer.side == :sells { sources.increment(offer.item) }
+  }
+
+  for item in world.recipes.flat_map(recipe => recipe.yields()) { sources.increment(item) }
+  for id: RecipeId, recipe in world.recipes {
+    if recipe.yields().any(item => sources[item] > 1) { replaceable.add(id) }
+  }
+
+  replaceable
 }
 
 type Pass { ruled_out: RuledOut, uses_by_products: Bool = false, is_exhaustive: Bool = false }
@@ -77,18 +95,33 @@ fn passes(world: World, is_endless: Bool) -> List<Pass> {
   list
 }
 
+// What a branch rules out, in sorted order.
+type Branch = (List<StandingId>, List<OfferId>, List<RecipeId>)
+
+fn branch_of(ruled_out: RuledOut) -> Branch {
+  (
+    ruled_out.standings.keys().sorted(),
+    ruled_out.offers.keys().sorted(),
+    ruled_out.recipes.keys().sorted(),
+  )
+}
+
 type Search {
   world: read World,
   reach: Reach,
   offer_ids: Map<Source, OfferId>,
+  replaceable: Set<RecipeId>,
+  tried: Map<Branch, Set<OfferId>> = Map(),  // The sales that this pass has planned in each.
   routes: Map<OfferId, Route> = Map(),
   too_large: Set<OfferId> = Set(),
   unfinished: Set<OfferId> = Set(),
+  capped: Set<OfferId> = Set(),
   still_lowering: Set<RecipeId> = Set(),
 }
   claim every _, route in @routes { is_route_in(@world, route) }
 
 fn Search.run(edit self, pass: Pass, sales: [OfferId]) {
+  @tried.clear()
   var ruled_out = copy pass.ruled_out
   if pass.uses_by_products { ruled_out.offers.extend(@well_reported_offers()) }
   open = @unsolved(sales).filter(sale => ruled_out.allows(@world, sale))
@@ -105,7 +138,7 @@ fn Search.run(edit self, pass: Pass, sales: [OfferId]) {
 }
 
 // Plans the sales, and then branches at each obstacle. Returns how many branches that took, which
-// is at most `allowance`. Each branch rules out at least one more standing or offer, so this ends.
+// is at most `allowance`. Each branch rules out at least one more standing or line, so this ends.
 fn Search.explore(
   edit self,
   pass: Pass,
@@ -116,10 +149,11 @@ fn Search.explore(
   obstacles = @plan_all(pass, ruled_out, sales).into_list()
   var spent = 0
   for index, (obstacle, blocked) in obstacles {
-    // One knotty obstacle mustn't use up the others' shares.
-    until = spent + (allowance - spent).ceil_div(obstacles.size - index)
+    // One knotty sale mustn't use up the others' shares. A sale's own obstacles needn't divide it.
+    until = spent + (allowance - spent).ceil_div(min(obstacles.size - index, sales.size))
     var open = copy blocked
     for branch in @branches(ruled_out, obstacle) {
+      if obstacle is not :clash(_) { open = @first_tries(branch, open) }
       if open.is_empty() { break }
       if spent == until {
         @unfinished.extend(open)
@@ -134,13 +168,22 @@ fn Search.explore(
   spent
 }
 
+// Ruling out the same lines in another order leads to the same branch, so each sale gets one try.
+fn Search.first_tries(edit self, branch: RuledOut, sales: [OfferId]) -> List<OfferId> {
+  edit tried = @tried.get_or_insert(branch_of(branch), Set())
+  untried = sales.filter(sale => not tried.has(sale))
+  tried.extend(untried)
+  untried
+}
+
 fn Search.branches(self, ruled_out: RuledOut, obstacle: Obstacle) -> List<RuledOut> {
   match obstacle {
     :clash(standing) => [
       ruled_out.with_standings(rivals_of(@world, standing)),
       ruled_out.with_standings([standing]),
     ]
-    :purchase(offer) => [ruled_out.with_offer(offer)]
+    :offer(offer) => [ruled_out.with_offer(offer)]
+    :recipe(recipe) => [ruled_out.with_recipe(recipe)]
   }
 }
 
@@ -160,14 +203,21 @@ fn Search.plan_all(
         // A bargain or a buyer of leftovers that soon runs out mustn't hide a route that earns more
         // in all.
         if @scarcest_offer(route) is some(offer) and offer != sale {
-          blocked.get_or_insert(:purchase(offer), []).push(sale)
+          blocked.get_or_insert(:offer(offer), []).push(sale)
         }
 
         if not (@routes.get(sale) is some(known) and earns_as_much(known, route)) {
           @routes[sale] = route
         }
       }
-      :blocked(obstacle) => blocked.get_or_insert(obstacle, []).push(sale)
+      :clash(standing) => blocked.get_or_insert(:clash(standing), []).push(sale)
+      :capped(obstacles) => {
+        @capped.add(sale)
+        for obstacle in obstacles {
+          if obstacle is :recipe(recipe) and not @replaceable.has(recipe) { continue }
+          blocked.get_or_insert(obstacle, []).push(sale)
+        }
+      }
       :too_large => @too_large.add(sale)
       :nothing => {}
     }
@@ -222,6 +272,7 @@ fn Search.findings(self, sales: [OfferId]) -> Findings {
     limited,
     too_large: @unsolved_lines(sales, @too_large),
     unfinished: @unsolved_lines(sales, @unfinished),
+    capped: @unsolved_lines(sales, @capped.difference(@too_large.union(@unfinished))),
     still_lowering: @still_lowering,
   }
 }

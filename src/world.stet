@@ -80,9 +80,10 @@ pub fn Recipe.gain(self, item: ItemId) -> Int {
   (@outputs.get(item) else 0) - (@inputs.get(item) else 0)
 }
 
-pub fn World.has_by_products(self) -> Bool {
-  @recipes.any(recipe => recipe.outputs.count((item, _) => recipe.gain(item) > 0) > 1)
-}
+// The items that the player has more of after each run.
+pub fn Recipe.yields(self) -> List<ItemId> { @outputs.keys().filter(item => @gain(item) > 0) }
+
+pub fn World.has_by_products(self) -> Bool { @recipes.any(recipe => recipe.yields().size > 1) }
 
 pub fn Discount.apply(self, price: Coins) -> Coins {
   // The result is off by less than a coin, in the direction that the data gives. Both sides are in
