@@ -93,7 +93,9 @@ default effort, and compare it with a slow, exact model:
 - Every price that some character can beat without limited stock has a loop or is listed as in
   doubt. If that takes a deeper chain, of up to 12 recipes, there's at least a note on depth.
 - If stock is limited but ample, each such price has a limited route. If it's scarce, the model tries
-  small routes of at most one recipe. In 2,000 worlds, the search misses one price that those beat.
+  small routes of at most one recipe, and the search finds each price that those beat, in 2,000
+  worlds. Any price that could be beaten if stock came back has a route, a doubt or a note.
+- Each recipe that coins alone can't get to has its missing inputs named.
 - A world whose loops all need several outputs of one recipe has one reported, if two recipes are
   enough for it and nothing is fed back in.
 - A slip on any data line, such as a stray or missing word, stops the check and names the line.
@@ -107,5 +109,6 @@ Very large amounts, and a world of 20,000 items, have tests of their own.
   lowering a cost, by as little as one part in a trillion, and counts the rest.
 - A route that pays only by using several outputs of one recipe. It finds the usual kinds, where
   they're sold, crafted further or combined again, but often misses one that feeds them back in.
-- A limited route that pays only with an unusual mix of vendors or batch sizes.
+- A limited route that pays only with a certain mix of vendors, recipes or batch sizes. Its price
+  gets a note that it looks generous, and so does one that its limits really do protect.
 - A second route to the same price. Mend what's reported, and run it again.
