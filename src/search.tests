@@ -160,6 +160,26 @@ test "once a world is known to be broken, a price that's left in doubt is listed
   expect loops_in(text).size == 2
 }
 
+// Nobody can beat the crown's price, but showing that takes twice as long with each pair of rivals.
+fn tangle(pairs: Int) -> Text {
+  var text = "vendor King\nbuys 1 crown for {19 * pairs}\n", parts = List<Text>()
+  for pair in 0..pairs {
+    text += "exclusive a{pair}, b{pair}\n"
+    for name in ["a{pair}", "b{pair}"] {
+      text += "vendor {name}\nsells 1 {name} for 10\ndiscount 10% for {name}\n"
+      parts.push("1 {name}")
+    }
+  }
+
+  text + "recipe {parts.join(" + ")} -> 1 crown\n"
+}
+
+test "effort limits the search once it has found a loop that needs a discount" {
+  bargain = "standing S\nvendor Z\nsells 1 z for 10\nbuys 1 z for 9\ndiscount 50% for S\n"
+  findings = search(world_of(bargain + tangle(8)), Reach { depth: 8, effort: 10 })
+  expect findings.endless.size == 1 and findings.unfinished.size == 1
+}
+
 test "a limited route doesn't stand in for an endless one that's too large to count" {
   text = """
     recipe 9000000000000000000 a -> 1 b
