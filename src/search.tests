@@ -180,6 +180,16 @@ test "effort limits the search once it has found a loop that needs a discount" {
   expect findings.endless.size == 1 and findings.unfinished.size == 1
 }
 
+test "a tangle is cleared in a sound world, and left in doubt after any kind of first loop" {
+  (price, loops) = each((15, 0), (16, 1), (21, 1))
+  standings = each("exclusive Guild, Thief", "standing Guild\nstanding Thief")
+  effort = each(0, 5, 20)
+  text = rings(price, standings) + "\n" + tangle(8)
+  findings = search(world_of(text), Reach { depth: 8, effort })
+  expect findings.endless.size == if standings.starts_with("standing") { 1 } else { loops }
+  expect findings.unfinished.size == findings.endless.size
+}
+
 test "a limited route doesn't stand in for an endless one that's too large to count" {
   text = """
     recipe 9000000000000000000 a -> 1 b
