@@ -72,6 +72,7 @@ fn replaceable_recipes(world: World) -> Set<RecipeId> {
   replaceable
 }
 
+// An exhaustive pass takes any number of branches, until the world's first loop is found.
 type Pass { ruled_out: RuledOut, uses_by_products: Bool = false, is_exhaustive: Bool = false }
 
 // Each pass takes the prices that earlier ones found no route to. So a route has no discount if it
@@ -128,13 +129,12 @@ fn Search.run(edit self, pass: Pass, sales: [OfferId]) {
 
   // A world that looks clean gets all the time it needs. In one that's known to be broken, a bad
   // price puts thousands of others in doubt, and it's quicker to mend it and run again.
-  allowance = if pass.is_exhaustive and @routes.is_empty() {
-    Int.max_value()
-  } else {
-    @reach.effort
+  if pass.is_exhaustive and @routes.is_empty() {
+    _ = @explore(pass, ruled_out, open, Int.max_value())
+    if @routes.is_empty() { return }
   }
 
-  _ = @explore(pass, ruled_out, open, allowance)
+  _ = @explore(Pass { ..pass, is_exhaustive: false }, ruled_out, @unsolved(open), @reach.effort)
 }
 
 // Plans the sales, and then branches at each obstacle. Returns how many branches that took, which
@@ -153,6 +153,7 @@ fn Search.explore(
     until = spent + (allowance - spent).ceil_div(min(obstacles.size - index, sales.size))
     var open = copy blocked
     for branch in @branches(ruled_out, obstacle) {
+      if pass.is_exhaustive and not @routes.is_empty() { return spent }
       if obstacle is not :clash(_) { open = @first_tries(branch, open) }
       if open.is_empty() { break }
       if spent == until {
