@@ -9,6 +9,7 @@ type Report {
   limited: List<Outcome> = [],
   doubted: List<Text> = [],
   capped: List<Text> = [],
+  endless_with_tools: List<Text> = [],
   has_depth_note: Bool = false,
   unsupplied: List<Int> = [],
 }
@@ -37,6 +38,8 @@ fn read_report(model: Model, text: Str, depth: Int) -> Report {
       report.doubted = rows[1..].flat_map(row => cited_places(model, [row]))
     } else if block.starts_with("These prices look generous, but limits") {
       report.capped = rows[1..].flat_map(row => cited_places(model, [row]))
+    } else if block.starts_with("With a tool or seed") {
+      report.endless_with_tools = rows[1..].flat_map(row => cited_places(model, [row]))
     } else if block.starts_with("These recipes were still lowering costs.") {
       expect rows.size > 1 and rows[1..].all(row => model.crafts.has(cited_places(model, [row])[0]))
       report.has_depth_note = true
@@ -86,8 +89,21 @@ fn check_world(model: Model, depth: Int, effort: Int) -> Report {
   }
 
   // Nor is one that only limits stand in the way of, since the search for those isn't complete.
+  with_tools = model.beatable_lines(depth, model.scarce_items())
   for place in model.restocked().beatable_lines(depth) {
     expect cited.any(places => places.has(place)) or (report.doubted + report.capped).has(place)
+
+    // If limited stock is needed only to get started, it doesn't pass for a one-off.
+    if with_tools.has(place) and not report.has_loop_through(place) {
+      expect (report.doubted + report.endless_with_tools).has(place)
+    }
+  }
+
+  // That note takes no account of rival standings.
+  without_rivals = Model { ..model, rivals: [] }
+  for place in report.endless_with_tools {
+    expect without_rivals.beatable_lines(depth, model.scarce_items()).has(place)
+    expect not report.has_loop_through(place)
   }
 
   expect report.capped.all(place => not model.trades[place].is_purchase)

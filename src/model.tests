@@ -228,7 +228,8 @@ pub fn Model.unit_price(self, trade: Trade, held: [Int]) -> i128 {
 }
 
 // The cheapest cost of each item without limited stock, by any chain of up to `depth` recipes.
-pub fn Model.costs(self, depth: Int, held: [Int]) -> Map<Int, i128> {
+// The character already owns the `tools`, but mayn't use them up.
+pub fn Model.costs(self, depth: Int, held: [Int], tools: [Int] = []) -> Map<Int, i128> {
   require depth <= max_depth
 
   var choices = List<(Int, i128)>()
@@ -239,9 +240,9 @@ pub fn Model.costs(self, depth: Int, held: [Int]) -> Map<Int, i128> {
   }
 
   if depth > 0 {
-    shallower = @costs(depth - 1, held)
+    shallower = @costs(depth - 1, held, tools)
     for _, craft in @crafts {
-      total = craft.run_cost(shallower) else continue
+      total = craft.run_cost(shallower, tools) else continue
       for item, count in craft.outputs {
         made = count - craft.inputs[item]
         if made > 0 { choices.push((item, total / made)) }
@@ -254,10 +255,10 @@ pub fn Model.costs(self, depth: Int, held: [Int]) -> Map<Int, i128> {
 }
 
 // Each input has to be had, but only what's used up is paid for.
-pub fn Craft.run_cost(self, costs: Map<Int, i128>) -> i128? {
+pub fn Craft.run_cost(self, costs: Map<Int, i128>, tools: [Int] = []) -> i128? {
   var total = i128(@fee) * coin
   for item, count in @inputs {
-    if count > 0 {
+    if count > 0 and not (tools.has(item) and @outputs[item] >= count) {
       total += (try costs.get(item)) * max(count - @outputs[item], 0)
     }
   }
@@ -266,10 +267,10 @@ pub fn Craft.run_cost(self, costs: Map<Int, i128>) -> i128? {
 }
 
 // The lines on which a vendor pays more, without limit, than some character's cost.
-pub fn Model.beatable_lines(self, depth: Int) -> Set<Text> {
+pub fn Model.beatable_lines(self, depth: Int, tools: [Int] = []) -> Set<Text> {
   var places = Set<Text>()
   for held in @characters() {
-    costs = @costs(depth, held)
+    costs = @costs(depth, held, tools)
     for place, trade in @trades {
       if trade.is_purchase or trade.limit is not none { continue }
       if costs.get(trade.item) is some(cost) and cost < @unit_price(trade, held) {
@@ -295,6 +296,12 @@ pub fn Model.obtainable(self, gifts: [Int] = []) -> Set<Int> {
   }
 
   items
+}
+
+// The items that can't be had without limited stock.
+pub fn Model.scarce_items(self) -> List<Int> {
+  unlimited = Model { ..self, trades: @trades.filter((_, trade) => trade.limit is none) }
+  @obtainable().difference(unlimited.obtainable()).keys()
 }
 
 pub fn items_in(counts: [Int]) -> Set<Int> {
