@@ -31,7 +31,8 @@
 - Of the limited routes that are found to one price, the one that earns most in all is shown. Its
   total is for repeating that list, so a larger batch may earn more. Routes may share stock.
 - A route whose only limited purchases are tools or seeds is still a limited route, but it warns
-  that keeping them may make it endless.
+  that keeping them may make it endless. A note names each price that such a tool or seed may beat
+  without end, whether it's bought or made. The note takes no account of rival standings.
 - Loops are listed shortest first and then by profit, and limited routes by their totals. Routes
   that use just the same lines are listed once.
 - Leftovers are sold if anyone buys them. A by-product that's crafted further gets a chain of its

@@ -95,6 +95,7 @@ default effort, and compare it with a slow, exact model:
 - If stock is limited but ample, each such price has a limited route. If it's scarce, the model tries
   small routes of at most one recipe, and the search finds each price that those beat, in 2,000
   worlds. Any price that could be beaten if stock came back has a route, a doubt or a note.
+- A price that needs limited stock only for a tool or a seed gets a note that it may be endless.
 - Each recipe that coins alone can't get to has its missing inputs named.
 - A world whose loops all need several outputs of one recipe has one reported, if two recipes are
   enough for it and nothing is fed back in.

@@ -19,6 +19,7 @@ pub type Sharing =
 pub type Costs {
   // Each of an item's ways is deeper and cheaper than the one before it.
   pub readonly ways: SideTable<ItemId, List<Way>>,
+  tools: Set<ItemId>,  // The player already owns these, but may not use them up.
   pub readonly deepest: Size = 0,
   // The recipes that would lower a cost if chains could be one deeper. However small the fall, a
   // cycle may repeat it until it pays.
@@ -33,8 +34,9 @@ pub fn Costs.new(
   market: Market,
   max_depth: Size,
   sharing: Sharing = :whole,
+  tools: Set<ItemId> = Set(),
 ) -> Costs {
-  var costs = Costs { ways: SideTable.filled(world.items, []) }
+  var costs = Costs { ways: SideTable.filled(world.items, []), tools }
   for item: ItemId, _ in world.items {
     if market.sellers[item].first() is some(quote) {
       costs.ways[item].push(Way { depth: 0, cost: quote.unit_price, recipe: none })
@@ -114,8 +116,9 @@ pub fn Costs.cost_of_run(self, recipe: Recipe, depth: Int, except: ItemId? = non
   var total = F64(recipe.fee)
   for item, _ in recipe.inputs {
     if item == except { continue }
-    way = try @best(item, depth)
     used = -recipe.gain(item)
+    if used <= 0 and @tools.has(item) { continue }
+    way = try @best(item, depth)
     if used > 0 { total += F64(used) * way.cost }
   }
 

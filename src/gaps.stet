@@ -1,5 +1,6 @@
 // What a search couldn't see, so that a builder knows how far to trust a clean report.
-import ./market { RuledOut }
+import ./costs { Costs, is_clearly_less }
+import ./market { Market, RuledOut, list_price }
 import ./search { Findings }
 import ./world { ItemId, OfferId, Source, World }
 
@@ -9,13 +10,48 @@ pub data Gaps {
   deeper_recipes: List<Source>,
   // Items that a recipe needs, but that coins alone can't get. They're loot, or misspelled.
   unsupplied: List<ItemId>,
+  // Prices that may need limited stock only for a tool or a seed. A route starts with coins alone,
+  // so it buys that anew each time, but a player wouldn't.
+  endless_with_tools: List<Source>,
 }
 
-pub fn find_gaps(world: World, findings: Findings) -> Gaps {
+pub fn find_gaps(world: World, findings: Findings, max_depth: Size) -> Gaps {
   Gaps {
     deeper_recipes: findings.still_lowering.keys().sorted().map(id => world.recipes[id].source),
     unsupplied: unsupplied(world),
+    endless_with_tools: endless_with_tools(world, findings, max_depth),
   }
+}
+
+// This counts every discount, even rival ones, so it asks only about prices that limits hold back.
+fn endless_with_tools(world: World, findings: Findings, max_depth: Size) -> List<Source> {
+  held_back = Set.of(findings.capped + findings.limited.flat_map(route => route.sources()))
+    .difference(Set.of(findings.endless.flat_map(route => route.sources())))
+  unlimited = RuledOut { limited_stock: true }
+  tools = tools_of(world)
+    .intersection(obtainable(world, items_on_sale(world, RuledOut {})))
+    .difference(obtainable(world, items_on_sale(world, unlimited)))
+  if tools.is_empty() { return [] }
+
+  costs = Costs(world, Market(world, unlimited), max_depth, tools: tools)
+  var prices = List<Source>()
+  for id: OfferId, offer in world.offers {
+    if offer.side != :buys or offer.limit is not none or not held_back.has(offer.source) {
+      continue
+    }
+
+    cost = costs.lowest(offer.item) else continue
+    if is_clearly_less(cost, list_price(world, id).unit_price) { prices.push(offer.source) }
+  }
+
+  prices
+}
+
+// The items that some recipe needs, and doesn't use up.
+fn tools_of(world: World) -> Set<ItemId> {
+  Set.of(
+    world.recipes.flat_map(recipe => recipe.inputs.keys().filter(item => recipe.gain(item) >= 0))
+  )
 }
 
 // What's made from a missing item isn't named as well, unless it's in or after a cycle.

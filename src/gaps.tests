@@ -2,7 +2,7 @@ import ./samples { world_of }
 import ./search { Reach, search }
 
 fn gaps_in(world: World, depth: Size) -> Gaps {
-  find_gaps(world, search(world, Reach { depth, effort: 200 }))
+  find_gaps(world, search(world, Reach { depth, effort: 200 }), depth)
 }
 
 fn deeper_lines(text: Str, max_depth: Size) -> List<Int> {

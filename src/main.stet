@@ -56,7 +56,7 @@ fn run(options: Options) -> Verdict {
     options.files.map(file => WorldFile { name: file.text(), text: io.read_text(file.path()) })
   world = read_world(files)
   findings = search(world, Reach { depth: options.depth, effort: options.effort })
-  gaps = find_gaps(world, findings)
+  gaps = find_gaps(world, findings, options.depth)
   io.write_stdout(report(world, findings, gaps, options.depth))
   verdict_on(findings)
 }

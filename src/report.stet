@@ -35,6 +35,11 @@ pub fn report(world: World, findings: Findings, gaps: Gaps, max_depth: Size) -> 
     text += source_list(findings.capped, "  ") + "\n"
   }
 
+  if not gaps.endless_with_tools.is_empty() {
+    text += "With a tool or seed kept from limited stock, these prices may be beaten without end:\n"
+    text += source_list(gaps.endless_with_tools, "  ") + "\n"
+  }
+
   if not gaps.deeper_recipes.is_empty() {
     text += "These recipes were still lowering costs. A larger --depth may find more.\n"
     text += source_list(gaps.deeper_recipes.first_items(sample_size), "  ")

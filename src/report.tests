@@ -24,5 +24,5 @@ test "no size of number makes the search or the report panic" (n: [Extreme; 12])
     """
   world = world_of(text)
   findings = search(world, Reach { depth: 8, effort: 200 })
-  expect report(world, findings, find_gaps(world, findings), 8).contains("Found")
+  expect report(world, findings, find_gaps(world, findings, 8), 8).contains("Found")
 }
