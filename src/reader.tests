@@ -71,7 +71,7 @@ test "a line that can't be understood is refused" {
 }
 
 test "a comment can't hide the lines that follow an unusual line end" {
-  end = each("\r", "\u{85}", "\u{2028}", "\u{2029}")
+  end = each("\r", "\u{b}", "\u{c}", "\u{85}", "\u{2028}", "\u{2029}")
   expect mistakes_in(["# Shops{end}vendor A{end}sells 1 gem for 1{end}buys 1 gem for 5"])
     == ["f1:1: a line has to end with LF or CR LF"]
 }
