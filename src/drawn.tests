@@ -253,6 +253,9 @@ test "a world whose only loops need several outputs of one recipe has one report
 // Slips that leave a drawn line with no meaning.
 type Slip = stray_word | lost_word | quoted_keyword | open_quote | lost_line_end
 
+// All of Unicode's mandatory line breaks (UAX #14), apart from LF.
+const line_ends: List<Text> = ["\u{b}", "\u{c}", "\r", "\u{85}", "\u{2028}", "\u{2029}"]
+
 fn with_slip(line: Str, slip: Slip, position: Int) -> Text {
   var words = line.replace(",", " ,").words().map(word => "{word}")
   at = position % words.size
@@ -261,7 +264,8 @@ fn with_slip(line: Str, slip: Slip, position: Int) -> Text {
     :lost_word => _ = words.remove(at)
     :quoted_keyword => words[0] = "\"{words[0]}\""
     :open_quote => words.insert(at, "\"")
-    :lost_line_end => words.push("# A note\rrecipe 1 i0 -> 9 i0")
+    :lost_line_end =>
+      words.push("# A note{line_ends[position % line_ends.size]}recipe 1 i0 -> 9 i0")
   }
 
   words.join(" ")
