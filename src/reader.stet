@@ -39,7 +39,7 @@ fn Reader.read_file(edit self, file: WorldFile) {
 }
 
 // An editor may show these as line ends, so a comment that ran past one would hide data.
-const unusual_line_ends: List<Text> = ["\r", "\u{85}", "\u{2028}", "\u{2029}"]
+const unusual_line_ends: List<Text> = ["\r", "\u{b}", "\u{c}", "\u{85}", "\u{2028}", "\u{2029}"]
 
 fn Reader.read_line(edit self, source: Source) {
   if unusual_line_ends.any(end => source.text.contains(end)) {
