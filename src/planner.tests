@@ -165,3 +165,17 @@ test "salvage that pays only when some yields are combined, and another is craft
   expect planned(text) == "5x1 1x1 2x1 3x1 7x1 6x1 = 1"
   expect planned(text.replace("ring for 3", "ring for 2")) == "nothing"
 }
+
+test "a clash on a shorter chain isn't hidden by a deeper one that's too large to count" {
+  text = """
+    recipe 9000000000000 dust -> 1 sand
+    recipe 9000000000000 sand -> 1 gem
+    exclusive Guild, Thief
+    vendor A
+    sells 1 dust for 0
+    sells 1 gem for 10
+    discount 50% for Guild + Thief
+    buys 1 gem for 9
+    """
+  expect planned(text) == "clash"
+}
