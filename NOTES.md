@@ -11,6 +11,18 @@
 - **Do discounts raise what a vendor pays?** They're taken to lower only what it charges.
 - **Should a cycle that multiplies an item fail the check, if it pays only beyond `--depth`?** The
   spec stops at a set depth, so it gets a note, and the exit code can still be 0.
+- **Is a loop endless if it needs limited stock only for a tool or a seed?** It depends on that
+  stock, so it's a limited route (exit 3) with a note. It could count as a loop (exit 1) instead.
+- **Should a price fail the check if it looks generous, but limits kept its routes from paying?**
+  Most such prices are safe, and a few have a route that was missed. It gets a note, and the exit
+  code can still be 0. It could be listed as in doubt (exit 2) instead.
+- **Must loops that feed a by-product back in always be found?** The spec's method, one cheapest
+  cost for each item, can't see them all. Finding them all would take a linear program.
+- **May a sound world take any time to clear?** `--effort` doesn't limit the search for a first
+  loop, and the time can double with each pair of rival standings in one chain. With a limit, such
+  a price would be in doubt instead.
+- **Does a margin below one part in a trillion matter?** It counts as breaking even, with no note,
+  which is an exception to rule 5. Exact fractions would close that, at some cost in speed.
 
 ## Rules that must always hold
 1. I can follow a reported route from the top, in whole items, with only the coins that it says to
@@ -44,7 +56,8 @@
 - The notes that follow the routes and the prices in doubt don't affect the exit code.
 - The note on depth covers each mix of discounts and stock that the search tried. It names a recipe
   even if nobody buys what it makes.
-- Lines end with LF or CR LF. A bare CR or a Unicode line end is refused, even in a comment.
+- Lines end with LF or CR LF. A bare CR, a form feed or another Unicode line end inside a line is
+  refused, even in a comment.
 - Two vendors can't share a name, and a discount's standings have to be declared in some file.
 - A route's amounts have to fit in 64 bits. If they outgrow that before it pays, its price is listed
-  as in doubt. A margin below one part in a trillion counts as breaking even.
+  as in doubt.

@@ -107,9 +107,11 @@ Very large amounts, and a world of 20,000 items, have tests of their own.
 
 - A chain that's deeper than `--depth`. That includes a cycle that multiplies an item, but needs
   many turns to pay for the first ones. The report names the first ten recipes that were still
-  lowering a cost, by as little as one part in a trillion, and counts the rest.
+  lowering a cost, by as little as one part in a trillion, and counts the rest. A depth in the
+  thousands is slow on such a cycle.
 - A route that pays only by using several outputs of one recipe. It finds the usual kinds, where
   they're sold, crafted further or combined again, but often misses one that feeds them back in.
 - A limited route that pays only with a certain mix of vendors, recipes or batch sizes. Its price
   gets a note that it looks generous, and so does one that its limits really do protect.
+- A margin below one part in a trillion.
 - A second route to the same price. Mend what's reported, and run it again.
