@@ -1,28 +1,7 @@
 # Notes
 
 ## Open questions about the spec
-- **Do discounts stack?** The spec doesn't say. A purchase gets one discount, the best that applies.
-  A game that stacks two has to say what they come to, on a line that names both standings.
-- **Can a salvage yield be random?** A route has to end with an exact profit, so yields are whole
-  numbers. A range is refused. Write the least that a player is sure to get.
-- **Does limited stock come back?** It's taken not to. A limit is what one restocking allows.
-- **What counts as "each profitable route"?** They're endless in number, so there's one for each
-  `buys` line that can be beaten.
-- **Do discounts raise what a vendor pays?** They're taken to lower only what it charges.
-- **Should a cycle that multiplies an item fail the check, if it pays only beyond `--depth`?** The
-  spec stops at a set depth, so it gets a note, and the exit code can still be 0.
-- **Is a loop endless if it needs limited stock only for a tool or a seed?** It depends on that
-  stock, so it's a limited route (exit 3) with a note. It could count as a loop (exit 1) instead.
-- **Should a price fail the check if it looks generous, but limits kept its routes from paying?**
-  Most such prices are safe, and a few have a route that was missed. It gets a note, and the exit
-  code can still be 0. It could be listed as in doubt (exit 2) instead.
-- **Must loops that feed a by-product back in always be found?** The spec's method, one cheapest
-  cost for each item, can't see them all. Finding them all would take a linear program.
-- **May a sound world take any time to clear?** `--effort` doesn't limit the search for a first
-  loop, and the time can double with each pair of rival standings in one chain. With a limit, such
-  a price would be in doubt instead.
-- **Does a margin below one part in a trillion matter?** It counts as breaking even, with no note,
-  which is an exception to rule 5. Exact fractions would close that, at some cost in speed.
+None.
 
 ## Rules that must always hold
 1. I can follow a reported route from the top, in whole items, with only the coins that it says to
@@ -34,10 +13,19 @@
    run it as many times as its limit says, and no more.
 5. If a vendor pays more for an item than it costs some one character to buy or craft it, within the
    chain depth and without limited stock, I'm told: by a route, or by a note that the price is in
-   doubt.
+   doubt. A margin below one part in a trillion counts as breaking even.
 6. A data line that can't be understood stops the check. It's never skipped or guessed at.
 
 ## Other rules
+- Discounts don't stack. A purchase gets the best one that applies, so a game that stacks two has to
+  say what they come to, on a line that names both standings. None raises what a vendor pays.
+- Yields are whole numbers, and a range is refused. Write the least that a player is sure to get.
+- Limited stock doesn't come back.
+- There's one route for each `buys` line that can be beaten.
+- A cycle that multiplies an item, but pays only beyond `--depth`, gets just a note. A loop that
+  feeds a by-product back in needn't always be found.
+- A price that looks generous, but whose limits kept each route from paying, gets just a note.
+- A sound world may take as long to clear as it needs.
 - A price's route is endless if it can be, and uses no discount if it can do without. Within that,
   the cheapest chain is tried first, at about the smallest size that pays.
 - Of the limited routes that are found to one price, the one that earns most in all is shown. Its

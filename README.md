@@ -31,7 +31,9 @@ run and which line stops it.
 
 - `--depth N` follows chains of up to N recipes (8 by default).
 - `--effort N` sets how many ways around rival discounts and scarce stock each pass tries (200). It
-  doesn't limit the search for a world's first ordinary loop. Prices left in doubt are listed.
+  doesn't limit the search for a world's first ordinary loop, so a sound world takes as long as it
+  needs, and the time can double with each pair of rival standings in one chain. Prices left in
+  doubt are listed.
 
 It exits with 0 if it finds no route, 1 for an endless loop, and 3 if all of the routes are limited.
 It exits with 2 for bad input, or if it found no endless loop but left a price in doubt.
