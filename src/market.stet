@@ -1,5 +1,5 @@
 // The prices that a player can get, with the best first, and the recipes that they may use.
-import ./world { Coins, DiscountId, ItemId, OfferId, RecipeId, StandingId, World }
+import ./world { Coins, Count, DiscountId, ItemId, OfferId, RecipeId, StandingId, World }
 
 // What one branch of the search does without. The standings that remain may still clash.
 pub data RuledOut {
@@ -28,12 +28,20 @@ pub fn RuledOut.allows(self, world: World, id: OfferId) -> Bool {
 }
 
 // `price` is for a whole lot, and `unit_price` for one item.
-pub data Quote { offer: OfferId, discount: DiscountId?, price: Coins, unit_price: F64 }
+pub data Quote {
+  offer: OfferId,
+  discount: DiscountId?,
+  price: Coins,
+  unit_price: F64,
+  lot_size: Count,
+  max_lots: Int?,
+}
 
 pub type Market {
   pub readonly sellers: SideTable<ItemId, List<Quote>>,
   pub readonly buyers: SideTable<ItemId, List<Quote>>,
   pub readonly recipes: List<RecipeId>,
+  discounts: Map<Text, List<DiscountId>>,  // By vendor.
 }
 
 pub fn Market.new(world: World, ruled_out: RuledOut) -> Market {
@@ -51,12 +59,10 @@ pub fn Market.new(world: World, ruled_out: RuledOut) -> Market {
     }
   }
 
-  for edit quotes in sellers.items {
-    quotes.sort_by(quote => (quote.unit_price, is_limited(world, quote)))
-  }
+  for edit quotes in sellers.items { sort_sellers(edit quotes) }
 
   for edit quotes in buyers.items {
-    quotes.sort_by(quote => (-quote.unit_price, is_limited(world, quote)))
+    quotes.sort_by(quote => (-quote.unit_price, quote.is_limited()))
   }
 
   var recipes = List<RecipeId>()
@@ -64,10 +70,27 @@ pub fn Market.new(world: World, ruled_out: RuledOut) -> Market {
     if not ruled_out.recipes.has(id) { recipes.push(id) }
   }
 
-  Market { sellers, buyers, recipes }
+  Market { sellers, buyers, recipes, discounts }
 }
 
-fn is_limited(world: World, quote: Quote) -> Bool { world.offers[quote.offer].limit is not none }
+// The item's sellers, for a character who holds just these standings.
+pub fn Market.sellers_for(self, world: World, item: ItemId, held: [StandingId]) -> List<Quote> {
+  if @discounts.is_empty() { return @sellers[item] }
+  var quotes = @sellers[item].map(quote => {
+    choices = @discounts.get(world.offers[quote.offer].vendor) else return quote
+    earned = choices.filter(id => world.discounts[id].standings.all(each => held.has(each)))
+    lowest_price(world, quote.offer, earned)
+  })
+
+  sort_sellers(edit quotes)
+  quotes
+}
+
+fn sort_sellers(edit quotes: [Quote]) {
+  quotes.sort_by(quote => (quote.unit_price, quote.is_limited()))
+}
+
+pub fn Quote.is_limited(self) -> Bool { @max_lots is not none }
 
 fn discounts_by_vendor(world: World, ruled_out: RuledOut) -> Map<Text, List<DiscountId>> {
   var by_vendor = Map<Text, List<DiscountId>>()
@@ -94,6 +117,14 @@ fn lowest_price(world: World, id: OfferId, discounts: [DiscountId]) -> Quote {
   best
 }
 
-fn quote_at(world: World, offer: OfferId, discount: DiscountId?, price: Coins) -> Quote {
-  Quote { offer, discount, price, unit_price: F64(price) / F64(world.offers[offer].lot_size) }
+fn quote_at(world: World, id: OfferId, discount: DiscountId?, price: Coins) -> Quote {
+  offer = world.offers[id]
+  Quote {
+    offer: id,
+    discount,
+    price,
+    unit_price: F64(price) / F64(offer.lot_size),
+    lot_size: offer.lot_size,
+    max_lots: offer.max_lots(),
+  }
 }

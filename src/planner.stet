@@ -1,4 +1,5 @@
 // Compares an item's costs with what a vendor pays, and turns a gap into a route in whole items.
+import ./chain { Chain, Reuse }
 import ./costs { Costs, is_clearly_less }
 import ./discounts { IndexedWorld }
 import ./draft { Draft, OutOfStock }
@@ -252,6 +253,23 @@ fn Planner.play(
   draft.sell(sale)
   if approach.outlets is some(outlets) { @craft_leftovers(edit draft, outlets) }
   draft.sell_leftovers()
+}
+
+// The same play, laid out for many sizes, and for a character who holds just these standings.
+fn Planner.chain(
+  self,
+  sale: Quote,
+  approach: Approach,
+  depth: Size,
+  standings: [StandingId],
+) -> Chain {
+  reuse: Reuse? = if approach.outlets is some(outlets) {
+    Reuse { outlets, costs: @costs }
+  } else {
+    none
+  }
+
+  Chain(@world, @market, standings, sale, approach.costs, depth, reuse)
 }
 
 fn Planner.craft_leftovers(self, edit draft: Draft, outlets: Outlets) {

@@ -1,3 +1,4 @@
+import ./model { Model, Shape }
 import ./samples { outline, world_of }
 
 // Plans a route to the world's last offer.
@@ -178,4 +179,36 @@ test "a clash on a shorter chain isn't hidden by a deeper one that's too large t
     buys 1 gem for 9
     """
   expect planned(text) == "clash"
+}
+
+// One chain is played at each size in turn, so this also shows that a play leaves nothing behind.
+fn Planner.compare_plays(self, sale: Quote, approach: Approach, depth: Size) {
+  everyone = List.filled_by(@world.standings.size, at => StandingId.at(@world.standings, at))
+  var chain = @chain(sale, approach, depth, everyone)
+  for lots in [1, 1000, 2, Int.max_value(), 7, 3] {
+    var draft = Draft(@world, @market)
+    @play(edit draft, sale, approach, depth, lots) catch _ {
+      expect chain.play(lots) fails _
+      continue
+    }
+
+    chain.play(lots)
+    expect chain.moves() == draft.moves() and chain.tally().profit == draft.profit
+  }
+}
+
+test "a chain that's laid out plays as a draft does" {
+  shape = each(Shape.all)
+  for seed in 0..300 {
+    world = world_of(Model(seed, shape).files.map(lines => lines.join("\n")).join("\n"))
+    planner = Planner(world, RuledOut {}, 8, uses_by_products: true)
+    for approach in [Approach { costs: planner.costs }] + planner.further_approaches() {
+      for id: OfferId, offer in world.offers {
+        if offer.side != :buys or offer.max_lots() == 0 { continue }
+        for way in approach.costs.ways[offer.item] {
+          planner.compare_plays(list_price(world, id), approach, way.depth)
+        }
+      }
+    }
+  }
 }

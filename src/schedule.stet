@@ -3,12 +3,18 @@ import ./costs { Costs }
 import ./exact { plus, product }
 import ./world { Count, ItemId, Recipe, RecipeId, World }
 
-pub data Batch { recipe: RecipeId, runs: Count }
+// `depth` is the length of the chain that a scheduled batch ends.
+pub data Batch { recipe: RecipeId, runs: Count, depth: Size = 0 }
 
 // Some of an item is used up, and some, such as a tool, only has to be at hand.
 pub data Need { used: Int = 0, kept: Int = 0 }
 
 pub fn Need.total(self) -> Int { plus(@used, @kept) }
+
+pub fn Need.add(edit self, more: Need) {
+  @used = plus(@used, more.used)
+  @kept = max(@kept, more.kept)
+}
 
 pub fn need_for(recipe: Recipe, runs: Count, item: ItemId) -> Need {
   used_per_run = max(-recipe.gain(item), 0)
@@ -36,7 +42,7 @@ pub fn schedule(
     }
 
     for id, count in runs {
-      batches.push(Batch { recipe: id, runs: count })
+      batches.push(Batch { recipe: id, runs: count, depth: level })
       recipe = world.recipes[id]
       for item, _ in recipe.inputs {
         add_need(edit earlier_needs, item, need_for(recipe, count, item))
@@ -51,6 +57,5 @@ pub fn schedule(
 }
 
 fn add_need(edit needs: Map<ItemId, Need>, item: ItemId, more: Need) {
-  edit need = needs.get_or_insert(item, Need {})
-  need = Need { used: plus(need.used, more.used), kept: max(need.kept, more.kept) }
+  needs.get_or_insert(item, Need {}).add(more)
 }

@@ -1,0 +1,166 @@
+// A route's recipes, laid out once so that they can be played at many sizes.
+//
+// A play gives just the list that the planner's would, with its `schedule` and Draft. Those suit a
+// few plays, which is all that most chains get, but are far too slow for a thousand.
+import ./bag { Bag, PileId }
+import ./costs { Costs }
+import ./exact { TooLarge, plus, product }
+import ./jobs { Job, Plan }
+import ./market { Market, Quote }
+import ./outlets { Outlets }
+import ./steps { Move }
+import ./world { Count, ItemId, RecipeId, StandingId, World }
+
+// Where leftovers are crafted further, `costs` chooses the recipes for whatever else that needs.
+pub data Reuse { outlets: read Outlets, costs: read Costs }
+
+pub type Chain {
+  world: read World,
+  market: read Market,
+  pub readonly sale: Quote,
+  reuse: Reuse?,
+  bag: Bag,
+  plan: Plan,
+  goods: PileId,  // What's to be sold.
+  size: Int = 0,
+
+  // These are for crafting leftovers, and are laid out when they're first needed.
+  later_jobs: Map<RecipeId, Job> = Map(),
+  later_plans: Map<List<ItemId>, Plan> = Map(),
+}
+
+// `size` is how many lots were sold, and `runs` is how often stock allows that, if it's limited.
+pub data Tally { size: Int, profit: Int, runs: Int? }
+
+pub fn Chain.new(
+  world: World,
+  market: Market,
+  take standings: List<StandingId>,
+  sale: Quote,
+  costs: Costs,
+  depth: Size,
+  reuse: Reuse?,
+) -> Chain {
+  item = world.offers[sale.offer].item
+  var bag = Bag(world, market, standings)
+  plan = Plan(world, edit bag, costs, [item], depth)
+  goods = bag.pile_of(item)
+  Chain { world, market, sale, reuse, bag, plan, goods }
+}
+
+// Starts afresh, makes `lots` lots and sells them, along with any more that the batches yield. The
+// leftovers stay in the bag, for `tally` and `moves`.
+pub fn Chain.play(edit self, lots: Count) {
+  @bag.empty()
+  count = product(lots, @sale.lot_size)
+  @plan.make([count], edit @bag)
+  @bag.stock_up(@goods, count)
+  @size = lots_taken(@sale, @bag.piles[@goods].held)
+  @bag.remove(@goods, @size * @sale.lot_size)
+  if @reuse is some(reuse) { @craft_leftovers(reuse) }
+}
+
+fn lots_taken(buyer: Quote, held: Int, already: Int = 0) -> Int {
+  lots = held / buyer.lot_size
+  if buyer.max_lots is some(most) { min(lots, most - already) } else { lots }
+}
+
+fn Chain.craft_leftovers(edit self, reuse: Reuse) {
+  for level in reverse 1..=reuse.outlets.deepest {
+    for at in 0..@bag.touched.size {
+      id = @bag.touched[at]
+      if @bag.piles[id].held == 0 { continue }
+      outlet = reuse.outlets.best(@bag.piles[id].item, level) else continue
+      if outlet.depth == level and outlet.recipe is some(recipe) {
+        @use_up(id, recipe, reuse.costs)
+      }
+    }
+  }
+}
+
+// Runs the recipe as often as the pile allows, getting whatever else it needs.
+fn Chain.use_up(edit self, id: PileId, recipe: RecipeId, costs: Costs) {
+  edit job = @later_jobs.get_or_insert_by(recipe, () => Job(@world, edit @bag, recipe))
+  spare = job.inputs.first_where(input => input.pile == id) else panic("an outlet takes its item")
+  runs = Count.of((@bag.piles[id].held - spare.per_run.kept) / spare.per_run.used) else return
+
+  var missing = List<ItemId>(), counts = List<Int>()
+  for input in job.inputs {
+    shortfall = input.need_for(runs).total() - @bag.piles[input.pile].held
+    if shortfall <= 0 { continue }
+    missing.push(@bag.piles[input.pile].item)
+    counts.push(shortfall)
+  }
+
+  if not missing.is_empty() {
+    edit plan = @later_plans.get_or_insert_by(
+      missing,
+      () => Plan(@world, edit @bag, costs, missing, costs.deepest),
+    )
+    plan.make(counts, edit @bag)
+  }
+
+  job.make(runs, edit @bag)
+}
+
+// Offers a pile to its buyers, but not to one who would run out in fewer than `least_runs` runs.
+fn Chain.sell_off(self, id: PileId, least_runs: Int, sell: fn(Quote, Count) fails TooLarge) {
+  pile = @bag.piles[id]
+  var held = pile.held
+  if held < pile.fewest_sold { return }
+  for buyer in @market.buyers[pile.item] {
+    if buyer.price == 0 { continue }
+    already = if buyer.offer == @sale.offer { @size } else { 0 }
+    lots = Count.of(lots_taken(buyer, held, already)) else continue
+    if buyer.max_lots is some(most) and most / (already + lots) < least_runs { continue }
+    sell(buyer, lots)
+    held -= lots * buyer.lot_size
+    if held < pile.fewest_sold { return }
+  }
+}
+
+// What the last play comes to, once its leftovers are sold off.
+pub fn Chain.tally(self, least_runs: Int = 1) -> Tally {
+  var tally = Tally { size: @size, profit: -@bag.outlay, runs: none }
+  for purchase in @bag.purchases { tally.limit_by(@bag.quote_of(purchase), purchase.lots) }
+  for id in @bag.touched {
+    @sell_off(id, least_runs, (buyer, lots) => {
+      if buyer.offer == @sale.offer {
+        tally.size = plus(tally.size, lots)
+      } else {
+        tally.sell(buyer, lots)
+      }
+    })
+  }
+
+  tally.sell(@sale, tally.size)
+  tally
+}
+
+fn Tally.sell(edit self, buyer: Quote, lots: Int) {
+  @profit = plus(@profit, product(lots, buyer.price))
+  @limit_by(buyer, lots)
+}
+
+fn Tally.limit_by(edit self, quote: Quote, lots: Int) {
+  most = quote.max_lots else return
+  @runs = min(most / lots, @runs else most)
+}
+
+// The list for that tally.
+pub fn Chain.moves(self, least_runs: Int = 1) -> List<Move> {
+  var moves = @bag.purchases.map(purchase => {
+    quote = @bag.quote_of(purchase)
+    Move.trade(quote.offer, quote.discount, purchase.lots)
+  })
+
+  for batch in @bag.batches { moves.push(:make(batch.recipe, batch.runs)) }
+  moves.push(:trade(@sale.offer, none, @tally(least_runs).size))
+  for id in @bag.touched {
+    @sell_off(id, least_runs, (buyer, lots) => {
+      if buyer.offer != @sale.offer { moves.push(:trade(buyer.offer, none, lots)) }
+    })
+  }
+
+  moves
+}

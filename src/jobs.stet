@@ -1,0 +1,107 @@
+// A schedule whose amounts are left open, so that it can be run in a Bag at any size.
+import ./bag { Bag, PileId }
+import ./costs { Costs }
+import ./exact { product }
+import ./schedule { Batch, Need, need_for, schedule }
+import ./world { Count, ItemId, RecipeId, World }
+
+// `order` is where a plan adds up what's needed of a job's output. An input that's bought has none.
+pub data Input { pile: PileId, per_run: Need, order: Int? = none }
+pub data Output { pile: PileId, gain: Count, order: Int? = none }
+
+pub data Job {
+  recipe: RecipeId,
+  fee: Int,
+  inputs: List<Input> = [],
+  outputs: List<Output> = [],
+  runs: Count = 1,
+}
+
+pub fn Input.need_for(self, runs: Count) -> Need {
+  Need { used: product(runs, @per_run.used), kept: @per_run.kept }
+}
+
+pub fn Job.new(world: World, edit bag: Bag, id: RecipeId) -> Job {
+  recipe = world.recipes[id]
+  var job = Job { recipe: id, fee: recipe.fee }
+  for item, _ in recipe.inputs {
+    job.inputs.push(Input { pile: bag.pile_of(item), per_run: need_for(recipe, 1, item) })
+  }
+
+  for item, _ in recipe.outputs {
+    gain = Count.of(recipe.gain(item)) else continue
+    job.outputs.push(Output { pile: bag.pile_of(item), gain })
+  }
+
+  job
+}
+
+// Runs the recipe, buying any inputs that earlier jobs haven't left in the bag.
+pub fn Job.make(self, runs: Count, edit bag: Bag) {
+  for input in @inputs {
+    need = input.need_for(runs)
+    bag.stock_up(input.pile, need.total())
+    bag.remove(input.pile, need.used)
+  }
+
+  for output in @outputs { bag.add(output.pile, product(runs, output.gain)) }
+  bag.pay_for(Batch { recipe: @recipe, runs }, @fee)
+}
+
+pub type Plan {
+  pub readonly jobs: List<Job>,
+  pub readonly wanted: List<Int?>,  // The order for each item that it's to supply.
+  orders: List<Need>,
+}
+
+// Each order is for an item, from the job at one depth.
+type OrderIds = Map<(ItemId, Int), Int>
+
+pub fn Plan.new(world: World, edit bag: Bag, costs: Costs, items: [ItemId], depth: Size) -> Plan {
+  var jobs = List<Job>(), ids = OrderIds()
+  for batch in schedule(world, costs, Map.of(items, item => (item, Need { used: 1 })), depth) {
+    var job = Job(world, edit bag, batch.recipe)
+    for edit input in job.inputs {
+      input.order = order_for(ids, costs, bag.piles[input.pile].item, batch.depth - 1)
+    }
+
+    for edit output in job.outputs {
+      item = bag.piles[output.pile].item
+      way = costs.best(item, batch.depth) else continue
+      if way.depth != batch.depth or way.recipe != batch.recipe { continue }
+      output.order = ids.size
+      ids[(item, batch.depth)] = ids.size
+    }
+
+    jobs.push(job)
+  }
+
+  wanted = items.map(item => order_for(ids, costs, item, depth))
+  Plan { jobs, wanted, orders: List.filled(ids.size, Need {}) }
+}
+
+fn order_for(ids: OrderIds, costs: Costs, item: ItemId, depth: Int) -> Int? {
+  try ids.get((item, (try costs.best(item, depth)).depth))
+}
+
+// Makes these many of the plan's items. Whatever it doesn't make has to be bought.
+pub fn Plan.make(edit self, counts: [Int], edit bag: Bag) {
+  @orders.fill(Need {})
+  for at, wanted in @wanted {
+    if wanted is some(order) { @orders[order].used = counts[at] }
+  }
+
+  for edit job in reverse @jobs {
+    job.runs = 1
+    for output in job.outputs {
+      order = output.order else continue
+      job.runs = max(job.runs, @orders[order].total().ceil_div(output.gain))
+    }
+
+    for input in job.inputs {
+      if input.order is some(order) { @orders[order].add(input.need_for(job.runs)) }
+    }
+  }
+
+  for job in @jobs { job.make(job.runs, edit bag) }
+}
