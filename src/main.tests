@@ -243,3 +243,30 @@ test "a price that a kept tool beats without end gets a note, however the tool i
     expect result.stdout.contains("may be beaten without end:\n  w:3  buys 1 bar") == is_noted
   })
 }
+
+test "a limited route is shown at the size with the largest total" with scenarios {
+  expected = """
+    ROUTES THAT DEPEND ON LIMITED STOCK
+
+    Limited route 1: start with 10 coins, and make 65 coins each time
+      Limit: 10 times, for 650 coins in all, as Mine sells only 100 ore (w:2)
+      Buy     10 ore from Mine, at 10 per 10  -10  w:2
+      Craft   2 ore -> 1 bar, 5 times              w:4
+      Sell    5 bar to Mine, at 15 each       +75  w:3
+      Profit                                  +65
+      Data lines:
+        w:2  sells 10 ore for 10 limit 100
+        w:3  buys 1 bar for 15
+        w:4  recipe 2 ore -> 1 bar
+
+    Found 0 endless loops and 1 limited route, at chain depth 8.
+
+    """
+  with_tool(() => {
+    write_file(
+      "w",
+      "vendor Mine\nsells 10 ore for 10 limit 100\nbuys 1 bar for 15\nrecipe 2 ore -> 1 bar",
+    )
+    expect run_command("w") == CommandResult { exit_code: 3, stdout: expected }
+  })
+}
