@@ -3,6 +3,7 @@ import server/scenarios { CommandResult, run_command, write_file }
 import ./main
 import ./model { Model, Shape, Use, items_in, max_depth }
 import ./player { Outcome, cited_places, follow_route, rows_of }
+import ./rival { Rival }
 
 type Report {
   loops: List<Outcome> = [],
@@ -68,7 +69,7 @@ fn check_world(model: Model, depth: Int, effort: Int) -> Report {
   report = read_report(model, result.stdout, depth)
 
   expect report.loops.map(route => (route.steps, -route.profit)).is_sorted()
-  expect report.limited.map(route => -route.profit * (route.runs else 0)).is_sorted()
+  expect report.limited.map(route => -route.total()).is_sorted()
   cited = (report.loops + report.limited).map(route => route.places.keys().sorted())
   expect Set.of(cited).size == cited.size
   expect report.doubted.all(place => not model.trades[place].is_purchase)
@@ -209,6 +210,31 @@ test "a buyer who takes only a few doesn't make an ample route look small" with 
         expect report.limited.any(route => route.places.has(place) and (route.runs else 0) > 1)
       }
     }
+  })
+}
+
+test "no other size of a limited route earns more, or as much with a smaller list" with scenarios {
+  set_time_limit(120s)
+  most_stock = each(30, 400, 20_000)
+  with_tool(() => {
+    var compared = 0
+    for seed in 0..600 {
+      model = Model(seed, Shape.all[seed % 3]).with_drawn_limits(seed, most_stock)
+      report = check_world(model, 8, full_effort)
+      for route in report.limited {
+        rival = Rival.of(model, route) else continue
+        if route.is_warned or report.endless_with_tools.has(rival.sale) { continue }
+        expect rival.size_and_total(1) is not none
+        for lots in rival.sizes() {
+          (size, total) = rival.size_and_total(lots) else continue
+          expect (seed, total, -size) <= (seed, route.total(), -rival.printed_size)
+        }
+
+        compared += 1
+      }
+    }
+
+    expect compared > 200
   })
 }
 

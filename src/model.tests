@@ -110,9 +110,23 @@ fn Trade.line(self) -> Text {
 
 // The same world, with these limits in place of its own.
 pub fn Model.with_limits(self, for_sellers: Int?, for_buyers: Int?) -> Model {
+  @limited_by(trade => if trade.is_purchase { for_sellers } else { for_buyers })
+}
+
+// The same world, with a limit of its own on most lines.
+pub fn Model.with_drawn_limits(self, seed: Int, most: Int) -> Model {
+  var rng = random.new(seed)
+  @limited_by(_ => if rng.chance(0.7) {
+    rng.between(1, if rng.chance(0.2) { 5 } else { most })
+  } else {
+    none
+  })
+}
+
+fn Model.limited_by(self, limit_for: fn(Trade) -> Int?) -> Model {
   var model = self
   for place, trade in @trades {
-    changed = Trade { ..trade, limit: if trade.is_purchase { for_sellers } else { for_buyers } }
+    changed = Trade { ..trade, limit: limit_for(trade) }
     (file, line) = file_and_line(place)
     model.files[file][line - 1] = changed.line()
     model.trades[place] = changed

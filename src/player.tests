@@ -3,7 +3,18 @@
 import ./model { Craft, Model, Trade, file_and_line, written }
 
 // What following a route came to. `runs` is none if it's endless.
-pub data Outcome { steps: Int, profit: Int, runs: Int?, places: Set<Text> }
+pub data Outcome {
+  steps: Int,
+  profit: Int,
+  runs: Int?,
+  places: Set<Text>,
+  standings: List<Int>,
+  traded: Map<Text, Int>,
+  crafts: List<Craft>,
+  is_warned: Bool,
+}
+
+pub fn Outcome.total(self) -> Int { @profit * (@runs else 0) }
 
 type Player {
   model: read Model,
@@ -159,7 +170,16 @@ pub fn follow_route(model: Model, text: Str) -> Outcome {
   }
 
   expect (warning is not none) == (runs is not none and player.is_limited_only_by_tools())
-  Outcome { steps, profit, runs, places: player.used }
+  Outcome {
+    steps,
+    profit,
+    runs,
+    places: player.used,
+    standings,
+    traded: player.traded,
+    crafts: player.crafted.map(((craft, _)) => craft),
+    is_warned: warning is not none,
+  }
 }
 
 // Leftovers may be listed in any order.
