@@ -15,6 +15,8 @@ None.
    chain depth and without limited stock, I'm told: by a route, or by a note that the price is in
    doubt. A margin below one part in a trillion counts as breaking even.
 6. A data line that can't be understood stops the check. It's never skipped or guessed at.
+7. I can't beat a limited route's total by repeating its chain at another size up to 1,000, or at
+   the largest that stock allows, unless I'm warned that it may be endless.
 
 ## Other rules
 - Discounts don't stack. A purchase gets the best one that applies, so a game that stacks two has to
@@ -27,14 +29,19 @@ None.
 - A price that looks generous, but whose limits kept each route from paying, gets just a note.
 - A sound world may take as long to clear as it needs.
 - A price's route is endless if it can be, and uses no discount if it can do without. Within that,
-  the cheapest chain is tried first, at about the smallest size that pays.
-- Of the limited routes that are found to one price, the one that earns most in all is shown. Its
-  total is for repeating that list, so a larger batch may earn more. Routes may share stock.
+  the cheapest chain is tried first. An endless loop is shown at about the smallest size that pays.
+- Of the limited routes that are found to one price, the one that earns most in all is shown, each
+  being taken at its best size. On a tie it's the smaller size. Routes may share stock.
+- Another size needs no standing that the first size to pay didn't. It may go on to a dearer seller,
+  and it does without a buyer of leftovers if that earns more in all.
+- Where ever larger batches earn ever more, the route is left at about the smallest size that pays,
+  and there's always a warning or a note that it may be endless.
 - A route whose only limited purchases are tools or seeds is still a limited route, but it warns
   that keeping them may make it endless. A note names each price that such a tool or seed may beat
   without end, whether it's bought or made. The note takes no account of rival standings.
 - Loops are listed shortest first and then by profit, and limited routes by their totals. Routes
-  that use just the same lines are listed once.
+  that use just the same lines are listed once. Of limited ones that have a best size, that's the one
+  with the largest total.
 - Leftovers are sold if anyone buys them. A by-product that's crafted further gets a chain of its
   own, of up to `--depth` recipes.
 - An offer that's already in 10 routes isn't followed further through by-products.

@@ -29,6 +29,19 @@ Loop 1: start with 49 coins, and make 3 coins each time
 Routes that depend on limited stock follow under their own heading, each with how often it can be
 run and which line stops it.
 
+A limited route's total is its profit times how often it can be run, and its size is how many lots it
+sells at the price that it beats. It's shown at the size with the largest total, or the smaller on a
+tie. The sizes that are compared are:
+
+- each size up to 1,000 that stock allows, and the first size that was found to pay,
+- the largest size that stock allows,
+- the largest before it has to go on to a dearer seller, or has more of a by-product than a buyer
+  will take.
+
+A size whose amounts are too large to count is passed over. Another size, a discount or a mix of
+routes may still earn more. Where ever larger batches earn ever more, as when only a tool is limited,
+the route is left small, and the report warns that it may be endless.
+
 - `--depth N` follows chains of up to N recipes (8 by default).
 - `--effort N` sets how many ways around rival discounts and scarce stock each pass tries (200). It
   doesn't limit the search for a world's first ordinary loop, so a sound world takes as long as it

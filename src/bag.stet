@@ -12,6 +12,7 @@ pub type PileId = index of Bag.piles
 pub data Pile {
   item: ItemId,
   sellers: List<Quote>,
+  is_scarce: Bool,   // Each of its sellers has a limit.
   fewest_sold: Int,  // Nobody buys a smaller lot than this.
   held: Int = 0,
   is_touched: Bool = false,
@@ -25,6 +26,7 @@ pub type Bag {
   world: read World,
   market: read Market,
   standings: List<StandingId>,
+  avoids_limits: Bool = false,
   pile_ids: Map<ItemId, PileId> = Map(),
   pub readonly piles: List<Pile> = [],
   pub readonly touched: List<PileId> = [],  // In the order that this play first had them.
@@ -42,13 +44,16 @@ pub fn Bag.pile_of(edit self, item: ItemId) -> PileId {
   if @pile_ids.get(item) is some(id) { return id }
   var fewest_sold = Int.max_value()
   for quote in @market.buyers[item] { fewest_sold = min(fewest_sold, quote.lot_size) }
-  @piles.push(Pile { item, sellers: @market.sellers_for(@world, item, @standings), fewest_sold })
+  sellers = @market.sellers_for(@world, item, @standings)
+  is_scarce = sellers.all(quote => quote.is_limited())
+  @piles.push(Pile { item, sellers, is_scarce, fewest_sold })
   id = PileId.at(@piles, @piles.size - 1)
   @pile_ids[item] = id
   id
 }
 
-pub fn Bag.empty(edit self) {
+// If the next play `avoids_limits`, it takes limited stock only of items that have no other seller.
+pub fn Bag.empty(edit self, avoids_limits: Bool) {
   for id in @touched {
     edit pile = @piles[id]
     pile.held = 0
@@ -62,6 +67,7 @@ pub fn Bag.empty(edit self) {
   @batches.clear()
   @outlay = 0
   @sold_out = 0
+  @avoids_limits = avoids_limits
 }
 
 fn Bag.touch(edit self, id: PileId) {
@@ -89,7 +95,10 @@ pub fn Bag.stock_up(edit self, id: PileId, count: Int) {
     (lot_size, price) = (quote.lot_size, quote.price)
     bought = pile.purchase.map(at => @purchases[at].lots) else 0
     var lots = (count - pile.held).ceil_div(lot_size)
-    if quote.max_lots is some(most) { lots = min(lots, most - bought) }
+    if quote.max_lots is some(most) {
+      lots = if @avoids_limits and not pile.is_scarce { 0 } else { min(lots, most - bought) }
+    }
+
     if lots == 0 {
       pile.seller += 1
       pile.purchase = none

@@ -5,11 +5,12 @@
 import ./bag { Bag, PileId }
 import ./costs { Costs }
 import ./exact { TooLarge, plus, product }
-import ./jobs { Job, Plan }
+import ./jobs { Input, Job, Plan }
 import ./market { Market, Quote }
 import ./outlets { Outlets }
+import ./schedule { Need }
 import ./steps { Move }
-import ./world { Count, ItemId, RecipeId, StandingId, World }
+import ./world { Count, RecipeId, StandingId, World }
 
 // Where leftovers are crafted further, `costs` chooses the recipes for whatever else that needs.
 pub data Reuse { outlets: read Outlets, costs: read Costs }
@@ -23,10 +24,12 @@ pub type Chain {
   plan: Plan,
   goods: PileId,  // What's to be sold.
   size: Int = 0,
+  // How often stock allows the last play, if no leftovers are sold.
+  pub readonly most_runs: Int? = none,
 
   // These are for crafting leftovers, and are laid out when they're first needed.
   later_jobs: Map<RecipeId, Job> = Map(),
-  later_plans: Map<List<ItemId>, Plan> = Map(),
+  later_plans: Map<List<Input>, Plan> = Map(),
 }
 
 // `size` is how many lots were sold, and `runs` is how often stock allows that, if it's limited.
@@ -41,23 +44,33 @@ pub fn Chain.new(
   depth: Size,
   reuse: Reuse?,
 ) -> Chain {
-  item = world.offers[sale.offer].item
   var bag = Bag(world, market, standings)
-  plan = Plan(world, edit bag, costs, [item], depth)
-  goods = bag.pile_of(item)
+  goods = bag.pile_of(world.offers[sale.offer].item)
+  plan = Plan(
+    world,
+    edit bag,
+    costs,
+    [Input { pile: goods, per_run: Need { used: sale.lot_size } }],
+    depth,
+  )
   Chain { world, market, sale, reuse, bag, plan, goods }
 }
 
 // Starts afresh, makes `lots` lots and sells them, along with any more that the batches yield. The
 // leftovers stay in the bag, for `tally` and `moves`.
-pub fn Chain.play(edit self, lots: Count) {
-  @bag.empty()
+pub fn Chain.play(edit self, lots: Count, avoids_limits: Bool = false) {
+  @bag.empty(avoids_limits)
   count = product(lots, @sale.lot_size)
   @plan.make([count], edit @bag)
   @bag.stock_up(@goods, count)
   @size = lots_taken(@sale, @bag.piles[@goods].held)
   @bag.remove(@goods, @size * @sale.lot_size)
   if @reuse is some(reuse) { @craft_leftovers(reuse) }
+
+  @most_runs = limited_by(none, @sale, @size)
+  for purchase in @bag.purchases {
+    @most_runs = limited_by(@most_runs, @bag.quote_of(purchase), purchase.lots)
+  }
 }
 
 fn lots_taken(buyer: Quote, held: Int, already: Int = 0) -> Int {
@@ -84,11 +97,11 @@ fn Chain.use_up(edit self, id: PileId, recipe: RecipeId, costs: Costs) {
   spare = job.inputs.first_where(input => input.pile == id) else panic("an outlet takes its item")
   runs = Count.of((@bag.piles[id].held - spare.per_run.kept) / spare.per_run.used) else return
 
-  var missing = List<ItemId>(), counts = List<Int>()
+  var missing = List<Input>(), counts = List<Int>()
   for input in job.inputs {
     shortfall = input.need_for(runs).total() - @bag.piles[input.pile].held
     if shortfall <= 0 { continue }
-    missing.push(@bag.piles[input.pile].item)
+    missing.push(input)
     counts.push(shortfall)
   }
 
@@ -121,8 +134,7 @@ fn Chain.sell_off(self, id: PileId, least_runs: Int, sell: fn(Quote, Count) fail
 
 // What the last play comes to, once its leftovers are sold off.
 pub fn Chain.tally(self, least_runs: Int = 1) -> Tally {
-  var tally = Tally { size: @size, profit: -@bag.outlay, runs: none }
-  for purchase in @bag.purchases { tally.limit_by(@bag.quote_of(purchase), purchase.lots) }
+  var tally = Tally { size: @size, profit: -@bag.outlay, runs: @most_runs }
   for id in @bag.touched {
     @sell_off(id, least_runs, (buyer, lots) => {
       if buyer.offer == @sale.offer {
@@ -139,12 +151,13 @@ pub fn Chain.tally(self, least_runs: Int = 1) -> Tally {
 
 fn Tally.sell(edit self, buyer: Quote, lots: Int) {
   @profit = plus(@profit, product(lots, buyer.price))
-  @limit_by(buyer, lots)
+  @runs = limited_by(@runs, buyer, lots)
 }
 
-fn Tally.limit_by(edit self, quote: Quote, lots: Int) {
-  most = quote.max_lots else return
-  @runs = min(most / lots, @runs else most)
+// How many of these runs there's stock for, if each trades `lots` lots.
+fn limited_by(runs: Int?, quote: Quote, lots: Int) -> Int? {
+  most = quote.max_lots else return runs
+  min(most / lots, runs else most)
 }
 
 // The list for that tally.
@@ -163,4 +176,42 @@ pub fn Chain.moves(self, least_runs: Int = 1) -> List<Move> {
   }
 
   moves
+}
+
+// Whether a larger play always buys at least as much. It may not, if a batch's surplus can stand in
+// for a purchase, or call for one.
+pub fn Chain.is_steady(self) -> Bool { @reuse is none and not @plan.buys_what_it_makes() }
+
+// Whether some limit has to stop it from growing, as far as its plays so far have shown.
+pub fn Chain.uses_up_limited_stock(self) -> Bool {
+  @sale.is_limited() or @runs_short(@plan) or @later_plans.any((_, plan) => @runs_short(plan))
+}
+
+fn Chain.runs_short(self, plan: Plan) -> Bool {
+  plan.raw_materials().any(id => @bag.piles[id].is_scarce)
+}
+
+// How many sellers had too few for the last play.
+pub fn Chain.sold_out_sellers(self) -> Int { @bag.sold_out }
+
+// The piles that may have more left over as the chain grows.
+pub fn Chain.by_products(self) -> List<PileId> {
+  jobs = @plan.jobs.filter(job => job.outputs.size > 1) + @later_jobs.values()
+  jobs.flat_map(job => job.outputs.map(output => output.pile))
+}
+
+// How many buyers would take less of these piles than the last play has to offer them.
+pub fn Chain.glutted_buyers(self, piles: [PileId]) -> Int {
+  var count = 0
+  for id in piles {
+    var held = @bag.piles[id].held
+    for buyer in @market.buyers[@bag.piles[id].item] {
+      lots = lots_taken(buyer, held)
+      if lots == held / buyer.lot_size { break }
+      held -= lots * buyer.lot_size
+      count += 1
+    }
+  }
+
+  count
 }

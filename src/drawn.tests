@@ -100,10 +100,11 @@ fn check_world(model: Model, depth: Int, effort: Int) -> Report {
     }
   }
 
-  // That note takes no account of rival standings.
+  // That note takes no account of rival standings. The model's costs leave out by-products.
   without_rivals = Model { ..model, rivals: [] }
   for place in report.endless_with_tools {
     expect without_rivals.beatable_lines(depth, model.scarce_items()).has(place)
+      or report.limited.any(route => route.places.has(place) and has_by_products(route))
     expect not report.has_loop_through(place)
   }
 
@@ -118,6 +119,10 @@ fn check_world(model: Model, depth: Int, effort: Int) -> Report {
   expect result.exit_code
     == exit_code_for(report.loops.size, report.doubted.size, report.limited.size)
   report
+}
+
+fn has_by_products(route: Outcome) -> Bool {
+  route.crafts.any(craft => craft.gains().count(gain => gain > 0) > 1)
 }
 
 table exit_code_for(loops: Int, doubts: Int, limited: Int) -> Int {
@@ -207,10 +212,15 @@ test "a buyer who takes only a few doesn't make an ample route look small" with 
       model = Model(seed, Shape.all[seed % 3])
       report = check_world(model.with_limits(ample, none).with_junk_dealer(), 8, full_effort)
       for place in model.with_limits(none, none).beatable_lines(8) {
-        expect report.limited.any(route => route.places.has(place) and (route.runs else 0) > 1)
+        expect report.limited.any(route => route.places.has(place) and draws_on_ample_stock(route))
       }
     }
   })
+}
+
+// Over all of its runs, it takes at least half of some line's.
+fn draws_on_ample_stock(route: Outcome) -> Bool {
+  route.traded.any((_, count) => 2 * count * (route.runs else 0) >= (ample else 0))
 }
 
 test "no other size of a limited route earns more, or as much with a smaller list" with scenarios {

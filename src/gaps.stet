@@ -31,7 +31,7 @@ fn endless_with_tools(world: World, findings: Findings, max_depth: Size) -> List
   tools = tools_of(world)
     .intersection(obtainable(world, items_on_sale(world, RuledOut {})))
     .difference(obtainable(world, items_on_sale(world, unlimited)))
-  if tools.is_empty() { return [] }
+  if tools.is_empty() and findings.ever_more.is_empty() { return [] }
 
   costs = Costs(world, Market(world, unlimited), max_depth, tools: tools)
   var prices = List<Source>()
@@ -40,8 +40,10 @@ fn endless_with_tools(world: World, findings: Findings, max_depth: Size) -> List
       continue
     }
 
-    cost = costs.lowest(offer.item) else continue
-    if is_clearly_less(cost, list_price(world, id).unit_price) { prices.push(offer.source) }
+    // Costs alone don't show a chain that pays only through its by-products.
+    is_beaten = costs.lowest(offer.item) is some(cost)
+      and is_clearly_less(cost, list_price(world, id).unit_price)
+    if is_beaten or findings.ever_more.has(offer.source) { prices.push(offer.source) }
   }
 
   prices

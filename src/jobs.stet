@@ -50,16 +50,17 @@ pub fn Job.make(self, runs: Count, edit bag: Bag) {
 
 pub type Plan {
   pub readonly jobs: List<Job>,
-  pub readonly wanted: List<Int?>,  // The order for each item that it's to supply.
+  wanted: List<Input>,  // What it's to supply.
   orders: List<Need>,
 }
 
 // Each order is for an item, from the job at one depth.
 type OrderIds = Map<(ItemId, Int), Int>
 
-pub fn Plan.new(world: World, edit bag: Bag, costs: Costs, items: [ItemId], depth: Size) -> Plan {
+pub fn Plan.new(world: World, edit bag: Bag, costs: Costs, wanted: [Input], depth: Size) -> Plan {
+  needs = Map.of(wanted, input => (bag.piles[input.pile].item, Need { used: 1 }))
   var jobs = List<Job>(), ids = OrderIds()
-  for batch in schedule(world, costs, Map.of(items, item => (item, Need { used: 1 })), depth) {
+  for batch in schedule(world, costs, needs, depth) {
     var job = Job(world, edit bag, batch.recipe)
     for edit input in job.inputs {
       input.order = order_for(ids, costs, bag.piles[input.pile].item, batch.depth - 1)
@@ -76,8 +77,12 @@ pub fn Plan.new(world: World, edit bag: Bag, costs: Costs, items: [ItemId], dept
     jobs.push(job)
   }
 
-  wanted = items.map(item => order_for(ids, costs, item, depth))
-  Plan { jobs, wanted, orders: List.filled(ids.size, Need {}) }
+  ordered = wanted.map(input => Input {
+    ..input,
+    order: order_for(ids, costs, bag.piles[input.pile].item, depth),
+  })
+
+  Plan { jobs, wanted: ordered, orders: List.filled(ids.size, Need {}) }
 }
 
 fn order_for(ids: OrderIds, costs: Costs, item: ItemId, depth: Int) -> Int? {
@@ -88,7 +93,7 @@ fn order_for(ids: OrderIds, costs: Costs, item: ItemId, depth: Int) -> Int? {
 pub fn Plan.make(edit self, counts: [Int], edit bag: Bag) {
   @orders.fill(Need {})
   for at, wanted in @wanted {
-    if wanted is some(order) { @orders[order].used = counts[at] }
+    if wanted.order is some(order) { @orders[order].used = counts[at] }
   }
 
   for edit job in reverse @jobs {
@@ -104,4 +109,30 @@ pub fn Plan.make(edit self, counts: [Int], edit bag: Bag) {
   }
 
   for job in @jobs { job.make(job.runs, edit bag) }
+}
+
+// What has to be bought in ever larger amounts as the plan grows. That leaves out tools, and what
+// they're made of.
+pub fn Plan.raw_materials(self) -> List<PileId> {
+  var piles = List<PileId>(), grows = List.filled(@orders.size, false)
+  mark_used(@wanted, edit piles, edit grows)
+  for job in reverse @jobs {
+    if job.outputs.any(output => output.order is some(order) and grows[order]) {
+      mark_used(job.inputs, edit piles, edit grows)
+    }
+  }
+
+  piles
+}
+
+fn mark_used(inputs: [Input], edit piles: List<PileId>, edit grows: [Bool]) {
+  for input in inputs {
+    if input.per_run.used == 0 { continue }
+    if input.order is some(order) { grows[order] = true } else { piles.push(input.pile) }
+  }
+}
+
+pub fn Plan.buys_what_it_makes(self) -> Bool {
+  made = Set.of(@jobs.flat_map(job => job.outputs.map(output => output.pile)))
+  @jobs.any(job => job.inputs.any(input => input.order is none and made.has(input.pile)))
 }

@@ -270,3 +270,34 @@ test "a limited route is shown at the size with the largest total" with scenario
     expect run_command("w") == CommandResult { exit_code: 3, stdout: expected }
   })
 }
+
+test "an endless loop stays small beside a limited route that has grown" with scenarios {
+  with_tool(() => {
+    bars = "sells 10 ore for 10 limit 100\nbuys 1 bar for 15\nrecipe 2 ore -> 1 bar\n"
+    ropes = "sells 10 flax for 10\nbuys 1 rope for 15\nrecipe 2 flax -> 1 rope\n"
+    write_file("w", "vendor A\n" + bars + ropes)
+    result = run_command("w")
+    expect result.exit_code == 1 and result.stdout.contains("10 times, for 650 coins in all")
+    expect result.stdout.contains("Loop 1: start with 10 coins, and make 5 coins each time")
+  })
+}
+
+test "a route that's left small, as its batches earn ever more, always comes with a warning"
+    with scenarios {
+  // The saw is made, so the list has no warning of its own, and neither yield pays by itself.
+  world = """
+    salvage 1 axe + 1 saw -> 1 iron + 1 wood + 1 saw
+    recipe 1 steel -> 1 saw
+    vendor A
+    sells 1 axe for 9
+    sells 1 steel for 30 limit 1
+    buys 1 iron for 5
+    buys 1 wood for 5
+    """
+  with_tool(() => {
+    write_file("w", world)
+    result = run_command("w")
+    expect result.exit_code == 3 and result.stdout.contains("1 time, for 1 coin in all")
+    expect result.stdout.contains("may be beaten without end:\n  w:6  buys 1 iron")
+  })
+}

@@ -397,7 +397,9 @@ pub fn Model.has_loop_where_outputs_are(self, use: Use) -> Bool {
   false
 }
 
-fn Craft.gains(self) -> List<Int> { List.filled_by(@inputs.size, i => @outputs[i] - @inputs[i]) }
+pub fn Craft.gains(self) -> List<Int> {
+  List.filled_by(@inputs.size, i => @outputs[i] - @inputs[i])
+}
 
 // What the items fetch from the best buyers who have no limit.
 fn Model.takings(self, bag: [Int]) -> i128 {

@@ -8,6 +8,8 @@ import ./market { Market, Quote, RuledOut, list_price }
 import ./outlets { Outlets }
 import ./route { Refusal, Route, check_route, is_route_in }
 import ./schedule { Batch, Need, need_for, schedule }
+import ./sizing { Worth, best_size, earns_ever_more }
+import ./steps { Move }
 import ./world { Count, ItemId, OfferId, RecipeId, StandingId, World }
 
 // Something that's in a route's way, so that it's worth looking again without it.
@@ -17,7 +19,7 @@ pub type Obstacle =
   | recipe(RecipeId)   // A run takes more than is in stock, or makes more than can be sold on.
 
 pub type Outcome =
-  | found(Route)
+  | found(Route, Origin)
   | clash(StandingId)
   | capped(List<Obstacle>)  // There's a gap, but limits keep the route too small to pay.
   | nothing
@@ -74,8 +76,11 @@ type Approach {
   is_hopeful: Bool = true,  // The costs count on by-products, which may find no use.
 }
 
+// The play that a route came from.
+pub type Origin { sale: Quote, approach: Approach, depth: Size, lots: Count }
+
 spec fn Planner.vouches_for(self, outcome: Outcome) -> Bool {
-  if outcome is :found(route) { is_route_in(@indexed.world, route) }
+  if outcome is :found(route, _) { is_route_in(@indexed.world, route) }
 }
 
 // Looks for a route that ends with a sale under this offer, by the simplest approach that works.
@@ -86,13 +91,31 @@ pub fn Planner.plan(self, sale: OfferId) -> Outcome {
   quote = list_price(@world, sale)
   var outcome = @cheapest_route(quote, Approach { costs: @costs, is_hopeful: false })
   for approach in @further_approaches() {
-    if outcome is :found(_) | :clash(_) { break }
+    if outcome is :found(_, _) | :clash(_) { break }
     if approach.costs.lowest(offer.item) == @costs.lowest(offer.item) { continue }
     further = @cheapest_route(quote, approach)
-    if further is :found(_) | :clash(_) or outcome is :nothing { outcome = further }
+    if further is :found(_, _) | :clash(_) or outcome is :nothing { outcome = further }
   }
 
   outcome
+}
+
+pub type Resized = better(Route) | no_better | ever_more
+
+// Looks for a size at which a limited route that `plan` found is worth more than `to_beat`. Each
+// size is priced for the route's own standings, so that none needs a further discount, or a rival
+// one.
+pub fn Planner.resize(self, route: Route, origin: Origin, to_beat: Worth) -> Resized {
+  claim if result is :better(resized) { is_route_in(@indexed.world, resized) }
+
+  var chain = @chain(
+    origin.sale, origin.approach, origin.depth, route.standings,
+  ) catch TooLarge(_) {
+    panic("this chain has been played already")
+  }
+
+  if earns_ever_more(edit chain) { return :ever_more }
+  :better(best_size(@indexed, chain, origin.lots, to_beat) else return :no_better)
 }
 
 pub fn Planner.still_lowering(self) -> List<RecipeId> {
@@ -118,12 +141,12 @@ fn Planner.cheapest_route(self, sale: Quote, approach: Approach) -> Outcome {
     if not is_clearly_less(way.cost, sale.unit_price) { break }
     if approach.is_hopeful and @loses_in_bulk(sale, approach, way.depth) { continue }
     shorter = @smallest_route(sale, approach, way.depth)
-    if outcome is :found(longer) {
-      if not (shorter is :found(route) and route.sources() == longer.sources()) { break }
+    if outcome is :found(longer, _) {
+      if not (shorter is :found(route, _) and route.sources() == longer.sources()) { break }
     }
 
     if shorter is :clash(_) { return shorter }
-    if shorter is :found(_) or outcome is :nothing { outcome = shorter }
+    if shorter is :found(_, _) or outcome is :nothing { outcome = shorter }
   }
 
   outcome
@@ -187,7 +210,7 @@ fn Planner.smallest_route(self, sale: Quote, approach: Approach, depth: Size) ->
         setback = outcome
         most = lots - 1
       }
-      :found(_) | :clash(_) | :too_large => return outcome
+      :found(_, _) | :clash(_) | :too_large => return outcome
     }
   }
 
@@ -229,7 +252,9 @@ fn Planner.route_of_size(
   claim if succeeds { @vouches_for(result) }
 
   @play(edit draft, sale, approach, depth, lots)
-  if draft.profit > 0 { return @checked(draft) }
+  if draft.profit > 0 {
+    return @checked(draft.moves(), Origin { sale, approach, depth, lots })
+  }
 
   // If a limit keeps the route from growing, a dearer vendor may still do better.
   if draft.sold_out is some(purchase) { return :capped([:offer(purchase)]) }
@@ -299,13 +324,13 @@ fn Planner.use_up(self, edit draft: Draft, item: ItemId, id: RecipeId) {
   draft.make(Batch { recipe: id, runs })
 }
 
-fn Planner.checked(self, draft: Draft) -> Outcome {
+fn Planner.checked(self, take moves: List<Move>, origin: Origin) -> Outcome {
   claim if succeeds { @vouches_for(result) }
 
-  route = check_route(@indexed, draft.moves()) catch Refusal(reason) {
+  route = check_route(@indexed, moves) catch Refusal(reason) {
     :clash(standing) = reason else panic("a draft was refused: {reason}")
     return :clash(standing)
   }
 
-  :found(route)
+  :found(route, origin)
 }

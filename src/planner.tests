@@ -6,7 +6,7 @@ fn planned(text: Str, max_depth: Size = 8) -> Text {
   world = world_of(text)
   match Planner(world, RuledOut {}, max_depth, uses_by_products: true)
       .plan(OfferId.at(world.offers, world.offers.size - 1)) {
-    :found(route) => outline(route)
+    :found(route, _) => outline(route)
     :clash(_) => "clash"
     :capped(_) => "capped"
     :nothing => "nothing"

@@ -87,15 +87,15 @@ fn Player.use_discount(edit self, trade: Trade, price: Int) -> Text {
 // Returns the words that describe the runs.
 fn Player.craft(edit self, craft: Craft, runs: Int) -> Text {
   expect runs > 0
-  for _ in 0..runs {
-    for item in 0..@bag.size {
-      expect @bag[item] >= craft.inputs[item]
-      @bag[item] += craft.outputs[item] - craft.inputs[item]
-    }
 
-    @coins -= craft.fee
+  // Each run changes the bag by as much, so it's at its lowest before the first or the last.
+  for item, taken in craft.inputs {
+    gain = craft.outputs[item] - taken
+    expect min(@bag[item], @bag[item] + (runs - 1) * gain) >= taken
+    @bag[item] += runs * gain
   }
 
+  @coins -= runs * craft.fee
   @crafted.push((craft, runs))
   verb = if craft.is_salvage { "Salvage" } else { "Craft" }
   times = if runs == 1 { "" } else { ", {runs.with_commas()} times" }

@@ -5,8 +5,9 @@
 // once. Few prices can be beaten even then. Where a route needs two rival standings, the search
 // splits in two, and between them the branches cover every character.
 import ./market { RuledOut }
-import ./planner { Obstacle, Planner }
+import ./planner { Obstacle, Origin, Planner }
 import ./route { Route, is_route_in }
+import ./sizing { Worth }
 import ./standings { rivals_of }
 import ./stock
 import ./world { ItemId, OfferId, RecipeId, Source, StandingId, World }
@@ -25,6 +26,8 @@ pub data Findings {
   unfinished: List<Source>,
   // Prices that have no route, but could be beaten in bulk if no limit stood in the way.
   capped: List<Source>,
+  // Prices at which ever larger batches earn ever more, though their limited routes don't show it.
+  ever_more: Set<Source>,
   // Recipes that one more round would have used, in any pass or branch.
   still_lowering: Set<RecipeId>,
 }
@@ -113,13 +116,16 @@ type Search {
   offer_ids: Map<Source, OfferId>,
   replaceable: Set<RecipeId>,
   tried: Map<Branch, Set<OfferId>> = Map(),  // The sales that this pass has planned in each.
-  routes: Map<OfferId, Route> = Map(),
+  routes: Map<OfferId, Route> = Map(),  // As they were found. Only these steer the search.
+  sized: Map<OfferId, Route> = Map(),  // The limited route that's worth most, at its best size.
+  ever_more: Set<OfferId> = Set(),
   too_large: Set<OfferId> = Set(),
   unfinished: Set<OfferId> = Set(),
   capped: Set<OfferId> = Set(),
   still_lowering: Set<RecipeId> = Set(),
 }
   claim every _, route in @routes { is_route_in(@world, route) }
+  claim every _, route in @sized { is_route_in(@world, route) }
 
 fn Search.run(edit self, pass: Pass, sales: [OfferId]) {
   @tried.clear()
@@ -200,13 +206,14 @@ fn Search.plan_all(
   var blocked = Map<Obstacle, List<OfferId>>()
   for sale in sales {
     match planner.plan(sale) {
-      :found(route) => {
+      :found(route, origin) => {
         // A bargain or a buyer of leftovers that soon runs out mustn't hide a route that earns more
         // in all.
         if @scarcest_offer(route) is some(offer) and offer != sale {
           blocked.get_or_insert(:offer(offer), []).push(sale)
         }
 
+        @keep_best_size(planner, sale, route, origin)
         if not (@routes.get(sale) is some(known) and earns_as_much(known, route)) {
           @routes[sale] = route
         }
@@ -225,6 +232,28 @@ fn Search.plan_all(
   }
 
   blocked
+}
+
+fn Search.keep_best_size(edit self, planner: Planner, sale: OfferId, route: Route, origin: Origin) {
+  worth = @worth_of(route, sale) else return
+  known = @sized.get(sale).map(other => @worth_of(other, sale)) else none
+  to_beat = if known is some(other) and other.beats(worth) { other } else { worth }
+  match planner.resize(route, origin, to_beat) {
+    :better(resized) => @sized[sale] = resized
+    :no_better => if known != to_beat { @sized[sale] = route }
+    :ever_more => {
+      @ever_more.add(sale)
+      if (known?.total else 0) < worth.total { @sized[sale] = route }
+    }
+  }
+}
+
+// There's none for an endless route.
+fn Search.worth_of(self, route: Route, sale: OfferId) -> Worth? {
+  line = @world.offers[sale].source
+  step = route.steps.last_where(each => each.action is :trade(offer, _) and offer.source == line)
+    else panic("a route makes its sale")
+  Worth { total: try route.total_profit(), size: step.times }
 }
 
 // Through by-products, one bad price can make nearly everything profitable, by routes of a thousand
@@ -259,21 +288,36 @@ fn Search.unsolved(self, sales: [OfferId]) -> List<OfferId> {
 
 fn Search.findings(self, sales: [OfferId]) -> Findings {
   var endless = List<Route>(), limited = List<Route>(), seen = Set<List<Source>>()
+  var ever_more = Set<Source>(), seen_unsized = Set<List<Source>>()
   for sale in sales {
     route = @routes.get(sale) else continue
-    if not seen.add(route.sources()) { continue }
-    if route.limit is none { endless.push(route) } else { limited.push(route) }
+    if route.limit is none {
+      if seen.add(route.sources()) { endless.push(route) }
+      continue
+    }
+
+    best = @sized[sale]
+    if @ever_more.has(sale) {
+      if not stock.limits_only_tools(best.steps) { ever_more.add(@world.offers[sale].source) }
+
+      // No size of these is best, so of two with the same lines the first stays, as with loops.
+      if not seen_unsized.add(best.sources()) { continue }
+    }
+
+    limited.push(best)
   }
 
   // A short loop is closest to the mistake, and longer ones often just build on it.
   endless.sort_by(route => (route.steps.size, -route.profit))
   limited.sort_with((a, b) => not earns_as_much(b, a))
+  limited.retain(route => seen.add(route.sources()))
   Findings {
     endless,
     limited,
     too_large: @unsolved_lines(sales, @too_large),
     unfinished: @unsolved_lines(sales, @unfinished),
     capped: @unsolved_lines(sales, @capped.difference(@too_large.union(@unfinished))),
+    ever_more,
     still_lowering: @still_lowering,
   }
 }

@@ -1,4 +1,4 @@
-import ./samples { outline, world_of }
+import ./samples { limited_in, outline, world_of }
 
 // Each endless loop, with the standings that it needs.
 fn loops_in(text: Str) -> List<Text> {
@@ -54,12 +54,6 @@ test "discounts at one vendor stack only as a line says" {
   expect loops_in(shop + "discount 40% for X + Y\nexclusive X, Y").is_empty()
 }
 
-// Each limited route, with how often it can be run.
-fn limited_in(text: Str) -> List<Text> {
-  search(world_of(text), Reach { depth: 8, effort: 100 }).limited
-    .map(route => "{outline(route)}, {route.limit?.runs else 0} times")
-}
-
 test "a bargain with a limit doesn't hide an endless loop" {
   text = "vendor A\nsells 1 gem for 1 limit 5\nsells 1 gem for 8\nbuys 1 gem for 9"
   expect loops_in(text) == ["3x1 4x1 = 1"] and limited_in(text).is_empty()
@@ -73,8 +67,11 @@ test "a buyer's limit counts too" {
 
 test "the limited route that earns most in all is the one reported" {
   text = "vendor A\nsells 1 gem for 1 limit 2\nsells 1 gem for 8 limit 100\nbuys 1 gem for 9"
-  expect limited_in(text) == ["3x1 4x1 = 1, 100 times"]
-  expect limited_in(text.replace("100", "10")) == ["2x1 4x1 = 8, 2 times"]
+  expect limited_in(text) == ["2x2 3x100 4x102 = 116, 1 times"]
+
+  crafted = text.replace("gem for 8", "ore for 8") + "\nrecipe 1 ore -> 1 gem"
+  expect limited_in(crafted) == ["3x1 5x1 4x1 = 1, 100 times"]
+  expect limited_in(crafted.replace("100", "10")) == ["2x1 4x1 = 8, 2 times"]
 }
 
 test "one route may empty several vendors" {
@@ -119,7 +116,7 @@ test "a recipe whose batch is too large for the stock doesn't hide a smaller one
 
 test "a buyer of leftovers doesn't set the limit of a route that can do without it" {
   text = "recipe 2 ore -> 1 bar\nvendor A\nsells 5 ore for 10 limit 5000\nbuys 1 bar for 20"
-  expect limited_in(text + "\nbuys 1 ore for 1 limit 1") == ["3x1 1x1 4x1 = 10, 1000 times"]
+  expect limited_in(text + "\nbuys 1 ore for 1 limit 1") == ["3x2 1x5 4x5 = 80, 500 times"]
 }
 
 test "a total may be larger than an Int" {

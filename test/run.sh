@@ -18,6 +18,7 @@ expect_text() {
 example=$(dirname "$0")/../example
 expect_exit 1 "$example/shops.txt" "$example/crafting.txt"
 expect_text "Found 2 endless loops and 1 limited route"
+expect_text "3 times, for 120 coins in all"
 expect_exit 0 "$example/shops.txt"
 expect_exit 2 missing
 
