@@ -1,7 +1,7 @@
 // A route's recipes, laid out once so that they can be played at many sizes.
 //
 // A play gives just the list that the planner's would, with its `schedule` and Draft. Those suit a
-// few plays, which is all that most chains get, but are far too slow for a thousand.
+// few plays, which is all that most chains get, but are far too slow to search among sizes.
 import ./bag { Bag, PileId }
 import ./costs { Costs }
 import ./exact { TooLarge, plus, product }
@@ -10,6 +10,7 @@ import ./market { Market, Quote }
 import ./outlets { Outlets }
 import ./schedule { Need }
 import ./steps { Move }
+import ./sweep { Shortlist, Sweep }
 import ./world { Count, RecipeId, StandingId, World }
 
 // Where leftovers are crafted further, `costs` chooses the recipes for whatever else that needs.
@@ -178,9 +179,15 @@ pub fn Chain.moves(self, least_runs: Int = 1) -> List<Move> {
   moves
 }
 
-// Whether a larger play always buys at least as much. It may not, if a batch's surplus can stand in
-// for a purchase, or call for one.
-pub fn Chain.is_steady(self) -> Bool { @reuse is none and not @plan.buys_what_it_makes() }
+// The sizes up to `most` that may earn most in all. A Sweep doesn't craft leftovers.
+pub fn Chain.shortlist(self, most: Size) -> Shortlist {
+  if @reuse is not none {
+    return Shortlist { unsure: List.filled_by(most, at => at + 1) }
+  }
+
+  var sweep = Sweep(@plan, @bag.piles, @market, @sale, @goods)
+  sweep.shortlist(most)
+}
 
 // Whether some limit has to stop it from growing, as far as its plays so far have shown.
 pub fn Chain.uses_up_limited_stock(self) -> Bool {

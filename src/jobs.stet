@@ -50,8 +50,8 @@ pub fn Job.make(self, runs: Count, edit bag: Bag) {
 
 pub type Plan {
   pub readonly jobs: List<Job>,
-  wanted: List<Input>,  // What it's to supply.
-  orders: List<Need>,
+  pub readonly wanted: List<Input>,  // What it's to supply.
+  pub readonly orders: List<Need>,
 }
 
 // Each order is for an item, from the job at one depth.

@@ -59,15 +59,18 @@ fn Sizer.most_lots(self) -> Int { @chain.sale.max_lots else Int.max_value() }
 
 // Returns the largest of them that stock allows.
 fn Sizer.try_small_sizes(edit self) -> Count? {
-  is_steady = @chain.is_steady()
-  var reached: Count? = none
-  for lots in 1..=min(small_sizes, @most_lots()) {
-    if @can_play(lots) {
-      @weigh(lots)
-      reached = lots
-    } else if is_steady {
-      break
-    }
+  shortlist = @chain.shortlist(min(small_sizes, @most_lots()))
+  for lots in shortlist.best {
+    // A play sells at least as many lots as it set out to.
+    if not Worth { total: shortlist.highest, size: lots }.beats(@best) { break }
+    if @can_play(lots) { @weigh(lots) }
+  }
+
+  var reached = shortlist.largest
+  for lots in shortlist.unsure {
+    if not @can_play(lots) { continue }
+    @weigh(lots)
+    reached = max(lots, reached else lots)
   }
 
   reached
@@ -90,6 +93,7 @@ fn Sizer.try_large_sizes(edit self, from: Count) {
 // Tries the largest size whose play passes the test, as that of `from` does, and returns it.
 fn Sizer.try_largest(edit self, from: Count, passes: fn(Chain) -> Bool) -> Count {
   var reached = from, most = @most_lots(), stride = 1
+  if @chain.sale.is_limited() and @can_play(most) and passes(@chain) { reached = most }
   while reached < most {
     lots = reached + min(stride, (most - reached).ceil_div(2))
     if @can_play(lots) and passes(@chain) {
@@ -127,7 +131,7 @@ fn Sizer.weigh(edit self, lots: Count) {
       @choices.push(Choice { lots, least_runs })
     }
 
-    if runs == most_runs or i128(most_runs) * i128(tally.profit) < @best.total { return }
+    if runs == most_runs { return }
     least_runs = runs + 1
   }
 }

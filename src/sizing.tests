@@ -57,6 +57,12 @@ test "a size that's too large to count is passed over" {
     == ["5x1000 4x1 1x1000 3x1000 = 4970, {most / 1000} times"]
 }
 
+test "totals that are too large for floats are still compared exactly" {
+  stock = (1 << 62) + 1
+  text = "vendor Mine\nsells 10 ore for 10 limit {stock}\nbuys 1 bar for 15\nrecipe 2 ore -> 1 bar"
+  expect limited_in(text) == ["2x1 4x5 3x5 = 65, {stock / 10} times"]
+}
+
 test "where ever larger batches earn ever more, the list is the first that pays" {
   expect limited_in(smithy + " limit 1\nsells 1 ore for 10") == ["5x7 4x1 1x7 3x7 = 5, 1 times"]
   expect limited_in(smithy + " limit 1\nsells 1 ore for 10 limit 50\nsells 1 ore for 14")

@@ -56,3 +56,18 @@ expect_text "Found 0 endless loops and 0 limited routes"
 expect_exit 1 large generous
 expect_text "Needs: "
 expect_text "generous:2"
+
+# 20,000 limited routes, each of which has to be compared at a thousand sizes and at its largest.
+awk 'BEGIN {
+  for (i = 0; i < 20000; i++) {
+    print "vendor v" i
+    print "sells 7 ore" i " for 10"
+    print "buys 1 bar" i " for 15 limit " 5000 + i
+    print "recipe 2 ore" i " -> 1 bar" i
+  }
+}' > limited
+
+expect_exit 3 limited
+expect_text "Found 0 endless loops and 20,000 limited routes"
+expect_text "1,000 times, for 85,000 coins in all, as v2000 buys only 7,000 bar2000"
+expect_text "1 time, for 85,005 coins in all, as v2001 buys only 7,001 bar2001"
