@@ -79,6 +79,8 @@ type Approach {
 // The play that a route came from.
 pub type Origin { sale: Quote, approach: Approach, depth: Size, lots: Count }
 
+pub spec fn Planner.is_for(self, world: World) -> Bool { identical(@indexed.world, world) }
+
 spec fn Planner.vouches_for(self, outcome: Outcome) -> Bool {
   if outcome is :found(route, _) { is_route_in(@indexed.world, route) }
 }
@@ -106,7 +108,9 @@ pub type Resized = better(Route) | no_better | ever_more
 // size is priced for the route's own standings, so that none needs a further discount, or a rival
 // one.
 pub fn Planner.resize(self, route: Route, origin: Origin, to_beat: Worth) -> Resized {
-  claim if result is :better(resized) { is_route_in(@indexed.world, resized) }
+  claim if result is :better(resized) {
+    is_route_in(@indexed.world, resized) and resized.limit is not none
+  }
 
   var chain = @chain(
     origin.sale, origin.approach, origin.depth, route.standings,

@@ -125,7 +125,7 @@ type Search {
   still_lowering: Set<RecipeId> = Set(),
 }
   claim every _, route in @routes { is_route_in(@world, route) }
-  claim every _, route in @sized { is_route_in(@world, route) }
+  claim every _, route in @sized { is_route_in(@world, route) and route.limit is not none }
 
 fn Search.run(edit self, pass: Pass, sales: [OfferId]) {
   @tried.clear()
@@ -235,6 +235,8 @@ fn Search.plan_all(
 }
 
 fn Search.keep_best_size(edit self, planner: Planner, sale: OfferId, route: Route, origin: Origin) {
+  proved require planner.is_for(@world), is_route_in(@world, route)
+
   worth = @worth_of(route, sale) else return
   known = @sized.get(sale).map(other => @worth_of(other, sale)) else none
   to_beat = if known is some(other) and other.beats(worth) { other } else { worth }
@@ -250,6 +252,8 @@ fn Search.keep_best_size(edit self, planner: Planner, sale: OfferId, route: Rout
 
 // There's none for an endless route.
 fn Search.worth_of(self, route: Route, sale: OfferId) -> Worth? {
+  claim (result is none) == (route.limit is none)
+
   line = @world.offers[sale].source
   step = route.steps.last_where(each => each.action is :trade(offer, _) and offer.source == line)
     else panic("a route makes its sale")
@@ -287,39 +291,64 @@ fn Search.unsolved(self, sales: [OfferId]) -> List<OfferId> {
 }
 
 fn Search.findings(self, sales: [OfferId]) -> Findings {
-  var endless = List<Route>(), limited = List<Route>(), seen = Set<List<Source>>()
-  var ever_more = Set<Source>(), seen_unsized = Set<List<Source>>()
-  for sale in sales {
-    route = @routes.get(sale) else continue
-    if route.limit is none {
-      if seen.add(route.sources()) { endless.push(route) }
-      continue
-    }
-
-    best = @sized[sale]
-    if @ever_more.has(sale) {
-      if not stock.limits_only_tools(best.steps) { ever_more.add(@world.offers[sale].source) }
-
-      // No size of these is best, so of two with the same lines the first stays, as with loops.
-      if not seen_unsized.add(best.sources()) { continue }
-    }
-
-    limited.push(best)
-  }
-
-  // A short loop is closest to the mistake, and longer ones often just build on it.
-  endless.sort_by(route => (route.steps.size, -route.profit))
-  limited.sort_with((a, b) => not earns_as_much(b, a))
-  limited.retain(route => seen.add(route.sources()))
   Findings {
-    endless,
-    limited,
+    endless: @endless_loops(sales),
+    limited: by_total(@limited_routes(sales)),
     too_large: @unsolved_lines(sales, @too_large),
     unfinished: @unsolved_lines(sales, @unfinished),
     capped: @unsolved_lines(sales, @capped.difference(@too_large.union(@unfinished))),
-    ever_more,
+    ever_more: Set.of(
+      @ever_more.keys()
+        .filter(sale => not stock.limits_only_tools(@sized[sale].steps))
+        .map(sale => @world.offers[sale].source)
+    ),
     still_lowering: @still_lowering,
   }
+}
+
+fn Search.endless_loops(self, sales: [OfferId]) -> List<Route> {
+  claim every route in result { is_route_in(@world, route) and route.limit is none }
+
+  var loops = List<Route>(), seen = Set<List<Source>>()
+  for sale in sales {
+    route = @routes.get(sale) else continue
+    if route.limit is none and seen.add(route.sources()) { loops.push(route) }
+  }
+
+  // A short loop is closest to the mistake, and longer ones often just build on it.
+  loops.sort_by(route => (route.steps.size, -route.profit))
+  loops
+}
+
+fn Search.limited_routes(self, sales: [OfferId]) -> List<Route> {
+  claim every route in result { is_route_in(@world, route) and route.limit is not none }
+
+  var routes = List<Route>(), seen = Set<List<Source>>()
+  for sale in sales {
+    route = @sized.get(sale) else continue
+    if @routes[sale].limit is none { continue }
+
+    // No size of these is best, so of two with the same lines the first stays, as with loops.
+    if @ever_more.has(sale) and not seen.add(route.sources()) { continue }
+    routes.push(route)
+  }
+
+  routes
+}
+
+// Puts the largest total first, and keeps the first of any routes that use the same lines.
+fn by_total(take routes: List<Route>) -> List<Route> {
+  claim every route in result {
+    any given in routes { identical(route, given) }
+  }
+
+  var sorted = routes, distinct = List<Route>(), seen = Set<List<Source>>()
+  sorted.sort_with((a, b) => not earns_as_much(b, a))
+  for route in take sorted {
+    if seen.add(route.sources()) { distinct.push(route) }
+  }
+
+  distinct
 }
 
 fn Search.unsolved_lines(self, sales: [OfferId], among: Set<OfferId>) -> List<Source> {

@@ -34,7 +34,9 @@ pub fn best_size(
   paying: Count,
   to_beat: Worth,
 ) -> Route? {
-  claim if result is some(route) { is_route_in(indexed.world, route) }
+  claim if result is some(route) {
+    is_route_in(indexed.world, route) and route.limit is not none
+  }
 
   var sizer = Sizer { chain, best: to_beat }
   if sizer.try_small_sizes() is some(reached) { sizer.try_large_sizes(reached) }
@@ -43,7 +45,9 @@ pub fn best_size(
   for choice in reverse sizer.choices {
     {
       sizer.chain.play(choice.lots)
-      return check_route(indexed, sizer.chain.moves(choice.least_runs))
+      route = check_route(indexed, sizer.chain.moves(choice.least_runs))
+      if route.limit is none { panic("only a limited play has a total") }
+      return route
     } catch e {
       match e {
         TooLarge(_) => {}
