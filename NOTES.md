@@ -35,7 +35,8 @@ None.
 - Another size needs no standing that the first size to pay didn't. It may go on to a dearer seller,
   and it does without a buyer of leftovers if that earns more in all.
 - Where ever larger batches earn ever more, the route is left at about the smallest size that pays,
-  and there's always a warning or a note that it may be endless.
+  and there's always a warning or a note that it may be endless. Another route to that price is shown
+  in its place if its total is larger than that small list's, and then the note names the price.
 - A route whose only limited purchases are tools or seeds is still a limited route, but it warns
   that keeping them may make it endless. A note names each price that such a tool or seed may beat
   without end, whether it's bought or made. The note takes no account of rival standings.

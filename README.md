@@ -42,6 +42,9 @@ A size whose amounts are too large to count is passed over. Another size, a disc
 routes may still earn more. Where ever larger batches earn ever more, as when only a tool is limited,
 the route is left small, and the report warns that it may be endless.
 
+Comparing sizes is quick, but takes several times as long for a route that crafts its leftovers
+further, or whose amounts reach about 10^15.
+
 - `--depth N` follows chains of up to N recipes (8 by default).
 - `--effort N` sets how many ways around rival discounts and scarce stock each pass tries (200). It
   doesn't limit the search for a world's first ordinary loop, so a sound world takes as long as it
@@ -98,11 +101,12 @@ It's also proved that:
 
 What a line takes, gives and costs is stated in src/rules.stet, apart from the code that it judges.
 The proofs begin with the world as it was read, and stop before anything is printed. They don't say
-that a route will be found, or that the search won't panic or run for long.
+that a route will be found, that no other size earns more, or that the search won't panic or run for
+long.
 
-**Only tested:** reading the files, finding the routes, the doubts and notes, and the printed report.
-The tests run the real command on thousands of small random worlds, at depths up to 9 and at low and
-default effort, and compare it with a slow, exact model:
+**Only tested:** reading the files, finding the routes, choosing their sizes, the doubts and notes,
+and the printed report. The tests run the real command on thousands of small random worlds, at depths
+up to 9 and at low and default effort, and compare it with a slow, exact model:
 
 - A player follows each printed route, and checks its steps, amounts, limit and data lines.
 - Every price that some character can beat without limited stock has a loop or is listed as in
@@ -110,13 +114,16 @@ default effort, and compare it with a slow, exact model:
 - If stock is limited but ample, each such price has a limited route. If it's scarce, the model tries
   small routes of at most one recipe, and the search finds each price that those beat, in 2,000
   worlds. Any price that could be beaten if stock came back has a route, a doubt or a note.
+- A rival repeats each limited route's list at every size up to 1,000 and at the largest that stock
+  allows, and never earns more. That leaves out a list that gets one item in two ways, and one that's
+  warned of as maybe endless.
 - A price that needs limited stock only for a tool or a seed gets a note that it may be endless.
 - Each recipe that coins alone can't get to has its missing inputs named.
 - A world whose loops all need several outputs of one recipe has one reported, if two recipes are
   enough for it and nothing is fed back in.
 - A slip on any data line, such as a stray or missing word, stops the check and names the line.
 
-Very large amounts, and a world of 20,000 items, have tests of their own.
+Very large amounts, a world of 20,000 items and one of 20,000 limited routes have tests of their own.
 
 ## What it can miss
 
