@@ -35,8 +35,8 @@ tie. The sizes that are compared are:
 
 - each size up to 1,000 that stock allows, and the first size that was found to pay,
 - the largest size that stock allows,
-- the largest before it has to go on to a dearer seller, or has more of a by-product than a buyer
-  will take.
+- past 1,000, the last size before another seller runs out, and the last before another buyer has
+  had enough of a by-product.
 
 A size whose amounts are too large to count is passed over. Another size, a discount or a mix of
 routes may still earn more. Where ever larger batches earn ever more, as when only a tool is limited,
