@@ -5,7 +5,7 @@ None.
 
 ## Rules that must always hold
 1. I can follow a reported route from the top, in whole items, with only the coins that it says to
-   start with. I'm never short of an item or a coin.
+   start with. I'm never short of an item or a coin, in any turn of a Repeat either.
 2. When I finish a route, I have exactly the profit that it states, and that's at least one coin.
 3. A route never needs two standings that one character can't hold together, and never uses one
    vendor's discount at another.
@@ -17,15 +17,23 @@ None.
 6. A data line that can't be understood stops the check. It's never skipped or guessed at.
 7. I can't beat a limited route's total by repeating its chain at another size up to 1,000, or at
    the largest that stock allows, unless I'm warned that it may be endless.
+8. If one character can make coins without end, and without limited stock, by a cycle of up to
+   `--depth` recipes whose seed and supplies are within the depth, I get an endless loop or a price
+   in doubt.
 
 ## Other rules
 - Discounts don't stack. A purchase gets the best one that applies, so a game that stacks two has to
   say what they come to, on a line that names both standings. None raises what a vendor pays.
 - Yields are whole numbers, and a range is refused. Write the least that a player is sure to get.
 - Limited stock doesn't come back.
-- There's one route for each `buys` line that can be beaten.
-- A cycle that multiplies an item, but pays only beyond `--depth`, gets just a note. A loop that
-  feeds a by-product back in needn't always be found.
+- There's one route for each `buys` line that can be beaten without a Repeat, and an endless one
+  keeps its list even if a cycle beats that price too.
+- A cycle is two or more recipes that feed one another. Each that pays is found, however many turns
+  it needs, and a larger one than `--depth` may be too. One route for it is enough, but that mustn't
+  hide a cycle that shares no item with it. One that needs limited stock needn't always be found.
+- A list with a Repeat gets the seed for one turn and the supplies for all of them first, and sells
+  last. A turn names each recipe once, with counts as small as will work. It takes the fewest turns
+  that pay, or about that where lots leave waste. Where the order is free, it follows the data lines.
 - A price that looks generous, but whose limits kept each route from paying, gets just a note.
 - A sound world may take as long to clear as it needs.
 - A price's route is endless if it can be, and uses no discount if it can do without. Within that,
@@ -40,9 +48,9 @@ None.
 - A route whose only limited purchases are tools or seeds is still a limited route, but it warns
   that keeping them may make it endless. A note names each price that such a tool or seed may beat
   without end, whether it's bought or made. The note takes no account of rival standings.
-- Loops are listed shortest first and then by profit, and limited routes by their totals. Routes
-  that use just the same lines are listed once. Of limited ones that have a best size, that's the one
-  with the largest total.
+- Loops are listed shortest first and then by profit, and limited routes by their totals. A Repeat
+  counts as one step, besides those inside it. Routes that use just the same lines are listed once.
+  Of limited ones that have a best size, that's the one with the largest total.
 - Leftovers are sold if anyone buys them. A by-product that's crafted further gets a chain of its
   own, of up to `--depth` recipes.
 - An offer that's already in 10 routes isn't followed further through by-products.
@@ -51,7 +59,7 @@ None.
   made from the others, unless that takes a cycle.
 - The notes that follow the routes and the prices in doubt don't affect the exit code.
 - The note on depth covers each mix of discounts and stock that the search tried. It names a recipe
-  even if nobody buys what it makes.
+  even if nobody buys what it makes, but not one that a route with a Repeat uses.
 - Lines end with LF or CR LF. A bare CR, a form feed or another Unicode line end inside a line is
   refused, even in a comment.
 - Two vendors can't share a name, and a discount's standings have to be declared in some file.
