@@ -1,6 +1,7 @@
 // These tests run the real main on drawn worlds, and hold its whole report against the model.
 import server/scenarios { CommandResult, run_command, write_file }
 import ./main
+import ./mixes { is_beaten_with_tools }
 import ./model { Model, Shape, Use, items_in, max_depth }
 import ./player { Outcome, cited_places, follow_route, rows_of }
 import ./rival { Rival }
@@ -100,11 +101,13 @@ fn check_world(model: Model, depth: Int, effort: Int) -> Report {
     }
   }
 
-  // That note takes no account of rival standings. The model's costs leave out by-products.
+  // That note takes no account of rival standings. The model's costs leave out by-products, so a
+  // route that has those needs a mix of lines that really does pay without limited stock.
   without_rivals = Model { ..model, rivals: [] }
   for place in report.endless_with_tools {
     expect without_rivals.beatable_lines(depth, model.scarce_items()).has(place)
-      or report.limited.any(route => route.places.has(place) and has_by_products(route))
+      or (report.limited.any(route => route.places.has(place) and has_by_products(route))
+        and is_beaten_with_tools(model, place))
     expect not report.has_loop_through(place)
   }
 

@@ -1,0 +1,62 @@
+// Every way to mix a small world's lines so that no item runs short, if each may be used any
+// number of times. This works by cancelling one item after another, and calls none of the program.
+import ./model { Model, items_in }
+
+// `gains` has a count for each item. `lines` has a bit for each line that's used, and for each item
+// that's thrown away.
+data Mix { gains: List<Int>, coins: Int, lines: Int }
+
+// The places of each mix that earns coins for this character, without trading limited stock, and
+// that has no smaller mix inside it. A recipe counts if its inputs are all `at_hand`.
+pub fn paying_mixes(model: Model, held: [Int], at_hand: Set<Int>) -> List<Set<Text>> {
+  count = model.shape.item_count
+  var places = List<Text>(), mixes = List<Mix>()
+  for place, trade in model.trades {
+    if trade.limit is not none { continue }
+    sign = if trade.is_purchase { 1 } else { -1 }
+    gains = List.filled_by(count, item => if item == trade.item { sign * trade.lot } else { 0 })
+    mixes.push(Mix { gains, coins: -sign * model.price(trade, held), lines: 1 << mixes.size })
+    places.push(place)
+  }
+
+  for place, craft in model.crafts {
+    if not at_hand.has_all(items_in(craft.inputs)) { continue }
+    mixes.push(Mix { gains: craft.gains(), coins: -craft.fee, lines: 1 << mixes.size })
+    places.push(place)
+  }
+
+  for item in 0..count {
+    gains = List.filled_by(count, other => -Int(other == item))
+    mixes.push(Mix { gains, coins: 0, lines: 1 << mixes.size })
+  }
+
+  for item in reverse 0..count { mixes = cancel(mixes, item) }
+  mixes.filter(mix => mix.coins > 0).map(mix => {
+    used = List.filled_by(places.size, at => at).filter(at => ((mix.lines >> at) & 1) == 1)
+    Set.of(used.map(at => places[at]))
+  })
+}
+
+// Pairs each mix that gains the item with each that uses it up.
+fn cancel(mixes: [Mix], item: Int) -> List<Mix> {
+  var even = mixes.filter(mix => mix.gains[item] == 0)
+  for maker in mixes.filter(mix => mix.gains[item] > 0) {
+    for user in mixes.filter(mix => mix.gains[item] < 0) {
+      lines = maker.lines | user.lines
+      if mixes.count(mix => (mix.lines | lines) == lines) > 2 { continue }
+      common = maker.gains[item].gcd(-user.gains[item])
+      (a, b) = (-user.gains[item] / common, maker.gains[item] / common)
+      gains = List.filled_by(maker.gains.size, at => a * maker.gains[at] + b * user.gains[at])
+      even.push(Mix { gains, coins: a * maker.coins + b * user.coins, lines })
+    }
+  }
+
+  even
+}
+
+// Whether the price is beaten without end for a player who has every discount, and who has kept one
+// lot of whatever can be had.
+pub fn is_beaten_with_tools(model: Model, place: Str) -> Bool {
+  everything = model.perks.values().flat_map(perk => perk.standings)
+  paying_mixes(model, everything, model.obtainable()).any(places => places.has(place))
+}
