@@ -1,6 +1,6 @@
 // Whether a purchase is at the best price that a character's standings earn.
 import ./rules { pays_best_price }
-import ./steps { Action }
+import ./steps { Action, lot_price }
 import ./world { Discount, StandingId, World }
 
 // A broken world has thousands of routes, too many to try every discount on each.
@@ -33,10 +33,10 @@ pub fn IndexedWorld.new(world: World) -> IndexedWorld {
 pub fn IndexedWorld.misses_a_discount(self, held: [StandingId], action: Action) -> Bool {
   claim result == not pays_best_price(@world, held, action)
 
-  :trade(offer, _) = action else return false
+  :trade(offer, used) = action else return false
   discounts = @discounts.get(offer.vendor) else return false
   offer.side == :sells and discounts.any(discount => {
     discount.standings.all(standing => held.has(standing))
-      and discount.apply(offer.price) < 0 - action.coins()
+      and discount.apply(offer.price) < lot_price(offer, used)
   })
 }

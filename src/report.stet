@@ -1,12 +1,13 @@
 // Writes what was found for a person to read.
 import printf
 import unicode
+import ./exact { TooLarge }
 import ./gaps { Gaps }
 import ./route { Route }
 import ./search { Findings }
-import ./steps { Step }
+import ./steps { Action, Step, lot_price }
 import ./stock { Limit, limits_only_tools }
-import ./world { Count, ItemId, Source, World }
+import ./world { Count, Discount, ItemId, Offer, Recipe, Source, World }
 
 const sample_size = 10
 
@@ -71,8 +72,13 @@ fn describe(world: World, route: Route) -> Text {
     text += safe_line("  Needs: {names.join(" + ")}")
   }
 
-  rows = route.steps.map(step => step_row(world, step)) + [["Profit", "", signed(route.profit)]]
+  rows =
+    route.steps.flat_map(step => step_rows(world, step)) + [["Profit", "", signed(route.profit)]]
   text += indented(unicode.format_table(rows, [:left, :left, :right, :left]), "  ")
+
+  if route.steps.first_where(step => step.action is :repeat(_)) is some(step) {
+    text += safe_line("  Each turn gains: {stacks(world, gains_of(step.action))}")
+  }
 
   if not route.leftovers.is_empty() {
     text += safe_line("  Left over: {stacks(world, route.leftovers)}")
@@ -90,37 +96,66 @@ fn describe_limit(world: World, limit: Limit, total: i128) -> Text {
 }
 
 // `check_route` has worked out these products already, so they fit.
-fn step_row(world: World, step: Step) -> List<Text> {
-  (verb, details) = match step.action {
-    :trade(offer, discount) => {
-      goods = "{(step.times * offer.lot_size).with_commas()} {world.items[offer.item].name}"
-      price = step.action.coins().abs().with_commas()
-      var rate = if offer.lot_size == 1 {
-        "{price} each"
-      } else {
-        "{price} per {offer.lot_size.with_commas()}"
+fn step_rows(world: World, step: Step) -> List<List<Text>> {
+  match step.action {
+    :trade(offer, discount) => [trade_row(world, offer, discount, step.times)]
+    :make(recipe) => [recipe_row(world, recipe, step.times)]
+    :repeat(turn) => {
+      var rows: List<List<Text>> = [["Repeat", "{step.times.with_noun("time")}:"]]
+      for stage in turn {
+        rows.push(recipe_row(world, stage.recipe, stage.runs, step.times, "  "))
       }
 
-      if discount is some(used) {
-        rate += " ({used.percent.text().without_trailing_zeros()}% off)"
-      }
-
-      match offer.side {
-        :sells => ("Buy", "{goods} from {offer.vendor}, at {rate}")
-        :buys => ("Sell", "{goods} to {offer.vendor}, at {rate}")
-      }
-    }
-    :make(recipe) => {
-      change = "{stacks(world, recipe.inputs)} -> {stacks(world, recipe.outputs)}"
-      (
-        recipe.kind.verb,
-        if step.times == 1 { change } else { "{change}, {step.times.with_commas()} times" },
-      )
+      rows
     }
   }
+}
 
-  amount = step.times * step.action.coins()
-  [verb, details, if amount == 0 { "" } else { signed(amount) }, step.action.source().place()]
+fn trade_row(world: World, offer: Offer, discount: Discount?, lots: Count) -> List<Text> {
+  goods = "{(lots * offer.lot_size).with_commas()} {world.items[offer.item].name}"
+  price = lot_price(offer, discount)
+  var rate = if offer.lot_size == 1 {
+    "{price.with_commas()} each"
+  } else {
+    "{price.with_commas()} per {offer.lot_size.with_commas()}"
+  }
+
+  if discount is some(used) {
+    rate += " ({used.percent.text().without_trailing_zeros()}% off)"
+  }
+
+  match offer.side {
+    :sells => row("Buy", "{goods} from {offer.vendor}, at {rate}", -lots * price, offer.source)
+    :buys => row("Sell", "{goods} to {offer.vendor}, at {rate}", lots * price, offer.source)
+  }
+}
+
+// The runs are for one turn, and the coins are for all of them.
+fn recipe_row(
+  world: World,
+  recipe: Recipe,
+  runs: Count,
+  turns: Count = 1,
+  indent: Str = "",
+) -> List<Text> {
+  change = "{stacks(world, recipe.inputs)} -> {stacks(world, recipe.outputs)}"
+  details = if runs == 1 { change } else { "{change}, {runs.with_commas()} times" }
+  row("{indent}{recipe.kind.verb}", details, -recipe.fee * runs * turns, recipe.source)
+}
+
+fn row(verb: Str, details: Str, amount: Int, source: Source) -> List<Text> {
+  [verb, details, if amount == 0 { "" } else { signed(amount) }, source.place()]
+}
+
+// What one turn leaves more of.
+fn gains_of(action: Action) -> Map<ItemId, Count> {
+  var gains = Map<ItemId, Count>()
+  for item in action.items() {
+    gain = action.gain(item) catch TooLarge(_) { panic("a route's amounts fit") }
+    if gain > 0 { gains[item] = gain }
+  }
+
+  gains
 }
 
 fn stacks(world: World, counts: Map<ItemId, Count>) -> Text {

@@ -1,6 +1,10 @@
+import ./discounts { IndexedWorld }
 import ./gaps { find_gaps }
+import ./route { check_route }
 import ./samples { world_of }
 import ./search { Reach, search }
+import ./steps { Move }
+import ./world { OfferId, RecipeId }
 
 table Extreme | number: Int {
   one         | 1
@@ -25,4 +29,32 @@ test "no size of number makes the search or the report panic" (n: [Extreme; 12])
   world = world_of(text)
   findings = search(world, Reach { depth: 8, effort: 200 })
   expect report(world, findings, find_gaps(world, findings, 8), 8).contains("Found")
+}
+
+test "a Repeat shows counts for one turn, and coins for all of them" {
+  world = world_of("""
+    vendor Smith
+    sells 1 ingot for 10
+    buys 1 gem for 60
+    recipe 5 ingot -> 1 plate fee 1
+    salvage 2 plate -> 6 ingot + 1 gem
+    """)
+  moves: List<Move> = [
+    :trade(OfferId(0), none, 26),
+    :repeat([(RecipeId(0), 2), (RecipeId(1), 1)], 5),
+    :trade(OfferId(1), none, 5),
+  ]
+
+  expected = """
+    start with 270 coins, and make 30 coins each time
+      Buy        26 ingot from Smith, at 10 each  -260  w:2
+      Repeat     5 times:
+        Craft    5 ingot -> 1 plate, 2 times       -10  w:4
+        Salvage  2 plate -> 6 ingot + 1 gem             w:5
+      Sell       5 gem to Smith, at 60 each       +300  w:3
+      Profit                                       +30
+      Each turn gains: 1 gem
+      Left over: 6 ingot
+    """
+  expect describe(world, check_route(IndexedWorld(world), moves)).starts_with(expected)
 }

@@ -3,11 +3,11 @@
 import ./discounts { IndexedWorld }
 import ./exact { minus, plus, product }
 import ./rules {
-  coins_after, earns, has_enough, held_after, is_in, is_supplied, items_gained, needs_standing,
-  pays_best_price, rests_on,
+  coins_after, earns, gained_by, has_enough, held_after, is_in, is_supplied, items_gained, lasts,
+  lasts_a_turn, needs_standing, pays_best_price, pays_each_fee, rests_on,
 }
 import ./standings { can_hold, find_clash }
-import ./steps { Action, Move, Step }
+import ./steps { Action, Move, Stage, Step }
 import ./stock { Limit, has_stock_for, is_endless, limit_of, runs_out }
 import ./world { Count, ItemId, Source, StandingId, World }
 
@@ -22,6 +22,7 @@ pub type Route {
   // The player is never short of an item or a coin.
   claim is_supplied(@steps)
   claim every i in 0..=@steps.size { @stake + coins_after(@steps[..i]) >= 0 }
+  claim every i in 0..@steps.size { pays_each_fee(@stake + coins_after(@steps[..i]), @steps[i]) }
 
   // A smaller stake wouldn't do.
   claim any i in 0..=@steps.size { @stake + coins_after(@steps[..i]) == 0 }
@@ -69,11 +70,19 @@ pub fn Route.sources(self) -> List<Source> {
     result.has(line) == any step in @steps { rests_on(step, line) }
   }
 
-  var sources = @steps.map(step => step.action.source())
-    + @steps.filter_map(step => step.action.discount()?.source)
+  var sources = @steps.flat_map(step => step.sources())
   sources.sort()
   sources.dedup()
   sources
+}
+
+// The turn that the route repeats, if it has one.
+pub fn Route.turn(self) -> read List<Stage>? {
+  for step in @steps {
+    if step.action is :repeat(turn) { return turn }
+  }
+
+  none
 }
 
 // The profit from running the route up to its limit, or none if it's endless.
@@ -202,20 +211,46 @@ fn take_step(edit bag: Map<ItemId, Int>, step: Step) {
   }
 
   for item in Set.of(step.action.items()) {
-    change = product(step.times, step.action.gives(item) - step.action.takes(item))
+    change = product(step.times, step.action.gain(item))
     bag[item] = plus(count_in(bag, item), change)
   }
 }
 
-// The player's count changes by the same amount each time, so it's lowest the first time or the
-// last.
 fn is_enough(held: Int, step: Step, item: ItemId) -> Bool {
   claim if succeeds { result == has_enough(held, step, item) }
 
-  takes = step.action.takes(item)
-  if takes == 0 { return true }
-  before_last = plus(held, product(step.times - 1, step.action.gives(item) - takes))
-  held >= takes and before_last >= takes
+  gain = step.action.gain(item)
+  match step.action {
+    :repeat(turn) => is_enough_for_a_turn(lowest(held, gain, step.times), turn, item)
+    else => is_enough_each_time(held, step.action.takes(item), gain, step.times)
+  }
+}
+
+// The player's count changes by the same amount each time, so it's lowest before the first time or
+// the last.
+fn lowest(held: Int, gain: Int, times: Count) -> Int {
+  min(held, plus(held, product(times - 1, gain)))
+}
+
+fn is_enough_each_time(held: Int, needed: Int, gain: Int, times: Count) -> Bool {
+  claim if succeeds { result == lasts(held, needed, gain, times) }
+
+  needed == 0 or lowest(held, gain, times) >= needed
+}
+
+fn is_enough_for_a_turn(held: Int, turn: [Stage], item: ItemId) -> Bool {
+  claim if succeeds { result == lasts_a_turn(held, turn, item) }
+
+  var count = held
+  for i, stage in turn {
+    invariant count == held + gained_by(turn[..i], item)
+
+    (needed, gain) = (stage.recipe.inputs.get(item) else 0, stage.recipe.gain(item))
+    if not is_enough_each_time(count, needed, gain, stage.runs) { return false }
+    count = plus(count, product(stage.runs, gain))
+  }
+
+  true
 }
 
 fn stake_and_profit(steps: [Step]) -> (Int, Int) {

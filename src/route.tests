@@ -107,3 +107,33 @@ test "a route's limit comes from the offer that runs out first" {
   expect runs_and_line(check_scarce([(2, 1), (2, 1), (3, 4)])) == (3, 2)
   expect check_scarce([(2, 4), (2, 3), (3, 14)]) fails Refusal.short_of_stock
 }
+
+const recycling = """
+  vendor Smith
+  sells 1 ingot for 10
+  buys 1 gem for 60
+  recipe 5 ingot -> 1 plate fee 1
+  salvage 2 plate -> 6 ingot + 1 gem fee 3
+  """
+
+// Buys ingots, repeats the turn, and sells a gem for each time.
+fn check_repeat(ingots: Count, turn: [(Size, Count)], turns: Count) -> Route {
+  world = world_of(recycling)
+  repeat = Move.repeat(turn.map(((position, runs)) => (RecipeId(position), runs)), turns)
+  moves = moves_of(world, [(2, ingots)]) + [repeat] + moves_of(world, [(3, turns)])
+  check_route(IndexedWorld(world), moves)
+}
+
+test "a Repeat needs a seed for one turn, and supplies and fees for all of them" {
+  route = check_repeat(4_000_000_006, [(0, 2), (1, 1)], 1_000_000_000)
+  expect (route.stake, route.profit) == (45_000_000_060, 14_999_999_940)
+  expect route.leftovers.values() == [6]
+  expect route.sources().map(source => source.line) == [2, 3, 4, 5]
+}
+
+test "a Repeat is refused if any turn runs short, though the totals would do" {
+  expect check_repeat(405, [(0, 2), (1, 1)], 100) fails Refusal.short_of_items
+  expect check_repeat(500, [(1, 1), (0, 2)], 100) fails Refusal.short_of_items
+  expect check_repeat(500, [(0, 1), (1, 1), (0, 1)], 100) fails Refusal.short_of_items
+  expect check_repeat(500, [(0, Int.max_value()), (1, 1)], 1) fails _
+}

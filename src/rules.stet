@@ -1,6 +1,6 @@
 // The game's rules, as the claims state them. These read only the fields of the data lines. They
 // mustn't call the code that they judge, or one slip would change both.
-import ./steps { Action, Step }
+import ./steps { Action, Stage, Step }
 import ./world { Discount, ItemId, Offer, Source, StandingId, World }
 
 // The action's offer, discount or recipe is one of the world's own.
@@ -9,10 +9,13 @@ pub spec fn is_in(world: World, action: Action) -> Bool {
     :trade(offer, none) => world.offers.has(offer)
     :trade(offer, some(discount)) => world.offers.has(offer) and world.discounts.has(discount)
     :make(recipe) => any line in world.recipes { identical(line, recipe) }
+    :repeat(turn) => every stage in turn {
+      any line in world.recipes { identical(line, stage.recipe) }
+    }
   }
 }
 
-// How many of the item the player hands over, each time.
+// How many of the item the player hands over, each time that they trade or run a recipe.
 pub spec fn items_paid(action: Action, item: ItemId) -> Int {
   match action {
     :trade(Offer { side: :buys, item: wanted, lot_size, .. }, _) if wanted == item => lot_size
@@ -21,7 +24,7 @@ pub spec fn items_paid(action: Action, item: ItemId) -> Int {
   }
 }
 
-// How many of the item the player gets, each time.
+// How many of the item the player gets for that.
 pub spec fn items_received(action: Action, item: ItemId) -> Int {
   match action {
     :trade(Offer { side: :sells, item: stocked, lot_size, .. }, _) if stocked == item => lot_size
@@ -47,11 +50,25 @@ pub spec fn coins_gained(action: Action) -> Int {
     :trade(Offer { side: :sells, price, .. }, none) => -price
     :trade(Offer { side: :sells, price, .. }, some(discount)) => -discounted(price, discount)
     :make(recipe) => -recipe.fee
+    :repeat(turn) => -fees_of(turn)
   }
 }
 
+pub spec fn fees_of(stages: [Stage]) -> Int { stages.sum(stage => stage.runs * stage.recipe.fee) }
+
 pub spec fn items_gained(action: Action, item: ItemId) -> Int {
-  items_received(action, item) - items_paid(action, item)
+  match action {
+    :repeat(turn) => gained_by(turn, item)
+    else => items_received(action, item) - items_paid(action, item)
+  }
+}
+
+pub spec fn gained_per_run(stage: Stage, item: ItemId) -> Int {
+  (stage.recipe.outputs.get(item) else 0) - (stage.recipe.inputs.get(item) else 0)
+}
+
+pub spec fn gained_by(stages: [Stage], item: ItemId) -> Int {
+  stages.sum(stage => stage.runs * gained_per_run(stage, item))
 }
 
 // How many of the item a player has after the steps, having started with none.
@@ -65,9 +82,37 @@ pub spec fn coins_after(steps: [Step]) -> Int {
 
 // Starting with `held` of the item, the player has what the action takes each time that it's done.
 pub spec fn has_enough(held: Int, step: Step, item: ItemId) -> Bool {
-  needed = items_paid(step.action, item)
-  needed == 0
-    or every done in 0..step.times { held + done * items_gained(step.action, item) >= needed }
+  match step.action {
+    :repeat(turn) => every done in 0..step.times {
+      lasts_a_turn(held + done * gained_by(turn, item), turn, item)
+    }
+    else => lasts(held, items_paid(step.action, item), items_gained(step.action, item), step.times)
+  }
+}
+
+pub spec fn lasts(held: Int, needed: Int, gained: Int, times: Int) -> Bool {
+  needed == 0 or every done in 0..times { held + done * gained >= needed }
+}
+
+// The same for each run of each recipe in one turn.
+pub spec fn lasts_a_turn(held: Int, turn: [Stage], item: ItemId) -> Bool {
+  every i in 0..turn.size {
+    lasts(
+      held + gained_by(turn[..i], item),
+      turn[i].recipe.inputs.get(item) else 0,
+      gained_per_run(turn[i], item),
+      turn[i].runs,
+    )
+  }
+}
+
+// Starting with `coins`, the player can pay each fee of each turn, if the step is a Repeat.
+pub spec fn pays_each_fee(coins: Int, step: Step) -> Bool {
+  if step.action is :repeat(turn) {
+    every done in 0..step.times {
+      every i in 0..=turn.size { coins - done * fees_of(turn) - fees_of(turn[..i]) >= 0 }
+    }
+  }
 }
 
 pub spec fn is_supplied(steps: [Step]) -> Bool {
@@ -89,6 +134,7 @@ pub spec fn rests_on(step: Step, line: Source) -> Bool {
     :trade(offer, none) => line == offer.source
     :trade(offer, some(discount)) => line == offer.source or line == discount.source
     :make(recipe) => line == recipe.source
+    :repeat(turn) => any stage in turn { line == stage.recipe.source }
   }
 }
 

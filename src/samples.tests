@@ -11,10 +11,19 @@ pub fn item_named(world: World, name: Str) -> ItemId {
   ItemId.at(world.items, position)
 }
 
-// Lists each step as its line's number and its count, as in "2x3 5x1 = 7", and then the profit.
+// Lists each step as its line's number and its count, as in "2x3 5x1 = 7", and then the profit. A
+// Repeat looks like "(4x1 5x1)x91".
 pub fn outline(route: Route) -> Text {
-  steps = route.steps.map(step => "{step.action.source().line}x{step.times}").join(" ")
-  "{steps} = {route.profit}"
+  steps = route.steps.map(step => match step.action {
+    :trade(offer, _) => "{offer.source.line}x{step.times}"
+    :make(recipe) => "{recipe.source.line}x{step.times}"
+    :repeat(turn) => {
+      stages = turn.map(stage => "{stage.recipe.source.line}x{stage.runs}")
+      "({stages.join(" ")})x{step.times}"
+    }
+  })
+
+  "{steps.join(" ")} = {route.profit}"
 }
 
 // Each limited route, with how often it can be run.

@@ -316,7 +316,7 @@ fn Search.endless_loops(self, sales: [OfferId]) -> List<Route> {
   }
 
   // A short loop is closest to the mistake, and longer ones often just build on it.
-  loops.sort_by(route => (route.steps.size, -route.profit))
+  loops.sort_by(route => (route.steps.size + (route.turn()?.size else 0), -route.profit))
   loops
 }
 

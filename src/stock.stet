@@ -1,5 +1,5 @@
 // How often the vendors' limits let a route be run.
-import ./exact { plus, product }
+import ./exact { TooLarge, plus, product }
 import ./steps { Step }
 import ./world { ItemId, Offer }
 
@@ -74,16 +74,21 @@ fn count_traded(steps: [Step], offer: Offer) -> Int {
 pub fn limits_only_tools(steps: [Step]) -> Bool {
   steps.all(step => match step.action {
     :trade(offer, _) => offer.limit is none or (offer.side == :sells and is_kept(steps, offer.item))
-    :make(_) => true
+    :make(_) | :repeat(_) => true
   })
 }
 
 fn is_kept(steps: [Step], item: ItemId) -> Bool {
   var is_needed = false, gain: i128 = 0
   for step in steps {
-    :make(recipe) = step.action else continue
-    if recipe.inputs.has(item) { is_needed = true }
-    gain += i128(step.times) * i128(recipe.gain(item))
+    match step.action {
+      :trade(_, _) => continue
+      :make(recipe) => if recipe.inputs.has(item) { is_needed = true }
+      :repeat(turn) => if turn.any(stage => stage.recipe.inputs.has(item)) { is_needed = true }
+    }
+
+    each_time = step.action.gain(item) catch TooLarge(_) { panic("a route's amounts fit") }
+    gain += i128(step.times) * i128(each_time)
   }
 
   is_needed and gain >= 0
