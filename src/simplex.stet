@@ -1,0 +1,203 @@
+// Finds a mix of activities that earns coins and uses up no item, or shows that there's none.
+//
+// This is the revised simplex method. Each row is an item, and has one activity in the basis. Items
+// are valued so that those activities just break even. Any other that earns at those values takes a
+// place in the basis, unless it can grow without end, and then it's part of a mix that pays.
+import ./fraction { Fraction, whole }
+
+// What doing it once takes from each row, which is negative for what it gives.
+pub data Activity { uses: List<(Int, Int)>, coins: Int }
+
+// How much of each activity there is, and what they earn together. No smaller mix is inside it.
+pub data Mix { amounts: Map<Int, Fraction>, coins: Fraction }
+
+// An activity's entry into the basis, with its column in terms of the basis before that.
+data Pivot { row: Int, own: Fraction, others: List<(Int, Fraction)> }
+
+// The columns are the activities, and then one for each row, which throws its item away.
+pub type Simplex {
+  activities: [Activity],
+  users: List<List<(Int, Int)>>,  // For each row, the columns that touch it, and what they take.
+  basis: List<Int>,               // The column for each row.
+  amounts: List<Fraction>,        // How much of that column there is.
+  pivots: List<Pivot> = [],
+  margins: List<Fraction>,         // What each column earns at the items' values.
+  earners: Map<Int, F64> = Map(),  // The columns whose margins are positive, and how urgently.
+  is_stalled: Bool = false,
+}
+
+// `sources` is a guess at the best activity for some of the rows, with each row before those that
+// its activity uses. A good guess saves most of the work.
+pub fn Simplex.new(row_count: Size, activities: [Activity], sources: [(Int, Int)]) -> Simplex {
+  var simplex = Simplex {
+    activities,
+    users: List.filled_by(row_count, row => [(activities.size + row, 1)]),
+    basis: List.filled_by(row_count, row => activities.size + row),
+    amounts: [],
+    margins: List.filled(activities.size + row_count, whole(0)),
+  }
+
+  for column, activity in activities {
+    for (row, count) in activity.uses { simplex.users[row].push((column, count)) }
+    simplex.add_margin(column, whole(activity.coins))
+  }
+
+  var values = List.filled(row_count, whole(0))
+  for (row, column) in sources {
+    uses = activities[column].uses
+    if uses.any(((other, _)) => simplex.basis[other] < activities.size) { continue }
+    simplex.enter(column, row, uses.map(((other, count)) => (other, whole(count))))
+    values[row] = whole(activities[column].coins)
+  }
+
+  // Any positive amounts would do. With those that make one of everything, a better way to make an
+  // item replaces the old way, and not whatever makes its parts.
+  simplex.amounts = simplex.in_basis(List.filled(row_count, whole(-1)))
+    .map(amount => if amount.sign() > 0 { amount } else { whole(1) })
+  simplex.revalue(values)
+  simplex
+}
+
+pub fn Simplex.paying_mix(edit self) -> Mix? {
+  loop {
+    column = try @best_earner()
+    changes = @changes_for(column)
+    if @first_to_run_out(changes) is some((row, amount)) {
+      for (other, change) in changes {
+        @amounts[other] = @amounts[other].minus(change.times(amount))
+      }
+
+      @amounts[row] = amount
+      @is_stalled = amount.is_zero()
+      @enter(column, row, changes)
+      @add_value(row, @margins[column])
+      continue
+    }
+
+    var amounts = Map.of(changes, ((row, change)) => (@basis[row], whole(0).minus(change)))
+    amounts[column] = whole(1)
+    amounts.retain((each, _) => each < @activities.size)
+    return Mix { amounts, coins: @margins[column] }
+  }
+}
+
+// Charges so much for one of the mix's activities that the mix only breaks even, from now on.
+pub fn Simplex.tax(edit self, mix: Mix, activity: Int) {
+  change = whole(0).minus(mix.coins.over(mix.amounts[activity]))
+  @add_margin(activity, change)
+  if @basis.find(activity) is some(row) { @add_value(row, change) }
+}
+
+// After a pivot that gained nothing, this takes the first, so that the method can't go in circles.
+fn Simplex.best_earner(self) -> Int? {
+  var best: Int? = none, highest = 0.0
+  for column, urgency in @earners {
+    score = if @is_stalled { 0.0 } else { urgency }
+    if best is some(known) and (highest, column) < (score, known) or best is none {
+      best = column
+      highest = score
+    }
+  }
+
+  best
+}
+
+// How much less of each row's column there has to be, for each one of this column.
+fn Simplex.changes_for(self, column: Int) -> List<(Int, Fraction)> {
+  var counts = List.filled(@basis.size, whole(0)), changes = List<(Int, Fraction)>()
+  if @activities.get(column) is some(activity) {
+    for (row, count) in activity.uses { counts[row] = whole(count) }
+  } else {
+    counts[column - @activities.size] = whole(1)
+  }
+
+  for row, change in @in_basis(counts) {
+    if not change.is_zero() { changes.push((row, change)) }
+  }
+
+  changes
+}
+
+// Turns counts of items into the amounts of the basis that use just those.
+fn Simplex.in_basis(self, take counts: List<Fraction>) -> List<Fraction> {
+  var amounts = counts
+  for pivot in @pivots {
+    if amounts[pivot.row].is_zero() { continue }
+    amount = amounts[pivot.row].over(pivot.own)
+    for (row, change) in pivot.others { amounts[row] = amounts[row].minus(change.times(amount)) }
+    amounts[pivot.row] = amount
+  }
+
+  amounts
+}
+
+// The row, and how much of the new column it allows. Of rows that tie, it has the first column.
+fn Simplex.first_to_run_out(self, changes: [(Int, Fraction)]) -> (Int, Fraction)? {
+  var first: (Int, Fraction)? = none
+  for (row, change) in changes {
+    if change.sign() < 0 { continue }
+    amount = @amounts[row].over(change)
+    if first is some((known, least)) {
+      if least.is_below(amount) or (least == amount and @basis[known] < @basis[row]) { continue }
+    }
+
+    first = (row, amount)
+  }
+
+  first
+}
+
+fn Simplex.enter(edit self, column: Int, row: Int, take changes: List<(Int, Fraction)>) {
+  var others = changes
+  at = others.find_where(((other, _)) => other == row) else panic("a column touches its row")
+  (_, own) = others.swap_remove(at)
+  @pivots.push(Pivot { row, own, others })
+  @basis[row] = column
+}
+
+// Changes the items' values so that this row's column earns `coins` less, and the rest of the basis
+// as much as before.
+fn Simplex.add_value(edit self, row: Int, take coins: Fraction) {
+  var values = List.filled(@basis.size, whole(0))
+  values[row] = coins
+  @revalue(values)
+}
+
+// The same, with coins for each row.
+fn Simplex.revalue(edit self, take coins: List<Fraction>) {
+  var values = coins
+  for pivot in reverse @pivots {
+    for (row, change) in pivot.others {
+      if values[row].is_zero() { continue }
+      values[pivot.row] = values[pivot.row].minus(change.times(values[row]))
+    }
+
+    if not values[pivot.row].is_zero() { values[pivot.row] = values[pivot.row].over(pivot.own) }
+  }
+
+  for row, value in values {
+    if value.is_zero() { continue }
+    loss = whole(0).minus(value)
+    for at in 0..@users[row].size {
+      (column, count) = @users[row][at]
+      @add_margin(column, loss.times(whole(count)))
+    }
+  }
+}
+
+fn Simplex.add_margin(edit self, column: Int, coins: Fraction) {
+  was_earning = @margins[column].sign() > 0
+  @margins[column] = @margins[column].plus(coins)
+  if @margins[column].sign() > 0 {
+    @earners[column] = @urgency_of(column)
+  } else if was_earning {
+    _ = @earners.swap_remove(column)
+  }
+}
+
+// Throwing an item away comes first, so that no mix runs a recipe just to be rid of its inputs.
+// Sales come last and in order, so that the caller can choose which mix is found first.
+fn Simplex.urgency_of(self, column: Int) -> F64 {
+  activity = @activities.get(column) else return F64.infinity()
+  if activity.coins > 0 { -F64(column) } else { @margins[column].roughly() }
+}
