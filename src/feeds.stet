@@ -1,0 +1,117 @@
+// Which recipes feed which: one feeds another if it yields something that the other uses up.
+//
+// Crafting an item doesn't count as feeding its salvage if the two together gain nothing, since no
+// route is better for running both. That leaves most sound worlds with no cycle at all.
+import graph { Graph }
+import ./world { ItemId, Recipe, RecipeId, World }
+
+// The nodes are the recipes, and then two for each item: as it's salvaged, and as it's come by at
+// all.
+pub type Feeds { recipes: List<RecipeId>, item_nodes: Map<ItemId, Int>, graph: Graph }
+
+pub fn Feeds.new(world: World, take recipes: List<RecipeId>) -> Feeds {
+  var item_nodes = Map<ItemId, Int>()
+  var edges = List<(Int, Int)>()
+  var salvages = Map<ItemId, List<Int>>()
+  for node, id in recipes {
+    recipe = world.recipes[id]
+    for item, _ in recipe.inputs {
+      if recipe.gain(item) >= 0 { continue }
+      salvaged = item_nodes.get_or_insert(item, recipes.size + 2 * item_nodes.size)
+      edges.push((if recipe.kind == :salvage { salvaged } else { salvaged + 1 }, node))
+      if recipe.kind == :salvage { salvages.get_or_insert(item, []).push(node) }
+    }
+  }
+
+  for node, id in recipes {
+    recipe = world.recipes[id]
+    for item, _ in recipe.outputs {
+      if recipe.gain(item) <= 0 { continue }
+      salvaged = item_nodes.get_or_insert(item, recipes.size + 2 * item_nodes.size)
+      edges.push((node, salvaged + 1))
+      if recipe.kind == :salvage {
+        edges.push((node, salvaged))
+      } else if salvages.get(item) is some(users) {
+        for user in users {
+          if gains_something(recipe, world.recipes[recipes[user]], item) {
+            edges.push((node, user))
+          }
+        }
+      }
+    }
+  }
+
+  network = Graph.from_edges(recipes.size + 2 * item_nodes.size, edges) else panic("a world fits")
+  Feeds { recipes, item_nodes, graph: network }
+}
+
+// Whether crafting the item, and salvaging all of it again, leaves more of anything.
+fn gains_something(craft: Recipe, salvage: Recipe, item: ItemId) -> Bool {
+  (crafts, salvages) = (-i128(salvage.gain(item)), i128(craft.gain(item)))
+  (craft.outputs.keys() + salvage.outputs.keys()).any(
+    other => crafts * craft.gain(other) + salvages * salvage.gain(other) > 0
+  )
+}
+
+// Each group of recipes that all feed one another.
+pub fn Feeds.cycles(self) -> List<List<RecipeId>> {
+  components = @graph.strongly_connected_components()
+  var groups = List<List<RecipeId>>()
+  for component in 0..components.count {
+    members = components.members(component)
+    if members.size > 1 { groups.push(@recipes_at(members).sorted()) }
+  }
+
+  groups
+}
+
+// Each recipe comes before those that it feeds, unless they feed it too.
+pub fn Feeds.in_order(self) -> List<RecipeId> {
+  @recipes_at(@graph.strongly_connected_components().order).reversed()
+}
+
+fn Feeds.recipes_at(self, nodes: [u32]) -> List<RecipeId> {
+  nodes.filter_map(node => try @recipes.get(node))
+}
+
+// These recipes, and all that they feed by a chain of any length.
+pub fn Feeds.fed_by(self, starts: [RecipeId]) -> Set<RecipeId> {
+  @recipes_in(@graph.descendants(@flags_for(starts)), starts)
+}
+
+// These recipes, and all that feed them.
+pub fn Feeds.feeding(self, goals: [RecipeId]) -> Set<RecipeId> {
+  @recipes_in(@graph.ancestors(@flags_for(goals)), goals)
+}
+
+fn Feeds.flags_for(self, recipes: [RecipeId]) -> List<Bool> {
+  wanted = Set.of(recipes)
+  List.filled_by(@graph.node_count, node => @recipes.get(node) is some(id) and wanted.has(id))
+}
+
+fn Feeds.recipes_in(self, flags: [Bool], others: [RecipeId]) -> Set<RecipeId> {
+  var recipes = Set.of(others)
+  for node, id in @recipes {
+    if flags[node] { recipes.add(id) }
+  }
+
+  recipes
+}
+
+// A number for each item that a cycle leads to. No cycle leads to items with different numbers.
+pub fn Feeds.regions(self) -> Map<ItemId, Int> {
+  starts = @cycles().map(cycle => cycle[0])
+  if starts.is_empty() { return Map() }
+  is_reached = @graph.descendants(@flags_for(starts))
+  labels = @graph.filter_edges((from, _) => is_reached[from]).connected_components().labels
+  var regions = Map<ItemId, Int>()
+  for item, salvaged in @item_nodes {
+    if is_reached[salvaged + 1] { regions[item] = labels[salvaged + 1] }
+  }
+
+  regions
+}
+
+pub fn all_feeds(world: World) -> Feeds {
+  Feeds(world, List.filled_by(world.recipes.size, at => RecipeId.at(world.recipes, at)))
+}
