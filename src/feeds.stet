@@ -76,12 +76,12 @@ fn Feeds.recipes_at(self, nodes: [u32]) -> List<RecipeId> {
 
 // These recipes, and all that they feed by a chain of any length.
 pub fn Feeds.fed_by(self, starts: [RecipeId]) -> Set<RecipeId> {
-  @recipes_in(@graph.descendants(@flags_for(starts)), starts)
+  @recipes_in(@graph.descendants(@flags_for(starts)))
 }
 
 // These recipes, and all that feed them.
 pub fn Feeds.feeding(self, goals: [RecipeId]) -> Set<RecipeId> {
-  @recipes_in(@graph.ancestors(@flags_for(goals)), goals)
+  @recipes_in(@graph.ancestors(@flags_for(goals)))
 }
 
 fn Feeds.flags_for(self, recipes: [RecipeId]) -> List<Bool> {
@@ -89,8 +89,8 @@ fn Feeds.flags_for(self, recipes: [RecipeId]) -> List<Bool> {
   List.filled_by(@graph.node_count, node => @recipes.get(node) is some(id) and wanted.has(id))
 }
 
-fn Feeds.recipes_in(self, flags: [Bool], others: [RecipeId]) -> Set<RecipeId> {
-  var recipes = Set.of(others)
+fn Feeds.recipes_in(self, flags: [Bool]) -> Set<RecipeId> {
+  var recipes = Set<RecipeId>()
   for node, id in @recipes {
     if flags[node] { recipes.add(id) }
   }
