@@ -71,11 +71,11 @@ pub fn Fraction.of(self, count: Int) -> Int {
 }
 
 // The smallest whole numbers that are in the same proportion as these positive fractions.
-pub fn in_whole_numbers(parts: [Fraction]) -> List<Int> {
+pub fn in_whole_numbers(parts: [Fraction]) -> List<Fraction> {
   var scale = whole(1).over(parts[0])
   for part in parts { scale = scale.times(part.times(scale).denominator()) }
 
-  parts.map(part => part.times(scale).of(1))
+  parts.map(part => part.times(scale))
 }
 
 fn Fraction.denominator(self) -> Fraction { reduced_large(@terms().1, Integer.from_int(1)) }

@@ -24,7 +24,7 @@ test "a share of a count is rounded down, or is too large" {
 }
 
 test "proportions are put in the smallest whole numbers" {
-  expect in_whole_numbers([ratio(1, 2), ratio(1, 3), whole(2)]) == [3, 2, 12]
-  expect in_whole_numbers([whole(30), whole(20)]) == [3, 2]
-  expect in_whole_numbers([ratio(1, Int.max_value()), whole(2)]) fails TooLarge {}
+  expect in_whole_numbers([ratio(1, 2), ratio(1, 3), whole(2)]) == [whole(3), whole(2), whole(12)]
+  expect in_whole_numbers([whole(30), whole(20)]) == [whole(3), whole(2)]
+  expect in_whole_numbers([ratio(1, Int.max_value()), whole(2)])[1].of(1) fails TooLarge {}
 }
