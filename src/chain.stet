@@ -3,9 +3,11 @@
 // A play gives just the list that the planner's would, with its `schedule` and Draft. Those suit a
 // few plays, which is all that most chains get, but are far too slow to search among sizes.
 import ./bag { Bag, PileId }
+import ./circuit { Circuit }
 import ./costs { Costs }
 import ./exact { TooLarge, plus, product }
-import ./jobs { Input, Job, Plan }
+import ./jobs { Errands, Input, Job, Plan }
+import ./layout { Layout }
 import ./market { Market, Quote }
 import ./outlets { Outlets }
 import ./schedule { Need }
@@ -23,14 +25,15 @@ pub type Chain {
   reuse: Reuse?,
   bag: Bag,
   plan: Plan,
-  goods: PileId,  // What's to be sold.
+  circuit: Circuit? = none,  // This takes the plan's place in a route with a Repeat.
+  goods: PileId,             // What's to be sold.
   size: Int = 0,
   // How often stock allows the last play, if no leftovers are sold.
   pub readonly most_runs: Int? = none,
 
   // These are for crafting leftovers, and are laid out when they're first needed.
   later_jobs: Map<RecipeId, Job> = Map(),
-  later_plans: Map<List<Input>, Plan> = Map(),
+  errands: Errands = Errands(),
 }
 
 // `size` is how many lots were sold, and `runs` is how often stock allows that, if it's limited.
@@ -57,13 +60,34 @@ pub fn Chain.new(
   Chain { world, market, sale, reuse, bag, plan, goods }
 }
 
-// Starts afresh, makes `lots` lots and sells them, along with any more that the batches yield. The
-// leftovers stay in the bag, for `tally` and `moves`.
+pub fn Chain.repeating(
+  world: World,
+  market: Market,
+  take standings: List<StandingId>,
+  sale: Quote,
+  costs: Costs,
+  take layout: Layout,
+) -> Chain {
+  var bag = Bag(world, market, standings)
+  goods = bag.pile_of(world.offers[sale.offer].item)
+  plan = Plan(world, edit bag, costs, [], 0)
+  circuit = Circuit(world, edit bag, costs, layout)
+  Chain { world, market, sale, reuse: none, bag, plan, circuit, goods }
+}
+
+// Starts afresh, makes `lots` lots and sells them, along with any more that the batches yield. With
+// a Repeat, it takes that many turns instead, and may not make even one lot. The leftovers stay in
+// the bag, for `tally` and `moves`.
 pub fn Chain.play(edit self, lots: Count, avoids_limits: Bool = false) {
   @bag.empty(avoids_limits)
-  count = product(lots, @sale.lot_size)
-  @plan.make([count], edit @bag)
-  @bag.stock_up(@goods, count)
+  if edit @circuit is some(circuit) {
+    circuit.play(lots, edit @errands, edit @bag)
+  } else {
+    count = product(lots, @sale.lot_size)
+    @plan.make([count], edit @bag)
+    @bag.stock_up(@goods, count)
+  }
+
   @size = lots_taken(@sale, @bag.piles[@goods].held)
   @bag.remove(@goods, @size * @sale.lot_size)
   if @reuse is some(reuse) { @craft_leftovers(reuse) }
@@ -97,24 +121,7 @@ fn Chain.use_up(edit self, id: PileId, recipe: RecipeId, costs: Costs) {
   edit job = @later_jobs.get_or_insert_by(recipe, () => Job(@world, edit @bag, recipe))
   spare = job.inputs.first_where(input => input.pile == id) else panic("an outlet takes its item")
   runs = Count.of((@bag.piles[id].held - spare.per_run.kept) / spare.per_run.used) else return
-
-  var missing = List<Input>(), counts = List<Int>()
-  for input in job.inputs {
-    shortfall = input.need_for(runs).total() - @bag.piles[input.pile].held
-    if shortfall <= 0 { continue }
-    missing.push(input)
-    counts.push(shortfall)
-  }
-
-  if not missing.is_empty() {
-    edit plan = @later_plans.get_or_insert_by(
-      missing,
-      () => Plan(@world, edit @bag, costs, missing, costs.deepest),
-    )
-    plan.make(counts, edit @bag)
-  }
-
-  job.make(runs, edit @bag)
+  @errands.run(job, runs, @world, costs, edit @bag)
 }
 
 // Offers a pile to its buyers, but not to one who would run out in fewer than `least_runs` runs.
@@ -158,6 +165,7 @@ fn Tally.sell(edit self, buyer: Quote, lots: Int) {
 // How many of these runs there's stock for, if each trades `lots` lots.
 fn limited_by(runs: Int?, quote: Quote, lots: Int) -> Int? {
   most = quote.max_lots else return runs
+  if lots == 0 { return runs }
   min(most / lots, runs else most)
 }
 
@@ -168,7 +176,10 @@ pub fn Chain.moves(self, least_runs: Int = 1) -> List<Move> {
     Move.trade(quote.offer, quote.discount, purchase.lots)
   })
 
-  for batch in @bag.batches { moves.push(:make(batch.recipe, batch.runs)) }
+  if @circuit is none {
+    for batch in @bag.batches { moves.push(:make(batch.recipe, batch.runs)) }
+  }
+
   moves.push(:trade(@sale.offer, none, @tally(least_runs).size))
   for id in @bag.touched {
     @sell_off(id, least_runs, (buyer, lots) => {
@@ -176,8 +187,11 @@ pub fn Chain.moves(self, least_runs: Int = 1) -> List<Move> {
     })
   }
 
-  moves
+  if @circuit is some(circuit) { circuit.moves(moves, @bag.batches) } else { moves }
 }
+
+// What the last play spent.
+pub fn Chain.outlay(self) -> Int { @bag.outlay }
 
 // The sizes up to `most` that may earn most in all. A Sweep doesn't craft leftovers.
 pub fn Chain.shortlist(self, most: Size) -> Shortlist {
@@ -191,7 +205,7 @@ pub fn Chain.shortlist(self, most: Size) -> Shortlist {
 
 // Whether some limit has to stop it from growing, as far as its plays so far have shown.
 pub fn Chain.uses_up_limited_stock(self) -> Bool {
-  @sale.is_limited() or @runs_short(@plan) or @later_plans.any((_, plan) => @runs_short(plan))
+  @sale.is_limited() or @runs_short(@plan) or @errands.plans.any((_, plan) => @runs_short(plan))
 }
 
 fn Chain.runs_short(self, plan: Plan) -> Bool {

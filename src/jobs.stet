@@ -136,3 +136,27 @@ pub fn Plan.buys_what_it_makes(self) -> Bool {
   made = Set.of(@jobs.flat_map(job => job.outputs.map(output => output.pile)))
   @jobs.any(job => job.inputs.any(input => input.order is none and made.has(input.pile)))
 }
+
+// Runs jobs that aren't in a plan, and gets whatever they lack. The plans for that are laid out
+// when they're first needed.
+pub type Errands { pub readonly plans: Map<List<Input>, Plan> = Map() }
+
+pub fn Errands.new() -> Errands { Errands {} }
+
+pub fn Errands.run(edit self, job: Job, runs: Count, world: World, costs: Costs, edit bag: Bag) {
+  var missing = List<Input>(), counts = List<Int>()
+  for input in job.inputs {
+    shortfall = input.need_for(runs).total() - bag.piles[input.pile].held
+    if shortfall <= 0 { continue }
+    missing.push(input)
+    counts.push(shortfall)
+  }
+
+  if not missing.is_empty() {
+    edit plan =
+      @plans.get_or_insert_by(missing, () => Plan(world, edit bag, costs, missing, costs.deepest))
+    plan.make(counts, edit bag)
+  }
+
+  job.make(runs, edit bag)
+}

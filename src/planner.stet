@@ -1,11 +1,14 @@
 // Compares an item's costs with what a vendor pays, and turns a gap into a route in whole items.
+import ./bag { SoldOut }
 import ./chain { Chain, Reuse }
 import ./costs { Costs, is_clearly_less }
 import ./discounts { IndexedWorld }
 import ./draft { Draft, OutOfStock }
 import ./exact { TooLarge, product }
+import ./layout { Layout }
 import ./market { Market, Quote, RuledOut, list_price }
 import ./outlets { Outlets }
+import ./repeats { Setback, fewest_turns }
 import ./route { Refusal, Route, check_route, is_route_in }
 import ./schedule { Batch, Need, need_for, schedule }
 import ./sizing { Worth, best_size, earns_ever_more }
@@ -28,8 +31,8 @@ pub type Outcome =
 pub type Planner {
   world: read World,
   indexed: IndexedWorld,
-  market: Market,
-  costs: Costs,
+  pub readonly market: Market,
+  pub readonly costs: Costs,
   by_products: ByProducts?,
 }
 
@@ -100,6 +103,31 @@ pub fn Planner.plan(self, sale: OfferId) -> Outcome {
   }
 
   outcome
+}
+
+// Looks for the fewest turns with which a cycle pays, with a sale under this quote.
+pub fn Planner.plan_repeat(self, layout: Layout, sale: Quote) -> Outcome {
+  claim @vouches_for(result)
+
+  {
+    everyone = List.filled_by(@world.standings.size, at => StandingId.at(@world.standings, at))
+    var chain = Chain.repeating(@world, @market, everyone, sale, @costs, layout)
+    turns = fewest_turns(edit chain)
+    chain.play(turns)
+    @checked(chain.moves(), Origin {
+      sale,
+      approach: Approach { costs: @costs },
+      depth: 0,
+      lots: turns,
+    })
+  } catch e {
+    match e {
+      Setback(:limits) => :capped([])
+      Setback(:out_of_reach) => :nothing
+      Setback(:too_large) | TooLarge(_) => if layout.is_sure { :too_large } else { :nothing }
+      SoldOut(_) => panic("these turns have been played already")
+    }
+  }
 }
 
 pub type Resized = better(Route) | no_better | ever_more

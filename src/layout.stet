@@ -1,0 +1,93 @@
+// Divides a lead's recipes into those before a Repeat, in it and after it.
+import ./costs { Costs }
+import ./feeds { Feeds }
+import ./fraction { Fraction, whole }
+import ./market { Market }
+import ./survey { Lead }
+import ./turns { Runs, add_gains, gains_of, turn_of }
+import ./world { Count, ItemId, RecipeId, World }
+
+// A recipe that crafts the gains further. It's run as often as the `shares` allow, which are its
+// runs for each of an item that's at hand. If it has none, it keeps pace with the turns.
+pub data Sequel { recipe: RecipeId, per_turn: Fraction, shares: List<(ItemId, Fraction)> }
+
+// Whatever these recipes lack is got by its cheapest chain.
+pub data Layout {
+  before: Runs = Map(),  // For each turn.
+  turn: List<(RecipeId, Count)>,
+  after: List<Sequel> = [],
+  goods: Map<ItemId, Fraction>,  // What there is to sell, for each turn.
+  is_sure: Bool = false,         // It has all of the lead's recipes, so enough turns will pay.
+}
+
+// The simplest comes first. There are none if the seed can't be had within the depth.
+pub fn layouts_for(
+  world: World,
+  market: Market,
+  costs: Costs,
+  lead: Lead,
+  max_depth: Size,
+) -> List<Layout> {
+  feeds = Feeds(world, lead.runs.keys())
+  cyclic = lead.cycles.flat_map(cycle => cycle)
+  fed = feeds.fed_by(cyclic)
+  inside = fed.intersection(feeds.feeding(cyclic))
+  turn = turn_of(world, market, costs, lead.runs.filter((id, _) => inside.has(id))) else return []
+
+  var before = Runs(), after = Runs()
+  for id in Feeds(world, turn.rest.keys()).in_order() { after[id] = turn.rest[id].over(turn.count) }
+  for id in feeds.in_order() {
+    if inside.has(id) { continue }
+    edit side = if fed.has(id) { after } else { before }
+    side[id] = lead.runs[id].over(turn.count)
+  }
+
+  plain = Layout {
+    turn: turn.runs.map((id, runs) => (id, runs.of(1))),
+    goods: gains_of(world, turn.runs).filter((_, gain) => gain.sign() > 0),
+    is_sure: before.is_empty() and after.is_empty(),
+  }
+
+  crafted = Layout { ..plain.followed_by(world, after), is_sure: before.is_empty() }
+  var layouts: List<Layout> = [plain]
+  if not after.is_empty() {
+    // A gain that nobody buys is crafted further, even if the others would pay without it.
+    has_buyers = plain.goods.all((item, _) => not market.buyers[item].is_empty())
+    layouts.insert(Int(has_buyers), crafted)
+  }
+
+  // Its own way to get the supplies may be cheaper, through their by-products.
+  if not before.is_empty() and longest_chain(world, before.keys()) <= max_depth {
+    layouts.push(Layout { ..crafted, before, is_sure: true })
+  }
+
+  layouts
+}
+
+fn Layout.followed_by(self, world: World, runs: Runs) -> Layout {
+  var goods = copy @goods, after = List<Sequel>()
+  for id, per_turn in runs {
+    recipe = world.recipes[id]
+    shares = recipe.inputs.keys().filter_map(item => {
+      (held, used) = (try goods.get(item), per_turn.times(whole(-recipe.gain(item))))
+      if used.sign() > 0 and not held.is_below(used) { (item, per_turn.over(held)) } else { none }
+    })
+
+    after.push(Sequel { recipe: id, per_turn, shares })
+    add_gains(edit goods, recipe, per_turn)
+    goods.retain((_, count) => count.sign() > 0)
+  }
+
+  Layout { ..self, after, goods }
+}
+
+fn longest_chain(world: World, in_order: [RecipeId]) -> Int {
+  var depths = Map<ItemId, Int>()
+  for id in in_order {
+    recipe = world.recipes[id]
+    depth = 1 + (recipe.inputs.keys().filter_map(item => try depths.get(item)).max() else 0)
+    for item in recipe.yields() { depths[item] = max(depth, depths.get(item) else 0) }
+  }
+
+  depths.values().max() else 0
+}
