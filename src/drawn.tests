@@ -1,8 +1,8 @@
 // These tests run the real main on drawn worlds, and hold its whole report against the model.
 import server/scenarios { CommandResult, run_command, write_file }
 import ./main
-import ./mixes { is_beaten_with_tools }
-import ./model { Model, Shape, Use, items_in, max_depth }
+import ./mixes { feeds_itself, is_beaten_with_tools, items_named_by, paying_cycles }
+import ./model { Craft, Model, Shape, Use, items_in, max_depth }
 import ./player { Outcome, cited_places, follow_route, rows_of }
 import ./rival { Rival }
 
@@ -82,11 +82,17 @@ fn check_world(model: Model, depth: Int, effort: Int) -> Report {
   }
 
   if not beatable.is_empty() { expect not report.loops.is_empty() }
-  if model.shape != :by_products { expect report.loops.is_empty() == beatable.is_empty() }
+  if beatable.is_empty() and model.crafts.all((_, craft) => not has_by_products(craft)) {
+    expect report.loops.all(route => route.turns > 0)
+  }
+
   if effort == full_effort { expect report.doubted.is_empty() }
 
-  // A price that only a deeper chain can beat isn't passed over in silence.
-  for place in model.beatable_lines(max_depth) {
+  // A price that only a deeper chain can beat isn't passed over in silence. The note leaves out
+  // the recipes of a route with a Repeat, so this does without those.
+  repeats = (report.loops + report.limited).filter(route => route.turns > 0)
+  crafts = model.crafts.filter((place, _) => not repeats.any(route => route.places.has(place)))
+  for place in (Model { ..model, crafts }).beatable_lines(max_depth) {
     expect report.has_loop_through(place) or report.doubted.has(place) or report.has_depth_note
   }
 
@@ -106,7 +112,7 @@ fn check_world(model: Model, depth: Int, effort: Int) -> Report {
   without_rivals = Model { ..model, rivals: [] }
   for place in report.endless_with_tools {
     expect without_rivals.beatable_lines(depth, model.scarce_items()).has(place)
-      or (report.limited.any(route => route.places.has(place) and has_by_products(route))
+      or (report.limited.any(route => route.places.has(place) and route.crafts.any(has_by_products))
         and is_beaten_with_tools(model, place))
     expect not report.has_loop_through(place)
   }
@@ -124,9 +130,7 @@ fn check_world(model: Model, depth: Int, effort: Int) -> Report {
   report
 }
 
-fn has_by_products(route: Outcome) -> Bool {
-  route.crafts.any(craft => craft.gains().count(gain => gain > 0) > 1)
-}
+fn has_by_products(craft: Craft) -> Bool { craft.gains().count(gain => gain > 0) > 1 }
 
 table exit_code_for(loops: Int, doubts: Int, limited: Int) -> Int {
   0 | 0 | 0 => 0
@@ -286,6 +290,48 @@ test "a world whose only loops need several outputs of one recipe has one report
     }
 
     for use in Use.all { expect uses.count(each => each == use) >= 20 }
+  })
+}
+
+// Returns how many cycles pay.
+fn check_cycles(model: Model, report: Report, depth: Int) -> Int {
+  for route in report.loops + report.limited {
+    if route.turns == 0 { continue }
+    var common = 0
+    for (_, runs) in route.turn { common = common.gcd(runs) }
+    expect common == 1
+  }
+
+  cycles = paying_cycles(model, depth)
+  if not report.doubted.is_empty() { return cycles.size }
+
+  // A cycle may go unreported only if a loop goes round one that shares an item with it, or if one
+  // of its prices has a loop anyway.
+  reported = items_named_by(report.loops.flat_map(route => {
+    route.crafts.filter(craft => feeds_itself(craft, route.crafts))
+  }))
+
+  for cycle in cycles {
+    prices = cycle.places.keys().filter(place => model.trades.get(place)?.is_purchase == false)
+    expect reported.has_any(cycle.items) or prices.any(place => report.has_loop_through(place))
+  }
+
+  cycles.size
+}
+
+test "each cycle that pays is reported, unless one that shares an item with it is" with scenarios {
+  set_time_limit(120s)
+  (shape, (depth, effort)) = (each(Shape.plain, Shape.by_products), each((8, full_effort), (8, 0)))
+  with_tool(() => {
+    var paying = 0, repeated = 0
+    for seed in 0..400 {
+      model = Model(seed, shape).with_salvage(seed)
+      report = check_world(model, depth, effort)
+      paying += Int(check_cycles(model, report, depth) > 0)
+      repeated += Int(report.loops.any(route => route.turns > 0))
+    }
+
+    expect 50 < paying < 350 and repeated > 30
   })
 }
 

@@ -6,7 +6,7 @@ import ./world { ItemId, OfferId, Source, World }
 
 pub data Gaps {
   // Recipes that would lower a cost if chains could be one deeper. A cycle that multiplies an item
-  // shows up here at any depth, even if it hasn't yet paid for its first items.
+  // shows up here at any depth, unless it has a route with a Repeat.
   deeper_recipes: List<Source>,
   // Items that a recipe needs, but that coins alone can't get. They're loot, or misspelled.
   unsupplied: List<ItemId>,
@@ -16,8 +16,16 @@ pub data Gaps {
 }
 
 pub fn find_gaps(world: World, findings: Findings, max_depth: Size) -> Gaps {
+  var repeated = Set<Source>()
+  for routes in [findings.endless[..], findings.limited[..]] {
+    for route in routes {
+      if route.turn() is not none { repeated.extend(route.sources()) }
+    }
+  }
+
+  lowering = findings.still_lowering.keys().sorted().map(id => world.recipes[id].source)
   Gaps {
-    deeper_recipes: findings.still_lowering.keys().sorted().map(id => world.recipes[id].source),
+    deeper_recipes: lowering.filter(line => not repeated.has(line)),
     unsupplied: unsupplied(world),
     endless_with_tools: endless_with_tools(world, findings, max_depth),
   }

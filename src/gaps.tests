@@ -21,11 +21,12 @@ test "salvage that returns more than went in is named at any depth" {
   expect deeper_lines("salvage 1 axe -> 2 bar + 1 hide" + shop, 7).is_empty()
 }
 
-test "so is a cycle that gains very little on each turn" {
-  shop = "vendor A\nsells 1 ingot for 10\nbuys 1 ingot for 5"
+test "so is a cycle that gains very little on each turn, unless it has a route with a Repeat" {
+  shop = "vendor A\nsells 1 ingot for 10"
   for count in [200, 1_000_000_000] {
     cycle = "recipe {count} ingot -> 1 plate\nsalvage 1 plate -> {count + 1} ingot\n"
     expect deeper_lines(cycle + shop, 8) == [1] and deeper_lines(cycle + shop, 9) == [2]
+    expect deeper_lines(cycle + shop + "\nbuys 1 ingot for 5", 8).is_empty()
   }
 }
 

@@ -60,17 +60,19 @@ test "a chain that's deeper than --depth isn't followed, and the report says wha
   })
 }
 
-test "a cycle that gains under 1% a turn gets a note, and is a loop at a larger depth"
+test "a cycle that gains under 1% a turn is a Repeat, unless the depth allows all of its turns"
     with scenarios {
   with_tool(() => {
     cycle = "recipe 200 ingot -> 1 plate\nsalvage 1 plate -> 201 ingot\n"
     write_file("w", cycle + "vendor A\nsells 1 ingot for 10\nbuys 1 ingot for 5")
-    result = run_command("w")
-    expect result.exit_code == 0 and result.stdout.contains("find more.\n  w:1  recipe 200 ingot")
 
-    // It takes 139 turns to double the ingots.
-    expect run_command("w --depth 277").exit_code == 0
-    expect run_command("w --depth 278").exit_code == 1
+    // It takes 139 turns to double the ingots, if each turn uses them all.
+    for depth in [8, 277, 278] {
+      result = run_command("w --depth {depth}")
+      expect result.exit_code == 1 and result.stdout.contains("Found 1 endless loop ")
+      expect result.stdout.contains("Repeat     201 times:") == (depth < 278)
+      expect result.stdout.contains("find more.\n  w:1  recipe 200 ingot") == (depth == 278)
+    }
   })
 }
 

@@ -1,6 +1,6 @@
 // Every way to mix a small world's lines so that no item runs short, if each may be used any
 // number of times. This works by cancelling one item after another, and calls none of the program.
-import ./model { Model, items_in }
+import ./model { Craft, Model, items_in }
 
 // `gains` has a count for each item. `lines` has a bit for each line that's used, and for each item
 // that's thrown away.
@@ -59,4 +59,45 @@ fn cancel(mixes: [Mix], item: Int) -> List<Mix> {
 pub fn is_beaten_with_tools(model: Model, place: Str) -> Bool {
   everything = model.perks.values().flat_map(perk => perk.standings)
   paying_mixes(model, everything, model.obtainable()).any(places => places.has(place))
+}
+
+// A cycle that pays: the items that its recipes name, and all of the places in its mix.
+pub data Cycle { items: Set<Int>, places: Set<Text> }
+
+// Those that some character can run without limited stock. This asks that all of a mix's inputs be
+// within the depth, where the search asks that only of the seed and the supplies.
+pub fn paying_cycles(model: Model, depth: Int) -> List<Cycle> {
+  var cycles = List<Cycle>(), seen = Set<List<Int>>()
+  for held in model.characters() {
+    if not seen.add(model.trades.values().map(trade => model.price(trade, held))) { continue }
+    for places in paying_mixes(model, held, Set.of(model.costs(depth, held).keys())) {
+      crafts = places.keys().filter_map(place => try model.crafts.get(place))
+      cyclic = crafts.filter(craft => feeds_itself(craft, crafts))
+      if cyclic.is_empty() or max(cyclic.size, crafts.size - cyclic.size) > depth { continue }
+      cycles.push(Cycle { items: items_named_by(cyclic), places })
+    }
+  }
+
+  cycles
+}
+
+pub fn items_named_by(crafts: [Craft]) -> Set<Int> {
+  Set.of(crafts.flat_map(craft => items_in(craft.inputs).keys() + items_in(craft.outputs).keys()))
+}
+
+pub fn feeds_itself(craft: Craft, crafts: [Craft]) -> Bool {
+  var fed = crafts.filter(other => feeds(craft, other))
+  for _ in crafts {
+    fed = crafts.filter(other => fed.has(other) or fed.any(each => feeds(each, other)))
+  }
+
+  fed.has(craft)
+}
+
+fn feeds(maker: Craft, user: Craft) -> Bool {
+  List
+    .filled_by(maker.inputs.size, item => item)
+    .any(
+      item => maker.outputs[item] > maker.inputs[item] and user.outputs[item] < user.inputs[item]
+    )
 }

@@ -126,13 +126,16 @@ pub fn Model.with_drawn_limits(self, seed: Int, most: Int) -> Model {
 fn Model.limited_by(self, limit_for: fn(Trade) -> Int?) -> Model {
   var model = self
   for place, trade in @trades {
-    changed = Trade { ..trade, limit: limit_for(trade) }
-    (file, line) = file_and_line(place)
-    model.files[file][line - 1] = changed.line()
-    model.trades[place] = changed
+    model.rewrite(place, Trade { ..trade, limit: limit_for(trade) })
   }
 
   model
+}
+
+fn Model.rewrite(edit self, place: Str, trade: Trade) {
+  (file, line) = file_and_line(place)
+  @files[file][line - 1] = trade.line()
+  @trades[place] = trade
 }
 
 // The same world, if a vendor who'll trade one lot would trade any number. Its files are unchanged.
@@ -178,10 +181,34 @@ fn Model.try_craft(edit self, edit rng: random.Rng, values: [Int]) {
   }
 
   (is_salvage, fee) = (rng.chance(0.3), rng.below(3))
-  keyword = if is_salvage { "salvage" } else { "recipe" }
-  line = "{keyword} {written(inputs)} -> {written(outputs)} fee {fee}"
-  place = @write(rng.below(file_count), line)
-  @crafts[place] = Craft { is_salvage, inputs, outputs, fee }
+  @add_craft(rng.below(file_count), Craft { is_salvage, inputs, outputs, fee })
+}
+
+fn Model.add_craft(edit self, file: Int, take craft: Craft) {
+  keyword = if craft.is_salvage { "salvage" } else { "recipe" }
+  line = "{keyword} {written(craft.inputs)} -> {written(craft.outputs)} fee {craft.fee}"
+  place = @write(file, line)
+  @crafts[place] = craft
+}
+
+// The same world, where some of what's crafted can be salvaged for about its parts. Its vendors pay
+// little, so that a loop mostly takes many turns.
+pub fn Model.with_salvage(self, seed: Int) -> Model {
+  var rng = random.new(seed), model = self
+  for craft in rng.sample(@crafts.values(), 2) {
+    outputs = craft.inputs.map(count => max(count - Int(rng.chance(0.3)), 0))
+    var salvage = Craft { is_salvage: true, inputs: craft.outputs, outputs, fee: rng.below(3) }
+    salvage.outputs[rng.below(outputs.size)] += 1
+    model.add_craft(rng.below(file_count), salvage)
+  }
+
+  for place, trade in @trades {
+    if not trade.is_purchase {
+      model.rewrite(place, Trade { ..trade, price: trade.price / 3 })
+    }
+  }
+
+  model
 }
 
 fn worth(counts: [Int], values: [Int]) -> Int {

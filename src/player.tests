@@ -12,6 +12,8 @@ pub data Outcome {
   traded: Map<Text, Int>,
   crafts: List<Craft>,
   is_warned: Bool,
+  turn: List<(Craft, Int)>,  // What it repeats, if anything.
+  turns: Int,
 }
 
 pub fn Outcome.total(self) -> Int { @profit * (@runs else 0) }
@@ -26,6 +28,8 @@ type Player {
   traded: Map<Text, Int> = Map(),  // How many items were traded on each line.
   crafted: List<(Craft, Int)> = [],
   used: Set<Text> = Set(),
+  turn: List<(Craft, Int)> = [],
+  turns: Int = 0,
 }
 
 fn number(word: Str) -> Int {
@@ -45,13 +49,48 @@ fn Player.follow(edit self, row: Str) {
   description = if model.trades.get(place) is some(trade) {
     @trade(place, trade, number(words[1]))
   } else {
-    runs = words.find("times").map(at => number(words[at - 1])) else 1
-    @craft(model.crafts[place], runs)
+    @craft(model.crafts[place], runs_in(row))
   }
 
   amount = if @coins == before { "" } else { " {signed(@coins - before)}" }
   expect row == "{description}{amount} {place}"
   @stake = max(@stake, -@coins)
+}
+
+fn runs_in(row: Str) -> Int {
+  words = row.words().list()
+  words.find("times").map(at => number(words[at - 1])) else 1
+}
+
+// Follows a row such as "Repeat 91 times:", and the rows of its turn.
+fn Player.repeat(edit self, heading: Str, rows: [Text]) {
+  model = @model
+  turns = number(heading.words().list()[1])
+  expect @turn.is_empty() and turns > 0 and heading == "Repeat {turns.with_noun("time")}:"
+  places = rows.map(row => "{row.cut_last(' ').1 else ""}")
+  expect Set.of(places).size == rows.size and rows.size >= 2
+  turn = List.filled_by(rows.size, at => (model.crafts[places[at]], runs_in(rows[at])))
+
+  // Each turn changes the bag by as much, so it's at its lowest in the first or the last.
+  (bag, coins, crafted) = (copy @bag, @coins, @crafted.size)
+  for done in [0, turns - 1] {
+    @bag = List.filled_by(bag.size, item => bag[item] + done * gain_of(turn, item))
+    for at, (craft, runs) in turn {
+      fees = if craft.fee == 0 { "" } else { " {signed(-craft.fee * runs * turns)}" }
+      expect rows[at] == "{@craft(craft, runs)}{fees} {places[at]}"
+    }
+  }
+
+  @crafted.truncate(crafted)
+  @crafted.extend(turn.map(((craft, runs)) => (craft, runs * turns)))
+  @coins = coins - turns * turn.sum(((craft, runs)) => runs * craft.fee)
+  @stake = max(@stake, -@coins)
+  @used.extend(places)
+  (@turn, @turns) = (turn, turns)
+}
+
+pub fn gain_of(turn: [(Craft, Int)], item: Int) -> Int {
+  turn.sum(((craft, runs)) => runs * (craft.outputs[item] - craft.inputs[item]))
 }
 
 // Returns the words that describe the trade.
@@ -148,13 +187,27 @@ pub fn follow_route(model: Model, text: Str) -> Outcome {
 
   var player = Player { model, standings, cited, bag: List.filled(model.shape.item_count, 0) }
   steps = rows.find_where(row => row.starts_with("Profit")) else panic("there's no profit")
-  for row in rows[..steps] { player.follow(row) }
+  turn_size = top.lines().count(line => line.starts_with("    "))
+  repeat = rows[..steps].find_where(row => row.starts_with("Repeat")) else steps
+  for row in rows[..repeat] { player.follow(row) }
+  if repeat < steps {
+    later = rows[repeat + 1 + turn_size..steps]
+    expect rows[..repeat].all(row => not row.starts_with("Sell"))
+    expect later.all(row => not row.starts_with("Buy"))
+    player.repeat(rows[repeat], rows[repeat + 1..][..turn_size])
+    for row in later { player.follow(row) }
+  }
 
   profit = player.coins
   expect profit > 0
   expect heading
     == "start with {player.stake.with_noun("coin")}, and make {profit.with_noun("coin")} each time"
   var ending: List<Text> = ["Profit {signed(profit)}"]
+  if repeat < steps {
+    gains = List.filled_by(player.bag.size, item => max(gain_of(player.turn, item), 0))
+    ending.push("Each turn gains: {written(gains)}")
+  }
+
   if player.bag.any(count => count > 0) { ending.push("Left over: {written(player.bag)}") }
   expect rows[steps..].map(row => in_item_order(row)) == ending
 
@@ -179,14 +232,16 @@ pub fn follow_route(model: Model, text: Str) -> Outcome {
     traded: player.traded,
     crafts: player.crafted.map(((craft, _)) => craft),
     is_warned: warning is not none,
+    turn: player.turn,
+    turns: player.turns,
   }
 }
 
-// Leftovers may be listed in any order.
+// Leftovers and gains may be listed in any order.
 fn in_item_order(row: Str) -> Text {
-  stacks = row.strip_prefix("Left over: ") else return row
+  (label, some(stacks)) = row.cut_text(": ") else return row
   in_order = stacks.split_text(" + ").list().sorted_by(stack => stack.cut(' ').1 else "")
-  "Left over: {in_order.join(" + ")}"
+  "{label}: {in_order.join(" + ")}"
 }
 
 // Checks that each row quotes its line, once and in order, and returns their places.

@@ -4,6 +4,9 @@
 // Trying every character would take far too long, so the search tries all the discounts at
 // once. Few prices can be beaten even then. Where a route needs two rival standings, the search
 // splits in two, and between them the branches cover every character.
+part hunt
+
+import ./feeds { all_feeds }
 import ./market { RuledOut }
 import ./planner { Obstacle, Origin, Planner }
 import ./route { Route, is_route_in }
@@ -47,8 +50,10 @@ pub fn search(world: World, reach: Reach) -> Findings {
     offer_ids[offer.source] = id
   }
 
-  var state = Search { world, reach, offer_ids, replaceable: replaceable_recipes(world) }
+  (replaceable, regions) = (replaceable_recipes(world), all_feeds(world).regions())
+  var state = Search { world, reach, offer_ids, replaceable, regions }
   for pass in passes(world, is_endless: true) { state.run(pass, sales) }
+  state.hunt_endless(sales)
 
   // A limited route mustn't stand in for an endless one that's still in doubt.
   if world.offers.any(offer => offer.limit is not none) {
@@ -115,9 +120,12 @@ type Search {
   reach: Reach,
   offer_ids: Map<Source, OfferId>,
   replaceable: Set<RecipeId>,
+  regions: Map<ItemId, Int>,
   tried: Map<Branch, Set<OfferId>> = Map(),  // The sales that this pass has planned in each.
   routes: Map<OfferId, Route> = Map(),  // As they were found. Only these steer the search.
   sized: Map<OfferId, Route> = Map(),  // The limited route that's worth most, at its best size.
+  cycles: List<List<RecipeId>> = [],  // Those that have a route.
+  further_loops: List<Route> = [],  // Cycles whose price has a loop by another cycle.
   ever_more: Set<OfferId> = Set(),
   too_large: Set<OfferId> = Set(),
   unfinished: Set<OfferId> = Set(),
@@ -125,6 +133,7 @@ type Search {
   still_lowering: Set<RecipeId> = Set(),
 }
   claim every _, route in @routes { is_route_in(@world, route) }
+  claim every route in @further_loops { is_route_in(@world, route) }
   claim every _, route in @sized { is_route_in(@world, route) and route.limit is not none }
 
 fn Search.run(edit self, pass: Pass, sales: [OfferId]) {
@@ -312,6 +321,10 @@ fn Search.endless_loops(self, sales: [OfferId]) -> List<Route> {
   var loops = List<Route>(), seen = Set<List<Source>>()
   for sale in sales {
     route = @routes.get(sale) else continue
+    if route.limit is none and seen.add(route.sources()) { loops.push(route) }
+  }
+
+  for route in @further_loops {
     if route.limit is none and seen.add(route.sources()) { loops.push(route) }
   }
 

@@ -1,0 +1,280 @@
+// These tests run the real main on worlds whose recipes feed one another.
+import server/scenarios { CommandResult, run_command, write_file }
+import ./main
+
+fn with_tool(scene: fn()) { scenarios.run(main.main, autostart: false, scene) }
+
+fn run_on(world: Str, options: Str = "") -> CommandResult {
+  write_file("world.txt", world)
+  run_command("world.txt {options}")
+}
+
+test "salvage that gives back more than the recipe took is a loop with a Repeat" with scenarios {
+  world = """
+    vendor Smith
+    sells 1 ingot for 100
+    buys 1 ingot for 10
+    recipe 10 ingot -> 1 plate
+    salvage 1 plate -> 11 ingot
+    """
+  expected = """
+    ENDLESS LOOPS
+
+    Loop 1: start with 1,000 coins, and make 10 coins each time
+      Buy        10 ingot from Smith, at 100 each  -1,000  world.txt:2
+      Repeat     91 times:
+        Craft    10 ingot -> 1 plate                       world.txt:4
+        Salvage  1 plate -> 11 ingot                       world.txt:5
+      Sell       101 ingot to Smith, at 10 each    +1,010  world.txt:3
+      Profit                                          +10
+      Each turn gains: 1 ingot
+      Data lines:
+        world.txt:2  sells 1 ingot for 100
+        world.txt:3  buys 1 ingot for 10
+        world.txt:4  recipe 10 ingot -> 1 plate
+        world.txt:5  salvage 1 plate -> 11 ingot
+
+    Found 1 endless loop and 0 limited routes, at chain depth 8.
+
+    """
+  with_tool(() => {
+    expect run_on(world) == CommandResult { exit_code: 1, stdout: expected }
+  })
+}
+
+test "a billion turns are counted, with the smallest whole runs for each" with scenarios {
+  world = """
+    vendor Smith
+    sells 1 ingot for 1000000000
+    buys 1 ingot for 10
+    recipe 3 ingot -> 2 plate fee 1
+    salvage 3 plate -> 5 ingot
+    """
+  expected = """
+    ENDLESS LOOPS
+
+    Loop 1: start with 12,857,142,819 coins, and make 1 coin each time
+      Buy        9 ingot from Smith, at 1,000,000,000 each   -9,000,000,000  world.txt:2
+      Repeat     1,285,714,273 times:
+        Craft    3 ingot -> 2 plate, 3 times                 -3,857,142,819  world.txt:4
+        Salvage  3 plate -> 5 ingot, 2 times                                 world.txt:5
+      Sell       1,285,714,282 ingot to Smith, at 10 each   +12,857,142,820  world.txt:3
+      Profit                                                             +1
+      Each turn gains: 1 ingot
+      Data lines:
+        world.txt:2  sells 1 ingot for 1000000000
+        world.txt:3  buys 1 ingot for 10
+        world.txt:4  recipe 3 ingot -> 2 plate fee 1
+        world.txt:5  salvage 3 plate -> 5 ingot
+
+    Found 1 endless loop and 0 limited routes, at chain depth 8.
+
+    """
+  with_tool(() => {
+    expect run_on(world) == CommandResult { exit_code: 1, stdout: expected }
+  })
+}
+
+test "a cycle that hands back its parts pays by what else it gives" with scenarios {
+  world = """
+    vendor Smith
+    sells 1 ingot for 20
+    sells 1 hide for 15
+    buys 1 dust for 7
+    recipe 5 ingot -> 1 plate
+    recipe 2 hide -> 1 strap
+    recipe 2 plate + 1 strap -> 1 armor fee 2
+    salvage 1 armor -> 10 ingot + 2 hide + 1 dust
+    """
+  expected = """
+    ENDLESS LOOPS
+
+    Loop 1: start with 324 coins, and make 5 coins each time
+      Buy        10 ingot from Smith, at 20 each        -200  world.txt:2
+      Buy        2 hide from Smith, at 15 each           -30  world.txt:3
+      Repeat     47 times:
+        Craft    5 ingot -> 1 plate, 2 times                  world.txt:5
+        Craft    2 hide -> 1 strap                            world.txt:6
+        Craft    2 plate + 1 strap -> 1 armor            -94  world.txt:7
+        Salvage  1 armor -> 10 ingot + 2 hide + 1 dust        world.txt:8
+      Sell       47 dust to Smith, at 7 each            +329  world.txt:4
+      Profit                                              +5
+      Each turn gains: 1 dust
+      Left over: 10 ingot + 2 hide
+      Data lines:
+        world.txt:2  sells 1 ingot for 20
+        world.txt:3  sells 1 hide for 15
+        world.txt:4  buys 1 dust for 7
+        world.txt:5  recipe 5 ingot -> 1 plate
+        world.txt:6  recipe 2 hide -> 1 strap
+        world.txt:7  recipe 2 plate + 1 strap -> 1 armor fee 2
+        world.txt:8  salvage 1 armor -> 10 ingot + 2 hide + 1 dust
+
+    Found 1 endless loop and 0 limited routes, at chain depth 8.
+
+    """
+  with_tool(() => {
+    expect run_on(world) == CommandResult { exit_code: 1, stdout: expected }
+  })
+}
+
+test "a cycle's supplies may need a discount, and its gain may be crafted further" with scenarios {
+  world = """
+    vendor Smith
+    sells 1 ingot for 100
+    buys 1 ring for 10
+    vendor Pit
+    sells 1 coal for 10
+    discount 50% for Guild
+    standing Guild
+    recipe 10 ingot + 1 coal -> 1 plate
+    salvage 1 plate -> 11 ingot
+    recipe 1 ingot -> 1 ring
+    """
+  expected = """
+    ENDLESS LOOPS
+
+    Loop 1: start with 1,905 coins, and make 5 coins each time
+      Needs: Guild
+      Buy        10 ingot from Smith, at 100 each        -1,000  world.txt:2
+      Buy        181 coal from Pit, at 5 each (50% off)    -905  world.txt:5
+      Repeat     181 times:
+        Craft    10 ingot + 1 coal -> 1 plate                    world.txt:8
+        Salvage  1 plate -> 11 ingot                             world.txt:9
+      Craft      1 ingot -> 1 ring, 191 times                    world.txt:10
+      Sell       191 ring to Smith, at 10 each           +1,910  world.txt:3
+      Profit                                                 +5
+      Each turn gains: 1 ingot
+      Data lines:
+        world.txt:2   sells 1 ingot for 100
+        world.txt:3   buys 1 ring for 10
+        world.txt:5   sells 1 coal for 10
+        world.txt:6   discount 50% for Guild
+        world.txt:8   recipe 10 ingot + 1 coal -> 1 plate
+        world.txt:9   salvage 1 plate -> 11 ingot
+        world.txt:10  recipe 1 ingot -> 1 ring
+
+    Found 1 endless loop and 0 limited routes, at chain depth 8.
+
+    """
+  with_tool(() => {
+    expect run_on(world) == CommandResult { exit_code: 1, stdout: expected }
+  })
+}
+
+test "a cycle that needs rival discounts isn't a loop" with scenarios {
+  world = """
+    vendor Smith
+    sells 1 ingot for 100
+    buys 1 ingot for 15
+    vendor Pit
+    sells 1 coal for 10
+    discount 50% for Guild
+    vendor Dock
+    sells 1 flux for 10
+    discount 50% for Smugglers
+    exclusive Guild, Smugglers
+    recipe 10 ingot + 1 coal + 1 flux -> 1 plate
+    salvage 1 plate -> 11 ingot
+    """
+  expected = """
+    These recipes were still lowering costs. A larger --depth may find more.
+      world.txt:11  recipe 10 ingot + 1 coal + 1 flux -> 1 plate
+
+    Found 0 endless loops and 0 limited routes, at chain depth 8.
+
+    """
+  with_tool(() => {
+    expect run_on(world) == CommandResult { exit_code: 0, stdout: expected }
+  })
+}
+
+test "nor is a cycle that only breaks even" with scenarios {
+  world = """
+    vendor Smith
+    sells 1 ingot for 100
+    buys 1 ingot for 10
+    recipe 10 ingot -> 1 plate fee 10
+    salvage 1 plate -> 11 ingot
+    """
+  expected = """
+    These recipes were still lowering costs. A larger --depth may find more.
+      world.txt:4  recipe 10 ingot -> 1 plate fee 10
+
+    Found 0 endless loops and 0 limited routes, at chain depth 8.
+
+    """
+  with_tool(() => {
+    expect run_on(world) == CommandResult { exit_code: 0, stdout: expected }
+  })
+}
+
+fn count_in(result: CommandResult, words: Str) -> Int { result.stdout.count(words) }
+
+const smith = """
+  vendor Smith
+  sells 1 ingot for 100
+  buys 1 ingot for 10
+  recipe 10 ingot -> 1 plate
+  salvage 1 plate -> 11 ingot
+
+  """
+
+test "a price that has a loop keeps its list, and the cycle in that needs no other" with scenarios {
+  with_tool(() => {
+    result = run_on(smith + "buys 1 ingot for 95")
+    expect result.stdout.contains("Found 1 endless loop ") and count_in(result, "Repeat") == 0
+  })
+}
+
+test "neither a loop nor another cycle hides a cycle, and a Repeat counts as a step"
+    with scenarios {
+  with_tool(() => {
+    hides = smith.replace("Smith", "Tanner").replace("ingot", "hide").replace("plate", "boot")
+    chain = "sells 1 a for 1\nbuys 1 c for 2\nrecipe 1 a -> 1 b\nrecipe 1 b -> 1 c\n"
+    result = run_on(smith + hides + chain)
+    expect result.stdout.contains("Found 3 endless loops") and count_in(result, "91 times:") == 2
+    expect result.stdout.contains("Loop 1: start with 1 coin,")
+  })
+}
+
+test "two cycles that share no item each get a route to the same price" with scenarios {
+  with_tool(() => {
+    ingots = smith.replace("buys 1 ingot for 10", "recipe 1 ingot -> 1 ring")
+    hides = ingots.replace("Smith", "Tanner").replace("ingot", "hide").replace("plate", "boot")
+    result = run_on(ingots + hides + "buys 1 ring for 10")
+    expect result.stdout.contains("Found 2 endless loops") and count_in(result, "91 times:") == 2
+  })
+}
+
+test "a seed isn't got by going round another cycle" with scenarios {
+  with_tool(() => {
+    result = run_on(smith + "recipe 10 ingot -> 1 helm\nsalvage 1 helm -> 11 ingot")
+    expect count_in(result, "91 times:") == 2 and count_in(result, "Salvage") == 2
+  })
+}
+
+test "a rival discount doesn't hide a cycle that needs just one, and effort may leave it in doubt"
+    with scenarios {
+  world = smith.replace("10 ingot ->", "10 ingot + 1 coal + 1 flux ->") + """
+    vendor Pit
+    sells 1 coal for 6
+    discount 50% for Guild
+    vendor Dock
+    sells 1 flux for 6
+    discount 20% for Smugglers
+    exclusive Guild, Smugglers
+    """
+  with_tool(() => {
+    expect run_on(world).stdout.contains("  Needs: Guild\n")
+    result = run_on(world, "--effort 0")
+    expect result.exit_code == 2 and result.stdout.contains("--effort.\n  world.txt:3  buys")
+  })
+}
+
+test "a cycle whose turns can't be counted leaves its price in doubt" with scenarios {
+  with_tool(() => {
+    result = run_on(smith.replace("for 100", "for 1000000000000000000"))
+    expect result.exit_code == 2 and result.stdout.contains("to count:\n  world.txt:3  buys")
+  })
+}
