@@ -278,3 +278,46 @@ test "a cycle whose turns can't be counted leaves its price in doubt" with scena
     expect result.exit_code == 2 and result.stdout.contains("to count:\n  world.txt:3  buys")
   })
 }
+
+// The dust costs 1 by a chain of three recipes, and 2 or more by a cycle of two.
+fn dust(fee: Int) -> Text {
+  """
+    vendor A
+    sells 1 ore for 1
+    sells 1 ingot for 100
+    buys 1 dust for 7
+    recipe 1 ore -> 1 sand
+    recipe 1 sand -> 1 grit
+    recipe 1 grit -> 1 dust
+    recipe 1 ingot -> 1 plate fee {fee}
+    salvage 1 plate -> 1 ingot + 1 dust
+    """
+}
+
+test "a chain that's too deep to report doesn't hide a cycle, or put its price in doubt"
+    with scenarios {
+  options = "--depth 2 --effort {each(0, 200)}"
+  with_tool(() => {
+    expect run_on(dust(2), options).stdout.contains("Repeat     21 times:")
+    expect run_on(dust(7), options).exit_code == 0
+  })
+}
+
+test "a price is in doubt if there are too many such chains to go around" with scenarios {
+  set_time_limit(120s)
+  with_tool(() => {
+    chains = List.filled_by(400, i => "recipe 1 sand -> 1 grit{i}\nrecipe 1 grit{i} -> 1 dust")
+    result = run_on(dust(7) + "\n" + chains.join("\n"), "--depth 2")
+    expect result.exit_code == 2 and result.stdout.contains("--effort.\n  world.txt:4  buys")
+  })
+}
+
+test "a cycle whose seed is deeper than --depth gets just the note on depth" with scenarios {
+  world = smith.replace("sells 1 ingot", "sells 1 a")
+    + "recipe 1 a -> 1 b\nrecipe 1 b -> 1 c\nrecipe 1 c -> 1 ingot"
+  with_tool(() => {
+    result = run_on(world, "--depth 2")
+    expect result.exit_code == 0 and result.stdout.contains("A larger --depth")
+    expect run_on(world, "--depth 3").stdout.contains("91 times:")
+  })
+}

@@ -321,7 +321,8 @@ fn check_cycles(model: Model, report: Report, depth: Int) -> Int {
 
 test "each cycle that pays is reported, unless one that shares an item with it is" with scenarios {
   set_time_limit(120s)
-  (shape, (depth, effort)) = (each(Shape.plain, Shape.by_products), each((8, full_effort), (8, 0)))
+  (shape, (depth, effort)) =
+    (each(Shape.plain, Shape.by_products), each((8, full_effort), (8, 0), (2, full_effort)))
   with_tool(() => {
     var paying = 0, repeated = 0
     for seed in 0..400 {

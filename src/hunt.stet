@@ -8,14 +8,17 @@ import ./exact { TooLarge }
 import ./feeds { Feeds }
 import ./layout { Layout, layouts_for }
 import ./market { Quote }
-import ./planner { Outcome }
 import ./standings { find_clash }
-import ./survey { Brief, Lead, Survey }
+import ./survey { Brief, Lead, Line, Survey }
 
-type Hunt { ruled_out: RuledOut, brief: Brief }
+// Earlier branches have done without each of the `kept` lines, so this one needn't.
+type Hunt { ruled_out: RuledOut, brief: Brief, kept: Set<Line> = Set() }
+
+type Miss = clash(StandingId) | too_large | no_seed | nothing
 
 // A lead that came to no route, and whose tax may have hidden one that would.
-type Snag { sale: OfferId, clash: StandingId }
+type Snag { sale: OfferId, fix: Fix }
+type Fix = choose(StandingId) | avoid(List<Line>)
 
 fn Search.hunt_endless(edit self, sales: [OfferId]) {
   if @regions.is_empty() { return }
@@ -44,27 +47,71 @@ fn Search.hunt_endless(edit self, sales: [OfferId]) {
 fn Search.region_of(self, sale: OfferId) -> Int? { try @regions.get(@world.offers[sale].item) }
 
 // Follows the leads, and then branches at the first snag in each region. Returns how many branches
-// that took, which is at most `allowance`.
+// around rival standings that took, which is at most `allowance`.
 fn Search.hunt(edit self, hunt: Hunt, allowance: Int) -> Int {
   if hunt.brief.open.is_empty() { return 0 }
   groups = @follow_leads(hunt).group_by(snag => @region_of(snag.sale)).values()
   var spent = 0
   for index, snags in groups {
-    until = spent + (allowance - spent).ceil_div(groups.size - index)
-    region = @region_of(snags[0].sale)
-    brief = Brief {
-      ..copy hunt.brief,
-      open: hunt.brief.open.filter(sale => @region_of(sale) == region),
+    share = (allowance - spent).ceil_div(groups.size - index)
+    var local = copy hunt
+    local.brief.open.retain(sale => @region_of(sale) == @region_of(snags[0].sale))
+    spent += match snags[0].fix {
+      :choose(standing) => @hunt_as_each_rival(local, standing, snags, share)
+      :avoid(lines) => @hunt_without_each(local, lines, snags, share)
+    }
+  }
+
+  spent
+}
+
+fn Search.hunt_as_each_rival(
+  edit self,
+  take hunt: Hunt,
+  standing: StandingId,
+  snags: [Snag],
+  allowance: Int,
+) -> Int {
+  var branch = hunt, spent = 0
+  for ruled_out in take @branches(branch.ruled_out, :clash(standing)) {
+    if spent == allowance {
+      @unfinished.extend(snags.map(snag => snag.sale))
+      break
     }
 
-    for ruled_out in @branches(hunt.ruled_out, :clash(snags[0].clash)) {
-      if spent == until {
-        @unfinished.extend(snags.map(snag => snag.sale))
-        break
-      }
+    branch.ruled_out = ruled_out
+    spent += 1 + @hunt(branch, allowance - spent - 1)
+  }
 
-      spent += 1 + @hunt(Hunt { ruled_out, brief: copy brief }, until - spent - 1)
+  spent
+}
+
+// Detours around a loop that's too deep to report get this many data lines' worth of surveys. So
+// low effort doesn't put a small world in doubt, and a large one doesn't hang.
+const detour_lines = 100_000
+
+// Any other mix does without one of these lines. A world that has a loop anyway gets no doubts.
+fn Search.hunt_without_each(
+  edit self,
+  take hunt: Hunt,
+  lines: [Line],
+  snags: [Snag],
+  allowance: Int,
+) -> Int {
+  var branch = hunt, spent = 0
+  for line in lines {
+    if branch.kept.has(line) { continue }
+    is_cheap = @detours < detour_lines / (@world.offers.size + @world.recipes.size)
+    if not is_cheap and not (@routes.is_empty() and @detours < @reach.effort) {
+      if @routes.is_empty() { @unfinished.extend(snags.map(snag => snag.sale)) }
+      break
     }
+
+    @detours += 1
+    branch.brief.skipped.add(line)
+    spent += @hunt(branch, allowance - spent)
+    _ = branch.brief.skipped.swap_remove(line)
+    branch.kept.add(line)
   }
 
   spent
@@ -81,11 +128,9 @@ fn Search.follow_leads(edit self, hunt: Hunt) -> List<Snag> {
     ruled_out = RuledOut { ..hunt.ruled_out, recipes: survey.returns }
     direct = Planner(world, ruled_out, @reach.depth, uses_by_products: false)
     for lead in survey.leads {
-      if lead.cycles.is_empty() { continue }
-      if @follow(direct, lead, hunt.brief) is not none
-          and @follow(planner, lead, hunt.brief) is some(outcome) {
-        if @snag_in(lead, outcome) is some(snag) { snags.push(snag) }
-      }
+      if lead.cycles.is_empty() or @follow(direct, lead, hunt.brief) is none { continue }
+      miss = @follow(planner, lead, hunt.brief) else continue
+      if @snag_in(lead, miss) is some(snag) { snags.push(snag) }
     }
   }
 
@@ -99,27 +144,36 @@ fn Search.follow_leads(edit self, hunt: Hunt) -> List<Snag> {
 }
 
 // Records the lead's route, or returns why it has none.
-fn Search.follow(edit self, planner: Planner, lead: Lead, brief: Brief) -> Outcome? {
+fn Search.follow(edit self, planner: Planner, lead: Lead, brief: Brief) -> Miss? {
   proved require planner.is_for(@world)
 
-  var outcome = Outcome.nothing
   layouts = layouts_for(
     @world, planner.market, planner.costs, lead, @reach.depth,
   ) catch TooLarge(_) {
     return :too_large
   }
 
+  var miss: Miss = if layouts.is_empty() { :no_seed } else { :nothing }
   for layout in layouts {
     sale = best_sale(planner, layout, brief) else continue
-    outcome = planner.plan_repeat(layout, sale)
-    if outcome is :clash(_) { break }
-    :found(route, _) = outcome else continue
-    @cycles.extend(lead.cycles)
-    if @routes.has(sale.offer) { @further_loops.push(route) } else { @routes[sale.offer] = route }
-    return none
+    match planner.plan_repeat(layout, sale) {
+      :found(route, _) => {
+        @cycles.extend(lead.cycles)
+        if @routes.has(sale.offer) {
+          @further_loops.push(route)
+        } else {
+          @routes[sale.offer] = route
+        }
+
+        return none
+      }
+      :clash(standing) => return :clash(standing)
+      :too_large => miss = :too_large
+      :capped(_) | :nothing => {}
+    }
   }
 
-  outcome
+  miss
 }
 
 // The open price at which the goods bring in most.
@@ -134,9 +188,23 @@ fn best_sale(planner: Planner, layout: Layout, brief: Brief) -> Quote? {
   (try sales.max_by(((_, takings)) => takings)).0
 }
 
-fn Search.snag_in(edit self, lead: Lead, outcome: Outcome) -> Snag? {
-  if outcome is :clash(standing) { return Snag { sale: lead.sale, clash: standing } }
-  if find_clash(@world, lead.standings) is some(clash) { return Snag { sale: lead.sale, clash } }
-  if outcome is :too_large { @too_large.add(lead.sale) }
-  none
+// There's none if the miss is told of instead.
+fn Search.snag_in(edit self, lead: Lead, miss: Miss) -> Snag? {
+  sale = lead.sale
+  if find_clash(@world, lead.standings) is some(standing) {
+    return Snag { sale, fix: :choose(standing) }
+  }
+
+  match miss {
+    :clash(standing) => Snag { sale, fix: :choose(standing) }
+    :no_seed => Snag {
+      sale,
+      fix: :avoid(lead.cycles.flat_map(cycle => cycle).map(id => Line.recipe(id))),
+    }
+    :nothing => Snag { sale, fix: :avoid(lead.lines) }
+    :too_large => {
+      @too_large.add(sale)
+      none
+    }
+  }
 }

@@ -107,7 +107,6 @@ pub fn Planner.plan(self, sale: OfferId) -> Outcome {
 
 // Looks for the fewest turns with which a cycle pays, with a sale under this quote.
 pub fn Planner.plan_repeat(self, layout: Layout, sale: Quote) -> Outcome {
-  from self
   claim @vouches_for(result)
 
   {

@@ -126,6 +126,7 @@ type Search {
   sized: Map<OfferId, Route> = Map(),  // The limited route that's worth most, at its best size.
   cycles: List<List<RecipeId>> = [],  // Those that have a route.
   further_loops: List<Route> = [],  // Cycles whose price has a loop by another cycle.
+  detours: Int = 0,
   ever_more: Set<OfferId> = Set(),
   too_large: Set<OfferId> = Set(),
   unfinished: Set<OfferId> = Set(),
