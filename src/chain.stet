@@ -27,7 +27,7 @@ pub type Chain {
   plan: Plan,
   circuit: Circuit? = none,  // This takes the plan's place in a route with a Repeat.
   goods: PileId,             // What's to be sold.
-  size: Int = 0,
+  pub readonly size: Int = 0,
   // How often stock allows the last play, if no leftovers are sold.
   pub readonly most_runs: Int? = none,
 
@@ -214,6 +214,20 @@ fn Chain.runs_short(self, plan: Plan) -> Bool {
 
 // How many sellers had too few for the last play.
 pub fn Chain.sold_out_sellers(self) -> Int { @bag.sold_out }
+
+// Those, and the buyers who'd take no more than it has to offer them.
+pub fn Chain.exhausted_offers(self) -> Int {
+  var count = @bag.sold_out + Int(@sale.max_lots == @size)
+  for id in @bag.touched {
+    @sell_off(id, 1, (buyer, lots) => if buyer.max_lots == lots { count += 1 }) catch TooLarge(_) {
+      panic("this counts no coins")
+    }
+  }
+
+  count
+}
+
+pub fn Chain.has_repeat(self) -> Bool { @circuit is not none }
 
 // The piles that may have more left over as the chain grows.
 pub fn Chain.by_products(self) -> List<PileId> {

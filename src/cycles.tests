@@ -209,6 +209,78 @@ test "nor is a cycle that only breaks even" with scenarios {
   })
 }
 
+test "a cycle whose buyer has a limit is shown at the size with the largest total" with scenarios {
+  world = """
+    vendor Smith
+    sells 1 ingot for 100
+    buys 1 ingot for 10 limit 5000
+    recipe 10 ingot -> 1 plate
+    salvage 1 plate -> 11 ingot
+    """
+  expected = """
+    ROUTES THAT DEPEND ON LIMITED STOCK
+
+    Limited route 1: start with 1,000 coins, and make 49,000 coins each time
+      Limit: 1 time, for 49,000 coins in all, as Smith buys only 5,000 ingot (world.txt:3)
+      Buy        10 ingot from Smith, at 100 each   -1,000  world.txt:2
+      Repeat     4,990 times:
+        Craft    10 ingot -> 1 plate                        world.txt:4
+        Salvage  1 plate -> 11 ingot                        world.txt:5
+      Sell       5,000 ingot to Smith, at 10 each  +50,000  world.txt:3
+      Profit                                       +49,000
+      Each turn gains: 1 ingot
+      Data lines:
+        world.txt:2  sells 1 ingot for 100
+        world.txt:3  buys 1 ingot for 10 limit 5000
+        world.txt:4  recipe 10 ingot -> 1 plate
+        world.txt:5  salvage 1 plate -> 11 ingot
+
+    Found 0 endless loops and 1 limited route, at chain depth 8.
+
+    """
+  with_tool(() => {
+    expect run_on(world) == CommandResult { exit_code: 3, stdout: expected }
+  })
+}
+
+test "a cycle whose seed has a limit is left small, with a warning and a note" with scenarios {
+  world = """
+    vendor Smith
+    sells 1 ingot for 100 limit 10
+    buys 1 ingot for 10
+    recipe 10 ingot -> 1 plate
+    salvage 1 plate -> 11 ingot
+    """
+  expected = """
+    ROUTES THAT DEPEND ON LIMITED STOCK
+
+    Limited route 1: start with 1,000 coins, and make 10 coins each time
+      Limit: 1 time, for 10 coins in all, as Smith sells only 10 ingot (world.txt:2)
+      Careful: the limited items aren't used up, so keeping them may make this endless.
+      Buy        10 ingot from Smith, at 100 each  -1,000  world.txt:2
+      Repeat     91 times:
+        Craft    10 ingot -> 1 plate                       world.txt:4
+        Salvage  1 plate -> 11 ingot                       world.txt:5
+      Sell       101 ingot to Smith, at 10 each    +1,010  world.txt:3
+      Profit                                          +10
+      Each turn gains: 1 ingot
+      Data lines:
+        world.txt:2  sells 1 ingot for 100 limit 10
+        world.txt:3  buys 1 ingot for 10
+        world.txt:4  recipe 10 ingot -> 1 plate
+        world.txt:5  salvage 1 plate -> 11 ingot
+
+    With a tool or seed kept from limited stock, these prices may be beaten without end:
+      world.txt:3  buys 1 ingot for 10
+
+    Found 0 endless loops and 1 limited route, at chain depth 8.
+
+    """
+  with_tool(() => {
+    expect run_on(world) == CommandResult { exit_code: 3, stdout: expected }
+  })
+}
+
 fn count_in(result: CommandResult, words: Str) -> Int { result.stdout.count(words) }
 
 const smith = """

@@ -4,7 +4,7 @@ import ./main
 import ./mixes { feeds_itself, is_beaten_with_tools, items_named_by, paying_cycles }
 import ./model { Craft, Model, Shape, Use, items_in, max_depth }
 import ./player { Outcome, cited_places, follow_route, rows_of }
-import ./rival { Rival }
+import ./rival { Rival, can_change_turns, with_turns }
 
 type Report {
   loops: List<Outcome> = [],
@@ -107,13 +107,17 @@ fn check_world(model: Model, depth: Int, effort: Int) -> Report {
     }
   }
 
-  // That note takes no account of rival standings. The model's costs leave out by-products, so a
-  // route that has those needs a mix of lines that really does pay without limited stock.
+  // That note takes no account of rival standings. The model's costs leave out by-products and
+  // Repeats, so a price that takes those needs a mix of lines that really does pay without limited
+  // stock.
   without_rivals = Model { ..model, rivals: [] }
   for place in report.endless_with_tools {
+    is_beyond_costs = report.limited.any(route => {
+      route.places.has(place) and (route.crafts.any(has_by_products) or has_cycle(model))
+    })
+
     expect without_rivals.beatable_lines(depth, model.scarce_items()).has(place)
-      or (report.limited.any(route => route.places.has(place) and route.crafts.any(has_by_products))
-        and is_beaten_with_tools(model, place))
+      or (is_beyond_costs and is_beaten_with_tools(model, place))
     expect not report.has_loop_through(place)
   }
 
@@ -131,6 +135,11 @@ fn check_world(model: Model, depth: Int, effort: Int) -> Report {
 }
 
 fn has_by_products(craft: Craft) -> Bool { craft.gains().count(gain => gain > 0) > 1 }
+
+fn has_cycle(model: Model) -> Bool {
+  crafts = model.crafts.values()
+  crafts.any(craft => feeds_itself(craft, crafts))
+}
 
 table exit_code_for(loops: Int, doubts: Int, limited: Int) -> Int {
   0 | 0 | 0 => 0
@@ -333,6 +342,38 @@ test "each cycle that pays is reported, unless one that shares an item with it i
     }
 
     expect 50 < paying < 350 and repeated > 30
+  })
+}
+
+test "no fewer turns pay in a loop, and no other number earns more in a limited route"
+    with scenarios {
+  set_time_limit(120s)
+  most_stock = each(0, 400, 3000)
+  with_tool(() => {
+    var compared = 0
+    for seed in 0..500 {
+      drawn = Model(seed, :plain).with_salvage(seed)
+      model = if most_stock == 0 { drawn } else { drawn.with_drawn_limits(seed, most_stock) }
+      report = check_world(model, 8, full_effort)
+      _ = check_cycles(model, report, 8)
+      for route in report.loops + report.limited {
+        if not can_change_turns(model, route) { continue }
+        expect with_turns(model, route, route.turns) == (route.profit, route.runs)
+        is_left_small =
+          route.runs is none or report.endless_with_tools.any(place => route.places.has(place))
+        for turns in 1..=(if is_left_small { route.turns } else { 1000 }) {
+          (profit, runs) = with_turns(model, route, turns) else continue
+          if route.runs is none and profit > 0 { expect (seed, turns) == (seed, route.turns) }
+          if not is_left_small {
+            expect (seed, profit * (runs else 0)) <= (seed, route.total())
+          }
+        }
+
+        compared += 1
+      }
+    }
+
+    expect compared > 15
   })
 }
 

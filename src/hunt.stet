@@ -14,7 +14,7 @@ import ./survey { Brief, Lead, Line, Survey }
 // Earlier branches have done without each of the `kept` lines, so this one needn't.
 type Hunt { ruled_out: RuledOut, brief: Brief, kept: Set<Line> = Set() }
 
-type Miss = clash(StandingId) | too_large | no_seed | nothing
+type Miss = clash(StandingId) | capped | too_large | no_seed | nothing
 
 // A lead that came to no route, and whose tax may have hidden one that would.
 type Snag { sale: OfferId, fix: Fix }
@@ -42,6 +42,26 @@ fn Search.hunt_endless(edit self, sales: [OfferId]) {
     if pass.uses_by_products { continue }
     _ = @hunt(Hunt { ruled_out: pass.ruled_out, brief: Brief { open: copy open } }, @reach.effort)
   }
+}
+
+// The cycles that need limited stock only for a seed or a tool come first, so that a buyer who pays
+// more, but soon has enough, doesn't make one of those look like a one-off.
+fn Search.hunt_limited(edit self, sales: [OfferId]) {
+  if @regions.is_empty() { return }
+  for trades_limited_stock in [false, true] {
+    for pass in passes(@world, is_endless: false) {
+      if pass.uses_by_products { continue }
+      open = Set.of(sales.filter(sale => @region_of(sale) is not none and not @has_loop(sale)))
+      _ = @hunt(
+        Hunt { ruled_out: pass.ruled_out, brief: Brief { open, trades_limited_stock } },
+        @reach.effort,
+      )
+    }
+  }
+}
+
+fn Search.has_loop(self, sale: OfferId) -> Bool {
+  @routes.get(sale) is some(route) and route.limit is none
 }
 
 fn Search.region_of(self, sale: OfferId) -> Int? { try @regions.get(@world.offers[sale].item) }
@@ -134,6 +154,9 @@ fn Search.follow_leads(edit self, hunt: Hunt) -> List<Snag> {
     }
   }
 
+  // Not every limited cycle has to be found.
+  if not hunt.ruled_out.limited_stock { return snags.filter(snag => snag.fix is :choose(_)) }
+
   for lead in survey.leads {
     is_told = @routes.has(lead.sale) or @too_large.has(lead.sale) or @unfinished.has(lead.sale)
     if not lead.cycles.is_empty() or is_told { continue }
@@ -157,19 +180,20 @@ fn Search.follow(edit self, planner: Planner, lead: Lead, brief: Brief) -> Miss?
   for layout in layouts {
     sale = best_sale(planner, layout, brief) else continue
     match planner.plan_repeat(layout, sale) {
-      :found(route, _) => {
+      :found(route, origin) => {
         @cycles.extend(lead.cycles)
-        if @routes.has(sale.offer) {
+        if @has_loop(sale.offer) {
           @further_loops.push(route)
         } else {
-          @routes[sale.offer] = route
+          @keep(planner, sale.offer, route, origin)
         }
 
         return none
       }
       :clash(standing) => return :clash(standing)
+      :capped(_) => miss = :capped
       :too_large => miss = :too_large
-      :capped(_) | :nothing => {}
+      :nothing => {}
     }
   }
 
@@ -202,6 +226,10 @@ fn Search.snag_in(edit self, lead: Lead, miss: Miss) -> Snag? {
       fix: :avoid(lead.cycles.flat_map(cycle => cycle).map(id => Line.recipe(id))),
     }
     :nothing => Snag { sale, fix: :avoid(lead.lines) }
+    :capped => {
+      @capped.add(sale)
+      none
+    }
     :too_large => {
       @too_large.add(sale)
       none

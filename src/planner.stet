@@ -80,7 +80,8 @@ type Approach {
 }
 
 // The play that a route came from.
-pub type Origin { sale: Quote, approach: Approach, depth: Size, lots: Count }
+pub type Origin { sale: Quote, shape: Shape, lots: Count }
+type Shape = chain(Approach, Size) | repeat(Layout)
 
 pub spec fn Planner.is_for(self, world: World) -> Bool { identical(@indexed.world, world) }
 
@@ -114,12 +115,7 @@ pub fn Planner.plan_repeat(self, layout: Layout, sale: Quote) -> Outcome {
     var chain = Chain.repeating(@world, @market, everyone, sale, @costs, layout)
     turns = fewest_turns(edit chain)
     chain.play(turns)
-    @checked(chain.moves(), Origin {
-      sale,
-      approach: Approach { costs: @costs },
-      depth: 0,
-      lots: turns,
-    })
+    @checked(chain.moves(), Origin { sale, shape: :repeat(layout), lots: turns })
   } catch e {
     match e {
       Setback(:limits) => :capped([])
@@ -140,9 +136,11 @@ pub fn Planner.resize(self, route: Route, origin: Origin, to_beat: Worth) -> Res
     is_route_in(@indexed.world, resized) and resized.limit is not none
   }
 
-  var chain = @chain(
-    origin.sale, origin.approach, origin.depth, route.standings,
-  ) catch TooLarge(_) {
+  var chain = match origin.shape {
+    :chain(approach, depth) => @chain(origin.sale, approach, depth, route.standings)
+    :repeat(layout) =>
+      Chain.repeating(@world, @market, route.standings, origin.sale, @costs, layout)
+  } catch TooLarge(_) {
     panic("this chain has been played already")
   }
 
@@ -285,7 +283,7 @@ fn Planner.route_of_size(
 
   @play(edit draft, sale, approach, depth, lots)
   if draft.profit > 0 {
-    return @checked(draft.moves(), Origin { sale, approach, depth, lots })
+    return @checked(draft.moves(), Origin { sale, shape: :chain(approach, depth), lots })
   }
 
   // If a limit keeps the route from growing, a dearer vendor may still do better.
@@ -356,7 +354,7 @@ fn Planner.use_up(self, edit draft: Draft, item: ItemId, id: RecipeId) {
   draft.make(Batch { recipe: id, runs })
 }
 
-fn Planner.checked(self, take moves: List<Move>, origin: Origin) -> Outcome {
+fn Planner.checked(self, take moves: List<Move>, take origin: Origin) -> Outcome {
   claim if succeeds { @vouches_for(result) }
 
   route = check_route(@indexed, moves) catch Refusal(reason) {

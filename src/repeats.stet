@@ -2,6 +2,7 @@
 import ./bag { SoldOut }
 import ./chain { Chain }
 import ./exact { TooLarge }
+import ./sizing { small_sizes }
 import ./world { Count }
 
 // Why a chain pays at no number of turns.
@@ -42,23 +43,86 @@ fn last_where(from: Int, most: Int, passes: fn(Count) -> Bool) -> Int {
   reached
 }
 
+// The turns from `first` to `last` exhaust the same offers, so they earn at about a steady rate.
+data Stretch { first: Count, last: Count }
+
+// All of the turns that can be played.
+fn stretches_of(edit chain: Chain) -> List<Stretch> {
+  var stretches = List<Stretch>(), first = 1
+  while can_play(edit chain, first) {
+    exhausted = chain.exhausted_offers()
+    last = last_where(first, Int.max_value(), turns => {
+      can_play(edit chain, turns) and chain.exhausted_offers() <= exhausted
+    })
+
+    stretches.push(Stretch { first, last })
+    first = last.checked_add(1) else break
+  }
+
+  stretches
+}
+
+// Whether it's stock that ends them, and not just counting.
+fn ends_sold_out(edit chain: Chain, stretches: [Stretch]) -> Bool {
+  turns = (stretches.last()?.last else 0).checked_add(1) else return false
+  chain.play(turns) catch e { return e is SoldOut(_) }
+  false
+}
+
+// How many lots these turns sell at the price that they're to beat.
+fn size_at(edit chain: Chain, turns: Count) -> Int {
+  chain.play(turns) catch _ { panic("these turns are in a stretch") }
+  chain.size
+}
+
+// The turns to compare for a limited route, in order. They're each number up to 1,000, the fewest
+// for each size up to 1,000, the ends of each stretch, and the fewest for its largest size.
+pub fn turns_to_compare(edit chain: Chain) -> List<Count> {
+  stretches = stretches_of(edit chain)
+  most = stretches.last()?.last else return []
+  var list: List<Count> = List.filled_by(min(small_sizes, most), at => at + 1), turns = small_sizes
+  while turns < most {
+    size = size_at(edit chain, turns)
+    if size >= small_sizes { break }
+    same = last_where(turns, most, more => size_at(edit chain, more) <= size)
+    if same == most { break }
+    turns = same + 1
+    list.push(turns)
+  }
+
+  has_end = ends_sold_out(edit chain, stretches)
+  for stretch in stretches {
+    list.push(stretch.first)
+    if stretch.last == most and not has_end { continue }
+    size = size_at(edit chain, stretch.last)
+    too_few =
+      last_where(stretch.first - 1, stretch.last - 1, fewer => size_at(edit chain, fewer) < size)
+    list.extend([too_few + 1, stretch.last])
+  }
+
+  list.sort()
+  list.dedup()
+  list.filter(count => size_at(edit chain, count) > 0)
+}
+
 // Returns the fewest turns that pay, or about that if lots leave waste.
 pub fn fewest_turns(edit chain: Chain) -> Count fails Setback {
-  most = if can_play(edit chain, 1) {
-    last_where(1, Int.max_value(), turns => can_play(edit chain, turns))
-  } else {
-    0
+  stretches = stretches_of(edit chain)
+  if stretches.first_where(stretch => pays(edit chain, stretch.last)) is some(stretch) {
+    return fewest_up_to(edit chain, stretch.last)
   }
 
-  if most == 0 or not pays(edit chain, most) {
-    chain.play(most + Int(most < Int.max_value())) catch e {
-      if e is SoldOut(_) { fail Setback.out_of_reach }
-    }
+  // After this, the chain shows whether any seller ran out.
+  is_sold_out = ends_sold_out(edit chain, stretches)
+  if is_sold_out and chain.sold_out_sellers() == 0 { fail Setback.out_of_reach }
+  is_glutted = stretches.last() is some(last)
+    and can_play(edit chain, last.last)
+    and chain.exhausted_offers() > 0
+  if not is_sold_out and not is_glutted { fail Setback.too_large }
 
-    fail Setback.too_large
-  }
-
-  fewest_up_to(edit chain, most)
+  paying = turns_to_compare(edit chain).first_where(turns => pays(edit chain, turns))
+    else fail Setback.limits
+  fewest_up_to(edit chain, paying)
 }
 
 // A purchase in large lots may pay only just before it needs another lot, which halving would miss.
@@ -82,5 +146,11 @@ fn fewest_up_to(edit chain: Chain, paying: Count) -> Count {
     turns += (loss / takings_per_turn).to_int_clamped(1, enough - turns)
   }
 
-  last_where(too_few, enough - 1, count => not pays(edit chain, count)) + 1
+  // A stride may pass over the turn that fills a lot for sale.
+  found = last_where(too_few, enough - 1, count => not pays(edit chain, count)) + 1
+  for count in max(found - small_sizes, 1)..found {
+    if pays(edit chain, count) { return count }
+  }
+
+  found
 }

@@ -1,7 +1,7 @@
 // A rival reads a printed route, and repeats its chain at other sizes, with the same standings and
 // only the same lines. This calls none of the program.
-import ./model { Model }
-import ./player { Outcome }
+import ./model { Craft, Model }
+import ./player { Outcome, gain_of }
 
 pub data Rival {
   model: read Model,
@@ -12,8 +12,9 @@ pub data Rival {
 }
 
 // There's none if the list gets an item in two ways, as it doesn't say how to divide another
-// amount.
+// amount. A list with a Repeat has `with_turns` instead.
 pub fn Rival.of(model: Model, route: Outcome) -> Rival? {
+  if route.turns > 0 { return none }
   places = route.traded.keys()
   for item in 0..model.shape.item_count {
     is_bought =
@@ -88,4 +89,46 @@ pub fn Rival.size_and_total(self, lots: Int) -> (Int, Int)? {
 
   if size < lots { return none }
   (size, profit * (try repeats.min()))
+}
+
+// What a list with a Repeat comes to with another number of turns, if it crafts nothing outside the
+// Repeat and trades each item on one line each way. Returns its profit, and how often stock allows
+// it, or none if stock doesn't allow it or it leaves a line out.
+pub fn with_turns(model: Model, route: Outcome, turns: Int) -> (Int, Int?)? {
+  var profit = -turns * route.turn.sum(((craft, runs)) => runs * craft.fee), repeats = List<Int>()
+  var bag = List.filled(model.shape.item_count, 0)
+  for place, _ in route.traded {
+    trade = model.trades[place]
+    gain = gain_of(route.turn, trade.item)
+    lots = if trade.is_purchase {
+      (seed_for(route.turn, trade.item) + (turns - 1) * max(-gain, 0)).ceil_div(trade.lot)
+    } else {
+      min(bag[trade.item] + turns * gain, trade.limit else Int.max_value()) / trade.lot
+    }
+
+    if lots <= 0 or lots * trade.lot > (trade.limit else Int.max_value()) { return none }
+    if trade.is_purchase { bag[trade.item] = lots * trade.lot }
+    profit += (if trade.is_purchase { -lots } else { lots }) * model.price(trade, route.standings)
+    if trade.limit is some(most) { repeats.push(most / (lots * trade.lot)) }
+  }
+
+  (profit, repeats.min())
+}
+
+pub fn can_change_turns(model: Model, route: Outcome) -> Bool {
+  ways =
+    route.traded.keys().map(place => (model.trades[place].item, model.trades[place].is_purchase))
+  route.turns > 0 and route.crafts.size == route.turn.size and Set.of(ways).size == ways.size
+}
+
+fn seed_for(turn: [(Craft, Int)], item: Int) -> Int {
+  var held = 0, seed = 0
+  for (craft, runs) in turn {
+    for _ in 0..runs {
+      seed = max(seed, craft.inputs[item] - held)
+      held += craft.outputs[item] - craft.inputs[item]
+    }
+  }
+
+  seed
 }

@@ -29,7 +29,8 @@ pub data Findings {
   unfinished: List<Source>,
   // Prices that have no route, but could be beaten in bulk if no limit stood in the way.
   capped: List<Source>,
-  // Prices at which ever larger batches earn ever more, though their limited routes don't show it.
+  // Prices at which ever more turns earn ever more, or at which ever larger batches do, though
+  // their limited routes don't show it.
   ever_more: Set<Source>,
   // Recipes that one more round would have used, in any pass or branch.
   still_lowering: Set<RecipeId>,
@@ -59,6 +60,7 @@ pub fn search(world: World, reach: Reach) -> Findings {
   if world.offers.any(offer => offer.limit is not none) {
     cleared = sales.filter(sale => not state.too_large.has(sale) and not state.unfinished.has(sale))
     for pass in passes(world, is_endless: false) { state.run(pass, cleared) }
+    state.hunt_limited(cleared)
   }
 
   state.findings(sales)
@@ -128,6 +130,7 @@ type Search {
   further_loops: List<Route> = [],  // Cycles whose price has a loop by another cycle.
   detours: Int = 0,
   ever_more: Set<OfferId> = Set(),
+  seeded: Set<OfferId> = Set(),  // Those of them that a Repeat beats.
   too_large: Set<OfferId> = Set(),
   unfinished: Set<OfferId> = Set(),
   capped: Set<OfferId> = Set(),
@@ -223,10 +226,7 @@ fn Search.plan_all(
           blocked.get_or_insert(:offer(offer), []).push(sale)
         }
 
-        @keep_best_size(planner, sale, route, origin)
-        if not (@routes.get(sale) is some(known) and earns_as_much(known, route)) {
-          @routes[sale] = route
-        }
+        @keep(planner, sale, route, origin)
       }
       :clash(standing) => blocked.get_or_insert(:clash(standing), []).push(sale)
       :capped(obstacles) => {
@@ -244,6 +244,15 @@ fn Search.plan_all(
   blocked
 }
 
+fn Search.keep(edit self, planner: Planner, sale: OfferId, take route: Route, origin: Origin) {
+  proved require planner.is_for(@world), is_route_in(@world, route)
+
+  @keep_best_size(planner, sale, route, origin)
+  if not (@routes.get(sale) is some(known) and earns_as_much(known, route)) {
+    @routes[sale] = route
+  }
+}
+
 fn Search.keep_best_size(edit self, planner: Planner, sale: OfferId, route: Route, origin: Origin) {
   proved require planner.is_for(@world), is_route_in(@world, route)
 
@@ -255,6 +264,7 @@ fn Search.keep_best_size(edit self, planner: Planner, sale: OfferId, route: Rout
     :no_better => if known != to_beat { @sized[sale] = route }
     :ever_more => {
       @ever_more.add(sale)
+      if route.turn() is not none { @seeded.add(sale) }
       if (known?.total else 0) < worth.total { @sized[sale] = route }
     }
   }
@@ -309,7 +319,7 @@ fn Search.findings(self, sales: [OfferId]) -> Findings {
     capped: @unsolved_lines(sales, @capped.difference(@too_large.union(@unfinished))),
     ever_more: Set.of(
       @ever_more.keys()
-        .filter(sale => not stock.limits_only_tools(@sized[sale].steps))
+        .filter(sale => @seeded.has(sale) or not stock.limits_only_tools(@sized[sale].steps))
         .map(sale => @world.offers[sale].source)
     ),
     still_lowering: @still_lowering,

@@ -3,11 +3,12 @@ import ./bag { SoldOut }
 import ./chain { Chain }
 import ./discounts { IndexedWorld }
 import ./exact { TooLarge }
+import ./repeats { turns_to_compare }
 import ./route { Refusal, Route, check_route, is_route_in }
 import ./world { Count }
 
 // Each size up to this is compared.
-const small_sizes = 1000
+pub const small_sizes = 1000
 
 // What a limited route earns in all, and how many lots it sells each time at the price that it
 // beats.
@@ -39,8 +40,14 @@ pub fn best_size(
   }
 
   var sizer = Sizer { chain, best: to_beat }
-  if sizer.try_small_sizes() is some(reached) { sizer.try_large_sizes(reached) }
-  if paying > small_sizes { sizer.try_large_sizes(paying) }
+  if sizer.chain.has_repeat() {
+    for turns in turns_to_compare(edit sizer.chain) {
+      if sizer.can_play(turns) { sizer.weigh(turns) }
+    }
+  } else {
+    if sizer.try_small_sizes() is some(reached) { sizer.try_large_sizes(reached) }
+    if paying > small_sizes { sizer.try_large_sizes(paying) }
+  }
 
   for choice in reverse sizer.choices {
     {
