@@ -27,7 +27,10 @@ pub fn Fraction.plus(self, other: Fraction) -> Fraction {
   reduced_large(a.mul(d).add(c.mul(b)), b.mul(d))
 }
 
-pub fn Fraction.minus(self, other: Fraction) -> Fraction { @plus(other.times(whole(-1))) }
+pub fn Fraction.minus(self, other: Fraction) -> Fraction {
+  if other is :small(top, bottom) and top > Int.min_value() { return @plus(:small(-top, bottom)) }
+  @plus(other.times(whole(-1)))
+}
 
 pub fn Fraction.times(self, other: Fraction) -> Fraction {
   if self is :small(a, b) and other is :small(c, d) { return reduced(i128(a) * c, i128(b) * d) }
@@ -59,15 +62,21 @@ pub fn Fraction.roughly(self) -> F64 {
   }
 }
 
+pub fn Fraction.floor(self) -> Fraction {
+  if self is :small(top, bottom) { return whole(top.floor_div(bottom)) }
+  (top, bottom) = @terms()
+  division = top.div_rem_floor(bottom) else panic("a denominator isn't 0")
+  reduced_large(division.quotient, Integer.from_int(1))
+}
+
 // This much of a count, rounded down.
 pub fn Fraction.of(self, count: Int) -> Int {
   if self is :small(top, bottom) {
     return count.mul_div(top, bottom, :floor) else fail TooLarge {}
   }
 
-  (top, bottom) = @terms()
-  division = top.mul_int(count).div_rem_floor(bottom) else panic("a denominator isn't 0")
-  division.quotient.to_int() else fail TooLarge {}
+  :small(share, _) = @times(whole(count)).floor() else fail TooLarge {}
+  share
 }
 
 // The smallest whole numbers that are in the same proportion as these positive fractions.

@@ -9,7 +9,7 @@ import ./feeds { Feeds }
 import ./layout { Layout, layouts_for }
 import ./market { Quote }
 import ./standings { find_clash }
-import ./survey { Brief, Lead, Line, Survey }
+import ./survey { Brief, Lead, Line, Survey, has_scarce_inputs }
 
 // Earlier branches have done without each of the `kept` lines, so this one needn't.
 type Hunt { ruled_out: RuledOut, brief: Brief, kept: Set<Line> = Set() }
@@ -49,6 +49,7 @@ fn Search.hunt_endless(edit self, sales: [OfferId]) {
 fn Search.hunt_limited(edit self, sales: [OfferId]) {
   if @regions.is_empty() { return }
   for trades_limited_stock in [false, true] {
+    if not trades_limited_stock and not has_scarce_inputs(@world) { continue }
     for pass in passes(@world, is_endless: false) {
       if pass.uses_by_products { continue }
       open = Set.of(sales.filter(sale => @region_of(sale) is not none and not @has_loop(sale)))

@@ -21,8 +21,9 @@ pub type Simplex {
   basis: List<Int>,               // The column for each row.
   amounts: List<Fraction>,        // How much of that column there is.
   pivots: List<Pivot> = [],
-  margins: List<Fraction>,         // What each column earns at the items' values.
-  earners: Map<Int, F64> = Map(),  // The columns whose margins are positive, and how urgently.
+  margins: List<Fraction>,            // What each column earns at the items' values.
+  earners: Map<Int, F64> = Map(),     // The columns whose margins are positive, and how urgently.
+  taxes: Map<Int, Fraction> = Map(),  // What each activity's coins have changed by.
   is_stalled: Bool = false,
 }
 
@@ -81,9 +82,14 @@ pub fn Simplex.paying_mix(edit self) -> Mix? {
   }
 }
 
-// Charges so much for one of the mix's activities that the mix only breaks even, from now on.
+// Charges enough for one of the mix's activities that the mix doesn't pay, from now on. Whole coins
+// keep the fractions small. Each tax is at least as much as the activity's earlier ones, so that
+// ever better mixes don't each need a turn.
 pub fn Simplex.tax(edit self, mix: Mix, activity: Int) {
-  change = whole(0).minus(mix.coins.over(mix.amounts[activity]))
+  edit charged = @taxes.get_or_insert(activity, whole(0))
+  needed = whole(0).minus(mix.coins.over(mix.amounts[activity])).floor()
+  change = if needed.is_below(charged) { needed } else { copy charged }
+  charged = charged.plus(change)
   @add_margin(activity, change)
   if @basis.find(activity) is some(row) { @add_value(row, change) }
 }
@@ -196,8 +202,9 @@ fn Simplex.add_margin(edit self, column: Int, coins: Fraction) {
 }
 
 // Throwing an item away comes first, so that no mix runs a recipe just to be rid of its inputs.
-// Sales come last and in order, so that the caller can choose which mix is found first.
+// Sales come next, and in order, so that a mix is found before its gain has made everything else
+// cheaper.
 fn Simplex.urgency_of(self, column: Int) -> F64 {
   activity = @activities.get(column) else return F64.infinity()
-  if activity.coins > 0 { -F64(column) } else { @margins[column].roughly() }
+  if activity.coins > 0 { F64.max_value() / F64(column + 1) } else { @margins[column].roughly() }
 }

@@ -1,13 +1,13 @@
 // Looks for cycles that pay, as if any fraction of a lot or a run would do, and the seed were free.
 //
-// Each mix of purchases, recipes and sales that pays is taxed until it only breaks even, so that
+// Each mix of purchases, recipes and sales that pays is taxed until it doesn't, so that
 // the next one shows. A mix without a cycle is found too, and its tax may hide a cycle. So it's
 // passed on, for the search to look again without each of its lines.
 import graph { Graph }
 import ./costs { Costs }
 import ./feeds { Feeds }
 import ./fraction { Fraction }
-import ./market { Market, Quote }
+import ./market { Market, Quote, RuledOut }
 import ./simplex { Activity, Mix, Simplex }
 import ./world { ItemId, OfferId, RecipeId, StandingId, World }
 
@@ -72,6 +72,13 @@ pub fn Survey.new(
 
 pub fn Brief.allows(self, quote: Quote) -> Bool { @trades_limited_stock or not quote.is_limited() }
 
+// Whether coins can get to some recipe only through limited stock.
+pub fn has_scarce_inputs(world: World) -> Bool {
+  (ranks, _) = reach_of(world, Market(world, RuledOut {}))
+  (unlimited, _) = reach_of(world, Market(world, RuledOut { limited_stock: true }))
+  ranks.size > unlimited.size
+}
+
 // Ranks the recipes that coins alone can get to, and lists the items, with the nearest first.
 fn reach_of(world: World, market: Market) -> (Map<RecipeId, Int>, List<ItemId>) {
   var users = SideTable<ItemId, List<RecipeId>>.filled(world.items, [])
@@ -133,11 +140,14 @@ fn Survey.activities(self) -> List<Activity> {
 }
 
 // Each item's cheapest known recipe, or its first if it has no cost, and failing that its seller.
+// Salvage is a last resort, since a guess can't have a cycle.
 fn Survey.best_sources(self, costs: Costs, activities: [Activity]) -> List<(Int, Int)> {
   var makers = Map<Int, Int>()
   for column, id in @recipes {
     item = @world.recipes[id].yields().first() else continue
-    way = costs.ways[item].last()
+    ways = costs.ways[item]
+    way = ways.last_where(each => not (each.recipe is some(maker) and @is_salvage(maker)))
+      else ways.first()
     if way?.recipe == id or (way is none and not makers.has(Int(item))) {
       makers[Int(item)] = column
     }
@@ -197,17 +207,19 @@ fn Survey.follow(edit self, mix: Mix, open: Set<OfferId>) -> Int {
   }
 }
 
+fn Survey.is_salvage(self, id: RecipeId) -> Bool { @world.recipes[id].kind == :salvage }
+
 fn Survey.quote_at(self, column: Int) -> Quote { @quotes[column - @recipes.size] }
 
 fn Survey.column_of(self, id: RecipeId) -> Int { @recipes.find(id) else panic("it's in a mix") }
 
 // The other recipes of a cycle may be in cycles of their own, or make the supplies for one.
 fn Survey.mark(edit self, cycle: [RecipeId]) {
-  @returns.extend(cycle.filter(id => @world.recipes[id].kind == :salvage))
+  @returns.extend(cycle.filter(id => @is_salvage(id)))
   if @last_of(cycle) is some(id) { @returns.add(id) }
 }
 
 // The recipe that's furthest from what's sold.
 fn Survey.last_of(self, recipes: [RecipeId]) -> RecipeId? {
-  try recipes.max_by(id => (@ranks.get(id) else 0, @world.recipes[id].kind == :salvage, Int(id)))
+  try recipes.max_by(id => (@ranks.get(id) else 0, @is_salvage(id), Int(id)))
 }

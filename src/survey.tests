@@ -1,4 +1,3 @@
-import ./market { RuledOut }
 import ./samples { world_of }
 
 // Each lead's cycles and price, by their lines.
