@@ -393,3 +393,20 @@ test "a cycle whose seed is deeper than --depth gets just the note on depth" wit
     expect run_on(world, "--depth 3").stdout.contains("91 times:")
   })
 }
+
+test "a gain isn't sold cheap just because its best price has a loop already" with scenarios {
+  world = """
+    vendor A
+    sells 5 ore for 55
+    buys 1 gem for 1
+    buys 1 bar for 1
+    buys 1 bar for 6
+    recipe 3 ore -> 1 rod
+    salvage 2 ore -> 4 bar + 1 hilt
+    salvage 2 hilt + 2 rod -> 6 bar + 5 ore + 1 gem fee 3
+    """
+  with_tool(() => {
+    result = run_on(world, "--depth 1")
+    expect result.stdout.contains("Repeat") and not result.stdout.contains("too large")
+  })
+}

@@ -179,38 +179,39 @@ fn Search.follow(edit self, planner: Planner, lead: Lead, brief: Brief) -> Miss?
 
   var miss: Miss = if layouts.is_empty() { :no_seed } else { :nothing }
   for layout in layouts {
-    sale = best_sale(planner, layout, brief) else continue
-    match planner.plan_repeat(layout, sale) {
-      :found(route, origin) => {
-        @cycles.extend(lead.cycles)
-        if @has_loop(sale.offer) {
-          @further_loops.push(route)
-        } else {
-          @keep(planner, sale.offer, route, origin)
-        }
+    for sale in sales_for(planner, layout, brief) {
+      match planner.plan_repeat(layout, sale) {
+        :found(route, origin) => {
+          @cycles.extend(lead.cycles)
+          if @has_loop(sale.offer) {
+            @further_loops.push(route)
+          } else {
+            @keep(planner, sale.offer, route, origin)
+          }
 
-        return none
+          return none
+        }
+        :clash(standing) => return :clash(standing)
+        :capped(_) => miss = :capped
+        :too_large => miss = :too_large
+        :nothing => {}
       }
-      :clash(standing) => return :clash(standing)
-      :capped(_) => miss = :capped
-      :too_large => miss = :too_large
-      :nothing => {}
     }
   }
 
   miss
 }
 
-// The open price at which the goods bring in most.
-fn best_sale(planner: Planner, layout: Layout, brief: Brief) -> Quote? {
+// The best open price for each of the goods, with the one that brings in most first. One that
+// another buyer beats comes last, since all of its item would go to it.
+fn sales_for(planner: Planner, layout: Layout, brief: Brief) -> List<Quote> {
   sales = layout.goods.filter_map((item, count) => {
-    buyer = try planner.market.buyers[item].first_where(
-      quote => brief.open.has(quote.offer) and brief.allows(quote) and quote.price > 0
-    )
-    (buyer, buyer.unit_price * count.roughly())
+    buyers = planner.market.buyers[item].filter(quote => brief.allows(quote) and quote.price > 0)
+    at = try buyers.find_where(quote => brief.open.has(quote.offer))
+    (buyers[at], (at > 0, -buyers[at].unit_price * count.roughly()))
   })
 
-  (try sales.max_by(((_, takings)) => takings)).0
+  sales.sorted_by(((_, rank)) => rank).map(((quote, _)) => quote)
 }
 
 // There's none if the miss is told of instead.

@@ -58,7 +58,15 @@ pub fn layouts_for(
 
   // Its own way to get the supplies may be cheaper, through their by-products.
   if not before.is_empty() and longest_chain(world, before.keys()) <= max_depth {
-    layouts.push(Layout { ..crafted, before, is_sure: true })
+    goods = gains_of(world, Map.of_pairs(before.into_list() + turn.runs.into_list()))
+    supplied = Layout {
+      ..plain,
+      before,
+      goods: goods.filter((_, gain) => gain.sign() > 0),
+      is_sure: true,
+    }
+
+    layouts.push(supplied.followed_by(world, after))
   }
 
   layouts
