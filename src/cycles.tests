@@ -410,3 +410,29 @@ test "a gain isn't sold cheap just because its best price has a loop already" wi
     expect result.stdout.contains("Repeat") and not result.stdout.contains("too large")
   })
 }
+
+test "a loop that only a pass with limited stock finds keeps its list too" with scenarios {
+  world = """
+    vendor A
+    sells 2 ingot for 46
+    buys 1 dust for 16
+    buys 1 plate for 3 limit 20
+    recipe 1 ingot -> 1 rod fee 1
+    recipe 1 rod -> 1 ingot
+    recipe 6 ingot -> 1 plate
+    recipe 1 plate -> 6 ingot + 1 dust fee 3
+    """
+  with_tool(() => {
+    result = run_on(world)
+    expect result.stdout.contains("Loop 1: start with 174 coins")
+      and count_in(result, "Repeat") == 0
+  })
+}
+
+test "a limited route doesn't stand in for a cycle that's in doubt" with scenarios {
+  with_tool(() => {
+    result =
+      run_on(smith.replace("for 100", "for 1000000000000000000\nsells 1 ingot for 1 limit 3"))
+    expect result.exit_code == 2 and result.stdout.contains("to count:\n  world.txt:4  buys")
+  })
+}

@@ -29,7 +29,7 @@ fn Search.hunt_endless(edit self, sales: [OfferId]) {
   for id: RecipeId, recipe in @world.recipes { ids[recipe.source] = id }
   for sale in sales {
     if @region_of(sale) is none { continue }
-    if @routes.get(sale) is some(route) {
+    if @routes.get(sale) is some(route) and route.limit is none {
       cycles = Feeds(@world, route.sources().filter_map(line => try ids.get(line))).cycles()
       if cycles.is_empty() { continue }
       @cycles.extend(cycles)
@@ -41,6 +41,12 @@ fn Search.hunt_endless(edit self, sales: [OfferId]) {
   for pass in passes(@world, is_endless: true) {
     if pass.uses_by_products { continue }
     _ = @hunt(Hunt { ruled_out: pass.ruled_out, brief: Brief { open: copy open } }, @reach.effort)
+  }
+
+  for sale in @may_be_endless.keys().filter(sale => not @has_loop(sale)) {
+    _ = @routes.swap_remove(sale)
+    _ = @sized.swap_remove(sale)
+    _ = @ever_more.swap_remove(sale)
   }
 }
 
@@ -63,6 +69,12 @@ fn Search.hunt_limited(edit self, sales: [OfferId]) {
 
 fn Search.has_loop(self, sale: OfferId) -> Bool {
   @routes.get(sale) is some(route) and route.limit is none
+}
+
+// The price has an endless loop, or will be listed as in doubt.
+fn Search.is_told_of(self, sale: OfferId) -> Bool {
+  if @routes.has(sale) { return @has_loop(sale) or @may_be_endless.has(sale) }
+  @too_large.has(sale) or @unfinished.has(sale)
 }
 
 fn Search.region_of(self, sale: OfferId) -> Int? { try @regions.get(@world.offers[sale].item) }
@@ -96,7 +108,7 @@ fn Search.hunt_as_each_rival(
   var branch = hunt, spent = 0
   for ruled_out in take @branches(branch.ruled_out, :clash(standing)) {
     if spent == allowance {
-      @unfinished.extend(snags.map(snag => snag.sale))
+      @give_up_on(snags, branch)
       break
     }
 
@@ -123,8 +135,9 @@ fn Search.hunt_without_each(
   for line in lines {
     if branch.kept.has(line) { continue }
     is_cheap = @detours < detour_lines / (@world.offers.size + @world.recipes.size)
-    if not is_cheap and not (@routes.is_empty() and @detours < @reach.effort) {
-      if @routes.is_empty() { @unfinished.extend(snags.map(snag => snag.sale)) }
+    looks_clean = @routes.all((_, route) => route.limit is not none)
+    if not is_cheap and not (looks_clean and @detours < @reach.effort) {
+      if looks_clean { @give_up_on(snags, branch) }
       break
     }
 
@@ -136,6 +149,11 @@ fn Search.hunt_without_each(
   }
 
   spent
+}
+
+fn Search.give_up_on(edit self, snags: [Snag], hunt: Hunt) {
+  @unfinished.extend(snags.map(snag => snag.sale))
+  if hunt.ruled_out.limited_stock { @may_be_endless.extend(snags.map(snag => snag.sale)) }
 }
 
 // Records the routes that it finds.
@@ -151,7 +169,7 @@ fn Search.follow_leads(edit self, hunt: Hunt) -> List<Snag> {
     for lead in survey.leads {
       if lead.cycles.is_empty() or @follow(direct, lead, hunt.brief) is none { continue }
       miss = @follow(planner, lead, hunt.brief) else continue
-      if @snag_in(lead, miss) is some(snag) { snags.push(snag) }
+      if @snag_in(lead, miss, hunt) is some(snag) { snags.push(snag) }
     }
   }
 
@@ -159,9 +177,8 @@ fn Search.follow_leads(edit self, hunt: Hunt) -> List<Snag> {
   if not hunt.ruled_out.limited_stock { return snags.filter(snag => snag.fix is :choose(_)) }
 
   for lead in survey.leads {
-    is_told = @routes.has(lead.sale) or @too_large.has(lead.sale) or @unfinished.has(lead.sale)
-    if not lead.cycles.is_empty() or is_told { continue }
-    if @snag_in(lead, :nothing) is some(snag) { snags.push(snag) }
+    if not lead.cycles.is_empty() or @is_told_of(lead.sale) { continue }
+    if @snag_in(lead, :nothing, hunt) is some(snag) { snags.push(snag) }
   }
 
   snags
@@ -215,7 +232,7 @@ fn sales_for(planner: Planner, layout: Layout, brief: Brief) -> List<Quote> {
 }
 
 // There's none if the miss is told of instead.
-fn Search.snag_in(edit self, lead: Lead, miss: Miss) -> Snag? {
+fn Search.snag_in(edit self, lead: Lead, miss: Miss, hunt: Hunt) -> Snag? {
   sale = lead.sale
   if find_clash(@world, lead.standings) is some(standing) {
     return Snag { sale, fix: :choose(standing) }
@@ -234,6 +251,7 @@ fn Search.snag_in(edit self, lead: Lead, miss: Miss) -> Snag? {
     }
     :too_large => {
       @too_large.add(sale)
+      if hunt.ruled_out.limited_stock { @may_be_endless.add(sale) }
       none
     }
   }

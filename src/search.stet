@@ -54,13 +54,18 @@ pub fn search(world: World, reach: Reach) -> Findings {
   (replaceable, regions) = (replaceable_recipes(world), all_feeds(world).regions())
   var state = Search { world, reach, offer_ids, replaceable, regions }
   for pass in passes(world, is_endless: true) { state.run(pass, sales) }
-  state.hunt_endless(sales)
 
   // A limited route mustn't stand in for an endless one that's still in doubt.
-  if world.offers.any(offer => offer.limit is not none) {
-    cleared = sales.filter(sale => not state.too_large.has(sale) and not state.unfinished.has(sale))
+  has_limits = world.offers.any(offer => offer.limit is not none)
+  cleared = sales.filter(sale => not state.too_large.has(sale) and not state.unfinished.has(sale))
+  if has_limits {
     for pass in passes(world, is_endless: false) { state.run(pass, cleared) }
-    state.hunt_limited(cleared)
+  }
+
+  // Cycles come last, since even a pass with limited stock may find a loop, which keeps its list.
+  state.hunt_endless(sales)
+  if has_limits {
+    state.hunt_limited(cleared.filter(sale => not state.may_be_endless.has(sale)))
   }
 
   state.findings(sales)
@@ -128,6 +133,7 @@ type Search {
   sized: Map<OfferId, Route> = Map(),  // The limited route that's worth most, at its best size.
   cycles: List<List<RecipeId>> = [],  // Those that have a route.
   further_loops: List<Route> = [],  // Cycles whose price has a loop by another cycle.
+  may_be_endless: Set<OfferId> = Set(),  // The hunt for endless cycles left these in doubt.
   detours: Int = 0,
   ever_more: Set<OfferId> = Set(),
   seeded: Set<OfferId> = Set(),  // Those of them that a Repeat beats.
