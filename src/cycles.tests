@@ -384,6 +384,15 @@ test "a price is in doubt if there are too many such chains to go around" with s
   })
 }
 
+test "it isn't if no cycle gains anything that goes into its item" with scenarios {
+  with_tool(() => {
+    chains = List.filled_by(400, i => "recipe 1 sand -> 1 grit{i}\nrecipe 1 grit{i} -> 1 ring")
+    rings = "\nrecipe 1 ingot -> 1 ring\nbuys 1 ring for 7\n" + chains.join("\n")
+    world = dust(7).replace("1 grit -> 1 dust", "1 grit -> 1 ash") + rings
+    expect run_on(world, "--depth 2").exit_code == 0
+  })
+}
+
 test "a cycle whose seed is deeper than --depth gets just the note on depth" with scenarios {
   world = smith.replace("sells 1 ingot", "sells 1 a")
     + "recipe 1 a -> 1 b\nrecipe 1 b -> 1 c\nrecipe 1 c -> 1 ingot"

@@ -9,7 +9,12 @@ import ./world { ItemId, Recipe, RecipeId, World }
 // all.
 pub type Feeds { recipes: List<RecipeId>, item_nodes: Map<ItemId, Int>, graph: Graph }
 
-pub fn Feeds.new(world: World, take recipes: List<RecipeId>) -> Feeds {
+// If only some items are `wanted`, a craft and its salvage have to gain one of those.
+pub fn Feeds.new(
+  world: World,
+  take recipes: List<RecipeId>,
+  wanted: read Set<ItemId>? = none,
+) -> Feeds {
   var item_nodes = Map<ItemId, Int>()
   var edges = List<(Int, Int)>()
   var salvages = Map<ItemId, List<Int>>()
@@ -33,7 +38,7 @@ pub fn Feeds.new(world: World, take recipes: List<RecipeId>) -> Feeds {
         edges.push((node, salvaged))
       } else if salvages.get(item) is some(users) {
         for user in users {
-          if gains_something(recipe, world.recipes[recipes[user]], item) {
+          if gains_something(recipe, world.recipes[recipes[user]], item, wanted) {
             edges.push((node, user))
           }
         }
@@ -46,11 +51,17 @@ pub fn Feeds.new(world: World, take recipes: List<RecipeId>) -> Feeds {
 }
 
 // Whether crafting the item, and salvaging all of it again, leaves more of anything.
-fn gains_something(craft: Recipe, salvage: Recipe, item: ItemId) -> Bool {
+fn gains_something(
+  craft: Recipe,
+  salvage: Recipe,
+  item: ItemId,
+  wanted: read Set<ItemId>?,
+) -> Bool {
   (crafts, salvages) = (-i128(salvage.gain(item)), i128(craft.gain(item)))
-  (craft.outputs.keys() + salvage.outputs.keys()).any(
-    other => crafts * craft.gain(other) + salvages * salvage.gain(other) > 0
-  )
+  (craft.outputs.keys() + salvage.outputs.keys()).any(other => {
+    is_gained = crafts * craft.gain(other) + salvages * salvage.gain(other) > 0
+    is_gained and (wanted?.has(other) else true)
+  })
 }
 
 // Each group of recipes that all feed one another.
@@ -114,4 +125,13 @@ pub fn Feeds.regions(self) -> Map<ItemId, Int> {
 
 pub fn all_feeds(world: World) -> Feeds {
   Feeds(world, List.filled_by(world.recipes.size, at => RecipeId.at(world.recipes, at)))
+}
+
+// Whether some cycle gains one of these items, or something that they can be made from.
+pub fn has_cycle_for(world: World, goods: Set<ItemId>) -> Bool {
+  feeds = all_feeds(world)
+  makers = feeds.recipes.filter(id => world.recipes[id].yields().any(item => goods.has(item)))
+  recipes = feeds.feeding(makers).keys()
+  wanted = goods.union(Set.of(recipes.flat_map(id => world.recipes[id].inputs.keys())))
+  not Feeds(world, recipes, wanted).cycles().is_empty()
 }

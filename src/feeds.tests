@@ -52,3 +52,15 @@ test "cycles are in one region if they lead to the same item, and not if they on
   ) else panic("there are five")
   expect a == b and b == ring and c != a and c is not none and coal is none
 }
+
+test "salvage that gains only dust is a cycle just for what dust goes into" {
+  world = world_of("""
+    recipe 2 ingot -> 1 plate
+    salvage 1 plate -> 1 ingot + 1 dust
+    recipe 1 plate -> 1 armor
+    recipe 1 dust -> 1 charm
+    """)
+  for (name, has_cycle) in [("armor", false), ("ingot", false), ("dust", true), ("charm", true)] {
+    expect has_cycle_for(world, Set.of([item_named(world, name)])) == has_cycle
+  }
+}

@@ -5,7 +5,7 @@
 part of search
 
 import ./exact { TooLarge }
-import ./feeds { Feeds }
+import ./feeds { Feeds, has_cycle_for }
 import ./layout { Layout, layouts_for }
 import ./market { Quote }
 import ./standings { find_clash }
@@ -176,8 +176,11 @@ fn Search.follow_leads(edit self, hunt: Hunt) -> List<Snag> {
   // Not every limited cycle has to be found.
   if not hunt.ruled_out.limited_stock { return snags.filter(snag => snag.fix is :choose(_)) }
 
-  for lead in survey.leads {
-    if not lead.cycles.is_empty() or @is_told_of(lead.sale) { continue }
+  // A loop without a cycle matters only if nobody's told of its price, and a cycle could beat that.
+  unreported = survey.leads.filter(lead => lead.cycles.is_empty() and not @is_told_of(lead.sale))
+  goods = Set.of(unreported.map(lead => world.offers[lead.sale].item))
+  if goods.is_empty() or not has_cycle_for(world, goods) { return snags }
+  for lead in unreported {
     if @snag_in(lead, :nothing, hunt) is some(snag) { snags.push(snag) }
   }
 
