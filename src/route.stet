@@ -2,6 +2,7 @@
 // `check_route` decides. The terms in these claims are defined in rules.stet.
 import ./discounts { IndexedWorld }
 import ./exact { minus, plus, product }
+import ./lemmas { leaves_no_debt, lowest_turn_decides, stake_pays_each_fee }
 import ./rules {
   coins_after, earns, gained_by, has_enough, held_after, is_in, is_supplied, items_gained, lasts,
   lasts_a_turn, needs_standing, pays_best_price, pays_each_fee, rests_on,
@@ -124,6 +125,7 @@ pub fn check_route(indexed: IndexedWorld, moves: [Move]) -> Route {
 
   bag = final_bag(steps) else fail Refusal.short_of_items
   (stake, profit) = stake_and_profit(steps)
+  proof stake_pays_each_fee(steps, stake)
   if profit <= 0 { fail Refusal.no_profit }
   limit = limit_of(steps)
   if limit is some(tightest) and tightest.runs < 1 { fail Refusal.short_of_stock }
@@ -185,6 +187,12 @@ fn final_bag(steps: [Step]) -> Map<ItemId, Int>? {
     invariant every item: ItemId { count_in(bag, item) == held_after(steps[..i], item) >= 0 }
 
     if not can_take(bag, step) { return none }
+    prove every item: ItemId {
+      count_in(bag, item) + step.times * items_gained(step.action, item) >= 0
+    } by {
+      leaves_no_debt(count_in(bag, item), step, item)
+    }
+
     take_step(edit bag, step)
   }
 
@@ -221,7 +229,10 @@ fn is_enough(held: Int, step: Step, item: ItemId) -> Bool {
 
   gain = step.action.gain(item)
   match step.action {
-    :repeat(turn) => is_enough_for_a_turn(lowest(held, gain, step.times), turn, item)
+    :repeat(turn) => {
+      proof lowest_turn_decides(held, turn, step.times, item)
+      is_enough_for_a_turn(lowest(held, gain, step.times), turn, item)
+    }
     else => is_enough_each_time(held, step.action.takes(item), gain, step.times)
   }
 }
