@@ -33,14 +33,18 @@ pub fn find_gaps(world: World, findings: Findings, max_depth: Size) -> Gaps {
 
 // This counts every discount, even rival ones, so it asks only about prices that limits hold back.
 fn endless_with_tools(world: World, findings: Findings, max_depth: Size) -> List<Source> {
-  held_back = Set.of(findings.capped + findings.limited.flat_map(route => route.sources()))
-    .difference(Set.of(findings.endless.flat_map(route => route.sources())))
+  if findings.capped.is_empty() and findings.limited.is_empty() { return [] }
   unlimited = RuledOut { limited_stock: true }
-  tools = tools_of(world)
-    .intersection(obtainable(world, items_on_sale(world, RuledOut {})))
-    .difference(obtainable(world, items_on_sale(world, unlimited)))
+  var tools = tools_of(world)
+  if not tools.is_empty() {
+    tools = tools.intersection(obtainable(world, items_on_sale(world, RuledOut {})))
+      .difference(obtainable(world, items_on_sale(world, unlimited)))
+  }
+
   if tools.is_empty() and findings.ever_more.is_empty() { return [] }
 
+  held_back = Set.of(findings.capped + findings.limited.flat_map(route => route.sources()))
+    .difference(Set.of(findings.endless.flat_map(route => route.sources())))
   costs = Costs(world, Market(world, unlimited), max_depth, tools: tools)
   var prices = List<Source>()
   for id: OfferId, offer in world.offers {

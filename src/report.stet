@@ -72,8 +72,9 @@ fn describe(world: World, route: Route) -> Text {
     text += safe_line("  Needs: {names.join(" + ")}")
   }
 
-  rows =
-    route.steps.flat_map(step => step_rows(world, step)) + [["Profit", "", signed(route.profit)]]
+  var rows = List<List<Text>>()
+  for step in route.steps { add_rows(edit rows, world, step) }
+  rows.push(["Profit", "", signed(route.profit)])
   text += indented(unicode.format_table(rows, [:left, :left, :right, :left]), "  ")
 
   if route.steps.first_where(step => step.action is :repeat(_)) is some(step) {
@@ -96,17 +97,15 @@ fn describe_limit(world: World, limit: Limit, total: i128) -> Text {
 }
 
 // `check_route` has worked out these products already, so they fit.
-fn step_rows(world: World, step: Step) -> List<List<Text>> {
+fn add_rows(edit rows: List<List<Text>>, world: World, step: Step) {
   match step.action {
-    :trade(offer, discount) => [trade_row(world, offer, discount, step.times)]
-    :make(recipe) => [recipe_row(world, recipe, step.times)]
+    :trade(offer, discount) => rows.push(trade_row(world, offer, discount, step.times))
+    :make(recipe) => rows.push(recipe_row(world, recipe, step.times))
     :repeat(turn) => {
-      var rows: List<List<Text>> = [["Repeat", "{step.times.with_noun("time")}:"]]
+      rows.push(["Repeat", "{step.times.with_noun("time")}:"])
       for stage in turn {
         rows.push(recipe_row(world, stage.recipe, stage.runs, step.times, "  "))
       }
-
-      rows
     }
   }
 }
@@ -143,7 +142,7 @@ fn recipe_row(
   row("{indent}{recipe.kind.verb}", details, -recipe.fee * runs * turns, recipe.source)
 }
 
-fn row(verb: Str, details: Str, amount: Int, source: Source) -> List<Text> {
+fn row(take verb: Text, take details: Text, amount: Int, source: Source) -> List<Text> {
   [verb, details, if amount == 0 { "" } else { signed(amount) }, source.place()]
 }
 
