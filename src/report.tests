@@ -58,3 +58,27 @@ test "a Repeat shows counts for one turn, and coins for all of them" {
     """
   expect describe(world, check_route(IndexedWorld(world), moves)).starts_with(expected)
 }
+
+test "nor does one in a cycle, and it has a loop or a doubt if a turn pays" (
+  n: [Extreme; 10],
+  limits: [Extreme?; 3],
+) {
+  limit = limits.map(most => if most is some(size) { "limit {size.number}" } else { "" })
+  text = """
+    recipe {n[0].number} a + {n[1].number} c -> {n[2].number} b fee {n[3].number - 1}
+    salvage {n[4].number} b -> {n[5].number} a + 1 d
+    recipe {n[6].number} d -> 1 e
+    vendor A
+    sells 1 a for {n[7].number} {limit[0]}
+    sells {n[8].number} c for 0 {limit[1]}
+    buys 1 e for {n[9].number} {limit[2]}
+    """
+  world = world_of(text)
+  findings = search(world, Reach { depth: 8, effort: 200 })
+  expect report(world, findings, find_gaps(world, findings, 8), 8).contains("Found")
+
+  keeps_its_seed = i128(n[2].number) * n[5].number >= i128(n[0].number) * n[4].number
+  if keeps_its_seed and n[3] == :one and limits.all(most => most is none) {
+    expect findings.endless.size + findings.too_large.size > 0
+  }
+}

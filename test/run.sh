@@ -71,3 +71,37 @@ expect_exit 3 limited
 expect_text "Found 0 endless loops and 20,000 limited routes"
 expect_text "1,000 times, for 85,000 coins in all, as v2000 buys only 7,000 bar2000"
 expect_text "1 time, for 85,005 coins in all, as v2001 buys only 7,001 bar2001"
+
+# A game of 14,000 lines, where nine crafted items in ten salvage for half their parts. In `dusty`
+# they give some dust too, so that nearly every recipe is in a cycle.
+game() {
+  awk -v extra="$1" 'BEGIN {
+    width = 500
+    for (i = 0; i < 10 * width; i++) {
+      if (i % 20 == 0) print "vendor v" i
+      if (i < width) {
+        fair[i] = 10 + i % 40
+        print "sells 5 i" i " for " 5 * fair[i]
+      } else {
+        a = i - width
+        b = (i * 7919) % (a - a % width + width)
+        if (b == a) b = (a + 1) % width
+        fair[i] = 4 * fair[a] + 2 * fair[b] + 1
+        print "recipe 4 i" a " + 2 i" b " -> 1 i" i " fee 1"
+        if (i % 10 != 0) print "salvage 1 i" i " -> 2 i" a " + 1 i" b extra
+        if (i == 2000) print "salvage 1 i" i " -> 5 i" a " + 2 i" b > "slip"
+      }
+      print "buys 1 i" i " for " int(fair[i] / 4)
+    }
+    print "buys 1 dust for 1"
+  }'
+}
+
+game "" > plain
+game " + 1 dust" > dusty
+for world in plain dusty; do
+  expect_exit 0 $world
+  expect_exit 1 $world slip
+  expect_text "Found 1 endless loop and 0 limited routes"
+  expect_text "Each turn gains: 1 i1500"
+done
