@@ -69,9 +69,10 @@ fn ends_sold_out(edit chain: Chain, stretches: [Stretch]) -> Bool {
   false
 }
 
-// How many lots these turns sell at the price that they're to beat.
-fn size_at(edit chain: Chain, turns: Count) -> Int {
-  chain.play(turns) catch _ { panic("these turns are in a stretch") }
+// How many lots these turns sell at the price that they're to beat. With whole lots, some turns
+// near the end of a stretch may not be playable.
+fn size_at(edit chain: Chain, turns: Count) -> Int? {
+  chain.play(turns) catch _ { return none }
   chain.size
 }
 
@@ -82,9 +83,9 @@ pub fn turns_to_compare(edit chain: Chain) -> List<Count> {
   most = stretches.last()?.last else return []
   var list: List<Count> = List.filled_by(min(small_sizes, most), at => at + 1), turns = small_sizes
   while turns < most {
-    size = size_at(edit chain, turns)
+    size = size_at(edit chain, turns) else break
     if size >= small_sizes { break }
-    same = last_where(turns, most, more => size_at(edit chain, more) <= size)
+    same = last_where(turns, most, more => size_at(edit chain, more) is some(sold) and sold <= size)
     if same == most { break }
     turns = same + 1
     list.push(turns)
@@ -94,15 +95,18 @@ pub fn turns_to_compare(edit chain: Chain) -> List<Count> {
   for stretch in stretches {
     list.push(stretch.first)
     if stretch.last == most and not has_end { continue }
-    size = size_at(edit chain, stretch.last)
-    too_few =
-      last_where(stretch.first - 1, stretch.last - 1, fewer => size_at(edit chain, fewer) < size)
+    size = size_at(edit chain, stretch.last) else panic("a stretch's end has been played")
+    too_few = last_where(
+      stretch.first - 1,
+      stretch.last - 1,
+      fewer => size_at(edit chain, fewer) is some(sold) and sold < size,
+    )
     list.extend([too_few + 1, stretch.last])
   }
 
   list.sort()
   list.dedup()
-  list.filter(count => size_at(edit chain, count) > 0)
+  list.filter(count => size_at(edit chain, count) is some(sold) and sold > 0)
 }
 
 // Returns the fewest turns that pay, or about that if lots leave waste.

@@ -53,3 +53,21 @@ test "a Repeat takes the place of a limited route that earns less, and an endles
   expect limited_in(smith("100", "1 coal for 5", "1 ingot for 10\nsells 1 ingot for 1 limit 3"))
     .is_empty()
 }
+
+test "turns may be too large to count though a few more aren't" {
+  text = """
+    vendor A
+    sells 2 ore for 70
+    sells 1 axe for 17
+    buys 1 ore for 4
+    sells 2 hide for 18
+    recipe 5 wood + 3 hide + 4 ore -> 1 axe fee 9
+    recipe 1 axe -> 5 wood + 3 hide + 4 ore fee 1
+    buys 1 wood for 3
+    sells 10 wood for 414
+    buys 10 gem for 18 limit 20
+    recipe 2 ore -> 1 bar
+    salvage 1 bar -> 1 ore + 1 gem
+    """
+  expect limited_in(text).size == 1
+}
