@@ -20,7 +20,8 @@ pub data Layout {
   is_sure: Bool = false,         // It has all of the lead's recipes, so enough turns will pay.
 }
 
-// The simplest comes first. There are none if the seed can't be had within the depth.
+// The simplest comes first. There are none if the seed can't be had within the depth, or if a turn
+// gains nothing.
 pub fn layouts_for(
   world: World,
   market: Market,
@@ -48,6 +49,7 @@ pub fn layouts_for(
     is_sure: before.is_empty() and after.is_empty(),
   }
 
+  if plain.goods.is_empty() { return [] }
   crafted = Layout { ..plain.followed_by(world, after), is_sure: before.is_empty() }
   var layouts: List<Layout> = [plain]
   if not after.is_empty() {

@@ -3,7 +3,8 @@
 //
 // Trying every character would take far too long, so the search tries all the discounts at
 // once. Few prices can be beaten even then. Where a route needs two rival standings, the search
-// splits in two, and between them the branches cover every character.
+// splits in two, and between them the branches cover every character. Cycles that need more turns
+// than the depth allows are left to hunt.stet.
 part hunt
 
 import ./feeds { all_feeds }

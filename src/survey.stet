@@ -24,7 +24,7 @@ pub data Brief {
 pub data Lead {
   runs: Map<RecipeId, Fraction>,
   cycles: List<List<RecipeId>>,
-  sale: OfferId,  // The open price that brings in most.
+  sale: OfferId,  // The open price that brings in most, of those that its cycles lead to.
   lines: List<Line>,
   standings: List<StandingId>,
 }
@@ -182,17 +182,22 @@ fn Survey.follow(edit self, mix: Mix, open: Set<OfferId>) -> Int {
 
   runs =
     Map.of(columns[..columns.size - trades.size], column => (@recipes[column], mix.amounts[column]))
-  cycles = Feeds(@world, runs.keys()).cycles()
+  feeds = Feeds(@world, runs.keys())
+  cycles = feeds.cycles()
+  cyclic = cycles.flat_map(cycle => cycle)
   if cycles.is_empty() and closed is some(column) { return column }
-  if @last_of(cycles.flat_map(cycle => cycle.filter(id => @returns.has(id)))) is some(id) {
-    return @column_of(id)
-  }
+  if @last_of(cyclic.filter(id => @returns.has(id))) is some(id) { return @column_of(id) }
 
+  // A supply's by-product may bring in more, but the search looks again only near the lead's price.
+  gains = Set.of(feeds.fed_by(cyclic).keys().flat_map(id => @world.recipes[id].yields()))
+  own_sale = sales
+    .map(column => @quote_at(column).offer)
+    .first_where(id => open.has(id) and gains.has(@world.offers[id].item))
   quotes = trades.map(column => @quote_at(column))
   @leads.push(Lead {
     runs,
     cycles,
-    sale: @quote_at(sale).offer,
+    sale: own_sale else @quote_at(sale).offer,
     lines: runs.keys().map(id => Line.recipe(id)) + quotes.map(quote => Line.offer(quote.offer)),
     standings: quotes
       .filter_map(quote => quote.discount)
@@ -200,11 +205,7 @@ fn Survey.follow(edit self, mix: Mix, open: Set<OfferId>) -> Int {
   })
 
   for cycle in cycles { @mark(cycle) }
-  if @last_of(cycles.flat_map(cycle => cycle)) is some(id) {
-    @column_of(id)
-  } else {
-    bargain else sale
-  }
+  if @last_of(cyclic) is some(id) { @column_of(id) } else { bargain else sale }
 }
 
 fn Survey.is_salvage(self, id: RecipeId) -> Bool { @world.recipes[id].kind == :salvage }

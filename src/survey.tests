@@ -47,3 +47,9 @@ test "one cycle doesn't hide another, at its price or with its items" {
 test "a loop without a cycle is passed on" {
   expect leads_in(smith + "sells 1 gem for 1\nbuys 1 gem for 2") == ["[[1, 2]] to 5", "[] to 7"]
 }
+
+test "a lead is for a price that its cycle leads to, though a supply's by-product brings in more" {
+  text = smith.replace("10 ingot ->", "10 ingot + 1 coal ->")
+  expect leads_in(text + "sells 1 log for 90\nbuys 1 tar for 90\nrecipe 1 log -> 1 coal + 1 tar")
+    == ["[[1, 2]] to 5"]
+}
