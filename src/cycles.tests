@@ -445,3 +445,26 @@ test "a limited route doesn't stand in for a cycle that's in doubt" with scenari
     expect result.exit_code == 2 and result.stdout.contains("to count:\n  world.txt:4  buys")
   })
 }
+
+test "a cycle isn't hidden by the one whose salvage its supplies are made from" with scenarios {
+  world = """
+    vendor A
+    sells 1 ingot for 1
+    sells 1 hide for 1000
+    buys 1 dust for 1
+    buys 1 coat for 20
+    recipe 10 ingot -> 1 plate
+    salvage 1 plate -> 10 ingot + 1 dust
+    recipe 1 dust -> 1 flux
+    recipe 10 hide + 1 flux -> 1 boot
+    salvage 1 boot -> 11 hide
+    recipe 1 hide -> 1 pelt
+    recipe 1 pelt -> 1 leather
+    recipe 1 leather -> 1 coat
+    """
+  with_tool(() => {
+    result = run_on(world, "--depth 3")
+    expect result.stdout.contains("Each turn gains: 1 dust")
+      and result.stdout.contains("gains: 1 hide")
+  })
+}

@@ -167,9 +167,16 @@ fn Search.follow_leads(edit self, hunt: Hunt) -> List<Snag> {
     ruled_out = RuledOut { ..hunt.ruled_out, recipes: survey.returns }
     direct = Planner(world, ruled_out, @reach.depth, uses_by_products: false)
     for lead in survey.leads {
-      if lead.cycles.is_empty() or @follow(direct, lead, hunt.brief) is none { continue }
+      if lead.cycles.is_empty() or lead.has_help { continue }
+      if @follow(direct, lead, hunt.brief) is none { continue }
       miss = @follow(planner, lead, hunt.brief) else continue
       if @snag_in(lead, miss, hunt) is some(snag) { snags.push(snag) }
+    }
+
+    // Another cycle's salvage may be the only source of a supply.
+    for lead in survey.leads {
+      if not lead.has_help or lead.cycles.any(cycle => @cycles.has(cycle)) { continue }
+      if @follow(direct, lead, hunt.brief) is not none { _ = @follow(planner, lead, hunt.brief) }
     }
   }
 

@@ -59,7 +59,9 @@ pub fn layouts_for(
   }
 
   // Its own way to get the supplies may be cheaper, through their by-products.
-  if not before.is_empty() and longest_chain(world, before.keys()) <= max_depth {
+  if not before.is_empty()
+      and not lead.has_help
+      and longest_chain(world, before.keys()) <= max_depth {
     goods = gains_of(world, Map.of_pairs(before.into_list() + turn.runs.into_list()))
     supplied = Layout {
       ..plain,

@@ -24,7 +24,8 @@ pub data Brief {
 pub data Lead {
   runs: Map<RecipeId, Fraction>,
   cycles: List<List<RecipeId>>,
-  sale: OfferId,  // The open price that brings in most, of those that its cycles lead to.
+  has_help: Bool,  // A known cycle is in it too, so its own may not pay.
+  sale: OfferId,   // The open price that brings in most, of those that its cycles lead to.
   lines: List<Line>,
   standings: List<StandingId>,
 }
@@ -183,10 +184,12 @@ fn Survey.follow(edit self, mix: Mix, open: Set<OfferId>) -> Int {
   runs =
     Map.of(columns[..columns.size - trades.size], column => (@recipes[column], mix.amounts[column]))
   feeds = Feeds(@world, runs.keys())
-  cycles = feeds.cycles()
+  all_cycles = feeds.cycles()
+  if all_cycles.is_empty() and closed is some(column) { return column }
+  known = @last_of(all_cycles.flat_map(cycle => cycle.filter(id => @returns.has(id))))
+  cycles = all_cycles.filter(cycle => not cycle.any(id => @returns.has(id)))
   cyclic = cycles.flat_map(cycle => cycle)
-  if cycles.is_empty() and closed is some(column) { return column }
-  if @last_of(cyclic.filter(id => @returns.has(id))) is some(id) { return @column_of(id) }
+  if cycles.is_empty() and known is some(id) { return @column_of(id) }
 
   // A supply's by-product may bring in more, but the search looks again only near the lead's price.
   gains = Set.of(feeds.fed_by(cyclic).keys().flat_map(id => @world.recipes[id].yields()))
@@ -197,6 +200,7 @@ fn Survey.follow(edit self, mix: Mix, open: Set<OfferId>) -> Int {
   @leads.push(Lead {
     runs,
     cycles,
+    has_help: known is not none,
     sale: own_sale else @quote_at(sale).offer,
     lines: runs.keys().map(id => Line.recipe(id)) + quotes.map(quote => Line.offer(quote.offer)),
     standings: quotes
@@ -204,6 +208,7 @@ fn Survey.follow(edit self, mix: Mix, open: Set<OfferId>) -> Int {
       .flat_map(id => @world.discounts[id].standings),
   })
 
+  if known is some(id) { return @column_of(id) }
   for cycle in cycles { @mark(cycle) }
   if @last_of(cyclic) is some(id) { @column_of(id) } else { bargain else sale }
 }
