@@ -1,7 +1,13 @@
 # Notes
 
 ## Open questions about the spec
-None.
+1. A cycle may pay only at a price that already has an ordinary loop. Should it get a second route?
+   For now it doesn't, since the price "keeps its list". It shows once that price is mended, if it
+   still pays.
+2. Rule 8 can clash with "a world where no cycle pays keeps today's report". If a chain that's
+   deeper than `--depth` beats a price that a cycle leads to, the search has to look behind each
+   such chain. Where there are too many, rule 8 wins, and the price is listed as in doubt. Is that
+   what you want?
 
 ## Rules that must always hold
 1. I can follow a reported route from the top, in whole items, with only the coins that it says to
@@ -33,7 +39,14 @@ None.
   hide a cycle that shares no item with it. One that needs limited stock needn't always be found.
 - A list with a Repeat gets the seed for one turn and the supplies for all of them first, and sells
   last. A turn names each recipe once, with counts as small as will work. It takes the fewest turns
-  that pay, or about that where lots leave waste. Where the order is free, it follows the data lines.
+  that pay, or about that where lots leave waste. Where the order is free, it follows the data
+  lines.
+- A turn starts with the recipe whose seed is cheapest. Its counts aren't made smaller by heaping up
+  a part that nobody buys. Its gains are sold as they are if that pays and each has a buyer.
+  Otherwise they're crafted further, by a chain of any length.
+- Cycles that pay only together are shown in one Repeat.
+- A limited cycle competes with other limited routes to its price. If limits keep it from paying,
+  its price gets the note that it looks generous.
 - A price that looks generous, but whose limits kept each route from paying, gets just a note.
 - A sound world may take as long to clear as it needs.
 - A price's route is endless if it can be, and uses no discount if it can do without. Within that,

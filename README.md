@@ -26,6 +26,30 @@ Loop 1: start with 49 coins, and make 3 coins each time
     example/shops.txt:14    buys 1 sword for 26
 ```
 
+A cycle is two or more recipes that feed one another, as when salvage gives back more than the
+recipe took. One that pays is shown with a Repeat, however many turns it needs.
+`example/salvage.txt` has:
+
+```
+Loop 1: start with 1,000 coins, and make 10 coins each time
+  Buy        10 ingot from Smith, at 100 each  -1,000  example/salvage.txt:2
+  Repeat     91 times:
+    Craft    10 ingot -> 1 plate                       example/salvage.txt:4
+    Salvage  1 plate -> 11 ingot                       example/salvage.txt:5
+  Sell       101 ingot to Smith, at 10 each    +1,010  example/salvage.txt:3
+  Profit                                          +10
+  Each turn gains: 1 ingot
+  Data lines:
+    example/salvage.txt:2  sells 1 ingot for 100
+    example/salvage.txt:3  buys 1 ingot for 10
+    example/salvage.txt:4  recipe 10 ingot -> 1 plate
+    example/salvage.txt:5  salvage 1 plate -> 11 ingot
+```
+
+Inside a Repeat, counts are for one turn, and coins are for all of them. A cycle gets one route,
+however many prices it beats. If it pays within `--depth` recipes in all, its turns may be written
+out as an ordinary loop instead.
+
 Routes that depend on limited stock follow under their own heading, each with how often it can be
 run and which line stops it.
 
@@ -36,20 +60,23 @@ tie. The sizes that are compared are:
 - each size up to 1,000 that stock allows, and the first size that was found to pay,
 - the largest size that stock allows,
 - past 1,000, the last size before another seller runs out, and the last before another buyer has
-  had enough of a by-product.
+  had enough of a by-product,
+- with a Repeat, also each number of turns up to 1,000, and those on either side of each point where
+  a seller runs out or a buyer has had enough.
 
 A size whose amounts are too large to count is passed over. Another size, a discount or a mix of
-routes may still earn more. Where ever larger batches earn ever more, as when only a tool is limited,
-the route is left small, and the report warns that it may be endless.
+routes may still earn more. Where ever larger batches earn ever more, as when only a tool or a seed
+is limited, the route is left small, and the report warns that it may be endless.
 
 Comparing sizes is quick, but takes several times as long for a route that crafts its leftovers
 further, or whose amounts reach about 10^15.
 
-- `--depth N` follows chains of up to N recipes (8 by default).
+- `--depth N` follows chains of up to N recipes (8 by default). That covers a cycle's seed and
+  supplies too. A cycle of more than N recipes may still be reported.
 - `--effort N` sets how many ways around rival discounts and scarce stock each pass tries (200). It
   doesn't limit the search for a world's first ordinary loop, so a sound world takes as long as it
-  needs, and the time can double with each pair of rival standings in one chain. Prices left in
-  doubt are listed.
+  needs, and the time can double with each pair of rival standings in one chain. It does limit the
+  search for cycles. Prices left in doubt are listed.
 
 It exits with 0 if it finds no route, 1 for an endless loop, and 3 if all of the routes are limited.
 It exits with 2 for bad input, or if it found no endless loop but left a price in doubt.
@@ -83,8 +110,8 @@ The search only proposes routes, and each is checked on every run, before it's p
 that the search reports a route only if:
 
 - each of its offers, discounts and recipes is one of the world's own,
-- a player who starts with no items and the stated coins is never short of either, and fewer coins
-  wouldn't do for that list,
+- a player who starts with no items and the stated coins is never short of either, in any turn
+  of a Repeat either, and fewer coins wouldn't do for that list,
 - the player ends with exactly the stated leftovers and profit, which is at least one coin,
 - no `exclusive` line names two of its standings, and one of its discounts calls for each of them,
 - each purchase is at the best price that those standings earn from that vendor, rounded as the
@@ -104,13 +131,20 @@ The proofs begin with the world as it was read, and stop before anything is prin
 that a route will be found, that no other size earns more, or that the search won't panic or run for
 long.
 
-**Only tested:** reading the files, finding the routes, choosing their sizes, the doubts and notes,
-and the printed report. The tests run the real command on thousands of small random worlds, at depths
-up to 9 and at low and default effort, and compare it with a slow, exact model:
+**Only tested:** reading the files, finding the routes and cycles, choosing their sizes and turns,
+the doubts and notes, and the printed report. The tests run the real command on thousands of small
+random worlds, at depths up to 9 and at low and default effort, and compare it with a slow, exact
+model:
 
 - A player follows each printed route, and checks its steps, amounts, limit and data lines.
 - Every price that some character can beat without limited stock has a loop or is listed as in
-  doubt. If that takes a deeper chain, of up to 12 recipes, there's at least a note on depth.
+  doubt. If that takes a deeper chain, of up to 12 recipes, there's at least a note on depth,
+  unless the chain needs a recipe of a route with a Repeat.
+- In worlds with salvage, the model lists every smallest mix of lines that pays. Each cycle in those
+  has a loop, shares an item with one that has, or sells at a price that has, unless there are
+  doubts.
+- A Repeat's counts have no common factor. If its list crafts nothing else, no fewer turns pay in a
+  loop, and no other number up to 1,000 earns more in a limited route that has no warning.
 - If stock is limited but ample, each such price has a limited route. If it's scarce, the model tries
   small routes of at most one recipe, and the search finds each price that those beat, in 2,000
   worlds. Any price that could be beaten if stock came back has a route, a doubt or a note.
@@ -118,21 +152,28 @@ up to 9 and at low and default effort, and compare it with a slow, exact model:
   allows, and never earns more. That leaves out a list that gets one item in two ways, and one that's
   warned of as maybe endless.
 - A price that needs limited stock only for a tool or a seed gets a note that it may be endless.
+  Each price in that note can be beaten without end by a player who has the tools and every
+  discount.
 - Each recipe that coins alone can't get to has its missing inputs named.
 - A world whose loops all need several outputs of one recipe has one reported, if two recipes are
   enough for it and nothing is fed back in.
 - A slip on any data line, such as a stray or missing word, stops the check and names the line.
 
-Very large amounts, a world of 20,000 items and one of 20,000 limited routes have tests of their own.
+Very large amounts, a world of 20,000 items, one of 20,000 limited routes and a game of 14,000 lines
+with salvage have tests of their own.
 
 ## What it can miss
 
-- A chain that's deeper than `--depth`. That includes a cycle that multiplies an item, but needs
-  many turns to pay for the first ones. The report names the first ten recipes that were still
-  lowering a cost, by as little as one part in a trillion, and counts the rest. A depth in the
-  thousands is slow on such a cycle.
-- A route that pays only by using several outputs of one recipe. It finds the usual kinds, where
-  they're sold, crafted further or combined again, but often misses one that feeds them back in.
+- A chain that's deeper than `--depth`. That includes a cycle whose seed or supplies are. The report
+  names the first ten recipes that were still lowering a cost, by as little as one part in a
+  trillion, and counts the rest. A depth in the thousands is slow if a cycle multiplies an item.
+- A route with no cycle that pays only by using several outputs of one recipe. It finds the usual
+  kinds, where they're sold, crafted further or combined again.
+- A cycle that shares a recipe with one that's reported, or that pays only with its gains, or only
+  at prices that have an ordinary loop.
+- A cycle that needs limited stock, if a bargain or a better mix of vendors gets in its way.
+- A cycle whose price is also beaten by very many chains that are too deep to report. If the world
+  has no other loop, that price is listed as in doubt, which can take many seconds in a large world.
 - A limited route that pays only with a certain mix of vendors, recipes or batch sizes. Its price
   gets a note that it looks generous, and so does one that its limits really do protect.
 - A margin below one part in a trillion.

@@ -20,6 +20,8 @@ expect_exit 1 "$example/shops.txt" "$example/crafting.txt"
 expect_text "Found 2 endless loops and 1 limited route"
 expect_text "3 times, for 120 coins in all"
 expect_exit 0 "$example/shops.txt"
+expect_exit 1 "$example/salvage.txt"
+expect_text "Repeat     91 times:"
 expect_exit 2 missing
 
 # 20,000 items in 8 tiers, each made from two of the tier below and salvaged into them again. The
