@@ -173,7 +173,7 @@ with salvage have tests of their own.
   at prices that have an ordinary loop.
 - A cycle that needs limited stock, if a bargain or a better mix of vendors gets in its way.
 - A cycle whose price is also beaten by very many chains that are too deep to report. If the world
-  has no other loop, that price is listed as in doubt, which can take many seconds in a large world.
+  has no other loop, that price is listed as in doubt.
 - A limited route that pays only with a certain mix of vendors, recipes or batch sizes. Its price
   gets a note that it looks generous, and so does one that its limits really do protect.
 - A margin below one part in a trillion.

@@ -4,6 +4,7 @@
 // two, as the ordinary search does, but only for the region that the lead's price is in.
 part of search
 
+import ./costs { Costs }
 import ./exact { TooLarge }
 import ./feeds { Feeds, has_cycle_for }
 import ./layout { Layout, layouts_for }
@@ -119,9 +120,10 @@ fn Search.hunt_as_each_rival(
   spent
 }
 
-// Detours around a loop that's too deep to report get this many data lines' worth of surveys. So
-// low effort doesn't put a small world in doubt, and a large one doesn't hang.
+// Detours around a loop that's too deep to report get this many data lines' worth of surveys, so
+// that low effort doesn't put a small world in doubt. One that looks clean gets more with effort.
 const detour_lines = 100_000
+const detour_lines_per_effort = 2_000
 
 // Any other mix does without one of these lines. A world that has a loop anyway gets no doubts.
 fn Search.hunt_without_each(
@@ -134,9 +136,10 @@ fn Search.hunt_without_each(
   var branch = hunt, spent = 0
   for line in lines {
     if branch.kept.has(line) { continue }
-    is_cheap = @detours < detour_lines / (@world.offers.size + @world.recipes.size)
+    surveyed = @detours * (@world.offers.size + @world.recipes.size)
     looks_clean = @routes.all((_, route) => route.limit is not none)
-    if not is_cheap and not (looks_clean and @detours < @reach.effort) {
+    has_effort = looks_clean and surveyed / detour_lines_per_effort < @reach.effort
+    if surveyed >= detour_lines and not has_effort {
       if looks_clean { @give_up_on(snags, branch) }
       break
     }
@@ -156,11 +159,15 @@ fn Search.give_up_on(edit self, snags: [Snag], hunt: Hunt) {
   if hunt.ruled_out.limited_stock { @may_be_endless.extend(snags.map(snag => snag.sale)) }
 }
 
+// A survey has no depth, so it's slow if the costs that guide it stop short.
+const guide_depth = 12
+
 // Records the routes that it finds.
 fn Search.follow_leads(edit self, hunt: Hunt) -> List<Snag> {
   world = @world
   planner = Planner(world, hunt.ruled_out, @reach.depth, uses_by_products: false)
-  survey = Survey(world, planner.market, planner.costs, hunt.brief, @cycles)
+  guide = Costs(world, planner.market, guide_depth)
+  survey = Survey(world, planner.market, guide, hunt.brief, @cycles)
   var snags = List<Snag>()
   if survey.leads.any(lead => not lead.cycles.is_empty()) {
     // The cheapest way to get a seed would be to go round its cycle, outside the Repeat.
