@@ -1,13 +1,11 @@
 # Notes
 
 ## Open questions about the spec
-1. A cycle may pay only at a price that already has an ordinary loop. Should it get a second route?
-   For now it doesn't, since the price "keeps its list". It shows once that price is mended, if it
-   still pays.
-2. Rule 8 can clash with "a world where no cycle pays keeps today's report". If a chain that's
-   deeper than `--depth` beats a price that a cycle leads to, the search has to look behind each
-   such chain. Where there are too many, rule 8 wins, and the price is listed as in doubt. Is that
-   what you want?
+1. "As with discounts, a route needs no standing if it can do without." With discounts that's all or
+   nothing: a route that needs one takes every discount that helps. A route that trades with a
+   members-only vendor goes further, and drops each standing that it can do without, so one that
+   needs the Guild's shop doesn't name a Citizen's discount too. Is that what you meant? Other
+   routes stay as they were, since a world with no `requires` line has to keep its report.
 
 ## Rules that must always hold
 1. I can follow a reported route from the top, in whole items, with only the coins that it says to
@@ -26,14 +24,23 @@
 8. If one character can make coins without end, and without limited stock, by a cycle of up to
    `--depth` recipes whose seed and supplies are within the depth, I get an endless loop or a price
    in doubt.
+9. A route never trades with a vendor who requires a standing that its "Needs" line leaves out.
+10. A world with no `requires` line gets the report that it got before there was such a line, and is
+    no slower.
 
 ## Other rules
+- "Needs" names each standing once, in the order that the steps first call for it. Within one step,
+  the vendor's come before the discount's. A standing that's held for a vendor earns its discounts
+  too, at any vendor.
+- A `requires` line may name rival standings. Nobody can trade with that vendor.
 - Discounts don't stack. A purchase gets the best one that applies, so a game that stacks two has to
   say what they come to, on a line that names both standings. None raises what a vendor pays.
 - Yields are whole numbers, and a range is refused. Write the least that a player is sure to get.
 - Limited stock doesn't come back.
 - There's one route for each `buys` line that can be beaten without a Repeat, and an endless one
-  keeps its list even if a cycle beats that price too.
+  keeps its list even if a cycle beats that price too. Such a cycle gets no second route.
+- If very many chains that are deeper than `--depth` beat a price that a cycle leads to, rule 8
+  wins: the price is listed as in doubt, even if no cycle pays.
 - A cycle is two or more recipes that feed one another. Each that pays is found, however many turns
   it needs, and a larger one than `--depth` may be too. One route for it is enough, but that mustn't
   hide a cycle that shares no item with it. One that needs limited stock needn't always be found.
@@ -49,7 +56,7 @@
   its price gets the note that it looks generous.
 - A price that looks generous, but whose limits kept each route from paying, gets just a note.
 - A sound world may take as long to clear as it needs.
-- A price's route is endless if it can be, and uses no discount if it can do without. Within that,
+- A price's route is endless if it can be, and needs no standing if it can do without. Within that,
   the cheapest chain is tried first. An endless loop is shown at about the smallest size that pays.
 - Of the limited routes that are found to one price, the one that earns most in all is shown, each
   being taken at its best size. On a tie it's the smaller size. Routes may share stock.
@@ -64,17 +71,18 @@
 - Loops are listed shortest first and then by profit, and limited routes by their totals. A Repeat
   counts as one step, besides those inside it. Routes that use just the same lines are listed once.
   Of limited ones that have a best size, that's the one with the largest total.
-- Leftovers are sold if anyone buys them. A by-product that's crafted further gets a chain of its
-  own, of up to `--depth` recipes.
+- Leftovers are sold if anyone buys them, but a route takes on no standing for that if it pays
+  without. A by-product that's crafted further gets a chain of its own, of up to `--depth` recipes.
 - An offer that's already in 10 routes isn't followed further through by-products.
 - A route starts with coins alone, so a recipe that needs loot isn't followed. The report names
   the inputs that can't be bought, or made from what's sold. Of those, it leaves out what could be
   made from the others, unless that takes a cycle.
 - The notes that follow the routes and the prices in doubt don't affect the exit code.
-- The note on depth covers each mix of discounts and stock that the search tried. It names a recipe
+- The note on depth covers each mix of standings and stock that the search tried. It names a recipe
   even if nobody buys what it makes, but not one that a route with a Repeat uses.
 - Lines end with LF or CR LF. A bare CR, a form feed or another Unicode line end inside a line is
   refused, even in a comment.
-- Two vendors can't share a name, and a discount's standings have to be declared in some file.
+- Two vendors can't share a name, and a vendor has at most one `requires` line. The standings on
+  that line, or on a discount's, have to be declared in some file, and can't be listed twice.
 - A route's amounts have to fit in 64 bits. If they outgrow that before it pays, its price is listed
   as in doubt.
