@@ -13,6 +13,11 @@ pub fn RuledOut.with_standings(self, more: [StandingId]) -> RuledOut {
   RuledOut { ..self, standings: @standings.union(Set.of(more)) }
 }
 
+// For a character who holds just these standings.
+pub fn RuledOut.holding_only(self, world: World, held: [StandingId]) -> RuledOut {
+  @with_standings(world.all_standings().filter(standing => not held.has(standing)))
+}
+
 pub fn RuledOut.with_offer(self, offer: OfferId) -> RuledOut {
   RuledOut { ..self, offers: @offers.union(Set.of([offer])) }
 }
@@ -23,7 +28,12 @@ pub fn RuledOut.with_recipe(self, recipe: RecipeId) -> RuledOut {
 
 pub fn RuledOut.allows(self, world: World, id: OfferId) -> Bool {
   if @offers.has(id) { return false }
-  lots = world.offers[id].max_lots() else return true
+  offer = world.offers[id]
+  if offer.requirement is some(required) and required.standings.any(each => @standings.has(each)) {
+    return false
+  }
+
+  lots = offer.max_lots() else return true
   lots > 0 and not @limited_stock
 }
 
@@ -91,6 +101,14 @@ fn sort_sellers(edit quotes: [Quote]) {
 }
 
 pub fn Quote.is_limited(self) -> Bool { @max_lots is not none }
+
+// What a character has to hold, to trade at this price.
+pub fn Quote.standings(self, world: World) -> List<StandingId> {
+  var standings = List<StandingId>()
+  if world.offers[@offer].requirement is some(required) { standings.extend(required.standings) }
+  if @discount is some(id) { standings.extend(world.discounts[id].standings) }
+  standings
+}
 
 fn discounts_by_vendor(world: World, ruled_out: RuledOut) -> Map<Text, List<DiscountId>> {
   var by_vendor = Map<Text, List<DiscountId>>()

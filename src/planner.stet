@@ -111,8 +111,7 @@ pub fn Planner.plan_repeat(self, layout: Layout, sale: Quote) -> Outcome {
   claim @vouches_for(result)
 
   {
-    everyone = List.filled_by(@world.standings.size, at => StandingId.at(@world.standings, at))
-    var chain = Chain.repeating(@world, @market, everyone, sale, @costs, layout)
+    var chain = Chain.repeating(@world, @market, @world.all_standings(), sale, @costs, layout)
     turns = fewest_turns(edit chain)
     chain.play(turns)
     @checked(chain.moves(), Origin { sale, shape: :repeat(layout), lots: turns })

@@ -2,8 +2,8 @@
 import unicode
 import ./words { BadLine, Words }
 import ./world {
-  Coins, Count, Discount, Hundredths, Item, ItemId, Offer, Percent, Recipe, RecipeKind, Rounding,
-  Side, Source, Standing, StandingId, Stock, World,
+  Coins, Count, Discount, Hundredths, Item, ItemId, Offer, Percent, Recipe, RecipeKind, Requirement,
+  Rounding, Side, Source, Standing, StandingId, Stock, World,
 }
 
 pub data WorldFile { name: Text, text: Text }
@@ -16,6 +16,7 @@ pub fn read_world(files: [WorldFile]) -> World {
   for file in files { reader.read_file(file) }
   reader.check_standings()
   if not reader.mistakes.is_empty() { fail BadWorld { mistakes: reader.mistakes } }
+  reader.apply_requirements()
   reader.world
 }
 
@@ -25,8 +26,11 @@ type Reader {
   item_ids: Map<Text, ItemId> = Map(),
   standing_ids: Map<Text, StandingId> = Map(),
   declared_standings: Set<StandingId> = Set(),
+  standing_uses: List<(Source, List<StandingId>)> = [],  // The lines that don't declare theirs.
   vendor_lines: Map<Text, Source> = Map(),
-  vendor: Text? = none,  // The latest vendor in this file.
+  vendor: Text? = none,                                  // The latest vendor in this file.
+  requires_line: Source? = none,                         // That vendor's.
+  requirements: Map<Text, Frozen<Requirement>> = Map(),  // By the vendor's name, as it's written.
   mistakes: List<Mistake> = [],
 }
 
@@ -61,12 +65,16 @@ fn Reader.read_line(edit self, source: Source) {
     @read_recipe(edit words, :salvage, source)
   } else if words.accept("discount") {
     @read_discount(edit words, source)
+  } else if words.accept("requires") {
+    @read_requirement(edit words, source)
   } else if words.accept("standing") {
     @declared_standings.add(@read_standing(edit words))
   } else if words.accept("exclusive") {
     @read_exclusive(edit words)
   } else {
-    fail words.expected("vendor, sells, buys, discount, standing, exclusive, recipe or salvage")
+    fail words.expected(
+      "vendor, sells, buys, discount, requires, standing, exclusive, recipe or salvage"
+    )
   }
 
   words.finish()
@@ -74,6 +82,7 @@ fn Reader.read_line(edit self, source: Source) {
 
 // Two builders may pick the same name for different shops, so those are never merged.
 fn Reader.read_vendor(edit self, edit words: Words, source: Source) {
+  @requires_line = none
   name = words.name("the vendor's name")
   @vendor = name
   if @vendor_lines.put(unicode.name_key(name), source) is some(earlier) {
@@ -143,7 +152,27 @@ fn Reader.read_discount(edit self, edit words: Words, source: Source) {
     Rounding.up
   }
 
+  @standing_uses.push((source, standings))
   @world.discounts.push(Discount { vendor, percent, standings, rounding, source })
+}
+
+fn Reader.read_requirement(edit self, edit words: Words, source: Source) {
+  vendor = @current_vendor()
+  if @requires_line is some(earlier) {
+    fail BadLine { message: "\"{vendor}\" already has a requires line, at {earlier.place()}" }
+  }
+
+  @requires_line = source
+  standings = @read_standings(edit words, "+")
+  @standing_uses.push((source, standings))
+  @requirements[vendor] = Frozen.of(Requirement { standings, source })
+}
+
+// This runs last, since a `requires` line covers the offers above it too.
+fn Reader.apply_requirements(edit self) {
+  for edit offer in @world.offers {
+    if @requirements.get(offer.vendor) is some(requirement) { offer.requirement = requirement }
+  }
 }
 
 fn Reader.read_exclusive(edit self, edit words: Words) {
@@ -180,11 +209,10 @@ fn Reader.read_standing(edit self, edit words: Words) -> StandingId {
 // Without this, a misspelled standing would escape its `exclusive` line. It runs last, since any
 // file may declare a standing.
 fn Reader.check_standings(edit self) {
-  for discount in @world.discounts {
-    standing =
-      discount.standings.first_where(each => not @declared_standings.has(each)) else continue
+  for (source, standings) in @standing_uses {
+    standing = standings.first_where(each => not @declared_standings.has(each)) else continue
     message = "no standing or exclusive line names \"{@world.standings[standing].name}\""
-    @mistakes.push(Mistake { source: discount.source, message })
+    @mistakes.push(Mistake { source, message })
   }
 }
 

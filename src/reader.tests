@@ -122,3 +122,22 @@ test "a discounted price is rounded up, unless the line says otherwise" {
     expect [1, 5, 9].map(price => Int(world.discounts[0].apply(price))) == prices
   }
 }
+
+test "a requires line covers all of its vendor's offers, and no others" {
+  offers = "sells 1 a for 1\nrequires guild + Elf\nbuys 1 a for 1\n"
+  world = world_of("vendor A\n{offers}vendor B\nbuys 1 a for 1\nstanding Guild\nstanding elf")
+  expect world.offers.map(offer => offer.requirement?.source.line) == [3, 3, none]
+}
+
+test "a requires line that can't be understood is refused" {
+  expect mistake_in("requires") == "expected a standing's name, but found the end of the line"
+  expect mistake_in("requires A + a\nstanding A") == `"A" is listed twice`
+  expect mistake_in("requires A, B\nexclusive A, B")
+    == `expected the end of the line, but found ","`
+  expect mistakes_in(["standing S\nvendor A\nrequires S", "requires S\nvendor B\nrequires S"])
+    == ["f2:1: this line needs a vendor line above it"]
+  expect mistakes_in(["vendor A\nrequires X\ndiscount 5% for Y"]) == [
+    `f1:2: no standing or exclusive line names "X"`,
+    `f1:3: no standing or exclusive line names "Y"`,
+  ]
+}

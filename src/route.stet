@@ -4,8 +4,9 @@ import ./discounts { IndexedWorld }
 import ./exact { minus, plus, product }
 import ./lemmas { leaves_no_debt, lowest_turn_decides, stake_pays_each_fee }
 import ./rules {
-  coins_after, earns, gained_by, has_enough, held_after, is_in, is_supplied, items_gained, lasts,
-  lasts_a_turn, needs_standing, pays_best_price, pays_each_fee, rests_on,
+  calls_for, coins_after, earns, gained_by, has_enough, held_after, is_in, is_supplied,
+  items_gained, lasts, lasts_a_turn, needs_standing, pays_best_price, pays_each_fee, requires,
+  rests_on,
 }
 import ./standings { can_hold, find_clash }
 import ./steps { Action, Move, Stage, Step }
@@ -31,6 +32,13 @@ pub type Route {
   // The player ends with exactly the stated profit and leftovers.
   claim @profit == coins_after(@steps) and @profit > 0
   claim every item: ItemId { (@leftovers.get(item) else 0) == held_after(@steps, item) }
+
+  // No vendor on the route turns away a character who holds just the stated standings.
+  claim every step in @steps {
+    every standing: StandingId {
+      if step.action is :trade(offer, _) and requires(offer, standing) { @standings.has(standing) }
+    }
+  }
 
   // The stated standings earn each discount from its own vendor, and none is there for nothing.
   claim every step in @steps {
@@ -150,10 +158,11 @@ fn has_wrong_discount(action: Action) -> Bool {
     and (offer.side != :sells or discount.vendor != offer.vendor)
 }
 
+// In the order that the steps first call for them.
 fn standings_for(steps: [Step]) -> List<StandingId> {
   claim every step in steps {
-    if step.action is :trade(_, some(discount)) {
-      every standing in discount.standings { result.has(standing) }
+    every standing: StandingId {
+      if calls_for(step.action, standing) { result.has(standing) }
     }
   }
 
@@ -162,12 +171,14 @@ fn standings_for(steps: [Step]) -> List<StandingId> {
   var standings = Set<StandingId>()
   for i, step in steps {
     invariant every done in steps[..i] {
-      if done.action is :trade(_, some(discount)) {
-        every standing in discount.standings { standings.has(standing) }
+      every standing: StandingId {
+        if calls_for(done.action, standing) { standings.has(standing) }
       }
     }
 
-    if step.action is :trade(_, some(discount)) { standings.extend(discount.standings) }
+    :trade(offer, discount) = step.action else continue
+    if offer.requirement is some(requirement) { standings.extend(requirement.standings) }
+    if discount is some(used) { standings.extend(used.standings) }
   }
 
   standings.keys()

@@ -121,18 +121,27 @@ pub spec fn is_supplied(steps: [Step]) -> Bool {
   }
 }
 
-// One of the steps' discounts calls for the standing.
-pub spec fn needs_standing(steps: [Step], standing: StandingId) -> Bool {
-  any step in steps {
-    step.action is :trade(_, some(discount)) and discount.standings.has(standing)
-  }
+// The offer's vendor won't trade with a character who lacks the standing.
+pub spec fn requires(offer: Offer, standing: StandingId) -> Bool {
+  offer.requirement is some(requirement) and requirement.standings.has(standing)
 }
 
-// The line is the step's offer, discount or recipe.
+// The action's vendor or its discount calls for the standing.
+pub spec fn calls_for(action: Action, standing: StandingId) -> Bool {
+  (action is :trade(offer, _) and requires(offer, standing))
+    or (action is :trade(_, some(discount)) and discount.standings.has(standing))
+}
+
+pub spec fn needs_standing(steps: [Step], standing: StandingId) -> Bool {
+  any step in steps { calls_for(step.action, standing) }
+}
+
+// The line is the step's offer, discount or recipe, or its vendor's `requires` line.
 pub spec fn rests_on(step: Step, line: Source) -> Bool {
   match step.action {
-    :trade(offer, none) => line == offer.source
-    :trade(offer, some(discount)) => line == offer.source or line == discount.source
+    :trade(offer, discount) => line == offer.source
+      or (discount is some(used) and line == used.source)
+      or (offer.requirement is some(requirement) and line == requirement.source)
     :make(recipe) => line == recipe.source
     :repeat(turn) => any stage in turn { line == stage.recipe.source }
   }

@@ -1,7 +1,7 @@
 // Looks for a route to each price that a vendor pays: an endless one if it can, and otherwise one
 // that uses limited stock.
 //
-// Trying every character would take far too long, so the search tries all the discounts at
+// Trying every character would take far too long, so the search tries all the standings at
 // once. Few prices can be beaten even then. Where a route needs two rival standings, the search
 // splits in two, and between them the branches cover every character. Cycles that need more turns
 // than the depth allows are left to hunt.stet.
@@ -91,22 +91,22 @@ fn replaceable_recipes(world: World) -> Set<RecipeId> {
 // An exhaustive pass takes any number of branches, until the world's first loop is found.
 type Pass { ruled_out: RuledOut, uses_by_products: Bool = false, is_exhaustive: Bool = false }
 
-// Each pass takes the prices that earlier ones found no route to. So a route has no discount if it
-// can do without, and the quick passes leave little for the slow ones.
+// Each pass takes the prices that earlier ones found no route to. So a route needs no standing if
+// it can do without, and the quick passes leave little for the slow ones.
 fn passes(world: World, is_endless: Bool) -> List<Pass> {
   has_by_products = world.has_by_products()
-  discounted = RuledOut { limited_stock: is_endless }
-  undiscounted = discounted.with_standings(world.discounts.flat_map(discount => discount.standings))
-  var list: List<Pass> = [Pass { ruled_out: undiscounted }]
+  insider = RuledOut { limited_stock: is_endless }
+  outsider = insider.holding_only(world, [])
+  var list: List<Pass> = [Pass { ruled_out: outsider }]
   if has_by_products {
-    list.push(Pass { ruled_out: undiscounted, uses_by_products: true })
+    list.push(Pass { ruled_out: outsider, uses_by_products: true })
   }
 
-  if world.discounts.is_empty() { return list }
+  if world.discounts.is_empty() and not world.has_requirements() { return list }
 
-  list.push(Pass { ruled_out: discounted, is_exhaustive: is_endless })
+  list.push(Pass { ruled_out: insider, is_exhaustive: is_endless })
   if has_by_products {
-    list.push(Pass { ruled_out: discounted, uses_by_products: true })
+    list.push(Pass { ruled_out: insider, uses_by_products: true })
   }
 
   list
@@ -177,18 +177,21 @@ fn Search.explore(
   for index, (obstacle, blocked) in obstacles {
     // One knotty sale mustn't use up the others' shares. A sale's own obstacles needn't divide it.
     until = spent + (allowance - spent).ceil_div(min(obstacles.size - index, sales.size))
-    var open = copy blocked
+    var left = copy blocked
     for branch in @branches(ruled_out, obstacle) {
       if pass.is_exhaustive and not @routes.is_empty() { return spent }
+
+      // The buyer may require a standing that this branch does without.
+      var open = left.filter(sale => branch.allows(@world, sale))
       if obstacle is not :clash(_) { open = @first_tries(branch, open) }
-      if open.is_empty() { break }
+      if open.is_empty() { continue }
       if spent == until {
         @unfinished.extend(open)
-        break
+        continue
       }
 
       spent += 1 + @explore(pass, branch, open, until - spent - 1)
-      open = @unsolved(open)
+      left = @unsolved(left)
     }
   }
 

@@ -233,3 +233,36 @@ test "at any size of number, a price has a route or is in doubt just if it can b
     }
   }
 }
+
+// The Guild's gems cost 4, and the Fence pays a Thief 9.
+const rival_shops = """
+  exclusive Guild, Thief
+  vendor Quartermaster
+  requires Guild
+  sells 1 gem for 4
+  vendor Fence
+  requires Thief
+  buys 1 gem for 9
+
+  """
+
+test "a route doesn't trade with rival vendors, and they don't hide one that needs just one" {
+  expect loops_in(rival_shops).is_empty()
+  expect loops_in(rival_shops + "vendor A\nsells 1 gem for 8") == ["9x1 7x1 = 1, Thief"]
+  expect loops_in(rival_shops + "vendor A\nbuys 1 gem for 5") == ["4x1 9x1 = 1, Guild"]
+}
+
+test "nor does it use a discount that its vendor's standing rules out" {
+  shop = "vendor A\nsells 1 gem for 10\ndiscount 50% for Guild\n"
+  expect loops_in(rival_shops + shop).is_empty()
+  expect loops_in(rival_shops + shop + "discount 20% for Thief") == ["9x1 7x1 = 1, Thief"]
+}
+
+test "nobody trades with a vendor who requires rival standings" {
+  expect loops_in("exclusive X, Y\nvendor A\nrequires X + Y\nsells 1 a for 1\nbuys 1 a for 2") == []
+}
+
+test "a standing that's held for one vendor earns its discount at another" {
+  expect loops_in(rival_shops + "vendor A\nsells 1 gem for 8\ndiscount 25% for Thief")
+    == ["9x1 7x1 = 3, Thief"]
+}

@@ -126,13 +126,17 @@ pub fn Action.items(self) -> List<ItemId> {
   }
 }
 
-// The lines of the step's offer and discount, or of its recipes.
+// The lines of the step's offer, discount and requirement, or of its recipes.
 pub fn Step.sources(self) -> List<Source> {
   claim every line: Source { result.has(line) == rests_on(self, line) }
 
   match @action {
-    :trade(offer, none) => [offer.source]
-    :trade(offer, some(discount)) => [offer.source, discount.source]
+    :trade(offer, discount) => {
+      var lines: List<Source> = [offer.source]
+      if discount is some(used) { lines.push(used.source) }
+      if offer.requirement is some(requirement) { lines.push(requirement.source) }
+      lines
+    }
     :make(recipe) => [recipe.source]
     :repeat(turn) => turn.map(stage => stage.recipe.source)
   }

@@ -203,9 +203,7 @@ fn Survey.follow(edit self, mix: Mix, open: Set<OfferId>) -> Int {
     has_help: known is not none,
     sale: own_sale else @quote_at(sale).offer,
     lines: runs.keys().map(id => Line.recipe(id)) + quotes.map(quote => Line.offer(quote.offer)),
-    standings: quotes
-      .filter_map(quote => quote.discount)
-      .flat_map(id => @world.discounts[id].standings),
+    standings: quotes.flat_map(quote => quote.standings(@world)),
   })
 
   if known is some(id) { return @column_of(id) }

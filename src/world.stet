@@ -24,6 +24,9 @@ pub data Item { name: Text }
 // What the vendor does.
 pub type Side = sells | buys
 
+// A vendor trades only with a character who holds all of these standings.
+pub data Requirement { standings: List<StandingId>, source: Source }
+
 // A vendor trades an item only in whole lots, each of `lot_size` items for `price`.
 pub data Offer {
   vendor: Text,
@@ -33,6 +36,12 @@ pub data Offer {
   price: Coins,
   limit: Stock?,  // The most items that the vendor will trade.
   source: Source,
+  requirement: Frozen<Requirement>? = none,  // All of the vendor's offers share this.
+}
+
+pub fn Offer.is_open_to(self, held: [StandingId]) -> Bool {
+  requirement = @requirement else return true
+  requirement.standings.all(standing => held.has(standing))
 }
 
 pub fn Offer.max_lots(self) -> Int? { @limit.map(most => most / @lot_size) }
@@ -82,6 +91,12 @@ pub fn Recipe.gain(self, item: ItemId) -> Int {
 
 // The items that the player has more of after each run.
 pub fn Recipe.yields(self) -> List<ItemId> { @outputs.keys().filter(item => @gain(item) > 0) }
+
+pub fn World.has_requirements(self) -> Bool { @offers.any(offer => offer.requirement is not none) }
+
+pub fn World.all_standings(self) -> List<StandingId> {
+  List.filled_by(@standings.size, at => StandingId.at(@standings, at))
+}
 
 pub fn World.has_by_products(self) -> Bool { @recipes.any(recipe => recipe.yields().size > 1) }
 

@@ -1,0 +1,223 @@
+// These tests run the real main on worlds whose vendors trade only with members.
+import server/scenarios { CommandResult, run_command, write_file }
+import ./main
+
+fn with_tool(scene: fn()) { scenarios.run(main.main, autostart: false, scene) }
+
+fn run_on(world: Str, options: Str = "") -> CommandResult {
+  write_file("world.txt", world)
+  run_command("world.txt {options}")
+}
+
+test "a route names its seller's standing, and lists the requires line" with scenarios {
+  world = """
+    standing Guild
+    vendor Quartermaster
+      requires Guild
+      sells 1 ore for 4
+    vendor Smith
+      buys 1 ingot for 10
+    recipe 2 ore -> 1 ingot
+    """
+  expected = """
+    ENDLESS LOOPS
+
+    Loop 1: start with 8 coins, and make 2 coins each time
+      Needs: Guild
+      Buy     2 ore from Quartermaster, at 4 each   -8  world.txt:4
+      Craft   2 ore -> 1 ingot                          world.txt:7
+      Sell    1 ingot to Smith, at 10 each         +10  world.txt:6
+      Profit                                        +2
+      Data lines:
+        world.txt:3  requires Guild
+        world.txt:4  sells 1 ore for 4
+        world.txt:6  buys 1 ingot for 10
+        world.txt:7  recipe 2 ore -> 1 ingot
+
+    Found 1 endless loop and 0 limited routes, at chain depth 8.
+
+    """
+  with_tool(() => {
+    expect run_on(world) == CommandResult { exit_code: 1, stdout: expected }
+  })
+}
+
+test "a requires line covers what the vendor buys, and the offers above it" with scenarios {
+  world = """
+    standing Citizen
+    standing Guild
+    vendor Miner
+      sells 1 ore for 4
+    vendor Treasury
+      buys 1 ore for 7
+      requires Guild + Citizen
+    """
+  expected = """
+    ENDLESS LOOPS
+
+    Loop 1: start with 4 coins, and make 3 coins each time
+      Needs: Guild + Citizen
+      Buy     1 ore from Miner, at 4 each   -4  world.txt:4
+      Sell    1 ore to Treasury, at 7 each  +7  world.txt:6
+      Profit                                +3
+      Data lines:
+        world.txt:4  sells 1 ore for 4
+        world.txt:6  buys 1 ore for 7
+        world.txt:7  requires Guild + Citizen
+
+    Found 1 endless loop and 0 limited routes, at chain depth 8.
+
+    """
+  with_tool(() => {
+    expect run_on(world) == CommandResult { exit_code: 1, stdout: expected }
+  })
+}
+
+test "a loop that anyone can run is shown without a members' bargain" with scenarios {
+  world = """
+    standing Guild
+    vendor Quartermaster
+      requires Guild
+      sells 1 ore for 1
+    vendor Miner
+      sells 1 ore for 4
+      buys 1 ingot for 10
+    recipe 2 ore -> 1 ingot
+    """
+  expected = """
+    ENDLESS LOOPS
+
+    Loop 1: start with 8 coins, and make 2 coins each time
+      Buy     2 ore from Miner, at 4 each    -8  world.txt:6
+      Craft   2 ore -> 1 ingot                   world.txt:8
+      Sell    1 ingot to Miner, at 10 each  +10  world.txt:7
+      Profit                                 +2
+      Data lines:
+        world.txt:6  sells 1 ore for 4
+        world.txt:7  buys 1 ingot for 10
+        world.txt:8  recipe 2 ore -> 1 ingot
+
+    Found 1 endless loop and 0 limited routes, at chain depth 8.
+
+    """
+  with_tool(() => {
+    expect run_on(world) == CommandResult { exit_code: 1, stdout: expected }
+  })
+}
+
+test "a vendor's standings come before its discount's, and each is named once" with scenarios {
+  world = """
+    standing Citizen
+    standing Guild
+    vendor Quartermaster
+      discount 50% for Citizen + Guild
+      requires Guild
+      sells 1 ore for 10
+      buys 1 ore for 6
+    """
+  expected = """
+    ENDLESS LOOPS
+
+    Loop 1: start with 5 coins, and make 1 coin each time
+      Needs: Guild + Citizen
+      Buy     1 ore from Quartermaster, at 5 each (50% off)  -5  world.txt:6
+      Sell    1 ore to Quartermaster, at 6 each              +6  world.txt:7
+      Profit                                                 +1
+      Data lines:
+        world.txt:4  discount 50% for Citizen + Guild
+        world.txt:5  requires Guild
+        world.txt:6  sells 1 ore for 10
+        world.txt:7  buys 1 ore for 6
+
+    Found 1 endless loop and 0 limited routes, at chain depth 8.
+
+    """
+  with_tool(() => {
+    expect run_on(world) == CommandResult { exit_code: 1, stdout: expected }
+  })
+}
+
+test "a limited route names its vendor's standing" with scenarios {
+  world = """
+    standing Guild
+    vendor Quartermaster
+      requires Guild
+      sells 1 gem for 30 limit 6
+    vendor Jeweller
+      buys 1 gem for 45
+    """
+  expected = """
+    ROUTES THAT DEPEND ON LIMITED STOCK
+
+    Limited route 1: start with 30 coins, and make 15 coins each time
+      Limit: 6 times, for 90 coins in all, as Quartermaster sells only 6 gem (world.txt:4)
+      Needs: Guild
+      Buy     1 gem from Quartermaster, at 30 each  -30  world.txt:4
+      Sell    1 gem to Jeweller, at 45 each         +45  world.txt:6
+      Profit                                        +15
+      Data lines:
+        world.txt:3  requires Guild
+        world.txt:4  sells 1 gem for 30 limit 6
+        world.txt:6  buys 1 gem for 45
+
+    Found 0 endless loops and 1 limited route, at chain depth 8.
+
+    """
+  with_tool(() => {
+    expect run_on(world) == CommandResult { exit_code: 3, stdout: expected }
+  })
+}
+
+test "so does a loop with a Repeat" with scenarios {
+  world = """
+    standing Guild
+    vendor Smith
+      requires Guild
+      sells 1 ingot for 100
+      buys 1 ingot for 10
+    recipe 10 ingot -> 1 plate
+    salvage 1 plate -> 11 ingot
+    """
+  expected = """
+    ENDLESS LOOPS
+
+    Loop 1: start with 1,000 coins, and make 10 coins each time
+      Needs: Guild
+      Buy        10 ingot from Smith, at 100 each  -1,000  world.txt:4
+      Repeat     91 times:
+        Craft    10 ingot -> 1 plate                       world.txt:6
+        Salvage  1 plate -> 11 ingot                       world.txt:7
+      Sell       101 ingot to Smith, at 10 each    +1,010  world.txt:5
+      Profit                                          +10
+      Each turn gains: 1 ingot
+      Data lines:
+        world.txt:3  requires Guild
+        world.txt:4  sells 1 ingot for 100
+        world.txt:5  buys 1 ingot for 10
+        world.txt:6  recipe 10 ingot -> 1 plate
+        world.txt:7  salvage 1 plate -> 11 ingot
+
+    Found 1 endless loop and 0 limited routes, at chain depth 8.
+
+    """
+  with_tool(() => {
+    expect run_on(world) == CommandResult { exit_code: 1, stdout: expected }
+  })
+}
+
+test "a misspelled standing or a second requires line stops the check" with scenarios {
+  (world, mistake) = each(
+    (
+      "standing Guild\nvendor Quartermaster\n  requires Gild\n  sells 1 ore for 4\n",
+      `world.txt:3: no standing or exclusive line names "Gild"`,
+    ),
+    (
+      "standing Guild\nstanding Citizen\nvendor Quartermaster\n  requires Guild\n"
+        + "  sells 1 ore for 4\n  requires Citizen\n",
+      `world.txt:6: "Quartermaster" already has a requires line, at world.txt:4`,
+    ),
+  )
+  with_tool(() => {
+    expect run_on(world) == CommandResult { exit_code: 2, stderr: "{mistake}\n" }
+  })
+}
