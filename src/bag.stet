@@ -12,6 +12,7 @@ pub type PileId = index of Bag.piles
 pub data Pile {
   item: ItemId,
   sellers: List<Quote>,
+  buyers: List<Quote>,
   is_scarce: Bool,   // Each of its sellers has a limit.
   fewest_sold: Int,  // Nobody buys a smaller lot than this.
   held: Int = 0,
@@ -42,11 +43,12 @@ pub fn Bag.new(world: World, market: Market, take standings: List<StandingId>) -
 
 pub fn Bag.pile_of(edit self, item: ItemId) -> PileId {
   if @pile_ids.get(item) is some(id) { return id }
+  buyers = @market.buyers_for(@world, item, @standings)
   var fewest_sold = Int.max_value()
-  for quote in @market.buyers[item] { fewest_sold = min(fewest_sold, quote.lot_size) }
+  for quote in buyers { fewest_sold = min(fewest_sold, quote.lot_size) }
   sellers = @market.sellers_for(@world, item, @standings)
   is_scarce = sellers.all(quote => quote.is_limited())
-  @piles.push(Pile { item, sellers, is_scarce, fewest_sold })
+  @piles.push(Pile { item, sellers, buyers, is_scarce, fewest_sold })
   id = PileId.at(@piles, @piles.size - 1)
   @pile_ids[item] = id
   id

@@ -20,7 +20,6 @@ pub data Reuse { outlets: read Outlets, costs: read Costs }
 
 pub type Chain {
   world: read World,
-  market: read Market,
   pub readonly sale: Quote,
   reuse: Reuse?,
   bag: Bag,
@@ -57,7 +56,7 @@ pub fn Chain.new(
     [Input { pile: goods, per_run: Need { used: sale.lot_size } }],
     depth,
   )
-  Chain { world, market, sale, reuse, bag, plan, goods }
+  Chain { world, sale, reuse, bag, plan, goods }
 }
 
 pub fn Chain.repeating(
@@ -72,7 +71,7 @@ pub fn Chain.repeating(
   goods = bag.pile_of(world.offers[sale.offer].item)
   plan = Plan(world, edit bag, costs, [], 0)
   circuit = Circuit(world, edit bag, costs, layout)
-  Chain { world, market, sale, reuse: none, bag, plan, circuit, goods }
+  Chain { world, sale, reuse: none, bag, plan, circuit, goods }
 }
 
 // Starts afresh, makes `lots` lots and sells them, along with any more that the batches yield. With
@@ -129,7 +128,7 @@ fn Chain.sell_off(self, id: PileId, least_runs: Int, sell: fn(Quote, Count) fail
   pile = @bag.piles[id]
   var held = pile.held
   if held < pile.fewest_sold { return }
-  for buyer in @market.buyers[pile.item] {
+  for buyer in pile.buyers {
     if buyer.price == 0 { continue }
     already = if buyer.offer == @sale.offer { @size } else { 0 }
     lots = Count.of(lots_taken(buyer, held, already)) else continue
@@ -199,7 +198,7 @@ pub fn Chain.shortlist(self, most: Size) -> Shortlist {
     return Shortlist { unsure: List.filled_by(most, at => at + 1) }
   }
 
-  var sweep = Sweep(@plan, @bag.piles, @market, @sale, @goods)
+  var sweep = Sweep(@plan, @bag.piles, @sale, @goods)
   sweep.shortlist(most)
 }
 
@@ -240,7 +239,7 @@ pub fn Chain.glutted_buyers(self, piles: [PileId]) -> Int {
   var count = 0
   for id in piles {
     var held = @bag.piles[id].held
-    for buyer in @market.buyers[@bag.piles[id].item] {
+    for buyer in @bag.piles[id].buyers {
       lots = lots_taken(buyer, held)
       if lots == held / buyer.lot_size { break }
       held -= lots * buyer.lot_size

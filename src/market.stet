@@ -85,15 +85,24 @@ pub fn Market.new(world: World, ruled_out: RuledOut) -> Market {
 
 // The item's sellers, for a character who holds just these standings.
 pub fn Market.sellers_for(self, world: World, item: ItemId, held: [StandingId]) -> List<Quote> {
-  if @discounts.is_empty() { return @sellers[item] }
-  var quotes = @sellers[item].map(quote => {
-    choices = @discounts.get(world.offers[quote.offer].vendor) else return quote
+  var quotes = open_to(world, @sellers[item], held)
+  if @discounts.is_empty() { return quotes }
+  for edit quote in quotes {
+    choices = @discounts.get(world.offers[quote.offer].vendor) else continue
     earned = choices.filter(id => world.discounts[id].standings.all(each => held.has(each)))
-    lowest_price(world, quote.offer, earned)
-  })
+    quote = lowest_price(world, quote.offer, earned)
+  }
 
   sort_sellers(edit quotes)
   quotes
+}
+
+pub fn Market.buyers_for(self, world: World, item: ItemId, held: [StandingId]) -> List<Quote> {
+  open_to(world, @buyers[item], held)
+}
+
+fn open_to(world: World, quotes: [Quote], held: [StandingId]) -> List<Quote> {
+  quotes.filter(quote => world.offers[quote.offer].is_open_to(held))
 }
 
 fn sort_sellers(edit quotes: [Quote]) {

@@ -128,8 +128,8 @@ pub fn Planner.plan_repeat(self, layout: Layout, sale: Quote) -> Outcome {
 pub type Resized = better(Route) | no_better | ever_more
 
 // Looks for a size at which a limited route that `plan` found is worth more than `to_beat`. Each
-// size is priced for the route's own standings, so that none needs a further discount, or a rival
-// one.
+// size is priced for the route's own standings, so that none needs a further one, for a discount or
+// for a vendor.
 pub fn Planner.resize(self, route: Route, origin: Origin, to_beat: Worth) -> Resized {
   claim if result is :better(resized) {
     is_route_in(@indexed.world, resized) and resized.limit is not none

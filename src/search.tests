@@ -266,3 +266,36 @@ test "a standing that's held for one vendor earns its discount at another" {
   expect loops_in(rival_shops + "vendor A\nsells 1 gem for 8\ndiscount 25% for Thief")
     == ["9x1 7x1 = 3, Thief"]
 }
+
+test "a larger size doesn't go on to a seller who requires a further standing" {
+  text = """
+    exclusive Guild, Thief
+    vendor Fence
+    requires Thief
+    sells 1 gem for 1 limit 2
+    buys 1 gem for 9 limit 50
+    vendor Quartermaster
+    requires Guild
+    sells 1 gem for 8 limit 10
+    """
+  expect limited_in(text) == ["4x1 5x1 = 8, 2 times"]
+  expect limited_in(text.replace("requires Guild", "requires Thief"))
+    == ["4x2 8x10 5x12 = 26, 1 times"]
+}
+
+test "nor does it sell its leftovers to such a buyer" {
+  text = """
+    exclusive Guild, Thief
+    recipe 1 ore -> 1 bar + 1 slag
+    vendor Fence
+    requires Thief
+    sells 1 ore for 1 limit 20
+    buys 1 bar for 9
+    vendor Quartermaster
+    requires Guild
+    buys 10 slag for 5
+    """
+  expect limited_in(text) == ["5x1 2x1 6x1 = 8, 20 times"]
+  expect limited_in(text.replace("requires Guild", "requires Thief"))
+    == ["5x10 2x10 6x10 9x1 = 85, 2 times"]
+}

@@ -5,7 +5,7 @@
 // what its namesake in a Plan, a Bag or a Chain does.
 import ./bag { Pile, PileId }
 import ./jobs { Input, Plan }
-import ./market { Market, Quote }
+import ./market { Quote }
 import ./world { Count }
 
 const width = 64
@@ -26,7 +26,6 @@ data Order { used: Row = zeros, kept: F64 = 0.0 }
 pub type Sweep {
   plan: read Plan,
   piles: [Pile],
-  market: read Market,
   sale: Quote,
   goods: PileId,
   orders: List<Order>,
@@ -38,11 +37,10 @@ pub type Sweep {
   short: Row = zeros,   // Those that were needed, but sold out.
 }
 
-pub fn Sweep.new(plan: Plan, piles: [Pile], market: Market, sale: Quote, goods: PileId) -> Sweep {
+pub fn Sweep.new(plan: Plan, piles: [Pile], sale: Quote, goods: PileId) -> Sweep {
   Sweep {
     plan,
     piles,
-    market,
     sale,
     goods,
     orders: List.filled(plan.orders.size, Order {}),
@@ -213,7 +211,7 @@ inline fn Sweep.sell_off(
   fewest_sold = F64(pile.fewest_sold)
   if not any_lane(k => left[k] >= fewest_sold) { return }
   var held = left
-  for buyer in @market.buyers[pile.item] {
+  for buyer in pile.buyers {
     if buyer.price == 0 or buyer.offer == @sale.offer { continue }
     var lots = lots_taken(buyer, held)
     if buyer.max_lots is some(most) {

@@ -1,6 +1,6 @@
 import ./chain { Chain }
 import ./costs { Costs, Sharing }
-import ./market { RuledOut, list_price }
+import ./market { Market, RuledOut, list_price }
 import ./model { Model, Shape }
 import ./samples { world_of }
 import ./world { ItemId, OfferId }
