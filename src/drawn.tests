@@ -118,6 +118,7 @@ fn check_world(model: Model, depth: Int, effort: Int) -> Report {
 
     expect without_rivals.beatable_lines(depth, model.scarce_items()).has(place)
       or (is_beyond_costs and is_beaten_with_tools(model, place))
+      or report.limited.any(route => sells_back_at(model, route, place))
     expect not report.has_loop_through(place)
   }
 
@@ -132,6 +133,16 @@ fn check_world(model: Model, depth: Int, effort: Int) -> Report {
   expect result.exit_code
     == exit_code_for(report.loops.size, report.doubted.size, report.limited.size)
   report
+}
+
+// The route sells, at this price, an item that it also buys, and its by-products pay without end.
+// Its batches earn ever more, so the note names the price, though it would earn more without it.
+fn sells_back_at(model: Model, route: Outcome, place: Str) -> Bool {
+  (lines, item) = (route.traded.keys(), model.trades[place].item)
+  route.traded.has(place)
+    and route.crafts.any(has_by_products)
+    and lines.any(line => model.trades[line].is_purchase and model.trades[line].item == item)
+    and lines.any(line => not model.trades[line].is_purchase and is_beaten_with_tools(model, line))
 }
 
 fn has_by_products(craft: Craft) -> Bool { craft.gains().count(gain => gain > 0) > 1 }
@@ -159,11 +170,12 @@ type Effort = Int where 0 <= it <= 4
 test "every printed route can be followed, and every beatable price is reported" (
   seed: Int,
   shape: Shape,
+  has_members: Bool,
   depth: Depth,
   effort: Effort?,
 ) with scenarios {
   with_tool(() => {
-    _ = check_world(Model(seed, shape), depth, effort else full_effort)
+    _ = check_world(Model(seed, shape, has_members), depth, effort else full_effort)
   })
 }
 
@@ -174,6 +186,21 @@ test "the same holds for a fixed run of worlds, some broken and some sound" with
     reports = List.filled_by(1000, seed => check_world(Model(seed, shape), depth, full_effort))
     broken = reports.count(report => not report.loops.is_empty())
     expect (if (shape, depth) == (:chain, 3) { 50 } else { 250 }) < broken < 750
+  })
+}
+
+test "and for worlds whose vendors trade only with members" with scenarios {
+  set_time_limit(120s)
+  (shape, effort) = (each(Shape.all), each(0, full_effort))
+  with_tool(() => {
+    var with_doors = 0
+    for seed in 0..600 {
+      model = Model(seed, shape, has_members: true)
+      report = check_world(model, 8, effort)
+      with_doors += report.loops.count(route => route.places.any(place => model.doors.has(place)))
+    }
+
+    expect with_doors > 100
   })
 }
 
@@ -203,10 +230,11 @@ test "a price that could be beaten without limits has a limited route, if stock 
     with scenarios {
   set_time_limit(120s)
   (for_sellers, for_buyers): (Int?, Int?) = each((ample, none), (none, ample), (ample, ample))
+  has_members = each(false, true)
   with_tool(() => {
     var found = 0
     for seed in 0..450 {
-      model = Model(seed, Shape.all[seed % 3])
+      model = Model(seed, Shape.all[seed % 3], has_members)
       report = check_world(model.with_limits(for_sellers, for_buyers), 8, full_effort)
       expect report.loops.is_empty()
       for place in model.with_limits(none, none).beatable_lines(8) {
@@ -215,7 +243,7 @@ test "a price that could be beaten without limits has a limited route, if stock 
       }
     }
 
-    expect found > 500
+    expect found > if has_members { 300 } else { 500 }
   })
 }
 
@@ -241,11 +269,11 @@ fn draws_on_ample_stock(route: Outcome) -> Bool {
 
 test "no other size of a limited route earns more, or as much with a smaller list" with scenarios {
   set_time_limit(120s)
-  most_stock = each(30, 400, 20_000)
+  (most_stock, (has_members, worlds)) = (each(30, 400, 20_000), each((false, 600), (true, 800)))
   with_tool(() => {
     var compared = 0
-    for seed in 0..600 {
-      model = Model(seed, Shape.all[seed % 3]).with_drawn_limits(seed, most_stock)
+    for seed in 0..worlds {
+      model = Model(seed, Shape.all[seed % 3], has_members).with_drawn_limits(seed, most_stock)
       report = check_world(model, 8, full_effort)
       for route in report.limited {
         rival = Rival.of(model, route) else continue
@@ -268,10 +296,11 @@ test "with scarce stock, every price that a small route can beat has a limited r
     with scenarios {
   set_time_limit(120s)
   shape = each(Shape.plain, Shape.by_products)
+  (has_members, worlds) = each((false, 1000), (true, 1700))
   with_tool(() => {
     var found = 0, missed = List<Int>()
-    for seed in 0..1000 {
-      model = Model(seed, shape)
+    for seed in 0..worlds {
+      model = Model(seed, shape, has_members)
       report = check_world(model, 8, full_effort)
       for place in model.lines_with_a_small_route() {
         if report.has_loop_through(place) { continue }
@@ -285,10 +314,11 @@ test "with scarce stock, every price that a small route can beat has a limited r
 
 test "a world whose only loops need several outputs of one recipe has one reported" with scenarios {
   set_time_limit(120s)
+  (has_members, worlds) = each((false, 10_000), (true, 16_000))
   with_tool(() => {
     var uses = List<Use>()
-    for seed in 0..10_000 {
-      model = Model(seed, :by_products).with_limits(none, none)
+    for seed in 0..worlds {
+      model = Model(seed, :by_products, has_members).with_limits(none, none)
       if not model.beatable_lines(8).is_empty() { continue }
       use = Use.all.first_where(use => model.has_loop_where_outputs_are(use)) else continue
       uses.push(use)
@@ -332,10 +362,11 @@ test "each cycle that pays is reported, unless one that shares an item with it i
   set_time_limit(120s)
   (shape, (depth, effort)) =
     (each(Shape.plain, Shape.by_products), each((8, full_effort), (8, 0), (2, full_effort)))
+  (has_members, worlds) = each((false, 400), (true, 700))
   with_tool(() => {
     var paying = 0, repeated = 0
-    for seed in 0..400 {
-      model = Model(seed, shape).with_salvage(seed)
+    for seed in 0..worlds {
+      model = Model(seed, shape, has_members).with_salvage(seed)
       report = check_world(model, depth, effort)
       paying += Int(check_cycles(model, report, depth) > 0)
       repeated += Int(report.loops.any(route => route.turns > 0))
@@ -348,11 +379,11 @@ test "each cycle that pays is reported, unless one that shares an item with it i
 test "no fewer turns pay in a loop, and no other number earns more in a limited route"
     with scenarios {
   set_time_limit(120s)
-  most_stock = each(0, 400, 3000)
+  (most_stock, has_members) = (each(0, 400, 3000), each(false, true))
   with_tool(() => {
     var compared = 0
     for seed in 0..500 {
-      drawn = Model(seed, :plain).with_salvage(seed)
+      drawn = Model(seed, :plain, has_members).with_salvage(seed)
       model = if most_stock == 0 { drawn } else { drawn.with_drawn_limits(seed, most_stock) }
       report = check_world(model, 8, full_effort)
       _ = check_cycles(model, report, 8)
@@ -402,8 +433,8 @@ test "a slip on any data line stops the check, and the line is named" with scena
   set_time_limit(120s)
   slip = each(Slip.all)
   with_tool(() => {
-    for seed in 0..20 {
-      model = Model(seed, Shape.all[seed % 3])
+    for seed in 0..30 {
+      model = Model(seed, Shape.all[seed % 3], has_members: seed >= 20)
       for file, lines in model.files {
         for index, line in lines {
           if line.is_empty() or line.starts_with("#") { continue }

@@ -2,6 +2,7 @@
 import ./costs { Costs, is_clearly_less }
 import ./market { Market, RuledOut, list_price }
 import ./search { Findings }
+import ./standings { find_clash }
 import ./world { ItemId, OfferId, Source, World }
 
 pub data Gaps {
@@ -80,7 +81,12 @@ fn unsupplied(world: World) -> List<ItemId> {
 fn items_on_sale(world: World, ruled_out: RuledOut) -> Set<ItemId> {
   var items = Set<ItemId>()
   for id: OfferId, offer in world.offers {
-    if offer.side == :sells and ruled_out.allows(world, id) { items.add(offer.item) }
+    if offer.side != :sells or not ruled_out.allows(world, id) { continue }
+    if offer.requirement is some(required) and find_clash(world, required.standings) is not none {
+      continue
+    }
+
+    items.add(offer.item)
   }
 
   items

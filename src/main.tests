@@ -303,3 +303,23 @@ test "a route that's left small, as its batches earn ever more, always comes wit
     expect result.stdout.contains("may be beaten without end:\n  w:6  buys 1 iron")
   })
 }
+
+test "that note names a price that such a list sells back at, though its by-products are what pay"
+    with scenarios {
+  world = """
+    vendor A
+    buys 1 ore for 8
+    buys 2 seed for 13 limit 7
+    recipe 2 ore + 1 mold + 2 bar -> 5 ore + 2 mold
+    recipe 2 ore + 1 seed + 1 mold -> 3 seed + 1 mold + 1 bar fee 1
+    sells 3 seed for 36 limit 7
+    buys 4 mold for 19
+    sells 1 ore for 14
+    sells 4 mold for 34 limit 17
+    buys 1 seed for 6
+    """
+  with_tool(() => {
+    write_file("w", world)
+    expect run_command("w").stdout.contains("may be beaten without end:\n  w:2   buys 1 ore")
+  })
+}

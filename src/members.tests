@@ -221,3 +221,11 @@ test "a misspelled standing or a second requires line stops the check" with scen
     expect run_on(world) == CommandResult { exit_code: 2, stderr: "{mistake}\n" }
   })
 }
+
+test "an item that's sold only to rivals, both at once, can't be bought" with scenarios {
+  world = "exclusive X, Y\nvendor A\nrequires X + Y\nsells 1 ore for 1\nrecipe 1 ore -> 1 bar"
+  with_tool(() => {
+    expect run_on(world).stdout.contains("weren't followed:\n  ore\n")
+    expect not run_on(world.replace("X + Y", "X")).stdout.contains("ore")
+  })
+}

@@ -67,10 +67,14 @@ pub data Cycle { items: Set<Int>, places: Set<Text> }
 // Those that some character can run without limited stock. This asks that all of a mix's inputs be
 // within the depth, where the search asks that only of the seed and the supplies.
 pub fn paying_cycles(model: Model, depth: Int) -> List<Cycle> {
-  var cycles = List<Cycle>(), seen = Set<List<Int>>()
+  var cycles = List<Cycle>(), seen = Set<List<(Text, Int)>>()
   for held in model.characters() {
-    if not seen.add(model.trades.values().map(trade => model.price(trade, held))) { continue }
-    for places in paying_mixes(model, held, Set.of(model.costs(depth, held).keys())) {
+    open = model.seen_by(held)
+    if not seen.add(open.trades.map((place, trade) => (place, model.price(trade, held)))) {
+      continue
+    }
+
+    for places in paying_mixes(open, held, Set.of(open.costs(depth, held).keys())) {
       crafts = places.keys().filter_map(place => try model.crafts.get(place))
       cyclic = crafts.filter(craft => feeds_itself(craft, crafts))
       if cyclic.is_empty() or max(cyclic.size, crafts.size - cyclic.size) > depth { continue }

@@ -16,6 +16,8 @@ pub table Shape | item_count: Int {
 pub data Trade { vendor: Int, is_purchase: Bool, item: Int, lot: Int, price: Int, limit: Int? }
 pub data Perk { vendor: Int, hundredths: Int, standings: List<Int>, rounding: Text }
 
+pub data Door { vendor: Int, standings: List<Int> }  // A `requires` line.
+
 // These have a count for each item.
 pub data Craft { is_salvage: Bool, inputs: List<Int>, outputs: List<Int>, fee: Int }
 
@@ -25,15 +27,17 @@ pub data Model {
   trades: Map<Text, Trade> = Map(),
   crafts: Map<Text, Craft> = Map(),
   perks: Map<Text, Perk> = Map(),
+  doors: Map<Text, Door> = Map(),
   rivals: List<List<Int>> = [],
 }
 
-pub fn Model.new(seed: Int, shape: Shape) -> Model {
+// If it `has_members`, most vendors have a `requires` line.
+pub fn Model.new(seed: Int, shape: Shape, has_members: Bool = false) -> Model {
   var rng = random.new(seed), model = Model { shape }
 
   // Prices are near a fair value for each item, so that discounts often decide the matter.
   values = List.filled_by(shape.item_count, _ => 6 + rng.below(10))
-  for vendor in 0..vendor_count { model.add_vendor(edit rng, vendor, values) }
+  for vendor in 0..vendor_count { model.add_vendor(edit rng, vendor, values, has_members) }
   while model.crafts.size < (if shape == :chain { 10 } else { 4 }) {
     model.try_craft(edit rng, values)
   }
@@ -69,10 +73,18 @@ fn some_standings(edit rng: random.Rng, count: Size) -> List<Int> {
 
 fn named(standings: [Int]) -> List<Text> { standings.map(each => "s{each}") }
 
-fn Model.add_vendor(edit self, edit rng: random.Rng, vendor: Int, values: [Int]) {
+fn Model.add_vendor(
+  edit self,
+  edit rng: random.Rng,
+  vendor: Int,
+  values: [Int],
+  has_members: Bool,
+) {
   file = rng.below(file_count)
+  door_after = if has_members { rng.below(6) } else { none }
   for line in ["", "# A shop", "vendor v{vendor}"] { _ = @write(file, line) }
-  for _ in 0..3 {
+  for offers in 0..3 {
+    if door_after == offers { @add_door(edit rng, file, vendor) }
     (is_purchase, lot) = (rng.chance(0.6), 1 + rng.below(4))
     item = if @shape != :chain {
       rng.below(values.size)
@@ -89,6 +101,7 @@ fn Model.add_vendor(edit self, edit rng: random.Rng, vendor: Int, values: [Int])
     @trades[place] = trade
   }
 
+  if door_after == 3 { @add_door(edit rng, file, vendor) }
   for _ in 0..2 {
     perk = Perk {
       vendor,
@@ -101,6 +114,12 @@ fn Model.add_vendor(edit self, edit rng: random.Rng, vendor: Int, values: [Int])
     place = @write(file, line)
     @perks[place] = perk
   }
+}
+
+fn Model.add_door(edit self, edit rng: random.Rng, file: Int, vendor: Int) {
+  standings = some_standings(edit rng, if rng.chance(0.25) { 2 } else { 1 })
+  place = @write(file, "requires {named(standings).join(" + ")}")
+  @doors[place] = Door { vendor, standings }
 }
 
 fn Trade.line(self) -> Text {
@@ -254,6 +273,13 @@ pub fn Model.characters(self) -> List<List<Int>> {
     .filter(held => @can_hold(held))
 }
 
+// The same world, without the offers of vendors who'd turn this character away.
+pub fn Model.seen_by(self, held: [Int]) -> Model {
+  shut = @doors.values().filter(door => door.standings.any(each => not held.has(each)))
+  trades = @trades.filter((_, trade) => not shut.any(door => door.vendor == trade.vendor))
+  Model { ..self, trades }
+}
+
 // What a character with these standings pays or gets for one lot.
 pub fn Model.price(self, trade: Trade, held: [Int]) -> Int {
   @perks.filter_map((_, perk) => perk.price(trade, held)).min() else trade.price
@@ -309,25 +335,25 @@ pub fn Craft.run_cost(self, costs: Map<Int, i128>, tools: [Int] = []) -> i128? {
 
 // The lines on which a vendor pays more, without limit, than some character's cost.
 pub fn Model.beatable_lines(self, depth: Int, tools: [Int] = []) -> Set<Text> {
-  var places = Set<Text>()
-  for held in @characters() {
-    costs = @costs(depth, held, tools)
-    for place, trade in @trades {
-      if trade.is_purchase or trade.limit is not none { continue }
-      if costs.get(trade.item) is some(cost) and cost < @unit_price(trade, held) {
-        places.add(place)
-      }
-    }
-  }
+  Set.of(@characters().flat_map(held => @lines_beaten_by(held, depth, tools)))
+}
 
-  places
+pub fn Model.lines_beaten_by(self, held: [Int], depth: Int, tools: [Int] = []) -> List<Text> {
+  seen = @seen_by(held)
+  costs = seen.costs(depth, held, tools)
+  seen.trades.filter_map((place, trade) => {
+    if trade.is_purchase or trade.limit is not none { return none }
+    if (try costs.get(trade.item)) < @unit_price(trade, held) { place } else { none }
+  })
 }
 
 // The items that a player can come by with coins and these gifts, by a chain of any length.
 pub fn Model.obtainable(self, gifts: [Int] = []) -> Set<Int> {
   var items = Set.of(gifts)
   for _, trade in @trades {
-    if trade.is_purchase and trade.has_stock() { items.add(trade.item) }
+    has_customers =
+      @doors.all((_, door) => door.vendor != trade.vendor or @can_hold(door.standings))
+    if trade.is_purchase and trade.has_stock() and has_customers { items.add(trade.item) }
   }
 
   for _ in 0..@shape.item_count {
@@ -380,12 +406,13 @@ fn Model.crafting_bill(self, craft: Craft, item: Int, count: Int, held: [Int]) -
 pub fn Model.lines_with_a_small_route(self) -> Set<Text> {
   var places = Set<Text>()
   for held in @characters() {
-    for place, trade in @trades {
+    seen = @seen_by(held)
+    for place, trade in seen.trades {
       if trade.is_purchase or places.has(place) { continue }
       for lots in 1..=(trade.limit.map(most => most / trade.lot) else 20) {
         count = lots * trade.lot
-        bills = @crafts.filter_map((_, craft) => @crafting_bill(craft, trade.item, count, held))
-        bill = (bills + [@bill(trade.item, count, held) else Int.max_value()]).min()
+        bills = @crafts.filter_map((_, craft) => seen.crafting_bill(craft, trade.item, count, held))
+        bill = (bills + [seen.bill(trade.item, count, held) else Int.max_value()]).min()
         if bill is some(paid) and paid < lots * trade.price { places.add(place) }
       }
     }
@@ -401,11 +428,12 @@ pub type Use = sold | crafted_further | combined
 // most one more recipe, and all that's left then sold. Nothing is fed back into the first.
 pub fn Model.has_loop_where_outputs_are(self, use: Use) -> Bool {
   for held in @characters() {
-    costs = @costs(0, held)
+    seen = @seen_by(held)
+    costs = seen.costs(0, held)
     for _, first in @crafts {
       outlay = first.run_cost(costs) else continue
       yields = first.gains().map(gain => max(gain, 0))
-      if use == :sold and @takings(yields) > outlay { return true }
+      if use == :sold and seen.takings(yields) > outlay { return true }
       for _, second in @crafts {
         uses = second.gains().map(gain => max(-gain, 0))
         shared_items = List.filled_by(uses.size, i => i).filter(i => yields[i] > 0 and uses[i] > 0)
@@ -414,7 +442,7 @@ pub fn Model.has_loop_where_outputs_are(self, use: Use) -> Bool {
         // These many runs of each leave none of the item over.
         for item in shared_items {
           bag = yields.map(count => count * uses[item])
-          later = @takings_after(bag, second, yields[item], costs) else continue
+          later = seen.takings_after(bag, second, yields[item], costs) else continue
           if later > outlay * uses[item] { return true }
         }
       }

@@ -28,6 +28,7 @@ type Player {
   traded: Map<Text, Int> = Map(),  // How many items were traded on each line.
   crafted: List<(Craft, Int)> = [],
   used: Set<Text> = Set(),
+  called_for: Set<Int> = Set(),  // The standings that they've had to show, in order.
   turn: List<(Craft, Int)> = [],
   turns: Int = 0,
 }
@@ -96,7 +97,15 @@ pub fn gain_of(turn: [(Craft, Int)], item: Int) -> Int {
 // Returns the words that describe the trade.
 fn Player.trade(edit self, place: Str, trade: Trade, count: Int) -> Text {
   expect count > 0 and count % trade.lot == 0
-  price = @model.price(trade, @standings)
+  model = @model
+  for line, door in model.doors {
+    if door.vendor != trade.vendor { continue }
+    expect door.standings.all(each => @standings.has(each))
+    @used.add(line)
+    @called_for.extend(door.standings)
+  }
+
+  price = model.price(trade, @standings)
   gained = if trade.is_purchase { count } else { -count }
   @coins -= gained / trade.lot * price
   @bag[trade.item] += gained
@@ -116,6 +125,7 @@ fn Player.use_discount(edit self, trade: Trade, price: Int) -> Text {
   for place, perk in model.perks {
     if @cited.has(place) and perk.price(trade, @standings) == price {
       @used.add(place)
+      @called_for.extend(perk.standings)
       return perk.percent()
     }
   }
@@ -213,8 +223,7 @@ pub fn follow_route(model: Model, text: Str) -> Outcome {
 
   // It names just the lines that the player used, and just the standings that those call for.
   expect Set.of(cited) == player.used
-  called_for = Set.of(cited.flat_map(place => model.perks.get(place)?.standings else []))
-  expect standings.sorted() == called_for.keys().sorted() and model.can_hold(standings)
+  expect standings == player.called_for.keys() and model.can_hold(standings)
 
   runs = player.runs()
   expect runs != 0 and (limit is none) == (runs is none)
