@@ -1,6 +1,6 @@
 // What a search couldn't see, so that a builder knows how far to trust a clean report.
 import ./costs { Costs, is_clearly_less }
-import ./market { Market, RuledOut, list_price }
+import ./market { Market, RuledOut, all_but_dependable, list_price }
 import ./search { Findings }
 import ./standings { find_clash }
 import ./world { ItemId, OfferId, Source, World }
@@ -32,21 +32,20 @@ pub fn find_gaps(world: World, findings: Findings, max_depth: Size) -> Gaps {
   }
 }
 
-// This counts every discount, even rival ones, so it asks only about prices that limits hold back.
+// This counts every standing, even rival ones, so it asks only about prices that limits hold back.
 fn endless_with_tools(world: World, findings: Findings, max_depth: Size) -> List<Source> {
   if findings.capped.is_empty() and findings.limited.is_empty() { return [] }
-  unlimited = RuledOut { limited_stock: true }
   var tools = tools_of(world)
   if not tools.is_empty() {
     tools = tools.intersection(obtainable(world, items_on_sale(world, RuledOut {})))
-      .difference(obtainable(world, items_on_sale(world, unlimited)))
+      .difference(obtainable(world, items_on_sale(world, all_but_dependable(world))))
   }
 
   if tools.is_empty() and findings.ever_more.is_empty() { return [] }
 
   held_back = Set.of(findings.capped + findings.limited.flat_map(route => route.sources()))
     .difference(Set.of(findings.endless.flat_map(route => route.sources())))
-  costs = Costs(world, Market(world, unlimited), max_depth, tools: tools)
+  costs = Costs(world, Market(world, RuledOut { limited_stock: true }), max_depth, tools: tools)
   var prices = List<Source>()
   for id: OfferId, offer in world.offers {
     if offer.side != :buys or offer.limit is not none or not held_back.has(offer.source) {

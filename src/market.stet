@@ -37,6 +37,14 @@ pub fn RuledOut.allows(self, world: World, id: OfferId) -> Bool {
   lots > 0 and not @limited_stock
 }
 
+// Leaves the offers that no character runs out of, or is barred from by a rival standing.
+pub fn all_but_dependable(world: World) -> RuledOut {
+  RuledOut {
+    standings: Set.of(world.exclusive_groups.flat_map(group => group)),
+    limited_stock: true,
+  }
+}
+
 // `price` is for a whole lot, and `unit_price` for one item.
 pub data Quote {
   offer: OfferId,

@@ -229,3 +229,50 @@ test "an item that's sold only to rivals, both at once, can't be bought" with sc
     expect not run_on(world.replace("X + Y", "X")).stdout.contains("ore")
   })
 }
+
+// The Fence pays a Thief for ingots, and only the Guild can buy them without limit.
+const rival_seed = """
+  exclusive Guild, Thief
+  recipe 10 ingot -> 1 plate
+  salvage 1 plate -> 11 ingot
+  vendor Quartermaster
+  requires Guild
+  sells 1 ingot for 50
+  vendor Fence
+  requires Thief
+  buys 1 ingot for 10
+
+  """
+
+test "a cycle doesn't take its seed from a rival vendor, and isn't hidden by one" with scenarios {
+  with_tool(() => {
+    expect run_on(rival_seed).exit_code == 0
+    text = run_on(rival_seed + "vendor Smith\nsells 1 ingot for 100").stdout
+    expect text.contains("  Needs: Thief\n") and text.contains("Repeat     91 times:")
+  })
+}
+
+test "a seed that only a rival sells without limit still gets the note on tools" with scenarios {
+  world = rival_seed + "buys 1 ingot for 11 limit 500\nsells 1 ingot for 100 limit 10"
+  with_tool(() => {
+    expect run_on(world).stdout.contains("may be beaten without end:\n  world.txt:9  buys")
+  })
+}
+
+test "so does such a tool" with scenarios {
+  world = """
+    exclusive Guild, Thief
+    recipe 1 ore + 1 hammer -> 1 bar + 1 hammer
+    vendor Quartermaster
+    requires Guild
+    sells 1 hammer for 5
+    vendor Fence
+    requires Thief
+    buys 1 bar for 9
+    sells 1 ore for 1
+    sells 1 hammer for 5 limit 1
+    """
+  with_tool(() => {
+    expect run_on(world).stdout.contains("may be beaten without end:\n  world.txt:8  buys")
+  })
+}

@@ -7,7 +7,7 @@ import graph { Graph }
 import ./costs { Costs }
 import ./feeds { Feeds }
 import ./fraction { Fraction }
-import ./market { Market, Quote, RuledOut }
+import ./market { Market, Quote, RuledOut, all_but_dependable }
 import ./simplex { Activity, Mix, Simplex }
 import ./world { ItemId, OfferId, RecipeId, StandingId, World }
 
@@ -73,10 +73,10 @@ pub fn Survey.new(
 
 pub fn Brief.allows(self, quote: Quote) -> Bool { @trades_limited_stock or not quote.is_limited() }
 
-// Whether coins can get to some recipe only through limited stock.
+// Whether some character's coins may get to some recipe only through limited stock.
 pub fn has_scarce_inputs(world: World) -> Bool {
   (ranks, _) = reach_of(world, Market(world, RuledOut {}))
-  (unlimited, _) = reach_of(world, Market(world, RuledOut { limited_stock: true }))
+  (unlimited, _) = reach_of(world, Market(world, all_but_dependable(world)))
   ranks.size > unlimited.size
 }
 
