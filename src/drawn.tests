@@ -189,7 +189,7 @@ test "the same holds for a fixed run of worlds, some broken and some sound" with
   })
 }
 
-test "and for worlds whose vendors trade only with members" with scenarios {
+test "and with members-only vendors, whose loops have no standing to spare" with scenarios {
   set_time_limit(120s)
   (shape, effort) = (each(Shape.all), each(0, full_effort))
   with_tool(() => {
@@ -197,7 +197,17 @@ test "and for worlds whose vendors trade only with members" with scenarios {
     for seed in 0..600 {
       model = Model(seed, shape, has_members: true)
       report = check_world(model, 8, effort)
-      with_doors += report.loops.count(route => route.places.any(place => model.doors.has(place)))
+      for route in report.loops {
+        if route.turns > 0 or not route.places.any(place => model.doors.has(place)) { continue }
+        with_doors += 1
+
+        // No character who lacks one of its standings can beat its price.
+        sale = route.traded.keys().first_where(place => not model.trades[place].is_purchase)
+        for spare in route.standings {
+          fewer = route.standings.filter(each => each != spare)
+          expect not model.lines_beaten_by(fewer, 8).any(place => place == sale)
+        }
+      }
     }
 
     expect with_doors > 100

@@ -5,7 +5,7 @@
 // once. Few prices can be beaten even then. Where a route needs two rival standings, the search
 // splits in two, and between them the branches cover every character. Cycles that need more turns
 // than the depth allows are left to hunt.stet.
-part hunt
+part hunt, spare
 
 import ./feeds { all_feeds }
 import ./market { RuledOut }
@@ -63,6 +63,10 @@ pub fn search(world: World, reach: Reach) -> Findings {
     for pass in passes(world, is_endless: false) { state.run(pass, cleared) }
   }
 
+  if world.has_requirements() {
+    for is_endless in [true, false] { state.shed_standings(sales, is_endless) }
+  }
+
   // Cycles come last, since even a pass with limited stock may find a loop, which keeps its list.
   state.hunt_endless(sales)
   if has_limits {
@@ -94,21 +98,15 @@ type Pass { ruled_out: RuledOut, uses_by_products: Bool = false, is_exhaustive: 
 // Each pass takes the prices that earlier ones found no route to. So a route needs no standing if
 // it can do without, and the quick passes leave little for the slow ones.
 fn passes(world: World, is_endless: Bool) -> List<Pass> {
-  has_by_products = world.has_by_products()
   insider = RuledOut { limited_stock: is_endless }
-  outsider = insider.holding_only(world, [])
-  var list: List<Pass> = [Pass { ruled_out: outsider }]
-  if has_by_products {
-    list.push(Pass { ruled_out: outsider, uses_by_products: true })
-  }
-
+  list = passes_for(world, insider.holding_only(world, []))
   if world.discounts.is_empty() and not world.has_requirements() { return list }
+  list + passes_for(world, insider, is_exhaustive: is_endless)
+}
 
-  list.push(Pass { ruled_out: insider, is_exhaustive: is_endless })
-  if has_by_products {
-    list.push(Pass { ruled_out: insider, uses_by_products: true })
-  }
-
+fn passes_for(world: World, ruled_out: RuledOut, is_exhaustive: Bool = false) -> List<Pass> {
+  var list: List<Pass> = [Pass { ruled_out, is_exhaustive }]
+  if world.has_by_products() { list.push(Pass { ruled_out, uses_by_products: true }) }
   list
 }
 
@@ -147,11 +145,17 @@ type Search {
   claim every route in @further_loops { is_route_in(@world, route) }
   claim every _, route in @sized { is_route_in(@world, route) and route.limit is not none }
 
-fn Search.run(edit self, pass: Pass, sales: [OfferId]) {
+// Returns all that the pass does without, and the sales that are left for it.
+fn Search.begin(edit self, pass: Pass, sales: [OfferId]) -> (RuledOut, List<OfferId>) {
   @tried.clear()
   var ruled_out = copy pass.ruled_out
   if pass.uses_by_products { ruled_out.offers.extend(@well_reported_offers()) }
   open = @unsolved(sales).filter(sale => ruled_out.allows(@world, sale))
+  (ruled_out, open)
+}
+
+fn Search.run(edit self, pass: Pass, sales: [OfferId]) {
+  (ruled_out, open) = @begin(pass, sales)
 
   // A world that looks clean gets all the time it needs. In one that's known to be broken, a bad
   // price puts thousands of others in doubt, and it's quicker to mend it and run again.

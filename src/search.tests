@@ -299,3 +299,40 @@ test "nor does it sell its leftovers to such a buyer" {
   expect limited_in(text.replace("requires Guild", "requires Thief"))
     == ["5x10 2x10 6x10 9x1 = 85, 2 times"]
 }
+
+// The Treasury pays a Citizen 9 for a gem.
+const treasury = """
+  standing Citizen
+  standing Guild
+  vendor Treasury
+  requires Citizen
+  buys 1 gem for 9
+
+  """
+
+test "a route through a members-only vendor takes no discount that it can do without" {
+  shop = "vendor A\nsells 1 gem for 8\ndiscount 50% for Guild\n"
+  expect loops_in(treasury + shop) == ["7x1 5x1 = 1, Citizen"]
+  expect loops_in(treasury + shop + "discount 25% for Citizen") == ["7x1 5x1 = 3, Citizen"]
+  expect loops_in(treasury + shop.replace("for 8", "for 10")) == ["7x1 5x1 = 4, Guild, Citizen"]
+  expect limited_in(treasury + shop.replace("for 8", "for 8 limit 3")) == ["7x1 5x1 = 1, 3 times"]
+}
+
+test "nor a second vendor's standing, even if that takes another chain" {
+  shops = "vendor A\nrequires Guild\nsells 1 gem for 1\nvendor B\nsells 1 ore for 8\n"
+  expect loops_in(treasury + shops) == ["8x1 5x1 = 8, Guild, Citizen"]
+  expect loops_in(treasury + shops + "recipe 1 ore -> 1 gem") == ["10x1 11x1 5x1 = 1, Citizen"]
+  expect loops_in(treasury + shops + "salvage 1 ore -> 1 gem + 1 dust fee 2\nbuys 1 dust for 2")
+    == ["10x1 11x1 5x1 12x1 = 1, Citizen"]
+}
+
+test "nor one that it would need only to sell its leftovers" {
+  shops = "vendor A\nsells 1 ore for 8\nvendor B\nrequires Guild\nbuys 1 dust for 1\n"
+  text = treasury + shops + "recipe 1 ore -> 1 gem + 1 dust"
+  expect loops_in(text).has("7x1 11x1 5x1 = 1, Citizen")
+}
+
+test "but a loop keeps a standing without which it would be limited" {
+  text = treasury + "sells 1 gem for 1 limit 5\nvendor A\nrequires Guild\nsells 1 gem for 8"
+  expect loops_in(text) == ["9x1 5x1 = 1, Guild, Citizen"] and limited_in(text).is_empty()
+}

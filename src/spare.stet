@@ -1,0 +1,88 @@
+// Drops the standings that a route can do without, if it trades with a members-only vendor.
+//
+// The pass that found it tried every standing at once, so it may have taken a discount or a second
+// vendor's bargain that it doesn't need. This looks again, as characters who hold less.
+part of search
+
+// The standings to try in place of the route's: just its vendors', and then all but each one. The
+// first passes have tried having none.
+fn fewer_standings(route: Route) -> List<List<StandingId>> {
+  var required = Set<StandingId>()
+  for step in route.steps {
+    if step.action is :trade(offer, _) and offer.requirement is some(requirement) {
+      required.extend(requirement.standings)
+    }
+  }
+
+  if required.is_empty() { return [] }
+  held = route.standings.sorted()
+  choices = [held.filter(each => required.has(each))]
+    + route.standings.reversed().map(spare => held.filter(each => each != spare))
+  choices.filter(fewer => 0 < fewer.size < held.size)
+}
+
+// Each try works out the whole world's costs again, and a large, broken world has thousands of
+// routes. Beyond the effort, tries get this many data lines' worth, which is ample for a small one.
+const retry_lines = 500_000
+
+fn Search.most_retries(self) -> Int {
+  max(@reach.effort, retry_lines / max(@world.offers.size + @world.recipes.size, 1))
+}
+
+// Routes that come to the same standings share a try.
+fn Search.shed_standings(edit self, sales: [OfferId], is_endless: Bool) {
+  var too_few = Map<OfferId, List<Set<StandingId>>>(), left = @most_retries()
+  var open = sales.filter(sale => @has_loop(sale) == is_endless)
+  while not open.is_empty() {
+    var groups = Map<List<StandingId>, List<OfferId>>()
+    for sale in open {
+      held = @next_try(sale, too_few.get(sale) else []) else continue
+      groups.get_or_insert(held, []).push(sale)
+    }
+
+    open = groups.values().flat_map(group => group)
+    for index, (held, group) in groups.into_list() {
+      if left <= 0 { return }
+      ruled_out = RuledOut { limited_stock: is_endless }.holding_only(@world, held)
+      (missed, spent) = @retry(ruled_out, group, min(left / (groups.size - index), @reach.effort))
+      for sale in missed { too_few.get_or_insert(sale, []).push(Set.of(held)) }
+      left -= spent
+    }
+  }
+}
+
+// The standings to try next for this price. Each set in `too_few` has found no route to it.
+fn Search.next_try(self, sale: OfferId, too_few: [Set<StandingId>]) -> List<StandingId>? {
+  shown = if @has_loop(sale) { @routes[sale] } else { try @sized.get(sale) }
+  try fewer_standings(shown).first_where(held => {
+    @world.offers[sale].is_open_to(held) and not too_few.any(tried => tried.has_all(Set.of(held)))
+  })
+}
+
+// Gives each sale a new route if there is one. Returns those that keep their old one, and how many
+// passes and branches that took.
+fn Search.retry(
+  edit self,
+  ruled_out: RuledOut,
+  sales: [OfferId],
+  branches: Int,
+) -> (List<OfferId>, Int) {
+  var old_routes = Map<OfferId, Route>(), old_sized = Map<OfferId, Route>(), spent = 0
+  for sale in sales {
+    if @routes.swap_remove(sale) is some(route) { old_routes[sale] = route }
+    if @sized.swap_remove(sale) is some(route) { old_sized[sale] = route }
+  }
+
+  for pass in passes_for(@world, ruled_out) {
+    (within, open) = @begin(pass, sales)
+    if not open.is_empty() { spent += 1 + @explore(pass, within, open, branches) }
+  }
+
+  missed = @unsolved(sales)
+  for sale in missed {
+    if old_routes.swap_remove(sale) is some(route) { @routes[sale] = route }
+    if old_sized.swap_remove(sale) is some(route) { @sized[sale] = route }
+  }
+
+  (missed, spent)
+}
