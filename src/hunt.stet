@@ -216,6 +216,7 @@ fn Search.follow(edit self, planner: Planner, lead: Lead, brief: Brief) -> Miss?
     for sale in sales_for(planner, layout, brief) {
       match planner.plan_repeat(layout, sale) {
         :found(route, origin) => {
+          if @follow_with_fewer(planner.ruled_out, route, lead, brief) { return none }
           @cycles.extend(lead.cycles)
           if @has_loop(sale.offer) {
             @further_loops.push(route)

@@ -276,3 +276,16 @@ test "so does such a tool" with scenarios {
     expect run_on(world).stdout.contains("may be beaten without end:\n  world.txt:8  buys")
   })
 }
+
+test "a cycle drops a standing that it can do without, and takes more turns" with scenarios {
+  world = rival_seed + "standing Elf\nvendor Smith\nsells 1 ingot for 100\ndiscount 50% for Elf"
+  with_tool(() => {
+    text = run_on(world).stdout
+    expect text.contains("  Needs: Thief\n") and text.contains("Repeat     91 times:")
+    expect run_on(world.replace("exclusive Guild, Thief", "standing Guild\nstanding Thief")).stdout
+      .contains("  Needs: Thief\n")
+    expect run_on(
+      world.replace("for 10\n", "for 10 limit 100\n").replace("for 50", "for 900")
+    ).stdout.contains("  Needs: Elf + Thief\n")
+  })
+}

@@ -31,6 +31,7 @@ pub type Outcome =
 pub type Planner {
   world: read World,
   indexed: IndexedWorld,
+  pub readonly ruled_out: RuledOut,
   pub readonly market: Market,
   pub readonly costs: Costs,
   by_products: ByProducts?,
@@ -49,7 +50,7 @@ pub fn Planner.new(
   costs = Costs(world, market, max_depth)
   by_products = if uses_by_products { ByProducts(world, market, costs, max_depth) } else { none }
 
-  Planner { world, indexed: IndexedWorld(world), market, costs, by_products }
+  Planner { world, indexed: IndexedWorld(world), ruled_out, market, costs, by_products }
 }
 
 fn ByProducts.new(world: World, market: Market, costs: Costs, max_depth: Size) -> ByProducts {

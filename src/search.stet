@@ -134,6 +134,7 @@ type Search {
   further_loops: List<Route> = [],  // Cycles whose price has a loop by another cycle.
   may_be_endless: Set<OfferId> = Set(),  // The hunt for endless cycles left these in doubt.
   detours: Int = 0,
+  retried_leads: Int = 0,
   ever_more: Set<OfferId> = Set(),
   seeded: Set<OfferId> = Set(),  // Those of them that a Repeat beats.
   too_large: Set<OfferId> = Set(),

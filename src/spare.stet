@@ -86,3 +86,22 @@ fn Search.retry(
 
   (missed, spent)
 }
+
+// Returns whether the lead has a route with fewer standings than this one, and records it if so.
+fn Search.follow_with_fewer(
+  edit self,
+  ruled_out: RuledOut,
+  route: Route,
+  lead: Lead,
+  brief: Brief,
+) -> Bool {
+  for held in fewer_standings(route) {
+    if @retried_leads == @most_retries() { break }
+    @retried_leads += 1
+    fewer = RuledOut { ..ruled_out.holding_only(@world, held), limited_stock: route.limit is none }
+    planner = Planner(@world, fewer, @reach.depth, uses_by_products: false)
+    if @follow(planner, lead, brief) is none { return true }
+  }
+
+  false
+}
