@@ -116,7 +116,7 @@ fn check_world(model: Model, depth: Int, effort: Int) -> Report {
       route.places.has(place) and (route.crafts.any(has_by_products) or has_cycle(model))
     })
 
-    expect without_rivals.beatable_lines(depth, model.scarce_items()).has(place)
+    expect without_rivals.beatable_lines(depth, model.maybe_scarce_items()).has(place)
       or (is_beyond_costs and is_beaten_with_tools(model, place))
       or report.limited.any(route => sells_back_at(model, route, place))
     expect not report.has_loop_through(place)

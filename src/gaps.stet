@@ -1,8 +1,7 @@
 // What a search couldn't see, so that a builder knows how far to trust a clean report.
 import ./costs { Costs, is_clearly_less }
-import ./market { Market, RuledOut, all_but_dependable, list_price }
+import ./market { Market, RuledOut, all_but_dependable, list_price, shut_to_all }
 import ./search { Findings }
-import ./standings { find_clash }
 import ./world { ItemId, OfferId, Source, World }
 
 pub data Gaps {
@@ -37,7 +36,7 @@ fn endless_with_tools(world: World, findings: Findings, max_depth: Size) -> List
   if findings.capped.is_empty() and findings.limited.is_empty() { return [] }
   var tools = tools_of(world)
   if not tools.is_empty() {
-    tools = tools.intersection(obtainable(world, items_on_sale(world, RuledOut {})))
+    tools = tools.intersection(obtainable(world, items_on_sale(world, shut_to_all(world))))
       .difference(obtainable(world, items_on_sale(world, all_but_dependable(world))))
   }
 
@@ -45,7 +44,12 @@ fn endless_with_tools(world: World, findings: Findings, max_depth: Size) -> List
 
   held_back = Set.of(findings.capped + findings.limited.flat_map(route => route.sources()))
     .difference(Set.of(findings.endless.flat_map(route => route.sources())))
-  costs = Costs(world, Market(world, RuledOut { limited_stock: true }), max_depth, tools: tools)
+  costs = Costs(
+    world,
+    Market(world, RuledOut { ..shut_to_all(world), limited_stock: true }),
+    max_depth,
+    tools: tools,
+  )
   var prices = List<Source>()
   for id: OfferId, offer in world.offers {
     if offer.side != :buys or offer.limit is not none or not held_back.has(offer.source) {
@@ -72,7 +76,7 @@ fn tools_of(world: World) -> Set<ItemId> {
 fn unsupplied(world: World) -> List<ItemId> {
   inputs = Set.of(world.recipes.flat_map(recipe => recipe.inputs.keys()))
   made = Set.of(world.recipes.flat_map(recipe => recipe.yields()))
-  sold = items_on_sale(world, RuledOut {})
+  sold = items_on_sale(world, shut_to_all(world))
   sourceless = inputs.difference(made).difference(sold)
   sourceless.union(inputs.difference(obtainable(world, sold.union(sourceless)))).keys()
 }
@@ -80,12 +84,7 @@ fn unsupplied(world: World) -> List<ItemId> {
 fn items_on_sale(world: World, ruled_out: RuledOut) -> Set<ItemId> {
   var items = Set<ItemId>()
   for id: OfferId, offer in world.offers {
-    if offer.side != :sells or not ruled_out.allows(world, id) { continue }
-    if offer.requirement is some(required) and find_clash(world, required.standings) is not none {
-      continue
-    }
-
-    items.add(offer.item)
+    if offer.side == :sells and ruled_out.allows(world, id) { items.add(offer.item) }
   }
 
   items

@@ -1,4 +1,5 @@
 // The prices that a player can get, with the best first, and the recipes that they may use.
+import ./standings { find_clash }
 import ./world { Coins, Count, DiscountId, ItemId, OfferId, RecipeId, StandingId, World }
 
 // What one branch of the search does without. The standings that remain may still clash.
@@ -35,6 +36,19 @@ pub fn RuledOut.allows(self, world: World, id: OfferId) -> Bool {
 
   lots = offer.max_lots() else return true
   lots > 0 and not @limited_stock
+}
+
+// Leaves all but the offers of vendors who require rival standings, whom nobody can trade with.
+pub fn shut_to_all(world: World) -> RuledOut {
+  var offers = Set<OfferId>()
+  for id: OfferId, offer in world.offers {
+    required = offer.requirement else continue
+    if required.standings.size > 1 and find_clash(world, required.standings) is not none {
+      offers.add(id)
+    }
+  }
+
+  RuledOut { offers }
 }
 
 // Leaves the offers that no character runs out of, or is barred from by a rival standing.

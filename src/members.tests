@@ -289,3 +289,12 @@ test "a cycle drops a standing that it can do without, and takes more turns" wit
     ).stdout.contains("  Needs: Elf + Thief\n")
   })
 }
+
+test "a vendor whom nobody can trade with gets no note, and puts no price in doubt" with scenarios {
+  world = "exclusive X, Y\nvendor A\nsells 100 gem for 50\nvendor B\nrequires X + Y\n"
+  clean = "Found 0 endless loops and 0 limited routes, at chain depth 8.\n"
+  with_tool(() => {
+    expect run_on(world + "buys 1 gem for 3 limit 5", "--effort {each(0, 200)}")
+      == CommandResult { stdout: clean }
+  })
+}

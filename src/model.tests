@@ -371,6 +371,14 @@ pub fn Model.scarce_items(self) -> List<Int> {
   @obtainable().difference(unlimited.obtainable()).keys()
 }
 
+// Those, and the items that a rival standing may keep a character from having without it.
+pub fn Model.maybe_scarce_items(self) -> List<Int> {
+  uncontested =
+    List.filled_by(standing_count, i => i).filter(i => not @rivals.any(group => group.has(i)))
+  trades = @seen_by(uncontested).trades.filter((_, trade) => trade.limit is none)
+  @obtainable().difference((Model { ..self, trades }).obtainable()).keys()
+}
+
 pub fn items_in(counts: [Int]) -> Set<Int> {
   Set.of(List.filled_by(counts.size, item => item).filter(item => counts[item] > 0))
 }

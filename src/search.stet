@@ -8,7 +8,7 @@
 part hunt, spare
 
 import ./feeds { all_feeds }
-import ./market { RuledOut }
+import ./market { RuledOut, shut_to_all }
 import ./planner { Obstacle, Origin, Planner }
 import ./route { Route, is_route_in }
 import ./sizing { Worth }
@@ -98,7 +98,7 @@ type Pass { ruled_out: RuledOut, uses_by_products: Bool = false, is_exhaustive: 
 // Each pass takes the prices that earlier ones found no route to. So a route needs no standing if
 // it can do without, and the quick passes leave little for the slow ones.
 fn passes(world: World, is_endless: Bool) -> List<Pass> {
-  insider = RuledOut { limited_stock: is_endless }
+  insider = RuledOut { ..shut_to_all(world), limited_stock: is_endless }
   list = passes_for(world, insider.holding_only(world, []))
   if world.discounts.is_empty() and not world.has_requirements() { return list }
   list + passes_for(world, insider, is_exhaustive: is_endless)
