@@ -298,3 +298,37 @@ test "a vendor whom nobody can trade with gets no note, and puts no price in dou
       == CommandResult { stdout: clean }
   })
 }
+
+test "a limited route that earns ever more may turn out to be a loop with fewer standings"
+    with scenarios {
+  world = """
+    vendor v1
+    buys 3 i1 for 3
+    sells 1 i1 for 7
+    sells 1 i4 for 17
+    standing s3
+    sells 1 i0 for 10 limit 17
+    requires s2
+    buys 4 i2 for 12
+    sells 4 i3 for 33
+    discount 33% for s0 round nearest
+    vendor v2
+    sells 2 i2 for 22 limit 4
+    buys 1 i4 for 4
+    requires s3
+    salvage 2 i2 + 1 i3 + 1 i4 -> 2 i0 + 2 i2 + 1 i3 fee 0
+    salvage 1 i0 + 2 i1 + 2 i3 -> 5 i1 + 1 i4 fee 1
+    standing s0
+    salvage 2 i0 + 2 i2 + 1 i3 -> 2 i2 + 1 i3 + 2 i4 fee 2
+    vendor v4
+    buys 4 i1 for 6 limit 7
+    sells 2 i0 for 19
+    recipe 2 i0 + 1 i1 + 2 i4 -> 3 i2 + 5 i3 fee 1
+    recipe 2 i0 + 1 i3 + 2 i4 -> 5 i2 + 1 i4 fee 0
+    standing s2
+    """
+  with_tool(() => {
+    result = run_on(world)
+    expect result.exit_code == 1 and result.stderr == ""
+  })
+}

@@ -63,8 +63,9 @@ pub fn search(world: World, reach: Reach) -> Findings {
     for pass in passes(world, is_endless: false) { state.run(pass, cleared) }
   }
 
+  // Loops come second, since a try at a limited route may find one.
   if world.has_requirements() {
-    for is_endless in [true, false] { state.shed_standings(sales, is_endless) }
+    for is_endless in [false, true] { state.shed_standings(sales, is_endless) }
   }
 
   // Cycles come last, since even a pass with limited stock may find a loop, which keeps its list.

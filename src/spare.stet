@@ -32,10 +32,11 @@ fn Search.most_retries(self) -> Int {
 // Routes that come to the same standings share a try.
 fn Search.shed_standings(edit self, sales: [OfferId], is_endless: Bool) {
   var too_few = Map<OfferId, List<Set<StandingId>>>(), left = @most_retries()
-  var open = sales.filter(sale => @has_loop(sale) == is_endless)
+  var open = copy sales
   while not open.is_empty() {
     var groups = Map<List<StandingId>, List<OfferId>>()
     for sale in open {
+      if @has_loop(sale) != is_endless { continue }
       held = @next_try(sale, too_few.get(sale) else []) else continue
       groups.get_or_insert(held, []).push(sale)
     }
@@ -78,10 +79,14 @@ fn Search.retry(
     if not open.is_empty() { spent += 1 + @explore(pass, within, open, branches) }
   }
 
+  // A price that now has a loop keeps its old size, as it would in any pass.
   missed = @unsolved(sales)
-  for sale in missed {
-    if old_routes.swap_remove(sale) is some(route) { @routes[sale] = route }
-    if old_sized.swap_remove(sale) is some(route) { @sized[sale] = route }
+  for sale in sales {
+    if not @routes.has(sale) and old_routes.swap_remove(sale) is some(route) {
+      @routes[sale] = route
+    }
+
+    if not @sized.has(sale) and old_sized.swap_remove(sale) is some(route) { @sized[sale] = route }
   }
 
   (missed, spent)
