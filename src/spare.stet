@@ -29,7 +29,7 @@ fn Search.most_retries(self) -> Int {
   max(@reach.effort, retry_lines / max(@world.offers.size + @world.recipes.size, 1))
 }
 
-// Routes that come to the same standings share a try.
+// Routes that come to the same standings share a try, and the tries that serve most come first.
 fn Search.shed_standings(edit self, sales: [OfferId], is_endless: Bool) {
   var too_few = Map<OfferId, List<Set<StandingId>>>(), left = @most_retries()
   var open = copy sales
@@ -42,7 +42,7 @@ fn Search.shed_standings(edit self, sales: [OfferId], is_endless: Bool) {
     }
 
     open = groups.values().flat_map(group => group)
-    for index, (held, group) in groups.into_list() {
+    for index, (held, group) in groups.into_list().sorted_by(((_, group)) => -group.size) {
       if left <= 0 { return }
       ruled_out = RuledOut { limited_stock: is_endless }.holding_only(@world, held)
       (missed, spent) = @retry(ruled_out, group, min(left / (groups.size - index), @reach.effort))

@@ -107,3 +107,19 @@ for world in plain dusty; do
   expect_text "Found 1 endless loop and 0 limited routes"
   expect_text "Each turn gains: 1 i1500"
 done
+
+# The large world again, where every third vendor trades only with one of the factions.
+awk '{ print } /^vendor/ && ++n % 3 == 0 { print "requires " (n % 2 ? "friend" : "foe") n * 7 % 20 }' \
+  large > members
+expect_exit 0 members
+expect_exit 1 members generous
+expect_text "generous:2"
+
+# The limited routes again, each at a guild's vendor, and with a discount that it can do without.
+awk 'BEGIN { for (i = 0; i < 40; i++) print "standing guild" i }
+  { print }
+  /^vendor/ { n++; print "requires guild" n % 40; print "discount 10% for guild" int(n / 40) % 40 }
+' limited > guilds
+expect_exit 3 guilds
+expect_text "Found 0 endless loops and 20,000 limited routes"
+[ "$(grep -c 'Needs: guild[0-9]*$' out)" = 20000 ] || { echo "expected one standing each"; exit 1; }
