@@ -178,6 +178,8 @@ fn Search.explore(
   sales: [OfferId],
   allowance: Int,
 ) -> Int {
+  claim identical(@world, old @world)
+
   obstacles = @plan_all(pass, ruled_out, sales).into_list()
   var spent = 0
   for index, (obstacle, blocked) in obstacles {

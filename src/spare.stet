@@ -70,11 +70,16 @@ fn Search.retry(
 ) -> (List<OfferId>, Int) {
   var old_routes = Map<OfferId, Route>(), old_sized = Map<OfferId, Route>(), spent = 0
   for sale in sales {
+    invariant every _, route in old_routes { is_route_in(@world, route) }
+    invariant every _, route in old_sized { is_route_in(@world, route) and route.limit is not none }
+
     if @routes.swap_remove(sale) is some(route) { old_routes[sale] = route }
     if @sized.swap_remove(sale) is some(route) { old_sized[sale] = route }
   }
 
   for pass in passes_for(@world, ruled_out) {
+    invariant identical(@world, old @world)
+
     (within, open) = @begin(pass, sales)
     if not open.is_empty() { spent += 1 + @explore(pass, within, open, branches) }
   }
@@ -82,6 +87,9 @@ fn Search.retry(
   // A price that now has a loop keeps its old size, as it would in any pass.
   missed = @unsolved(sales)
   for sale in sales {
+    invariant every _, route in old_routes { is_route_in(@world, route) }
+    invariant every _, route in old_sized { is_route_in(@world, route) and route.limit is not none }
+
     if not @routes.has(sale) and old_routes.swap_remove(sale) is some(route) {
       @routes[sale] = route
     }
