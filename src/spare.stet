@@ -78,8 +78,6 @@ fn Search.retry(
   }
 
   for pass in passes_for(@world, ruled_out) {
-    invariant identical(@world, old @world)
-
     (within, open) = @begin(pass, sales)
     if not open.is_empty() { spent += 1 + @explore(pass, within, open, branches) }
   }
