@@ -32,7 +32,12 @@
 - "Needs" names each standing once, in the order that the steps first call for it. Within one step,
   the vendor's come before the discount's. A standing that's held for a vendor earns its discounts
   too, at any vendor.
-- A `requires` line may name rival standings. Nobody can trade with that vendor.
+- A `requires` line may name rival standings. Nobody can trade with that vendor, so what only it
+  sells can't be bought.
+- A route through a members-only vendor is tried again with just its vendors' standings, and then
+  without each standing in turn. Fewer standings win even if they earn less, but a loop stays
+  endless, and a Repeat keeps its cycle. Loops, limited routes and cycles each get `--effort` tries,
+  or 500,000 data lines' worth if that's more. After those, a route keeps the standings that it has.
 - Discounts don't stack. A purchase gets the best one that applies, so a game that stacks two has to
   say what they come to, on a line that names both standings. None raises what a vendor pays.
 - Yields are whole numbers, and a range is refused. Write the least that a player is sure to get.
@@ -54,7 +59,8 @@
 - Cycles that pay only together are shown in one Repeat.
 - A limited cycle competes with other limited routes to its price. If limits keep it from paying,
   its price gets the note that it looks generous.
-- A price that looks generous, but whose limits kept each route from paying, gets just a note.
+- A price that looks generous, but whose limits kept each route from paying, gets just a note. It
+  may get that even if those routes would need rival standings.
 - A sound world may take as long to clear as it needs.
 - A price's route is endless if it can be, and needs no standing if it can do without. Within that,
   the cheapest chain is tried first. An endless loop is shown at about the smallest size that pays.

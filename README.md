@@ -64,7 +64,7 @@ tie. The sizes that are compared are:
 - with a Repeat, also each number of turns up to 1,000, and those on either side of each point where
   a seller runs out or a buyer has had enough.
 
-A size whose amounts are too large to count is passed over. Another size, a discount or a mix of
+A size whose amounts are too large to count is passed over. Another size, a standing or a mix of
 routes may still earn more. Where ever larger batches earn ever more, as when only a tool or a seed
 is limited, the route is left small, and the report warns that it may be endless.
 
@@ -73,10 +73,11 @@ further, or whose amounts reach about 10^15.
 
 - `--depth N` follows chains of up to N recipes (8 by default). That covers a cycle's seed and
   supplies too. A cycle of more than N recipes may still be reported.
-- `--effort N` sets how many ways around rival discounts and scarce stock each pass tries (200). It
+- `--effort N` sets how many ways around rival standings and scarce stock each pass tries (200). It
   doesn't limit the search for a world's first ordinary loop, so a sound world takes as long as it
   needs, and the time can double with each pair of rival standings in one chain. It does limit the
-  search for cycles. Prices left in doubt are listed.
+  search for cycles. Prices left in doubt are listed. In a large world, it also limits the tries at
+  dropping the spare standings of routes through members-only vendors.
 
 It exits with 0 if it finds no route, 1 for an endless loop, and 3 if all of the routes are limited.
 It exits with 2 for bad input, or if it found no endless loop but left a price in doubt.
@@ -97,12 +98,20 @@ vendor "Mira's Forge"               # Its lines run to the next vendor, or the e
   discount 10% for Guild            # Comes off what she sells. Only the best discount applies,
   discount 12.5% for Guild + Citizen round down  # so give a stacked one its own line.
 
+vendor Quartermaster
+  requires Guild + Citizen          # Trades only with a character who holds both.
+  sells 1 ore for 4
+
 recipe 2 ore -> 1 ingot
 recipe 3 ingot + 1 hammer -> 1 sword + 1 hammer fee 2  # A tool is on both sides.
 salvage 1 sword -> 1 ingot + 2 scrap
 ```
 
 A lot's discounted price is rounded up, unless the line ends with `round down` or `round nearest`.
+
+A vendor may have one `requires` line, which covers all that it sells and buys, above the line or
+below. A route that trades there names those standings under "Needs", and lists the line among its
+data lines. It needs no standing if it can do without.
 
 ## What's proved, and what's tested
 
@@ -113,7 +122,8 @@ that the search reports a route only if:
 - a player who starts with no items and the stated coins is never short of either, in any turn
   of a Repeat either, and fewer coins wouldn't do for that list,
 - the player ends with exactly the stated leftovers and profit, which is at least one coin,
-- no `exclusive` line names two of its standings, and one of its discounts calls for each of them,
+- its standings include all that its offers require and its discounts call for, and no others,
+- no `exclusive` line names two of its standings,
 - each purchase is at the best price that those standings earn from that vendor, rounded as the
   discount's line says,
 - it's counted as endless just if it uses no limited stock. Otherwise it can be run as many times as
@@ -121,7 +131,8 @@ that the search reports a route only if:
 
 It's also proved that:
 
-- a route's data lines are just the offers, discounts and recipes that it uses,
+- a route's data lines are just the offers, discounts and recipes that it uses, and those offers'
+  `requires` lines,
 - if the check refuses a route for breaking one of those rules, the route does break it. The check
   may also give up on amounts that are too large, and when it does that is only tested,
 - the exit code that's chosen for a search's routes and doubts is the one given above.
@@ -131,12 +142,16 @@ The proofs begin with the world as it was read, and stop before anything is prin
 that a route will be found, that no other size earns more, or that the search won't panic or run for
 long.
 
-**Only tested:** reading the files, finding the routes and cycles, choosing their sizes and turns,
-the doubts and notes, and the printed report. The tests run the real command on thousands of small
-random worlds, at depths up to 9 and at low and default effort, and compare it with a slow, exact
-model:
+**Only tested:** reading the files, which includes giving each offer its vendor's `requires` line,
+finding the routes and cycles, choosing their standings, sizes and turns, the doubts and notes, and
+the printed report. The tests run the real command on thousands of small random worlds, with and
+without members-only vendors, at depths up to 9 and at low and default effort, and compare it with a
+slow, exact model:
 
-- A player follows each printed route, and checks its steps, amounts, limit and data lines.
+- A player follows each printed route, and checks its steps, amounts, limit and data lines, that no
+  vendor turns them away, and the order of "Needs".
+- If a loop with no Repeat trades with a members-only vendor, no chain beats its price without one
+  of its standings, unless by selling or crafting by-products.
 - Every price that some character can beat without limited stock has a loop or is listed as in
   doubt. If that takes a deeper chain, of up to 12 recipes, there's at least a note on depth,
   unless the chain needs a recipe of a route with a Repeat.
@@ -153,14 +168,14 @@ model:
   warned of as maybe endless.
 - A price that needs limited stock only for a tool or a seed gets a note that it may be endless.
   Each price in that note can be beaten without end by a player who has the tools and every
-  discount.
+  standing, or else a list that earns ever more by its by-products sells a purchase back at it.
 - Each recipe that coins alone can't get to has its missing inputs named.
 - A world whose loops all need several outputs of one recipe has one reported, if two recipes are
   enough for it and nothing is fed back in.
 - A slip on any data line, such as a stray or missing word, stops the check and names the line.
 
 Very large amounts, a world of 20,000 items, one of 20,000 limited routes and a game of 14,000 lines
-with salvage have tests of their own.
+with salvage have tests of their own. So do the first two large worlds with members-only vendors.
 
 ## What it can miss
 
@@ -176,5 +191,7 @@ with salvage have tests of their own.
   has no other loop, that price is listed as in doubt.
 - A limited route that pays only with a certain mix of vendors, recipes or batch sizes. Its price
   gets a note that it looks generous, and so does one that its limits really do protect.
+- That a route through a members-only vendor has a standing to spare, in a large world with very
+  many such routes. The route still works as it's printed.
 - A margin below one part in a trillion.
 - A second route to the same price. Mend what's reported, and run it again.

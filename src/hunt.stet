@@ -1,6 +1,6 @@
 // Looks for the cycles that pay, once the ordinary passes have found what they can.
 //
-// A survey counts every discount at once. Where a lead needs rival standings, the hunt splits in
+// A survey counts every standing at once. Where a lead needs rival standings, the hunt splits in
 // two, as the ordinary search does, but only for the region that the lead's price is in.
 part of search
 

@@ -14,7 +14,7 @@ import ./search { Findings, Reach, search }
 data Options {
   files: Files,        // the world's data files
   depth: Size = 8,     // follow chains of up to N recipes
-  effort: Size = 200,  // try up to N ways around rival discounts and scarce stock
+  effort: Size = 200,  // try up to N ways around rival standings and scarce stock
 }
 
 type Files = List<cli.File> where it.size > 0

@@ -109,8 +109,9 @@ for world in plain dusty; do
 done
 
 # The large world again, where every third vendor trades only with one of the factions.
-awk '{ print } /^vendor/ && ++n % 3 == 0 { print "requires " (n % 2 ? "friend" : "foe") n * 7 % 20 }' \
-  large > members
+awk '{ print }
+  /^vendor/ && ++n % 3 == 0 { print "requires " (n % 2 ? "friend" : "foe") n * 7 % 20 }
+' large > members
 expect_exit 0 members
 expect_exit 1 members generous
 expect_text "generous:2"
