@@ -122,25 +122,30 @@ that the search reports a route only if:
 - a player who starts with no items and the stated coins is never short of either, in any turn
   of a Repeat either, and fewer coins wouldn't do for that list,
 - the player ends with exactly the stated leftovers and profit, which is at least one coin,
-- its standings include all that its offers require and its discounts call for, and no others,
+- it names just the standings that its offers require and its discounts call for,
 - no `exclusive` line names two of its standings,
 - each purchase is at the best price that those standings earn from that vendor, rounded as the
   discount's line says,
-- it's counted as endless just if it uses no limited stock. Otherwise it can be run as many times as
-  it says, for the total that it says, and the line that it blames has too little for one more run.
+- it's called endless if it uses no limited stock, and limited if it uses any,
+- a limited route can be run as many times as it says, for the total that it says. The line that it
+  blames then has too little left to run the same list again.
 
 It's also proved that:
 
 - a route's data lines are just the offers, discounts and recipes that it uses, and those offers'
   `requires` lines,
-- if the check refuses a route for breaking one of those rules, the route does break it. The check
-  may also give up on amounts that are too large, and when it does that is only tested,
+- a route that's refused for breaking a rule in the first list really does break it. One may also be
+  dropped because its amounts are too large to count, and that's only tested,
 - the exit code that's chosen for a search's routes and doubts is the one given above.
 
-What a line takes, gives and costs is stated in src/rules.stet, apart from the code that it judges.
-The proofs begin with the world as it was read, and stop before anything is printed. They don't say
-that a route will be found, that no other size earns more, or that the search won't panic or run for
-long.
+The proofs are about each list as it stands, and not about other ways to beat its price. Another list
+may earn more, or need fewer standings. A player who keeps a limited route's leftovers, or shops
+elsewhere, may get past its limit, even without end.
+
+It isn't proved that a route will be found, so exit code 0 is no proof that a world is sound. Nor is
+it proved that the search won't panic or run for long. The proofs begin with the world as it was
+read, and stop before anything is printed. They take what a line gives and costs from
+src/rules.stet, which is kept apart from the code that it judges.
 
 **Only tested:** reading the files, which includes giving each offer its vendor's `requires` line,
 finding the routes and cycles, choosing their standings, sizes and turns, the doubts and notes, and
