@@ -49,3 +49,19 @@ def limited_routes(report):
 
 for seed in [2, 7]:
     assert limited_routes(report_on(game(seed))) == 70, seed
+
+# Whatever the draw, salvage doesn't make a game slow, or cost it a route that needs no salvage.
+for seed in range(1, 25):
+    lines = game(seed)
+    plain = [line for line in lines if not line.startswith("salvage")]
+    assert limited_routes(report_on(lines)) >= limited_routes(report_on(plain)), seed
+    limited_routes(report_on(lines, "--effort", "0", "--depth", "1"))
+
+# Nor is the time saved by giving up on cycles. This one pays only with limited stock.
+cycle = [
+    "sells 1 coal for 1 limit 5000",
+    "recipe 10 i1 + 1 coal -> 1 plate",
+    "salvage 1 plate -> 10 i1 + 1 dust",
+    "buys 1 dust for 2",
+]
+assert "Repeat     5,000 times:" in report_on(game(2) + cycle)
