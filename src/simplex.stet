@@ -21,6 +21,7 @@ pub type Simplex {
   basis: List<Int>,               // The column for each row.
   amounts: List<Fraction>,        // How much of that column there is.
   pivots: List<Pivot> = [],
+  steps: Int = 0,                     // How often the basis has changed since the first guess.
   margins: List<Fraction>,            // What each column earns at the items' values.
   earners: Map<Int, F64> = Map(),     // The columns whose margins are positive, and how urgently.
   taxes: Map<Int, Fraction> = Map(),  // What each activity's coins have changed by.
@@ -72,6 +73,8 @@ pub fn Simplex.paying_mix(edit self) -> Mix? {
       @is_stalled = amount.is_zero()
       @enter(column, row, changes)
       @add_value(row, @margins[column])
+      @steps += 1
+      if @steps % steps_per_rebuild == 0 { @rebuild() }
       continue
     }
 
@@ -161,6 +164,54 @@ fn Simplex.enter(edit self, column: Int, row: Int, take changes: List<(Int, Frac
   @basis[row] = column
 }
 
+// Each step adds a pivot, and each pivot makes the later ones longer and their fractions larger.
+const steps_per_rebuild = 40
+
+// Enters the basis's columns afresh. A column whose row no later one touches is its own pivot, and
+// few aren't like that.
+fn Simplex.rebuild(edit self) {
+  amounts = Map.of_pairs(List.filled_by(@basis.size, row => (@basis[row], @amounts[row])))
+  first_spare = @activities.size
+  var left = Set.of(@basis.filter(column => column < first_spare)), put_off = List<Int>()
+  var waiting = List.filled(@basis.size, 0)  // For each row, how many of those columns touch it.
+  for column in left {
+    for (row, _) in @activities[column].uses { waiting[row] += 1 }
+  }
+
+  @pivots.clear()
+  @basis = List.filled_by(@basis.size, row => first_spare + row)
+  var open = List.filled_by(@basis.size, row => row).filter(row => not amounts.has(@basis[row]))
+  var ready = open.filter(row => waiting[row] == 1)
+  loop {
+    if ready.is_empty() { open.retain(row => waiting[row] > 0) }
+    row = ready.pop() else (open.min_by(each => waiting[each]) else break)
+    for at, column in @users[row].map(user => user.0).filter(column => left.has(column)) {
+      _ = left.swap_remove(column)
+      uses = @activities[column].uses
+      for (other, _) in uses {
+        waiting[other] -= 1
+        if waiting[other] == 1 and not amounts.has(first_spare + other) { ready.push(other) }
+      }
+
+      if at > 0 {
+        put_off.push(column)
+      } else {
+        @enter(column, row, uses.map(((other, count)) => (other, whole(count))))
+      }
+    }
+  }
+
+  for column in put_off {
+    changes = @changes_for(column)
+    (row, _) = changes.first_where(change => not amounts.has(@basis[change.0]))
+      else panic("a basis has a row for each column")
+    @enter(column, row, changes)
+  }
+
+  @amounts = @basis.map(column => amounts[column])
+  for column in @earners.keys() { @earners[column] = @urgency_of(column) }
+}
+
 // Changes the items' values so that this row's column earns `coins` less, and the rest of the basis
 // as much as before.
 fn Simplex.add_value(edit self, row: Int, take coins: Fraction) {
@@ -203,8 +254,12 @@ fn Simplex.add_margin(edit self, column: Int, coins: Fraction) {
 
 // Throwing an item away comes first, so that no mix runs a recipe just to be rid of its inputs.
 // Sales come next, and in order, so that a mix is found before its gain has made everything else
-// cheaper.
+// cheaper. If that takes many steps, purchases come before recipes. A bargain changes what each
+// recipe above it earns, so it saves most of the steps to settle the bargains first.
 fn Simplex.urgency_of(self, column: Int) -> F64 {
   activity = @activities.get(column) else return F64.infinity()
-  if activity.coins > 0 { F64.max_value() / F64(column + 1) } else { @margins[column].roughly() }
+  if activity.coins > 0 { return F64.max_value() / F64(column + 1) }
+  is_purchase = activity.uses.size == 1
+  if is_purchase and @steps >= steps_per_rebuild { return F64.max_value().sqrt() }
+  @margins[column].roughly()
 }

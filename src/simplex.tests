@@ -64,6 +64,23 @@ test "a mix is found just if one pays, whatever the first guess, and taxes put a
   expect 30 < found < 270
 }
 
+test "a rebuild changes none of the mixes that are found" {
+  shape = each(Shape.all)
+  for seed in 0..300 {
+    activities = activities_in(with_higher_prices(Model(seed, shape).with_salvage(seed))).values()
+    var plain = Simplex(shape.item_count, activities, []), rebuilt = copy plain
+    loop {
+      rebuilt.rebuild()
+      found = plain.paying_mix()
+      expect rebuilt.paying_mix() == found
+      mix = found else break
+      taxed = mix.amounts.keys()[seed % mix.amounts.size]
+      plain.tax(mix, taxed)
+      rebuilt.tax(mix, taxed)
+    }
+  }
+}
+
 // Also checks that no item runs short.
 fn earnings_of(mix: Mix, activities: [Activity], row_count: Size) -> Fraction {
   var coins = whole(0), used = List.filled(row_count, whole(0))
