@@ -1,4 +1,5 @@
 // These tests run the real main on worlds whose chains take amounts that don't fit in 64 bits.
+import random
 import server/scenarios { CommandResult, run_command, write_file }
 import ./main
 
@@ -58,5 +59,88 @@ test "nor do they hide a plain route to that price" with scenarios {
     """
   with_tool(() => {
     expect run_on(world) == CommandResult { exit_code: 3, stdout: expected }
+  })
+}
+
+const too_large = "need amounts too large to count"
+
+// Each item has a value, and no line gives more value than it takes, so nothing pays at any size.
+fn sound_world(seed: Int, most: Int) -> Text {
+  var rng = random.new(seed), text = "vendor A\n"
+  values = List.filled_by(5, _ => rng.between(1, 20))
+  for item, value in values {
+    limit = if rng.chance(0.2) { " limit {rng.between(1, most)}" } else { "" }
+    if rng.chance(0.5) {
+      text += "sells 1 i{item} for {value + rng.below(3)}{limit}\n"
+    }
+
+    if rng.chance(0.5) { text += "buys 1 i{item} for {rng.between(1, value)}\n" }
+  }
+
+  for _ in 0..4 {
+    (input, outputs) = (rng.below(5), rng.sample([0, 1, 2, 3, 4], 2))
+    count = rng.between(1, most) + values[outputs[0]] + values[outputs[1]]
+    text += "recipe {count} i{input} -> 1 i{outputs[0]} + 1 i{outputs[1]}\n"
+  }
+
+  text
+}
+
+test "a world where no line gains value is clean, at any size of count and any depth"
+    with scenarios {
+  set_time_limit(120s)
+  (most, depth) = each((10, 22), (300, 8), (1_000_000_000_000, 3))
+  with_tool(() => {
+    for seed in 0..300 {
+      expect (seed, run_on(sound_world(seed, most), "--depth {depth}").exit_code) == (seed, 0)
+    }
+  })
+}
+
+// In each, a great deal of free sand and a mold make gems that pay.
+const gem_recipes: List<Text> = [
+  """
+    recipe 9000000000000 sand -> 1 grit
+    recipe 9000000000000 grit + 1 mold -> 1 gem + 1 mold fee 1
+    """,
+  """
+    recipe 9000000000000 sand -> 1 grit
+    recipe 9000000000000 grit + 1 mold -> 1 gem + 1 dust + 1 mold fee 10
+    buys 1 dust for 9
+    """,
+  """
+    recipe 9000000000000 sand -> 1 grit
+    recipe 9000000000000 grit + 1 mold -> 1 cast fee 1
+    salvage 1 cast -> 1 mold + 1 gem
+    """,
+]
+
+test "a price is too large to count just if stock and standings let someone beat it"
+    with scenarios {
+  recipes = each(gem_recipes)
+  (sand, mold, buyer, is_beaten) = each(
+    ("", "", "", true),
+    ("", " limit 1", "", true),
+    ("", "", " limit 1000", true),
+    ("\nrequires Guild", "\nrequires Guild", "", true),
+    (" limit 9000000000000000000", "", "", false),
+    ("", "", " limit 5", false),
+    ("\nrequires Guild", "\nrequires Thief", "", false),
+    ("", "\nrequires Thief", "\nrequires Guild", false),
+  )
+  world = """
+    exclusive Guild, Thief
+    vendor Pit
+    sells 1 sand for 0{sand}
+    vendor Potter
+    sells 1 mold for 100{mold}
+    vendor Jeweler
+    buys 1 gem for 9{buyer}
+    {recipes}
+    """
+  with_tool(() => {
+    result = run_on(world)
+    expect result.stdout.contains(too_large) == is_beaten
+    expect result.exit_code == if is_beaten { 2 } else { 0 }
   })
 }
