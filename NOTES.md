@@ -25,8 +25,7 @@
    `--depth` recipes whose seed and supplies are within the depth, I get an endless loop or a price
    in doubt.
 9. A route never trades with a vendor who requires a standing that its "Needs" line leaves out.
-10. A world with no `requires` line gets the report that it got before there was such a line, and is
-    no slower.
+10. I'm never told that a price needs amounts too large to count if nothing beats it at any size.
 
 ## Other rules
 - "Needs" names each standing once, in the order that the steps first call for it. Within one step,
@@ -91,4 +90,4 @@
 - Two vendors can't share a name, and a vendor has at most one `requires` line. The standings on
   that line, or on a discount's, have to be declared in some file, and can't be listed twice.
 - A route's amounts have to fit in 64 bits. If they outgrow that before it pays, its price is listed
-  as in doubt.
+  as in doubt, so long as stock and one character's standings allow that size.

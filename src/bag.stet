@@ -2,8 +2,7 @@
 // is kept from one play to the next, so that a play looks nothing up and allocates nothing.
 import ./exact { plus, product }
 import ./market { Market, Quote }
-import ./schedule { Batch }
-import ./world { Count, ItemId, StandingId, World }
+import ./world { Count, ItemId, RecipeId, StandingId, World }
 
 pub data SoldOut {}
 
@@ -22,6 +21,7 @@ pub data Pile {
 }
 
 pub data Purchase { pile: PileId, seller: Int, lots: Count }
+pub data Batch { recipe: RecipeId, runs: Count }
 
 pub type Bag {
   world: read World,

@@ -6,11 +6,10 @@ import ./bag { Bag, PileId }
 import ./circuit { Circuit }
 import ./costs { Costs }
 import ./exact { TooLarge, plus, product }
-import ./jobs { Errands, Input, Job, Plan }
+import ./jobs { Errands, Input, Job, Need, Plan }
 import ./layout { Layout }
 import ./market { Market, Quote }
 import ./outlets { Outlets }
-import ./schedule { Need }
 import ./steps { Move }
 import ./sweep { Shortlist, Sweep }
 import ./world { Count, RecipeId, StandingId, World }

@@ -1,10 +1,9 @@
 // A Layout's jobs, which can be played in a Bag for any number of turns in the same time.
-import ./bag { Bag }
+import ./bag { Bag, Batch }
 import ./costs { Costs }
 import ./exact { minus, plus, product }
-import ./jobs { Errands, Input, Job, Output }
+import ./jobs { Errands, Input, Job, Need, Output, need_for }
 import ./layout { Layout }
-import ./schedule { Batch, Need, need_for }
 import ./steps { Move }
 import ./turns { in_line_order }
 import ./world { Count, ItemId, OfferId, RecipeId, World }
@@ -14,6 +13,7 @@ pub type Circuit {
   costs: read Costs,
   layout: Layout,
   before: List<Job>,
+  stages: List<(RecipeId, Count)>,
   turn: Job,
   after: List<Job>,
   turn_at: Int = 0,  // Which of the bag's batches the turns were, in the last play.
@@ -21,9 +21,10 @@ pub type Circuit {
 
 pub fn Circuit.new(world: World, edit bag: Bag, costs: Costs, take layout: Layout) -> Circuit {
   before = layout.before.keys().map(id => Job(world, edit bag, id))
-  turn = job_for_turn(world, edit bag, layout.turn)
+  stages: List<(RecipeId, Count)> = layout.turn.map((id, runs) => (id, runs.of(1)))
+  turn = job_for_turn(world, edit bag, stages)
   after = layout.after.map(sequel => Job(world, edit bag, sequel.recipe))
-  Circuit { world, costs, layout, before, turn, after }
+  Circuit { world, costs, layout, before, stages, turn, after }
 }
 
 // A turn is like one large recipe, with its seed as a tool. It goes by the name of its first
@@ -91,7 +92,7 @@ pub fn Circuit.moves(self, trades: [Move], batches: [Batch]) -> List<Move> {
 
   purchases
     + in_order(world, batches[..@turn_at])
-    + [Move.repeat(@layout.turn, batches[@turn_at].runs)]
+    + [Move.repeat(@stages, batches[@turn_at].runs)]
     + in_order(world, batches[@turn_at + 1..])
     + sales
 }

@@ -1,24 +1,28 @@
-// Plays a route out in whole lots, to see what has to be bought and what can be sold.
+// Plays a route out in whole lots, to see what has to be bought and what can be sold. Its amounts
+// can be of any size, so it can tell whether a route would pay that's too large to count.
 import ./costs { Costs }
-import ./exact { minus, plus, product }
+import ./fraction { Fraction, whole }
 import ./market { Market, Quote }
-import ./schedule { Batch, need_for }
+import ./schedule { input_for, schedule }
 import ./steps { Move }
-import ./world { Count, ItemId, OfferId, RecipeId, World }
+import ./turns { Runs, gains_of }
+import ./world { ItemId, OfferId, RecipeId, StandingId, World }
 
-// `recipe` is the one that needed the item, unless it was to be sold as it is.
-pub data OutOfStock { offer: OfferId, recipe: RecipeId? }
+// `offer` is the first seller who had too few, unless nobody sells the item. `recipe` is the one
+// that needed it, unless it was to be sold as it is.
+pub data OutOfStock { offer: OfferId?, recipe: RecipeId? }
 
-data Trade { quote: Quote, lots: Count }
+data Trade { quote: Quote, lots: Fraction }
 
 pub type Draft {
   world: read World,
   market: read Market,
   ignores_limits: Bool,
-  bag: Map<ItemId, Int> = Map(),
+  bag: Map<ItemId, Fraction> = Map(),
   trades: Map<OfferId, Trade> = Map(),
-  batches: List<Batch> = [],
-  pub readonly profit: Int = 0,
+  batches: List<(RecipeId, Fraction)> = [],
+  pub readonly outlay: Fraction = whole(0),
+  pub readonly takings: Fraction = whole(0),
   pub readonly sold_out: OfferId? = none,  // The first seller who had too few.
 }
 
@@ -28,82 +32,138 @@ pub fn Draft.new(world: World, market: Market, ignores_limits: Bool = false) -> 
 
 pub fn Draft.items(self) -> List<ItemId> { @bag.keys() }
 
-pub fn Draft.held(self, item: ItemId) -> Int { @bag.get(item) else 0 }
+pub fn Draft.held(self, item: ItemId) -> Fraction { @bag.get(item) else whole(0) }
+
+pub fn Draft.pays(self) -> Bool { @outlay.is_below(@takings) }
+
+pub fn Draft.has_traded(self, offer: OfferId) -> Bool { @trades.has(offer) }
+
+pub fn Draft.standings(self) -> List<StandingId> {
+  @trades.values().flat_map(trade => trade.quote.standings(@world))
+}
+
+// Gets `count` more of the item, by its cheapest chain of up to `depth` recipes.
+pub fn Draft.fetch(edit self, item: ItemId, count: Fraction, costs: Costs, depth: Size) {
+  wanted = @held(item).plus(count)
+  for batch in schedule(@world, costs, [(item, count)], depth) { @make(batch.recipe, batch.runs) }
+  @stock_up(item, wanted)
+}
+
+// Runs the recipe, and gets whatever it lacks by the cheapest chains.
+pub fn Draft.run(edit self, id: RecipeId, runs: Fraction, costs: Costs) {
+  world = @world
+  missing = world.recipes[id].inputs.filter_map((item, _) => {
+    shortfall = input_for(world.recipes[id], runs, item).minus(@held(item))
+    if shortfall.sign() > 0 { (item, shortfall) } else { none }
+  })
+
+  for batch in schedule(world, costs, missing, costs.deepest) { @make(batch.recipe, batch.runs) }
+  @make(id, runs)
+}
+
+// Sets the later turns' supplies aside, and takes the first turn, which gets the seed. The later
+// ones are only added up, so a draft that repeats has no list of moves.
+pub fn Draft.repeat(edit self, turn: Runs, turns: Fraction, costs: Costs) {
+  later = Map.of_pairs(turn.map((id, runs) => (id, runs.times(turns.minus(whole(1))))))
+  gains = gains_of(@world, later)
+  for item, gain in gains {
+    if gain.sign() >= 0 { continue }
+    shortfall = whole(0).minus(gain).minus(@held(item))
+    if shortfall.sign() > 0 { @fetch(item, shortfall, costs, costs.deepest) }
+    @add(item, gain)
+  }
+
+  for id, runs in turn { @run(id, runs, costs) }
+  for id, runs in later { @pay(runs, @world.recipes[id].fee) }
+  for item, gain in gains {
+    if gain.sign() > 0 { @add(item, gain) }
+  }
+}
 
 // Buys whole lots until the bag has `count` of the item, going on to a dearer vendor if one runs
 // out.
-pub fn Draft.stock_up(edit self, item: ItemId, count: Int, recipe: RecipeId? = none) {
-  if @held(item) >= count { return }
+fn Draft.stock_up(edit self, item: ItemId, count: Fraction, recipe: RecipeId? = none) {
+  if not @held(item).is_below(count) { return }
   market = @market
   for quote in market.sellers[item] {
-    wanted = (count - @held(item)).ceil_div(@world.offers[quote.offer].lot_size)
+    wanted = count.minus(@held(item)).ceil_div(quote.lot_size)
     if @trade_up_to(quote, wanted) == wanted { return }
     if @sold_out is none { @sold_out = quote.offer }
   }
 
-  fail OutOfStock { offer: @sold_out else panic("a schedule makes what nobody sells"), recipe }
+  fail OutOfStock { offer: @sold_out, recipe }
 }
 
 // Runs the recipe, buying any inputs that earlier batches haven't left in the bag.
-pub fn Draft.make(edit self, batch: Batch) {
+fn Draft.make(edit self, id: RecipeId, runs: Fraction) {
   world = @world
-  recipe = world.recipes[batch.recipe]
-  for item, _ in recipe.inputs {
-    @stock_up(item, need_for(recipe, batch.runs, item).total(), batch.recipe)
-  }
-
-  for item, count in recipe.inputs { @add(item, product(batch.runs, -count)) }
-  for item, count in recipe.outputs { @add(item, product(batch.runs, count)) }
-  @profit = minus(@profit, product(batch.runs, recipe.fee))
-  @batches.push(batch)
+  recipe = world.recipes[id]
+  for item, _ in recipe.inputs { @stock_up(item, input_for(recipe, runs, item), id) }
+  for item, count in recipe.inputs { @add(item, runs.times(whole(-count))) }
+  for item, count in recipe.outputs { @add(item, runs.times(whole(count))) }
+  @pay(runs, recipe.fee)
+  @batches.push((id, runs))
 }
 
 // Sells as many whole lots as the bag has and the vendor will take.
 pub fn Draft.sell(edit self, quote: Quote) {
-  offer = @world.offers[quote.offer]
-  if quote.price > 0 { _ = @trade_up_to(quote, @held(offer.item) / offer.lot_size) }
+  item = @world.offers[quote.offer].item
+  if quote.price > 0 {
+    _ = @trade_up_to(quote, @held(item).floor_div(quote.lot_size))
+  }
 }
 
 pub fn Draft.sell_leftovers(edit self) {
   market = @market
   for item in @items() {
     for quote in market.buyers[item] {
-      if @held(item) == 0 { break }
+      if @held(item).is_zero() { break }
       @sell(quote)
     }
   }
 }
 
 // Returns how many of the wanted lots the vendor's limit allowed.
-fn Draft.trade_up_to(edit self, quote: Quote, wanted: Int) -> Int {
+fn Draft.trade_up_to(edit self, quote: Quote, wanted: Fraction) -> Fraction {
   world = @world
   offer = world.offers[quote.offer]
-  traded = @trades.get(quote.offer)?.lots else 0
-  lots = if not @ignores_limits and offer.max_lots() is some(most) {
-    min(wanted, most - traded)
-  } else {
-    wanted
+  traded = @trades.get(quote.offer)?.lots else whole(0)
+  var lots = copy wanted
+  if not @ignores_limits and quote.max_lots is some(most) {
+    left = whole(most).minus(traded)
+    if left.is_below(wanted) { lots = left }
   }
 
-  if lots == 0 { return 0 }
+  if lots.is_zero() { return lots }
+  @trades[quote.offer] = Trade { quote, lots: traded.plus(lots) }
+  if offer.side == :sells {
+    @add(offer.item, lots.times(whole(offer.lot_size)))
+    @pay(lots, quote.price)
+  } else {
+    @add(offer.item, lots.times(whole(-offer.lot_size)))
+    @takings = @takings.plus(lots.times(whole(quote.price)))
+  }
 
-  lots_gained = if offer.side == :sells { lots } else { -lots }
-  @add(offer.item, product(lots_gained, offer.lot_size))
-  @profit = minus(@profit, product(lots_gained, quote.price))
-  @trades[quote.offer] = Trade { quote, lots: plus(traded, lots) }
   lots
 }
 
-fn Draft.add(edit self, item: ItemId, count: Int) { @bag[item] = plus(@held(item), count) }
+fn Draft.add(edit self, item: ItemId, count: Fraction) {
+  edit held = @bag.get_or_insert(item, whole(0))
+  held = held.plus(count)
+}
+
+fn Draft.pay(edit self, times: Fraction, coins: Int) {
+  @outlay = @outlay.plus(times.times(whole(coins)))
+}
 
 // How many of each item `sale` had no use for. Those are still in the bag, or were sold off as
 // leftovers.
 fn Draft.surplus(self, sale: OfferId) -> Map<ItemId, F64> {
-  var surplus = Map.of_pairs(@bag.map((item, count) => (item, F64(count))))
+  var surplus = Map.of_pairs(@bag.map((item, count) => (item, count.roughly())))
   for id, trade in @trades {
     offer = @world.offers[id]
     if offer.side == :buys and id != sale {
-      surplus[offer.item] += F64(trade.lots) * F64(offer.lot_size)
+      surplus[offer.item] += trade.lots.roughly() * F64(offer.lot_size)
     }
   }
 
@@ -127,12 +187,12 @@ pub fn Draft.wasteful_purchases(self, sale: OfferId) -> List<OfferId> {
 pub fn Draft.most_wasteful_recipe(self, sale: OfferId, costs: Costs) -> RecipeId? {
   surplus = @surplus(sale)
   var worst: RecipeId? = none, most_waste = 0.0
-  for batch in @batches {
-    recipe = @world.recipes[batch.recipe]
+  for (id, _) in @batches {
+    recipe = @world.recipes[id]
     for item, _ in recipe.outputs {
       waste = surplus[item] * (costs.lowest(item) else 0.0)
       if recipe.gain(item) > 0 and waste > most_waste {
-        worst = batch.recipe
+        worst = id
         most_waste = waste
       }
     }
@@ -146,8 +206,8 @@ pub fn Draft.moves(self) -> List<Move> {
   var purchases = List<Move>(), sales = List<Move>()
   for id, trade in @trades {
     edit moves = if @world.offers[id].side == :sells { purchases } else { sales }
-    moves.push(:trade(id, trade.quote.discount, trade.lots))
+    moves.push(:trade(id, trade.quote.discount, trade.lots.of(1)))
   }
 
-  purchases + @batches.map(batch => Move.make(batch.recipe, batch.runs)) + sales
+  purchases + @batches.map(((id, runs)) => Move.make(id, runs.of(1))) + sales
 }

@@ -2,6 +2,7 @@
 // floats can't tell those apart once they've been through a few eliminations.
 import big { Integer }
 import ./exact { TooLarge }
+import ./world { Count }
 
 // A fraction is in its lowest terms, with a positive denominator, and is small if it can be.
 pub type Fraction = small(Int, Int) | large(Frozen<(Integer, Integer)>)
@@ -18,13 +19,14 @@ pub fn Fraction.sign(self) -> Int {
 }
 
 pub fn Fraction.plus(self, other: Fraction) -> Fraction {
+  if @is_zero() { return other }
   if self is :small(a, b) and other is :small(c, d) {
     if b == 1 and d == 1 and a.checked_add(c) is some(sum) { return :small(sum, 1) }
     return reduced(i128(a) * d + i128(c) * b, i128(b) * d)
   }
 
   ((a, b), (c, d)) = (@terms(), other.terms())
-  reduced_large(a.mul(d).add(c.mul(b)), b.mul(d))
+  if b == d { reduced_large(a.add(c), b) } else { reduced_large(a.mul(d).add(c.mul(b)), b.mul(d)) }
 }
 
 pub fn Fraction.minus(self, other: Fraction) -> Fraction {
@@ -33,7 +35,11 @@ pub fn Fraction.minus(self, other: Fraction) -> Fraction {
 }
 
 pub fn Fraction.times(self, other: Fraction) -> Fraction {
-  if self is :small(a, b) and other is :small(c, d) { return reduced(i128(a) * c, i128(b) * d) }
+  if self is :small(a, b) and other is :small(c, d) {
+    if b == 1 and d == 1 and a.checked_mul(c) is some(count) { return :small(count, 1) }
+    return reduced(i128(a) * c, i128(b) * d)
+  }
+
   ((a, b), (c, d)) = (@terms(), other.terms())
   reduced_large(a.mul(c), b.mul(d))
 }
@@ -68,6 +74,18 @@ pub fn Fraction.floor(self) -> Fraction {
   division = top.div_rem_floor(bottom) else panic("a denominator isn't 0")
   reduced_large(division.quotient, Integer.from_int(1))
 }
+
+pub fn Fraction.floor_div(self, divisor: Count) -> Fraction {
+  if self is :small(count, 1) { return whole(count.floor_div(divisor)) }
+  @over(whole(divisor)).floor()
+}
+
+pub fn Fraction.ceil_div(self, divisor: Count) -> Fraction {
+  if self is :small(count, 1) { return whole(count.ceil_div(divisor)) }
+  whole(0).minus(whole(0).minus(self).floor_div(divisor))
+}
+
+pub fn Fraction.fits(self) -> Bool { self is :small(_, _) }
 
 // This much of a count, rounded down.
 pub fn Fraction.of(self, count: Int) -> Int {
@@ -106,7 +124,11 @@ fn reduced(top: i128, bottom: i128) -> Fraction {
   reduced_large(Integer.from_i128(top), Integer.from_i128(bottom))
 }
 
-fn reduced_large(top: Integer, bottom: Integer) -> Fraction {
+fn reduced_large(take top: Integer, take bottom: Integer) -> Fraction {
+  if bottom.to_int() == 1 {
+    return if top.to_int() is some(count) { whole(count) } else { :large(Frozen.of((top, bottom))) }
+  }
+
   common = top.magnitude.gcd(bottom.magnitude).to_integer()
   (some(a), some(b)) =
     (top.div_rem_floor(common), bottom.div_rem_floor(common)) else panic("a denominator isn't 0")

@@ -23,6 +23,13 @@ test "a share of a count is rounded down, or is too large" {
   expect ratio(5, Int.max_value()).times(ratio(1, 2)).of(Int.max_value()) == 2
 }
 
+test "a count is divided into lots at any size, and rounded either way" {
+  (count, lot) = (whole(each(sizes)).times(whole(each(sizes))), each(1, 7, Int.max_value()))
+  (down, up) = (count.floor_div(lot), count.ceil_div(lot))
+  exact = count.over(whole(lot))
+  expect down == exact.floor() and up == if down == exact { exact } else { down.plus(whole(1)) }
+}
+
 test "proportions are put in the smallest whole numbers" {
   expect in_whole_numbers([ratio(1, 2), ratio(1, 3), whole(2)]) == [whole(3), whole(2), whole(12)]
   expect in_whole_numbers([whole(30), whole(20)]) == [whole(3), whole(2)]

@@ -5,7 +5,6 @@
 part of search
 
 import ./costs { Costs }
-import ./exact { TooLarge }
 import ./feeds { Feeds, has_cycle_for }
 import ./layout { Layout, layouts_for }
 import ./market { Quote }
@@ -205,12 +204,7 @@ fn Search.follow_leads(edit self, hunt: Hunt) -> List<Snag> {
 fn Search.follow(edit self, planner: Planner, lead: Lead, brief: Brief) -> Miss? {
   proved require planner.is_for(@world)
 
-  layouts = layouts_for(
-    @world, planner.market, planner.costs, lead, @reach.depth,
-  ) catch TooLarge(_) {
-    return :too_large
-  }
-
+  layouts = layouts_for(@world, planner.market, planner.costs, lead, @reach.depth)
   var miss: Miss = if layouts.is_empty() { :no_seed } else { :nothing }
   for layout in layouts {
     for sale in sales_for(planner, layout, brief) {

@@ -1,9 +1,25 @@
 // A schedule whose amounts are left open, so that it can be run in a Bag at any size.
-import ./bag { Bag, PileId }
+import ./bag { Bag, Batch, PileId }
 import ./costs { Costs }
-import ./exact { product }
-import ./schedule { Batch, Need, need_for, schedule }
-import ./world { Count, ItemId, RecipeId, World }
+import ./exact { plus, product }
+import ./fraction { whole }
+import ./schedule { schedule }
+import ./world { Count, ItemId, Recipe, RecipeId, World }
+
+// Some of an item is used up, and some, such as a tool, only has to be at hand.
+pub data Need { used: Int = 0, kept: Int = 0 }
+
+pub fn Need.total(self) -> Int { plus(@used, @kept) }
+
+fn Need.add(edit self, more: Need) {
+  @used = plus(@used, more.used)
+  @kept = max(@kept, more.kept)
+}
+
+pub fn need_for(recipe: Recipe, runs: Count, item: ItemId) -> Need {
+  used_per_run = max(-recipe.gain(item), 0)
+  Need { used: product(runs, used_per_run), kept: recipe.inputs[item] - used_per_run }
+}
 
 // `order` is where a plan adds up what's needed of a job's output. An input that's bought has none.
 pub data Input { pile: PileId, per_run: Need, order: Int? = none }
@@ -58,7 +74,7 @@ pub type Plan {
 type OrderIds = Map<(ItemId, Int), Int>
 
 pub fn Plan.new(world: World, edit bag: Bag, costs: Costs, wanted: [Input], depth: Size) -> Plan {
-  needs = Map.of(wanted, input => (bag.piles[input.pile].item, Need { used: 1 }))
+  needs = wanted.map(input => (bag.piles[input.pile].item, whole(1)))
   var jobs = List<Job>(), ids = OrderIds()
   for batch in schedule(world, costs, needs, depth) {
     var job = Job(world, edit bag, batch.recipe)

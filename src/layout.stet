@@ -5,7 +5,7 @@ import ./fraction { Fraction, whole }
 import ./market { Market }
 import ./survey { Lead }
 import ./turns { Runs, add_gains, gains_of, turn_of }
-import ./world { Count, ItemId, RecipeId, World }
+import ./world { ItemId, RecipeId, World }
 
 // A recipe that crafts the gains further. It's run as often as the `shares` allow, which are its
 // runs for each of an item that's at hand. If it has none, it keeps pace with the turns.
@@ -14,7 +14,7 @@ pub data Sequel { recipe: RecipeId, per_turn: Fraction, shares: List<(ItemId, Fr
 // Whatever these recipes lack is got by its cheapest chain.
 pub data Layout {
   before: Runs = Map(),  // For each turn.
-  turn: List<(RecipeId, Count)>,
+  turn: Runs,
   after: List<Sequel> = [],
   goods: Map<ItemId, Fraction>,  // What there is to sell, for each turn.
   is_sure: Bool = false,         // It has all of the lead's recipes, so enough turns will pay.
@@ -44,7 +44,7 @@ pub fn layouts_for(
   }
 
   plain = Layout {
-    turn: turn.runs.map((id, runs) => (id, runs.of(1))),
+    turn: turn.runs,
     goods: gains_of(world, turn.runs).filter((_, gain) => gain.sign() > 0),
     is_sure: before.is_empty() and after.is_empty(),
   }

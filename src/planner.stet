@@ -4,14 +4,15 @@ import ./chain { Chain, Reuse }
 import ./costs { Costs, is_clearly_less }
 import ./discounts { IndexedWorld }
 import ./draft { Draft, OutOfStock }
-import ./exact { TooLarge, product }
+import ./exact { TooLarge }
+import ./fraction { Fraction, whole }
 import ./layout { Layout }
 import ./market { Market, Quote, RuledOut, list_price }
 import ./outlets { Outlets }
 import ./repeats { Setback, fewest_turns }
 import ./route { Refusal, Route, check_route, is_route_in }
-import ./schedule { Batch, Need, need_for, schedule }
 import ./sizing { Worth, best_size, earns_ever_more }
+import ./standings { find_clash }
 import ./steps { Move }
 import ./world { Count, ItemId, OfferId, RecipeId, StandingId, World }
 
@@ -26,7 +27,7 @@ pub type Outcome =
   | clash(StandingId)
   | capped(List<Obstacle>)  // There's a gap, but limits keep the route too small to pay.
   | nothing
-  | too_large  // There's a gap, but a route that pays takes amounts that don't fit in an Int.
+  | too_large  // A draft has paid, within every limit, but its amounts don't fit in an Int.
 
 pub type Planner {
   world: read World,
@@ -120,9 +121,60 @@ pub fn Planner.plan_repeat(self, layout: Layout, sale: Quote) -> Outcome {
     match e {
       Setback(:limits) => :capped([])
       Setback(:out_of_reach) => :nothing
-      Setback(:too_large) | TooLarge(_) => if layout.is_sure { :too_large } else { :nothing }
+      Setback(:too_large) | TooLarge(_) => if layout.is_sure {
+        @try_countless_turns(layout, sale)
+      } else {
+        :nothing
+      }
       SoldOut(_) => panic("these turns have been played already")
     }
+  }
+}
+
+// Each try has twice the turns of the one before it.
+const countless_tries = 128
+
+// Whether stock and standings allow enough turns to pay, if a Chain can't count them.
+fn Planner.try_countless_turns(self, layout: Layout, sale: Quote) -> Outcome {
+  claim result is not :found(_, _)
+
+  var turns = whole(1)
+  for tries in 1..=countless_tries {
+    var draft = Draft(@world, @market)
+    @play_turns(edit draft, layout, sale, turns) catch OutOfStock(short) {
+      return if short.offer is none { :nothing } else { :capped([]) }
+    }
+
+    // With no limits, the survey has shown that enough turns pay.
+    will_pay = tries == countless_tries and @ruled_out.limited_stock
+    if will_pay or (draft.pays() and draft.has_traded(sale.offer)) { return @uncounted(draft) }
+    turns = turns.times(whole(2))
+  }
+
+  :capped([])
+}
+
+fn Planner.play_turns(self, edit draft: Draft, layout: Layout, sale: Quote, turns: Fraction) {
+  for id, runs in layout.before { draft.run(id, runs.times(turns).ceil_div(1), @costs) }
+  draft.repeat(layout.turn, turns, @costs)
+  for sequel in layout.after {
+    runs = sequel.per_turn.times(turns).floor()
+    if not runs.is_zero() { draft.run(sequel.recipe, runs, @costs) }
+  }
+
+  draft.sell(sale)
+  draft.sell_leftovers()
+}
+
+// What a draft that pays comes to, if it's too large for `check_route`.
+fn Planner.uncounted(self, draft: Draft) -> Outcome {
+  from self
+  claim result is not :found(_, _)
+
+  if find_clash(@world, draft.standings()) is some(standing) {
+    :clash(standing)
+  } else {
+    :too_large
   }
 }
 
@@ -182,55 +234,52 @@ fn Planner.cheapest_route(self, sale: Quote, approach: Approach) -> Outcome {
   outcome
 }
 
-// Enough lots that a tool or a lot's waste counts for no more than a rounding error does. Fewer are
-// tried if the amounts don't fit, down to where a loss would say little.
-const most_bulk_lots = 1_000_000_000_000
-const least_bulk_lots = 1_000_000
+// Enough lots that a tool or a lot's waste counts for no more than a rounding error does.
+const bulk_lots = 1_000_000_000_000
 
-// Most hopeful gaps aren't real, and one try in bulk shows that sooner than a try at every size.
+// Enough lots for the least margin to make up for all that a draft of one lot spends.
+fn lots_to_outgrow(smallest: Draft) -> Fraction {
+  smallest.outlay.plus(whole(1)).times(whole(Int.max_value()))
+}
+
+// Most hopeful gaps aren't real, and one try in bulk shows that sooner than a try at every size. It
+// takes more lots if even one is too large to count.
 fn Planner.loses_in_bulk(self, sale: Quote, approach: Approach, depth: Size) -> Bool {
-  var lots = most_bulk_lots
-  while lots >= least_bulk_lots {
-    var draft = Draft(@world, @market, ignores_limits: true)
-    @play(edit draft, sale, approach, depth, lots) catch e {
-      match e {
-        TooLarge(_) => lots /= 10
-        OutOfStock(_) => panic("this draft ignores limits")
-      }
+  bulk = @without_limits(sale, approach, depth, whole(bulk_lots))
+  if bulk.pays() or bulk.outlay.fits() { return not bulk.pays() }
+  smallest = @without_limits(sale, approach, depth, whole(1))
+  smallest.outlay.fits()
+    or not @without_limits(sale, approach, depth, lots_to_outgrow(smallest)).pays()
+}
 
-      continue
-    }
-
-    return draft.profit <= 0
+fn Planner.without_limits(
+  self,
+  sale: Quote,
+  approach: Approach,
+  depth: Size,
+  lots: Fraction,
+) -> Draft {
+  var draft = Draft(@world, @market, ignores_limits: true)
+  @play(edit draft, sale, approach, depth, lots) catch OutOfStock(_) {
+    panic("this draft ignores limits")
   }
 
-  false
+  draft
 }
 
 // Whole lots leave waste, which a large enough route outgrows. So this tries ever larger ones. If
-// it overshoots a vendor's stock, it halves its way back to the largest that fits. A gap that isn't
-// just hopeful pays at some size, so it's still there when the amounts grow too large to count.
+// it overshoots a vendor's stock, it halves its way back to the largest that fits.
 fn Planner.smallest_route(self, sale: Quote, approach: Approach, depth: Size) -> Outcome {
   claim @vouches_for(result)
 
-  var reached = 0, most = @world.offers[sale.offer].max_lots() else Int.max_value()
+  var reached = 0, most = sale.max_lots else Int.max_value()
   var setback = Outcome.nothing, waste = List<Obstacle>()
   while reached < most {
     room = most - reached
     growth = if reached < 32 { 1 } else { reached / 2 }
     lots = reached + if setback is :nothing { min(growth, room) } else { room.ceil_div(2) }
     var draft = Draft(@world, @market)
-    outcome = @route_of_size(edit draft, sale, approach, depth, lots) catch e {
-      match e {
-        OutOfStock(short) => Outcome.capped(obstacles(short.recipe, [short.offer]))
-        TooLarge(_) => return if lots == 1 or not approach.is_hopeful {
-          :too_large
-        } else {
-          setback
-        }
-      }
-    }
-
+    outcome = @route_of_size(edit draft, sale, approach, depth, whole(lots))
     match outcome {
       :nothing => {
         reached = lots
@@ -244,8 +293,10 @@ fn Planner.smallest_route(self, sale: Quote, approach: Approach, depth: Size) ->
     }
   }
 
-  :capped(causes) = setback else return :too_large
-  :capped(Set.of(waste + causes).keys())
+  if setback is :capped(causes) { return :capped(Set.of(waste + causes).keys()) }
+  lots = lots_to_outgrow(@without_limits(sale, approach, depth, whole(1)))
+  var draft = Draft(@world, @market)
+  @route_of_size(edit draft, sale, approach, depth, lots)
 }
 
 fn obstacles(recipe: RecipeId?, offers: [OfferId]) -> List<Obstacle> {
@@ -277,18 +328,28 @@ fn Planner.route_of_size(
   sale: Quote,
   approach: Approach,
   depth: Size,
-  lots: Count,
+  lots: Fraction,
 ) -> Outcome {
-  claim if succeeds { @vouches_for(result) }
+  from self, approach
+  claim @vouches_for(result)
 
-  @play(edit draft, sale, approach, depth, lots)
-  if draft.profit > 0 {
-    return @checked(draft.moves(), Origin { sale, shape: :chain(approach, depth), lots })
+  @play(edit draft, sale, approach, depth, lots) catch OutOfStock(short) {
+    offer = short.offer else panic("a schedule makes what nobody sells")
+    return :capped(obstacles(short.recipe, [offer]))
+  }
+
+  if draft.pays() {
+    {
+      origin = Origin { sale, shape: :chain(approach, depth), lots: lots.of(1) }
+      return @checked(draft.moves(), origin)
+    } catch TooLarge(_) {
+      return @uncounted(draft)
+    }
   }
 
   // If a limit keeps the route from growing, a dearer vendor may still do better.
   if draft.sold_out is some(purchase) { return :capped([:offer(purchase)]) }
-  if lots == @world.offers[sale.offer].max_lots() { return :capped(@waste_in(draft, sale)) }
+  if sale.max_lots is some(most) and lots == whole(most) { return :capped(@waste_in(draft, sale)) }
   :nothing
 }
 
@@ -298,13 +359,10 @@ fn Planner.play(
   sale: Quote,
   approach: Approach,
   depth: Size,
-  lots: Count,
+  lots: Fraction,
 ) {
-  offer = @world.offers[sale.offer]
-  count = product(lots, offer.lot_size)
-  wanted = Map.of_pairs([(offer.item, Need { used: count })])
-  for batch in schedule(@world, approach.costs, wanted, depth) { draft.make(batch) }
-  draft.stock_up(offer.item, count)
+  item = @world.offers[sale.offer].item
+  draft.fetch(item, lots.times(whole(sale.lot_size)), approach.costs, depth)
   draft.sell(sale)
   if approach.outlets is some(outlets) { @craft_leftovers(edit draft, outlets) }
   draft.sell_leftovers()
@@ -341,17 +399,9 @@ fn Planner.craft_leftovers(self, edit draft: Draft, outlets: Outlets) {
 // Runs the recipe as often as the bag's supply of the item allows, getting whatever else it needs.
 fn Planner.use_up(self, edit draft: Draft, item: ItemId, id: RecipeId) {
   recipe = @world.recipes[id]
-  per_run = need_for(recipe, 1, item)
-  runs = Count.of((draft.held(item) - per_run.kept) / per_run.used) else return
-
-  var missing = Map<ItemId, Need>()
-  for input, _ in recipe.inputs {
-    shortfall = need_for(recipe, runs, input).total() - draft.held(input)
-    if shortfall > 0 { missing[input] = Need { used: shortfall } }
-  }
-
-  for batch in schedule(@world, @costs, missing, @costs.deepest) { draft.make(batch) }
-  draft.make(Batch { recipe: id, runs })
+  used = -recipe.gain(item)
+  runs = draft.held(item).minus(whole(recipe.inputs[item] - used)).floor_div(used)
+  if runs.sign() > 0 { draft.run(id, runs, @costs) }
 }
 
 fn Planner.checked(self, take moves: List<Move>, take origin: Origin) -> Outcome {

@@ -187,13 +187,20 @@ fn Planner.compare_plays(self, sale: Quote, approach: Approach, depth: Size) {
   var chain = @chain(sale, approach, depth, everyone)
   for lots in [1, 1000, 2, Int.max_value(), 7, 3] {
     var draft = Draft(@world, @market)
-    @play(edit draft, sale, approach, depth, lots) catch _ {
+    @play(edit draft, sale, approach, depth, whole(lots)) catch _ {
       expect chain.play(lots) fails _
       continue
     }
 
+    // A draft has no largest size, but a chain does.
+    if lots == Int.max_value() {
+      expect chain.play(lots) fails TooLarge {}
+      continue
+    }
+
     chain.play(lots)
-    expect chain.moves() == draft.moves() and chain.tally().profit == draft.profit
+    expect chain.moves() == draft.moves()
+    expect whole(chain.tally().profit) == draft.takings.minus(draft.outlay)
   }
 }
 
