@@ -8,8 +8,9 @@ import ./costs { Costs }
 import ./feeds { Feeds, has_cycle_for }
 import ./layout { Layout, layouts_for }
 import ./market { Quote }
+import ./mixer { Line }
 import ./standings { find_clash }
-import ./survey { Brief, Lead, Line, Survey, has_scarce_inputs }
+import ./survey { Brief, Lead, Survey, has_scarce_inputs }
 
 // Earlier branches have done without each of the `kept` lines, so this one needn't.
 type Hunt { ruled_out: RuledOut, brief: Brief, kept: Set<Line> = Set() }
@@ -246,7 +247,7 @@ fn sales_for(planner: Planner, layout: Layout, brief: Brief) -> List<Quote> {
 // There's none if the miss is told of instead.
 fn Search.snag_in(edit self, lead: Lead, miss: Miss, hunt: Hunt) -> Snag? {
   sale = lead.sale
-  if find_clash(@world, lead.standings) is some(standing) {
+  if find_clash(@world, lead.blend.standings(@world)) is some(standing) {
     return Snag { sale, fix: :choose(standing) }
   }
 
@@ -256,7 +257,7 @@ fn Search.snag_in(edit self, lead: Lead, miss: Miss, hunt: Hunt) -> Snag? {
       sale,
       fix: :avoid(lead.cycles.flat_map(cycle => cycle).map(id => Line.recipe(id))),
     }
-    :nothing => Snag { sale, fix: :avoid(lead.lines) }
+    :nothing => Snag { sale, fix: :avoid(lead.blend.lines()) }
     :capped => {
       @capped.add(sale)
       none

@@ -29,18 +29,19 @@ pub fn layouts_for(
   lead: Lead,
   max_depth: Size,
 ) -> List<Layout> {
-  feeds = Feeds(world, lead.runs.keys())
+  feeds = Feeds(world, lead.blend.runs.keys())
   cyclic = lead.cycles.flat_map(cycle => cycle)
   fed = feeds.fed_by(cyclic)
   inside = fed.intersection(feeds.feeding(cyclic))
-  turn = turn_of(world, market, costs, lead.runs.filter((id, _) => inside.has(id))) else return []
+  turn =
+    turn_of(world, market, costs, lead.blend.runs.filter((id, _) => inside.has(id))) else return []
 
   var before = Runs(), after = Runs()
   for id in Feeds(world, turn.rest.keys()).in_order() { after[id] = turn.rest[id].over(turn.count) }
   for id in feeds.in_order() {
     if inside.has(id) { continue }
     edit side = if fed.has(id) { after } else { before }
-    side[id] = lead.runs[id].over(turn.count)
+    side[id] = lead.blend.runs[id].over(turn.count)
   }
 
   plain = Layout {

@@ -16,7 +16,7 @@ data Pivot { row: Int, own: Fraction, others: List<(Int, Fraction)> }
 
 // The columns are the activities, and then one for each row, which throws its item away.
 pub type Simplex {
-  activities: [Activity],
+  activities: List<Activity>,
   users: List<List<(Int, Int)>>,  // For each row, the columns that touch it, and what they take.
   basis: List<Int>,               // The column for each row.
   amounts: List<Fraction>,        // How much of that column there is.
@@ -30,7 +30,11 @@ pub type Simplex {
 
 // `sources` is a guess at the best activity for some of the rows, with each row before those that
 // its activity uses. A good guess saves most of the work.
-pub fn Simplex.new(row_count: Size, activities: [Activity], sources: [(Int, Int)]) -> Simplex {
+pub fn Simplex.new(
+  row_count: Size,
+  take activities: List<Activity>,
+  sources: [(Int, Int)],
+) -> Simplex {
   var simplex = Simplex {
     activities,
     users: List.filled_by(row_count, row => [(activities.size + row, 1)]),
