@@ -1,0 +1,58 @@
+// These tests run the real main, and check that a loop is shown at about the smallest size that
+// pays.
+import server/scenarios { CommandResult, run_command, write_file }
+import ./main
+
+fn with_tool(scene: fn()) { scenarios.run(main.main, autostart: false, scene) }
+
+fn run_on(world: Str, options: Str = "") -> CommandResult {
+  write_file("world.txt", world)
+  run_command("world.txt {options}")
+}
+
+test "a cycle doesn't take on recipes that only use up its by-product" with scenarios {
+  world = """
+    vendor Smith
+      sells 1 coal for 3
+      sells 1 ore for 3
+      buys 1 plate for 33
+    recipe 4 steel -> 2 plate fee 5
+    salvage 2 plate -> 5 steel + 1 ore fee 2
+    salvage 1 ingot -> 1 ore + 4 coal fee 2
+    recipe 2 ore + 4 coal -> 1 ingot
+    recipe 3 ingot + 4 coal -> 1 steel
+    """
+  expected = """
+    ENDLESS LOOPS
+
+    Loop 1: start with 500 coins, and make 28 coins each time
+      Buy        64 coal from Smith, at 3 each         -192  world.txt:2
+      Buy        24 ore from Smith, at 3 each           -72  world.txt:3
+      Craft      2 ore + 4 coal -> 1 ingot, 12 times         world.txt:8
+      Craft      3 ingot + 4 coal -> 1 steel, 4 times        world.txt:9
+      Repeat     28 times:
+        Craft    4 steel -> 2 plate                    -140  world.txt:5
+        Salvage  2 plate -> 5 steel + 1 ore             -56  world.txt:6
+      Craft      4 steel -> 2 plate, 8 times            -40  world.txt:5
+      Sell       16 plate to Smith, at 33 each         +528  world.txt:4
+      Profit                                            +28
+      Each turn gains: 1 steel + 1 ore
+      Left over: 28 ore
+      Data lines:
+        world.txt:2  sells 1 coal for 3
+        world.txt:3  sells 1 ore for 3
+        world.txt:4  buys 1 plate for 33
+        world.txt:5  recipe 4 steel -> 2 plate fee 5
+        world.txt:6  salvage 2 plate -> 5 steel + 1 ore fee 2
+        world.txt:8  recipe 2 ore + 4 coal -> 1 ingot
+        world.txt:9  recipe 3 ingot + 4 coal -> 1 steel
+
+    Found 1 endless loop and 0 limited routes, at chain depth 8.
+
+    """
+  with_tool(() => {
+    expect run_on(world) == CommandResult { exit_code: 1, stdout: expected }
+    without_salvage = world.replace("salvage 1 ingot -> 1 ore + 4 coal fee 2", "")
+    expect run_on(without_salvage) == CommandResult { exit_code: 1, stdout: expected }
+  })
+}
