@@ -1,5 +1,6 @@
 // These tests run the real main, and check that a loop is shown at about the smallest size that
 // pays.
+import random
 import server/scenarios { CommandResult, run_command, write_file }
 import ./main
 
@@ -54,5 +55,40 @@ test "a cycle doesn't take on recipes that only use up its by-product" with scen
     expect run_on(world) == CommandResult { exit_code: 1, stdout: expected }
     without_salvage = world.replace("salvage 1 ingot -> 1 ore + 4 coal fee 2", "")
     expect run_on(without_salvage) == CommandResult { exit_code: 1, stdout: expected }
+  })
+}
+
+// The least that any loop tells the player to start with.
+fn least_stake(result: CommandResult) -> Int {
+  expect result.exit_code == 1
+  headings = result.stdout.lines().filter(line => line.starts_with("Loop "))
+  stakes = headings.filter_map(line => (try line.words().get(4)).replace(",", "").to_int())
+  stakes.min() else panic("a loop has a stake")
+}
+
+test "recipes that a cycle can do without never make its list much dearer" with scenarios {
+  set_time_limit(120s)
+  with_tool(() => {
+    for seed in 0..400 {
+      var rng = random.new(seed)
+      (steel, ore, coal) = (rng.between(3, 6), rng.between(1, 3), rng.between(1, 4))
+      cycle = """
+        vendor Smith
+        sells 1 coal for 3
+        sells 1 ore for 3
+        sells 1 steel for {rng.between(60, 90)}
+        buys 1 plate for {rng.between(30, 40)}
+        recipe {steel} steel -> 2 plate fee {rng.below(4)}
+        salvage 2 plate -> {steel + 1} steel + 1 ore fee 2
+
+        """
+      uses_of_ore = """
+        recipe {ore} ore + {coal} coal -> 1 ingot
+        recipe {rng.between(2, 4)} ingot + {rng.between(1, 4)} coal -> 1 steel
+        {if rng.chance(0.5) { "salvage 1 ingot -> 1 ore + {coal} coal fee 2" } else { "" }}
+        """
+      stake = least_stake(run_on(cycle + uses_of_ore))
+      expect 2 * stake <= 3 * least_stake(run_on(cycle))
+    }
   })
 }
