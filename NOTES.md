@@ -55,6 +55,8 @@
 - A turn starts with the recipe whose seed is cheapest. Its counts aren't made smaller by heaping up
   a part that nobody buys. Its gains are sold as they are if that pays and each has a buyer.
   Otherwise they're crafted further, by a chain of any length.
+- A list with a Repeat leaves out the recipes that it pays without, if that saves over a third of the
+  coins to start with. That isn't tried where the turns trade limited stock.
 - Cycles that pay only together are shown in one Repeat.
 - A limited cycle competes with other limited routes to its price. If limits keep it from paying,
   its price gets the note that it looks generous.

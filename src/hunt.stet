@@ -9,12 +9,14 @@ import ./feeds { Feeds, has_cycle_for }
 import ./layout { Layout, layouts_for }
 import ./market { Quote }
 import ./mixer { Line }
+import ./planner { is_much_less }
 import ./standings { find_clash }
 import ./survey { Brief, Lead, Survey, has_scarce_inputs }
 
 // Earlier branches have done without each of the `kept` lines, so this one needn't.
 type Hunt { ruled_out: RuledOut, brief: Brief, kept: Set<Line> = Set() }
 
+type Attempt = found(Route, Origin) | missed(Miss)
 type Miss = clash(StandingId) | capped | too_large | no_seed | nothing
 
 // A lead that came to no route, and whose tax may have hidden one that would.
@@ -206,22 +208,52 @@ fn Search.follow(edit self, planner: Planner, lead: Lead, brief: Brief) -> Miss?
   proved require planner.is_for(@world)
 
   layouts = layouts_for(@world, planner.market, planner.costs, lead, @reach.depth)
+  found = first_route(planner, layouts, brief)
+
+  // A route that trades limited stock is judged by its total, and not by its stake.
+  if not brief.trades_limited_stock and lead.trimmed(@world) is some(lean) {
+    lean_layouts = layouts_for(@world, planner.market, planner.costs, lean, @reach.depth)
+    if first_route(planner, lean_layouts, brief) is :found(route, origin) {
+      if not (found is :found(larger, _) and not is_much_less(route.stake, larger.stake)) {
+        @keep_repeat(planner, lean, brief, route, origin)
+        return none
+      }
+    }
+  }
+
+  match found {
+    :found(route, origin) => @keep_repeat(planner, lead, brief, route, origin)
+    :missed(miss) => return miss
+  }
+
+  none
+}
+
+fn Search.keep_repeat(
+  edit self,
+  planner: Planner,
+  lead: Lead,
+  brief: Brief,
+  route: Route,
+  origin: Origin,
+) {
+  proved require planner.is_for(@world), is_route_in(@world, route)
+
+  if @follow_with_fewer(planner.ruled_out, route, lead, brief) { return }
+  @cycles.extend(lead.cycles)
+  sale = origin.sale.offer
+  if @has_loop(sale) { @further_loops.push(route) } else { @keep(planner, sale, route, origin) }
+}
+
+fn first_route(planner: Planner, layouts: [Layout], brief: Brief) -> Attempt {
+  claim if result is :found(route, origin) { planner.vouches_for(:found(route, origin)) }
+
   var miss: Miss = if layouts.is_empty() { :no_seed } else { :nothing }
   for layout in layouts {
     for sale in sales_for(planner, layout, brief) {
       match planner.plan_repeat(layout, sale) {
-        :found(route, origin) => {
-          if @follow_with_fewer(planner.ruled_out, route, lead, brief) { return none }
-          @cycles.extend(lead.cycles)
-          if @has_loop(sale.offer) {
-            @further_loops.push(route)
-          } else {
-            @keep(planner, sale.offer, route, origin)
-          }
-
-          return none
-        }
-        :clash(standing) => return :clash(standing)
+        :found(route, origin) => return :found(route, origin)
+        :clash(standing) => return :missed(:clash(standing))
         :capped(_) => miss = :capped
         :too_large => miss = :too_large
         :nothing => {}
@@ -229,7 +261,7 @@ fn Search.follow(edit self, planner: Planner, lead: Lead, brief: Brief) -> Miss?
     }
   }
 
-  miss
+  :missed(miss)
 }
 
 // The best open price for each of the goods, with the one that brings in most first. One that

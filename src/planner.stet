@@ -82,12 +82,15 @@ type Approach {
 }
 
 // The play that a route came from.
-pub type Origin { sale: Quote, shape: Shape, lots: Count }
+pub type Origin { pub readonly sale: Quote, shape: Shape, lots: Count }
 type Shape = chain(Approach, Size) | repeat(Layout)
+
+// A list is about as small as another, unless it's half as large again.
+pub fn is_much_less(a: Int, b: Int) -> Bool { 3 * i128(a) < 2 * i128(b) }
 
 pub spec fn Planner.is_for(self, world: World) -> Bool { identical(@indexed.world, world) }
 
-spec fn Planner.vouches_for(self, outcome: Outcome) -> Bool {
+pub spec fn Planner.vouches_for(self, outcome: Outcome) -> Bool {
   if outcome is :found(route, _) { is_route_in(@indexed.world, route) }
 }
 

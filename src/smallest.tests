@@ -69,6 +69,7 @@ fn least_stake(result: CommandResult) -> Int {
 test "recipes that a cycle can do without never make its list much dearer" with scenarios {
   set_time_limit(120s)
   with_tool(() => {
+    var compared = 0
     for seed in 0..400 {
       var rng = random.new(seed)
       (steel, ore, coal) = (rng.between(3, 6), rng.between(1, 3), rng.between(1, 4))
@@ -87,8 +88,15 @@ test "recipes that a cycle can do without never make its list much dearer" with 
         recipe {rng.between(2, 4)} ingot + {rng.between(1, 4)} coal -> 1 steel
         {if rng.chance(0.5) { "salvage 1 ingot -> 1 ore + {coal} coal fee 2" } else { "" }}
         """
-      stake = least_stake(run_on(cycle + uses_of_ore))
+      result = run_on(cycle + uses_of_ore)
+      stake = least_stake(result)
+
+      // Where the ore makes an ordinary loop, that keeps its list.
+      if not result.stdout.contains("Repeat") { continue }
       expect 2 * stake <= 3 * least_stake(run_on(cycle))
+      compared += 1
     }
+
+    expect compared > 300
   })
 }

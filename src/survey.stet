@@ -24,6 +24,26 @@ pub data Lead {
   sale: OfferId,   // The open price that brings in most, of those that its cycles lead to.
 }
 
+// The same lead, if it still pays with fewer recipes. A mix may put a by-product to a use that
+// earns little or nothing, and that can make a turn far larger.
+pub fn Lead.trimmed(self, world: World) -> Lead? {
+  recipes = @blend.runs.keys()
+  if @has_help or recipes.all(id => world.recipes[id].yields().size <= 1) { return none }
+  var lean = copy self
+  for spare in recipes {
+    if not lean.blend.runs.has(spare) { continue }
+    var mixer = Mixer(world, lean.blend.runs.keys().filter(id => id != spare), lean.blend.trades)
+    blend = mixer.paying_blend() else continue
+    cycles = Feeds(world, blend.runs.keys()).cycles()
+    cyclic = Set.of(cycles.flat_map(cycle => cycle))
+    if blend.sales.has(@sale) and @cycles.all(cycle => cycle.any(id => cyclic.has(id))) {
+      lean = Lead { ..self, blend, cycles }
+    }
+  }
+
+  if lean.blend.runs.size < recipes.size { lean } else { none }
+}
+
 pub type Survey {
   world: read World,
   ranks: Map<RecipeId, Int>,  // For each recipe that coins can get to, how long a chain that takes.
