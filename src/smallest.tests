@@ -100,3 +100,28 @@ test "recipes that a cycle can do without never make its list much dearer" with 
     expect compared > 300
   })
 }
+
+test "a loop whose lots come out even at one size is shown at that size" with scenarios {
+  world = """
+    vendor Jeweler
+      sells 1001 gem for 1002
+      buys 1000 gem for 1001
+    """
+  expected = """
+    ENDLESS LOOPS
+
+    Loop 1: start with 1,002,000 coins, and make 1 coin each time
+      Buy     1,001,000 gem from Jeweler, at 1,002 per 1,001  -1,002,000  world.txt:2
+      Sell    1,001,000 gem to Jeweler, at 1,001 per 1,000    +1,002,001  world.txt:3
+      Profit                                                          +1
+      Data lines:
+        world.txt:2  sells 1001 gem for 1002
+        world.txt:3  buys 1000 gem for 1001
+
+    Found 1 endless loop and 0 limited routes, at chain depth 8.
+
+    """
+  with_tool(() => {
+    expect run_on(world) == CommandResult { exit_code: 1, stdout: expected }
+  })
+}
