@@ -58,12 +58,17 @@ test "a cycle doesn't take on recipes that only use up its by-product" with scen
   })
 }
 
-// The least that any loop tells the player to start with.
+// What each route tells the player to start with.
+fn stakes_in(report: Str) -> List<Int> {
+  report.lines().filter_map(line => {
+    rest = try line.cut_text(": start with ").1
+    rest.cut(' ').0.replace(",", "").to_int()
+  })
+}
+
 fn least_stake(result: CommandResult) -> Int {
   expect result.exit_code == 1
-  headings = result.stdout.lines().filter(line => line.starts_with("Loop "))
-  stakes = headings.filter_map(line => (try line.words().get(4)).replace(",", "").to_int())
-  stakes.min() else panic("a loop has a stake")
+  stakes_in(result.stdout).min() else panic("a loop has a stake")
 }
 
 test "recipes that a cycle can do without never make its list much dearer" with scenarios {
@@ -123,5 +128,66 @@ test "a loop whose lots come out even at one size is shown at that size" with sc
     """
   with_tool(() => {
     expect run_on(world) == CommandResult { exit_code: 1, stdout: expected }
+  })
+}
+
+// The seller's lots are for a little less than the buyer would pay for them.
+data Shop { lot: Int, price: Int, ore_per_gem: Int, tool_price: Int, sale_lot: Int, paid: Int }
+
+fn Shop.drawn(seed: Int, most_lot: Int) -> Shop {
+  var rng = random.new(seed)
+  (lot, sale_lot) = (rng.between(2, most_lot), rng.between(1, most_lot))
+  (ore_per_gem, paid) = (rng.between(1, 3), rng.between(most_lot, 2 * most_lot))
+  price = (lot * paid - 1) / (sale_lot * ore_per_gem)
+  Shop { lot, price, ore_per_gem, tool_price: rng.below(2) * rng.below(20), sale_lot, paid }
+}
+
+fn Shop.smallest_stake(self) -> Int {
+  var sold = 1
+  loop {
+    stake = @tool_price + @price * (sold * @sale_lot * @ore_per_gem).ceil_div(@lot)
+    if stake < sold * @paid { return stake }
+    sold += 1
+  }
+}
+
+test "a list is at most half as large again as the smallest that pays, whatever its lots"
+    with scenarios {
+  set_time_limit(120s)
+  (most_lot, tool_limit) = (each(50, 2000, 50_000), each("", " limit 1"))
+  with_tool(() => {
+    for seed in 0..100 {
+      shop = Shop.drawn(seed, most_lot)
+      text = run_on("""
+        vendor Jeweler
+        sells {shop.lot} ore for {shop.price}
+        sells 1 file for {shop.tool_price}{tool_limit}
+        buys {shop.sale_lot} gem for {shop.paid}
+        recipe {shop.ore_per_gem} ore + 1 file -> 1 gem + 1 file
+        """).stdout
+      expect (seed, 2 * stakes_in(text)[0]) <= (seed, 3 * shop.smallest_stake())
+    }
+  })
+}
+
+test "a loop isn't too large to count if a smaller size pays" with scenarios {
+  with_tool(() => {
+    gems = "vendor A\nsells 100001 gem for 100002000000\nbuys 100000 gem for 100001000000"
+    expect least_stake(run_on(gems)) == 100_000 * 100_002_000_000
+  })
+}
+
+test "a Repeat stops where its supplies' lots come out even" with scenarios {
+  lot = each(1000, 100_000, 900_000)
+  with_tool(() => {
+    cycle = """
+      vendor A
+      sells 1 mold for 0
+      sells {lot + 1} ore for {lot + 2}
+      buys {lot} gem for {lot + 1}
+      recipe {lot} ore + 1 mold -> 1 cast
+      salvage 1 cast -> 1 mold + {lot} gem
+      """
+    expect least_stake(run_on(cycle)) == lot * (lot + 2)
   })
 }
