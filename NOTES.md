@@ -64,7 +64,8 @@
   may get that even if those routes would need rival standings.
 - A sound world may take as long to clear as it needs.
 - A price's route is endless if it can be, and needs no standing if it can do without. Within that,
-  the cheapest chain is tried first. An endless loop is shown at about the smallest size that pays.
+  the cheapest chain is tried first. An endless loop is shown at about the smallest size that pays:
+  the first that's found, unless a smaller one saves over a third of the coins to start with.
 - Of the limited routes that are found to one price, the one that earns most in all is shown, each
   being taken at its best size. On a tie it's the smaller size. Routes may share stock.
 - Another size needs no standing that the first size to pay didn't. It may go on to a dearer seller,

@@ -188,6 +188,13 @@ pub fn Chain.moves(self, least_runs: Int = 1) -> List<Move> {
   if @circuit is some(circuit) { circuit.moves(moves, @bag.batches) } else { moves }
 }
 
+// The lots that the last play bought and sold, and the runs of each batch.
+pub fn Chain.counts(self) -> List<Int> {
+  @bag.purchases.map(purchase => Int(purchase.lots))
+    + @bag.batches.map(batch => Int(batch.runs))
+    + [@size]
+}
+
 // What the last play spent.
 pub fn Chain.outlay(self) -> Int { @bag.outlay }
 

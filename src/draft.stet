@@ -42,6 +42,11 @@ pub fn Draft.standings(self) -> List<StandingId> {
   @trades.values().flat_map(trade => trade.quote.standings(@world))
 }
 
+// The lots of each trade, and the runs of each batch.
+pub fn Draft.counts(self) -> List<Fraction> {
+  @trades.map((_, trade) => trade.lots) + @batches.map(batch => batch.1)
+}
+
 // Gets `count` more of the item, by its cheapest chain of up to `depth` recipes.
 pub fn Draft.fetch(edit self, item: ItemId, count: Fraction, costs: Costs, depth: Size) {
   wanted = @held(item).plus(count)

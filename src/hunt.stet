@@ -9,7 +9,7 @@ import ./feeds { Feeds, has_cycle_for }
 import ./layout { Layout, layouts_for }
 import ./market { Quote }
 import ./mixer { Line }
-import ./planner { is_much_less }
+import ./ratios { is_much_less }
 import ./standings { find_clash }
 import ./survey { Brief, Lead, Survey, has_scarce_inputs }
 

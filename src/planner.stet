@@ -9,7 +9,8 @@ import ./fraction { Fraction, whole }
 import ./layout { Layout }
 import ./market { Market, Quote, RuledOut, list_price }
 import ./outlets { Outlets }
-import ./repeats { Setback, fewest_turns }
+import ./ratios { is_much_less, smaller_size }
+import ./repeats { Setback, fewest_turns, fewest_up_to }
 import ./route { Refusal, Route, check_route, is_route_in }
 import ./sizing { Worth, best_size, earns_ever_more }
 import ./standings { find_clash }
@@ -84,9 +85,6 @@ type Approach {
 // The play that a route came from.
 pub type Origin { pub readonly sale: Quote, shape: Shape, lots: Count }
 type Shape = chain(Approach, Size) | repeat(Layout)
-
-// A list is about as small as another, unless it's half as large again.
-pub fn is_much_less(a: Int, b: Int) -> Bool { 3 * i128(a) < 2 * i128(b) }
 
 pub spec fn Planner.is_for(self, world: World) -> Bool { identical(@indexed.world, world) }
 
@@ -191,16 +189,45 @@ pub fn Planner.resize(self, route: Route, origin: Origin, to_beat: Worth) -> Res
     is_route_in(@indexed.world, resized) and resized.limit is not none
   }
 
-  var chain = match origin.shape {
+  var chain = @chain_for(route, origin)
+  if earns_ever_more(edit chain) { return :ever_more }
+  :better(best_size(@indexed, chain, origin.lots, to_beat) else return :no_better)
+}
+
+// The route, or a size of it that takes far fewer coins, if `plan` passed over one that pays.
+pub fn Planner.shrink(self, take route: Route, origin: Origin) -> Route {
+  proved require is_route_in(@indexed.world, route)
+  claim is_route_in(@indexed.world, result) and (result.limit is none) == (route.limit is none)
+
+  if origin.shape is :repeat(_) or origin.lots <= sizes_tried_in_turn { return route }
+  var chain = @chain_for(route, origin)
+  lots = fewest_up_to(edit chain, origin.lots) else return route
+  {
+    chain.play(lots)
+    smaller = check_route(@indexed, chain.moves())
+    is_alike = (smaller.limit is none) == (route.limit is none)
+    if is_alike and is_much_less(smaller.stake, route.stake) { return smaller }
+  } catch e {
+    match e {
+      TooLarge(_) => {}
+      SoldOut(_) | Refusal(_) => panic("a chain's play was refused: {e}")
+    }
+  }
+
+  route
+}
+
+// The play that the route came from, for a character who holds just its standings.
+fn Planner.chain_for(self, route: Route, origin: Origin) -> Chain {
+  from self, origin
+
+  match origin.shape {
     :chain(approach, depth) => @chain(origin.sale, approach, depth, route.standings)
     :repeat(layout) =>
       Chain.repeating(@world, @market, route.standings, origin.sale, @costs, layout)
   } catch TooLarge(_) {
     panic("this chain has been played already")
   }
-
-  if earns_ever_more(edit chain) { return :ever_more }
-  :better(best_size(@indexed, chain, origin.lots, to_beat) else return :no_better)
 }
 
 pub fn Planner.still_lowering(self) -> List<RecipeId> {
@@ -270,6 +297,8 @@ fn Planner.without_limits(
   draft
 }
 
+const sizes_tried_in_turn = 32
+
 // Whole lots leave waste, which a large enough route outgrows. So this tries ever larger ones. If
 // it overshoots a vendor's stock, it halves its way back to the largest that fits.
 fn Planner.smallest_route(self, sale: Quote, approach: Approach, depth: Size) -> Outcome {
@@ -279,7 +308,7 @@ fn Planner.smallest_route(self, sale: Quote, approach: Approach, depth: Size) ->
   var setback = Outcome.nothing, waste = List<Obstacle>()
   while reached < most {
     room = most - reached
-    growth = if reached < 32 { 1 } else { reached / 2 }
+    growth = if reached < sizes_tried_in_turn { 1 } else { reached / 2 }
     lots = reached + if setback is :nothing { min(growth, room) } else { room.ceil_div(2) }
     var draft = Draft(@world, @market)
     outcome = @route_of_size(edit draft, sale, approach, depth, whole(lots))
@@ -346,7 +375,10 @@ fn Planner.route_of_size(
       origin = Origin { sale, shape: :chain(approach, depth), lots: lots.of(1) }
       return @checked(draft.moves(), origin)
     } catch TooLarge(_) {
-      return @uncounted(draft)
+      fewer = smaller_size(lots, draft.counts(), size => @pays_at(sale, approach, depth, size))
+      if fewer == lots { return @uncounted(draft) }
+      var smaller = Draft(@world, @market)
+      return @route_of_size(edit smaller, sale, approach, depth, fewer)
     }
   }
 
@@ -354,6 +386,12 @@ fn Planner.route_of_size(
   if draft.sold_out is some(purchase) { return :capped([:offer(purchase)]) }
   if sale.max_lots is some(most) and lots == whole(most) { return :capped(@waste_in(draft, sale)) }
   :nothing
+}
+
+fn Planner.pays_at(self, sale: Quote, approach: Approach, depth: Size, lots: Fraction) -> Bool {
+  var draft = Draft(@world, @market)
+  @play(edit draft, sale, approach, depth, lots) catch OutOfStock(_) { return false }
+  draft.pays()
 }
 
 fn Planner.play(

@@ -2,6 +2,8 @@
 import ./bag { SoldOut }
 import ./chain { Chain }
 import ./exact { TooLarge }
+import ./fraction { Fraction, whole }
+import ./ratios { smaller_size }
 import ./sizing { small_sizes }
 import ./world { Count }
 
@@ -113,7 +115,7 @@ pub fn turns_to_compare(edit chain: Chain) -> List<Count> {
 pub fn fewest_turns(edit chain: Chain) -> Count fails Setback {
   stretches = stretches_of(edit chain)
   if stretches.first_where(stretch => pays(edit chain, stretch.last)) is some(stretch) {
-    return fewest_up_to(edit chain, stretch.last)
+    return fewest_up_to(edit chain, stretch.last) else panic("these turns pay")
   }
 
   // After this, the chain shows whether any seller ran out.
@@ -126,17 +128,20 @@ pub fn fewest_turns(edit chain: Chain) -> Count fails Setback {
 
   paying = turns_to_compare(edit chain).first_where(turns => pays(edit chain, turns))
     else fail Setback.limits
-  fewest_up_to(edit chain, paying)
+  fewest_up_to(edit chain, paying) else panic("these turns pay")
 }
 
 // A purchase in large lots may pay only just before it needs another lot, which halving would miss.
 // So this first takes some strides, each only as long as it would take to make good the loss so
 // far.
-const most_strides = 1000
+const most_strides = 100_000
 
-fn fewest_up_to(edit chain: Chain, paying: Count) -> Count {
-  profit = profit_at(edit chain, paying) else panic("these turns pay")
+// This suits the lots of a chain with no Repeat too. There's none if `paying` doesn't pay.
+pub fn fewest_up_to(edit chain: Chain, paying: Count) -> Count? {
+  profit = try profit_at(edit chain, paying)
+  if profit <= 0 { return none }
   takings_per_turn = (F64(profit) + F64(chain.outlay())) / F64(paying)
+  counts = Set.of(chain.counts()).keys().map(count => whole(count))
   var too_few = 0, enough = paying, turns = 1
   for _ in 0..most_strides {
     if turns == enough { break }
@@ -150,6 +155,11 @@ fn fewest_up_to(edit chain: Chain, paying: Count) -> Count {
     turns += (loss / takings_per_turn).to_int_clamped(1, enough - turns)
   }
 
+  if turns < enough {
+    enough = count_of(smaller_size(whole(paying), counts, size => pays(edit chain, count_of(size))))
+    too_few = min(too_few, enough - 1)
+  }
+
   // A stride may pass over the turn that fills a lot for sale.
   found = last_where(too_few, enough - 1, count => not pays(edit chain, count)) + 1
   for count in max(found - small_sizes, 1)..found {
@@ -157,4 +167,8 @@ fn fewest_up_to(edit chain: Chain, paying: Count) -> Count {
   }
 
   found
+}
+
+fn count_of(size: Fraction) -> Count {
+  size.of(1) catch TooLarge(_) { panic("it's no more than a count") }
 }

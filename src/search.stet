@@ -267,7 +267,7 @@ fn Search.keep(edit self, planner: Planner, sale: OfferId, take route: Route, or
 
   @keep_best_size(planner, sale, route, origin)
   if not (@routes.get(sale) is some(known) and earns_as_much(known, route)) {
-    @routes[sale] = route
+    @routes[sale] = if route.limit is none { planner.shrink(route, origin) } else { route }
   }
 }
 
@@ -283,7 +283,8 @@ fn Search.keep_best_size(edit self, planner: Planner, sale: OfferId, route: Rout
     :ever_more => {
       @ever_more.add(sale)
       if route.turn() is not none { @seeded.add(sale) }
-      if (known?.total else 0) < worth.total { @sized[sale] = route }
+      small = planner.shrink(route, origin)
+      if (known?.total else 0) < (small.total_profit() else 0) { @sized[sale] = small }
     }
   }
 }
