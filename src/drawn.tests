@@ -1,7 +1,9 @@
 // These tests run the real main on drawn worlds, and hold its whole report against the model.
 import server/scenarios { CommandResult, run_command, write_file }
 import ./main
-import ./mixes { feeds_itself, is_beaten_with_tools, items_named_by, paying_cycles }
+import ./mixes {
+  feeds_itself, is_beaten_with_tools, items_named_by, paying_cycles, prices_beaten_with_seeds,
+}
 import ./model { Craft, Model, Shape, Use, items_in, max_depth }
 import ./player { Outcome, cited_places, follow_route, rows_of }
 import ./rival { Rival, can_change_turns, with_turns }
@@ -415,6 +417,28 @@ test "no fewer turns pay in a loop, and no other number earns more in a limited 
     }
 
     expect compared > 15
+  })
+}
+
+test "if a tool or a seed from limited stock earns without end, the report says so" with scenarios {
+  set_time_limit(120s)
+  (shape, has_members) = (each(Shape.plain, Shape.by_products), each(false, true))
+  (depth, effort) = each((8, full_effort), (2, 0))
+  with_tool(() => {
+    var noted = 0
+    for seed in 0..700 {
+      model = Model(seed, shape, has_members).with_salvage(seed).with_scarce_goods(seed)
+      report = check_world(model, depth, effort)
+      prices = prices_beaten_with_seeds(model, depth).flat_map(places => places)
+      if prices.is_empty() or not report.loops.is_empty() or not report.doubted.is_empty() {
+        continue
+      }
+
+      expect (seed, report.endless_with_tools.any(place => prices.has(place))) == (seed, true)
+      noted += 1
+    }
+
+    expect noted > 15
   })
 }
 

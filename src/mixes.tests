@@ -61,6 +61,60 @@ pub fn is_beaten_with_tools(model: Model, place: Str) -> Bool {
   paying_mixes(model, everything, model.obtainable()).any(places => places.has(place))
 }
 
+// The prices in each mix that some character can keep up without end, but can start only with
+// limited stock. It has at most `depth` recipes, and they can all be run by what `most_held` finds.
+pub fn prices_beaten_with_seeds(model: Model, depth: Int) -> List<List<Text>> {
+  var found = List<List<Text>>(), seen = Set<List<(Text, Int)>>()
+  for held in model.characters() {
+    open = model.seen_by(held)
+    if not seen.add(open.trades.map((place, trade) => (place, model.price(trade, held)))) {
+      continue
+    }
+
+    (most, unlimited) = (most_held(open, depth), Set.of(open.costs(depth, held).keys()))
+    at_hand = Set.of(most.filter((_, count) => count > 0).keys())
+    if unlimited.has_all(at_hand) { continue }
+    for places in paying_mixes(open, held, at_hand) {
+      crafts = places.keys().filter_map(place => try model.crafts.get(place))
+      inputs = Set.of(crafts.flat_map(craft => items_in(craft.inputs).keys()))
+      has_enough = crafts.all(craft => inputs.all(item => craft.inputs[item] <= most[item]))
+      if crafts.size > depth or not has_enough or can_start(crafts, unlimited) { continue }
+      found.push(places.keys().filter(place => model.trades.get(place)?.is_purchase == false))
+    }
+  }
+
+  found
+}
+
+// How many of each item a player is sure to get: all that's on sale, or one run's yield.
+fn most_held(model: Model, depth: Int) -> Map<Int, Int> {
+  var most = Map.of(List.filled_by(model.shape.item_count, item => item), item => (item, 0))
+  for _, trade in model.trades {
+    if trade.is_purchase { most[trade.item] += (trade.limit else 1000) / trade.lot * trade.lot }
+  }
+
+  for _ in 0..depth {
+    before = copy most
+    for _, craft in model.crafts {
+      if items_in(craft.inputs).any(item => before[item] < craft.inputs[item]) { continue }
+      for item, count in craft.outputs { most[item] = max(most[item], count) }
+    }
+  }
+
+  most
+}
+
+fn can_start(crafts: [Craft], at_hand: Set<Int>) -> Bool {
+  var items = copy at_hand
+  for _ in crafts {
+    for craft in crafts {
+      if items.has_all(items_in(craft.inputs)) { items.add_all(items_in(craft.outputs)) }
+    }
+  }
+
+  crafts.all(craft => items.has_all(items_in(craft.inputs)))
+}
+
 // A cycle that pays: the items that its recipes name, and all of the places in its mix.
 pub data Cycle { items: Set<Int>, places: Set<Text> }
 

@@ -142,6 +142,14 @@ pub fn Model.with_drawn_limits(self, seed: Int, most: Int) -> Model {
   })
 }
 
+// The same world, where most sellers have a limit, and few buyers do.
+pub fn Model.with_scarce_goods(self, seed: Int) -> Model {
+  var rng = random.new(seed)
+  @limited_by(trade => {
+    if rng.chance(if trade.is_purchase { 0.6 } else { 0.1 }) { rng.between(1, 30) } else { none }
+  })
+}
+
 fn Model.limited_by(self, limit_for: fn(Trade) -> Int?) -> Model {
   var model = self
   for place, trade in @trades {
