@@ -25,7 +25,10 @@
    `--depth` recipes whose seed and supplies are within the depth, I get an endless loop or a price
    in doubt.
 9. A route never trades with a vendor who requires a standing that its "Needs" line leaves out.
-10. I'm never told that a price needs amounts too large to count if nothing beats it at any size.
+10. If a tool or seed from limited stock lets one character earn without end, within the depth, I'm
+    told: by an endless loop, a price in doubt, or the note that names a price it may beat without
+    end.
+11. I'm never told that a price needs amounts too large to count if nothing beats it at any size.
 
 ## Other rules
 - "Needs" names each standing once, in the order that the steps first call for it. Within one step,
@@ -74,8 +77,12 @@
   and there's always a warning or a note that it may be endless. Another route to that price is shown
   in its place if its total is larger than that small list's, and then the note names the price.
 - A route whose only limited purchases are tools or seeds is still a limited route, but it warns
-  that keeping them may make it endless. A note names each price that such a tool or seed may beat
-  without end, whether it's bought or made. The note takes no account of rival standings.
+  that keeping them may make it endless. A note names the prices that such a tool or seed may beat
+  without end, whether it's bought or made: each that's in a limited route or looks generous, and at
+  least one for each tool or seed. A price needs no route for that.
+- That note may take no account of rival standings, and may count a seed as had though its stock is
+  needed for two things at once. If its search runs out of effort, and nothing else would tell me, it
+  names the price that it had got to.
 - Loops are listed shortest first and then by profit, and limited routes by their totals. A Repeat
   counts as one step, besides those inside it. Routes that use just the same lines are listed once.
   Of limited ones that have a best size, that's the one with the largest total.

@@ -1,9 +1,7 @@
 // These tests run the real main on drawn worlds, and hold its whole report against the model.
 import server/scenarios { CommandResult, run_command, write_file }
 import ./main
-import ./mixes {
-  feeds_itself, is_beaten_with_tools, items_named_by, paying_cycles, prices_beaten_with_seeds,
-}
+import ./mixes { feeds_itself, is_beaten_with_tools, items_named_by, paying_cycles, seeded_mixes }
 import ./model { Craft, Model, Shape, Use, items_in, max_depth }
 import ./player { Outcome, cited_places, follow_route, rows_of }
 import ./rival { Rival, can_change_turns, with_turns }
@@ -111,7 +109,7 @@ fn check_world(model: Model, depth: Int, effort: Int) -> Report {
 
   // That note takes no account of rival standings. The model's costs leave out by-products and
   // Repeats, so a price that takes those needs a mix of lines that really does pay without limited
-  // stock.
+  // stock. If no list shows that, one character has to be able to run the mix, and need a seed.
   without_rivals = Model { ..model, rivals: [] }
   for place in report.endless_with_tools {
     is_beyond_costs = report.limited.any(route => {
@@ -120,6 +118,7 @@ fn check_world(model: Model, depth: Int, effort: Int) -> Report {
 
     expect without_rivals.beatable_lines(depth, model.maybe_scarce_items()).has(place)
       or (is_beyond_costs and is_beaten_with_tools(model, place))
+      or seeded_mixes(model, depth).any(mix => mix.prices.has(place))
       or report.limited.any(route => sells_back_at(model, route, place))
     expect not report.has_loop_through(place)
   }
@@ -429,11 +428,12 @@ test "if a tool or a seed from limited stock earns without end, the report says 
     for seed in 0..700 {
       model = Model(seed, shape, has_members).with_salvage(seed).with_scarce_goods(seed)
       report = check_world(model, depth, effort)
-      prices = prices_beaten_with_seeds(model, depth).flat_map(places => places)
-      if prices.is_empty() or not report.loops.is_empty() or not report.doubted.is_empty() {
+      mixes = seeded_mixes(model, depth)
+      if not mixes.any(mix => mix.is_sure) or report.loops.size + report.doubted.size > 0 {
         continue
       }
 
+      prices = mixes.flat_map(mix => mix.prices)
       expect (seed, report.endless_with_tools.any(place => prices.has(place))) == (seed, true)
       noted += 1
     }

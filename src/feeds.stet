@@ -135,3 +135,16 @@ pub fn has_cycle_for(world: World, goods: Set<ItemId>) -> Bool {
   wanted = goods.union(Set.of(recipes.flat_map(id => world.recipes[id].inputs.keys())))
   not Feeds(world, recipes, wanted).cycles().is_empty()
 }
+
+// The most recipes in a row that each feed the next, if none feeds an earlier one.
+pub fn longest_chain(world: World, in_order: [RecipeId]) -> Int {
+  var depths = Map<ItemId, Int>()
+  for id in in_order {
+    recipe = world.recipes[id]
+    used = recipe.inputs.keys().filter(item => recipe.gain(item) < 0)
+    depth = 1 + (used.filter_map(item => try depths.get(item)).max() else 0)
+    for item in recipe.yields() { depths[item] = max(depth, depths.get(item) else 0) }
+  }
+
+  depths.values().max() else 0
+}

@@ -1,8 +1,9 @@
 // What a search couldn't see, so that a builder knows how far to trust a clean report.
 import ./costs { Costs, is_clearly_less }
+import ./kept { Told, prices_beaten_by_kept }
 import ./market { Market, RuledOut, all_but_dependable, list_price, shut_to_all }
-import ./search { Findings }
-import ./world { ItemId, OfferId, Source, World }
+import ./search { Findings, Reach }
+import ./world { ItemId, OfferId, RecipeId, Source, World }
 
 pub data Gaps {
   // Recipes that would lower a cost if chains could be one deeper. A cycle that multiplies an item
@@ -10,12 +11,11 @@ pub data Gaps {
   deeper_recipes: List<Source>,
   // Items that a recipe needs, but that coins alone can't get. They're loot, or misspelled.
   unsupplied: List<ItemId>,
-  // Prices that may need limited stock only for a tool or a seed. A route starts with coins alone,
-  // so it buys that anew each time, but a player wouldn't.
+  // Prices that may need limited stock only for a tool or a seed.
   endless_with_tools: List<Source>,
 }
 
-pub fn find_gaps(world: World, findings: Findings, max_depth: Size) -> Gaps {
+pub fn find_gaps(world: World, findings: Findings, reach: Reach) -> Gaps {
   var repeated = Set<Source>()
   for routes in [findings.endless[..], findings.limited[..]] {
     for route in routes {
@@ -27,49 +27,84 @@ pub fn find_gaps(world: World, findings: Findings, max_depth: Size) -> Gaps {
   Gaps {
     deeper_recipes: lowering.filter(line => not repeated.has(line)),
     unsupplied: unsupplied(world),
-    endless_with_tools: endless_with_tools(world, findings, max_depth),
+    endless_with_tools: endless_with_tools(world, findings, reach),
   }
 }
 
-// This counts every standing, even rival ones, so it asks only about prices that limits hold back.
-fn endless_with_tools(world: World, findings: Findings, max_depth: Size) -> List<Source> {
-  if findings.capped.is_empty() and findings.limited.is_empty() { return [] }
-  var tools = tools_of(world)
+fn endless_with_tools(world: World, findings: Findings, reach: Reach) -> List<Source> {
+  if world.offers.all(offer => offer.limit is none) { return [] }
+  looped = Set.of(findings.endless.flat_map(route => route.sources()))
+  one_offs =
+    Set.of(findings.capped + findings.limited.flat_map(route => route.sources())).difference(looped)
+  noted = plainly_endless(world, findings, one_offs, reach.depth)
+
+  doubts = findings.too_large + findings.unfinished
+  var lines = looped.union(noted).union(Set.of(doubts))
+  for route in findings.limited {
+    if route.sources().any(line => noted.has(line)) {
+      lines.extend(
+        route.steps.filter(step => step.action is not :trade(_, _)).flat_map(step => step.sources())
+      )
+    }
+  }
+
+  var told = Told {
+    prices: offers_on(world, lines),
+    recipes: Set(),
+    one_offs: offers_on(world, one_offs),
+    has_loop_or_doubt: not (looped.is_empty() and doubts.is_empty()),
+  }
+
+  for id: RecipeId, recipe in world.recipes {
+    if lines.has(recipe.source) { told.recipes.add(id) }
+  }
+
+  prices = offers_on(world, noted).union(prices_beaten_by_kept(world, reach, told))
+  prices.keys().sorted().map(id => world.offers[id].source)
+}
+
+fn offers_on(world: World, lines: Set<Source>) -> Set<OfferId> {
+  var offers = Set<OfferId>()
+  for id: OfferId, offer in world.offers {
+    if lines.has(offer.source) { offers.add(id) }
+  }
+
+  offers
+}
+
+// The one-offs that a chain with a kept tool beats, or whose own lists earn ever more. This counts
+// every standing, even rival ones.
+fn plainly_endless(
+  world: World,
+  findings: Findings,
+  one_offs: Set<Source>,
+  max_depth: Size,
+) -> Set<Source> {
+  var prices = Set<Source>()
+  if one_offs.is_empty() { return prices }
+  var tools = Set.of(world.recipes.flat_map(recipe => recipe.tools()))
   if not tools.is_empty() {
     tools = tools.intersection(obtainable(world, items_on_sale(world, shut_to_all(world))))
       .difference(obtainable(world, items_on_sale(world, all_but_dependable(world))))
   }
 
-  if tools.is_empty() and findings.ever_more.is_empty() { return [] }
-
-  held_back = Set.of(findings.capped + findings.limited.flat_map(route => route.sources()))
-    .difference(Set.of(findings.endless.flat_map(route => route.sources())))
+  if tools.is_empty() and findings.ever_more.is_empty() { return prices }
   costs = Costs(
     world,
     Market(world, RuledOut { ..shut_to_all(world), limited_stock: true }),
     max_depth,
     tools: tools,
   )
-  var prices = List<Source>()
   for id: OfferId, offer in world.offers {
-    if offer.side != :buys or offer.limit is not none or not held_back.has(offer.source) {
-      continue
-    }
+    if offer.side != :buys or offer.limit is not none or not one_offs.has(offer.source) { continue }
 
     // Costs alone don't show a chain that pays only through its by-products.
     is_beaten = costs.lowest(offer.item) is some(cost)
       and is_clearly_less(cost, list_price(world, id).unit_price)
-    if is_beaten or findings.ever_more.has(offer.source) { prices.push(offer.source) }
+    if is_beaten or findings.ever_more.has(offer.source) { prices.add(offer.source) }
   }
 
   prices
-}
-
-// The items that some recipe needs, and doesn't use up.
-fn tools_of(world: World) -> Set<ItemId> {
-  Set.of(
-    world.recipes.flat_map(recipe => recipe.inputs.keys().filter(item => recipe.gain(item) >= 0))
-  )
 }
 
 // What's made from a missing item isn't named as well, unless it's in or after a cycle.

@@ -1,8 +1,9 @@
 import ./samples { world_of }
-import ./search { Reach, search }
+import ./search { search }
 
 fn gaps_in(world: World, depth: Size) -> Gaps {
-  find_gaps(world, search(world, Reach { depth, effort: 200 }), depth)
+  reach = Reach { depth, effort: 200 }
+  find_gaps(world, search(world, reach), reach)
 }
 
 fn deeper_lines(text: Str, max_depth: Size) -> List<Int> {

@@ -8,7 +8,7 @@ import ./costs { Costs }
 import ./feeds { Feeds, has_cycle_for }
 import ./layout { Layout, layouts_for }
 import ./market { Quote }
-import ./mixer { Line }
+import ./mixer { Line, guide_depth }
 import ./ratios { is_much_less }
 import ./standings { find_clash }
 import ./survey { Brief, Lead, Survey, has_scarce_inputs }
@@ -160,9 +160,6 @@ fn Search.give_up_on(edit self, snags: [Snag], hunt: Hunt) {
   @unfinished.extend(snags.map(snag => snag.sale))
   if hunt.ruled_out.limited_stock { @may_be_endless.extend(snags.map(snag => snag.sale)) }
 }
-
-// A survey has no depth, so it's slow if the costs that guide it stop short.
-const guide_depth = 12
 
 // Records the routes that it finds.
 fn Search.follow_leads(edit self, hunt: Hunt) -> List<Snag> {

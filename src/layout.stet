@@ -1,6 +1,6 @@
 // Divides a lead's recipes into those before a Repeat, in it and after it.
 import ./costs { Costs }
-import ./feeds { Feeds }
+import ./feeds { Feeds, longest_chain }
 import ./fraction { Fraction, whole }
 import ./market { Market }
 import ./survey { Lead }
@@ -92,15 +92,4 @@ fn Layout.followed_by(self, world: World, runs: Runs) -> Layout {
   }
 
   Layout { ..self, after, goods }
-}
-
-fn longest_chain(world: World, in_order: [RecipeId]) -> Int {
-  var depths = Map<ItemId, Int>()
-  for id in in_order {
-    recipe = world.recipes[id]
-    depth = 1 + (recipe.inputs.keys().filter_map(item => try depths.get(item)).max() else 0)
-    for item in recipe.yields() { depths[item] = max(depth, depths.get(item) else 0) }
-  }
-
-  depths.values().max() else 0
 }

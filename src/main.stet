@@ -55,8 +55,9 @@ fn run(options: Options) -> Verdict {
   files =
     options.files.map(file => WorldFile { name: file.text(), text: io.read_text(file.path()) })
   world = read_world(files)
-  findings = search(world, Reach { depth: options.depth, effort: options.effort })
-  gaps = find_gaps(world, findings, options.depth)
+  reach = Reach { depth: options.depth, effort: options.effort }
+  findings = search(world, reach)
+  gaps = find_gaps(world, findings, reach)
   io.write_stdout(report(world, findings, gaps, options.depth))
   verdict_on(findings)
 }

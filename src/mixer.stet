@@ -32,6 +32,9 @@ pub type Mixer {
   simplex: Simplex,
 }
 
+// A mixer has no depth, so it's slow if the costs that guide it stop short.
+pub const guide_depth = 12
+
 // The costs in `guide` save most of the work in a large world.
 pub fn Mixer.new(
   world: World,

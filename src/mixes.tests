@@ -61,10 +61,12 @@ pub fn is_beaten_with_tools(model: Model, place: Str) -> Bool {
   paying_mixes(model, everything, model.obtainable()).any(places => places.has(place))
 }
 
-// The prices in each mix that some character can keep up without end, but can start only with
-// limited stock. It has at most `depth` recipes, and they can all be run by what `most_held` finds.
-pub fn prices_beaten_with_seeds(model: Model, depth: Int) -> List<List<Text>> {
-  var found = List<List<Text>>(), seen = Set<List<(Text, Int)>>()
+// A mix that some character can keep up without end, but can't start without limited stock. It's
+// sure if it has at most `depth` recipes, and they can all be run with what `most_held` finds.
+pub data Seeded { prices: List<Text>, is_sure: Bool }
+
+pub fn seeded_mixes(model: Model, depth: Int) -> List<Seeded> {
+  var found = List<Seeded>(), seen = Set<List<(Text, Int)>>()
   for held in model.characters() {
     open = model.seen_by(held)
     if not seen.add(open.trades.map((place, trade) => (place, model.price(trade, held)))) {
@@ -72,14 +74,16 @@ pub fn prices_beaten_with_seeds(model: Model, depth: Int) -> List<List<Text>> {
     }
 
     (most, unlimited) = (most_held(open, depth), Set.of(open.costs(depth, held).keys()))
-    at_hand = Set.of(most.filter((_, count) => count > 0).keys())
-    if unlimited.has_all(at_hand) { continue }
-    for places in paying_mixes(open, held, at_hand) {
+    if unlimited.has_all(open.obtainable()) { continue }
+    for places in paying_mixes(open, held, open.obtainable()) {
       crafts = places.keys().filter_map(place => try model.crafts.get(place))
-      inputs = Set.of(crafts.flat_map(craft => items_in(craft.inputs).keys()))
-      has_enough = crafts.all(craft => inputs.all(item => craft.inputs[item] <= most[item]))
-      if crafts.size > depth or not has_enough or can_start(crafts, unlimited) { continue }
-      found.push(places.keys().filter(place => model.trades.get(place)?.is_purchase == false))
+      if can_start(crafts, unlimited) { continue }
+      has_enough =
+        crafts.all(craft => items_in(craft.inputs).all(item => craft.inputs[item] <= most[item]))
+      found.push(Seeded {
+        prices: places.keys().filter(place => model.trades.get(place)?.is_purchase == false),
+        is_sure: crafts.size <= depth and has_enough,
+      })
     }
   }
 
@@ -90,7 +94,9 @@ pub fn prices_beaten_with_seeds(model: Model, depth: Int) -> List<List<Text>> {
 fn most_held(model: Model, depth: Int) -> Map<Int, Int> {
   var most = Map.of(List.filled_by(model.shape.item_count, item => item), item => (item, 0))
   for _, trade in model.trades {
-    if trade.is_purchase { most[trade.item] += (trade.limit else 1000) / trade.lot * trade.lot }
+    if trade.is_purchase {
+      most[trade.item] += (trade.limit else 1000) / trade.lot * trade.lot
+    }
   }
 
   for _ in 0..depth {

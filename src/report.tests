@@ -27,8 +27,9 @@ test "no size of number makes the search or the report panic" (n: [Extreme; 12])
     buys 1 c for 1 limit {n[0].number}
     """
   world = world_of(text)
-  findings = search(world, Reach { depth: 8, effort: 200 })
-  expect report(world, findings, find_gaps(world, findings, 8), 8).contains("Found")
+  reach = Reach { depth: 8, effort: 200 }
+  findings = search(world, reach)
+  expect report(world, findings, find_gaps(world, findings, reach), 8).contains("Found")
 }
 
 test "a Repeat shows counts for one turn, and coins for all of them" {
@@ -74,8 +75,9 @@ test "nor does one in a cycle, and it has a loop or a doubt if a turn pays" (
     buys 1 e for {n[9].number} {limit[2]}
     """
   world = world_of(text)
-  findings = search(world, Reach { depth: 8, effort: 200 })
-  expect report(world, findings, find_gaps(world, findings, 8), 8).contains("Found")
+  reach = Reach { depth: 8, effort: 200 }
+  findings = search(world, reach)
+  expect report(world, findings, find_gaps(world, findings, reach), 8).contains("Found")
 
   keeps_its_seed = i128(n[2].number) * n[5].number >= i128(n[0].number) * n[4].number
   if keeps_its_seed and n[3] == :one and limits.all(most => most is none) {

@@ -53,3 +53,71 @@ test "a cycle that burns limited coal gets the note, if more coal can be made" w
     expect run_on(from_members) == CommandResult { exit_code: 3, stdout: expected }
   })
 }
+
+fn noted_lines(world: Str, options: Str = "") -> List<Text> {
+  (_, some(rest)) = run_on(world, options).stdout.cut_text("without end:\n") else return []
+  rest.cut_text("\n\n").0.lines().map(line => "{line.cut_text("  buys ").1 else ""}")
+}
+
+const plates = """
+  vendor Smith
+  sells 1 ingot for 100 limit 10
+  buys 1 ingot for 10
+  recipe 10 ingot -> 1 plate
+  salvage 1 plate -> 11 ingot
+
+  """
+
+test "the note needs no route, and doesn't change the exit code" with scenarios {
+  world = plates.replace("100 limit 10", "90 limit 5")
+    + "sells 1 ore for 50 limit 1000\nrecipe 2 ore -> 1 ingot"
+  with_tool(() => {
+    expect run_on(world).exit_code == 0 and noted_lines(world) == ["1 ingot for 10"]
+  })
+}
+
+test "there's no note if the stock is too little for a seed" with scenarios {
+  world = each(
+    plates.replace("limit 10", "limit 9"),
+    plates.replace("11 ingot", "10 ingot") + "recipe 29 ingot -> 3 plate",
+  )
+  with_tool(() => { expect noted_lines(world).is_empty() })
+}
+
+test "or if it takes rival standings to buy the seed and sell the gain" with scenarios {
+  fence = "exclusive Guild, Thief\nrequires Guild\nvendor Fence\nrequires Thief\nbuys 1 ingot for 9"
+  with_tool(() => {
+    expect noted_lines(plates.replace("buys 1 ingot for 10", "") + fence).is_empty()
+  })
+}
+
+test "a tool that pays only by two yields gets the note, and not just a warning" with scenarios {
+  world = """
+    salvage 1 axe + 1 saw -> 1 iron + 1 wood + 1 saw
+    vendor A
+    sells 1 axe for 9
+    sells 1 saw for 30 limit 1
+    buys 1 iron for 5
+    buys 1 wood for 6
+    """
+  with_tool(() => {
+    expect noted_lines(world) == ["1 iron for 5", "1 wood for 6"]
+  })
+}
+
+test "neither a loop nor another seed hides a seed, though they share an item" with scenarios {
+  boots = """
+    sells 1 hide for 9 limit 5
+    sells 1 pelt for 50 limit 1000
+    buys 1 hide for 2
+    recipe 2 pelt -> 1 hide
+    recipe 10 hide + 1 wood -> 1 boot
+    salvage 1 boot -> 11 hide
+    sells 1 wood for 1
+    buys 1 wood for 2
+    """
+  with_tool(() => {
+    world = plates.replace("10 ingot ->", "10 ingot + 1 wood ->") + boots
+    expect noted_lines(world, "--effort {each(0, 200)}") == ["1 ingot for 10", "1 hide for 2"]
+  })
+}

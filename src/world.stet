@@ -92,6 +92,9 @@ pub fn Recipe.gain(self, item: ItemId) -> Int {
 // The items that the player has more of after each run.
 pub fn Recipe.yields(self) -> List<ItemId> { @outputs.keys().filter(item => @gain(item) > 0) }
 
+// The items that it needs, and doesn't use up.
+pub fn Recipe.tools(self) -> List<ItemId> { @inputs.keys().filter(item => @gain(item) >= 0) }
+
 // Each item that it takes or gives. A tool is listed twice.
 pub fn Recipe.items(self) -> List<ItemId> { @inputs.keys() + @outputs.keys() }
 

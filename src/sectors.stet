@@ -1,0 +1,22 @@
+// The parts of a world that share no item, so that each can be searched by itself.
+import graph { Graph }
+import ./world { ItemId, RecipeId, World }
+
+pub data Sector { items: List<ItemId> = [], recipes: List<RecipeId> = [] }
+
+pub fn sectors_of(world: World) -> List<Sector> {
+  edges = world.recipes.flat_map(recipe => {
+    items = recipe.items()
+    items.map(item => (Int(items[0]), Int(item)))
+  })
+
+  network = Graph.from_edges(world.items.size, edges) else panic("a world fits")
+  components = network.connected_components()
+  var sectors = List.filled(components.count, Sector {})
+  for item: ItemId, _ in world.items { sectors[components.labels[Int(item)]].items.push(item) }
+  for id: RecipeId, recipe in world.recipes {
+    sectors[components.labels[Int(recipe.items()[0])]].recipes.push(id)
+  }
+
+  sectors
+}
