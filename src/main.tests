@@ -304,7 +304,7 @@ test "a route that's left small, as its batches earn ever more, always comes wit
   })
 }
 
-test "that note names a price that such a list sells back at, though its by-products are what pay"
+test "that note names the price that pays, and not one that such a list sells its purchase back at"
     with scenarios {
   world = """
     vendor A
@@ -320,6 +320,7 @@ test "that note names a price that such a list sells back at, though its by-prod
     """
   with_tool(() => {
     write_file("w", world)
-    expect run_command("w").stdout.contains("may be beaten without end:\n  w:2   buys 1 ore")
+    expect run_command("w").stdout
+      .contains("may be beaten without end:\n  w:10  buys 1 seed for 6\n\n")
   })
 }
