@@ -119,7 +119,6 @@ fn check_world(model: Model, depth: Int, effort: Int) -> Report {
     expect without_rivals.beatable_lines(depth, model.maybe_scarce_items()).has(place)
       or (is_beyond_costs and is_beaten_with_tools(model, place))
       or seeded_mixes(model, depth).any(mix => mix.prices.has(place))
-      or report.limited.any(route => sells_back_at(model, route, place))
     expect not report.has_loop_through(place)
   }
 
@@ -134,16 +133,6 @@ fn check_world(model: Model, depth: Int, effort: Int) -> Report {
   expect result.exit_code
     == exit_code_for(report.loops.size, report.doubted.size, report.limited.size)
   report
-}
-
-// The route sells, at this price, an item that it also buys, and its by-products pay without end.
-// Its batches earn ever more, so the note names the price, though it would earn more without it.
-fn sells_back_at(model: Model, route: Outcome, place: Str) -> Bool {
-  (lines, item) = (route.traded.keys(), model.trades[place].item)
-  route.traded.has(place)
-    and route.crafts.any(has_by_products)
-    and lines.any(line => model.trades[line].is_purchase and model.trades[line].item == item)
-    and lines.any(line => not model.trades[line].is_purchase and is_beaten_with_tools(model, line))
 }
 
 fn has_by_products(craft: Craft) -> Bool { craft.gains().count(gain => gain > 0) > 1 }
