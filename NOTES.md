@@ -76,6 +76,7 @@
 - Where ever larger batches earn ever more, the route is left at about the smallest size that pays,
   and there's always a warning or a note that it may be endless. Another route to that price is shown
   in its place if its total is larger than that small list's, and then the note names the price.
+  If the list makes its own sale at a loss, the note names a by-product's price instead.
 - A route whose only limited purchases are tools or seeds is still a limited route, but it warns
   that keeping them may make it endless. A note names the prices that such a tool or seed may beat
   without end, whether it's bought or made: each that's in a limited route or looks generous, and at

@@ -195,6 +195,17 @@ pub fn Chain.counts(self) -> List<Int> {
     + [@size]
 }
 
+// The recipes that the last play ran.
+pub fn Chain.recipes(self) -> List<RecipeId> {
+  stages = @circuit.map(circuit => circuit.stages.map(stage => stage.0)) else []
+  @bag.batches.map(batch => batch.recipe) + stages
+}
+
+// The trades that it could make in any amount.
+pub fn Chain.unlimited_quotes(self) -> List<Quote> {
+  @bag.piles.flat_map(pile => pile.sellers + pile.buyers).filter(quote => not quote.is_limited())
+}
+
 // What the last play spent.
 pub fn Chain.outlay(self) -> Int { @bag.outlay }
 

@@ -13,7 +13,7 @@ pub type Circuit {
   costs: read Costs,
   layout: Layout,
   before: List<Job>,
-  stages: List<(RecipeId, Count)>,
+  pub readonly stages: List<(RecipeId, Count)>,
   turn: Job,
   after: List<Job>,
   turn_at: Int = 0,  // Which of the bag's batches the turns were, in the last play.

@@ -39,8 +39,12 @@ pub fn Draft.pays(self) -> Bool { @outlay.is_below(@takings) }
 pub fn Draft.has_traded(self, offer: OfferId) -> Bool { @trades.has(offer) }
 
 pub fn Draft.standings(self) -> List<StandingId> {
-  @trades.values().flat_map(trade => trade.quote.standings(@world))
+  @quotes().flat_map(quote => quote.standings(@world))
 }
+
+pub fn Draft.quotes(self) -> List<Quote> { @trades.map((_, trade) => trade.quote) }
+
+pub fn Draft.recipes(self) -> List<RecipeId> { @batches.map(batch => batch.0) }
 
 // The lots of each trade, and the runs of each batch.
 pub fn Draft.counts(self) -> List<Fraction> {

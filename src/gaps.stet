@@ -36,7 +36,10 @@ fn endless_with_tools(world: World, findings: Findings, reach: Reach) -> List<So
   looped = Set.of(findings.endless.flat_map(route => route.sources()))
   one_offs =
     Set.of(findings.capped + findings.limited.flat_map(route => route.sources())).difference(looped)
-  noted = plainly_endless(world, findings, one_offs, reach.depth)
+
+  // Costs alone don't show a chain that pays only through its by-products.
+  noted =
+    beaten_with_tools(world, one_offs, reach.depth).union(findings.ever_more.difference(looped))
 
   doubts = findings.too_large + findings.unfinished
   var lines = looped.union(noted).union(Set.of(doubts))
@@ -72,14 +75,8 @@ fn offers_on(world: World, lines: Set<Source>) -> Set<OfferId> {
   offers
 }
 
-// The one-offs that a chain with a kept tool beats, or whose own lists earn ever more. This counts
-// every standing, even rival ones.
-fn plainly_endless(
-  world: World,
-  findings: Findings,
-  one_offs: Set<Source>,
-  max_depth: Size,
-) -> Set<Source> {
+// The one-offs that a chain with a kept tool beats. This counts every standing, even rival ones.
+fn beaten_with_tools(world: World, one_offs: Set<Source>, max_depth: Size) -> Set<Source> {
   var prices = Set<Source>()
   if one_offs.is_empty() { return prices }
   var tools = Set.of(world.recipes.flat_map(recipe => recipe.tools()))
@@ -88,7 +85,7 @@ fn plainly_endless(
       .difference(obtainable(world, items_on_sale(world, all_but_dependable(world))))
   }
 
-  if tools.is_empty() and findings.ever_more.is_empty() { return prices }
+  if tools.is_empty() { return prices }
   costs = Costs(
     world,
     Market(world, RuledOut { ..shut_to_all(world), limited_stock: true }),
@@ -97,11 +94,8 @@ fn plainly_endless(
   )
   for id: OfferId, offer in world.offers {
     if offer.side != :buys or offer.limit is not none or not one_offs.has(offer.source) { continue }
-
-    // Costs alone don't show a chain that pays only through its by-products.
-    is_beaten = costs.lowest(offer.item) is some(cost)
-      and is_clearly_less(cost, list_price(world, id).unit_price)
-    if is_beaten or findings.ever_more.has(offer.source) { prices.add(offer.source) }
+    cost = costs.lowest(offer.item) else continue
+    if is_clearly_less(cost, list_price(world, id).unit_price) { prices.add(offer.source) }
   }
 
   prices

@@ -252,7 +252,7 @@ fn first_route(planner: Planner, layouts: [Layout], brief: Brief) -> Attempt {
         :found(route, origin) => return :found(route, origin)
         :clash(standing) => return :missed(:clash(standing))
         :capped(_) => miss = :capped
-        :too_large => miss = :too_large
+        :too_large(_) => miss = :too_large
         :nothing => {}
       }
     }

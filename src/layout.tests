@@ -16,7 +16,7 @@ fn planned(text: Str, max_depth: Size = 8) -> List<Text> {
   layouts_for(world, market, planner.costs, lead, max_depth).map(layout => {
     match planner.plan_repeat(layout, sale) {
       :found(route, _) => outline(route)
-      :too_large => "too large"
+      :too_large(_) => "too large"
       else => "nothing"
     }
   })

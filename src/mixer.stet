@@ -5,6 +5,7 @@ import ./costs { Costs }
 import ./fraction { Fraction }
 import ./market { Quote }
 import ./simplex { Activity, Mix, Simplex }
+import ./turns { gains_of }
 import ./world { ItemId, OfferId, RecipeId, StandingId, World }
 
 pub type Line = offer(OfferId) | recipe(RecipeId)
@@ -127,6 +128,27 @@ pub fn Mixer.tax(edit self, blend: Blend, line: Line) {
   column = blend.mix.amounts.keys().first_where(column => @line_at(column) == line)
     else panic("the line is in the blend")
   @simplex.tax(blend.mix, column)
+}
+
+// A list that pays in bulk may still make its own sale at a loss, if its by-products are what pay.
+// Returns that sale if some mix of the list's lines pays by it, and otherwise a price that does.
+pub fn paying_price(world: World, recipes: [RecipeId], quotes: [Quote], sale: OfferId) -> OfferId? {
+  item = world.offers[sale].item
+  without_rivals = quotes.filter(quote => {
+    offer = world.offers[quote.offer]
+    offer.side == :sells or offer.item != item or quote.offer == sale
+  })
+
+  var mixer = Mixer(world, Set.of(recipes).keys(), without_rivals), other: OfferId? = none
+  while mixer.paying_blend() is some(blend) {
+    // What a blend throws away could be sold as well.
+    has_spare = gains_of(world, blend.runs).get(item) is some(gain) and gain.sign() > 0
+    if has_spare or blend.sales.has(sale) { return sale }
+    other = other else blend.sales[0]
+    mixer.tax(blend, :offer(blend.sales[0]))
+  }
+
+  other
 }
 
 fn Mixer.quote_at(self, column: Int) -> Quote { @quotes[column - @recipes.size] }

@@ -62,7 +62,7 @@ pub fn is_beaten_with_tools(model: Model, place: Str) -> Bool {
 }
 
 // A mix that some character can keep up without end, but can't start without limited stock. It's
-// sure if it has at most `depth` recipes, and they can all be run with what `most_held` finds.
+// sure if it has at most `depth` recipes, and the stock is plainly enough to start them.
 pub data Seeded { prices: List<Text>, is_sure: Bool }
 
 pub fn seeded_mixes(model: Model, depth: Int) -> List<Seeded> {
@@ -73,16 +73,14 @@ pub fn seeded_mixes(model: Model, depth: Int) -> List<Seeded> {
       continue
     }
 
-    (most, unlimited) = (most_held(open, depth), Set.of(open.costs(depth, held).keys()))
+    unlimited = Set.of(open.costs(depth, held).keys())
     if unlimited.has_all(open.obtainable()) { continue }
     for places in paying_mixes(open, held, open.obtainable()) {
       crafts = places.keys().filter_map(place => try model.crafts.get(place))
       if can_start(crafts, unlimited) { continue }
-      has_enough =
-        crafts.all(craft => items_in(craft.inputs).all(item => craft.inputs[item] <= most[item]))
       found.push(Seeded {
         prices: places.keys().filter(place => model.trades.get(place)?.is_purchase == false),
-        is_sure: crafts.size <= depth and has_enough,
+        is_sure: crafts.size <= depth and can_gather(open, crafts, depth),
       })
     }
   }
@@ -90,24 +88,34 @@ pub fn seeded_mixes(model: Model, depth: Int) -> List<Seeded> {
   found
 }
 
-// How many of each item a player is sure to get: all that's on sale, or one run's yield.
-fn most_held(model: Model, depth: Int) -> Map<Int, Int> {
-  var most = Map.of(List.filled_by(model.shape.item_count, item => item), item => (item, 0))
+// Whether a player can have the inputs of all of these crafts at once. They buy all that's on sale,
+// and then run whichever recipes yield what they lack, in `depth` rounds.
+fn can_gather(model: Model, crafts: [Craft], depth: Int) -> Bool {
+  items = List.filled_by(model.shape.item_count, item => item)
+  needed = items.map(item => crafts.sum(craft => craft.inputs[item]))
+  var bag = List.filled(items.size, 0)
   for _, trade in model.trades {
     if trade.is_purchase {
-      most[trade.item] += (trade.limit else 1000) / trade.lot * trade.lot
+      bag[trade.item] += (trade.limit else 1000) / trade.lot * trade.lot
     }
   }
 
   for _ in 0..depth {
-    before = copy most
+    var made = List.filled(items.size, 0)
     for _, craft in model.crafts {
-      if items_in(craft.inputs).any(item => before[item] < craft.inputs[item]) { continue }
-      for item, count in craft.outputs { most[item] = max(most[item], count) }
+      gains = craft.gains()
+      while items.all(item => bag[item] >= craft.inputs[item])
+          and items.any(item => gains[item] > 0 and bag[item] + made[item] < needed[item]) {
+        for item, gain in gains {
+          if gain < 0 { bag[item] += gain } else { made[item] += gain }
+        }
+      }
     }
+
+    for item, count in made { bag[item] += count }
   }
 
-  most
+  items.all(item => bag[item] >= needed[item])
 }
 
 fn can_start(crafts: [Craft], at_hand: Set<Int>) -> Bool {

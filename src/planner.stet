@@ -8,6 +8,7 @@ import ./exact { TooLarge }
 import ./fraction { Fraction, whole }
 import ./layout { Layout }
 import ./market { Market, Quote, RuledOut, list_price }
+import ./mixer { paying_price }
 import ./outlets { Outlets }
 import ./ratios { is_much_less, smaller_size }
 import ./repeats { Setback, fewest_turns, fewest_up_to }
@@ -28,7 +29,8 @@ pub type Outcome =
   | clash(StandingId)
   | capped(List<Obstacle>)  // There's a gap, but limits keep the route too small to pay.
   | nothing
-  | too_large  // A draft has paid, within every limit, but its amounts don't fit in an Int.
+  // A draft has beaten this price, within every limit, but its amounts don't fit in an Int.
+  | too_large(OfferId)
 
 pub type Planner {
   world: read World,
@@ -148,7 +150,10 @@ fn Planner.try_countless_turns(self, layout: Layout, sale: Quote) -> Outcome {
 
     // With no limits, the survey has shown that enough turns pay.
     will_pay = tries == countless_tries and @ruled_out.limited_stock
-    if will_pay or (draft.pays() and draft.has_traded(sale.offer)) { return @uncounted(draft) }
+    if will_pay or (draft.pays() and draft.has_traded(sale.offer)) {
+      return @uncounted(draft, sale.offer)
+    }
+
     turns = turns.times(whole(2))
   }
 
@@ -168,18 +173,21 @@ fn Planner.play_turns(self, edit draft: Draft, layout: Layout, sale: Quote, turn
 }
 
 // What a draft that pays comes to, if it's too large for `check_route`.
-fn Planner.uncounted(self, draft: Draft) -> Outcome {
+fn Planner.uncounted(self, draft: Draft, sale: OfferId) -> Outcome {
   from self
   claim result is not :found(_, _)
 
   if find_clash(@world, draft.standings()) is some(standing) {
     :clash(standing)
   } else {
-    :too_large
+    :too_large(paying_price(@world, draft.recipes(), draft.quotes(), sale) else sale)
   }
 }
 
-pub type Resized = better(Route) | no_better | ever_more
+pub type Resized =
+  | better(Route)
+  | no_better
+  | ever_more(OfferId?)  // Ever larger batches earn ever more, by beating this price.
 
 // Looks for a size at which a limited route that `plan` found is worth more than `to_beat`. Each
 // size is priced for the route's own standings, so that none needs a further one, for a discount or
@@ -190,7 +198,12 @@ pub fn Planner.resize(self, route: Route, origin: Origin, to_beat: Worth) -> Res
   }
 
   var chain = @chain_for(route, origin)
-  if earns_ever_more(edit chain) { return :ever_more }
+  if earns_ever_more(edit chain) {
+    return :ever_more(
+      paying_price(@world, chain.recipes(), chain.unlimited_quotes(), origin.sale.offer)
+    )
+  }
+
   :better(best_size(@indexed, chain, origin.lots, to_beat) else return :no_better)
 }
 
@@ -321,7 +334,7 @@ fn Planner.smallest_route(self, sale: Quote, approach: Approach, depth: Size) ->
         setback = outcome
         most = lots - 1
       }
-      :found(_, _) | :clash(_) | :too_large => return outcome
+      :found(_, _) | :clash(_) | :too_large(_) => return outcome
     }
   }
 
@@ -376,7 +389,7 @@ fn Planner.route_of_size(
       return @checked(draft.moves(), origin)
     } catch TooLarge(_) {
       fewer = smaller_size(lots, draft.counts(), size => @pays_at(sale, approach, depth, size))
-      if fewer == lots { return @uncounted(draft) }
+      if fewer == lots { return @uncounted(draft, sale.offer) }
       var smaller = Draft(@world, @market)
       return @route_of_size(edit smaller, sale, approach, depth, fewer)
     }

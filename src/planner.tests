@@ -10,7 +10,7 @@ fn planned(text: Str, max_depth: Size = 8) -> Text {
     :clash(_) => "clash"
     :capped(_) => "capped"
     :nothing => "nothing"
-    :too_large => "too large"
+    :too_large(_) => "too large"
   }
 }
 

@@ -136,7 +136,8 @@ type Search {
   may_be_endless: Set<OfferId> = Set(),  // The hunt for endless cycles left these in doubt.
   detours: Int = 0,
   retried_leads: Int = 0,
-  ever_more: Set<OfferId> = Set(),
+  // The sales whose routes are left small, and the price by which each earns ever more.
+  ever_more: Map<OfferId, OfferId?> = Map(),
   seeded: Set<OfferId> = Set(),  // Those of them that a Repeat beats.
   too_large: Set<OfferId> = Set(),
   unfinished: Set<OfferId> = Set(),
@@ -254,7 +255,7 @@ fn Search.plan_all(
           blocked.get_or_insert(obstacle, []).push(sale)
         }
       }
-      :too_large => @too_large.add(sale)
+      :too_large(price) => @too_large.add(price)
       :nothing => {}
     }
   }
@@ -280,8 +281,9 @@ fn Search.keep_best_size(edit self, planner: Planner, sale: OfferId, route: Rout
   match planner.resize(route, origin, to_beat) {
     :better(resized) => @sized[sale] = resized
     :no_better => if known != to_beat { @sized[sale] = route }
-    :ever_more => {
-      @ever_more.add(sale)
+    :ever_more(price) => {
+      edit paying = @ever_more.get_or_insert(sale, price)
+      if paying is none or price == sale { paying = price }
       if route.turn() is not none { @seeded.add(sale) }
       small = planner.shrink(route, origin)
       if (known?.total else 0) < (small.total_profit() else 0) { @sized[sale] = small }
@@ -337,9 +339,9 @@ fn Search.findings(self, sales: [OfferId]) -> Findings {
     unfinished: @unsolved_lines(sales, @unfinished),
     capped: @unsolved_lines(sales, @capped.difference(@too_large.union(@unfinished))),
     ever_more: Set.of(
-      @ever_more.keys()
-        .filter(sale => @seeded.has(sale) or not stock.limits_only_tools(@sized[sale].steps))
-        .map(sale => @world.offers[sale].source)
+      @ever_more
+        .filter((sale, _) => @seeded.has(sale) or not stock.limits_only_tools(@sized[sale].steps))
+        .filter_map((_, price) => @world.offers[try price].source)
     ),
     still_lowering: @still_lowering,
   }
