@@ -1,5 +1,6 @@
 // These tests run the real main, and check that lines which a player can ignore hide no limited
 // cycle.
+import random
 import server/scenarios { CommandResult, run_command, write_file }
 import ./main
 
@@ -135,5 +136,56 @@ test "that holds where it's the buyer who has a limit" with scenarios {
     """
   with_tool(() => {
     expect run_on(world) == CommandResult { exit_code: 3, stdout: expected }
+  })
+}
+
+// A recipe, and one that does the same a little more cheaply, but only in bulk.
+fn with_bulk(inputs: [(Int, Str)], made: Int, output: Str) -> (Text, Text) {
+  small = inputs.map(((count, item)) => "{count} {item}").join(" + ")
+  large = inputs.map(((count, item)) => "{10_000 * count - 1} {item}").join(" + ")
+  ("recipe {small} -> {made} {output}\n", "recipe {large} -> {10_000 * made} {output}\n")
+}
+
+test "a limited cycle keeps its route, whatever bulk recipes and rival shops are added"
+    with scenarios {
+  set_time_limit(120s)
+  with_tool(() => {
+    for seed in 0..600 {
+      var rng = random.new(seed)
+      (parts, limited) = (rng.between(2, 12), rng.below(3))
+      limits = [" limit {2 * parts}", " limit 900", " limit 900"]
+      limit_on =
+        List.filled_by(3, at => if at == limited or rng.chance(0.2) { limits[at] } else { "" })
+      var world = """
+        exclusive Guild, Thief
+        vendor Smith
+        requires Guild
+        sells 1 ore for {rng.between(20, 40)}{limit_on[0]}
+        sells 1 wood for {rng.between(1, 3)}{limit_on[1]}
+        buys 1 ring for {rng.between(8, 12)}{limit_on[2]}
+
+        """
+      recipes = [
+        with_bulk([(2, "ore")], 1, "ingot"),
+        with_bulk([(1, "wood")], 1, "coal"),
+        with_bulk([(parts, "ingot"), (1, "coal")], 1, "plate"),
+        with_bulk([(1, "plate")], parts + 1, "ingot"),
+        with_bulk([(1, "ingot")], 1, "ring"),
+      ]
+      for (small, _) in recipes { world += small }
+      expect (seed, run_on(world).exit_code) == (seed, 3)
+
+      for (_, bulk) in recipes {
+        if rng.chance(0.3) { world += bulk }
+      }
+
+      world += "vendor Fence\nrequires Thief\n"
+      for item in ["ore", "coal", "ingot", "plate", "ring"] {
+        if rng.chance(0.3) { world += "sells 1 {item} for {rng.between(1, 9)}\n" }
+      }
+
+      result = run_on(world)
+      expect (seed, result.exit_code, result.stdout.contains("Repeat")) == (seed, 3, true)
+    }
   })
 }
