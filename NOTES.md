@@ -62,7 +62,9 @@
   coins to start with. That isn't tried where the turns trade limited stock.
 - Cycles that pay only together are shown in one Repeat.
 - A limited cycle competes with other limited routes to its price. If limits keep it from paying,
-  its price gets the note that it looks generous.
+  its price gets the note that it looks generous. A bulk recipe or a rival's shop that a player could
+  ignore doesn't hide it, so long as a fixed amount of searching gets around them. Running out of
+  that puts no price in doubt.
 - A price that looks generous, but whose limits kept each route from paying, gets just a note. It
   may get that even if those routes would need rival standings.
 - A sound world may take as long to clear as it needs.

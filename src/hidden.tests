@@ -181,7 +181,9 @@ test "a limited cycle keeps its route, whatever bulk recipes and rival shops are
 
       world += "vendor Fence\nrequires Thief\n"
       for item in ["ore", "coal", "ingot", "plate", "ring"] {
-        if rng.chance(0.3) { world += "sells 1 {item} for {rng.between(1, 9)}\n" }
+        if rng.chance(0.3) {
+          world += "sells 1 {item} for {rng.between(1, 9)}{["", " limit 3"][rng.below(2)]}\n"
+        }
       }
 
       result = run_on(world)

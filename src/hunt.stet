@@ -6,10 +6,12 @@ part of search
 
 import ./costs { Costs }
 import ./feeds { Feeds, has_cycle_for }
+import ./fraction { whole }
 import ./layout { Layout, layouts_for }
 import ./market { Quote }
 import ./mixer { Line, guide_depth }
 import ./ratios { is_much_less }
+import ./schedule { schedule }
 import ./standings { find_clash }
 import ./survey { Brief, Lead, Survey, has_scarce_inputs }
 
@@ -21,7 +23,11 @@ type Miss = clash(StandingId) | capped | too_large | no_seed | nothing
 
 // A lead that came to no route, and whose tax may have hidden one that would.
 type Snag { sale: OfferId, fix: Fix }
-type Fix = choose(StandingId) | avoid(List<Line>)
+
+type Fix =
+  | choose(StandingId)
+  | avoid(List<Line>)
+  | detour(List<Obstacle>)  // This is for a limited cycle, so it may be given up with no doubt.
 
 fn Search.hunt_endless(edit self, sales: [OfferId]) {
   if @regions.is_empty() { return }
@@ -62,6 +68,7 @@ fn Search.hunt_limited(edit self, sales: [OfferId]) {
     for pass in passes(@world, is_endless: false) {
       if pass.uses_by_products { continue }
       open = Set.of(sales.filter(sale => @region_of(sale) is not none and not @has_loop(sale)))
+      @detours = 0
       _ = @hunt(
         Hunt { ruled_out: pass.ruled_out, brief: Brief { open, trades_limited_stock } },
         @reach.effort,
@@ -95,6 +102,7 @@ fn Search.hunt(edit self, hunt: Hunt, allowance: Int) -> Int {
     spent += match snags[0].fix {
       :choose(standing) => @hunt_as_each_rival(local, standing, snags, share)
       :avoid(lines) => @hunt_without_each(local, lines, snags, share)
+      :detour(obstacles) => @hunt_around(local, obstacles, share)
     }
   }
 
@@ -138,7 +146,7 @@ fn Search.hunt_without_each(
   var branch = hunt, spent = 0
   for line in lines {
     if branch.kept.has(line) { continue }
-    surveyed = @detours * (@world.offers.size + @world.recipes.size)
+    surveyed = @detours * @world.line_count()
     looks_clean = @routes.all((_, route) => route.limit is not none)
     has_effort = looks_clean and surveyed / detour_lines_per_effort < @reach.effort
     if surveyed >= detour_lines and not has_effort {
@@ -151,6 +159,25 @@ fn Search.hunt_without_each(
     spent += @hunt(branch, allowance - spent)
     _ = branch.brief.skipped.swap_remove(line)
     branch.kept.add(line)
+  }
+
+  spent
+}
+
+// Does without each obstacle in turn, until that finds a cycle.
+fn Search.hunt_around(edit self, hunt: Hunt, obstacles: [Obstacle], allowance: Int) -> Int {
+  var branch = copy hunt, spent = 0
+  known = @cycles.size
+  for obstacle in obstacles {
+    if obstacle is :recipe(id) and not branch.kept.add(:recipe(id)) { continue }
+    for ruled_out in take @branches(hunt.ruled_out, obstacle) {
+      if @detours * @world.line_count() >= detour_lines { return spent }
+      @detours += 1
+      branch.ruled_out = ruled_out
+      spent += @hunt(branch, allowance - spent)
+    }
+
+    if @cycles.size > known { break }
   }
 
   spent
@@ -170,13 +197,13 @@ fn Search.follow_leads(edit self, hunt: Hunt) -> List<Snag> {
   var snags = List<Snag>()
   if survey.leads.any(lead => not lead.cycles.is_empty()) {
     // The cheapest way to get a seed would be to go round its cycle, outside the Repeat.
-    ruled_out = RuledOut { ..hunt.ruled_out, recipes: survey.returns }
+    ruled_out = RuledOut { ..hunt.ruled_out, recipes: survey.returns.union(hunt.ruled_out.recipes) }
     direct = Planner(world, ruled_out, @reach.depth, uses_by_products: false)
     for lead in survey.leads {
       if lead.cycles.is_empty() or lead.has_help { continue }
       if @follow(direct, lead, hunt.brief) is none { continue }
       miss = @follow(planner, lead, hunt.brief) else continue
-      if @snag_in(lead, miss, hunt) is some(snag) { snags.push(snag) }
+      if @snag_in(planner, lead, miss, hunt) is some(snag) { snags.push(snag) }
     }
 
     // Another cycle's salvage may be the only source of a supply.
@@ -186,18 +213,29 @@ fn Search.follow_leads(edit self, hunt: Hunt) -> List<Snag> {
     }
   }
 
-  // Not every limited cycle has to be found.
-  if not hunt.ruled_out.limited_stock { return snags.filter(snag => snag.fix is :choose(_)) }
-
-  // A loop without a cycle matters only if nobody's told of its price, and a cycle could beat that.
-  unreported = survey.leads.filter(lead => lead.cycles.is_empty() and not @is_told_of(lead.sale))
+  // A loop without a cycle matters only if nobody's told of it, and a cycle could beat its price.
+  unreported = survey.leads.filter(lead => lead.cycles.is_empty() and not @accounts_for(lead, hunt))
   goods = Set.of(unreported.map(lead => world.offers[lead.sale].item))
-  if goods.is_empty() or not has_cycle_for(world, goods) { return snags }
-  for lead in unreported {
-    if @snag_in(lead, :nothing, hunt) is some(snag) { snags.push(snag) }
+  if not goods.is_empty() and has_cycle_for(world, goods) {
+    snags.extend(unreported.filter_map(lead => @snag_in(planner, lead, :nothing, hunt)))
   }
 
-  snags
+  // Where bargains make for very many leads, each survey is slow, and a detour meets just the next.
+  var leads = Map<Int?, Int>()
+  for lead in survey.leads { leads.increment(@region_of(lead.sale)) }
+  snags.retain(snag => {
+    snag.fix is not :detour(_) or leads[@region_of(snag.sale)] * world.line_count() <= detour_lines
+  })
+
+  snags.sorted_by(snag => snag.fix is :detour(_))
+}
+
+// A limited route may be to the same price, but it isn't the lead's if nobody can follow that.
+fn Search.accounts_for(self, lead: Lead, hunt: Hunt) -> Bool {
+  if @is_told_of(lead.sale) { return true }
+  not hunt.ruled_out.limited_stock
+    and @routes.has(lead.sale)
+    and find_clash(@world, lead.blend.standings(@world)) is none
 }
 
 // Records the lead's route, or returns why it has none.
@@ -273,28 +311,53 @@ fn sales_for(planner: Planner, layout: Layout, brief: Brief) -> List<Quote> {
   sales.sorted_by(((_, rank)) => rank).map(((quote, _)) => quote)
 }
 
-// There's none if the miss is told of instead.
-fn Search.snag_in(edit self, lead: Lead, miss: Miss, hunt: Hunt) -> Snag? {
-  sale = lead.sale
+// There's none if the miss is told of instead, or if there's no way around it.
+fn Search.snag_in(edit self, planner: Planner, lead: Lead, miss: Miss, hunt: Hunt) -> Snag? {
+  (sale, is_endless) = (lead.sale, hunt.ruled_out.limited_stock)
   if find_clash(@world, lead.blend.standings(@world)) is some(standing) {
-    return Snag { sale, fix: :choose(standing) }
+    is_needed = is_endless or not lead.cycles.is_empty()
+    return Snag {
+      sale,
+      fix: if is_needed { :choose(standing) } else { :detour([:clash(standing)]) },
+    }
   }
 
   match miss {
-    :clash(standing) => Snag { sale, fix: :choose(standing) }
-    :no_seed => Snag {
+    :clash(standing) => return Snag { sale, fix: :choose(standing) }
+    :too_large => {
+      @too_large.add(sale)
+      if is_endless { @may_be_endless.add(sale) }
+      return none
+    }
+    :no_seed if is_endless => return Snag {
       sale,
       fix: :avoid(lead.cycles.flat_map(cycle => cycle).map(id => Line.recipe(id))),
     }
-    :nothing => Snag { sale, fix: :avoid(lead.blend.lines()) }
-    :capped => {
-      @capped.add(sale)
-      none
-    }
-    :too_large => {
-      @too_large.add(sale)
-      if hunt.ruled_out.limited_stock { @may_be_endless.add(sale) }
-      none
+    :nothing if is_endless => return Snag { sale, fix: :avoid(lead.blend.lines()) }
+    :capped => @capped.add(sale)
+    :no_seed | :nothing => {}
+  }
+
+  obstacles = @obstacles_to(planner, lead)
+  if is_endless or obstacles.is_empty() { none } else { Snag { sale, fix: :detour(obstacles) } }
+}
+
+// What a player could ignore, though it may have kept a limited lead from paying: a rival's shop,
+// or a recipe that's cheapest only in bulk. The largest recipe comes first.
+fn Search.obstacles_to(self, planner: Planner, lead: Lead) -> List<Obstacle> {
+  world = @world
+  for standing in lead.blend.standings(world) {
+    if rivals_of(world, standing).any(rival => not planner.ruled_out.standings.has(rival)) {
+      return [:clash(standing)]
     }
   }
+
+  own = lead.blend.runs.keys()
+  inputs = own.flat_map(id => world.recipes[id].inputs.keys()).map(item => (item, whole(1)))
+  errands = schedule(world, planner.costs, inputs, planner.costs.deepest).map(batch => batch.recipe)
+  Set.of(own + errands)
+    .keys()
+    .filter(id => @replaceable.has(id))
+    .sorted_by(id => -(world.recipes[id].inputs.values().max() else 0))
+    .map(id => Obstacle.recipe(id))
 }

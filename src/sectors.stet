@@ -20,3 +20,9 @@ pub fn sectors_of(world: World) -> List<Sector> {
 
   sectors
 }
+
+// The items that are in a sector with one of these.
+pub fn items_near(world: World, items: Set<ItemId>) -> Set<ItemId> {
+  sectors = sectors_of(world).filter(sector => sector.items.any(item => items.has(item)))
+  Set.of(sectors.flat_map(sector => sector.items))
+}

@@ -26,7 +26,7 @@ fn fewer_standings(route: Route) -> List<List<StandingId>> {
 const retry_lines = 500_000
 
 fn Search.most_retries(self) -> Int {
-  max(@reach.effort, retry_lines / max(@world.offers.size + @world.recipes.size, 1))
+  max(@reach.effort, retry_lines / max(@world.line_count(), 1))
 }
 
 // Routes that come to the same standings share a try, and the tries that serve most come first.

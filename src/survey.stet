@@ -7,6 +7,7 @@ import ./costs { Costs }
 import ./feeds { Feeds }
 import ./market { Market, Quote, RuledOut, all_but_dependable }
 import ./mixer { Blend, Line, Mixer }
+import ./sectors { items_near }
 import ./world { ItemId, OfferId, RecipeId, World }
 
 pub data Brief {
@@ -61,7 +62,9 @@ pub fn Survey.new(
   known: [List<RecipeId>],
 ) -> Survey {
   (ranks, items) = reach_of(world, market)
-  var mixer = brief.mixer(world, market, costs, ranks.keys(), items)
+  nearby = items_near(world, Set.of(brief.open.keys().map(id => world.offers[id].item)))
+  recipes = ranks.keys().filter(id => nearby.has(world.recipes[id].items()[0]))
+  var mixer = brief.mixer(world, market, costs, recipes, items.filter(item => nearby.has(item)))
   var survey = Survey { world, ranks }
   for cycle in known { survey.mark(cycle) }
   while mixer.paying_blend() is some(blend) { mixer.tax(blend, survey.follow(blend, brief.open)) }

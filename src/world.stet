@@ -98,6 +98,8 @@ pub fn Recipe.tools(self) -> List<ItemId> { @inputs.keys().filter(item => @gain(
 // Each item that it takes or gives. A tool is listed twice.
 pub fn Recipe.items(self) -> List<ItemId> { @inputs.keys() + @outputs.keys() }
 
+pub fn World.line_count(self) -> Int { @offers.size + @recipes.size }
+
 pub fn World.has_requirements(self) -> Bool { @offers.any(offer => offer.requirement is not none) }
 
 pub fn World.all_standings(self) -> List<StandingId> {

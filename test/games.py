@@ -65,3 +65,14 @@ cycle = [
     "buys 1 dust for 2",
 ]
 assert "Repeat     5,000 times:" in report_on(game(2) + cycle)
+
+# And the bargains don't use up the detours that a bulk recipe calls for.
+seeded = [
+    "sells 1 ingot for 100 limit 10",
+    "buys 1 ingot for 10",
+    "recipe 10 ingot -> 1 plate",
+    "salvage 1 plate -> 11 ingot",
+    "recipe 99 ingot -> 10 plate",
+]
+report = report_on(game(2) + seeded)
+assert "Repeat     91 times:" in report and "may be beaten without end" in report
