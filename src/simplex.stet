@@ -256,6 +256,8 @@ fn Simplex.add_margin(edit self, column: Int, coins: Fraction) {
   }
 }
 
+const many_steps = 25 * steps_per_rebuild
+
 // Throwing an item away comes first, so that no mix runs a recipe just to be rid of its inputs.
 // Sales come next, and in order, so that a mix is found before its gain has made everything else
 // cheaper. If that takes many steps, purchases come before recipes. A bargain changes what each
@@ -264,6 +266,6 @@ fn Simplex.urgency_of(self, column: Int) -> F64 {
   activity = @activities.get(column) else return F64.infinity()
   if activity.coins > 0 { return F64.max_value() / F64(column + 1) }
   is_purchase = activity.uses.size == 1
-  if is_purchase and @steps >= steps_per_rebuild { return F64.max_value().sqrt() }
+  if is_purchase and @steps >= many_steps { return F64.max_value().sqrt() }
   @margins[column].roughly()
 }
