@@ -48,19 +48,20 @@ type Inquiry {
   reach: Reach,
   told: read Told,
   sector: read Sector,
-  supplies: Map<(List<StandingId>, Stock), Supply> = Map(),
+  supplies: Map<(List<StandingId>, Stock), Frozen<Supply>> = Map(),
   named: Set<OfferId> = Set(),
   explained: Set<RecipeId> = Set(),  // These keep a tool or a seed that the report tells of.
   tries_left: Int = 0,
   given_up: OfferId? = none,
 }
 
-// What a Supply is of.
-table Stock              | has_limited: Bool | has_any_depth: Bool {
-  unlimited              | false             | false
-  limited_too            | true              | false
-  unlimited_at_any_depth | false             | true
-  all_at_any_depth       | true              | true
+// What a Supply is of: whether it takes limited stock, and its depth, if that isn't the search's.
+table Stock              | has_limited: Bool | depth: Size? {
+  on_sale                | true              | 0
+  unlimited              | false             | none
+  limited_too            | true              | none
+  unlimited_at_any_depth | false             | Size.largest()
+  all_at_any_depth       | true              | Size.largest()
 }
 
 // A branch does without the `skipped` lines. Earlier ones have done without each of the `spared`.
@@ -206,13 +207,17 @@ fn Inquiry.verdict_on(edit self, blend: Blend, held: [StandingId]) -> Verdict {
 fn Inquiry.can_start(edit self, held: [StandingId], recipes: [RecipeId]) -> Bool {
   world = @world
   if not @supply(held, :limited_too).stuck(world, recipes).is_empty() { return false }
+  on_sale = @supply(held, :on_sale)
+  unsure = recipes.filter(id => not on_sale.can_run(world.recipes[id]))
+  if unsure.is_empty() { return true }
+
   (plenty, all) = (@supply(held, :unlimited_at_any_depth), @supply(held, :all_at_any_depth))
   sellers = @sellers_of(@sector.items, held)
   runnable = @sector.recipes.filter(id => {
     all.can_run(world.recipes[id]) and not plenty.can_run(world.recipes[id])
   })
 
-  recipes.filter(id => runnable.has(id)).all(id => {
+  unsure.filter(id => runnable.has(id)).all(id => {
     others = runnable.filter(other => other != id)
     has_stock_to_start(world, sellers, others, plenty, world.recipes[id])
   })
@@ -222,13 +227,13 @@ fn Inquiry.sellers_of(self, items: [ItemId], held: [StandingId]) -> List<Quote> 
   items.flat_map(item => @market.sellers_for(@world, item, held))
 }
 
-fn Inquiry.supply(edit self, held: [StandingId], stock: Stock) -> Supply {
+fn Inquiry.supply(edit self, held: [StandingId], stock: Stock) -> Frozen<Supply> {
   key = (copy held, stock)
   if not @supplies.has(key) {
     sellers =
       @sellers_of(@sector.items, held).filter(quote => stock.has_limited or not quote.is_limited())
-    depth = if stock.has_any_depth { Size.largest() } else { @reach.depth }
-    @supplies[key] = Supply(@world, sellers, @sector.recipes, depth)
+    @supplies[key] =
+      Frozen.of(Supply(@world, sellers, @sector.recipes, stock.depth else @reach.depth))
   }
 
   @supplies[key]

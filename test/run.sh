@@ -124,3 +124,14 @@ awk 'BEGIN { for (i = 0; i < 40; i++) print "standing guild" i }
 expect_exit 3 guilds
 expect_text "Found 0 endless loops and 20,000 limited routes"
 [ "$(grep -c 'Needs: guild[0-9]*$' out)" = 20000 ] || { echo "expected one standing each"; exit 1; }
+
+# One saw in stock, and 5,000 things that pay without end for a player who keeps it.
+awk 'BEGIN {
+  print "vendor v\nsells 1 saw for 30 limit 1"
+  for (i = 0; i < 5000; i++) {
+    print "sells 1 axe" i " for 9\nbuys 1 iron" i " for 5\nbuys 1 wood" i " for 5"
+    print "salvage 1 axe" i " + 1 saw -> 1 iron" i " + 1 wood" i " + 1 saw"
+  }
+}' > saws
+expect_exit 3 saws
+[ "$(sed -n '/without end:/,$p' out | grep -c buys)" = 10000 ] || { echo "expected each price"; exit 1; }
