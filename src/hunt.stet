@@ -19,7 +19,7 @@ import ./survey { Brief, Lead, Survey, has_scarce_inputs }
 type Hunt { ruled_out: RuledOut, brief: Brief, kept: Set<Line> = Set() }
 
 type Attempt = found(Route, Origin) | missed(Miss)
-type Miss = clash(StandingId) | capped | too_large | no_seed | nothing
+type Miss = clash(StandingId) | capped | too_large(OfferId) | no_seed | nothing
 
 // A lead that came to no route, and whose tax may have hidden one that would.
 type Snag { sale: OfferId, fix: Fix }
@@ -290,7 +290,7 @@ fn first_route(planner: Planner, layouts: [Layout], brief: Brief) -> Attempt {
         :found(route, origin) => return :found(route, origin)
         :clash(standing) => return :missed(:clash(standing))
         :capped(_) => miss = :capped
-        :too_large(_) => miss = :too_large
+        :too_large(price) => miss = :too_large(price)
         :nothing => {}
       }
     }
@@ -324,8 +324,9 @@ fn Search.snag_in(edit self, planner: Planner, lead: Lead, miss: Miss, hunt: Hun
 
   match miss {
     :clash(standing) => return Snag { sale, fix: :choose(standing) }
-    :too_large => {
-      @too_large.add(sale)
+    :too_large(price) => {
+      // With no limits, the survey has shown that the lead's own price is beaten.
+      @too_large.add(if is_endless { sale } else { price })
       if is_endless { @may_be_endless.add(sale) }
       return none
     }
