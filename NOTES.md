@@ -1,11 +1,7 @@
 # Notes
 
 ## Open questions about the spec
-1. "As with discounts, a route needs no standing if it can do without." With discounts that's all or
-   nothing: a route that needs one takes every discount that helps. A route that trades with a
-   members-only vendor goes further, and drops each standing that it can do without, so one that
-   needs the Guild's shop doesn't name a Citizen's discount too. Is that what you meant? Other
-   routes stay as they were, since a world with no `requires` line has to keep its report.
+None.
 
 ## Rules that must always hold
 1. I can follow a reported route from the top, in whole items, with only the coins that it says to
@@ -40,6 +36,7 @@
   without each standing in turn. Fewer standings win even if they earn less, but a loop stays
   endless, and a Repeat keeps its cycle. Loops, limited routes and cycles each get `--effort` tries,
   or 500,000 data lines' worth if that's more. After those, a route keeps the standings that it has.
+  Any other route that needs a discount takes every discount that helps.
 - Discounts don't stack. A purchase gets the best one that applies, so a game that stacks two has to
   say what they come to, on a line that names both standings. None raises what a vendor pays.
 - Yields are whole numbers, and a range is refused. Write the least that a player is sure to get.
@@ -58,13 +55,13 @@
 - A turn starts with the recipe whose seed is cheapest. Its counts aren't made smaller by heaping up
   a part that nobody buys. Its gains are sold as they are if that pays and each has a buyer.
   Otherwise they're crafted further, by a chain of any length.
-- A list with a Repeat leaves out the recipes that it pays without, if that saves over a third of the
-  coins to start with. That isn't tried where the turns trade limited stock.
+- A list with a Repeat leaves out the recipes that it pays without, if that saves over a third of
+  the coins to start with. That isn't tried where the turns trade limited stock.
 - Cycles that pay only together are shown in one Repeat.
 - A limited cycle competes with other limited routes to its price. If limits keep it from paying,
-  its price gets the note that it looks generous. A bulk recipe or a rival's shop that a player could
-  ignore doesn't hide it, so long as a fixed amount of searching gets around them. Running out of
-  that puts no price in doubt.
+  its price gets the note that it looks generous. A bulk recipe or a rival's shop that a player
+  could ignore doesn't hide it, so long as a fixed amount of searching gets around them. Running out
+  of that puts no price in doubt.
 - A price that looks generous, but whose limits kept each route from paying, gets just a note. It
   may get that even if those routes would need rival standings.
 - A sound world may take as long to clear as it needs.
@@ -84,8 +81,8 @@
   without end, whether it's bought or made: each that's in a limited route or looks generous, and at
   least one for each tool or seed. A price needs no route for that.
 - That note may take no account of rival standings, and may count a seed as had though its stock is
-  needed for two things at once. If its search runs out of effort, and nothing else would tell me, it
-  names the price that it had got to.
+  needed for two things at once. If its search runs out of effort, and nothing else would tell me,
+  it names the price that it had got to.
 - Loops are listed shortest first and then by profit, and limited routes by their totals. A Repeat
   counts as one step, besides those inside it. Routes that use just the same lines are listed once.
   Of limited ones that have a best size, that's the one with the largest total.

@@ -68,6 +68,11 @@ A size whose amounts are too large to count is passed over. Another size, a stan
 routes may still earn more. Where ever larger batches earn ever more, as when only a tool or a seed
 is limited, the route is left small, and the report warns that it may be endless.
 
+If a tool or a seed from limited stock lets one character earn without end, within the depth, the
+report says so: by an endless loop, a price in doubt, or a note that names a price that it may beat.
+That note doesn't depend on the list that's shown, and may name a price that has no route. Like the
+other notes, it doesn't affect the exit code.
+
 Comparing sizes is quick, but takes several times as long for a route that crafts its leftovers
 further, or whose amounts reach about 10^15.
 
@@ -75,12 +80,15 @@ further, or whose amounts reach about 10^15.
   supplies too. A cycle of more than N recipes may still be reported.
 - `--effort N` sets how many ways around rival standings and scarce stock each pass tries (200). It
   doesn't limit the search for a world's first ordinary loop, so a sound world takes as long as it
-  needs, and the time can double with each pair of rival standings in one chain. It does limit the
-  search for cycles. Prices left in doubt are listed. In a large world, it also limits the tries at
-  dropping the spare standings of routes through members-only vendors.
+  needs, and the time can double with each pair of rival standings in one chain. It does limit how
+  often the search for cycles starts again. Prices left in doubt are listed. In a large world, it
+  also limits the search for kept tools and seeds, and the tries at dropping the spare standings of
+  routes through members-only vendors.
 
 It exits with 0 if it finds no route, 1 for an endless loop, and 3 if all of the routes are limited.
-It exits with 2 for bad input, or if it found no endless loop but left a price in doubt.
+It exits with 2 for bad input, or if it found no endless loop but left a price in doubt. A price is
+also in doubt if it can be beaten, but the list that was found takes amounts that don't fit in 64
+bits.
 
 ## World files
 
@@ -111,7 +119,8 @@ A lot's discounted price is rounded up, unless the line ends with `round down` o
 
 A vendor may have one `requires` line, which covers all that it sells and buys, above the line or
 below. A route that trades there names those standings under "Needs", and lists the line among its
-data lines. It needs no standing if it can do without.
+data lines. It needs no standing if it can do without, though a route with a Repeat may keep a spare
+one.
 
 ## What's proved, and what's tested
 
@@ -173,11 +182,23 @@ slow, exact model:
   warned of as maybe endless.
 - A price that needs limited stock only for a tool or a seed gets a note that it may be endless.
   Each price in that note can be beaten without end by a player who has the tools and every
-  standing, or else a list that earns ever more by its by-products sells a purchase back at it.
+  standing.
+- If some character can start a mix that pays only with a tool or a seed from limited stock, and the
+  stock is plainly enough, there's a loop, a doubt or that note.
 - Each recipe that coins alone can't get to has its missing inputs named.
 - A world whose loops all need several outputs of one recipe has one reported, if two recipes are
   enough for it and nothing is fed back in.
 - A slip on any data line, such as a stray or missing word, stops the check and names the line.
+
+Other drawn worlds test that:
+
+- a world where no line gains value is clean, with counts of up to a trillion or at depth 22,
+- a limited cycle keeps its route when bulk recipes and a rival's shop are added,
+- a list that buys one supply in large lots is at most half as large again as the smallest that
+  pays, and so is a Repeat whose by-product has uses that it can do without,
+- a game of 3,300 lines with salvage and limited stock takes under 30 seconds, and has at least as
+  many routes as it has without its salvage. It usually takes under one, and one of 14,000 lines
+  about 20.
 
 Very large amounts, a world of 20,000 items, one of 20,000 limited routes and a game of 14,000 lines
 with salvage have tests of their own. So do the first two large worlds with members-only vendors.
@@ -191,12 +212,16 @@ with salvage have tests of their own. So do the first two large worlds with memb
   kinds, where they're sold, crafted further or combined again.
 - A cycle that shares a recipe with one that's reported, or that pays only with its gains, or only
   at prices that have an ordinary loop.
-- A cycle that needs limited stock, if a bargain or a better mix of vendors gets in its way.
+- A route for a cycle that needs limited stock, if a bargain or a better mix of vendors gets in its
+  way, or very many bulk recipes and rival shops do. If it earns without end, it still gets the
+  note.
+- The smallest size of a loop, if it buys several supplies in large lots and needs over 100,000
+  sales to pay.
 - A cycle whose price is also beaten by very many chains that are too deep to report. If the world
   has no other loop, that price is listed as in doubt.
 - A limited route that pays only with a certain mix of vendors, recipes or batch sizes. Its price
   gets a note that it looks generous, and so does one that its limits really do protect.
-- That a route through a members-only vendor has a standing to spare, in a large world with very
-  many such routes. The route still works as it's printed.
+- That a route through a members-only vendor has a standing to spare, if it has a Repeat, or in a
+  large world with very many such routes. The route still works as it's printed.
 - A margin below one part in a trillion.
 - A second route to the same price. Mend what's reported, and run it again.
