@@ -66,11 +66,10 @@ None.
     had enough of a by-product,
   - with a Repeat, also each number of turns up to 1,000, and those on either side of each point
     where a seller runs out or a buyer has had enough.
-- **Cycles.** Each that pays is found, however many turns it needs. One route for it is enough, but
-  that mustn't hide a cycle that shares no item with it. Cycles that pay only together are shown in
-  one Repeat. A bulk recipe or a rival's shop that a player could ignore doesn't hide a cycle that
-  needs limited stock, so long as a fixed amount of searching gets around them. Running out of that
-  puts no price in doubt.
+- **Cycles.** One cycle's route mustn't hide a cycle that shares no item with it. Cycles that pay
+  only together are shown in one Repeat. A cycle that needs limited stock needn't always be found,
+  but a bulk recipe or a rival's shop that a player could ignore doesn't hide it, so long as a fixed
+  amount of searching gets around them. Running out of that puts no price in doubt.
 - **A list with a Repeat** gets the seed for one turn and the supplies for all of them first, and
   sells last. A turn starts with the recipe whose seed is cheapest, and where the order is free, it
   follows the data lines. It names each recipe once, with counts as small as will work without
@@ -80,8 +79,8 @@ None.
   routes by their totals. A Repeat counts as one step, besides those inside it. Routes that use just
   the same lines are listed once. Of limited ones that have a best size, that's the one with the
   largest total.
-- **Kept tools and seeds.** A route whose only limited purchases are tools or seeds, bought to be
-  kept, is still a limited route, but it warns that it may be endless. Where ever larger batches
+- **Kept tools and seeds.** A route whose only limited purchases are tools or seeds is still a
+  limited route, but it warns that keeping them may make it endless. Where ever larger batches
   earn ever more, the route is left at about the smallest size that pays, unless another route to
   that price has a larger total than that small list. Either way there's the warning or the note on
   kept tools and seeds, which names a by-product's price if the list makes its own sale at a loss.

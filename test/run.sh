@@ -1,5 +1,5 @@
 #!/bin/sh
-# Runs the built program, $PROGRAM, on the example world and on a large one.
+# Runs the built program, $PROGRAM, on the example worlds, and on large ones of several kinds.
 set -eu
 
 # Runs the program, saves what it prints in the file out, and checks its exit code.
@@ -15,7 +15,22 @@ expect_text() {
   grep -qF -- "$1" out || { echo "expected '$1', but got:"; tail out; exit 1; }
 }
 
-example=$(dirname "$0")/../example
+project=$(dirname "$0")/..
+example=$project/example
+
+# Prints the nth fenced block of README.md.
+readme_block() {
+  awk -v n="$1" '/^```/ { fences++; next } fences == 2 * n - 1' "$project/README.md"
+}
+
+# The README's first world, command and report are just what a newcomer will see.
+mkdir example
+readme_block 1 > example/swords.txt
+diff example/swords.txt "$example/swords.txt"
+readme_block 2 | grep -qx "tmp/main example/swords.txt"
+expect_exit 1 example/swords.txt
+readme_block 3 | diff - out
+
 expect_exit 1 "$example/shops.txt" "$example/crafting.txt"
 expect_text "Found 2 endless loops and 1 limited route"
 expect_text "3 times, for 120 coins in all"
