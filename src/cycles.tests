@@ -1,13 +1,7 @@
 // These tests run the real main on worlds whose recipes feed one another.
-import server/scenarios { CommandResult, run_command, write_file }
-import ./main
-
-fn with_tool(scene: fn()) { scenarios.run(main.main, autostart: false, scene) }
-
-fn run_on(world: Str, options: Str = "") -> CommandResult {
-  write_file("world.txt", world)
-  run_command("world.txt {options}")
-}
+import server/scenarios { CommandResult }
+import ./commands { run_on, with_tool }
+import ./samples { smith }
 
 test "salvage that gives back more than the recipe took is a loop with a Repeat" with scenarios {
   world = """
@@ -282,15 +276,6 @@ test "a cycle whose seed has a limit is left small, with a warning and a note" w
 }
 
 fn count_in(result: CommandResult, words: Str) -> Int { result.stdout.count(words) }
-
-const smith = """
-  vendor Smith
-  sells 1 ingot for 100
-  buys 1 ingot for 10
-  recipe 10 ingot -> 1 plate
-  salvage 1 plate -> 11 ingot
-
-  """
 
 test "a price that has a loop keeps its list, and the cycle in that needs no other" with scenarios {
   with_tool(() => {

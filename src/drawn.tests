@@ -1,6 +1,6 @@
 // These tests run the real main on drawn worlds, and hold its whole report against the model.
 import server/scenarios { CommandResult, run_command, write_file }
-import ./main
+import ./commands { with_tool }
 import ./mixes { feeds_itself, is_beaten_with_tools, items_named_by, paying_cycles, seeded_mixes }
 import ./model { Craft, Model, Shape, Use, items_in, max_depth }
 import ./player { Outcome, cited_places, follow_route, rows_of }
@@ -58,14 +58,14 @@ fn read_report(model: Model, text: Str, depth: Int) -> Report {
   report
 }
 
-fn run_on(files: [List<Text>], options: Str) -> CommandResult {
+fn run_on_files(files: [List<Text>], options: Str) -> CommandResult {
   for i, lines in files { write_file("w{i}", lines.join("\n")) }
   run_command("w0 w1 w2 {options}")
 }
 
 // Runs the command on the world, and checks all that has to hold of any report.
 fn check_world(model: Model, depth: Int, effort: Int) -> Report {
-  result = run_on(model.files, "--depth {depth} --effort {effort}")
+  result = run_on_files(model.files, "--depth {depth} --effort {effort}")
   expect result.stderr == ""
   report = read_report(model, result.stdout, depth)
 
@@ -151,8 +151,6 @@ table exit_code_for(loops: Int, doubts: Int, limited: Int) -> Int {
 
 // This is the default, and it's enough for any world of this size.
 const full_effort = 200
-
-fn with_tool(scene: fn()) { scenarios.run(main.main, autostart: false, scene) }
 
 type Depth = Int where 0 <= it <= 9
 type Effort = Int where 0 <= it <= 4
@@ -463,7 +461,7 @@ test "a slip on any data line stops the check, and the line is named" with scena
           if line.is_empty() or line.starts_with("#") { continue }
           var files = copy model.files
           files[file][index] = with_slip(line, slip, seed)
-          result = run_on(files, "")
+          result = run_on_files(files, "")
           expect result.exit_code == 2 and result.stdout == ""
           expect result.stderr.starts_with("w{file}:{index + 1}: ")
         }

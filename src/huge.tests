@@ -1,14 +1,7 @@
 // These tests run the real main on worlds whose chains take amounts that don't fit in 64 bits.
 import random
-import server/scenarios { CommandResult, run_command, write_file }
-import ./main
-
-fn with_tool(scene: fn()) { scenarios.run(main.main, autostart: false, scene) }
-
-fn run_on(world: Str, options: Str = "") -> CommandResult {
-  write_file("world.txt", world)
-  run_command("world.txt {options}")
-}
+import server/scenarios { CommandResult }
+import ./commands { run_on, with_tool }
 
 test "recipes that give back one ore for 62,500 don't put its price in doubt" with scenarios {
   world = """

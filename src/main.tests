@@ -1,5 +1,6 @@
 // These tests run the real main on a simulated machine.
 import server/scenarios { CommandResult, run_command, write_file }
+import ./commands { with_tool }
 
 const shops = """
   vendor Miner
@@ -13,8 +14,9 @@ const recipes = """
   recipe 2 bar -> 1 sword fee 3
   """
 
-fn with_tool(scene: fn()) {
-  scenarios.run(main, autostart: false, files: [("shops", shops), ("recipes", recipes)], scene)
+fn write_sword_world() {
+  write_file("shops", shops)
+  write_file("recipes", recipes)
 }
 
 test "a loop is printed as a shopping and crafting list, with its data lines" with scenarios {
@@ -38,6 +40,7 @@ test "a loop is printed as a shopping and crafting list, with its data lines" wi
 
     """
   with_tool(() => {
+    write_sword_world()
     expect run_command("shops recipes") == CommandResult { exit_code: 1, stdout: expected }
   })
 }
@@ -45,6 +48,7 @@ test "a loop is printed as a shopping and crafting list, with its data lines" wi
 test "a chain that's deeper than --depth isn't followed, and the report says what it left out"
     with scenarios {
   with_tool(() => {
+    write_sword_world()
     write_file("loot", "recipe 1 pelt -> 1 cloak")
     expected = """
       These recipes were still lowering costs. A larger --depth may find more.
@@ -78,6 +82,7 @@ test "a cycle that gains under 1% a turn is a Repeat, unless the depth allows al
 
 test "a long list of recipes that were still lowering costs is cut short" with scenarios {
   with_tool(() => {
+    write_sword_world()
     lines = List.filled_by(12, i => "recipe 1 ore -> 1 bar{i}")
     write_file("many", lines.join("\n"))
     expect run_command("shops many --depth 0").stdout.contains("-> 1 bar9\n  and 2 more\n\nFound")
@@ -86,6 +91,7 @@ test "a long list of recipes that were still lowering costs is cut short" with s
 
 test "a world that can't be read isn't checked" with scenarios {
   with_tool(() => {
+    write_sword_world()
     write_file("bad", "recipe 1 ore\nvendor")
     mistakes = """
       bad:1: expected "->", but found the end of the line
@@ -169,6 +175,7 @@ test "a route that depends on limited stock is listed apart, with its limit" wit
 
     """
   with_tool(() => {
+    write_sword_world()
     write_file("w", "vendor A\nsells 1 gem for 5 limit 3\nbuys 1 gem for 500")
     expect run_command("w") == CommandResult { exit_code: 3, stdout: expected }
     expect run_command("w shops recipes").exit_code == 1

@@ -1,13 +1,6 @@
 // These tests run the real main on worlds whose vendors trade only with members.
-import server/scenarios { CommandResult, run_command, write_file }
-import ./main
-
-fn with_tool(scene: fn()) { scenarios.run(main.main, autostart: false, scene) }
-
-fn run_on(world: Str, options: Str = "") -> CommandResult {
-  write_file("world.txt", world)
-  run_command("world.txt {options}")
-}
+import server/scenarios { CommandResult }
+import ./commands { run_on, with_tool }
 
 test "a route names its seller's standing, and lists the requires line" with scenarios {
   world = """

@@ -61,18 +61,26 @@ pub fn is_beaten_with_tools(model: Model, place: Str) -> Bool {
   paying_mixes(model, everything, model.obtainable()).any(places => places.has(place))
 }
 
+// Each character's standings, and the world as it's open to them. Of those who get the same offers
+// at the same prices, this has only the first.
+fn distinct_characters(model: Model) -> List<(List<Int>, Model)> {
+  var characters = List<(List<Int>, Model)>(), seen = Set<List<(Text, Int)>>()
+  for held in model.characters() {
+    open = model.seen_by(held)
+    prices = open.trades.map((place, trade) => (place, model.price(trade, held)))
+    if seen.add(prices) { characters.push((held, open)) }
+  }
+
+  characters
+}
+
 // A mix that some character can keep up without end, but can't start without limited stock. It's
 // sure if it has at most `depth` recipes, and the stock is plainly enough to start them.
 pub data Seeded { prices: List<Text>, is_sure: Bool }
 
 pub fn seeded_mixes(model: Model, depth: Int) -> List<Seeded> {
-  var found = List<Seeded>(), seen = Set<List<(Text, Int)>>()
-  for held in model.characters() {
-    open = model.seen_by(held)
-    if not seen.add(open.trades.map((place, trade) => (place, model.price(trade, held)))) {
-      continue
-    }
-
+  var found = List<Seeded>()
+  for (held, open) in distinct_characters(model) {
     unlimited = Set.of(open.costs(depth, held).keys())
     if unlimited.has_all(open.obtainable()) { continue }
     for places in paying_mixes(open, held, open.obtainable()) {
@@ -135,13 +143,8 @@ pub data Cycle { items: Set<Int>, places: Set<Text> }
 // Those that some character can run without limited stock. This asks that all of a mix's inputs be
 // within the depth, where the search asks that only of the seed and the supplies.
 pub fn paying_cycles(model: Model, depth: Int) -> List<Cycle> {
-  var cycles = List<Cycle>(), seen = Set<List<(Text, Int)>>()
-  for held in model.characters() {
-    open = model.seen_by(held)
-    if not seen.add(open.trades.map((place, trade) => (place, model.price(trade, held)))) {
-      continue
-    }
-
+  var cycles = List<Cycle>()
+  for (held, open) in distinct_characters(model) {
     for places in paying_mixes(open, held, Set.of(open.costs(depth, held).keys())) {
       crafts = places.keys().filter_map(place => try model.crafts.get(place))
       cyclic = crafts.filter(craft => feeds_itself(craft, crafts))

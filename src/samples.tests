@@ -4,6 +4,16 @@ import ./route { Route }
 import ./search { Reach, search }
 import ./world { ItemId, World }
 
+// Each turn of the Smith's cycle gains an ingot, and 91 turns pay for the seed.
+pub const smith = """
+  vendor Smith
+  sells 1 ingot for 100
+  buys 1 ingot for 10
+  recipe 10 ingot -> 1 plate
+  salvage 1 plate -> 11 ingot
+
+  """
+
 pub fn world_of(text: Str) -> World { read_world([WorldFile { name: "w", text }]) }
 
 pub fn item_named(world: World, name: Str) -> ItemId {

@@ -1,13 +1,7 @@
 // These tests run the real main on worlds where a tool or a seed comes only from limited stock.
-import server/scenarios { CommandResult, run_command, write_file }
-import ./main
-
-fn with_tool(scene: fn()) { scenarios.run(main.main, autostart: false, scene) }
-
-fn run_on(world: Str, options: Str = "") -> CommandResult {
-  write_file("world.txt", world)
-  run_command("world.txt {options}")
-}
+import server/scenarios { CommandResult }
+import ./commands { run_on, with_tool }
+import ./samples { smith }
 
 test "a cycle that burns limited coal gets the note, if more coal can be made" with scenarios {
   world = """
@@ -59,17 +53,10 @@ fn noted_lines(world: Str, options: Str = "") -> List<Text> {
   rest.cut_text("\n\n").0.lines().map(line => "{line.cut_text("  buys ").1 else ""}")
 }
 
-const plates = """
-  vendor Smith
-  sells 1 ingot for 100 limit 10
-  buys 1 ingot for 10
-  recipe 10 ingot -> 1 plate
-  salvage 1 plate -> 11 ingot
-
-  """
+const scarce_smith: Text = smith.replace("for 100", "for 100 limit 10")
 
 test "the note needs no route, and doesn't change the exit code" with scenarios {
-  world = plates.replace("100 limit 10", "90 limit 5")
+  world = scarce_smith.replace("100 limit 10", "90 limit 5")
     + "sells 1 ore for 50 limit 1000\nrecipe 2 ore -> 1 ingot"
   with_tool(() => {
     expect run_on(world).exit_code == 0 and noted_lines(world) == ["1 ingot for 10"]
@@ -78,8 +65,8 @@ test "the note needs no route, and doesn't change the exit code" with scenarios 
 
 test "there's no note if the stock is too little for a seed" with scenarios {
   world = each(
-    plates.replace("limit 10", "limit 9"),
-    plates.replace("11 ingot", "10 ingot") + "recipe 29 ingot -> 3 plate",
+    scarce_smith.replace("limit 10", "limit 9"),
+    scarce_smith.replace("11 ingot", "10 ingot") + "recipe 29 ingot -> 3 plate",
   )
   with_tool(() => { expect noted_lines(world).is_empty() })
 }
@@ -87,7 +74,7 @@ test "there's no note if the stock is too little for a seed" with scenarios {
 test "or if it takes rival standings to buy the seed and sell the gain" with scenarios {
   fence = "exclusive Guild, Thief\nrequires Guild\nvendor Fence\nrequires Thief\nbuys 1 ingot for 9"
   with_tool(() => {
-    expect noted_lines(plates.replace("buys 1 ingot for 10", "") + fence).is_empty()
+    expect noted_lines(scarce_smith.replace("buys 1 ingot for 10", "") + fence).is_empty()
   })
 }
 
@@ -117,7 +104,7 @@ test "neither a loop nor another seed hides a seed, though they share an item" w
     buys 1 wood for 2
     """
   with_tool(() => {
-    world = plates.replace("10 ingot ->", "10 ingot + 1 wood ->") + boots
+    world = scarce_smith.replace("10 ingot ->", "10 ingot + 1 wood ->") + boots
     expect noted_lines(world, "--effort {each(0, 200)}") == ["1 ingot for 10", "1 hide for 2"]
   })
 }

@@ -1,15 +1,8 @@
 // These tests run the real main, and check that a loop is shown at about the smallest size that
 // pays.
 import random
-import server/scenarios { CommandResult, run_command, write_file }
-import ./main
-
-fn with_tool(scene: fn()) { scenarios.run(main.main, autostart: false, scene) }
-
-fn run_on(world: Str, options: Str = "") -> CommandResult {
-  write_file("world.txt", world)
-  run_command("world.txt {options}")
-}
+import server/scenarios { CommandResult }
+import ./commands { run_on, with_tool }
 
 test "a cycle doesn't take on recipes that only use up its by-product" with scenarios {
   world = """
