@@ -183,7 +183,7 @@ test "a cycle that needs rival discounts isn't a loop" with scenarios {
   })
 }
 
-test "nor is a cycle that only breaks even" with scenarios {
+test "a cycle that only breaks even isn't a loop" with scenarios {
   world = """
     vendor Smith
     sells 1 ingot for 100
@@ -360,7 +360,8 @@ test "a chain that's too deep to report doesn't hide a cycle, or put its price i
   })
 }
 
-test "a price is in doubt if there are too many such chains to go around" with scenarios {
+test "a cycle's price is in doubt if too many chains beat it that are too deep to report"
+    with scenarios {
   set_time_limit(120s)
   with_tool(() => {
     chains = List.filled_by(400, i => "recipe 1 sand -> 1 grit{i}\nrecipe 1 grit{i} -> 1 dust")
@@ -369,7 +370,8 @@ test "a price is in doubt if there are too many such chains to go around" with s
   })
 }
 
-test "it isn't if no cycle gains anything that goes into its item" with scenarios {
+test "chains that are too deep put no price in doubt if no cycle gains what goes into its item"
+    with scenarios {
   with_tool(() => {
     chains = List.filled_by(400, i => "recipe 1 sand -> 1 grit{i}\nrecipe 1 grit{i} -> 1 ring")
     rings = "\nrecipe 1 ingot -> 1 ring\nbuys 1 ring for 7\n" + chains.join("\n")
@@ -405,7 +407,7 @@ test "a gain isn't sold cheap just because its best price has a loop already" wi
   })
 }
 
-test "a loop that only a pass with limited stock finds keeps its list too" with scenarios {
+test "a loop that only a pass with limited stock finds isn't replaced by a Repeat" with scenarios {
   world = """
     vendor A
     sells 2 ingot for 46

@@ -167,7 +167,8 @@ test "every printed route can be followed, and every beatable price is reported"
   })
 }
 
-test "the same holds for a fixed run of worlds, some broken and some sound" with scenarios {
+test "the reports on a fixed run of worlds, some broken and some sound, match the model"
+    with scenarios {
   set_time_limit(120s)
   (shape, depth) = (each(Shape.all), each(3, 8))
   with_tool(() => {
@@ -177,7 +178,8 @@ test "the same holds for a fixed run of worlds, some broken and some sound" with
   })
 }
 
-test "and with members-only vendors, whose loops have no standing to spare" with scenarios {
+test "reports on members-only vendors match the model, and their loops have no standing to spare"
+    with scenarios {
   set_time_limit(120s)
   (shape, effort) = (each(Shape.all), each(0, full_effort))
   with_tool(() => {
@@ -202,7 +204,7 @@ test "and with members-only vendors, whose loops have no standing to spare" with
   })
 }
 
-test "with little effort, some of those worlds are left in doubt, with or without a loop"
+test "with little effort, some drawn worlds are left in doubt, with or without a loop"
     with scenarios {
   set_time_limit(120s)
   effort = each(0, 1, 2)
@@ -214,7 +216,7 @@ test "with little effort, some of those worlds are left in doubt, with or withou
   })
 }
 
-test "some of those worlds have a price that takes all 8 recipes to beat, and some take 9" {
+test "some drawn worlds have a price that takes all 8 recipes to beat, and some take 9" {
   depth = each(8, 9)
   models = List.filled_by(300, seed => Model(seed, :chain))
   expect models.count(model => model.beatable_lines(depth) != model.beatable_lines(depth - 1)) >= 5

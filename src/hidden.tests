@@ -46,7 +46,8 @@ test "a bulk recipe that the stock is too little for doesn't hide a cycle" with 
   })
 }
 
-test "nor does a shop that the player can't enter" with scenarios {
+test "a shop that the player can't enter doesn't hide a cycle whose seed has a limit"
+    with scenarios {
   world = """
     exclusive Guild, Smugglers
     vendor Smith
@@ -91,7 +92,8 @@ test "nor does a shop that the player can't enter" with scenarios {
   })
 }
 
-test "that holds where it's the buyer who has a limit" with scenarios {
+test "a shop that the player can't enter doesn't hide a cycle whose buyer has a limit"
+    with scenarios {
   world = """
     exclusive Guild, Smugglers
     vendor Smith

@@ -23,7 +23,8 @@ test "recipes that give back one ore for 62,500 don't put its price in doubt" wi
   })
 }
 
-test "nor do they hide a plain route to that price" with scenarios {
+test "recipes that give back one ore for 62,500 don't hide a plain route to its price"
+    with scenarios {
   world = """
     vendor Smith
       sells 1 ore for 10

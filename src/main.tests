@@ -125,7 +125,8 @@ test "a name can't control the terminal" with scenarios {
   })
 }
 
-test "nor can one in a limit, a standing, a note or a mistake" with scenarios {
+test "a name in a limit, a standing, a note or a mistake can't control the terminal"
+    with scenarios {
   with_tool(() => {
     odd = "\u{1b}[31m"
     text = """
@@ -311,7 +312,7 @@ test "a route that's left small, as its batches earn ever more, always comes wit
   })
 }
 
-test "that note names the price that pays, and not one that such a list sells its purchase back at"
+test "the note on kept tools names the price that pays, and not one that's only sold back at"
     with scenarios {
   world = """
     vendor A

@@ -161,7 +161,7 @@ test "a limited route names its vendor's standing" with scenarios {
   })
 }
 
-test "so does a loop with a Repeat" with scenarios {
+test "a loop with a Repeat names its vendor's standing" with scenarios {
   world = """
     standing Guild
     vendor Smith
@@ -252,7 +252,7 @@ test "a seed that only a rival sells without limit still gets the note on tools"
   })
 }
 
-test "so does such a tool" with scenarios {
+test "a tool that only a rival sells without limit still gets the note on tools" with scenarios {
   world = """
     exclusive Guild, Thief
     recipe 1 ore + 1 hammer -> 1 bar + 1 hammer

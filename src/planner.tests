@@ -14,7 +14,7 @@ fn planned(text: Str, max_depth: Size = 8) -> Text {
   }
 }
 
-test "an item that's bought for less than it sells for" {
+test "an item has a route just if it's bought for less than it sells for" {
   expect planned("vendor A\nsells 1 gem for 9\nvendor B\nbuys 1 gem for 10") == "2x1 4x1 = 1"
   expect planned("vendor A\nsells 1 gem for 10\nvendor B\nbuys 1 gem for 10") == "nothing"
 }
@@ -79,7 +79,7 @@ test "a gap that's too large to count isn't taken for no gap" {
   expect planned(text) == "too large"
 }
 
-test "nor is one whose small routes lose, and whose large ones can't be counted" {
+test "a gap is too large to count if its small routes lose, and its large ones don't fit" {
   expect planned("vendor A\nsells 4000000007 gem for 1000\nbuys 4000000006 gem for 1000")
     == "too large"
 
@@ -89,12 +89,12 @@ test "nor is one whose small routes lose, and whose large ones can't be counted"
 
 const armor = "salvage 1 armor -> 1 iron + 1 hide\nvendor A\nsells 1 armor for 10\n"
 
-test "salvage that pays only when all of its yields are sold" {
+test "salvage is found that pays only when all of its yields are sold" {
   expect planned(armor + "buys 1 hide for 6\nbuys 1 iron for 5") == "3x1 1x1 5x1 4x1 = 1"
   expect planned(armor + "buys 1 hide for 5\nbuys 1 iron for 5") == "nothing"
 }
 
-test "such salvage is found even if it needs a dear tool" {
+test "salvage that pays only by all of its yields is found even if it needs a dear tool" {
   text = """
     salvage 1 axe + 1 forge -> 1 iron + 1 wood + 1 forge
     vendor A
@@ -106,7 +106,7 @@ test "such salvage is found even if it needs a dear tool" {
   expect planned(text).starts_with("4x")
 }
 
-test "no one-off outlay below a trillion times the margin hides such salvage, or makes it pay" {
+test "no one-off outlay below a trillion margins changes whether salvage pays by two yields" {
   (outlay, margin) = (10.pow(each(0..12)), each(-1, 0, 1))
   for recipe_and_seller in [
     "1 axe + 1 forge -> 1 iron + 1 wood + 1 forge\nsells 1 axe for 9\nsells 1 forge for {outlay}",
@@ -117,7 +117,7 @@ test "no one-off outlay below a trillion times the margin hides such salvage, or
   }
 }
 
-test "such salvage isn't passed over when its amounts are too large to try in bulk, or at all" {
+test "salvage that pays by two yields isn't passed over if it's too large to try in bulk, or at all" {
   dear = armor.replace("for 10", "for 10000000000000")
   expect planned(dear + "buys 1 hide for 6000000000000\nbuys 1 iron for 5000000000000")
     == "3x1 1x1 5x1 4x1 = 1000000000000"
@@ -125,7 +125,7 @@ test "such salvage isn't passed over when its amounts are too large to try in bu
     == "too large"
 }
 
-test "salvage that pays only when each yield is crafted further" {
+test "salvage is found that pays only when each yield is crafted further" {
   text = armor + """
     recipe 2 hide + 1 thread -> 1 belt
     recipe 1 flax -> 1 thread
@@ -138,7 +138,7 @@ test "salvage that pays only when each yield is crafted further" {
   expect planned(text.replace("belt for 12", "belt for 11")) == "nothing"
 }
 
-test "salvage whose yields all go into something better" {
+test "salvage is found whose yields all go into something better" {
   text = """
     salvage 1 axe -> 1 iron + 1 wood + 1 cord
     recipe 1 iron + 1 wood + 1 cord -> 1 pike
@@ -153,7 +153,7 @@ test "salvage whose yields all go into something better" {
   expect planned(text.replace("pike for 11", "pike for 10")) == "nothing"
 }
 
-test "salvage that pays only when some yields are combined, and another is crafted further" {
+test "salvage is found that pays only when some yields are combined, and another is crafted further" {
   text = """
     salvage 1 axe -> 1 iron + 1 wood + 1 cord + 1 gem
     recipe 1 iron + 1 wood + 1 cord -> 1 pike

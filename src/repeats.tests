@@ -13,7 +13,7 @@ test "a cycle takes all of the supplies that there are, in one long Repeat" {
     == ["4x10 5x{stock} (1x1 2x1)x{stock} 6x{stock + 10} = {5 * stock - 900}, 1 times"]
 }
 
-test "it goes on to a dearer seller or a poorer buyer only if that earns more" {
+test "a limited Repeat goes on to a dearer seller or a poorer buyer only if that earns more" {
   coal = "1 coal for 5 limit 2000\nsells 1 coal for"
   expect limited_in(smith("100", "{coal} 11", "1 ingot for 10"))
     == ["4x10 5x2000 (1x1 2x1)x2000 7x2010 = 9100, 1 times"]
@@ -24,7 +24,7 @@ test "it goes on to a dearer seller or a poorer buyer only if that earns more" {
   ) == ["4x10 5x2991 (1x1 2x1)x2991 6x1 7x3000 = 11055, 1 times"]
 }
 
-test "it takes no turns that a lot or its buyer has no use for" {
+test "a limited Repeat takes no turns that a lot or its buyer has no use for" {
   expect limited_in(smith("100", "1 coal for 5 limit 500050", "100 ingot for 1000"))
     == ["4x10 5x499990 (1x1 2x1)x499990 6x5000 = 2499050, 1 times"]
   expect limited_in(smith("100", "900 coal for 4500", "1 ingot for 10 limit 920"))

@@ -32,6 +32,31 @@ test "no size of number makes the search or the report panic" (n: [Extreme; 12])
   expect report(world, findings, find_gaps(world, findings, reach), 8).contains("Found")
 }
 
+test "no size of number in a cycle causes a panic, and it has a loop or a doubt if a turn pays" (
+  n: [Extreme; 10],
+  limits: [Extreme?; 3],
+) {
+  limit = limits.map(most => if most is some(size) { "limit {size.number}" } else { "" })
+  text = """
+    recipe {n[0].number} a + {n[1].number} c -> {n[2].number} b fee {n[3].number - 1}
+    salvage {n[4].number} b -> {n[5].number} a + 1 d
+    recipe {n[6].number} d -> 1 e
+    vendor A
+    sells 1 a for {n[7].number} {limit[0]}
+    sells {n[8].number} c for 0 {limit[1]}
+    buys 1 e for {n[9].number} {limit[2]}
+    """
+  world = world_of(text)
+  reach = Reach { depth: 8, effort: 200 }
+  findings = search(world, reach)
+  expect report(world, findings, find_gaps(world, findings, reach), 8).contains("Found")
+
+  keeps_its_seed = i128(n[2].number) * n[5].number >= i128(n[0].number) * n[4].number
+  if keeps_its_seed and n[3] == :one and limits.all(most => most is none) {
+    expect findings.endless.size + findings.too_large.size > 0
+  }
+}
+
 test "a Repeat shows counts for one turn, and coins for all of them" {
   world = world_of("""
     vendor Smith
@@ -58,29 +83,4 @@ test "a Repeat shows counts for one turn, and coins for all of them" {
       Left over: 6 ingot
     """
   expect describe(world, check_route(IndexedWorld(world), moves)).starts_with(expected)
-}
-
-test "nor does one in a cycle, and it has a loop or a doubt if a turn pays" (
-  n: [Extreme; 10],
-  limits: [Extreme?; 3],
-) {
-  limit = limits.map(most => if most is some(size) { "limit {size.number}" } else { "" })
-  text = """
-    recipe {n[0].number} a + {n[1].number} c -> {n[2].number} b fee {n[3].number - 1}
-    salvage {n[4].number} b -> {n[5].number} a + 1 d
-    recipe {n[6].number} d -> 1 e
-    vendor A
-    sells 1 a for {n[7].number} {limit[0]}
-    sells {n[8].number} c for 0 {limit[1]}
-    buys 1 e for {n[9].number} {limit[2]}
-    """
-  world = world_of(text)
-  reach = Reach { depth: 8, effort: 200 }
-  findings = search(world, reach)
-  expect report(world, findings, find_gaps(world, findings, reach), 8).contains("Found")
-
-  keeps_its_seed = i128(n[2].number) * n[5].number >= i128(n[0].number) * n[4].number
-  if keeps_its_seed and n[3] == :one and limits.all(most => most is none) {
-    expect findings.endless.size + findings.too_large.size > 0
-  }
 }

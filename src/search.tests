@@ -59,7 +59,7 @@ test "a bargain with a limit doesn't hide an endless loop" {
   expect loops_in(text) == ["3x1 4x1 = 1"] and limited_in(text).is_empty()
 }
 
-test "a buyer's limit counts too" {
+test "a buyer's limit makes a route a limited one" {
   text = "vendor A\nsells 1 gem for 8\nbuys 2 gem for 20 limit 7"
   expect loops_in(text).is_empty() and limited_in(text) == ["2x2 3x1 = 4, 3 times"]
   expect limited_in(text.replace("limit 7", "limit 1")).is_empty()
@@ -86,13 +86,13 @@ test "a bulk price doesn't hide a route to a buyer who takes only a few" {
   expect limited_in(text) == ["3x1 4x1 = 1, 5 times"]
 }
 
-test "nor does it if the rest of the lot can be sold off at a loss" {
+test "a bulk price doesn't hide a small route if the rest of its lot can be sold off at a loss" {
   text =
     "vendor A\nsells 10 gem for 19\nsells 1 gem for 2\nbuys 1 gem for 3 limit 2\nbuys 1 gem for 1"
   expect limited_in(text) == ["3x1 4x1 = 1, 2 times"]
 }
 
-test "nor does it if it's another input's seller who has only a few" {
+test "a bulk price doesn't hide a route whose other input is scarce" {
   text = """
     recipe 1 gem + 1 gold -> 1 ring
     vendor A
@@ -252,7 +252,7 @@ test "a route doesn't trade with rival vendors, and they don't hide one that nee
   expect loops_in(rival_shops + "vendor A\nbuys 1 gem for 5") == ["4x1 9x1 = 1, Guild"]
 }
 
-test "nor does it use a discount that its vendor's standing rules out" {
+test "a route doesn't use a discount that its vendor's standing rules out" {
   shop = "vendor A\nsells 1 gem for 10\ndiscount 50% for Guild\n"
   expect loops_in(rival_shops + shop).is_empty()
   expect loops_in(rival_shops + shop + "discount 20% for Thief") == ["9x1 7x1 = 1, Thief"]
@@ -283,7 +283,7 @@ test "a larger size doesn't go on to a seller who requires a further standing" {
     == ["4x2 8x10 5x12 = 26, 1 times"]
 }
 
-test "nor does it sell its leftovers to such a buyer" {
+test "a larger size doesn't sell its leftovers to a buyer who requires a further standing" {
   text = """
     exclusive Guild, Thief
     recipe 1 ore -> 1 bar + 1 slag
@@ -318,7 +318,7 @@ test "a route through a members-only vendor takes no discount that it can do wit
   expect limited_in(treasury + shop.replace("for 8", "for 8 limit 3")) == ["7x1 5x1 = 1, 3 times"]
 }
 
-test "nor a second vendor's standing, even if that takes another chain" {
+test "a members-only route does without a second vendor's standing, even by another chain" {
   shops = "vendor A\nrequires Guild\nsells 1 gem for 1\nvendor B\nsells 1 ore for 8\n"
   expect loops_in(treasury + shops) == ["8x1 5x1 = 8, Guild, Citizen"]
   expect loops_in(treasury + shops + "recipe 1 ore -> 1 gem") == ["10x1 11x1 5x1 = 1, Citizen"]
@@ -326,13 +326,13 @@ test "nor a second vendor's standing, even if that takes another chain" {
     == ["10x1 11x1 5x1 12x1 = 1, Citizen"]
 }
 
-test "nor one that it would need only to sell its leftovers" {
+test "a members-only route takes no standing just to sell its leftovers" {
   shops = "vendor A\nsells 1 ore for 8\nvendor B\nrequires Guild\nbuys 1 dust for 1\n"
   text = treasury + shops + "recipe 1 ore -> 1 gem + 1 dust"
   expect loops_in(text).has("7x1 11x1 5x1 = 1, Citizen")
 }
 
-test "but a loop keeps a standing without which it would be limited" {
+test "a loop keeps a standing without which it would be limited" {
   text = treasury + "sells 1 gem for 1 limit 5\nvendor A\nrequires Guild\nsells 1 gem for 8"
   expect loops_in(text) == ["9x1 5x1 = 1, Guild, Citizen"] and limited_in(text).is_empty()
 }

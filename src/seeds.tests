@@ -3,7 +3,8 @@ import server/scenarios { CommandResult }
 import ./commands { run_on, with_tool }
 import ./samples { smith }
 
-test "a cycle that burns limited coal gets the note, if more coal can be made" with scenarios {
+test "a cycle that burns limited coal gets the note on seeds, if more coal can be made"
+    with scenarios {
   world = """
     vendor Smith
       sells 1 coal for 2 limit 500
@@ -55,7 +56,7 @@ fn noted_lines(world: Str, options: Str = "") -> List<Text> {
 
 const scarce_smith: Text = smith.replace("for 100", "for 100 limit 10")
 
-test "the note needs no route, and doesn't change the exit code" with scenarios {
+test "the note on seeds needs no route, and doesn't change the exit code" with scenarios {
   world = scarce_smith.replace("100 limit 10", "90 limit 5")
     + "sells 1 ore for 50 limit 1000\nrecipe 2 ore -> 1 ingot"
   with_tool(() => {
@@ -63,7 +64,7 @@ test "the note needs no route, and doesn't change the exit code" with scenarios 
   })
 }
 
-test "there's no note if the stock is too little for a seed" with scenarios {
+test "there's no note on seeds if the stock is too little for one" with scenarios {
   world = each(
     scarce_smith.replace("limit 10", "limit 9"),
     scarce_smith.replace("11 ingot", "10 ingot") + "recipe 29 ingot -> 3 plate",
@@ -71,14 +72,16 @@ test "there's no note if the stock is too little for a seed" with scenarios {
   with_tool(() => { expect noted_lines(world).is_empty() })
 }
 
-test "or if it takes rival standings to buy the seed and sell the gain" with scenarios {
+test "there's no note on seeds if it takes rival standings to buy one and sell the gain"
+    with scenarios {
   fence = "exclusive Guild, Thief\nrequires Guild\nvendor Fence\nrequires Thief\nbuys 1 ingot for 9"
   with_tool(() => {
     expect noted_lines(scarce_smith.replace("buys 1 ingot for 10", "") + fence).is_empty()
   })
 }
 
-test "a tool that pays only by two yields gets the note, and not just a warning" with scenarios {
+test "a tool that pays only by two yields gets the note on tools, and not just a warning"
+    with scenarios {
   world = """
     salvage 1 axe + 1 saw -> 1 iron + 1 wood + 1 saw
     vendor A

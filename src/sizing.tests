@@ -73,7 +73,7 @@ test "where ever larger batches earn ever more, the list is the first that pays"
     == ["4x1 5x7 6x1 1x7 3x7 = 5, 1 times"]
 }
 
-test "of such lists that tie, or that use the same lines, the first is shown" {
+test "of lists that earn ever more, and that tie or use the same lines, the first is shown" {
   looms = """
     recipe 4 loom -> 4 loom + 1 cloth
     vendor A
