@@ -11,13 +11,17 @@ type Report {
   limited: List<Outcome> = [],
   doubted: List<Text> = [],
   capped: List<Text> = [],
-  endless_with_tools: List<Text> = [],
+  beaten_by_kept: List<Text> = [],
   has_depth_note: Bool = false,
   unsupplied: List<Int> = [],
 }
 
 fn Report.has_loop_through(self, place: Str) -> Bool {
   @loops.any(route => route.places.has(place))
+}
+
+fn Report.has_limited_route_through(self, place: Str) -> Bool {
+  @limited.any(route => route.places.has(place))
 }
 
 // Follows every route, and checks that it's under the right heading.
@@ -41,7 +45,7 @@ fn read_report(model: Model, text: Str, depth: Int) -> Report {
     } else if block.starts_with("These prices look generous, but limits") {
       report.capped = rows[1..].flat_map(row => cited_places(model, [row]))
     } else if block.starts_with("With a tool or seed") {
-      report.endless_with_tools = rows[1..].flat_map(row => cited_places(model, [row]))
+      report.beaten_by_kept = rows[1..].flat_map(row => cited_places(model, [row]))
     } else if block.starts_with("These recipes were still lowering costs.") {
       expect rows.size > 1 and rows[1..].all(row => model.crafts.has(cited_places(model, [row])[0]))
       report.has_depth_note = true
@@ -69,49 +73,88 @@ fn check_world(model: Model, depth: Int, effort: Int) -> Report {
   expect result.stderr == ""
   report = read_report(model, result.stdout, depth)
 
+  routes_are_in_order_and_distinct(report)
+  only_sales_are_doubted(model, report)
+  full_effort_leaves_no_doubt(report, effort)
+  beatable = model.beatable_lines(depth)
+  beatable_prices_are_reported(report, beatable)
+  plain_loops_beat_a_price(model, report, beatable)
+  deeper_prices_get_a_note(model, report)
+  restocked = model.restocked().beatable_lines(depth)
+  prices_behind_limits_are_reported(report, restocked)
+  kept_tools_get_their_note(model, report, depth, restocked)
+  noted_prices_are_beaten_without_end(model, report, depth)
+  generous_prices_need_a_limit(model, report)
+  missing_items_are_named(model, report)
+
+  expect result.exit_code
+    == exit_code_for(report.loops.size, report.doubted.size, report.limited.size)
+  report
+}
+
+fn routes_are_in_order_and_distinct(report: Report) {
   expect report.loops.map(route => (route.steps, -route.profit)).is_sorted()
   expect report.limited.map(route => -route.total()).is_sorted()
   cited = (report.loops + report.limited).map(route => route.places.keys().sorted())
   expect Set.of(cited).size == cited.size
-  expect report.doubted.all(place => not model.trades[place].is_purchase)
+}
 
-  // Effort may leave a price in doubt, but never hides that the world has a loop.
-  beatable = model.beatable_lines(depth).keys()
+fn only_sales_are_doubted(model: Model, report: Report) {
+  expect report.doubted.all(place => not model.trades[place].is_purchase)
+}
+
+fn full_effort_leaves_no_doubt(report: Report, effort: Int) {
+  if effort == full_effort { expect report.doubted.is_empty() }
+}
+
+// Effort may leave a price in doubt, but never hides that the world has a loop.
+fn beatable_prices_are_reported(report: Report, beatable: Set<Text>) {
   for place in beatable {
     expect report.has_loop_through(place) or report.doubted.has(place)
   }
 
   if not beatable.is_empty() { expect not report.loops.is_empty() }
+}
+
+// The model's costs leave out by-products and Repeats, so this can't judge a loop that has either.
+fn plain_loops_beat_a_price(model: Model, report: Report, beatable: Set<Text>) {
   if beatable.is_empty() and model.crafts.all((_, craft) => not has_by_products(craft)) {
     expect report.loops.all(route => route.turns > 0)
   }
+}
 
-  if effort == full_effort { expect report.doubted.is_empty() }
-
-  // A price that only a deeper chain can beat isn't passed over in silence. The note leaves out
-  // the recipes of a route with a Repeat, so this does without those.
+// The note on depth leaves out the recipes of a route with a Repeat, so this does without those.
+fn deeper_prices_get_a_note(model: Model, report: Report) {
   repeats = (report.loops + report.limited).filter(route => route.turns > 0)
   crafts = model.crafts.filter((place, _) => not repeats.any(route => route.places.has(place)))
   for place in (Model { ..model, crafts }).beatable_lines(max_depth) {
     expect report.has_loop_through(place) or report.doubted.has(place) or report.has_depth_note
   }
+}
 
-  // Nor is one that only limits stand in the way of, since the search for those isn't complete.
-  with_tools = model.beatable_lines(depth, model.scarce_items())
-  for place in model.restocked().beatable_lines(depth) {
-    expect cited.any(places => places.has(place)) or (report.doubted + report.capped).has(place)
-
-    // If limited stock is needed only to get started, it doesn't pass for a one-off.
-    if with_tools.has(place) and not report.has_loop_through(place) {
-      expect (report.doubted + report.endless_with_tools).has(place)
-    }
+// The search for limited routes isn't complete, so a price that could be beaten if stock came back
+// isn't passed over in silence.
+fn prices_behind_limits_are_reported(report: Report, restocked: Set<Text>) {
+  for place in restocked {
+    has_route = report.has_loop_through(place) or report.has_limited_route_through(place)
+    expect has_route or (report.doubted + report.capped).has(place)
   }
+}
 
-  // That note takes no account of rival standings. The model's costs leave out by-products and
-  // Repeats, so a price that takes those needs a mix of lines that really does pay without limited
-  // stock. If no list shows that, one character has to be able to run the mix, and need a seed.
+// If limited stock is needed only to get started, the price doesn't pass for a one-off.
+fn kept_tools_get_their_note(model: Model, report: Report, depth: Int, restocked: Set<Text>) {
+  for place in restocked.intersection(model.beatable_lines(depth, model.scarce_items())) {
+    expect report.has_loop_through(place) or (report.doubted + report.beaten_by_kept).has(place)
+  }
+}
+
+// The note on kept tools takes no account of rival standings. The model's costs leave out
+// by-products and Repeats, so a price that takes those needs a mix of lines that really does pay
+// without limited stock. If no list shows that, one character has to be able to run the mix, and
+// need a seed.
+fn noted_prices_are_beaten_without_end(model: Model, report: Report, depth: Int) {
   without_rivals = Model { ..model, rivals: [] }
-  for place in report.endless_with_tools {
+  for place in report.beaten_by_kept {
     is_beyond_costs = report.limited.any(route => {
       route.places.has(place) and (route.crafts.any(has_by_products) or has_cycle(model))
     })
@@ -121,18 +164,19 @@ fn check_world(model: Model, depth: Int, effort: Int) -> Report {
       or seeded_mixes(model, depth).any(mix => mix.prices.has(place))
     expect not report.has_loop_through(place)
   }
+}
 
+// A price looks generous only if it's one that a vendor pays, in a world that has some limit.
+fn generous_prices_need_a_limit(model: Model, report: Report) {
   expect report.capped.all(place => not model.trades[place].is_purchase)
   expect report.capped.is_empty() or model.trades.any((_, trade) => trade.limit is not none)
+}
 
-  // The items that are named can't be had, and with them every recipe could be followed.
+// The items that are named can't be had, and with them every recipe could be followed.
+fn missing_items_are_named(model: Model, report: Report) {
   expect not model.obtainable().has_any(Set.of(report.unsupplied))
   with_gifts = model.obtainable(report.unsupplied)
   expect model.crafts.all((_, craft) => with_gifts.has_all(items_in(craft.inputs)))
-
-  expect result.exit_code
-    == exit_code_for(report.loops.size, report.doubted.size, report.limited.size)
-  report
 }
 
 fn has_by_products(craft: Craft) -> Bool { craft.gains().count(gain => gain > 0) > 1 }
@@ -222,10 +266,6 @@ test "some drawn worlds have a price that takes all 8 recipes to beat, and some 
   expect models.count(model => model.beatable_lines(depth) != model.beatable_lines(depth - 1)) >= 5
 }
 
-fn Report.has_limited_route_through(self, place: Str) -> Bool {
-  @limited.any(route => route.places.has(place))
-}
-
 test "a price that could be beaten without limits has a limited route, if stock is ample"
     with scenarios {
   set_time_limit(120s)
@@ -277,7 +317,7 @@ test "no other size of a limited route earns more, or as much with a smaller lis
       report = check_world(model, 8, full_effort)
       for route in report.limited {
         rival = Rival.of(model, route) else continue
-        if route.is_warned or report.endless_with_tools.has(rival.sale) { continue }
+        if route.is_warned or report.beaten_by_kept.has(rival.sale) { continue }
         expect rival.size_and_total(1) is not none
         for lots in rival.sizes() {
           (size, total) = rival.size_and_total(lots) else continue
@@ -391,7 +431,7 @@ test "no fewer turns pay in a loop, and no other number earns more in a limited 
         if not can_change_turns(model, route) { continue }
         expect with_turns(model, route, route.turns) == (route.profit, route.runs)
         is_left_small =
-          route.runs is none or report.endless_with_tools.any(place => route.places.has(place))
+          route.runs is none or report.beaten_by_kept.any(place => route.places.has(place))
         for turns in 1..=(if is_left_small { route.turns } else { 1000 }) {
           (profit, runs) = with_turns(model, route, turns) else continue
           if route.runs is none and profit > 0 { expect (seed, turns) == (seed, route.turns) }
@@ -423,7 +463,7 @@ test "if a tool or a seed from limited stock earns without end, the report says 
       }
 
       prices = mixes.flat_map(mix => mix.prices)
-      expect (seed, report.endless_with_tools.any(place => prices.has(place))) == (seed, true)
+      expect (seed, report.beaten_by_kept.any(place => prices.has(place))) == (seed, true)
       noted += 1
     }
 
