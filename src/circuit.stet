@@ -40,7 +40,7 @@ fn job_for_turn(world: World, edit bag: Bag, turn: [(RecipeId, Count)]) -> Job {
       if short > (needed.get(item) else 0) { needed[item] = short }
     }
 
-    for item in Set.of(recipe.inputs.keys() + recipe.outputs.keys()) {
+    for item in Set.of(recipe.items()) {
       gains[item] = plus(gains.get(item) else 0, product(runs, recipe.gain(item)))
     }
   }

@@ -77,7 +77,7 @@ pub fn Draft.repeat(edit self, turn: Runs, turns: Fraction, costs: Costs) {
   gains = gains_of(@world, later)
   for item, gain in gains {
     if gain.sign() >= 0 { continue }
-    shortfall = whole(0).minus(gain).minus(@held(item))
+    shortfall = gain.negated().minus(@held(item))
     if shortfall.sign() > 0 { @fetch(item, shortfall, costs, costs.deepest) }
     @add(item, gain)
   }

@@ -29,10 +29,12 @@ pub fn Fraction.plus(self, other: Fraction) -> Fraction {
   if b == d { reduced_large(a.add(c), b) } else { reduced_large(a.mul(d).add(c.mul(b)), b.mul(d)) }
 }
 
-pub fn Fraction.minus(self, other: Fraction) -> Fraction {
-  if other is :small(top, bottom) and top > Int.min_value() { return @plus(:small(-top, bottom)) }
-  @plus(other.times(whole(-1)))
+pub fn Fraction.negated(self) -> Fraction {
+  if self is :small(top, bottom) and top > Int.min_value() { return :small(-top, bottom) }
+  @times(whole(-1))
 }
+
+pub fn Fraction.minus(self, other: Fraction) -> Fraction { @plus(other.negated()) }
 
 pub fn Fraction.times(self, other: Fraction) -> Fraction {
   if self is :small(a, b) and other is :small(c, d) {
@@ -82,7 +84,7 @@ pub fn Fraction.floor_div(self, divisor: Count) -> Fraction {
 
 pub fn Fraction.ceil_div(self, divisor: Count) -> Fraction {
   if self is :small(count, 1) { return whole(count.ceil_div(divisor)) }
-  whole(0).minus(whole(0).minus(self).floor_div(divisor))
+  @negated().floor_div(divisor).negated()
 }
 
 pub fn Fraction.fits(self) -> Bool { self is :small(_, _) }

@@ -138,3 +138,20 @@ test "a price is too large to count just if stock and standings let someone beat
     expect result.exit_code == if is_beaten { 2 } else { 0 }
   })
 }
+
+test "a cycle's price is in doubt if its gain is multiplied by 10^322 on the way" with scenarios {
+  cycle = """
+    vendor A
+    sells 1 plate for 20
+    buys 1 dust17 for 5
+    recipe 99 rivet + 299 plate -> 300 plate
+    salvage 3 plate -> 1 rivet + 2 plate + 1 scrap fee 2
+    recipe 1 scrap -> 1 dust0
+
+    """
+  chain = List.filled_by(17, i => "recipe 1 dust{i} -> 9000000000000000000 dust{i + 1}")
+  with_tool(() => {
+    result = run_on(cycle + chain.join("\n"), "--effort 0")
+    expect result.exit_code == 2 and result.stdout.contains("{too_large}:\n  world.txt:3  buys")
+  })
+}

@@ -82,7 +82,7 @@ pub fn Simplex.paying_mix(edit self) -> Mix? {
       continue
     }
 
-    var amounts = Map.of(changes, ((row, change)) => (@basis[row], whole(0).minus(change)))
+    var amounts = Map.of(changes, ((row, change)) => (@basis[row], change.negated()))
     amounts[column] = whole(1)
     amounts.retain((each, _) => each < @activities.size)
     return Mix { amounts, coins: @margins[column] }
@@ -94,7 +94,7 @@ pub fn Simplex.paying_mix(edit self) -> Mix? {
 // ever better mixes don't each need a turn.
 pub fn Simplex.tax(edit self, mix: Mix, activity: Int) {
   edit charged = @taxes.get_or_insert(activity, whole(0))
-  needed = whole(0).minus(mix.coins.over(mix.amounts[activity])).floor()
+  needed = mix.coins.over(mix.amounts[activity]).negated().floor()
   change = if needed.is_below(charged) { needed } else { copy charged }
   charged = charged.plus(change)
   @add_margin(activity, change)
@@ -238,7 +238,7 @@ fn Simplex.revalue(edit self, take coins: List<Fraction>) {
 
   for row, value in values {
     if value.is_zero() { continue }
-    loss = whole(0).minus(value)
+    loss = value.negated()
     for at in 0..@users[row].size {
       (column, count) = @users[row][at]
       @add_margin(column, loss.times(whole(count)))
@@ -258,14 +258,34 @@ fn Simplex.add_margin(edit self, column: Int, coins: Fraction) {
 
 const many_steps = 25 * steps_per_rebuild
 
-// Throwing an item away comes first, so that no mix runs a recipe just to be rid of its inputs.
-// Sales come next, and in order, so that a mix is found before its gain has made everything else
-// cheaper. If that takes many steps, purchases come before recipes. A bargain changes what each
-// recipe above it earns, so it saves most of the steps to settle the bargains first.
+// What a column does, as far as that decides how soon it enters the basis.
+type Role =
+  | discard  // This comes first, so that no mix runs a recipe just to be rid of its inputs.
+  | sale     // These come next, so that a mix is found before its gain makes all else cheaper.
+  // A purchase, or anything else that touches one row, as a recipe with just a tool does.
+  | one_row
+  | other
+
+fn Simplex.role_of(self, column: Int) -> Role {
+  activity = @activities.get(column) else return :discard
+  if activity.coins > 0 { :sale } else if activity.uses.size == 1 { :one_row } else { :other }
+}
+
+// A role that goes ahead of the others counts as having one of these margins. They aren't strict
+// ranks, since a real margin can be larger still, after a long chain of huge yields. It then goes
+// first, and that decides which mixes such a world gets.
+const discard_urgency = F64.infinity()
+const first_sale_urgency = F64.max_value()
+const bargain_urgency = 1.3407807929942596e154  // Far below any sale's, and above a usual margin.
+
+// The most urgent column enters the basis first.
 fn Simplex.urgency_of(self, column: Int) -> F64 {
-  activity = @activities.get(column) else return F64.infinity()
-  if activity.coins > 0 { return F64.max_value() / F64(column + 1) }
-  is_purchase = activity.uses.size == 1
-  if is_purchase and @steps >= many_steps { return F64.max_value().sqrt() }
-  @margins[column].roughly()
+  match @role_of(column) {
+    :discard => discard_urgency
+    :sale => first_sale_urgency / F64(column + 1)  // Sales go in the order of their columns.
+    // A bargain changes what each recipe above it earns, so in a long search it saves most of the
+    // steps to settle the bargains first.
+    :one_row if @steps >= many_steps => bargain_urgency
+    :one_row | :other => @margins[column].roughly()
+  }
 }

@@ -3,7 +3,6 @@ import ./costs { Costs, is_clearly_less }
 import ./feeds { Feeds }
 import ./fraction { Fraction, in_whole_numbers, whole }
 import ./market { Market }
-
 import ./world { ItemId, Recipe, RecipeId, World }
 
 // How often each recipe is run, in order.
@@ -68,7 +67,7 @@ pub fn gains_of(world: World, runs: Runs) -> Map<ItemId, Fraction> {
 }
 
 pub fn add_gains(edit bag: Map<ItemId, Fraction>, recipe: Recipe, runs: Fraction) {
-  for item in Set.of(recipe.inputs.keys() + recipe.outputs.keys()) {
+  for item in Set.of(recipe.items()) {
     bag[item] = (bag.get(item) else whole(0)).plus(runs.times(whole(recipe.gain(item))))
   }
 }
@@ -115,7 +114,7 @@ type Rehearsal {
 fn in_best_order(world: World, costs: Costs, runs: Runs) -> Runs? {
   (lines, gains) = (runs.keys().sorted_by(id => world.recipes[id].source), gains_of(world, runs))
   bag = Map.of(lines.flat_map(id => world.recipes[id].yields()), item => {
-    (item, if gains[item].sign() < 0 { whole(0).minus(gains[item]) } else { whole(0) })
+    (item, if gains[item].sign() < 0 { gains[item].negated() } else { whole(0) })
   })
 
   fresh = Rehearsal { world, costs, runs, bag }
