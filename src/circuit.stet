@@ -21,7 +21,7 @@ pub type Circuit {
 
 pub fn Circuit.new(world: World, edit bag: Bag, costs: Costs, take layout: Layout) -> Circuit {
   before = layout.before.keys().map(id => Job(world, edit bag, id))
-  stages: List<(RecipeId, Count)> = layout.turn.map((id, runs) => (id, runs.of(1)))
+  stages: List<(RecipeId, Count)> = layout.turn.map((id, runs) => (id, runs.floor().to_int()))
   turn = job_for_turn(world, edit bag, stages)
   after = layout.after.map(sequel => Job(world, edit bag, sequel.recipe))
   Circuit { world, costs, layout, before, stages, turn, after }
@@ -61,7 +61,7 @@ pub fn Circuit.play(edit self, turns: Count, edit errands: Errands, edit bag: Ba
   (world, costs) = (@world, @costs)
   for job in @before {
     // This rounds up, so that nothing has to be got in a second way.
-    runs = minus(0, @layout.before[job.recipe].of(-turns))
+    runs = @layout.before[job.recipe].of_rounded_up(turns)
     errands.run(job, runs, world, costs, edit bag)
   }
 

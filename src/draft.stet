@@ -1,7 +1,7 @@
 // Plays a route out in whole lots, to see what has to be bought and what can be sold. Its amounts
 // can be of any size, so it can tell whether a route would pay that's too large to count.
+import ./amount { Amount }
 import ./costs { Costs }
-import ./fraction { Fraction, whole }
 import ./market { Market, Quote }
 import ./schedule { input_for, schedule }
 import ./steps { Move }
@@ -12,17 +12,17 @@ import ./world { ItemId, OfferId, RecipeId, StandingId, World }
 // that needed it, unless it was to be sold as it is.
 pub data OutOfStock { offer: OfferId?, recipe: RecipeId? }
 
-data Trade { quote: Quote, lots: Fraction }
+data Trade { quote: Quote, lots: Amount }
 
 pub type Draft {
   world: read World,
   market: read Market,
   ignores_limits: Bool,
-  bag: Map<ItemId, Fraction> = Map(),
+  bag: Map<ItemId, Amount> = Map(),
   trades: Map<OfferId, Trade> = Map(),
-  batches: List<(RecipeId, Fraction)> = [],
-  pub readonly outlay: Fraction = whole(0),
-  pub readonly takings: Fraction = whole(0),
+  batches: List<(RecipeId, Amount)> = [],
+  pub readonly outlay: Amount = Amount(0),
+  pub readonly takings: Amount = Amount(0),
   pub readonly sold_out: OfferId? = none,  // The first seller who had too few.
 }
 
@@ -32,7 +32,7 @@ pub fn Draft.new(world: World, market: Market, ignores_limits: Bool = false) -> 
 
 pub fn Draft.items(self) -> List<ItemId> { @bag.keys() }
 
-pub fn Draft.held(self, item: ItemId) -> Fraction { @bag.get(item) else whole(0) }
+pub fn Draft.held(self, item: ItemId) -> Amount { @bag.get(item) else Amount(0) }
 
 pub fn Draft.pays(self) -> Bool { @outlay.is_below(@takings) }
 
@@ -47,19 +47,19 @@ pub fn Draft.quotes(self) -> List<Quote> { @trades.map((_, trade) => trade.quote
 pub fn Draft.recipes(self) -> List<RecipeId> { @batches.map(batch => batch.0) }
 
 // The lots of each trade, and the runs of each batch.
-pub fn Draft.counts(self) -> List<Fraction> {
+pub fn Draft.counts(self) -> List<Amount> {
   @trades.map((_, trade) => trade.lots) + @batches.map(batch => batch.1)
 }
 
 // Gets `count` more of the item, by its cheapest chain of up to `depth` recipes.
-pub fn Draft.fetch(edit self, item: ItemId, count: Fraction, costs: Costs, depth: Size) {
+pub fn Draft.fetch(edit self, item: ItemId, count: Amount, costs: Costs, depth: Size) {
   wanted = @held(item).plus(count)
   for batch in schedule(@world, costs, [(item, count)], depth) { @make(batch.recipe, batch.runs) }
   @stock_up(item, wanted)
 }
 
 // Runs the recipe, and gets whatever it lacks by the cheapest chains.
-pub fn Draft.run(edit self, id: RecipeId, runs: Fraction, costs: Costs) {
+pub fn Draft.run(edit self, id: RecipeId, runs: Amount, costs: Costs) {
   world = @world
   missing = world.recipes[id].inputs.filter_map((item, _) => {
     shortfall = input_for(world.recipes[id], runs, item).minus(@held(item))
@@ -72,26 +72,26 @@ pub fn Draft.run(edit self, id: RecipeId, runs: Fraction, costs: Costs) {
 
 // Sets the later turns' supplies aside, and takes the first turn, which gets the seed. The later
 // ones are only added up, so a draft that repeats has no list of moves.
-pub fn Draft.repeat(edit self, turn: Runs, turns: Fraction, costs: Costs) {
-  later = Map.of_pairs(turn.map((id, runs) => (id, runs.times(turns.minus(whole(1))))))
-  gains = gains_of(@world, later)
-  for item, gain in gains {
+pub fn Draft.repeat(edit self, turn: Runs, turns: Amount, costs: Costs) {
+  later = turns.minus(Amount(1))
+  gains = gains_of(@world, turn).map((item, gain) => (item, gain.floor().times(later)))
+  for (item, gain) in gains {
     if gain.sign() >= 0 { continue }
     shortfall = gain.negated().minus(@held(item))
     if shortfall.sign() > 0 { @fetch(item, shortfall, costs, costs.deepest) }
     @add(item, gain)
   }
 
-  for id, runs in turn { @run(id, runs, costs) }
-  for id, runs in later { @pay(runs, @world.recipes[id].fee) }
-  for item, gain in gains {
+  for id, runs in turn { @run(id, runs.floor(), costs) }
+  for id, runs in turn { @pay(runs.floor().times(later), @world.recipes[id].fee) }
+  for (item, gain) in gains {
     if gain.sign() > 0 { @add(item, gain) }
   }
 }
 
 // Buys whole lots until the bag has `count` of the item, going on to a dearer vendor if one runs
 // out.
-fn Draft.stock_up(edit self, item: ItemId, count: Fraction, recipe: RecipeId? = none) {
+fn Draft.stock_up(edit self, item: ItemId, count: Amount, recipe: RecipeId? = none) {
   if not @held(item).is_below(count) { return }
   market = @market
   for quote in market.sellers[item] {
@@ -104,12 +104,12 @@ fn Draft.stock_up(edit self, item: ItemId, count: Fraction, recipe: RecipeId? = 
 }
 
 // Runs the recipe, buying any inputs that earlier batches haven't left in the bag.
-fn Draft.make(edit self, id: RecipeId, runs: Fraction) {
+fn Draft.make(edit self, id: RecipeId, runs: Amount) {
   world = @world
   recipe = world.recipes[id]
   for item, _ in recipe.inputs { @stock_up(item, input_for(recipe, runs, item), id) }
-  for item, count in recipe.inputs { @add(item, runs.times(whole(-count))) }
-  for item, count in recipe.outputs { @add(item, runs.times(whole(count))) }
+  for item, count in recipe.inputs { @add(item, runs.times(Amount(-count))) }
+  for item, count in recipe.outputs { @add(item, runs.times(Amount(count))) }
   @pay(runs, recipe.fee)
   @batches.push((id, runs))
 }
@@ -118,7 +118,7 @@ fn Draft.make(edit self, id: RecipeId, runs: Fraction) {
 pub fn Draft.sell(edit self, quote: Quote) {
   item = @world.offers[quote.offer].item
   if quote.price > 0 {
-    _ = @trade_up_to(quote, @held(item).floor_div(quote.lot_size))
+    _ = @trade_up_to(quote, @held(item).floor_div(Amount(quote.lot_size)))
   }
 }
 
@@ -133,36 +133,36 @@ pub fn Draft.sell_leftovers(edit self) {
 }
 
 // Returns how many of the wanted lots the vendor's limit allowed.
-fn Draft.trade_up_to(edit self, quote: Quote, wanted: Fraction) -> Fraction {
+fn Draft.trade_up_to(edit self, quote: Quote, wanted: Amount) -> Amount {
   world = @world
   offer = world.offers[quote.offer]
-  traded = @trades.get(quote.offer)?.lots else whole(0)
+  traded = @trades.get(quote.offer)?.lots else Amount(0)
   var lots = copy wanted
   if not @ignores_limits and quote.max_lots is some(most) {
-    left = whole(most).minus(traded)
+    left = Amount(most).minus(traded)
     if left.is_below(wanted) { lots = left }
   }
 
   if lots.is_zero() { return lots }
   @trades[quote.offer] = Trade { quote, lots: traded.plus(lots) }
   if offer.side == :sells {
-    @add(offer.item, lots.times(whole(offer.lot_size)))
+    @add(offer.item, lots.times(Amount(offer.lot_size)))
     @pay(lots, quote.price)
   } else {
-    @add(offer.item, lots.times(whole(-offer.lot_size)))
-    @takings = @takings.plus(lots.times(whole(quote.price)))
+    @add(offer.item, lots.times(Amount(-offer.lot_size)))
+    @takings = @takings.plus(lots.times(Amount(quote.price)))
   }
 
   lots
 }
 
-fn Draft.add(edit self, item: ItemId, count: Fraction) {
-  edit held = @bag.get_or_insert(item, whole(0))
+fn Draft.add(edit self, item: ItemId, count: Amount) {
+  edit held = @bag.get_or_insert(item, Amount(0))
   held = held.plus(count)
 }
 
-fn Draft.pay(edit self, times: Fraction, coins: Int) {
-  @outlay = @outlay.plus(times.times(whole(coins)))
+fn Draft.pay(edit self, times: Amount, coins: Int) {
+  @outlay = @outlay.plus(times.times(Amount(coins)))
 }
 
 // How many of each item `sale` had no use for. Those are still in the bag, or were sold off as
@@ -215,8 +215,8 @@ pub fn Draft.moves(self) -> List<Move> {
   var purchases = List<Move>(), sales = List<Move>()
   for id, trade in @trades {
     edit moves = if @world.offers[id].side == :sells { purchases } else { sales }
-    moves.push(:trade(id, trade.quote.discount, trade.lots.of(1)))
+    moves.push(:trade(id, trade.quote.discount, trade.lots.to_int()))
   }
 
-  purchases + @batches.map(((id, runs)) => Move.make(id, runs.of(1))) + sales
+  purchases + @batches.map(((id, runs)) => Move.make(id, runs.to_int())) + sales
 }

@@ -1,13 +1,20 @@
 // Exact fractions of any size. A cycle may gain one part in a billion, or break even exactly, and
 // floats can't tell those apart once they've been through a few eliminations.
 import big { Integer }
+import ./amount { Amount }
 import ./exact { TooLarge }
-import ./world { Count }
 
 // A fraction is in its lowest terms, with a positive denominator, and is small if it can be.
 pub type Fraction = small(Int, Int) | large(Frozen<(Integer, Integer)>)
 
 pub fn whole(count: Int) -> Fraction { :small(count, 1) }
+
+pub fn Fraction.from_amount(amount: Amount) -> Fraction {
+  match amount {
+    :small(count) => whole(count)
+    :large(_) => :large(Frozen.of((amount.to_integer(), Integer.from_int(1))))
+  }
+}
 
 pub fn Fraction.is_zero(self) -> Bool { self is :small(0, _) }
 
@@ -70,24 +77,14 @@ pub fn Fraction.roughly(self) -> F64 {
   }
 }
 
-pub fn Fraction.floor(self) -> Fraction {
-  if self is :small(top, bottom) { return whole(top.floor_div(bottom)) }
+pub fn Fraction.floor(self) -> Amount {
+  if self is :small(top, bottom) { return Amount(top.floor_div(bottom)) }
   (top, bottom) = @terms()
   division = top.div_rem_floor(bottom) else panic("a denominator isn't 0")
-  reduced_large(division.quotient, Integer.from_int(1))
+  Amount.from_integer(division.quotient)
 }
 
-pub fn Fraction.floor_div(self, divisor: Count) -> Fraction {
-  if self is :small(count, 1) { return whole(count.floor_div(divisor)) }
-  @over(whole(divisor)).floor()
-}
-
-pub fn Fraction.ceil_div(self, divisor: Count) -> Fraction {
-  if self is :small(count, 1) { return whole(count.ceil_div(divisor)) }
-  @negated().floor_div(divisor).negated()
-}
-
-pub fn Fraction.fits(self) -> Bool { self is :small(_, _) }
+pub fn Fraction.ceil(self) -> Amount { @negated().floor().negated() }
 
 // This much of a count, rounded down.
 pub fn Fraction.of(self, count: Int) -> Int {
@@ -95,8 +92,15 @@ pub fn Fraction.of(self, count: Int) -> Int {
     return count.mul_div(top, bottom, :floor) else fail TooLarge {}
   }
 
-  :small(share, _) = @times(whole(count)).floor() else fail TooLarge {}
-  share
+  @times(whole(count)).floor().to_int()
+}
+
+pub fn Fraction.of_rounded_up(self, count: Int) -> Int {
+  if self is :small(top, bottom) {
+    return count.mul_div(top, bottom, :ceiling) else fail TooLarge {}
+  }
+
+  @times(whole(count)).ceil().to_int()
 }
 
 // The smallest whole numbers that are in the same proportion as these positive fractions.

@@ -23,15 +23,16 @@ test "a share of a count is rounded down, or is too large" {
   expect ratio(5, Int.max_value()).times(ratio(1, 2)).of(Int.max_value()) == 2
 }
 
-test "a count is divided into lots at any size, and rounded either way" {
-  (count, lot) = (whole(each(sizes)).times(whole(each(sizes))), each(1, 7, Int.max_value()))
-  (down, up) = (count.floor_div(lot), count.ceil_div(lot))
-  exact = count.over(whole(lot))
-  expect down == exact.floor() and up == if down == exact { exact } else { down.plus(whole(1)) }
+test "a share of a count can be rounded up, unless that makes it too large" {
+  expect ratio(2, 3).of_rounded_up(10) == 7 and ratio(2, 3).of_rounded_up(9) == 6
+  expect ratio(3, 2).of_rounded_up(Int.max_value()) fails TooLarge {}
+  expect ratio(5, Int.max_value()).times(ratio(1, 2)).of_rounded_up(Int.max_value()) == 3
 }
 
 test "proportions are put in the smallest whole numbers" {
   expect in_whole_numbers([ratio(1, 2), ratio(1, 3), whole(2)]) == [whole(3), whole(2), whole(12)]
   expect in_whole_numbers([whole(30), whole(20)]) == [whole(3), whole(2)]
-  expect in_whole_numbers([ratio(1, Int.max_value()), whole(2)])[1].of(1) fails TooLarge {}
+  expect in_whole_numbers([ratio(1, Int.max_value()), whole(2)])[1]
+    .floor()
+    .to_int() fails TooLarge {}
 }

@@ -4,9 +4,9 @@
 // two, as the ordinary search does, but only for the region that the lead's price is in.
 part of search
 
+import ./amount { Amount }
 import ./costs { Costs }
 import ./feeds { Feeds, has_cycle_for }
-import ./fraction { whole }
 import ./layout { Layout, layouts_for }
 import ./market { Quote }
 import ./mixer { Line, guide_depth }
@@ -354,7 +354,7 @@ fn Search.obstacles_to(self, planner: Planner, lead: Lead) -> List<Obstacle> {
   }
 
   own = lead.blend.runs.keys()
-  inputs = own.flat_map(id => world.recipes[id].inputs.keys()).map(item => (item, whole(1)))
+  inputs = own.flat_map(id => world.recipes[id].inputs.keys()).map(item => (item, Amount(1)))
   errands = schedule(world, planner.costs, inputs, planner.costs.deepest).map(batch => batch.recipe)
   Set.of(own + errands)
     .keys()

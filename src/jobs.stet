@@ -1,8 +1,8 @@
 // A schedule whose amounts are left open, so that it can be run in a Bag at any size.
+import ./amount { Amount }
 import ./bag { Bag, Batch, PileId }
 import ./costs { Costs }
 import ./exact { plus, product }
-import ./fraction { whole }
 import ./schedule { schedule }
 import ./world { Count, ItemId, Recipe, RecipeId, World }
 
@@ -74,7 +74,7 @@ pub type Plan {
 type OrderIds = Map<(ItemId, Int), Int>
 
 pub fn Plan.new(world: World, edit bag: Bag, costs: Costs, wanted: [Input], depth: Size) -> Plan {
-  needs = wanted.map(input => (bag.piles[input.pile].item, whole(1)))
+  needs = wanted.map(input => (bag.piles[input.pile].item, Amount(1)))
   var jobs = List<Job>(), ids = OrderIds()
   for batch in schedule(world, costs, needs, depth) {
     var job = Job(world, edit bag, batch.recipe)

@@ -1,11 +1,12 @@
 // Compares an item's costs with what a vendor pays, and turns a gap into a route in whole items.
+import ./amount { Amount }
 import ./bag { SoldOut }
 import ./chain { Chain, Reuse }
 import ./costs { Costs, is_clearly_less }
 import ./discounts { IndexedWorld }
 import ./draft { Draft, OutOfStock }
 import ./exact { TooLarge }
-import ./fraction { Fraction, whole }
+import ./fraction { Fraction }
 import ./layout { Layout }
 import ./market { Market, Quote, RuledOut, list_price }
 import ./mixer { paying_price }
@@ -141,7 +142,7 @@ const countless_tries = 128
 fn Planner.try_countless_turns(self, layout: Layout, sale: Quote) -> Outcome {
   claim result is not :found(_, _)
 
-  var turns = whole(1)
+  var turns = Amount(1)
   for tries in 1..=countless_tries {
     var draft = Draft(@world, @market)
     @play_turns(edit draft, layout, sale, turns) catch OutOfStock(short) {
@@ -154,17 +155,18 @@ fn Planner.try_countless_turns(self, layout: Layout, sale: Quote) -> Outcome {
       return @uncounted(draft, sale.offer)
     }
 
-    turns = turns.times(whole(2))
+    turns = turns.times(Amount(2))
   }
 
   :capped([])
 }
 
-fn Planner.play_turns(self, edit draft: Draft, layout: Layout, sale: Quote, turns: Fraction) {
-  for id, runs in layout.before { draft.run(id, runs.times(turns).ceil_div(1), @costs) }
+fn Planner.play_turns(self, edit draft: Draft, layout: Layout, sale: Quote, turns: Amount) {
+  all_turns = Fraction.from_amount(turns)
+  for id, runs in layout.before { draft.run(id, runs.times(all_turns).ceil(), @costs) }
   draft.repeat(layout.turn, turns, @costs)
   for sequel in layout.after {
-    runs = sequel.per_turn.times(turns).floor()
+    runs = sequel.per_turn.times(all_turns).floor()
     if not runs.is_zero() { draft.run(sequel.recipe, runs, @costs) }
   }
 
@@ -281,16 +283,16 @@ fn Planner.cheapest_route(self, sale: Quote, approach: Approach) -> Outcome {
 const bulk_lots = 1_000_000_000_000
 
 // Enough lots for the least margin to make up for all that a draft of one lot spends.
-fn lots_to_outgrow(smallest: Draft) -> Fraction {
-  smallest.outlay.plus(whole(1)).times(whole(Int.max_value()))
+fn lots_to_outgrow(smallest: Draft) -> Amount {
+  smallest.outlay.plus(Amount(1)).times(Amount(Int.max_value()))
 }
 
 // Most hopeful gaps aren't real, and one try in bulk shows that sooner than a try at every size. It
 // takes more lots if even one is too large to count.
 fn Planner.loses_in_bulk(self, sale: Quote, approach: Approach, depth: Size) -> Bool {
-  bulk = @without_limits(sale, approach, depth, whole(bulk_lots))
+  bulk = @without_limits(sale, approach, depth, Amount(bulk_lots))
   if bulk.pays() or bulk.outlay.fits() { return not bulk.pays() }
-  smallest = @without_limits(sale, approach, depth, whole(1))
+  smallest = @without_limits(sale, approach, depth, Amount(1))
   smallest.outlay.fits()
     or not @without_limits(sale, approach, depth, lots_to_outgrow(smallest)).pays()
 }
@@ -300,7 +302,7 @@ fn Planner.without_limits(
   sale: Quote,
   approach: Approach,
   depth: Size,
-  lots: Fraction,
+  lots: Amount,
 ) -> Draft {
   var draft = Draft(@world, @market, ignores_limits: true)
   @play(edit draft, sale, approach, depth, lots) catch OutOfStock(_) {
@@ -324,7 +326,7 @@ fn Planner.smallest_route(self, sale: Quote, approach: Approach, depth: Size) ->
     growth = if reached < sizes_tried_in_turn { 1 } else { reached / 2 }
     lots = reached + if setback is :nothing { min(growth, room) } else { room.ceil_div(2) }
     var draft = Draft(@world, @market)
-    outcome = @route_of_size(edit draft, sale, approach, depth, whole(lots))
+    outcome = @route_of_size(edit draft, sale, approach, depth, Amount(lots))
     match outcome {
       :nothing => {
         reached = lots
@@ -339,7 +341,7 @@ fn Planner.smallest_route(self, sale: Quote, approach: Approach, depth: Size) ->
   }
 
   if setback is :capped(causes) { return :capped(Set.of(waste + causes).keys()) }
-  lots = lots_to_outgrow(@without_limits(sale, approach, depth, whole(1)))
+  lots = lots_to_outgrow(@without_limits(sale, approach, depth, Amount(1)))
   var draft = Draft(@world, @market)
   @route_of_size(edit draft, sale, approach, depth, lots)
 }
@@ -373,7 +375,7 @@ fn Planner.route_of_size(
   sale: Quote,
   approach: Approach,
   depth: Size,
-  lots: Fraction,
+  lots: Amount,
 ) -> Outcome {
   from self, approach
   claim @vouches_for(result)
@@ -385,7 +387,7 @@ fn Planner.route_of_size(
 
   if draft.pays() {
     {
-      origin = Origin { sale, shape: :chain(approach, depth), lots: lots.of(1) }
+      origin = Origin { sale, shape: :chain(approach, depth), lots: lots.to_int() }
       return @checked(draft.moves(), origin)
     } catch TooLarge(_) {
       fewer = smaller_size(lots, draft.counts(), size => @pays_at(sale, approach, depth, size))
@@ -397,11 +399,11 @@ fn Planner.route_of_size(
 
   // If a limit keeps the route from growing, a dearer vendor may still do better.
   if draft.sold_out is some(purchase) { return :capped([:offer(purchase)]) }
-  if sale.max_lots is some(most) and lots == whole(most) { return :capped(@waste_in(draft, sale)) }
+  if sale.max_lots is some(most) and lots == Amount(most) { return :capped(@waste_in(draft, sale)) }
   :nothing
 }
 
-fn Planner.pays_at(self, sale: Quote, approach: Approach, depth: Size, lots: Fraction) -> Bool {
+fn Planner.pays_at(self, sale: Quote, approach: Approach, depth: Size, lots: Amount) -> Bool {
   var draft = Draft(@world, @market)
   @play(edit draft, sale, approach, depth, lots) catch OutOfStock(_) { return false }
   draft.pays()
@@ -413,10 +415,10 @@ fn Planner.play(
   sale: Quote,
   approach: Approach,
   depth: Size,
-  lots: Fraction,
+  lots: Amount,
 ) {
   item = @world.offers[sale.offer].item
-  draft.fetch(item, lots.times(whole(sale.lot_size)), approach.costs, depth)
+  draft.fetch(item, lots.times(Amount(sale.lot_size)), approach.costs, depth)
   draft.sell(sale)
   if approach.outlets is some(outlets) { @craft_leftovers(edit draft, outlets) }
   draft.sell_leftovers()
@@ -454,7 +456,7 @@ fn Planner.craft_leftovers(self, edit draft: Draft, outlets: Outlets) {
 fn Planner.use_up(self, edit draft: Draft, item: ItemId, id: RecipeId) {
   recipe = @world.recipes[id]
   used = -recipe.gain(item)
-  runs = draft.held(item).minus(whole(recipe.inputs[item] - used)).floor_div(used)
+  runs = draft.held(item).minus(Amount(recipe.inputs[item] - used)).floor_div(Amount(used))
   if runs.sign() > 0 { draft.run(id, runs, @costs) }
 }
 

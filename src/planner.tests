@@ -187,7 +187,7 @@ fn Planner.compare_plays(self, sale: Quote, approach: Approach, depth: Size) {
   var chain = @chain(sale, approach, depth, everyone)
   for lots in [1, 1000, 2, Int.max_value(), 7, 3] {
     var draft = Draft(@world, @market)
-    @play(edit draft, sale, approach, depth, whole(lots)) catch _ {
+    @play(edit draft, sale, approach, depth, Amount(lots)) catch _ {
       expect chain.play(lots) fails _
       continue
     }
@@ -200,7 +200,7 @@ fn Planner.compare_plays(self, sale: Quote, approach: Approach, depth: Size) {
 
     chain.play(lots)
     expect chain.moves() == draft.moves()
-    expect whole(chain.tally().profit) == draft.takings.minus(draft.outlay)
+    expect Amount(chain.tally().profit) == draft.takings.minus(draft.outlay)
   }
 }
 

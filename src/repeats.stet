@@ -1,8 +1,8 @@
 // Chooses how many turns a Repeat takes. A Chain that has one counts its plays in turns.
+import ./amount { Amount }
 import ./bag { SoldOut }
 import ./chain { Chain }
 import ./exact { TooLarge }
-import ./fraction { Fraction, whole }
 import ./ratios { smaller_size }
 import ./sizing { small_sizes }
 import ./world { Count }
@@ -141,7 +141,7 @@ pub fn fewest_up_to(edit chain: Chain, paying: Count) -> Count? {
   profit = try profit_at(edit chain, paying)
   if profit <= 0 { return none }
   takings_per_turn = (F64(profit) + F64(chain.outlay())) / F64(paying)
-  counts = Set.of(chain.counts()).keys().map(count => whole(count))
+  counts = Set.of(chain.counts()).keys().map(count => Amount(count))
   var too_few = 0, enough = paying, turns = 1
   for _ in 0..most_strides {
     if turns == enough { break }
@@ -156,7 +156,8 @@ pub fn fewest_up_to(edit chain: Chain, paying: Count) -> Count? {
   }
 
   if turns < enough {
-    enough = count_of(smaller_size(whole(paying), counts, size => pays(edit chain, count_of(size))))
+    enough =
+      count_of(smaller_size(Amount(paying), counts, size => pays(edit chain, count_of(size))))
     too_few = min(too_few, enough - 1)
   }
 
@@ -169,6 +170,6 @@ pub fn fewest_up_to(edit chain: Chain, paying: Count) -> Count? {
   found
 }
 
-fn count_of(size: Fraction) -> Count {
-  size.of(1) catch TooLarge(_) { panic("it's no more than a count") }
+fn count_of(size: Amount) -> Count {
+  size.to_int() catch TooLarge(_) { panic("it's no more than a count") }
 }

@@ -1,23 +1,23 @@
 // Works back from the items that are wanted to whole runs of the recipes that make them.
+import ./amount { Amount }
 import ./costs { Costs }
-import ./fraction { Fraction, whole }
 import ./world { ItemId, Recipe, RecipeId, World }
 
 // `depth` is the length of the chain that it ends.
-pub data Scheduled { recipe: RecipeId, runs: Fraction, depth: Size }
+pub data Scheduled { recipe: RecipeId, runs: Amount, depth: Size }
 
 // Some of an item is used up, and some, such as a tool, only has to be at hand.
-data Demand { used: Fraction = whole(0), kept: Int = 0 }
+data Demand { used: Amount = Amount(0), kept: Int = 0 }
 
-fn Demand.total(self) -> Fraction { @used.plus(whole(@kept)) }
+fn Demand.total(self) -> Amount { @used.plus(Amount(@kept)) }
 
-fn demand_for(recipe: Recipe, runs: Fraction, item: ItemId) -> Demand {
+fn demand_for(recipe: Recipe, runs: Amount, item: ItemId) -> Demand {
   used_per_run = max(-recipe.gain(item), 0)
-  Demand { used: runs.times(whole(used_per_run)), kept: recipe.inputs[item] - used_per_run }
+  Demand { used: runs.times(Amount(used_per_run)), kept: recipe.inputs[item] - used_per_run }
 }
 
 // How many of the item have to be at hand before these runs.
-pub fn input_for(recipe: Recipe, runs: Fraction, item: ItemId) -> Fraction {
+pub fn input_for(recipe: Recipe, runs: Amount, item: ItemId) -> Amount {
   demand_for(recipe, runs, item).total()
 }
 
@@ -25,17 +25,17 @@ pub fn input_for(recipe: Recipe, runs: Fraction, item: ItemId) -> Fraction {
 pub fn schedule(
   world: World,
   costs: Costs,
-  wanted: [(ItemId, Fraction)],
+  wanted: [(ItemId, Amount)],
   depth: Size,
 ) -> List<Scheduled> {
   var batches = List<Scheduled>()
   var demands = Map.of(wanted, ((item, used)) => (item, Demand { used }))
   for level in reverse 1..=depth {
-    var runs = Map<RecipeId, Fraction>(), earlier = Map<ItemId, Demand>()
+    var runs = Map<RecipeId, Amount>(), earlier = Map<ItemId, Demand>()
     for item, demand in demands {
       if costs.best(item, level) is some(way) and way.depth == level and way.recipe is some(id) {
         // One batch serves all of a recipe's outputs.
-        edit most = runs.get_or_insert(id, whole(1))
+        edit most = runs.get_or_insert(id, Amount(1))
         needed = demand.total().ceil_div(world.recipes[id].gain(item))
         if most.is_below(needed) { most = needed }
       } else {

@@ -94,7 +94,7 @@ pub fn Simplex.paying_mix(edit self) -> Mix? {
 // ever better mixes don't each need a turn.
 pub fn Simplex.tax(edit self, mix: Mix, activity: Int) {
   edit charged = @taxes.get_or_insert(activity, whole(0))
-  needed = mix.coins.over(mix.amounts[activity]).negated().floor()
+  needed = Fraction.from_amount(mix.coins.over(mix.amounts[activity]).negated().floor())
   change = if needed.is_below(charged) { needed } else { copy charged }
   charged = charged.plus(change)
   @add_margin(activity, change)
