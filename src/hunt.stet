@@ -276,7 +276,7 @@ fn Search.keep_repeat(
 
   if @follow_with_fewer(planner.ruled_out, route, lead, brief) { return }
   @cycles.extend(lead.cycles)
-  sale = origin.sale.offer
+  sale = origin.script.sale.offer
   if @has_loop(sale) { @further_loops.push(route) } else { @keep(planner, sale, route, origin) }
 }
 

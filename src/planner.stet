@@ -1,12 +1,11 @@
 // Compares an item's costs with what a vendor pays, and turns a gap into a route in whole items.
 import ./amount { Amount }
 import ./bag { SoldOut }
-import ./chain { Chain, Reuse }
+import ./chain { Chain }
 import ./costs { Costs, is_clearly_less }
 import ./discounts { IndexedWorld }
 import ./draft { Draft, OutOfStock }
 import ./exact { TooLarge }
-import ./fraction { Fraction }
 import ./layout { Layout }
 import ./market { Market, Quote, RuledOut, list_price }
 import ./mixer { paying_price }
@@ -14,6 +13,7 @@ import ./outlets { Outlets }
 import ./ratios { is_much_less, smaller_size }
 import ./repeats { Setback, fewest_turns, fewest_up_to }
 import ./route { Refusal, Route, check_route, is_route_in }
+import ./script { Approach, Course, Origin, Script }
 import ./sizing { Worth, best_size, earns_ever_more }
 import ./standings { find_clash }
 import ./steps { Move }
@@ -77,18 +77,6 @@ fn ByProducts.new(world: World, market: Market, costs: Costs, max_depth: Size) -
   }
 }
 
-// One way to look for a route. `costs` chooses the recipes, and if there are `outlets`, leftovers
-// are crafted further before they're sold.
-type Approach {
-  costs: read Costs,
-  outlets: read Outlets? = none,
-  is_hopeful: Bool = true,  // The costs count on by-products, which may find no use.
-}
-
-// The play that a route came from.
-pub type Origin { pub readonly sale: Quote, shape: Shape, lots: Count }
-type Shape = chain(Approach, Size) | repeat(Layout)
-
 pub spec fn Planner.is_for(self, world: World) -> Bool { identical(@indexed.world, world) }
 
 pub spec fn Planner.vouches_for(self, outcome: Outcome) -> Bool {
@@ -116,17 +104,18 @@ pub fn Planner.plan(self, sale: OfferId) -> Outcome {
 pub fn Planner.plan_repeat(self, layout: Layout, sale: Quote) -> Outcome {
   claim @vouches_for(result)
 
+  script = @script(sale, :repeat(layout))
   {
-    var chain = Chain.repeating(@world, @market, @world.all_standings(), sale, @costs, layout)
+    var chain = script.chain(@world.all_standings())
     turns = fewest_turns(edit chain)
     chain.play(turns)
-    @checked(chain.moves(), Origin { sale, shape: :repeat(layout), lots: turns })
+    @checked(chain.moves(), Origin { script, scale: turns })
   } catch e {
     match e {
       Setback(:limits) => :capped([])
       Setback(:out_of_reach) => :nothing
       Setback(:too_large) | TooLarge(_) => if layout.is_sure {
-        @try_countless_turns(layout, sale)
+        @try_countless_turns(script)
       } else {
         :nothing
       }
@@ -139,39 +128,26 @@ pub fn Planner.plan_repeat(self, layout: Layout, sale: Quote) -> Outcome {
 const countless_tries = 128
 
 // Whether stock and standings allow enough turns to pay, if a Chain can't count them.
-fn Planner.try_countless_turns(self, layout: Layout, sale: Quote) -> Outcome {
+fn Planner.try_countless_turns(self, script: Script) -> Outcome {
   claim result is not :found(_, _)
 
   var turns = Amount(1)
   for tries in 1..=countless_tries {
     var draft = Draft(@world, @market)
-    @play_turns(edit draft, layout, sale, turns) catch OutOfStock(short) {
+    script.play(edit draft, turns) catch OutOfStock(short) {
       return if short.offer is none { :nothing } else { :capped([]) }
     }
 
     // With no limits, the survey has shown that enough turns pay.
     will_pay = tries == countless_tries and @ruled_out.limited_stock
-    if will_pay or (draft.pays() and draft.has_traded(sale.offer)) {
-      return @uncounted(draft, sale.offer)
+    if will_pay or (draft.pays() and draft.has_traded(script.sale.offer)) {
+      return @uncounted(draft, script.sale.offer)
     }
 
     turns = turns.times(Amount(2))
   }
 
   :capped([])
-}
-
-fn Planner.play_turns(self, edit draft: Draft, layout: Layout, sale: Quote, turns: Amount) {
-  all_turns = Fraction.from_amount(turns)
-  for id, runs in layout.before { draft.run(id, runs.times(all_turns).ceil(), @costs) }
-  draft.repeat(layout.turn, turns, @costs)
-  for sequel in layout.after {
-    runs = sequel.per_turn.times(all_turns).floor()
-    if not runs.is_zero() { draft.run(sequel.recipe, runs, @costs) }
-  }
-
-  draft.sell(sale)
-  draft.sell_leftovers()
 }
 
 // What a draft that pays comes to, if it's too large for `check_route`.
@@ -199,14 +175,14 @@ pub fn Planner.resize(self, route: Route, origin: Origin, to_beat: Worth) -> Res
     is_route_in(@indexed.world, resized) and resized.limit is not none
   }
 
-  var chain = @chain_for(route, origin)
+  var chain = chain_for(route, origin)
   if earns_ever_more(edit chain) {
     return :ever_more(
-      paying_price(@world, chain.recipes(), chain.unlimited_quotes(), origin.sale.offer)
+      paying_price(@world, chain.recipes(), chain.unlimited_quotes(), origin.script.sale.offer)
     )
   }
 
-  :better(best_size(@indexed, chain, origin.lots, to_beat) else return :no_better)
+  :better(best_size(@indexed, chain, origin.scale, to_beat) else return :no_better)
 }
 
 // The route, or a size of it that takes far fewer coins, if `plan` passed over one that pays.
@@ -214,9 +190,9 @@ pub fn Planner.shrink(self, take route: Route, origin: Origin) -> Route {
   proved require is_route_in(@indexed.world, route)
   claim is_route_in(@indexed.world, result) and (result.limit is none) == (route.limit is none)
 
-  if origin.shape is :repeat(_) or origin.lots <= sizes_tried_in_turn { return route }
-  var chain = @chain_for(route, origin)
-  lots = fewest_up_to(edit chain, origin.lots) else return route
+  if origin.script.course is :repeat(_) or origin.scale <= sizes_tried_in_turn { return route }
+  var chain = chain_for(route, origin)
+  lots = fewest_up_to(edit chain, origin.scale) else return route
   {
     chain.play(lots)
     smaller = check_route(@indexed, chain.moves())
@@ -233,20 +209,20 @@ pub fn Planner.shrink(self, take route: Route, origin: Origin) -> Route {
 }
 
 // The play that the route came from, for a character who holds just its standings.
-fn Planner.chain_for(self, route: Route, origin: Origin) -> Chain {
-  from self, origin
+fn chain_for(route: Route, origin: Origin) -> Chain {
+  from origin
 
-  match origin.shape {
-    :chain(approach, depth) => @chain(origin.sale, approach, depth, route.standings)
-    :repeat(layout) =>
-      Chain.repeating(@world, @market, route.standings, origin.sale, @costs, layout)
-  } catch TooLarge(_) {
+  origin.script.chain(route.standings) catch TooLarge(_) {
     panic("this chain has been played already")
   }
 }
 
 pub fn Planner.still_lowering(self) -> List<RecipeId> {
   @costs.still_lowering + @further_approaches().flat_map(approach => approach.costs.still_lowering)
+}
+
+fn Planner.script(self, sale: Quote, course: Course) -> Script {
+  Script { world: @world, market: @market, costs: @costs, sale, course }
 }
 
 fn Planner.further_approaches(self) -> List<Approach> {
@@ -266,8 +242,9 @@ fn Planner.cheapest_route(self, sale: Quote, approach: Approach) -> Outcome {
   var outcome = Outcome.nothing
   for way in reverse approach.costs.ways[@world.offers[sale.offer].item] {
     if not is_clearly_less(way.cost, sale.unit_price) { break }
-    if approach.is_hopeful and @loses_in_bulk(sale, approach, way.depth) { continue }
-    shorter = @smallest_route(sale, approach, way.depth)
+    script = @script(sale, :chain(approach, way.depth))
+    if approach.is_hopeful and loses_in_bulk(script) { continue }
+    shorter = @smallest_route(script)
     if outcome is :found(longer, _) {
       if not (shorter is :found(route, _) and route.sources() == longer.sources()) { break }
     }
@@ -289,36 +266,21 @@ fn lots_to_outgrow(smallest: Draft) -> Amount {
 
 // Most hopeful gaps aren't real, and one try in bulk shows that sooner than a try at every size. It
 // takes more lots if even one is too large to count.
-fn Planner.loses_in_bulk(self, sale: Quote, approach: Approach, depth: Size) -> Bool {
-  bulk = @without_limits(sale, approach, depth, Amount(bulk_lots))
+fn loses_in_bulk(script: Script) -> Bool {
+  bulk = script.without_limits(Amount(bulk_lots))
   if bulk.pays() or bulk.outlay.fits() { return not bulk.pays() }
-  smallest = @without_limits(sale, approach, depth, Amount(1))
-  smallest.outlay.fits()
-    or not @without_limits(sale, approach, depth, lots_to_outgrow(smallest)).pays()
-}
-
-fn Planner.without_limits(
-  self,
-  sale: Quote,
-  approach: Approach,
-  depth: Size,
-  lots: Amount,
-) -> Draft {
-  var draft = Draft(@world, @market, ignores_limits: true)
-  @play(edit draft, sale, approach, depth, lots) catch OutOfStock(_) {
-    panic("this draft ignores limits")
-  }
-
-  draft
+  smallest = script.without_limits(Amount(1))
+  smallest.outlay.fits() or not script.without_limits(lots_to_outgrow(smallest)).pays()
 }
 
 const sizes_tried_in_turn = 32
 
 // Whole lots leave waste, which a large enough route outgrows. So this tries ever larger ones. If
 // it overshoots a vendor's stock, it halves its way back to the largest that fits.
-fn Planner.smallest_route(self, sale: Quote, approach: Approach, depth: Size) -> Outcome {
+fn Planner.smallest_route(self, script: Script) -> Outcome {
   claim @vouches_for(result)
 
+  sale = script.sale
   var reached = 0, most = sale.max_lots else Int.max_value()
   var setback = Outcome.nothing, waste = List<Obstacle>()
   while reached < most {
@@ -326,7 +288,7 @@ fn Planner.smallest_route(self, sale: Quote, approach: Approach, depth: Size) ->
     growth = if reached < sizes_tried_in_turn { 1 } else { reached / 2 }
     lots = reached + if setback is :nothing { min(growth, room) } else { room.ceil_div(2) }
     var draft = Draft(@world, @market)
-    outcome = @route_of_size(edit draft, sale, approach, depth, Amount(lots))
+    outcome = @route_of_size(edit draft, script, Amount(lots))
     match outcome {
       :nothing => {
         reached = lots
@@ -341,9 +303,9 @@ fn Planner.smallest_route(self, sale: Quote, approach: Approach, depth: Size) ->
   }
 
   if setback is :capped(causes) { return :capped(Set.of(waste + causes).keys()) }
-  lots = lots_to_outgrow(@without_limits(sale, approach, depth, Amount(1)))
+  lots = lots_to_outgrow(script.without_limits(Amount(1)))
   var draft = Draft(@world, @market)
-  @route_of_size(edit draft, sale, approach, depth, lots)
+  @route_of_size(edit draft, script, lots)
 }
 
 fn obstacles(recipe: RecipeId?, offers: [OfferId]) -> List<Obstacle> {
@@ -369,31 +331,25 @@ fn Planner.has_smaller_lot(self, purchase: OfferId) -> Bool {
 }
 
 // Tries the route that sells `lots` lots.
-fn Planner.route_of_size(
-  self,
-  edit draft: Draft,
-  sale: Quote,
-  approach: Approach,
-  depth: Size,
-  lots: Amount,
-) -> Outcome {
-  from self, approach
+fn Planner.route_of_size(self, edit draft: Draft, script: Script, lots: Amount) -> Outcome {
+  from script, self
   claim @vouches_for(result)
 
-  @play(edit draft, sale, approach, depth, lots) catch OutOfStock(short) {
+  sale = script.sale
+  script.play(edit draft, lots) catch OutOfStock(short) {
     offer = short.offer else panic("a schedule makes what nobody sells")
     return :capped(obstacles(short.recipe, [offer]))
   }
 
   if draft.pays() {
     {
-      origin = Origin { sale, shape: :chain(approach, depth), lots: lots.to_int() }
+      origin = Origin { script, scale: lots.to_int() }
       return @checked(draft.moves(), origin)
     } catch TooLarge(_) {
-      fewer = smaller_size(lots, draft.counts(), size => @pays_at(sale, approach, depth, size))
+      fewer = smaller_size(lots, draft.counts(), size => script.pays_at(size))
       if fewer == lots { return @uncounted(draft, sale.offer) }
       var smaller = Draft(@world, @market)
-      return @route_of_size(edit smaller, sale, approach, depth, fewer)
+      return @route_of_size(edit smaller, script, fewer)
     }
   }
 
@@ -401,63 +357,6 @@ fn Planner.route_of_size(
   if draft.sold_out is some(purchase) { return :capped([:offer(purchase)]) }
   if sale.max_lots is some(most) and lots == Amount(most) { return :capped(@waste_in(draft, sale)) }
   :nothing
-}
-
-fn Planner.pays_at(self, sale: Quote, approach: Approach, depth: Size, lots: Amount) -> Bool {
-  var draft = Draft(@world, @market)
-  @play(edit draft, sale, approach, depth, lots) catch OutOfStock(_) { return false }
-  draft.pays()
-}
-
-fn Planner.play(
-  self,
-  edit draft: Draft,
-  sale: Quote,
-  approach: Approach,
-  depth: Size,
-  lots: Amount,
-) {
-  item = @world.offers[sale.offer].item
-  draft.fetch(item, lots.times(Amount(sale.lot_size)), approach.costs, depth)
-  draft.sell(sale)
-  if approach.outlets is some(outlets) { @craft_leftovers(edit draft, outlets) }
-  draft.sell_leftovers()
-}
-
-// The same play, laid out for many sizes, and for a character who holds just these standings.
-fn Planner.chain(
-  self,
-  sale: Quote,
-  approach: Approach,
-  depth: Size,
-  standings: [StandingId],
-) -> Chain {
-  reuse: Reuse? = if approach.outlets is some(outlets) {
-    Reuse { outlets, costs: @costs }
-  } else {
-    none
-  }
-
-  Chain(@world, @market, standings, sale, approach.costs, depth, reuse)
-}
-
-fn Planner.craft_leftovers(self, edit draft: Draft, outlets: Outlets) {
-  for level in reverse 1..=outlets.deepest {
-    for item in draft.items() {
-      outlet = outlets.best(item, level) else continue
-      if outlet.depth == level and outlet.recipe is some(recipe) {
-        @use_up(edit draft, item, recipe)
-      }
-    }
-  }
-}
-
-// Runs the recipe as often as the bag's supply of the item allows, getting whatever else it needs.
-fn Planner.use_up(self, edit draft: Draft, item: ItemId, id: RecipeId) {
-  recipe = @world.recipes[id]
-  used = -recipe.gain(item)
-  runs = draft.held(item).minus(Amount(recipe.inputs[item] - used)).floor_div(Amount(used))
-  if runs.sign() > 0 { draft.run(id, runs, @costs) }
 }
 
 fn Planner.checked(self, take moves: List<Move>, take origin: Origin) -> Outcome {

@@ -182,12 +182,11 @@ test "a clash on a shorter chain isn't hidden by a deeper one that's too large t
 }
 
 // One chain is played at each size in turn, so this also shows that a play leaves nothing behind.
-fn Planner.compare_plays(self, sale: Quote, approach: Approach, depth: Size) {
-  everyone = List.filled_by(@world.standings.size, at => StandingId.at(@world.standings, at))
-  var chain = @chain(sale, approach, depth, everyone)
+fn compare_plays(script: Script) {
+  var chain = script.chain(script.world.all_standings())
   for lots in [1, 1000, 2, Int.max_value(), 7, 3] {
-    var draft = Draft(@world, @market)
-    @play(edit draft, sale, approach, depth, Amount(lots)) catch _ {
+    var draft = Draft(script.world, script.market)
+    script.play(edit draft, Amount(lots)) catch _ {
       expect chain.play(lots) fails _
       continue
     }
@@ -213,7 +212,7 @@ test "a chain that's laid out plays as a draft does" {
       for id: OfferId, offer in world.offers {
         if offer.side != :buys or offer.max_lots() == 0 { continue }
         for way in approach.costs.ways[offer.item] {
-          planner.compare_plays(list_price(world, id), approach, way.depth)
+          compare_plays(planner.script(list_price(world, id), :chain(approach, way.depth)))
         }
       }
     }

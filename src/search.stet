@@ -9,8 +9,9 @@ part hunt, spare
 
 import ./feeds { all_feeds }
 import ./market { RuledOut, shut_to_all }
-import ./planner { Obstacle, Origin, Planner }
+import ./planner { Obstacle, Planner }
 import ./route { Route, is_route_in }
+import ./script { Origin }
 import ./sizing { Worth }
 import ./standings { rivals_of }
 import ./stock
