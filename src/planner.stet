@@ -15,8 +15,8 @@ import ./repeats { Setback, fewest_turns, fewest_up_to }
 import ./route { Refusal, Route, check_route, is_route_in }
 import ./script { Approach, Course, Origin, Script }
 import ./sizing { Worth, best_size, earns_ever_more }
-import ./standings { find_clash }
 import ./steps { Move }
+import ./uncounted { loses_in_bulk, lots_to_outgrow, uncounted_draft, uncounted_turns }
 import ./world { Count, ItemId, OfferId, RecipeId, StandingId, World }
 
 // Something that's in a route's way, so that it's worth looking again without it.
@@ -114,51 +114,9 @@ pub fn Planner.plan_repeat(self, layout: Layout, sale: Quote) -> Outcome {
     match e {
       Setback(:limits) => :capped([])
       Setback(:out_of_reach) => :nothing
-      Setback(:too_large) | TooLarge(_) => if layout.is_sure {
-        @try_countless_turns(script)
-      } else {
-        :nothing
-      }
+      Setback(:too_large) | TooLarge(_) => uncounted_turns(script, @ruled_out.limited_stock)
       SoldOut(_) => panic("these turns have been played already")
     }
-  }
-}
-
-// Each try has twice the turns of the one before it.
-const countless_tries = 128
-
-// Whether stock and standings allow enough turns to pay, if a Chain can't count them.
-fn Planner.try_countless_turns(self, script: Script) -> Outcome {
-  claim result is not :found(_, _)
-
-  var turns = Amount(1)
-  for tries in 1..=countless_tries {
-    var draft = Draft(@world, @market)
-    script.play(edit draft, turns) catch OutOfStock(short) {
-      return if short.offer is none { :nothing } else { :capped([]) }
-    }
-
-    // With no limits, the survey has shown that enough turns pay.
-    will_pay = tries == countless_tries and @ruled_out.limited_stock
-    if will_pay or (draft.pays() and draft.has_traded(script.sale.offer)) {
-      return @uncounted(draft, script.sale.offer)
-    }
-
-    turns = turns.times(Amount(2))
-  }
-
-  :capped([])
-}
-
-// What a draft that pays comes to, if it's too large for `check_route`.
-fn Planner.uncounted(self, draft: Draft, sale: OfferId) -> Outcome {
-  from self
-  claim result is not :found(_, _)
-
-  if find_clash(@world, draft.standings()) is some(standing) {
-    :clash(standing)
-  } else {
-    :too_large(paying_price(@world, draft.recipes(), draft.quotes(), sale) else sale)
   }
 }
 
@@ -243,6 +201,8 @@ fn Planner.cheapest_route(self, sale: Quote, approach: Approach) -> Outcome {
   for way in reverse approach.costs.ways[@world.offers[sale.offer].item] {
     if not is_clearly_less(way.cost, sale.unit_price) { break }
     script = @script(sale, :chain(approach, way.depth))
+
+    // Most hopeful gaps aren't real, and one try in bulk shows that sooner than a try at each size.
     if approach.is_hopeful and loses_in_bulk(script) { continue }
     shorter = @smallest_route(script)
     if outcome is :found(longer, _) {
@@ -254,23 +214,6 @@ fn Planner.cheapest_route(self, sale: Quote, approach: Approach) -> Outcome {
   }
 
   outcome
-}
-
-// Enough lots that a tool or a lot's waste counts for no more than a rounding error does.
-const bulk_lots = 1_000_000_000_000
-
-// Enough lots for the least margin to make up for all that a draft of one lot spends.
-fn lots_to_outgrow(smallest: Draft) -> Amount {
-  smallest.outlay.plus(Amount(1)).times(Amount(Int.max_value()))
-}
-
-// Most hopeful gaps aren't real, and one try in bulk shows that sooner than a try at every size. It
-// takes more lots if even one is too large to count.
-fn loses_in_bulk(script: Script) -> Bool {
-  bulk = script.without_limits(Amount(bulk_lots))
-  if bulk.pays() or bulk.outlay.fits() { return not bulk.pays() }
-  smallest = script.without_limits(Amount(1))
-  smallest.outlay.fits() or not script.without_limits(lots_to_outgrow(smallest)).pays()
 }
 
 const sizes_tried_in_turn = 32
@@ -303,6 +246,8 @@ fn Planner.smallest_route(self, script: Script) -> Outcome {
   }
 
   if setback is :capped(causes) { return :capped(Set.of(waste + causes).keys()) }
+
+  // No size that fits in an Int pays, but a larger one may.
   lots = lots_to_outgrow(script.without_limits(Amount(1)))
   var draft = Draft(@world, @market)
   @route_of_size(edit draft, script, lots)
@@ -346,8 +291,9 @@ fn Planner.route_of_size(self, edit draft: Draft, script: Script, lots: Amount) 
       origin = Origin { script, scale: lots.to_int() }
       return @checked(draft.moves(), origin)
     } catch TooLarge(_) {
+      // A size that was passed over may pay too, and be small enough to count.
       fewer = smaller_size(lots, draft.counts(), size => script.pays_at(size))
-      if fewer == lots { return @uncounted(draft, sale.offer) }
+      if fewer == lots { return uncounted_draft(script, draft) }
       var smaller = Draft(@world, @market)
       return @route_of_size(edit smaller, script, fewer)
     }
