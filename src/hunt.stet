@@ -10,8 +10,8 @@ import ./feeds { Feeds, has_cycle_for }
 import ./layout { Layout, layouts_for }
 import ./market { Quote }
 import ./mixer { Line, guide_depth }
-import ./ratios { is_much_less }
 import ./schedule { schedule }
+import ./sizing { is_much_less }
 import ./standings { find_clash }
 import ./survey { Brief, Lead, Survey, has_scarce_inputs }
 

@@ -1,20 +1,16 @@
 // Compares an item's costs with what a vendor pays, and turns a gap into a route in whole items.
 import ./amount { Amount }
 import ./bag { SoldOut }
-import ./chain { Chain }
 import ./costs { Costs, is_clearly_less }
 import ./discounts { IndexedWorld }
 import ./draft { Draft, OutOfStock }
 import ./exact { TooLarge }
 import ./layout { Layout }
 import ./market { Market, Quote, RuledOut, list_price }
-import ./mixer { paying_price }
 import ./outlets { Outlets }
-import ./ratios { is_much_less, smaller_size }
-import ./repeats { Setback, fewest_turns, fewest_up_to }
 import ./route { Refusal, Route, check_route, is_route_in }
 import ./script { Approach, Course, Origin, Script }
-import ./sizing { Worth, best_size, earns_ever_more }
+import ./sizing { Setback, fewest_turns, sizes_tried_in_turn, smaller_size }
 import ./steps { Move }
 import ./uncounted { loses_in_bulk, lots_to_outgrow, uncounted_draft, uncounted_turns }
 import ./world { Count, ItemId, OfferId, RecipeId, StandingId, World }
@@ -35,7 +31,7 @@ pub type Outcome =
 
 pub type Planner {
   world: read World,
-  indexed: IndexedWorld,
+  pub readonly indexed: IndexedWorld,
   pub readonly ruled_out: RuledOut,
   pub readonly market: Market,
   pub readonly costs: Costs,
@@ -120,61 +116,6 @@ pub fn Planner.plan_repeat(self, layout: Layout, sale: Quote) -> Outcome {
   }
 }
 
-pub type Resized =
-  | better(Route)
-  | no_better
-  | ever_more(OfferId?)  // Ever larger batches earn ever more, by beating this price.
-
-// Looks for a size at which a limited route that `plan` found is worth more than `to_beat`. Each
-// size is priced for the route's own standings, so that none needs a further one, for a discount or
-// for a vendor.
-pub fn Planner.resize(self, route: Route, origin: Origin, to_beat: Worth) -> Resized {
-  claim if result is :better(resized) {
-    is_route_in(@indexed.world, resized) and resized.limit is not none
-  }
-
-  var chain = chain_for(route, origin)
-  if earns_ever_more(edit chain) {
-    return :ever_more(
-      paying_price(@world, chain.recipes(), chain.unlimited_quotes(), origin.script.sale.offer)
-    )
-  }
-
-  :better(best_size(@indexed, chain, origin.scale, to_beat) else return :no_better)
-}
-
-// The route, or a size of it that takes far fewer coins, if `plan` passed over one that pays.
-pub fn Planner.shrink(self, take route: Route, origin: Origin) -> Route {
-  proved require is_route_in(@indexed.world, route)
-  claim is_route_in(@indexed.world, result) and (result.limit is none) == (route.limit is none)
-
-  if origin.script.course is :repeat(_) or origin.scale <= sizes_tried_in_turn { return route }
-  var chain = chain_for(route, origin)
-  lots = fewest_up_to(edit chain, origin.scale) else return route
-  {
-    chain.play(lots)
-    smaller = check_route(@indexed, chain.moves())
-    is_alike = (smaller.limit is none) == (route.limit is none)
-    if is_alike and is_much_less(smaller.stake, route.stake) { return smaller }
-  } catch e {
-    match e {
-      TooLarge(_) => {}
-      SoldOut(_) | Refusal(_) => panic("a chain's play was refused: {e}")
-    }
-  }
-
-  route
-}
-
-// The play that the route came from, for a character who holds just its standings.
-fn chain_for(route: Route, origin: Origin) -> Chain {
-  from origin
-
-  origin.script.chain(route.standings) catch TooLarge(_) {
-    panic("this chain has been played already")
-  }
-}
-
 pub fn Planner.still_lowering(self) -> List<RecipeId> {
   @costs.still_lowering + @further_approaches().flat_map(approach => approach.costs.still_lowering)
 }
@@ -215,8 +156,6 @@ fn Planner.cheapest_route(self, sale: Quote, approach: Approach) -> Outcome {
 
   outcome
 }
-
-const sizes_tried_in_turn = 32
 
 // Whole lots leave waste, which a large enough route outgrows. So this tries ever larger ones. If
 // it overshoots a vendor's stock, it halves its way back to the largest that fits.

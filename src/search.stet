@@ -12,7 +12,7 @@ import ./market { RuledOut, shut_to_all }
 import ./planner { Obstacle, Planner }
 import ./route { Route, is_route_in }
 import ./script { Origin }
-import ./sizing { Worth }
+import ./sizing { Worth, resize, shrink }
 import ./standings { rivals_of }
 import ./stock
 import ./world { ItemId, OfferId, RecipeId, Source, StandingId, World }
@@ -269,7 +269,7 @@ fn Search.keep(edit self, planner: Planner, sale: OfferId, take route: Route, or
 
   @keep_best_size(planner, sale, route, origin)
   if not (@routes.get(sale) is some(known) and earns_as_much(known, route)) {
-    @routes[sale] = if route.limit is none { planner.shrink(route, origin) } else { route }
+    @routes[sale] = if route.limit is none { shrink(planner.indexed, route, origin) } else { route }
   }
 }
 
@@ -279,14 +279,14 @@ fn Search.keep_best_size(edit self, planner: Planner, sale: OfferId, route: Rout
   worth = @worth_of(route, sale) else return
   known = @sized.get(sale).map(other => @worth_of(other, sale)) else none
   to_beat = if known is some(other) and other.beats(worth) { other } else { worth }
-  match planner.resize(route, origin, to_beat) {
+  match resize(planner.indexed, route, origin, to_beat) {
     :better(resized) => @sized[sale] = resized
     :no_better => if known != to_beat { @sized[sale] = route }
     :ever_more(price) => {
       edit paying = @ever_more.get_or_insert(sale, price)
       if paying is none or price == sale { paying = price }
       if route.turn() is not none { @seeded.add(sale) }
-      small = planner.shrink(route, origin)
+      small = shrink(planner.indexed, route, origin)
       if (known?.total else 0) < (small.total_profit() else 0) { @sized[sale] = small }
     }
   }
