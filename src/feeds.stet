@@ -109,7 +109,8 @@ fn Feeds.recipes_in(self, flags: [Bool]) -> Set<RecipeId> {
   recipes
 }
 
-// A number for each item that a cycle leads to. No cycle leads to items with different numbers.
+// The region of each item that a cycle leads to. No cycle leads to items in different regions,
+// though cycles in two of them may share a supply, and so be in one sector.
 pub fn Feeds.regions(self) -> Map<ItemId, Int> {
   starts = @cycles().map(cycle => cycle[0])
   if starts.is_empty() { return Map() }

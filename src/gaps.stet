@@ -2,7 +2,8 @@
 import ./costs { Costs, is_clearly_less }
 import ./kept { Told, prices_beaten_by_kept }
 import ./market { Market, RuledOut, all_but_dependable, list_price, shut_to_all }
-import ./search { Findings, Reach }
+import ./reach { Reach }
+import ./search { Findings }
 import ./world { ItemId, OfferId, RecipeId, Source, World }
 
 pub data Gaps {

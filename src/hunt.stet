@@ -130,11 +130,6 @@ fn Search.hunt_as_each_rival(
   spent
 }
 
-// Detours around a loop that's too deep to report get this many data lines' worth of surveys, so
-// that low effort doesn't put a small world in doubt. One that looks clean gets more with effort.
-const detour_lines = 100_000
-const detour_lines_per_effort = 2_000
-
 // Any other mix does without one of these lines. A world that has a loop anyway gets no doubts.
 fn Search.hunt_without_each(
   edit self,
@@ -146,10 +141,8 @@ fn Search.hunt_without_each(
   var branch = hunt, spent = 0
   for line in lines {
     if branch.kept.has(line) { continue }
-    surveyed = @detours * @world.line_count()
     looks_clean = @routes.all((_, route) => route.limit is not none)
-    has_effort = looks_clean and surveyed / detour_lines_per_effort < @reach.effort
-    if surveyed >= detour_lines and not has_effort {
+    if not @reach.allows_detour(@world, @detours, looks_clean) {
       if looks_clean { @give_up_on(snags, branch) }
       break
     }
@@ -171,7 +164,7 @@ fn Search.hunt_around(edit self, hunt: Hunt, obstacles: [Obstacle], allowance: I
   for obstacle in obstacles {
     if obstacle is :recipe(id) and not branch.kept.add(:recipe(id)) { continue }
     for ruled_out in take @branches(hunt.ruled_out, obstacle) {
-      if @detours * @world.line_count() >= detour_lines { return spent }
+      if not @reach.allows_detour(@world, @detours) { return spent }
       @detours += 1
       branch.ruled_out = ruled_out
       spent += @hunt(branch, allowance - spent)

@@ -8,7 +8,7 @@ import ./costs { Costs }
 import ./feeds { Feeds, all_feeds, longest_chain }
 import ./market { Market, Quote, RuledOut, shut_to_all }
 import ./mixer { Blend, Line, Mixer, guide_depth }
-import ./search { Reach }
+import ./reach { Reach }
 import ./sectors { Sector, sectors_of }
 import ./standings { find_clash, rivals_of }
 import ./supply { Supply, has_stock_to_start }
@@ -77,16 +77,13 @@ type Verdict =
   | choose(StandingId)    // It may turn on this standing or a rival of it.
   | avoid
 
-// Beyond the effort, each round gets this many data lines' worth of mixes to go around.
-const detour_lines = 100_000
-
 fn Inquiry.prices(edit self) -> Set<OfferId> {
   (world, told, everyone) = (@world, @told, @world.all_standings())
   dependable = @supply(uncontested(world, everyone), :unlimited)
   if @sector.recipes.all(id => dependable.can_run(world.recipes[id])) { return Set() }
   @explained.extend(keepers(world, @sector.recipes.filter(id => told.recipes.has(id)), dependable))
   for is_for_one_offs in [true, false] {
-    @tries_left = max(@reach.effort, detour_lines / (@sector.recipes.size + @sector.items.size))
+    @tries_left = @reach.most_mixes(@sector.recipes.size + @sector.items.size)
     @given_up = none
     @look(Branch { is_for_one_offs, held: copy everyone })
   }

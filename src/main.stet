@@ -3,9 +3,10 @@ import cli
 import io
 import printf
 import ./gaps { find_gaps }
+import ./reach { Reach }
 import ./reader { BadWorld, WorldFile, read_world }
 import ./report { report }
-import ./search { Findings, Reach, search }
+import ./search { Findings, search }
 
 // Finds repeatable ways of turning coins into more coins in a game world's shops and recipes.
 //

@@ -1,5 +1,6 @@
+import ./reach { Reach }
 import ./samples { limited_in, world_of }
-import ./search { Reach, search }
+import ./search { search }
 
 const plates = "recipe 10 ingot + 1 coal -> 1 plate\nsalvage 1 plate -> 11 ingot\nvendor A\n"
 

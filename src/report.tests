@@ -1,8 +1,9 @@
 import ./discounts { IndexedWorld }
 import ./gaps { find_gaps }
+import ./reach { Reach }
 import ./route { check_route }
 import ./samples { world_of }
-import ./search { Reach, search }
+import ./search { search }
 import ./steps { Move }
 import ./world { OfferId, RecipeId }
 

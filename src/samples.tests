@@ -1,7 +1,8 @@
 // Helpers for tests that describe a world as text.
+import ./reach { Reach }
 import ./reader { WorldFile, read_world }
 import ./route { Route }
-import ./search { Reach, search }
+import ./search { search }
 import ./world { ItemId, World }
 
 // Each turn of the Smith's cycle gains an ingot, and 91 turns pay for the seed.

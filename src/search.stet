@@ -10,17 +10,13 @@ part hunt, spare
 import ./feeds { all_feeds }
 import ./market { RuledOut, shut_to_all }
 import ./planner { Obstacle, Planner }
+import ./reach { Reach, detour_lines }
 import ./route { Route, is_route_in }
 import ./script { Origin }
 import ./sizing { Worth, resize, shrink }
 import ./standings { rivals_of }
 import ./stock
 import ./world { ItemId, OfferId, RecipeId, Source, StandingId, World }
-
-pub data Reach {
-  depth: Size,   // The longest chain of recipes.
-  effort: Size,  // The most branches in a pass that isn't exhaustive.
-}
 
 pub data Findings {
   endless: List<Route>,

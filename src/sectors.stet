@@ -1,4 +1,8 @@
 // The parts of a world that share no item, so that each can be searched by itself.
+//
+// A sector isn't a region. Every item is in one sector, along with all that any recipe links it to.
+// A region, in feeds.stet, has only what some cycles lead to, and leaves out their supplies. So one
+// sector may hold several regions, or none.
 import graph { Graph }
 import ./world { ItemId, RecipeId, World }
 

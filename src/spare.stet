@@ -21,17 +21,9 @@ fn fewer_standings(route: Route) -> List<List<StandingId>> {
   choices.filter(fewer => 0 < fewer.size < held.size)
 }
 
-// Each try works out the whole world's costs again, and a large, broken world has thousands of
-// routes. Beyond the effort, tries get this many data lines' worth, which is ample for a small one.
-const retry_lines = 500_000
-
-fn Search.most_retries(self) -> Int {
-  max(@reach.effort, retry_lines / max(@world.line_count(), 1))
-}
-
 // Routes that come to the same standings share a try, and the tries that serve most come first.
 fn Search.shed_standings(edit self, sales: [OfferId], is_endless: Bool) {
-  var too_few = Map<OfferId, List<Set<StandingId>>>(), left = @most_retries()
+  var too_few = Map<OfferId, List<Set<StandingId>>>(), left = @reach.most_retries(@world)
   var open = copy sales
   while not open.is_empty() {
     var groups = Map<List<StandingId>, List<OfferId>>()
@@ -107,7 +99,7 @@ fn Search.follow_with_fewer(
   brief: Brief,
 ) -> Bool {
   for held in fewer_standings(route) {
-    if @retried_leads == @most_retries() { break }
+    if @retried_leads == @reach.most_retries(@world) { break }
     @retried_leads += 1
     fewer = RuledOut { ..ruled_out.holding_only(@world, held), limited_stock: route.limit is none }
     planner = Planner(@world, fewer, @reach.depth, uses_by_products: false)

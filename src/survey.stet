@@ -14,7 +14,7 @@ pub data Brief {
   open: Set<OfferId>,  // The prices that a lead may be for.
   // If not, the market's limited stock is only for seeds and tools.
   trades_limited_stock: Bool = false,
-  skipped: Set<Line> = Set(),  // So are these.
+  skipped: Set<Line> = Set(),  // No mix may use these lines.
 }
 
 // A mix that pays. Its cycles are new ones, and it may have none.
