@@ -38,7 +38,7 @@ fn Search.hunt_endless(edit self, sales: [OfferId]) {
   for id: RecipeId, recipe in @world.recipes { ids[recipe.source] = id }
   for sale in sales {
     if @region_of(sale) is none { continue }
-    if @routes.get(sale) is some(route) and route.limit is none {
+    if @ledger.shown_route(sale) is some(route) and route.limit is none {
       cycles = Feeds(@world, route.sources().filter_map(line => try ids.get(line))).cycles()
       if cycles.is_empty() { continue }
       @cycles.extend(cycles)
@@ -52,11 +52,7 @@ fn Search.hunt_endless(edit self, sales: [OfferId]) {
     _ = @hunt(Hunt { ruled_out: pass.ruled_out, brief: Brief { open: copy open } }, @reach.effort)
   }
 
-  for sale in @may_be_endless.keys().filter(sale => not @has_loop(sale)) {
-    _ = @routes.swap_remove(sale)
-    _ = @sized.swap_remove(sale)
-    _ = @ever_more.swap_remove(sale)
-  }
+  @ledger.drop_routes_in_doubt()
 }
 
 // The cycles that need limited stock only for a seed or a tool come first, so that a buyer who pays
@@ -67,7 +63,8 @@ fn Search.hunt_limited(edit self, sales: [OfferId]) {
     if not trades_limited_stock and not has_scarce_inputs(@world) { continue }
     for pass in passes(@world, is_endless: false) {
       if pass.uses_by_products { continue }
-      open = Set.of(sales.filter(sale => @region_of(sale) is not none and not @has_loop(sale)))
+      open =
+        Set.of(sales.filter(sale => @region_of(sale) is not none and not @ledger.has_loop(sale)))
       @detours = 0
       _ = @hunt(
         Hunt { ruled_out: pass.ruled_out, brief: Brief { open, trades_limited_stock } },
@@ -75,16 +72,6 @@ fn Search.hunt_limited(edit self, sales: [OfferId]) {
       )
     }
   }
-}
-
-fn Search.has_loop(self, sale: OfferId) -> Bool {
-  @routes.get(sale) is some(route) and route.limit is none
-}
-
-// The price has an endless loop, or will be listed as in doubt.
-fn Search.is_told_of(self, sale: OfferId) -> Bool {
-  if @routes.has(sale) { return @has_loop(sale) or @may_be_endless.has(sale) }
-  @too_large.has(sale) or @unfinished.has(sale)
 }
 
 fn Search.region_of(self, sale: OfferId) -> Int? { try @regions.get(@world.offers[sale].item) }
@@ -141,7 +128,7 @@ fn Search.hunt_without_each(
   var branch = hunt, spent = 0
   for line in lines {
     if branch.kept.has(line) { continue }
-    looks_clean = @routes.all((_, route) => route.limit is not none)
+    looks_clean = not @ledger.has_any_loop()
     if not @reach.allows_detour(@world, @detours, looks_clean) {
       if looks_clean { @give_up_on(snags, branch) }
       break
@@ -177,8 +164,9 @@ fn Search.hunt_around(edit self, hunt: Hunt, obstacles: [Obstacle], allowance: I
 }
 
 fn Search.give_up_on(edit self, snags: [Snag], hunt: Hunt) {
-  @unfinished.extend(snags.map(snag => snag.sale))
-  if hunt.ruled_out.limited_stock { @may_be_endless.extend(snags.map(snag => snag.sale)) }
+  for snag in snags {
+    @ledger.add_miss(snag.sale, :unfinished, of_endless_cycle: hunt.ruled_out.limited_stock)
+  }
 }
 
 // Records the routes that it finds.
@@ -225,9 +213,9 @@ fn Search.follow_leads(edit self, hunt: Hunt) -> List<Snag> {
 
 // A limited route may be to the same price, but it isn't the lead's if nobody can follow that.
 fn Search.accounts_for(self, lead: Lead, hunt: Hunt) -> Bool {
-  if @is_told_of(lead.sale) { return true }
+  if @ledger.is_told_of(lead.sale) { return true }
   not hunt.ruled_out.limited_stock
-    and @routes.has(lead.sale)
+    and @ledger.has_route(lead.sale)
     and find_clash(@world, lead.blend.standings(@world)) is none
 }
 
@@ -269,8 +257,7 @@ fn Search.keep_repeat(
 
   if @follow_with_fewer(planner.ruled_out, route, lead, brief) { return }
   @cycles.extend(lead.cycles)
-  sale = origin.script.sale.offer
-  if @has_loop(sale) { @further_loops.push(route) } else { @keep(planner, sale, route, origin) }
+  @ledger.add_repeat(@world, route, origin)
 }
 
 fn first_route(planner: Planner, layouts: [Layout], brief: Brief) -> Attempt {
@@ -319,8 +306,8 @@ fn Search.snag_in(edit self, planner: Planner, lead: Lead, miss: Miss, hunt: Hun
     :clash(standing) => return Snag { sale, fix: :choose(standing) }
     :too_large(price) => {
       // With no limits, the survey has shown that the lead's own price is beaten.
-      @too_large.add(if is_endless { sale } else { price })
-      if is_endless { @may_be_endless.add(sale) }
+      doubted = if is_endless { sale } else { price }
+      @ledger.add_miss(doubted, :too_large, of_endless_cycle: is_endless)
       return none
     }
     :no_seed if is_endless => return Snag {
@@ -328,7 +315,7 @@ fn Search.snag_in(edit self, planner: Planner, lead: Lead, miss: Miss, hunt: Hun
       fix: :avoid(lead.cycles.flat_map(cycle => cycle).map(id => Line.recipe(id))),
     }
     :nothing if is_endless => return Snag { sale, fix: :avoid(lead.blend.lines()) }
-    :capped => @capped.add(sale)
+    :capped => @ledger.add_miss(sale, :capped)
     :no_seed | :nothing => {}
   }
 

@@ -3,10 +3,11 @@ import cli
 import io
 import printf
 import ./gaps { find_gaps }
+import ./ledger { Findings }
 import ./reach { Reach }
 import ./reader { BadWorld, WorldFile, read_world }
 import ./report { report }
-import ./search { Findings, search }
+import ./search { search }
 
 // Finds repeatable ways of turning coins into more coins in a game world's shops and recipes.
 //

@@ -3,8 +3,8 @@ import printf
 import unicode
 import ./exact { TooLarge }
 import ./gaps { Gaps }
+import ./ledger { Findings }
 import ./route { Route }
-import ./search { Findings }
 import ./steps { Action, Step, lot_price }
 import ./stock { Limit, limits_only_tools }
 import ./world { Count, Discount, ItemId, Offer, Recipe, Source, World }

@@ -8,31 +8,15 @@
 part hunt, spare
 
 import ./feeds { all_feeds }
+import ./ledger { Findings, Ledger }
 import ./market { RuledOut, shut_to_all }
 import ./planner { Obstacle, Planner }
 import ./reach { Reach, detour_lines }
 import ./route { Route, is_route_in }
 import ./script { Origin }
-import ./sizing { Worth, resize, shrink }
 import ./standings { rivals_of }
 import ./stock
 import ./world { ItemId, OfferId, RecipeId, Source, StandingId, World }
-
-pub data Findings {
-  endless: List<Route>,
-  limited: List<Route>,
-  // Prices that look too generous, but whose routes can't be counted.
-  too_large: List<Source>,
-  // Prices that have no route yet, and had branches left when the effort ran out.
-  unfinished: List<Source>,
-  // Prices that have no route, but could be beaten in bulk if no limit stood in the way.
-  capped: List<Source>,
-  // Prices at which ever more turns earn ever more, or at which ever larger batches do, though
-  // their limited routes don't show it.
-  ever_more: Set<Source>,
-  // Recipes that one more round would have used, in any pass or branch.
-  still_lowering: Set<RecipeId>,
-}
 
 pub fn search(world: World, reach: Reach) -> Findings {
   claim every route in result.endless {
@@ -50,12 +34,12 @@ pub fn search(world: World, reach: Reach) -> Findings {
   }
 
   (replaceable, regions) = (replaceable_recipes(world), all_feeds(world).regions())
-  var state = Search { world, reach, offer_ids, replaceable, regions }
+  var state = Search { world, reach, offer_ids, replaceable, regions, ledger: Ledger(world) }
   for pass in passes(world, is_endless: true) { state.run(pass, sales) }
 
   // A limited route mustn't stand in for an endless one that's still in doubt.
   has_limits = world.offers.any(offer => offer.limit is not none)
-  cleared = sales.filter(sale => not state.too_large.has(sale) and not state.unfinished.has(sale))
+  cleared = sales.filter(sale => not state.ledger.has_doubt(sale))
   if has_limits {
     for pass in passes(world, is_endless: false) { state.run(pass, cleared) }
   }
@@ -68,10 +52,10 @@ pub fn search(world: World, reach: Reach) -> Findings {
   // Cycles come last, since even a pass with limited stock may find a loop, which keeps its list.
   state.hunt_endless(sales)
   if has_limits {
-    state.hunt_limited(cleared.filter(sale => not state.may_be_endless.has(sale)))
+    state.hunt_limited(cleared.filter(sale => not state.ledger.may_be_endless(sale)))
   }
 
-  state.findings(sales)
+  state.ledger.findings(sales, state.still_lowering)
 }
 
 // The recipes that yield an item that another line yields or sells. It's seldom worth a branch to
@@ -126,31 +110,20 @@ type Search {
   replaceable: Set<RecipeId>,
   regions: Map<ItemId, Int>,
   tried: Map<Branch, Set<OfferId>> = Map(),  // The sales that this pass has planned in each.
-  routes: Map<OfferId, Route> = Map(),  // As they were found. Only these steer the search.
-  sized: Map<OfferId, Route> = Map(),  // The limited route that's worth most, at its best size.
+  ledger: Ledger,
   cycles: List<List<RecipeId>> = [],  // Those that have a route.
-  further_loops: List<Route> = [],  // Cycles whose price has a loop by another cycle.
-  may_be_endless: Set<OfferId> = Set(),  // The hunt for endless cycles left these in doubt.
   detours: Int = 0,
   retried_leads: Int = 0,
-  // The sales whose routes are left small, and the price by which each earns ever more.
-  ever_more: Map<OfferId, OfferId?> = Map(),
-  seeded: Set<OfferId> = Set(),  // Those of them that a Repeat beats.
-  too_large: Set<OfferId> = Set(),
-  unfinished: Set<OfferId> = Set(),
-  capped: Set<OfferId> = Set(),
   still_lowering: Set<RecipeId> = Set(),
 }
-  claim every _, route in @routes { is_route_in(@world, route) }
-  claim every route in @further_loops { is_route_in(@world, route) }
-  claim every _, route in @sized { is_route_in(@world, route) and route.limit is not none }
+  claim @ledger.is_for(@world)
 
 // Returns all that the pass does without, and the sales that are left for it.
 fn Search.begin(edit self, pass: Pass, sales: [OfferId]) -> (RuledOut, List<OfferId>) {
   @tried.clear()
   var ruled_out = copy pass.ruled_out
   if pass.uses_by_products { ruled_out.offers.extend(@well_reported_offers()) }
-  open = @unsolved(sales).filter(sale => ruled_out.allows(@world, sale))
+  open = @ledger.unsolved(sales).filter(sale => ruled_out.allows(@world, sale))
   (ruled_out, open)
 }
 
@@ -159,12 +132,17 @@ fn Search.run(edit self, pass: Pass, sales: [OfferId]) {
 
   // A world that looks clean gets all the time it needs. In one that's known to be broken, a bad
   // price puts thousands of others in doubt, and it's quicker to mend it and run again.
-  if pass.is_exhaustive and @routes.is_empty() {
+  if pass.is_exhaustive and not @ledger.has_any_route() {
     _ = @explore(pass, ruled_out, open, Int.max_value())
-    if @routes.is_empty() { return }
+    if not @ledger.has_any_route() { return }
   }
 
-  _ = @explore(Pass { ..pass, is_exhaustive: false }, ruled_out, @unsolved(open), @reach.effort)
+  _ = @explore(
+    Pass { ..pass, is_exhaustive: false },
+    ruled_out,
+    @ledger.unsolved(open),
+    @reach.effort,
+  )
 }
 
 // Plans the sales, and then branches at each obstacle. Returns how many branches that took, which
@@ -185,19 +163,19 @@ fn Search.explore(
     until = spent + (allowance - spent).ceil_div(min(obstacles.size - index, sales.size))
     var left = copy blocked
     for branch in @branches(ruled_out, obstacle) {
-      if pass.is_exhaustive and not @routes.is_empty() { return spent }
+      if pass.is_exhaustive and @ledger.has_any_route() { return spent }
 
       // The buyer may require a standing that this branch does without.
       var open = left.filter(sale => branch.allows(@world, sale))
       if obstacle is not :clash(_) { open = @first_tries(branch, open) }
       if open.is_empty() { continue }
       if spent == until {
-        @unfinished.extend(open)
+        for sale in open { @ledger.add_miss(sale, :unfinished) }
         continue
       }
 
       spent += 1 + @explore(pass, branch, open, until - spent - 1)
-      left = @unsolved(left)
+      left = @ledger.unsolved(left)
     }
   }
 
@@ -242,60 +220,22 @@ fn Search.plan_all(
           blocked.get_or_insert(:offer(offer), []).push(sale)
         }
 
-        @keep(planner, sale, route, origin)
+        @ledger.add_route(@world, route, origin)
       }
       :clash(standing) => blocked.get_or_insert(:clash(standing), []).push(sale)
       :capped(obstacles) => {
-        @capped.add(sale)
+        @ledger.add_miss(sale, :capped)
         for obstacle in obstacles {
           if obstacle is :recipe(recipe) and not @replaceable.has(recipe) { continue }
           blocked.get_or_insert(obstacle, []).push(sale)
         }
       }
-      :too_large(price) => @too_large.add(price)
+      :too_large(price) => @ledger.add_miss(price, :too_large)
       :nothing => {}
     }
   }
 
   blocked
-}
-
-fn Search.keep(edit self, planner: Planner, sale: OfferId, take route: Route, origin: Origin) {
-  proved require planner.is_for(@world), is_route_in(@world, route)
-
-  @keep_best_size(planner, sale, route, origin)
-  if not (@routes.get(sale) is some(known) and earns_as_much(known, route)) {
-    @routes[sale] = if route.limit is none { shrink(planner.indexed, route, origin) } else { route }
-  }
-}
-
-fn Search.keep_best_size(edit self, planner: Planner, sale: OfferId, route: Route, origin: Origin) {
-  proved require planner.is_for(@world), is_route_in(@world, route)
-
-  worth = @worth_of(route, sale) else return
-  known = @sized.get(sale).map(other => @worth_of(other, sale)) else none
-  to_beat = if known is some(other) and other.beats(worth) { other } else { worth }
-  match resize(planner.indexed, route, origin, to_beat) {
-    :better(resized) => @sized[sale] = resized
-    :no_better => if known != to_beat { @sized[sale] = route }
-    :ever_more(price) => {
-      edit paying = @ever_more.get_or_insert(sale, price)
-      if paying is none or price == sale { paying = price }
-      if route.turn() is not none { @seeded.add(sale) }
-      small = shrink(planner.indexed, route, origin)
-      if (known?.total else 0) < (small.total_profit() else 0) { @sized[sale] = small }
-    }
-  }
-}
-
-// There's none for an endless route.
-fn Search.worth_of(self, route: Route, sale: OfferId) -> Worth? {
-  claim (result is none) == (route.limit is none)
-
-  line = @world.offers[sale].source
-  step = route.steps.last_where(each => each.action is :trade(offer, _) and offer.source == line)
-    else panic("a route makes its sale")
-  Worth { total: try route.total_profit(), size: step.times }
 }
 
 // Through by-products, one bad price can make nearly everything profitable, by routes of a thousand
@@ -305,11 +245,11 @@ const enough_routes = 10
 
 fn Search.well_reported_offers(self) -> List<OfferId> {
   var counts = Map<OfferId, Int>()
-  for _, route in @routes {
+  @ledger.for_each_route(route => {
     for step in route.steps {
       if step.action is :trade(offer, _) { counts.increment(@offer_ids[offer.source]) }
     }
-  }
+  })
 
   counts.filter((_, count) => count >= enough_routes).keys()
 }
@@ -317,82 +257,4 @@ fn Search.well_reported_offers(self) -> List<OfferId> {
 // The offer whose stock limits the route.
 fn Search.scarcest_offer(self, route: Route) -> OfferId? {
   @offer_ids[(try route.limit).offer.source]
-}
-
-fn earns_as_much(route: Route, other: Route) -> Bool {
-  total = route.total_profit() else return true
-  other.total_profit() is some(other_total) and total >= other_total
-}
-
-fn Search.unsolved(self, sales: [OfferId]) -> List<OfferId> {
-  sales.filter(sale => not @routes.has(sale))
-}
-
-fn Search.findings(self, sales: [OfferId]) -> Findings {
-  Findings {
-    endless: @endless_loops(sales),
-    limited: by_total(@limited_routes(sales)),
-    too_large: @unsolved_lines(sales, @too_large),
-    unfinished: @unsolved_lines(sales, @unfinished),
-    capped: @unsolved_lines(sales, @capped.difference(@too_large.union(@unfinished))),
-    ever_more: Set.of(
-      @ever_more
-        .filter((sale, _) => @seeded.has(sale) or not stock.limits_only_tools(@sized[sale].steps))
-        .filter_map((_, price) => @world.offers[try price].source)
-    ),
-    still_lowering: @still_lowering,
-  }
-}
-
-fn Search.endless_loops(self, sales: [OfferId]) -> List<Route> {
-  claim every route in result { is_route_in(@world, route) and route.limit is none }
-
-  var loops = List<Route>(), seen = Set<List<Source>>()
-  for sale in sales {
-    route = @routes.get(sale) else continue
-    if route.limit is none and seen.add(route.sources()) { loops.push(route) }
-  }
-
-  for route in @further_loops {
-    if route.limit is none and seen.add(route.sources()) { loops.push(route) }
-  }
-
-  // A short loop is closest to the mistake, and longer ones often just build on it.
-  loops.sort_by(route => (route.steps.size + (route.turn()?.size else 0), -route.profit))
-  loops
-}
-
-fn Search.limited_routes(self, sales: [OfferId]) -> List<Route> {
-  claim every route in result { is_route_in(@world, route) and route.limit is not none }
-
-  var routes = List<Route>(), seen = Set<List<Source>>()
-  for sale in sales {
-    route = @sized.get(sale) else continue
-    if @routes[sale].limit is none { continue }
-
-    // No size of these is best, so of two with the same lines the first stays, as with loops.
-    if @ever_more.has(sale) and not seen.add(route.sources()) { continue }
-    routes.push(route)
-  }
-
-  routes
-}
-
-// Puts the largest total first, and keeps the first of any routes that use the same lines.
-fn by_total(take routes: List<Route>) -> List<Route> {
-  claim every route in result {
-    any given in routes { identical(route, given) }
-  }
-
-  var sorted = routes, distinct = List<Route>(), seen = Set<List<Source>>()
-  sorted.sort_with((a, b) => not earns_as_much(b, a))
-  for route in take sorted {
-    if seen.add(route.sources()) { distinct.push(route) }
-  }
-
-  distinct
-}
-
-fn Search.unsolved_lines(self, sales: [OfferId], among: Set<OfferId>) -> List<Source> {
-  @unsolved(sales).filter(sale => among.has(sale)).map(sale => @world.offers[sale].source)
 }

@@ -28,7 +28,7 @@ fn Search.shed_standings(edit self, sales: [OfferId], is_endless: Bool) {
   while not open.is_empty() {
     var groups = Map<List<StandingId>, List<OfferId>>()
     for sale in open {
-      if @has_loop(sale) != is_endless { continue }
+      if @ledger.has_loop(sale) != is_endless { continue }
       held = @next_try(sale, too_few.get(sale) else []) else continue
       groups.get_or_insert(held, []).push(sale)
     }
@@ -46,8 +46,7 @@ fn Search.shed_standings(edit self, sales: [OfferId], is_endless: Bool) {
 
 // The standings to try next for this price. Each set in `too_few` has found no route to it.
 fn Search.next_try(self, sale: OfferId, too_few: [Set<StandingId>]) -> List<StandingId>? {
-  shown = if @has_loop(sale) { @routes[sale] } else { try @sized.get(sale) }
-  try fewer_standings(shown).first_where(held => {
+  try fewer_standings(try @ledger.shown_route(sale)).first_where(held => {
     @world.offers[sale].is_open_to(held) and not too_few.any(tried => tried.has_all(Set.of(held)))
   })
 }
@@ -60,33 +59,15 @@ fn Search.retry(
   sales: [OfferId],
   branches: Int,
 ) -> (List<OfferId>, Int) {
-  var old_routes = Map<OfferId, Route>(), old_sized = Map<OfferId, Route>(), spent = 0
-  for sale in sales {
-    invariant every _, route in old_routes { is_route_in(@world, route) }
-    invariant every _, route in old_sized { is_route_in(@world, route) and route.limit is not none }
-
-    if @routes.swap_remove(sale) is some(route) { old_routes[sale] = route }
-    if @sized.swap_remove(sale) is some(route) { old_sized[sale] = route }
-  }
-
+  @ledger.set_routes_aside(sales)
+  var spent = 0
   for pass in passes_for(@world, ruled_out) {
     (within, open) = @begin(pass, sales)
     if not open.is_empty() { spent += 1 + @explore(pass, within, open, branches) }
   }
 
-  // A price that now has a loop keeps its old size, as it would in any pass.
-  missed = @unsolved(sales)
-  for sale in sales {
-    invariant every _, route in old_routes { is_route_in(@world, route) }
-    invariant every _, route in old_sized { is_route_in(@world, route) and route.limit is not none }
-
-    if not @routes.has(sale) and old_routes.swap_remove(sale) is some(route) {
-      @routes[sale] = route
-    }
-
-    if not @sized.has(sale) and old_sized.swap_remove(sale) is some(route) { @sized[sale] = route }
-  }
-
+  missed = @ledger.unsolved(sales)
+  @ledger.put_routes_back()
   (missed, spent)
 }
 
