@@ -51,6 +51,15 @@ pub fn shut_to_all(world: World) -> RuledOut {
   RuledOut { offers }
 }
 
+// What a search does without, in turn, so that a route needs no standing if it can do without. The
+// first is for an outsider, who holds none. The second, if standings matter, has them all at once.
+pub fn outsider_and_insider(world: World, limited_stock: Bool) -> List<RuledOut> {
+  insider = RuledOut { ..shut_to_all(world), limited_stock }
+  outsider = insider.holding_only(world, [])
+  if world.discounts.is_empty() and not world.has_requirements() { return [outsider] }
+  [outsider, insider]
+}
+
 // Leaves the offers that no character runs out of, or is barred from by a rival standing.
 pub fn all_but_dependable(world: World) -> RuledOut {
   RuledOut {

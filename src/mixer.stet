@@ -5,6 +5,7 @@ import ./costs { Costs }
 import ./fraction { Fraction }
 import ./market { Quote }
 import ./simplex { Activity, Mix, Simplex }
+import ./standings { find_clash }
 import ./turns { gains_of }
 import ./world { ItemId, OfferId, RecipeId, StandingId, World }
 
@@ -25,6 +26,9 @@ pub fn Blend.lines(self) -> List<Line> {
 pub fn Blend.standings(self, world: World) -> List<StandingId> {
   @trades.flat_map(quote => quote.standings(world))
 }
+
+// One of the standings that its trades call for, if they call for a rival of it too.
+pub fn Blend.clash(self, world: World) -> StandingId? { find_clash(world, @standings(world)) }
 
 pub type Mixer {
   world: read World,

@@ -11,6 +11,7 @@ import ./outlets { Outlets }
 import ./route { Refusal, Route, check_route, is_route_in }
 import ./script { Approach, Course, Origin, Script }
 import ./sizing { Setback, fewest_turns, sizes_tried_in_turn, smaller_size }
+import ./standings { rivals_of }
 import ./steps { Move }
 import ./uncounted { loses_in_bulk, lots_to_outgrow, uncounted_draft, uncounted_turns }
 import ./world { Count, ItemId, OfferId, RecipeId, StandingId, World }
@@ -20,6 +21,18 @@ pub type Obstacle =
   | clash(StandingId)  // The route needs this standing and a rival of it.
   | offer(OfferId)     // The vendor trades too few, or sells more at once than can be sold on.
   | recipe(RecipeId)   // A run takes more than is in stock, or makes more than can be sold on.
+
+// The branches that do without it. Those for a clash cover every character between them.
+pub fn Obstacle.branches(self, world: World, ruled_out: RuledOut) -> List<RuledOut> {
+  match self {
+    :clash(standing) => [
+      ruled_out.with_standings(rivals_of(world, standing)),
+      ruled_out.with_standings([standing]),
+    ]
+    :offer(offer) => [ruled_out.with_offer(offer)]
+    :recipe(recipe) => [ruled_out.with_recipe(recipe)]
+  }
+}
 
 pub type Outcome =
   | found(Route, Origin)

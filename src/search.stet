@@ -5,16 +5,14 @@
 // once. Few prices can be beaten even then. Where a route needs two rival standings, the search
 // splits in two, and between them the branches cover every character. Cycles that need more turns
 // than the depth allows are left to hunt.stet.
-part hunt, spare
+part spare
 
-import ./feeds { all_feeds }
+import ./hunt { Hunter }
 import ./ledger { Findings, Ledger }
-import ./market { RuledOut, shut_to_all }
+import ./market { RuledOut, outsider_and_insider }
 import ./planner { Obstacle, Planner }
-import ./reach { Reach, detour_lines }
+import ./reach { Reach }
 import ./route { Route, is_route_in }
-import ./script { Origin }
-import ./standings { rivals_of }
 import ./stock
 import ./world { ItemId, OfferId, RecipeId, Source, StandingId, World }
 
@@ -33,8 +31,8 @@ pub fn search(world: World, reach: Reach) -> Findings {
     offer_ids[offer.source] = id
   }
 
-  (replaceable, regions) = (replaceable_recipes(world), all_feeds(world).regions())
-  var state = Search { world, reach, offer_ids, replaceable, regions, ledger: Ledger(world) }
+  replaceable = replaceable_recipes(world)
+  var state = Search { world, reach, offer_ids, replaceable, ledger: Ledger(world) }
   for pass in passes(world, is_endless: true) { state.run(pass, sales) }
 
   // A limited route mustn't stand in for an endless one that's still in doubt.
@@ -50,12 +48,10 @@ pub fn search(world: World, reach: Reach) -> Findings {
   }
 
   // Cycles come last, since even a pass with limited stock may find a loop, which keeps its list.
-  state.hunt_endless(sales)
-  if has_limits {
-    state.hunt_limited(cleared.filter(sale => not state.ledger.may_be_endless(sale)))
-  }
-
-  state.ledger.findings(sales, state.still_lowering)
+  var hunter = Hunter(world, reach, replaceable, take state.ledger)
+  hunter.hunt_endless(sales)
+  if has_limits { hunter.hunt_limited(cleared) }
+  hunter.ledger.findings(sales, take state.still_lowering)
 }
 
 // The recipes that yield an item that another line yields or sells. It's seldom worth a branch to
@@ -77,13 +73,15 @@ fn replaceable_recipes(world: World) -> Set<RecipeId> {
 // An exhaustive pass takes any number of branches, until the world's first loop is found.
 type Pass { ruled_out: RuledOut, uses_by_products: Bool = false, is_exhaustive: Bool = false }
 
-// Each pass takes the prices that earlier ones found no route to. So a route needs no standing if
-// it can do without, and the quick passes leave little for the slow ones.
+// Each pass takes the prices that earlier ones found no route to, so the quick passes leave little
+// for the slow ones.
 fn passes(world: World, is_endless: Bool) -> List<Pass> {
-  insider = RuledOut { ..shut_to_all(world), limited_stock: is_endless }
-  list = passes_for(world, insider.holding_only(world, []))
-  if world.discounts.is_empty() and not world.has_requirements() { return list }
-  list + passes_for(world, insider, is_exhaustive: is_endless)
+  var list = List<Pass>()
+  for index, ruled_out in outsider_and_insider(world, limited_stock: is_endless) {
+    list.append(passes_for(world, ruled_out, is_exhaustive: is_endless and index > 0))
+  }
+
+  list
 }
 
 fn passes_for(world: World, ruled_out: RuledOut, is_exhaustive: Bool = false) -> List<Pass> {
@@ -107,13 +105,9 @@ type Search {
   world: read World,
   reach: Reach,
   offer_ids: Map<Source, OfferId>,
-  replaceable: Set<RecipeId>,
-  regions: Map<ItemId, Int>,
-  tried: Map<Branch, Set<OfferId>> = Map(),  // The sales that this pass has planned in each.
+  replaceable: read Set<RecipeId>,
   ledger: Ledger,
-  cycles: List<List<RecipeId>> = [],  // Those that have a route.
-  detours: Int = 0,
-  retried_leads: Int = 0,
+  tried: Map<Branch, Set<OfferId>> = Map(),  // The sales that this pass has planned in each.
   still_lowering: Set<RecipeId> = Set(),
 }
   claim @ledger.is_for(@world)
@@ -162,7 +156,7 @@ fn Search.explore(
     // One knotty sale mustn't use up the others' shares. A sale's own obstacles needn't divide it.
     until = spent + (allowance - spent).ceil_div(min(obstacles.size - index, sales.size))
     var left = copy blocked
-    for branch in @branches(ruled_out, obstacle) {
+    for branch in obstacle.branches(@world, ruled_out) {
       if pass.is_exhaustive and @ledger.has_any_route() { return spent }
 
       // The buyer may require a standing that this branch does without.
@@ -188,17 +182,6 @@ fn Search.first_tries(edit self, branch: RuledOut, sales: [OfferId]) -> List<Off
   untried = sales.filter(sale => not tried.has(sale))
   tried.extend(untried)
   untried
-}
-
-fn Search.branches(self, ruled_out: RuledOut, obstacle: Obstacle) -> List<RuledOut> {
-  match obstacle {
-    :clash(standing) => [
-      ruled_out.with_standings(rivals_of(@world, standing)),
-      ruled_out.with_standings([standing]),
-    ]
-    :offer(offer) => [ruled_out.with_offer(offer)]
-    :recipe(recipe) => [ruled_out.with_recipe(recipe)]
-  }
 }
 
 // Records the routes that it finds, and returns the sales that each obstacle is in the way of.

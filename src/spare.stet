@@ -6,7 +6,7 @@ part of search
 
 // The standings to try in place of the route's: just its vendors', and then all but each one. The
 // first passes have tried having none.
-fn fewer_standings(route: Route) -> List<List<StandingId>> {
+pub fn fewer_standings(route: Route) -> List<List<StandingId>> {
   var required = Set<StandingId>()
   for step in route.steps {
     if step.action is :trade(offer, _) and offer.requirement is some(requirement) {
@@ -69,23 +69,4 @@ fn Search.retry(
   missed = @ledger.unsolved(sales)
   @ledger.put_routes_back()
   (missed, spent)
-}
-
-// Returns whether the lead has a route with fewer standings than this one, and records it if so.
-fn Search.follow_with_fewer(
-  edit self,
-  ruled_out: RuledOut,
-  route: Route,
-  lead: Lead,
-  brief: Brief,
-) -> Bool {
-  for held in fewer_standings(route) {
-    if @retried_leads == @reach.most_retries(@world) { break }
-    @retried_leads += 1
-    fewer = RuledOut { ..ruled_out.holding_only(@world, held), limited_stock: route.limit is none }
-    planner = Planner(@world, fewer, @reach.depth, uses_by_products: false)
-    if @follow(planner, lead, brief) is none { return true }
-  }
-
-  false
 }
