@@ -1,6 +1,6 @@
 // What a search couldn't see, so that a builder knows how far to trust a clean report.
 import ./costs { Costs, is_clearly_less }
-import ./kept { Told, prices_beaten_by_kept }
+import ./inquiry { Told, prices_beaten_by_kept }
 import ./ledger { Findings }
 import ./market { Market, RuledOut, all_but_dependable, list_price, shut_to_all }
 import ./reach { Reach }

@@ -4,6 +4,7 @@
 // two, as the ordinary search does, but only for the region that the lead's price is in.
 part leads
 
+import ./detours { Fix }
 import ./feeds { Feeds, all_feeds }
 import ./ledger { Ledger }
 import ./market { RuledOut, outsider_and_insider }
@@ -36,18 +37,16 @@ pub fn Hunter.new(
   Hunter { world, reach, replaceable, regions: all_feeds(world).regions(), ledger }
 }
 
-// Earlier branches have done without each of the `kept` lines, so this one needn't.
-type Hunt { ruled_out: RuledOut, brief: Brief, kept: Set<Line> = Set() }
+type Hunt { ruled_out: RuledOut, brief: Brief }
 
 fn Hunt.is_endless(self) -> Bool { @ruled_out.limited_stock }
 
 // A lead that came to no route, and whose tax may have hidden one that would.
-type Snag { sale: OfferId, fix: Fix }
+type Snag { sale: OfferId, remedy: Remedy }
 
-type Fix =
-  | choose(StandingId)
-  | avoid(List<Line>)
-  | detour(List<Obstacle>)  // This is for a limited cycle, so it may be given up with no doubt.
+type Remedy =
+  | needed(Fix)               // Giving up on this may put the price in doubt.
+  | optional(List<Obstacle>)  // This is for a limited cycle, so it may be given up with no doubt.
 
 pub fn Hunter.hunt_endless(edit self, sales: [OfferId]) {
   if @regions.is_empty() { return }
@@ -101,10 +100,10 @@ fn Hunter.hunt(edit self, hunt: Hunt, allowance: Int) -> Int {
     share = (allowance - spent).ceil_div(groups.size - index)
     var local = copy hunt
     local.brief.open.retain(sale => @region_of(sale) == @region_of(snags[0].sale))
-    spent += match snags[0].fix {
-      :choose(standing) => @hunt_as_each_rival(local, standing, snags, share)
-      :avoid(lines) => @hunt_without_each(local, lines, snags, share)
-      :detour(obstacles) => @hunt_around(local, obstacles, share)
+    spent += match snags[0].remedy {
+      :needed(:choose(standing)) => @hunt_as_each_rival(local, standing, snags, share)
+      :needed(:avoid(lines)) => @hunt_without_each(local, lines, snags, share)
+      :optional(obstacles) => @hunt_around(local, obstacles, share)
     }
   }
 
@@ -132,7 +131,7 @@ fn Hunter.hunt_as_each_rival(
   spent
 }
 
-// Any other mix does without one of these lines. A world that has a loop anyway gets no doubts.
+// Takes a detour around each line. A world that has a loop anyway gets no doubts.
 fn Hunter.hunt_without_each(
   edit self,
   take hunt: Hunt,
@@ -142,7 +141,7 @@ fn Hunter.hunt_without_each(
 ) -> Int {
   var branch = hunt, spent = 0
   for line in lines {
-    if branch.kept.has(line) { continue }
+    if not branch.brief.detour.skip(line) { continue }
     looks_clean = not @ledger.has_any_loop()
     if not @reach.allows_detour(@world, @detours, looks_clean) {
       if looks_clean { @give_up_on(snags, branch) }
@@ -150,10 +149,8 @@ fn Hunter.hunt_without_each(
     }
 
     @detours += 1
-    branch.brief.skipped.add(line)
     spent += @hunt(branch, allowance - spent)
-    _ = branch.brief.skipped.swap_remove(line)
-    branch.kept.add(line)
+    branch.brief.detour.spare(line)
   }
 
   spent
@@ -164,7 +161,7 @@ fn Hunter.hunt_around(edit self, hunt: Hunt, obstacles: [Obstacle], allowance: I
   var branch = copy hunt, spent = 0
   known = @cycles.size
   for obstacle in obstacles {
-    if obstacle is :recipe(id) and not branch.kept.add(:recipe(id)) { continue }
+    if obstacle is :recipe(id) and not branch.brief.detour.spared.add(:recipe(id)) { continue }
     for ruled_out in take obstacle.branches(@world, hunt.ruled_out) {
       if not @reach.allows_detour(@world, @detours) { return spent }
       @detours += 1

@@ -72,10 +72,10 @@ fn Hunter.worth_a_branch(self, take snags: List<Snag>, survey: Survey) -> List<S
   var leads = Map<Int?, Int>(), left = snags
   for lead in survey.leads { leads.increment(@region_of(lead.sale)) }
   left.retain(snag => {
-    snag.fix is not :detour(_) or leads[@region_of(snag.sale)] * @world.line_count() <= detour_lines
+    snag.remedy is :needed(_) or leads[@region_of(snag.sale)] * @world.line_count() <= detour_lines
   })
 
-  left.sort_by(snag => snag.fix is :detour(_))
+  left.sort_by(snag => snag.remedy is :optional(_))
   left
 }
 
@@ -185,24 +185,24 @@ fn Hunter.record_miss(edit self, lead: Lead, cause: Cause, hunt: Hunt) {
 
 // There's none if its price is put in doubt instead, or if there's no way around it.
 fn Hunter.snag_in(self, planner: Planner, lead: Lead, cause: Cause, hunt: Hunt) -> Snag? {
-  Snag { sale: lead.sale, fix: try @fix_for(planner, lead, cause, hunt) }
+  Snag { sale: lead.sale, remedy: try @remedy_for(planner, lead, cause, hunt) }
 }
 
-fn Hunter.fix_for(self, planner: Planner, lead: Lead, cause: Cause, hunt: Hunt) -> Fix? {
+fn Hunter.remedy_for(self, planner: Planner, lead: Lead, cause: Cause, hunt: Hunt) -> Remedy? {
   if lead.blend.clash(@world) is some(standing) {
     is_needed = hunt.is_endless() or not lead.cycles.is_empty()
-    return if is_needed { :choose(standing) } else { :detour([:clash(standing)]) }
+    return if is_needed { :needed(:choose(standing)) } else { :optional([:clash(standing)]) }
   }
 
   match cause {
-    :clash(standing) => :choose(standing)
+    :clash(standing) => :needed(:choose(standing))
     :too_large(_) => none
     _ if not hunt.is_endless() => {
       obstacles = @obstacles_to(planner, lead)
-      if obstacles.is_empty() { none } else { :detour(obstacles) }
+      if obstacles.is_empty() { none } else { :optional(obstacles) }
     }
-    :no_seed => :avoid(lead.cycles.flat_map(cycle => cycle).map(id => Line.recipe(id)))
-    :nothing => :avoid(lead.blend.lines())
+    :no_seed => :needed(:avoid(lead.cycles.flat_map(cycle => cycle).map(id => Line.recipe(id))))
+    :nothing => :needed(:avoid(lead.blend.lines()))
     :capped => none
   }
 }

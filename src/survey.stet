@@ -4,6 +4,7 @@
 // the next one shows. A mix without a cycle is found too, and its tax may hide a cycle. So it's
 // passed on, for the search to look again without each of its lines.
 import ./costs { Costs }
+import ./detours { Detour }
 import ./feeds { Feeds }
 import ./market { Market, Quote, RuledOut, all_but_dependable }
 import ./mixer { Blend, Line, Mixer }
@@ -14,7 +15,7 @@ pub data Brief {
   open: Set<OfferId>,  // The prices that a lead may be for.
   // If not, the market's limited stock is only for seeds and tools.
   trades_limited_stock: Bool = false,
-  skipped: Set<Line> = Set(),  // No mix may use these lines.
+  detour: Detour = Detour {},  // No mix may use the lines that this skips.
 }
 
 // A mix that pays. Its cycles are new ones, and it may have none.
@@ -91,8 +92,8 @@ fn Brief.mixer(
     quotes.extend(market.buyers[item].filter(quote => @allows(quote)))
   }
 
-  quotes.retain(quote => not @skipped.has(:offer(quote.offer)))
-  Mixer(world, recipes.filter(id => not @skipped.has(:recipe(id))), quotes, costs)
+  quotes.retain(quote => not @detour.skipped.has(:offer(quote.offer)))
+  Mixer(world, recipes.filter(id => not @detour.skipped.has(:recipe(id))), quotes, costs)
 }
 
 pub fn Brief.allows(self, quote: Quote) -> Bool { @trades_limited_stock or not quote.is_limited() }

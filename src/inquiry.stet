@@ -5,6 +5,7 @@
 // It looks for a mix that pays with no limited trades, and that one character can start, but only
 // with limited stock. Any other mix that pays may hide such a one, so this looks again around it.
 import ./costs { Costs }
+import ./detours { Detour, Fix }
 import ./feeds { Feeds, all_feeds, longest_chain }
 import ./market { Market, Quote, RuledOut, shut_to_all }
 import ./mixer { Blend, Line, Mixer, guide_depth }
@@ -48,7 +49,7 @@ type Inquiry {
   reach: Reach,
   told: read Told,
   sector: read Sector,
-  supplies: Map<(List<StandingId>, Stock), Frozen<Supply>> = Map(),
+  supplies: Map<(List<StandingId>, SupplyBasis), Frozen<Supply>> = Map(),
   named: Set<OfferId> = Set(),
   explained: Set<RecipeId> = Set(),  // These keep a tool or a seed that the report tells of.
   tries_left: Int = 0,
@@ -56,7 +57,7 @@ type Inquiry {
 }
 
 // What a Supply is of: whether it takes limited stock, and its depth, if that isn't the search's.
-table Stock              | has_limited: Bool | depth: Size? {
+table SupplyBasis        | has_limited: Bool | depth: Size? {
   on_sale                | true              | 0
   unlimited              | false             | none
   limited_too            | true              | none
@@ -64,18 +65,17 @@ table Stock              | has_limited: Bool | depth: Size? {
   all_at_any_depth       | true              | Size.largest()
 }
 
-// A branch does without the `skipped` lines. Earlier ones have done without each of the `spared`.
-data Branch {
+// One look for mixes, as a character who holds some standings, and around some lines.
+data Probe {
   is_for_one_offs: Bool,
   held: List<StandingId>,  // These may still clash.
-  skipped: Set<Line> = Set(),
-  spared: Set<Line> = Set(),
+  detour: Detour = Detour {},
 }
 
-type Verdict =
-  | kept(List<RecipeId>)  // These recipes keep its tools and seeds.
-  | choose(StandingId)    // It may turn on this standing or a rival of it.
-  | avoid
+// What a mix that pays is to the inquiry.
+type Appraisal =
+  | kept_by(List<RecipeId>)  // These recipes keep its tools and seeds.
+  | in_the_way(Fix)
 
 fn Inquiry.prices(edit self) -> Set<OfferId> {
   (world, told, everyone) = (@world, @told, @world.all_standings())
@@ -85,7 +85,7 @@ fn Inquiry.prices(edit self) -> Set<OfferId> {
   for is_for_one_offs in [true, false] {
     @tries_left = @reach.most_mixes(@sector.recipes.size + @sector.items.size)
     @given_up = none
-    @look(Branch { is_for_one_offs, held: copy everyone })
+    @look(Probe { is_for_one_offs, held: copy everyone })
   }
 
   // Nothing else would tell of what the mixes that are left may hide.
@@ -96,33 +96,34 @@ fn Inquiry.prices(edit self) -> Set<OfferId> {
   @named
 }
 
-fn Inquiry.look(edit self, branch: Branch) {
-  var mixer = @mixer_for(branch) else return
-  var snag: (Blend, Verdict)? = none
+fn Inquiry.look(edit self, probe: Probe) {
+  var mixer = @mixer_for(probe) else return
+  var snag: (OfferId, Fix)? = none
   while mixer.paying_blend() is some(blend) {
-    if blend.lines().first_where(line => not @is_open(line, branch)) is some(line) {
+    if blend.lines().first_where(line => not @is_open(line, probe)) is some(line) {
       mixer.tax(blend, line)
       continue
     }
 
-    verdict = @verdict_on(blend, branch.held)
-    if verdict is :kept(recipes) {
-      one_offs = blend.sales.filter(id => @told.one_offs.has(id))
-      @named.extend(if one_offs.is_empty() { blend.sales[..1] } else { one_offs[..] })
-      @explained.extend(recipes)
-      continue
+    match take @appraise(blend, probe.held) {
+      :kept_by(recipes) => {
+        one_offs = blend.sales.filter(id => @told.one_offs.has(id))
+        @named.extend(if one_offs.is_empty() { blend.sales[..1] } else { one_offs[..] })
+        @explained.extend(recipes)
+        continue
+      }
+      :in_the_way(fix) => if snag is none { snag = (blend.sales[0], fix) }
     }
 
-    if snag is none { snag = (copy blend, verdict) }
     @tries_left -= 1
     if @tries_left <= 0 { break }
     mixer.tax(blend, :offer(blend.sales[0]))
   }
 
-  (blend, verdict) = snag else return
-  for next in @branches(branch, blend, verdict) {
+  (sale, fix) = snag else return
+  for next in @probes_for(probe, fix) {
     if @tries_left <= 0 {
-      @given_up = blend.sales[0]
+      @given_up = sale
       return
     }
 
@@ -131,62 +132,66 @@ fn Inquiry.look(edit self, branch: Branch) {
 }
 
 // Between them, they cover every character and every other mix.
-fn Inquiry.branches(self, branch: Branch, blend: Blend, verdict: Verdict) -> List<Branch> {
-  if verdict is :choose(standing) {
-    rivals = rivals_of(@world, standing)
-    return [
-      Branch { ..branch, held: branch.held.filter(each => not rivals.has(each)) },
-      Branch { ..branch, held: branch.held.filter(each => each != standing) },
-    ]
-  }
+fn Inquiry.probes_for(self, probe: Probe, fix: Fix) -> List<Probe> {
+  match fix {
+    :choose(standing) => {
+      rivals = rivals_of(@world, standing)
+      [
+        Probe { ..probe, held: probe.held.filter(each => not rivals.has(each)) },
+        Probe { ..probe, held: probe.held.filter(each => each != standing) },
+      ]
+    }
+    :avoid(lines) => {
+      var next = copy probe, probes = List<Probe>()
+      for line in lines {
+        if not next.detour.skip(line) { continue }
+        probes.push(next)
+        next.detour.spare(line)
+      }
 
-  lines = blend.lines().filter(line => not branch.spared.has(line))
-  List.filled_by(lines.size, at => Branch {
-    ..branch,
-    skipped: branch.skipped.union(Set.of([lines[at]])),
-    spared: branch.spared.union(Set.of(lines[..at])),
-  })
+      probes
+    }
+  }
 }
 
-fn Inquiry.is_open(self, line: Line, branch: Branch) -> Bool {
-  if branch.skipped.has(line) { return false }
+fn Inquiry.is_open(self, line: Line, probe: Probe) -> Bool {
+  if probe.detour.skipped.has(line) { return false }
   match line {
-    :recipe(id) => branch.is_for_one_offs or not @explained.has(id)
+    :recipe(id) => probe.is_for_one_offs or not @explained.has(id)
     :offer(id) if @world.offers[id].side == :sells => true
     :offer(id) if @told.prices.has(id) or @named.has(id) => false
-    :offer(id) => not branch.is_for_one_offs or @told.one_offs.has(id)
+    :offer(id) => not probe.is_for_one_offs or @told.one_offs.has(id)
   }
 }
 
 // There's none if no price is open.
-fn Inquiry.mixer_for(edit self, branch: Branch) -> Mixer? {
+fn Inquiry.mixer_for(edit self, probe: Probe) -> Mixer? {
   (world, market) = (@world, @market)
   var quotes = List<Quote>()
   for item in @sector.items {
-    sellers = market.sellers_for(world, item, branch.held).filter(quote => not quote.is_limited())
-    buyers = market.buyers_for(world, item, branch.held).filter(quote => not quote.is_limited())
+    sellers = market.sellers_for(world, item, probe.held).filter(quote => not quote.is_limited())
+    buyers = market.buyers_for(world, item, probe.held).filter(quote => not quote.is_limited())
     quotes.extend(sellers.first_items(1) + buyers)
   }
 
-  quotes.retain(quote => @is_open(:offer(quote.offer), branch))
+  quotes.retain(quote => @is_open(:offer(quote.offer), probe))
   if quotes.all(quote => world.offers[quote.offer].side == :sells) { return none }
-  supply = @supply(branch.held, :all_at_any_depth)
-  recipes = @sector.recipes.filter(
-    id => supply.can_run(world.recipes[id]) and @is_open(:recipe(id), branch)
-  )
+  supply = @supply(probe.held, :all_at_any_depth)
+  recipes =
+    @sector.recipes.filter(id => supply.can_run(world.recipes[id]) and @is_open(:recipe(id), probe))
   Mixer(world, recipes, quotes, @guide)
 }
 
-fn Inquiry.verdict_on(edit self, blend: Blend, held: [StandingId]) -> Verdict {
+fn Inquiry.appraise(edit self, blend: Blend, held: [StandingId]) -> Appraisal {
   (world, recipes, needed) = (@world, blend.runs.keys(), blend.standings(@world))
-  if find_clash(world, needed) is some(standing) { return :choose(standing) }
+  if find_clash(world, needed) is some(standing) { return :in_the_way(:choose(standing)) }
   safe = uncontested(world, held)
   character = held.filter(standing => needed.has(standing) or safe.has(standing))
   var deciding = copy needed
   if depth_of(world, recipes) <= @reach.depth {
     if @can_start(character, recipes) {
       keeping = keepers(world, recipes, @supply(character, :unlimited))
-      if not keeping.is_empty() { return :kept(keeping) }
+      if not keeping.is_empty() { return :kept_by(keeping) }
     } else if held != character and @can_start(held, recipes) {
       // It takes a further standing to buy a seed, or something that one's made from.
       items = recipes.flat_map(id => world.recipes[id].inputs.keys()) + @sector.items
@@ -194,11 +199,8 @@ fn Inquiry.verdict_on(edit self, blend: Blend, held: [StandingId]) -> Verdict {
     }
   }
 
-  if deciding.first_where(each => not safe.has(each)) is some(each) {
-    :choose(each)
-  } else {
-    :avoid
-  }
+  contested = deciding.first_where(each => not safe.has(each))
+  :in_the_way(if contested is some(each) { :choose(each) } else { :avoid(blend.lines()) })
 }
 
 fn Inquiry.can_start(edit self, held: [StandingId], recipes: [RecipeId]) -> Bool {
@@ -224,13 +226,13 @@ fn Inquiry.sellers_of(self, items: [ItemId], held: [StandingId]) -> List<Quote> 
   items.flat_map(item => @market.sellers_for(@world, item, held))
 }
 
-fn Inquiry.supply(edit self, held: [StandingId], stock: Stock) -> Frozen<Supply> {
-  key = (copy held, stock)
+fn Inquiry.supply(edit self, held: [StandingId], basis: SupplyBasis) -> Frozen<Supply> {
+  key = (copy held, basis)
   if not @supplies.has(key) {
     sellers =
-      @sellers_of(@sector.items, held).filter(quote => stock.has_limited or not quote.is_limited())
+      @sellers_of(@sector.items, held).filter(quote => basis.has_limited or not quote.is_limited())
     @supplies[key] =
-      Frozen.of(Supply(@world, sellers, @sector.recipes, stock.depth else @reach.depth))
+      Frozen.of(Supply(@world, sellers, @sector.recipes, basis.depth else @reach.depth))
   }
 
   @supplies[key]
