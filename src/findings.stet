@@ -1,6 +1,7 @@
 // What the ledger comes to once the search is over, in the order that it's reported.
 part of ledger
 
+import ./offers { OfferIndex }
 import ./stock { limits_only_tools }
 import ./world { RecipeId, Source }
 
@@ -8,40 +9,44 @@ pub data Findings {
   endless: List<Route>,
   limited: List<Route>,
   // Prices that look too generous, but whose routes can't be counted.
-  too_large: List<Source>,
+  too_large: List<OfferId>,
   // Prices that have no route yet, and had branches left when the effort ran out.
-  unfinished: List<Source>,
+  unfinished: List<OfferId>,
   // Prices that have no route, but could be beaten in bulk if no limit stood in the way.
-  capped: List<Source>,
+  capped: List<OfferId>,
   // Prices at which ever more turns earn ever more, or at which ever larger batches do, though
   // their limited routes don't show it.
-  ever_more: Set<Source>,
+  ever_more: Set<OfferId>,
   // Recipes that one more round would have used, in any pass or branch.
   still_lowering: Set<RecipeId>,
+  offers: OfferIndex,  // For the offers in the routes.
 }
 
-pub fn Ledger.findings(self, sales: [OfferId], take still_lowering: Set<RecipeId>) -> Findings {
+pub fn Ledger.findings(
+  self,
+  sales: [OfferId],
+  take still_lowering: Set<RecipeId>,
+  take offers: OfferIndex,
+) -> Findings {
   claim every route in result.endless { is_loop_in(@indexed.world, route) }
   claim every route in result.limited { is_limited_in(@indexed.world, route) }
 
-  world = @indexed.world
   Findings {
     endless: @endless_loops(sales),
     limited: by_total(@limited_routes(sales)),
     too_large: @unsolved_where(sales, price => price.is_too_large),
     unfinished: @unsolved_where(sales, price => price.is_unfinished),
     capped: @unsolved_where(sales, price => price.is_capped and not price.has_doubt()),
-    ever_more: Set.of(@prices.filter_map((_, price) => world.offers[try price.grows_by()].source)),
+    ever_more: Set.of(@prices.filter_map((_, price) => price.grows_by())),
     still_lowering,
+    offers,
   }
 }
 
-fn Ledger.unsolved_where(self, sales: [OfferId], is_listed: fn(Price) -> Bool) -> List<Source> {
-  sales
-    .filter(
-      sale => @prices.get(sale) is some(price) and price.routes is :unknown and is_listed(price)
-    )
-    .map(sale => @indexed.world.offers[sale].source)
+fn Ledger.unsolved_where(self, sales: [OfferId], is_listed: fn(Price) -> Bool) -> List<OfferId> {
+  sales.filter(sale => {
+    @prices.get(sale) is some(price) and price.routes is :unknown and is_listed(price)
+  })
 }
 
 // The price by which its routes earn ever more, unless its list is a plain one that warns of that.

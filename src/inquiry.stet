@@ -1,6 +1,5 @@
 // Finds the prices that a tool or a seed from limited stock beats without end, whatever lists the
-// search has found. A route starts with coins alone, so it buys that anew each time, but a player
-// wouldn't.
+// search has found. It's the last source of the note in kept.stet.
 //
 // It looks for a mix that pays with no limited trades, and that one character can start, but only
 // with limited stock. Any other mix that pays may hide such a one, so this looks again around it.
@@ -24,7 +23,7 @@ pub data Told {
 }
 
 // Returns each one-off that's really endless, and a price for each further tool or seed.
-pub fn prices_beaten_by_kept(world: World, reach: Reach, told: Told) -> Set<OfferId> {
+pub fn prices_beaten_by_mixes(world: World, reach: Reach, told: Told) -> Set<OfferId> {
   var named = Set<OfferId>()
   if world.offers.all(offer => offer.side == :buys or offer.limit is none) { return named }
   cyclic = Set.of(all_feeds(world).cycles().flat_map(cycle => cycle))

@@ -1,5 +1,5 @@
 import ./reach { Reach }
-import ./samples { limited_in, world_of }
+import ./samples { limited_in, lines_of, world_of }
 import ./search { search }
 
 const plates = "recipe 10 ingot + 1 coal -> 1 plate\nsalvage 1 plate -> 11 ingot\nvendor A\n"
@@ -39,13 +39,13 @@ test "a price gets a note if limits keep a cycle from paying" {
     smith("100 limit 9", "1 coal for 5", "1 ingot for 10"),
   )
   findings = search(world_of(text), Reach { depth: 8, effort: 200 })
-  expect findings.limited.is_empty() and findings.capped.map(line => line.line) == [6]
+  expect findings.limited.is_empty() and lines_of(text, findings.capped) == [6]
 }
 
 test "a buyer who soon has enough doesn't hide that a kept seed pays without end" {
   text = smith("100 limit 10", "1 coal for 5", "1 ingot for 10\nbuys 1 ingot for 11 limit 500")
   findings = search(world_of(text), Reach { depth: 8, effort: 200 })
-  expect findings.ever_more.keys().map(line => line.line) == [6]
+  expect lines_of(text, findings.ever_more.keys()) == [6]
 }
 
 test "a Repeat takes the place of a limited route that earns less, and an endless one of any" {

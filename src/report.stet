@@ -7,7 +7,7 @@ import ./ledger { Findings }
 import ./route { Route }
 import ./steps { Action, Step, lot_price }
 import ./stock { Limit, limits_only_tools }
-import ./world { Count, Discount, ItemId, Offer, Recipe, Source, World }
+import ./world { Count, Discount, ItemId, Offer, OfferId, Recipe, Source, World }
 
 const sample_size = 10
 
@@ -23,22 +23,22 @@ pub fn report(world: World, findings: Findings, gaps: Gaps, max_depth: Size) -> 
 
   if not findings.too_large.is_empty() {
     text += "These prices look too generous, but their routes need amounts too large to count:\n"
-    text += source_list(findings.too_large, "  ") + "\n"
+    text += price_list(world, findings.too_large) + "\n"
   }
 
   if not findings.unfinished.is_empty() {
     text += "The search stopped before it had cleared these prices. Try a larger --effort.\n"
-    text += source_list(findings.unfinished, "  ") + "\n"
+    text += price_list(world, findings.unfinished) + "\n"
   }
 
   if not findings.capped.is_empty() {
     text += "These prices look generous, but limits kept each route that was tried from paying:\n"
-    text += source_list(findings.capped, "  ") + "\n"
+    text += price_list(world, findings.capped) + "\n"
   }
 
-  if not gaps.endless_with_tools.is_empty() {
+  if not gaps.beaten_by_kept.is_empty() {
     text += "With a tool or seed kept from limited stock, these prices may be beaten without end:\n"
-    text += source_list(gaps.endless_with_tools, "  ") + "\n"
+    text += price_list(world, gaps.beaten_by_kept) + "\n"
   }
 
   if not gaps.deeper_recipes.is_empty() {
@@ -159,6 +159,10 @@ fn gains_of(action: Action) -> Map<ItemId, Count> {
 
 fn stacks(world: World, counts: Map<ItemId, Count>) -> Text {
   counts.map((item, count) => "{count.with_commas()} {world.items[item].name}").join(" + ")
+}
+
+fn price_list(world: World, prices: [OfferId]) -> Text {
+  source_list(prices.map(id => world.offers[id].source), "  ")
 }
 
 fn source_list(sources: [Source], indent: Str) -> Text {

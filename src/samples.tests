@@ -3,7 +3,7 @@ import ./reach { Reach }
 import ./reader { WorldFile, read_world }
 import ./route { Route }
 import ./search { search }
-import ./world { ItemId, World }
+import ./world { ItemId, OfferId, World }
 
 // Each turn of the Smith's cycle gains an ingot, and 91 turns pay for the seed.
 pub const smith = """
@@ -20,6 +20,12 @@ pub fn world_of(text: Str) -> World { read_world([WorldFile { name: "w", text }]
 pub fn item_named(world: World, name: Str) -> ItemId {
   position = world.items.find_where(item => item.name == name) else panic("no item is {name}")
   ItemId.at(world.items, position)
+}
+
+// The line number of each of these offers, in the world that the text describes.
+pub fn lines_of(text: Str, offers: [OfferId]) -> List<Int> {
+  world = world_of(text)
+  offers.map(id => world.offers[id].source.line)
 }
 
 // Lists each step as its line's number and its count, as in "2x3 5x1 = 7", and then the profit. A

@@ -10,6 +10,7 @@ part spare
 import ./hunt { Hunter }
 import ./ledger { Findings, Ledger }
 import ./market { RuledOut, outsider_and_insider }
+import ./offers { OfferIndex }
 import ./planner { Obstacle, Planner }
 import ./reach { Reach }
 import ./route { Route, is_route_in }
@@ -25,14 +26,13 @@ pub fn search(world: World, reach: Reach) -> Findings {
     is_route_in(world, route) and not stock.is_endless(route.steps)
   }
 
-  var sales = List<OfferId>(), offer_ids = Map<Source, OfferId>()
+  var sales = List<OfferId>()
   for id: OfferId, offer in world.offers {
     if offer.side == :buys { sales.push(id) }
-    offer_ids[offer.source] = id
   }
 
   replaceable = replaceable_recipes(world)
-  var state = Search { world, reach, offer_ids, replaceable, ledger: Ledger(world) }
+  var state = Search { world, reach, offers: OfferIndex(world), replaceable, ledger: Ledger(world) }
   for pass in passes(world, is_endless: true) { state.run(pass, sales) }
 
   // A limited route mustn't stand in for an endless one that's still in doubt.
@@ -51,7 +51,7 @@ pub fn search(world: World, reach: Reach) -> Findings {
   var hunter = Hunter(world, reach, replaceable, take state.ledger)
   hunter.hunt_endless(sales)
   if has_limits { hunter.hunt_limited(cleared) }
-  hunter.ledger.findings(sales, take state.still_lowering)
+  hunter.ledger.findings(sales, take state.still_lowering, take state.offers)
 }
 
 // The recipes that yield an item that another line yields or sells. It's seldom worth a branch to
@@ -104,7 +104,7 @@ fn branch_of(ruled_out: RuledOut) -> Branch {
 type Search {
   world: read World,
   reach: Reach,
-  offer_ids: Map<Source, OfferId>,
+  offers: OfferIndex,
   replaceable: read Set<RecipeId>,
   ledger: Ledger,
   tried: Map<Branch, Set<OfferId>> = Map(),  // The sales that this pass has planned in each.
@@ -229,15 +229,11 @@ const enough_routes = 10
 fn Search.well_reported_offers(self) -> List<OfferId> {
   var counts = Map<OfferId, Int>()
   @ledger.for_each_route(route => {
-    for step in route.steps {
-      if step.action is :trade(offer, _) { counts.increment(@offer_ids[offer.source]) }
-    }
+    for id in @offers.traded_in(route) { counts.increment(id) }
   })
 
   counts.filter((_, count) => count >= enough_routes).keys()
 }
 
 // The offer whose stock limits the route.
-fn Search.scarcest_offer(self, route: Route) -> OfferId? {
-  @offer_ids[(try route.limit).offer.source]
-}
+fn Search.scarcest_offer(self, route: Route) -> OfferId? { @offers.id_of((try route.limit).offer) }

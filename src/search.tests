@@ -1,4 +1,4 @@
-import ./samples { limited_in, outline, world_of }
+import ./samples { limited_in, lines_of, outline, world_of }
 
 // Each endless loop, with the standings that it needs.
 fn loops_in(text: Str) -> List<Text> {
@@ -145,14 +145,14 @@ test "effort limits the search for limited routes, but not for loops that need a
   expect endless.endless.size == 1 and endless.unfinished.is_empty()
 
   text = rings(16, "exclusive Guild, Thief").replace("ring for 16", "ring for 16 limit 4")
-  expect search(world_of(text), none_spare).unfinished.map(source => source.line) == [8]
+  expect lines_of(text, search(world_of(text), none_spare).unfinished) == [8]
   expect limited_in(text) == ["3x1 6x1 1x1 8x1 = 1, 4 times"]
 }
 
 test "once a world is known to be broken, a price that's left in doubt is listed" {
   text = rings(16, "exclusive Guild, Thief\nbuys 1 gem for 11\nsells 1 ring for 1 limit 1")
   findings = search(world_of(text), Reach { depth: 8, effort: 0 })
-  expect findings.endless.size == 1 and findings.unfinished.map(source => source.line) == [8]
+  expect findings.endless.size == 1 and lines_of(text, findings.unfinished) == [8]
   expect findings.limited.is_empty()
   expect loops_in(text).size == 2
 }
@@ -196,7 +196,7 @@ test "a limited route doesn't stand in for an endless one that's too large to co
     buys 2 b for 1
     """
   findings = search(world_of(text), Reach { depth: 8, effort: 100 })
-  expect findings.too_large.map(source => source.line) == [5] and findings.limited.is_empty()
+  expect lines_of(text, findings.too_large) == [5] and findings.limited.is_empty()
 }
 
 test "a well-reported price isn't followed through by-products, but an unrelated one is" {

@@ -1,9 +1,10 @@
-// At most how many of each item a character can get, if each recipe had all of the stock to itself.
-// That's too generous, so a recipe that's short here really can't be run.
-import ./market { Quote }
+// Which items a character can get, and how many.
+import ./market { Quote, RuledOut }
 import ./simplex { Activity, Simplex }
-import ./world { ItemId, Recipe, RecipeId, World }
+import ./world { ItemId, OfferId, Recipe, RecipeId, World }
 
+// At most how many of each item there can be, if each recipe had all of the stock to itself. That's
+// too generous, so a recipe that's short here really can't be run.
 pub type Supply { amounts: Map<ItemId, F64> }
 
 // A cycle may add a little in each round for ever, so what still grows after these has no end.
@@ -112,4 +113,26 @@ pub fn has_stock_to_start(
 
   var simplex = Simplex(rows.size, activities, [])
   simplex.paying_mix() is not none
+}
+
+pub fn items_on_sale(world: World, ruled_out: RuledOut) -> Set<ItemId> {
+  var items = Set<ItemId>()
+  for id: OfferId, offer in world.offers {
+    if offer.side == :sells and ruled_out.allows(world, id) { items.add(offer.item) }
+  }
+
+  items
+}
+
+// These items, and all that can be made from them by a chain of any length.
+pub fn obtainable(world: World, take start: Set<ItemId>) -> Set<ItemId> {
+  var items = start
+  loop {
+    known = items.size
+    for recipe in world.recipes {
+      if recipe.inputs.all((item, _) => items.has(item)) { items.extend(recipe.yields()) }
+    }
+
+    if items.size == known { return items }
+  }
 }
