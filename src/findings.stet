@@ -28,8 +28,8 @@ pub fn Ledger.findings(
   take still_lowering: Set<RecipeId>,
   take offers: OfferIndex,
 ) -> Findings {
-  claim every route in result.endless { is_loop_in(@indexed.world, route) }
-  claim every route in result.limited { is_limited_in(@indexed.world, route) }
+  claim every route in result.endless { is_loop_in(@world, route) }
+  claim every route in result.limited { is_limited_in(@world, route) }
 
   Findings {
     endless: @endless_loops(sales),
@@ -57,7 +57,7 @@ fn Price.grows_by(self) -> OfferId? {
 }
 
 fn Ledger.endless_loops(self, sales: [OfferId]) -> List<Route> {
-  claim every route in result { is_loop_in(@indexed.world, route) }
+  claim every route in result { is_loop_in(@world, route) }
 
   var loops = List<Route>(), seen = Set<List<Source>>()
   for sale in sales {
@@ -75,7 +75,7 @@ fn Ledger.endless_loops(self, sales: [OfferId]) -> List<Route> {
 }
 
 fn Ledger.limited_routes(self, sales: [OfferId]) -> List<Route> {
-  claim every route in result { is_limited_in(@indexed.world, route) }
+  claim every route in result { is_limited_in(@world, route) }
 
   var routes = List<Route>(), seen = Set<List<Source>>()
   for sale in sales {

@@ -136,7 +136,7 @@ fn Hunter.keep_repeat(
 
   if @follow_with_fewer(planner.ruled_out, route, lead, brief) { return }
   @cycles.extend(lead.cycles)
-  @ledger.add_repeat(@world, route, origin)
+  @ledger.add_repeat(planner.indexed, route, origin)
 }
 
 fn first_route(planner: Planner, layouts: [Layout], brief: Brief) -> Attempt {

@@ -58,21 +58,21 @@ spec fn Routes.are_in(self, world: World) -> Bool {
 }
 
 pub type Ledger {
-  indexed: IndexedWorld,
+  world: read World,
   prices: Map<OfferId, Price> = Map(),      // It has only those that something is known of.
   further_loops: List<Route> = [],          // Cycles whose price has a loop by another cycle.
   set_aside: Map<OfferId, Routes> = Map(),  // These are being looked for again.
 }
-  claim every _, price in @prices { price.routes.are_in(@indexed.world) }
-  claim every route in @further_loops { is_route_in(@indexed.world, route) }
-  claim every _, routes in @set_aside { routes.are_in(@indexed.world) }
+  claim every _, price in @prices { price.routes.are_in(@world) }
+  claim every route in @further_loops { is_route_in(@world, route) }
+  claim every _, routes in @set_aside { routes.are_in(@world) }
 
-pub spec fn Ledger.is_for(self, world: World) -> Bool { identical(@indexed.world, world) }
+pub spec fn Ledger.is_for(self, world: World) -> Bool { identical(@world, world) }
 
 pub fn Ledger.new(world: World) -> Ledger {
   claim result.is_for(world)
 
-  Ledger { indexed: IndexedWorld(world) }
+  Ledger { world }
 }
 
 fn Routes.found(self) -> read Route? {
@@ -166,25 +166,25 @@ pub fn Ledger.drop_routes_in_doubt(edit self) {
 }
 
 // Keeps the route if it's better than those that its price has.
-pub fn Ledger.add_route(edit self, world: World, take route: Route, origin: Origin) {
-  proved require @is_for(world), is_route_in(world, route)
+pub fn Ledger.add_route(edit self, indexed: IndexedWorld, take route: Route, origin: Origin) {
+  proved require @is_for(indexed.world), is_route_in(@world, route)
 
   edit price = @prices.get_or_insert(origin.script.sale.offer, Price {})
   if route.limit is none {
-    price.add_loop(@indexed, route, origin)
+    price.add_loop(indexed, route, origin)
   } else {
-    price.add_limited(@indexed, route, origin)
+    price.add_limited(indexed, route, origin)
   }
 }
 
 // The same for a route with a Repeat, but a cycle is shown even if its price has a loop already.
-pub fn Ledger.add_repeat(edit self, world: World, take route: Route, origin: Origin) {
-  proved require @is_for(world), is_route_in(world, route)
+pub fn Ledger.add_repeat(edit self, indexed: IndexedWorld, take route: Route, origin: Origin) {
+  proved require @is_for(indexed.world), is_route_in(@world, route)
 
   if @has_loop(origin.script.sale.offer) {
     @further_loops.push(route)
   } else {
-    @add_route(world, route, origin)
+    @add_route(indexed, route, origin)
   }
 }
 

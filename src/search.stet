@@ -15,7 +15,7 @@ import ./planner { Obstacle, Planner }
 import ./reach { Reach }
 import ./route { Route, is_route_in }
 import ./stock
-import ./world { ItemId, OfferId, RecipeId, Source, StandingId, World }
+import ./world { ItemId, OfferId, RecipeId, StandingId, World }
 
 pub fn search(world: World, reach: Reach) -> Findings {
   claim every route in result.endless {
@@ -203,7 +203,7 @@ fn Search.plan_all(
           blocked.get_or_insert(:offer(offer), []).push(sale)
         }
 
-        @ledger.add_route(@world, route, origin)
+        @ledger.add_route(planner.indexed, route, origin)
       }
       :clash(standing) => blocked.get_or_insert(:clash(standing), []).push(sale)
       :capped(obstacles) => {
