@@ -1,7 +1,7 @@
 // A route's recipes, laid out once so that they can be played at many sizes.
 //
-// A play gives just the list that the planner's would, with its `schedule` and Draft. Those suit a
-// few plays, which is all that most chains get, but are far too slow to search among sizes.
+// A play gives just the list that its Script would in a Draft. That suits a few plays, which is all
+// that most chains get, but is far too slow to search among sizes.
 import ./bag { Bag, PileId }
 import ./circuit { Circuit }
 import ./costs { Costs }
@@ -73,15 +73,15 @@ pub fn Chain.repeating(
   Chain { world, sale, reuse: none, bag, plan, circuit, goods }
 }
 
-// Starts afresh, makes `lots` lots and sells them, along with any more that the batches yield. With
-// a Repeat, it takes that many turns instead, and may not make even one lot. The leftovers stay in
-// the bag, for `tally` and `moves`.
-pub fn Chain.play(edit self, lots: Count, avoids_limits: Bool = false) {
+// Starts afresh, makes `scale` lots and sells them, along with any more that the batches yield.
+// With a Repeat, it takes that many turns instead, and may not make even one lot. The leftovers
+// stay in the bag, for `tally` and `moves`.
+pub fn Chain.play(edit self, scale: Count, avoids_limits: Bool = false) {
   @bag.empty(avoids_limits)
   if edit @circuit is some(circuit) {
-    circuit.play(lots, edit @errands, edit @bag)
+    circuit.play(scale, edit @errands, edit @bag)
   } else {
-    count = product(lots, @sale.lot_size)
+    count = product(scale, @sale.lot_size)
     @plan.make([count], edit @bag)
     @bag.stock_up(@goods, count)
   }

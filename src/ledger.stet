@@ -15,7 +15,7 @@ type Price {
   is_too_large: Bool = false,
   is_unfinished: Bool = false,
   is_capped: Bool = false,
-  // One of the first two came from the hunt for endless cycles, so no limited route will do.
+  // It was too large or unfinished in the hunt for endless cycles, so no limited route will do.
   may_be_endless: Bool = false,
 }
 

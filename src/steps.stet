@@ -120,9 +120,8 @@ pub fn Action.items(self) -> List<ItemId> {
 
   match self {
     :trade(offer, _) => [offer.item]
-    :make(recipe) => recipe.inputs.keys() + recipe.outputs.keys()
-    :repeat(turn) =>
-      turn.flat_map(stage => stage.recipe.inputs.keys() + stage.recipe.outputs.keys())
+    :make(recipe) => recipe.items()
+    :repeat(turn) => turn.flat_map(stage => stage.recipe.items())
   }
 }
 
