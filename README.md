@@ -205,8 +205,9 @@ random worlds, and compare it with a slow, exact model. They check that:
 - a player can follow each route as it's printed,
 - each price that a character can beat within the depth, without limited stock, has a loop or is in
   doubt, and each cycle that pays is reported, apart from those listed below,
-- limited routes are found where stock is ample or the route is short, and no other size up to 1,000
-  earns more, for lists that get each item in one way and aren't warned of as maybe endless,
+- limited routes are found if stock is ample, or if a small list with at most one recipe pays,
+- no other size of a limited route earns more, up to 1,000 or at the largest that stock allows,
+  unless its list gets one item in two ways or may be endless,
 - a tool or a seed that plainly earns without end gets a loop, a doubt or the note,
 - a slip on any data line, such as a stray or missing word, stops the check and names the line.
 
